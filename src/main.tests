@@ -1,0 +1,86 @@
+// These tests run the real main on a simulated network, disk and clock.
+import json
+import tasks
+import server/scenarios { checkpoint, power_loss, send_sigterm, start, write_bytes }
+
+with scenarios
+
+fn with_server(scenario: fn()) {
+  scenarios.run(main, settings: ["--listen", "127.0.0.1:8090"], scenario)
+}
+
+// Sends a line on the named connection, which stays open, and returns what comes back.
+fn send(connection: Str, line: Str) -> Text {
+  write_bytes(connection, "{line}\n", 10s).bytes().utf8_lossy().trim_end()
+}
+
+fn call(method: Str, take params: json.Writer) -> Text {
+  json.object()
+    .text("jsonrpc", "2.0")
+    .int("id", 1)
+    .text("method", method)
+    .object("params", params)
+    .finish()
+}
+
+fn define(exercise: Str, pattern: Str) -> Text {
+  call("define", json.object().text("exercise", exercise).text("pattern", pattern))
+}
+
+const done = `{"jsonrpc":"2.0","id":1,"result":true}`
+
+fn error_code(reply: Str) -> Int? { json.parse(reply).at("error").at("code").as_int() }
+
+// ## Connections
+
+test "a line that isn't JSON closes the connection, and later lines aren't run" {
+  with_server(() => {
+    reply = write_bytes("stranger", "HELLO\n{define("car", "un coche")}\n", 1s)
+    expect error_code(reply.bytes().utf8_lossy()) == -32700
+    expect reply.is_closed()
+    expect send("marta", define("car", "el coche")) == done
+  })
+}
+
+test "a bad call is refused, and the connection carries on" {
+  with_server(() => {
+    expect error_code(send("marta", call("dance", json.object()))) == -32601
+    expect error_code(send("marta", call("define", json.object()))) == -32602
+    expect error_code(send("marta", define("", "un coche"))) == -32602
+    expect error_code(send("marta", "7")) == -32600
+    expect send("marta", define("car", "un coche")) == done
+  })
+}
+
+test "a shutdown doesn't wait for an idle client" {
+  with_server(() => {
+    expect send("marta", define("car", "un coche")) == done
+    since = checkpoint()
+    send_sigterm()
+    expect since.exit_codes() == [0]
+    expect checkpoint().at - since.at < 1000
+  })
+}
+
+// ## Exercises
+
+test "an exercise survives a power failure, and can be repeated but not changed" {
+  with_server(() => {
+    expect send("marta", define("car", "un coche")) == done
+    power_loss()
+    start([])
+    expect error_code(send("again", define("car", "el coche"))) == 409
+    expect send("again", define("car", "un coche")) == done
+  })
+}
+
+test "when two tutors define one name at once, only one succeeds" {
+  with_server(() => {
+    replies = simulate(
+      only: [],
+      () => tasks.map(["marta", "pierre"], tutor => send(tutor, define("car", tutor))),
+    )
+    expect replies.count(reply => reply == done) == 1
+    expect replies.count(reply => error_code(reply) == 409) == 1
+  })
+}

@@ -1,0 +1,50 @@
+// The saved data, and the rules that every change to it has to follow.
+import server/saved_state
+import server/store
+import ./rpc { Refusal }
+
+const max_exercises_per_tutor = 10_000
+
+pub type ExerciseName = Text where 1 <= it.size <= 200
+pub type Prompt = Text where it.size <= 4_000
+pub type Notation = Text where it.size <= 8_000
+
+// `prompt` is what the student translates, and `pattern` is as the tutor wrote it.
+pub data Exercise { tutor: Text, prompt: Prompt, pattern: Notation }
+
+data ExerciseIndexes { tutor: store.Index<Text> }
+
+ExerciseIndexes is store.Indexes<Text, Exercise> {
+  fn add_keys(edit self, _name: Text, exercise: Exercise) { @tutor.add(exercise.tutor) }
+}
+
+pub type State {
+  exercises: store.Table<Text, Exercise, store.InMemory, ExerciseIndexes> = store.Table(),
+}
+
+pub State is store.Tables
+
+pub const database = saved_state.Database<State>.new()
+
+pub State is saved_state.Stored {
+  fn rules(before: State, after: State, edit tx: saved_state.Tx) {
+    exercises_are_fixed = after.exercises.all_old_rows(before.exercises, _ => false)
+    kept_exercises_are_fixed =
+      tx.keeps_rule("an exercise is never changed or removed", exercises_are_fixed)
+    proved require kept_exercises_are_fixed
+  }
+}
+
+// Repeating a definition does nothing, so a call whose response was lost can be sent again.
+pub fn State.define(edit self, name: ExerciseName, exercise: Exercise) fails Refusal {
+  if @exercises.get(name) is some(existing) {
+    if existing == exercise { return }
+    fail Refusal(:conflict, "a different exercise already has that name")
+  }
+
+  if @exercises.count_by(it => it.tutor, exercise.tutor) >= max_exercises_per_tutor {
+    fail Refusal(:too_many, "a tutor may have {max_exercises_per_tutor} exercises")
+  }
+
+  @exercises.insert(name, exercise)
+}
