@@ -7,6 +7,7 @@ import system
 import tasks
 import server/listener
 import server/saved_state
+import ./session { Accounts }
 import ./state { database }
 import ./talk
 
@@ -14,13 +15,13 @@ data Options is cli.Cli {
   listen: net.Address,  // where clients connect
 }
 
-fn serve(address: net.Address) {
+fn serve(address: net.Address, accounts: Accounts) {
   has_listened = listener.serve(
     address.host,
     address.port,
     talk.options,
     port => Console.line("listening on {address.line_with_port(port)}"),
-    connection => talk.handle_connection(edit connection),
+    connection => talk.handle_connection(edit connection, accounts),
     talk.send_goodbye,
   )
   if not has_listened { tasks.quit(1) }
@@ -29,5 +30,8 @@ fn serve(address: net.Address) {
 fn main() {
   system.private_file_modes()  // so that this machine's other users can't read the answers
   options = cli.read<Options>("marker")
-  with saved_state.Store = database.open() { database.upkeep().run(() => serve(options.listen)) }
+  accounts = Accounts.from_env()
+  with saved_state.Store = database.open() {
+    database.upkeep().run(() => serve(options.listen, accounts))
+  }
 }

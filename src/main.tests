@@ -5,8 +5,21 @@ import server/scenarios { checkpoint, power_loss, send_sigterm, start, write_byt
 
 with scenarios
 
+fn token_of(user: Str) -> Text { "the-secret-token-of-{user}" }
+
+// Each user starts out signed in, on a connection that has their name.
 fn with_server(scenario: fn()) {
-  scenarios.run(main, settings: ["--listen", "127.0.0.1:8090"], scenario)
+  tutors = "TUTORS=marta:{token_of("marta")},pierre:{token_of("pierre")}"
+  students = "STUDENTS=ann:{token_of("ann")},bob:{token_of("bob")}"
+  scenarios.run(main, settings: ["--listen", "127.0.0.1:8090", tutors, students], () => {
+    for user in ["marta", "pierre", "ann", "bob"] { connect(user, user) }
+    scenario()
+  })
+}
+
+fn connect(connection: Str, user: Str) {
+  role = if user is "marta" | "pierre" { "tutor" } else { "student" }
+  expect send(connection, sign_in(role, token_of(user))) == done
 }
 
 // Sends a line on the named connection, which stays open, and returns what comes back.
@@ -23,6 +36,10 @@ fn call(method: Str, take params: json.Writer) -> Text {
     .finish()
 }
 
+fn sign_in(role: Str, token: Str) -> Text {
+  call("sign_in", json.object().text("role", role).text("token", token))
+}
+
 fn define(exercise: Str, pattern: Str) -> Text {
   call("define", json.object().text("exercise", exercise).text("pattern", pattern))
 }
@@ -35,7 +52,7 @@ fn error_code(reply: Str) -> Int? { json.parse(reply).at("error").at("code").as_
 
 test "a line that isn't JSON closes the connection, and later lines aren't run" {
   with_server(() => {
-    reply = write_bytes("stranger", "HELLO\n{define("car", "un coche")}\n", 1s)
+    reply = write_bytes("pierre", "HELLO\n{define("car", "un coche")}\n", 1s)
     expect error_code(reply.bytes().utf8_lossy()) == -32700
     expect reply.is_closed()
     expect send("marta", define("car", "el coche")) == done
@@ -62,13 +79,40 @@ test "a shutdown doesn't wait for an idle client" {
   })
 }
 
+test "a first line that doesn't sign in closes the connection" {
+  with_server(() => {
+    for at, line in [
+      sign_in("student", "a guess"),
+      sign_in("tutor", token_of("ann")),
+      define("car", "un coche"),
+    ] {
+      reply = write_bytes("stranger-{at}", "{line}\n", 1s)
+      expect error_code(reply.bytes().utf8_lossy()) == 401
+      expect reply.is_closed()
+    }
+  })
+}
+
+test "a connection can't change its user" {
+  with_server(() => {
+    expect error_code(send("ann", sign_in("student", token_of("bob")))) == 409
+  })
+}
+
 // ## Exercises
+
+test "a student can't define an exercise" {
+  with_server(() => {
+    expect error_code(send("ann", define("car", "un coche"))) == 403
+  })
+}
 
 test "an exercise survives a power failure, and can be repeated but not changed" {
   with_server(() => {
     expect send("marta", define("car", "un coche")) == done
     power_loss()
     start([])
+    connect("again", "marta")
     expect error_code(send("again", define("car", "el coche"))) == 409
     expect send("again", define("car", "un coche")) == done
   })

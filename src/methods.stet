@@ -3,11 +3,12 @@ import error
 import json { Json }
 import server/rules
 import ./rpc { Call, Outcome, Refusal }
+import ./session { Role, Session }
 import ./state { database, Exercise, ExerciseName, Notation, Prompt }
 
-pub fn run(message: rpc.Message) -> Outcome {
+pub fn run(edit session: Session, message: rpc.Message) -> Outcome {
   :call(call) = message else return :error(Refusal(:invalid_request, "this isn't JSON-RPC 2.0"))
-  dispatch(call) catch e {
+  dispatch(edit session, call) catch e {
     match e {
       Refusal(refusal) => :error(refusal)
       error.Error(failure) => :error(unsaved(failure))
@@ -15,9 +16,10 @@ pub fn run(message: rpc.Message) -> Outcome {
   }
 }
 
-fn dispatch(call: Call) -> Outcome {
+fn dispatch(edit session: Session, call: Call) -> Outcome {
   match call.method {
-    "define" => define("tutor", call.read_params<DefineParams>())
+    "sign_in" => sign_in(edit session, call.read_params<SignInParams>())
+    "define" => define(session.tutor(), call.read_params<DefineParams>())
     else => fail Refusal(:unknown_method, "there's no such method")
   }
 }
@@ -26,6 +28,13 @@ fn dispatch(call: Call) -> Outcome {
 fn unsaved(failure: error.Error) -> Refusal {
   Log.line("can't save a change: {failure}")
   Refusal(:try_later, "that may not have been saved, so send it again")
+}
+
+data SignInParams is Json { role: Role, token: Text }
+
+fn sign_in(edit session: Session, params: SignInParams) -> Outcome {
+  session.sign_in(params.role, params.token)
+  rpc.result(true)
 }
 
 data DefineParams is Json { exercise: ExerciseName, prompt: Prompt = "", pattern: Notation }

@@ -9,6 +9,8 @@ pub table Code    | number: Int {
   invalid_request | -32600
   unknown_method  | -32601
   invalid_params  | -32602
+  not_signed_in   | 401
+  forbidden       | 403
   conflict        | 409
   too_many        | 429
   try_later       | 503
