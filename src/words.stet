@@ -1,0 +1,47 @@
+// Splits text into words. Patterns and answers both come through here, so they agree on what
+// doesn't count: capitals, punctuation, spacing, and how a keyboard encodes a letter.
+import unicode
+
+pub const max_words = 64
+pub const max_word_size = 100
+
+pub fn split(text: Str) -> List<Text> {
+  chars = standardize(text).char_list()
+  var spaced = ""
+  for at, char in chars {
+    is_inside_word =
+      0 < at < chars.size - 1 and is_word_char(chars[at - 1]) and is_word_char(chars[at + 1])
+    spaced.push_char(
+      if is_word_char(char) or (is_joiner(char) and is_inside_word) { char } else { ' ' }
+    )
+  }
+
+  // A Greek capital sigma depends on its neighbors, so each word is lowered by itself.
+  spaced.words().map(word => unicode.nfc(unicode.lower(word)))
+}
+
+fn standardize(text: Str) -> Text {
+  var standard = ""
+  for char in unicode.nfc(text).chars {
+    if not unicode.is_default_ignorable(char) { standard.push_char(standard_char(char)) }
+  }
+
+  standard
+}
+
+fn standard_char(char: Char) -> Char {
+  match char {
+    '’' | '‘' | 'ʼ' | '´' | '`' => '\''
+    '\u{2010}' | '\u{2011}' => '-'
+    'İ' => 'i'  // Unicode's lower case would add a second dot.
+    else => char
+  }
+}
+
+// These are part of a word only between two letters, as in "l'été" and "peut-être".
+pub fn is_joiner(char: Char) -> Bool { standard_char(char) is '\'' | '-' }
+
+// Letters, marks and numbers, and the symbols that a sentence can't do without, such as € and °.
+pub fn is_word_char(char: Char) -> Bool {
+  not is_joiner(char) and (unicode.category(char).label[0] is 'L' | 'M' | 'N' | 'S' or char == '%')
+}
