@@ -1,0 +1,108 @@
+// Reads a pattern as a tutor writes it, such as `{ayer} [yo] compré _ un (coche|carro)`.
+import scan { ParseError, Scanner }
+import ./pattern { Part, Pattern }
+import ./words
+
+const max_nesting = 32
+const special = ascii_set("()[]\{}|_")
+
+pub fn parse(text: Str) -> Pattern fails ParseError {
+  var input = scan.new(text)
+  check_words_are_whole(input)
+  whole = parse_alternatives(edit input, 0)
+  if not input.is_at_end() { fail input.error("this bracket was never opened") }
+  whole
+}
+
+// `gat(o|a)` would otherwise be read as two words, and then "gato" would be marked wrong.
+fn check_words_are_whole(take input: Scanner) fails ParseError {
+  var is_in_word = false, follows_bracket = false
+  while input.next() is some(char) {
+    if char is '(' | ')' | '[' | ']' | '{' | '}' | '_' {
+      follows_bracket = true
+    } else if char != '|' and words.is_word_char(char) {
+      if is_in_word and follows_bracket {
+        fail input.error("a bracket can't be inside a word, so write out each whole word")
+      }
+
+      is_in_word = true
+      follows_bracket = false
+    } else if not words.is_joiner(char) {
+      is_in_word = false
+    }
+  }
+}
+
+fn parse_alternatives(edit input: Scanner, depth: Int) -> Pattern fails ParseError {
+  if depth > max_nesting { fail input.error("brackets may be {max_nesting} deep") }
+  var alternatives = parse_phrase(edit input, depth)
+  while input.eat("|") {
+    alternatives = :either(alternatives, parse_phrase(edit input, depth))
+  }
+
+  alternatives
+}
+
+fn parse_group(edit input: Scanner, closer: Str, depth: Int) -> Pattern fails ParseError {
+  inner = parse_alternatives(edit input, depth + 1)
+  if not input.eat(closer) { fail input.error("expected {closer}") }
+  inner
+}
+
+type Item = fixed(Pattern) | movable(Pattern) | slot
+
+fn parse_phrase(edit input: Scanner, depth: Int) -> Pattern fails ParseError {
+  var items = List<Item>()
+  loop {
+    for word in words.split(input.eat_until_one_of(special)) {
+      if word.size > words.max_word_size {
+        fail input.error("a word may have {words.max_word_size} bytes")
+      }
+
+      add_fixed(edit items, :word(word))
+    }
+
+    if input.eat("(") {
+      add_fixed(edit items, parse_group(edit input, ")", depth))
+    } else if input.eat("[") {
+      add_fixed(edit items, :either(parse_group(edit input, "]", depth), :nothing))
+    } else if input.eat("\{") {
+      items.push(:movable(parse_group(edit input, "}", depth)))
+    } else if input.eat("_") {
+      items.push(:slot)
+    } else {
+      break
+    }
+  }
+
+  combine(items, input)
+}
+
+// Fixed neighbors become one item, so that nothing can move in between them.
+fn add_fixed(edit items: List<Item>, take next: Pattern) {
+  if edit items.last() is some(:fixed(previous)) {
+    previous = :then(replace(edit previous, :nothing), next)
+  } else {
+    items.push(:fixed(next))
+  }
+}
+
+fn combine(items: [Item], input: Scanner) -> Pattern fails ParseError {
+  match items {
+    [] => fail input.error("expected a word")
+    [:fixed(only)] => return only
+    [:movable(_)] =>
+      fail input.error("a \{movable phrase} needs other words inside the same brackets")
+    else => {}
+  }
+
+  if not items.any(item => item is :movable(_)) {
+    fail input.error("a _ needs a \{movable phrase} inside the same brackets")
+  }
+
+  :shuffle(items.filter_map(item => match item {
+    :fixed(phrase) => Part { pattern: phrase, is_movable: false }
+    :movable(phrase) => Part { pattern: phrase, is_movable: true }
+    :slot => none
+  }))
+}

@@ -1,0 +1,41 @@
+test "brackets make alternatives and optional words" {
+  expect parse("¡Hola, Ana!") == :then(:word("hola"), :word("ana"))
+  expect parse("a|b") == :either(:word("a"), :word("b"))
+  expect parse("[a] (b|c)") == :then(:either(:word("a"), :nothing), :either(:word("b"), :word("c")))
+}
+
+test "only a slot or a movable phrase divides the fixed words" {
+  expect parse(`{a} b c _ d`) == :shuffle([
+    Part { pattern: :word("a"), is_movable: true },
+    Part { pattern: :then(:word("b"), :word("c")), is_movable: false },
+    Part { pattern: :word("d"), is_movable: false },
+  ])
+}
+
+fn complaint(text: Str) -> Text {
+  _ = parse(text) catch e { return e.message }
+  "none"
+}
+
+test "a mistake in a pattern is explained" {
+  expect complaint(each("", "?", "a ()", "(a|)", "a [.]")) == "expected a word"
+  expect complaint("(a") == "expected )"
+  expect complaint("[a)") == "expected ]"
+  expect complaint("a]") == "this bracket was never opened"
+  expect complaint(`{a} (b _ c)`).starts_with("a _ needs")
+  expect complaint(`({a}) b`).contains("needs other words")
+  expect parse("un (coche") fails ParseError { column: 10, .. }
+}
+
+test "a bracket can't divide a word" {
+  expect complaint(each("gat(o|a)", "(gat|perr)o", "chat[s]", "l'(ami|homme)", "[l’]ami", "(a)(b)"))
+    .contains("inside a word")
+  expect complaint("¿(a|b)?,[c] (d)|(e)") == "none"
+}
+
+test "nesting and the size of a word are limited" {
+  expect complaint("{"(".repeat(32)}a{")".repeat(32)}") == "none"
+  expect complaint("{"(".repeat(33)}a{")".repeat(33)}") == "brackets may be 32 deep"
+  expect complaint("a".repeat(100)) == "none"
+  expect complaint("a".repeat(101)) == "a word may have 100 bytes"
+}

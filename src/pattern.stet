@@ -1,0 +1,11 @@
+// What a pattern is. notation.stet reads one from the tutor's text.
+pub type Pattern =
+  | nothing
+  | word(Text)
+  | then(Pattern, Pattern)
+  | either(Pattern, Pattern)
+  | shuffle(List<Part>)
+
+// A shuffle uses each of its parts once. They may come in any order, except that those which aren't
+// movable keep their order among themselves.
+pub data Part { pattern: Pattern, is_movable: Bool }
