@@ -9,3 +9,7 @@ pub type Pattern =
 // A shuffle uses each of its parts once. They may come in any order, except that those which aren't
 // movable keep their order among themselves.
 pub data Part { pattern: Pattern, is_movable: Bool }
+
+pub fn can_lead(parts: [Part], index: Size) -> Bool {
+  parts[index].is_movable or parts[..index].all(earlier => earlier.is_movable)
+}

@@ -1,0 +1,112 @@
+// A pattern as a graph, whose paths spell its sentences. Paths share their nodes, so twenty pairs
+// of alternatives take 61 nodes and not a million sentences.
+import ./pattern { Part, Pattern }
+
+pub const max_nodes = 20_000
+
+// A node only leads to earlier ones, so the end comes first.
+pub type Node = end | word(word: Text, next: Size) | fork(first: Size, second: Size)
+
+pub type Graph { pub readonly nodes: List<Node>, pub readonly start: Size }
+
+pub data TooLarge {}
+
+pub fn Graph.new(source: Pattern) -> Graph fails TooLarge {
+  var nodes: List<Node> = [:end]
+  start = add_pattern(edit nodes, source, 0)
+  Graph { nodes, start }
+}
+
+fn add_node(edit nodes: List<Node>, take node: Node) -> Size fails TooLarge {
+  if nodes.size >= max_nodes { fail TooLarge {} }
+  nodes.push(node)
+  nodes.size - 1
+}
+
+// Returns a node whose paths spell `source`, and then go on from `next`.
+fn add_pattern(edit nodes: List<Node>, source: Pattern, next: Size) -> Size fails TooLarge {
+  match source {
+    :nothing => next
+    :word(word) => add_node(edit nodes, :word(word, next))
+    :then(first, second) => {
+      middle = add_pattern(edit nodes, second, next)
+      add_pattern(edit nodes, first, middle)
+    }
+    :either(first, second) => {
+      first_start = add_pattern(edit nodes, first, next)
+      second_start = add_pattern(edit nodes, second, next)
+      add_node(edit nodes, :fork(first_start, second_start))
+    }
+    :shuffle(parts) => {
+      var built = Map<List<Part>, Size>()
+      add_shuffle(edit nodes, edit built, parts, next)
+    }
+  }
+}
+
+// Orders that have the same parts left share a node, which `built` remembers. So n movable phrases
+// cost 2^n and not n!.
+fn add_shuffle(
+  edit nodes: List<Node>,
+  edit built: Map<List<Part>, Size>,
+  parts: [Part],
+  next: Size,
+) -> Size fails TooLarge {
+  if parts.is_empty() { return next }
+  if built.get(parts) is some(known) { return known }
+
+  var start = add_led_by(edit nodes, edit built, parts, 0, next)
+  for leader in 1..parts.size {
+    if pattern.can_lead(parts, leader) {
+      other = add_led_by(edit nodes, edit built, parts, leader, next)
+      start = add_node(edit nodes, :fork(start, other))
+    }
+  }
+
+  built[parts] = start
+  start
+}
+
+// Adds the orders that begin with `parts[leader]`.
+fn add_led_by(
+  edit nodes: List<Node>,
+  edit built: Map<List<Part>, Size>,
+  parts: [Part],
+  leader: Size,
+  next: Size,
+) -> Size fails TooLarge {
+  var rest: List<Part> = copy parts
+  _ = rest.remove(leader)
+  middle = add_shuffle(edit nodes, edit built, rest, next)
+  add_pattern(edit nodes, parts[leader].pattern, middle)
+}
+
+pub fn Graph.allows(self, sentence: [Text]) -> Bool {
+  // `finishes[node][at]` says whether some path from that node spells `sentence[at..]`.
+  var finishes = List<List<Bool>>()
+  for node in @nodes {
+    row = List.filled_by(sentence.size + 1, at => match node {
+      :end => at == sentence.size
+      :word(word, next) => at < sentence.size and finishes[next][at + 1] and sentence[at] == word
+      :fork(first, second) => finishes[first][at] or finishes[second][at]
+    })
+
+    finishes.push(row)
+  }
+
+  finishes[@start][0]
+}
+
+// The number of words in the longest sentence.
+pub fn Graph.longest(self) -> Int {
+  var longest = List<Int>()
+  for node in @nodes {
+    longest.push(match node {
+      :end => 0
+      :word(_, next) => longest[next] + 1
+      :fork(first, second) => max(longest[first], longest[second])
+    })
+  }
+
+  longest[@start]
+}
