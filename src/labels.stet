@@ -1,0 +1,55 @@
+// The kinds of mistake, what each costs, and which one a wrong word is.
+import unicode
+
+// A penalty is in tenths of a word.
+pub table Label  | penalty: Int {
+  missing_accent | 2
+  wrong_accent   | 2
+  wrong_ending   | 4
+  misplaced_word | 4
+  wrong_word     | 10
+  missing_word   | 10
+  extra_word     | 10
+}
+
+const min_stem_size = 2
+const max_ending_size = 4
+
+// A word that's ready to be compared many times. In `chars`, each accent follows its letter.
+pub type Spelling { chars: List<Char>, letters: List<Char> }
+
+pub fn Spelling.new(word: Str) -> Spelling {
+  chars = unicode.nfd(word).char_list()
+  Spelling { chars, letters: chars.filter(char => not is_accent(char)) }
+}
+
+// This leaves out the marks of other scripts, such as Devanagari's, which are vowels.
+fn is_accent(char: Char) -> Bool { char is '\u{300}'..='\u{36f}' }
+
+// Returns the mistake in writing one word for another, or none if they're the same.
+pub fn compare(written: Spelling, expected: Spelling) -> Label? {
+  if written.letters != expected.letters {
+    return if share_a_stem(written.letters, expected.letters) { :wrong_ending } else { :wrong_word }
+  }
+
+  if written.chars == expected.chars { return none }
+  if is_subsequence(written.chars, expected.chars) { :missing_accent } else { :wrong_accent }
+}
+
+// There's no dictionary, so this goes by spelling alone.
+fn share_a_stem(a: [Char], b: [Char]) -> Bool {
+  shorter = min(a.size, b.size)
+  var stem = 0
+  while stem < shorter and a[stem] == b[stem] { stem += 1 }
+
+  stem >= min_stem_size and 2 * stem > shorter and max(a.size, b.size) - stem <= max_ending_size
+}
+
+fn is_subsequence(part: [Char], whole: [Char]) -> Bool {
+  var found = 0
+  for char in whole {
+    if part.get(found) == char { found += 1 }
+  }
+
+  found == part.size
+}
