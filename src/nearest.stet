@@ -1,0 +1,239 @@
+// Finds the cheapest corrections that turn an answer into one of a graph's sentences.
+//
+// This is an A* search that walks the graph and the answer together. A misplaced word takes two
+// steps, in either order: it's lifted from the answer, and it's placed at a node. The search is
+// guided by a table of edit distances in which those two steps needn't pair up.
+import ./corrections { Correction, Insertion }
+import ./graph { Graph }
+import ./labels { Label, Spelling }
+import ./words
+
+// With moves, the exact problem is NP-hard. If it takes more visits than this, the search starts
+// again without them, and then its table is exact and leads straight to the end.
+const max_visits = 200_000
+
+const half_move = Label.misplaced_word.penalty / 2
+
+pub fn find(target: Graph, answer: [Text], visit_limit: Int = max_visits) -> List<Correction> {
+  require answer.size <= words.max_words
+
+  with_moves = Search(target, answer, allows_moves: true).run(visit_limit)
+  with_moves
+    else Search(target, answer, allows_moves: false).run(none)
+    else panic("every graph has a sentence")
+}
+
+// A set of the answer's words, with a bit for each.
+type WordSet = u64
+
+fn only(at: Size) -> WordSet { u64(1) << at }
+
+// ## The tables
+
+// Each list has an item for each node.
+type Search {
+  target: read Graph,
+  answer: [Text],
+  mistakes: List<List<Label?>> = [],  // in writing each of the answer's words for the node's
+  placeable: List<WordSet> = [],      // the words that could be placed there, or further on
+  estimates: List<List<Int>> = [],    // the least that it can cost to finish, from each position
+}
+
+fn Search.new(target: Graph, answer: [Text], allows_moves: Bool) -> Search {
+  var search = Search { target, answer }
+  search.compare_words()
+  if allows_moves {
+    search.find_placeable()
+  } else {
+    search.placeable = List.filled(target.nodes.size, u64(0))
+  }
+
+  for node in 0..target.nodes.size { search.estimates.push(search.estimates_for(node)) }
+
+  search
+}
+
+fn Search.compare_words(edit self) {
+  written = @answer.map(word => Spelling(word))
+  var by_word = Map<Text, List<Label?>>()
+  for node in @target.nodes {
+    :word(word, _) = node else {
+      @mistakes.push([])
+      continue
+    }
+
+    @mistakes.push(by_word.get_or_insert_by(word, () => {
+      expected = Spelling(word)
+      written.map(spelling => labels.compare(spelling, expected))
+    }))
+  }
+}
+
+fn Search.find_placeable(edit self) {
+  for index, node in @target.nodes {
+    var found: WordSet = match node {
+      :end => 0
+      :word(_, next) => @placeable[next]
+      :fork(first, second) => @placeable[first] | @placeable[second]
+    }
+
+    for at, mistake in @mistakes[index] {
+      if mistake != :wrong_word { found |= only(at) }
+    }
+
+    @placeable.push(found)
+  }
+}
+
+fn Search.is_movable(self, at: Size) -> Bool { @placeable[@target.start] & only(at) != 0 }
+
+fn Search.spelling_cost(self, node: Size, at: Size) -> Int { @mistakes[node][at]?.penalty else 0 }
+
+fn Search.can_place(self, node: Size, from: Size) -> Bool {
+  @is_movable(from) and @mistakes[node][from] != :wrong_word
+}
+
+fn Search.estimates_for(self, node: Size) -> List<Int> {
+  size = @answer.size
+  var row = match @target.nodes[node] {
+    :end => List.filled_by(size + 1, at => (size - at) * Label.extra_word.penalty)
+    :fork(first, second) =>
+      List.filled_by(size + 1, at => min(@estimates[first][at], @estimates[second][at]))
+    :word(_, next) => {
+      var to_supply = Label.missing_word.penalty
+      for from in 0..size {
+        if @can_place(node, from) {
+          to_supply = min(to_supply, half_move + @spelling_cost(node, from))
+        }
+      }
+
+      List.filled_by(size + 1, at => {
+        supplied = to_supply + @estimates[next][at]
+        if at == size {
+          supplied
+        } else {
+          min(supplied, @spelling_cost(node, at) + @estimates[next][at + 1])
+        }
+      })
+    }
+  }
+
+  for at in reverse 0..size {
+    to_skip = if @is_movable(at) { half_move } else { Label.extra_word.penalty }
+    row[at] = min(row[at], to_skip + row[at + 1])
+  }
+
+  row
+}
+
+// ## The search
+
+// `at` is the answer's next word. The words in `moving` have made one of their two steps, so those
+// before `at` have been lifted, and the others have been placed.
+data Position { node: Size, at: Size, moving: WordSet }
+
+type Step = begin | branch | pair | drop | supply | lift | place(from: Size)
+data Visit { position: Position, cost: Int, step: Step, previous: Size }
+
+// Calls `take_step` with each step that's possible, where it leads and what it costs.
+fn Search.each_step(self, here: Position, take_step: fn(Step, Position, Int)) {
+  Position { node, at, moving } = here
+  has_word = at < @answer.size
+  if has_word and moving & only(at) != 0 {
+    return take_step(:lift, Position { node, at: at + 1, moving: moving ^ only(at) }, half_move)
+  }
+
+  if @target.nodes[node] is :fork(first, second) {
+    take_step(:branch, Position { ..here, node: second }, 0)
+    return take_step(:branch, Position { ..here, node: first }, 0)
+  }
+
+  if has_word {
+    take_step(:drop, Position { ..here, at: at + 1 }, Label.extra_word.penalty)
+    if @is_movable(at) {
+      take_step(:lift, Position { node, at: at + 1, moving: moving ^ only(at) }, half_move)
+    }
+  }
+
+  :word(_, next) = @target.nodes[node] else return
+  take_step(:supply, Position { ..here, node: next }, Label.missing_word.penalty)
+  for from in 0..@answer.size {
+    is_free = if moving & only(from) == 0 { from > at } else { from < at }
+    if is_free and @can_place(node, from) {
+      placed = Position { node: next, at, moving: moving ^ only(from) }
+      take_step(:place(from), placed, half_move + @spelling_cost(node, from))
+    }
+  }
+
+  if has_word {
+    take_step(:pair, Position { node: next, at: at + 1, moving }, @spelling_cost(node, at))
+  }
+}
+
+// The least that it can cost to finish, or none if a lifted word has nowhere left to go.
+fn Search.estimate(self, position: Position) -> Int? {
+  stranded = position.moving & ~@placeable[position.node]
+  if stranded.trailing_zeros() < position.at { return none }
+  max(@estimates[position.node][position.at], half_move * position.moving.count_ones())
+}
+
+fn Search.run(self, visit_limit: Int?) -> List<Correction>? {
+  start = Position { node: @target.start, at: 0, moving: 0 }
+  goal = Position { node: 0, at: @answer.size, moving: 0 }
+  var visits: List<Visit> = [Visit { position: start, cost: 0, step: :begin, previous: 0 }]
+  var cheapest = Map.of_pairs([(start, 0)]), queue = Heap<Lead>()
+  queue.push(Lead { total: 0, visit: 0 }, is_better)
+
+  while queue.pop(is_better) is some(lead) {
+    visit = visits[lead.visit]
+    if visit.position == goal { return @corrections_up_to(visits, lead.visit) }
+    if visit_limit is some(limit) and visits.size > limit { return none }
+    if cheapest.get(visit.position) != visit.cost { continue }
+
+    @each_step(visit.position, (step, position, step_cost) => {
+      cost = visit.cost + step_cost
+      remaining = @estimate(position) else return
+      if cheapest.get(position) is some(known) and known <= cost { return }
+      cheapest[position] = cost
+      queue.push(Lead { total: cost + remaining, visit: visits.size }, is_better)
+      visits.push(Visit { position, cost, step, previous: lead.visit })
+    })
+  }
+
+  none
+}
+
+data Lead { total: Int, visit: Size }
+
+// A tie goes to the latest visit. So the search follows one of many equal paths to its end, and
+// prefers the steps that `each_step` gives last, such as the tutor's first alternative.
+fn is_better(a: Lead, b: Lead) -> Bool { (a.total, b.visit) < (b.total, a.visit) }
+
+// ## The result
+
+fn Search.corrections_up_to(self, visits: [Visit], last: Size) -> List<Correction> {
+  var found = List<Correction>(), visit = visits[last]
+  while visit.step is not :begin {
+    previous = visits[visit.previous]
+    if @correction_for(previous.position, visit.step) is some(correction) { found.push(correction) }
+    visit = previous
+  }
+
+  found.reversed()
+}
+
+fn Search.correction_for(self, here: Position, step: Step) -> Correction? {
+  if step is :drop { return Correction { labels: [:extra_word], remove: here.at } }
+  :word(word, _) = @target.nodes[here.node] else return none
+  insert = Insertion { word, before: here.at }
+  match step {
+    :begin | :branch | :drop | :lift => none
+    :supply => Correction { labels: [:missing_word], insert }
+    :pair => Correction { labels: [try @mistakes[here.node][here.at]], remove: here.at, insert }
+    :place(from) => {
+      var all: List<Label> = [:misplaced_word]
+      if @mistakes[here.node][from] is some(mistake) { all.push(mistake) }
+      Correction { labels: all, remove: from, insert }
+    }
+  }
+}

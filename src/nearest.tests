@@ -1,0 +1,98 @@
+import random
+import ./notation
+import ./samples
+
+// Describes each correction as its labels and the word that it inserts, or else removes.
+fn explain(pattern: Str, text: Str, visit_limit: Int = max_visits) -> Text {
+  answer = words.split(text)
+  find(Graph(notation.parse(pattern)), answer, visit_limit)
+    .map(correction => {
+      word = correction.insert?.word else answer[correction.remove else panic("it does nothing")]
+      "{correction.labels.map(label => label.name).join("+")} {word}"
+    })
+    .join(", ")
+}
+
+const car = `{ayer} [yo] compré _ un (coche|carro) [rojo]`
+
+test "each kind of mistake gets its label" {
+  expect explain(car, "compré un carro ayer") == ""
+  expect explain(car, "ayer compre un coche") == "missing_accent compré"
+  expect explain(car, "ayer compré una coche roja") == "wrong_ending un, wrong_ending rojo"
+  expect explain(car, "compré un ayer coche") == "misplaced_word ayer"
+  expect explain(car, "ayer compré coche") == "missing_word un"
+  expect explain(car, "ayer compré un un coche") == "extra_word un"
+  expect explain(car, "ayer compré un auto") == "wrong_word coche"
+}
+
+test "an optional word in the wrong place is moved, and not dropped" {
+  expect explain(car, "ayer rojo compré un coche") == "misplaced_word rojo"
+  expect explain(car, "ayer roja compré un coche") == "misplaced_word+wrong_ending rojo"
+}
+
+test "a phrase in the wrong place keeps the alternative that the student chose" {
+  expect explain("(hoy|esta tarde) no voy a salir", "no voy a salir esta tarde")
+    == "misplaced_word esta, misplaced_word tarde"
+}
+
+test "a search that runs out of visits carries on without moves" {
+  expect explain("a b c d", "b c d a", visit_limit: 1) == "missing_word a, extra_word a"
+}
+
+test "the last of 64 words can be moved, among billions of billions of sentences" {
+  pattern = List.filled_by(64, at => "(a{at}xxxxx|b{at}xxxxx)").join(" ")
+  answer = List.filled_by(64, at => "b{(at + 1) % 64}xxxxx").join(" ")
+  expect explain(pattern, answer) == "misplaced_word b0xxxxx"
+}
+
+// ## A slow model
+
+// What it costs to write one of the samples' words for another.
+fn model_spelling(written: Str, expected: Str) -> Int {
+  if written == expected { return 0 }
+  match (written, expected) {
+    ("el", "él") | ("él", "el") => 2
+    ("rojo", "roja") | ("roja", "rojo") => 4
+    else => 10
+  }
+}
+
+// Tries every way to give each of the sentence's words one of the answer's `unused` words, or none.
+// A word stays where it is only if it's after the last one that stayed.
+fn model_distance(answer: [Text], sentence: [Text], unused: [Int], last_stayed: Int) -> Int {
+  [expected, ..] = sentence else return 10 * unused.size
+  var best = 10 + model_distance(answer, sentence[1..], unused, last_stayed)
+  for at in unused {
+    spelling = model_spelling(answer[at], expected)
+    others = unused.filter(other => other != at)
+    if at > last_stayed {
+      best = min(best, spelling + model_distance(answer, sentence[1..], others, at))
+    }
+
+    if spelling < 10 {
+      best = min(best, 4 + spelling + model_distance(answer, sentence[1..], others, last_stayed))
+    }
+  }
+
+  best
+}
+
+test "no sentence in the full list is nearer" (seed: u64) {
+  var rng = random.new(seed)
+  sample = samples.any_pattern(edit rng, 5)
+  answer = samples.any_answer(edit rng, sample)
+  found = find(Graph(notation.parse(sample.text)), answer)
+  positions = List.filled_by(answer.size, at => Int(at))
+  distances = sample.sentences.map(sentence => model_distance(answer, sentence, positions, -1))
+  expect distances.min() == corrections.total_penalty(found)
+}
+
+test "the corrections give a sentence in the full list, with or without moves" (seed: u64) {
+  var rng = random.new(seed)
+  sample = samples.any_pattern(edit rng, 9)
+  answer = samples.any_answer(edit rng, sample)
+  for visit_limit in [0, max_visits] {
+    found = find(Graph(notation.parse(sample.text)), answer, visit_limit)
+    expect sample.sentences.has(corrections.apply(found, answer))
+  }
+}
