@@ -1,0 +1,44 @@
+// Gives an answer its mark. A mark depends only on the pattern and the answer's words.
+import json { Json }
+import ./corrections { Correction }
+import ./graph { Graph }
+import ./labels { Label }
+import ./nearest
+
+pub const full_marks = 100
+
+pub type Score = Int where 0 <= it <= full_marks
+
+pub data Mark {
+  score: Score,
+  words: List<Text>,
+  corrections: List<Correction>,
+  nearest: List<Text>,
+}
+
+pub Mark is Json
+
+pub fn mark(target: Graph, answer: [Text]) -> Mark {
+  if target.allows(answer) { return perfect(answer) }
+
+  // The search only proposes corrections, and `allows` has the last word.
+  found = nearest.find(target, answer)
+  corrected = corrections.apply(found, answer)
+  penalty = corrections.total_penalty(found)
+  if not target.allows(corrected) or penalty <= 0 { panic("the search's corrections are wrong") }
+
+  score = score_for(penalty, max(answer.size, corrected.size))
+  Mark { score, words: answer, corrections: found, nearest: corrected }
+}
+
+pub fn perfect(answer: [Text]) -> Mark {
+  Mark { score: full_marks, words: answer, corrections: [], nearest: answer }
+}
+
+// Each word is worth an equal share. This rounds down, so that the smallest mistake shows.
+fn score_for(penalty: Int, word_count: Size) -> Score {
+  require penalty > 0
+
+  worth = word_count * Label.wrong_word.penalty
+  if penalty >= worth { 0 } else { full_marks * (worth - penalty) / worth }
+}

@@ -1,0 +1,37 @@
+import random
+import ./notation
+import ./samples
+import ./words
+
+fn mark_text(pattern: Str, answer: Str) -> Mark {
+  mark(Graph(notation.parse(pattern)), words.split(answer))
+}
+
+test "a mistake costs a share of one word" {
+  for (answer, score) in [
+    ("Yo compré un coche rojo.", 100),
+    ("yo compre un coche rojo", 96),
+    ("yo compré un coche roja", 92),
+    ("yo compré un rojo coche", 92),
+    ("yo compré un coche", 80),
+    ("yo compré un coche azul", 80),
+    ("yo compré un coche muy rojo", 83),
+    ("no lo sé", 0),
+    ("", 0),
+  ] {
+    expect mark_text("yo compré un coche rojo", answer).score == score
+  }
+}
+
+test "one accent in the longest sentence loses a mark" {
+  expect mark_text("sí ".repeat(64), "sí ".repeat(63) + "si").score == 99
+}
+
+test "just the sentences in the full list get full marks" (seed: u64) {
+  var rng = random.new(seed)
+  sample = samples.any_pattern(edit rng)
+  answer = samples.any_answer(edit rng, sample)
+  given = mark_text(sample.text, answer.join(" "))
+  expect (given.score == 100) == sample.sentences.has(answer)
+  expect sample.sentences.has(given.nearest)
+}
