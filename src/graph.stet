@@ -96,17 +96,3 @@ pub fn Graph.allows(self, sentence: [Text]) -> Bool {
 
   finishes[@start][0]
 }
-
-// The number of words in the longest sentence.
-pub fn Graph.longest(self) -> Int {
-  var longest = List<Int>()
-  for node in @nodes {
-    longest.push(match node {
-      :end => 0
-      :word(_, next) => longest[next] + 1
-      :fork(first, second) => max(longest[first], longest[second])
-    })
-  }
-
-  longest[@start]
-}

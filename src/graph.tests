@@ -20,8 +20,6 @@ test "a movable phrase goes to either end or to a slot, and is used once" {
   ] {
     expect not car.allows(words.split(wrong))
   }
-
-  expect car.longest() == 5
 }
 
 test "a graph is far smaller than its list of sentences" {
@@ -38,7 +36,8 @@ test "a graph allows just the sentences in the full list" (seed: u64) {
   sample = samples.any_pattern(edit rng)
   graph = graph_of(sample.text)
   expect sample.sentences.all(sentence => graph.allows(sentence))
-  expect sample.sentences.map(sentence => sentence.size).max() == graph.longest()
+  expect sample.sentences.map(sentence => sentence.size).max()
+    == notation.parse(sample.text).longest()
   for _ in 0..10 {
     answer = samples.any_answer(edit rng, sample)
     expect graph.allows(answer) == sample.sentences.has(answer)

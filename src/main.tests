@@ -128,3 +128,55 @@ test "when two tutors define one name at once, only one succeeds" {
     expect replies.count(reply => error_code(reply) == 409) == 1
   })
 }
+
+test "a bad pattern is explained, and isn't saved" {
+  with_server(() => {
+    expect send("marta", define("car", "un (coche"))
+      .contains(`"code":-32602,"message":"in the pattern, at 1:10: expected )"`)
+    expect error_code(send("ann", mark("un coche"))) == 404
+  })
+}
+
+// ## Marking
+
+fn with_car_exercise(scenario: fn()) {
+  with_server(() => {
+    expect send("marta", define("car", `{ayer} [yo] compré _ un (coche|carro) [rojo]`)) == done
+    scenario()
+  })
+}
+
+fn mark(answer: Str) -> Text {
+  call("mark", json.object().text("exercise", "car").text("answer", answer))
+}
+
+fn homework(answers: [Str]) -> Text { json.raw_list(answers.map(answer => mark(answer))) }
+
+fn scores(reply: Str) -> List<Int?> {
+  json.parse(reply).root().items().map(response => response.at("result").at("score").as_int())
+}
+
+test "a mark lists its corrections, and the sentence that they give" {
+  with_car_exercise(() => {
+    expect json.parse(send("ann", mark("Ayer compre un carro."))).at("result").json()
+      == `{"score":95,"words":["ayer","compre","un","carro"],`
+        + `"corrections":[{"labels":["missing_accent"],"remove":1,"insert":{"word":"compré","before":1}}],`
+        + `"nearest":["ayer","compré","un","carro"]}`
+  })
+}
+
+test "a batch gets its marks in order, and a bad call doesn't spoil the rest" {
+  with_car_exercise(() => {
+    reply = send("ann", homework([
+      "Compré un coche ayer",
+      "a ".repeat(65),
+      "ayer compré un rojo coche",
+      "",
+    ]))
+    expect scores(reply) == [100, none, 92, 0]
+  })
+}
+
+test "nothing is marked for a stranger" {
+  with_car_exercise(() => { expect error_code(send("stranger", mark("un coche"))) == 401 })
+}

@@ -13,3 +13,14 @@ pub data Part { pattern: Pattern, is_movable: Bool }
 pub fn can_lead(parts: [Part], index: Size) -> Bool {
   parts[index].is_movable or parts[..index].all(earlier => earlier.is_movable)
 }
+
+// The number of words in the longest sentence.
+pub fn Pattern.longest(self) -> Int {
+  match self {
+    :nothing => 0
+    :word(_) => 1
+    :then(first, second) => first.longest() + second.longest()
+    :either(first, second) => max(first.longest(), second.longest())
+    :shuffle(parts) => parts.sum(part => part.pattern.longest())
+  }
+}

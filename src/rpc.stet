@@ -11,6 +11,7 @@ pub table Code    | number: Int {
   invalid_params  | -32602
   not_signed_in   | 401
   forbidden       | 403
+  not_found       | 404
   conflict        | 409
   too_many        | 429
   try_later       | 503

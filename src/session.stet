@@ -47,6 +47,13 @@ fn owner_of(token: Str, tokens: config.Tokens, socket: net.ConnId) -> Text {
 
 pub fn Session.is_signed_in(self) -> Bool { @user is not :nobody }
 
+pub fn Session.name(self) -> Text fails Refusal {
+  match @user {
+    :tutor(name) | :student(name) => name
+    :nobody => fail Refusal(:not_signed_in, "sign in first")
+  }
+}
+
 // Returns the tutor's name, and refuses anyone else.
 pub fn Session.tutor(self) -> Text fails Refusal {
   match @user {

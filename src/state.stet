@@ -35,6 +35,10 @@ pub State is saved_state.Stored {
   }
 }
 
+pub fn State.exercise(self, name: Str) -> Exercise fails Refusal {
+  @exercises.get(name) else fail Refusal(:not_found, "there's no such exercise")
+}
+
 // Repeating a definition does nothing, so a call whose response was lost can be sent again.
 pub fn State.define(edit self, name: ExerciseName, exercise: Exercise) fails Refusal {
   if @exercises.get(name) is some(existing) {

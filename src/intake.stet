@@ -1,0 +1,32 @@
+// Turns the text of a pattern or an answer into what marking needs, or explains why it can't.
+import ./graph { Graph }
+import ./notation
+import ./rpc { Refusal }
+import ./words { max_word_size, max_words }
+
+pub fn read_pattern(text: Str) -> Graph fails Refusal {
+  source = notation.parse(text) catch e {
+    fail Refusal(:invalid_params, "in the pattern, at {e.line}:{e.column}: {e.message}")
+  }
+
+  // Otherwise the pattern would allow a sentence that `read_answer` refuses.
+  if source.longest() > max_words {
+    fail Refusal(:invalid_params, "the pattern allows a sentence of over {max_words} words")
+  }
+
+  Graph(source) catch _ {
+    fail Refusal(:invalid_params, "the pattern has too many movable phrases for its size")
+  }
+}
+
+pub fn read_answer(text: Str) -> List<Text> fails Refusal {
+  answer = words.split(text)
+  if answer.size > max_words or answer.any(word => word.size > max_word_size) {
+    fail Refusal(
+      :invalid_params,
+      "an answer may have {max_words} words, of {max_word_size} bytes each",
+    )
+  }
+
+  answer
+}
