@@ -1,6 +1,7 @@
 // The saved data, and the rules that every change to it has to follow.
 import server/saved_state
 import server/store
+import ./questions { Questions }
 import ./rpc { Refusal }
 
 const max_exercises_per_tutor = 10_000
@@ -20,6 +21,7 @@ ExerciseIndexes is store.Indexes<Text, Exercise> {
 
 pub type State {
   exercises: store.Table<Text, Exercise, store.InMemory, ExerciseIndexes> = store.Table(),
+  pub questions: Questions = Questions(),
 }
 
 pub State is store.Tables
@@ -32,6 +34,11 @@ pub State is saved_state.Stored {
     kept_exercises_are_fixed =
       tx.keeps_rule("an exercise is never changed or removed", exercises_are_fixed)
     proved require kept_exercises_are_fixed
+
+    moved_forward = after.questions.only_moved_forward(before.questions)
+    kept_moved_forward =
+      tx.keeps_rule("a question only moves forward, and a ruling is final", moved_forward)
+    proved require kept_moved_forward
   }
 }
 

@@ -1,0 +1,116 @@
+// The questions for tutors. A question's key is its wording, so a wording can't have two.
+import server/store
+import ./marking { Mark }
+import ./rpc { Refusal }
+
+const max_open_per_sender = 10_000
+
+// An exercise's name, and an answer's words with spaces between them.
+pub type Wording = (Text, Text)
+
+pub table Stage | is_open: Bool {
+  unasked       | true
+  asked         | true
+  accepted      | false
+  rejected      | false
+}
+
+// While a question is open, `mark` is what the pattern alone gives, and only the tutor sees it.
+pub data Question { id: Text, tutor: Text, first_sender: Text, mark: Mark, stage: Stage }
+
+// An answer that needs the tutor's ruling.
+pub data Referral { exercise: Text, tutor: Text, sender: Text, mark: Mark }
+
+pub fn Referral.wording(self) -> Wording { (@exercise, @mark.words.join(" ")) }
+
+data Indexes {
+  id: store.Index<Text>,
+  open_by_sender: store.Index<Text>,
+  open_by_tutor: store.Index<(Text, Text)>,
+}
+
+Indexes is store.Indexes<Wording, Question> {
+  fn add_keys(edit self, _wording: Wording, question: Question) {
+    @id.add_unique(question.id)
+    if question.stage.is_open {
+      @open_by_sender.add(question.first_sender)
+      @open_by_tutor.add((question.tutor, question.id))
+    }
+  }
+}
+
+pub type Questions { rows: store.Table<Wording, Question, store.InMemory, Indexes> = store.Table() }
+
+pub Questions is store.Tables
+
+pub fn Questions.new() -> Questions { Questions {} }
+
+// ## The rule for every change
+
+pub fn Questions.only_moved_forward(self, before: Questions) -> Bool {
+  @rows.all_changes(before.rows, (_, earlier, later) => is_forward(earlier, later))
+}
+
+fn is_forward(earlier: Question?, later: Question?) -> Bool {
+  was = earlier else return true
+  now = later else return false
+  now.id == was.id and now.tutor == was.tutor and match was.stage {
+    :unasked => true
+    :asked => now.stage is not :unasked
+    :accepted | :rejected => now == was
+  }
+}
+
+// ## Reading
+
+pub fn Questions.about(self, wording: Wording) -> Question? { @rows.get(wording) }
+
+// Another tutor's question is refused in the same way as one that doesn't exist.
+pub fn Questions.for_tutor(self, tutor: Str, id: Str) -> (Wording, Question) fails Refusal {
+  if @rows.find(it => it.id, id) is some(found) and found.1.tutor == tutor { return found }
+  fail Refusal(:not_found, "you have no such question")
+}
+
+// The oldest come first. `after` is the id of the last one that the caller has seen, or "".
+pub fn Questions.open_for(self, tutor: Str, after: Str, limit: Size) -> List<(Wording, Question)> {
+  @rows.all_by(it => it.open_by_tutor).under(tutor).after((tutor, after)).limit(limit).to_list()
+}
+
+// ## Changing
+
+// Returns the question about this wording, which is new only if there was none. Returns none if
+// the sender has too many open.
+pub fn Questions.refer(
+  edit self,
+  referral: Referral,
+  new_id: Str,
+  quota: Int = max_open_per_sender,
+) -> Question? {
+  wording = referral.wording()
+  if @rows.get(wording) is some(existing) { return existing }
+  if @rows.count_by(it => it.open_by_sender, referral.sender) >= quota { return none }
+
+  question = Question {
+    id: new_id,
+    tutor: referral.tutor,
+    first_sender: referral.sender,
+    mark: referral.mark,
+    stage: :unasked,
+  }
+
+  @rows.insert(wording, question)
+  question
+}
+
+// Repeating a ruling does nothing, and reversing one is refused.
+pub fn Questions.rule(edit self, tutor: Str, id: Str, accept: Bool) fails Refusal {
+  (wording, question) = @for_tutor(tutor, id)
+  stage: Stage = if accept { :accepted } else { :rejected }
+  if question.stage == stage { return }
+  if not question.stage.is_open {
+    fail Refusal(:conflict, "that wording is already {question.stage.name}")
+  }
+
+  mark = if accept { marking.perfect(question.mark.words) } else { question.mark }
+  @rows.put(wording, Question { ..question, stage, mark })
+}

@@ -1,0 +1,36 @@
+fn referral(word: Str, sender: Str = "ann") -> Referral {
+  mark = Mark { score: 0, words: [word], corrections: [], nearest: ["coche"] }
+  Referral { exercise: "car", tutor: "marta", sender, mark }
+}
+
+test "a sender's quota counts only their own open questions" {
+  var all = Questions()
+  expect all.refer(referral("auto"), "1", quota: 1)?.id == "1"
+  expect all.refer(referral("carro"), "2", quota: 1) is none
+  expect all.refer(referral("auto"), "3", quota: 1)?.id == "1"
+  expect all.refer(referral("buga", "bob"), "4", quota: 1)?.id == "4"
+  all.rule("marta", "1", true)
+  expect all.refer(referral("carro"), "5", quota: 1)?.id == "5"
+}
+
+test "open questions are listed oldest first, a page at a time" {
+  var all = Questions()
+  for at, word in ["d", "c", "b", "a"] { _ = all.refer(referral(word), "{at}") }
+  all.rule("marta", "1", false)
+  expect all.open_for("marta", "", 2).map(found => found.1.id) == ["0", "2"]
+  expect all.open_for("marta", "2", 2).map(found => found.1.id) == ["3"]
+  expect all.open_for(each("mart", "pierre"), "", 2).is_empty()
+}
+
+test "the rule refuses to reopen, reverse, renumber or remove a question" {
+  var all = Questions()
+  unasked = all.refer(referral("auto"), "1") else panic("there's room")
+  asked = Question { ..unasked, stage: :asked }
+  rejected = Question { ..unasked, stage: :rejected }
+  expect is_forward(unasked, asked) and is_forward(asked, rejected)
+  expect not is_forward(asked, unasked)
+  expect not is_forward(asked, Question { ..asked, id: "2" })
+  expect not is_forward(asked, none)
+  expect not is_forward(rejected, Question { ..rejected, stage: :accepted })
+  expect not is_forward(rejected, Question { ..rejected, mark: marking.perfect(["auto"]) })
+}
