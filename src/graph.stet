@@ -96,3 +96,7 @@ pub fn Graph.allows(self, sentence: [Text]) -> Bool {
 
   finishes[@start][0]
 }
+
+pub fn Graph.has_word(self, wanted: Str) -> Bool {
+  @nodes.any(node => node is :word(word, _) and word == wanted)
+}

@@ -1,7 +1,7 @@
 // These tests run the real main on a simulated network, disk and clock.
 import json
 import tasks
-import server/scenarios { checkpoint, power_loss, send_sigterm, start, write_bytes }
+import server/scenarios { checkpoint, power_loss, send_sigterm, set_disk_fault, start, write_bytes }
 
 with scenarios
 
@@ -159,7 +159,7 @@ fn scores(reply: Str) -> List<Int?> {
 test "a mark lists its corrections, and the sentence that they give" {
   with_car_exercise(() => {
     expect json.parse(send("ann", mark("Ayer compre un carro."))).at("result").json()
-      == `{"score":95,"words":["ayer","compre","un","carro"],`
+      == `{"status":"marked","score":95,"words":["ayer","compre","un","carro"],`
         + `"corrections":[{"labels":["missing_accent"],"remove":1,"insert":{"word":"compré","before":1}}],`
         + `"nearest":["ayer","compré","un","carro"]}`
   })
@@ -179,4 +179,73 @@ test "a batch gets its marks in order, and a bad call doesn't spoil the rest" {
 
 test "nothing is marked for a stranger" {
   with_car_exercise(() => { expect error_code(send("stranger", mark("un coche"))) == 401 })
+}
+
+// ## Questions
+
+const auto = "ayer compré un auto"
+
+fn score(reply: Str) -> Int? { json.parse(reply).at("result").at("score").as_int() }
+
+// Sends an answer that has to wait, and returns its question's id.
+fn refer(connection: Str, answer: Str) -> Text {
+  json.parse(send(connection, mark(answer))).at("result").at("question").text()
+}
+
+fn rule(question: Str, accept: Bool) -> Text {
+  call("rule", json.object().text("question", question).bool("accept", accept))
+}
+
+fn open_wordings(connection: Str) -> List<Text> {
+  reply = json.parse(send(connection, call("questions", json.object())))
+  reply.at("result").items().map(review => review.at("wording").text())
+}
+
+test "an unfamiliar wording waits, while the rest of its batch is marked" {
+  with_car_exercise(() => {
+    reply =
+      send("ann", homework([auto, "ayer compré un coche", "¡Ayer compré un AUTO!", "no lo sé"]))
+    expect scores(reply) == [none, 100, none, 0]
+    expect reply.count(`{"status":"waiting","question":"` + refer("bob", auto)) == 2
+    expect open_wordings("marta") == [auto]
+  })
+}
+
+test "a ruling gives everyone the same mark, and is final" {
+  with_car_exercise(() => {
+    (accept, expected) = each((true, 100), (false, 75))
+    question = refer("ann", auto)
+    expect send("marta", rule(question, accept)) == done
+    expect send("marta", rule(question, accept)) == done
+    expect error_code(send("marta", rule(question, not accept))) == 409
+    expect open_wordings("marta").is_empty()
+    first = send("bob", mark(auto))
+    expect score(first) == expected
+
+    power_loss()
+    start([])
+    connect("again", "ann")
+    expect send("again", mark("Ayer, compre\u{301} un auto.")) == first
+  })
+}
+
+test "only the exercise's tutor sees a question or rules on it" {
+  with_car_exercise(() => {
+    question = refer("ann", auto)
+    expect error_code(send("ann", rule(question, true))) == 403
+    expect error_code(send("ann", call("questions", json.object()))) == 403
+    expect error_code(send("pierre", rule(question, true))) == 404
+    expect open_wordings("pierre").is_empty()
+    expect open_wordings("marta") == [auto]
+  })
+}
+
+test "a full disk fails only the answers that need a new question" {
+  with_car_exercise(() => {
+    set_disk_fault(:full)
+    reply = send("ann", homework([auto, "ayer compré un coche"]))
+    expect scores(reply) == [none, 100]
+    expect reply.contains(`"code":503`)
+    expect open_wordings("marta").is_empty()
+  })
 }

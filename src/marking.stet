@@ -6,6 +6,7 @@ import ./labels { Label }
 import ./nearest
 
 pub const full_marks = 100
+const min_near_miss_score = 50
 
 pub type Score = Int where 0 <= it <= full_marks
 
@@ -41,4 +42,14 @@ fn score_for(penalty: Int, word_count: Size) -> Score {
 
   worth = word_count * Label.wrong_word.penalty
   if penalty >= worth { 0 } else { full_marks * (worth - penalty) / worth }
+}
+
+// Whether this is a near miss with unfamiliar wording, which only the tutor can judge.
+pub fn Mark.needs_tutor(self, target: Graph) -> Bool {
+  // In a very short answer, one word can be more than half of the score.
+  is_near = @score >= min_near_miss_score or @corrections.size == 1
+  is_near and @corrections.any(correction => {
+    discards_word = correction.labels.any(label => label is :wrong_word | :extra_word)
+    discards_word and correction.remove is some(at) and not target.has_word(@words[at])
+  })
 }

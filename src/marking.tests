@@ -35,3 +35,31 @@ test "just the sentences in the full list get full marks" (seed: u64) {
   expect (given.score == 100) == sample.sentences.has(answer)
   expect sample.sentences.has(given.nearest)
 }
+
+fn goes_to_tutor(pattern: Str, answer: Str) -> Bool {
+  mark_text(pattern, answer).needs_tutor(Graph(notation.parse(pattern)))
+}
+
+test "a near miss with an unfamiliar word goes to the tutor" {
+  expect goes_to_tutor(
+    "yo compré un coche",
+    each("yo compré un auto", "yo me compré un coche", "yo adquirí un auto"),
+  )
+  expect goes_to_tutor("coche", "auto")
+}
+
+test "familiar mistakes and distant answers don't go to the tutor" {
+  for answer in [
+    "yo compré un coche",
+    "yo compre una coche",
+    "yo un coche compré",
+    "yo compré",
+    "yo yo compré un coche",
+    "yo compré yo coche",
+    "yo vendí mi auto",
+    "no lo sé",
+    "",
+  ] {
+    expect not goes_to_tutor("yo compré un coche", answer)
+  }
+}

@@ -5,25 +5,59 @@ import json { Json }
 import server/rules
 import ./intake
 import ./marking { Mark }
+import ./questions { Referral }
 import ./rpc { Call, Outcome, Refusal }
 import ./session { Role, Session }
 import ./state { database, Exercise, ExerciseName, Notation, Prompt }
+import ./views { MarkResult }
 
-pub fn run(edit session: Session, message: rpc.Message) -> Outcome {
-  :call(call) = message else return :error(Refusal(:invalid_request, "this isn't JSON-RPC 2.0"))
-  dispatch(edit session, call) catch e {
+const questions_per_page = 100
+
+type Progress = done(Outcome) | referred(Referral)
+
+// Runs the calls in order, and then saves all of their new questions at once, so that a batch of
+// homework waits for the disk no more than one time.
+pub fn run_all(edit session: Session, messages: [rpc.Message]) -> List<Outcome> {
+  progress = messages.map(message => run(edit session, message))
+  if progress.all(each => each is :done(_)) {
+    return finish(progress, _ => panic("nothing was referred"))
+  }
+
+  database.change(rules.no_caller(), (saved, tx) => {
+    finish(progress, referral => match saved.questions.refer(referral, tx.new_id()) {
+      some(question) => rpc.result(views.mark_result(question))
+      none => :error(Refusal(:too_many, "too many of your answers are waiting for a tutor"))
+    })
+  }) catch failure {
+    refusal = unsaved(failure)
+    finish(progress, _ => :error(refusal))
+  }
+}
+
+fn finish(progress: [Progress], refer: fn(Referral) -> Outcome) -> List<Outcome> {
+  progress.map(each => match each {
+    :done(outcome) => outcome
+    :referred(referral) => refer(referral)
+  })
+}
+
+fn run(edit session: Session, message: rpc.Message) -> Progress {
+  dispatch(edit session, message) catch e {
     match e {
-      Refusal(refusal) => :error(refusal)
-      error.Error(failure) => :error(unsaved(failure))
+      Refusal(refusal) => :done(:error(refusal))
+      error.Error(failure) => :done(:error(unsaved(failure)))
     }
   }
 }
 
-fn dispatch(edit session: Session, call: Call) -> Outcome {
+fn dispatch(edit session: Session, message: rpc.Message) -> Progress {
+  :call(call) = message else fail Refusal(:invalid_request, "this isn't JSON-RPC 2.0")
   match call.method {
-    "sign_in" => sign_in(edit session, call.read_params<SignInParams>())
-    "define" => define(session.tutor(), call.read_params<DefineParams>())
+    "sign_in" => :done(sign_in(edit session, call.read_params<SignInParams>()))
     "mark" => mark(session.name(), call.read_params<MarkParams>())
+    "define" => :done(define(session.tutor(), call.read_params<DefineParams>()))
+    "questions" => :done(list_questions(session.tutor(), call.read_params<QuestionsParams>()))
+    "rule" => :done(rule(session.tutor(), call.read_params<RuleParams>()))
     else => fail Refusal(:unknown_method, "there's no such method")
   }
 }
@@ -58,11 +92,37 @@ fn define(tutor: Str, params: DefineParams) -> Outcome {
 type Answer = Text where it.size <= 32_000
 data MarkParams is Json { exercise: ExerciseName, answer: Answer }
 
-fn mark(_caller: Str, params: MarkParams) -> Outcome {
+fn mark(sender: Str, params: MarkParams) -> Progress {
   exercise = database.state().exercise(params.exercise)
+  (given, needs_tutor) = compute(() => {
+    target = intake.read_pattern(exercise.pattern)
+    by_pattern = marking.mark(target, intake.read_answer(params.answer))
+    (by_pattern, by_pattern.needs_tutor(target))
+  })
+
+  if not needs_tutor { return :done(rpc.result(MarkResult.marked(given))) }
+
+  referral = Referral { exercise: params.exercise, tutor: exercise.tutor, sender, mark: given }
+  known = database.state().questions.about(referral.wording()) else return :referred(referral)
+  :done(rpc.result(views.mark_result(known)))
+}
+
+type QuestionId = Text where it.size <= 100
+data QuestionsParams is Json { after: QuestionId = "" }
+
+fn list_questions(tutor: Str, params: QuestionsParams) -> Outcome {
+  saved = database.state()
   rpc.result(
-    compute(
-      () => marking.mark(intake.read_pattern(exercise.pattern), intake.read_answer(params.answer))
-    )
+    views.reviews(saved, saved.questions.open_for(tutor, params.after, questions_per_page))
   )
+}
+
+data RuleParams is Json { question: QuestionId, accept: Bool }
+
+fn rule(tutor: Str, params: RuleParams) -> Outcome {
+  database.change(
+    rules.no_caller(),
+    (saved, _) => saved.questions.rule(tutor, params.question, params.accept),
+  )
+  rpc.result(true)
 }

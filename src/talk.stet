@@ -29,7 +29,7 @@ pub fn handle_connection(edit connection: listener.Connection, accounts: Account
 
     // This closes the connection, since the client may be speaking some other protocol.
     frame = rpc.parse(line) catch refusal { return connection.send(rpc.error_line(refusal)) }
-    connection.send(frame.reply(frame.messages.map(message => methods.run(edit session, message))))
+    connection.send(frame.reply(methods.run_all(edit session, frame.messages)))
     if not session.is_signed_in() { return }
     connection.idle_timeout = idle_timeout
   }
