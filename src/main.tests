@@ -1,7 +1,9 @@
 // These tests run the real main on a simulated network, disk and clock.
 import json
 import tasks
-import server/scenarios { checkpoint, power_loss, send_sigterm, set_disk_fault, start, write_bytes }
+import server/scenarios {
+  checkpoint, power_loss, send_sigterm, set_disk_fault, start, wait, write_bytes,
+}
 
 with scenarios
 
@@ -247,5 +249,52 @@ test "a full disk fails only the answers that need a new question" {
     expect scores(reply) == [none, 100]
     expect reply.contains(`"code":503`)
     expect open_wordings("marta").is_empty()
+  })
+}
+
+// ## Late marks
+
+// Returns the messages that have arrived unasked.
+fn receive(connection: Str) -> List<Text> {
+  write_bytes(connection, "", 1s).bytes().utf8_lossy().lines().map(line => "{line}")
+}
+
+test "everyone who waits gets the mark once, however long the tutor takes" {
+  with_car_exercise(() => {
+    question = refer("ann", auto)
+    _ = send("bob", homework([auto, auto, "ayer compré un automóvil"]))
+    expect receive("ann").is_empty()
+
+    wait(20m, jumps: 5)
+    connect("later", "marta")
+    expect send("later", rule(question, true)) == done
+    news = receive("ann")
+    expect news.size == 1 and receive("bob") == news
+    expect news[0].starts_with(
+      `{"jsonrpc":"2.0","method":"marked","params":{"question":"`
+        + question
+        + `","mark":{"score":100,`
+    )
+
+    expect send("later", rule(refer("bob", "ayer compré un automóvil"), false)) == done
+    expect receive("bob").size == 1 and receive("ann").is_empty()
+  })
+}
+
+test "an answer that arrives with the ruling gets its mark exactly once" {
+  with_car_exercise(() => {
+    question = refer("ann", auto)
+    (reply, _) = simulate(
+      only: [],
+      () => tasks.all(() => send("bob", mark(auto)), () => send("marta", rule(question, true))),
+    )
+    expect (reply + receive("bob").join("")).count(`"score":100`) == 1
+  })
+}
+
+test "a client that waits for nothing is dropped after five silent minutes" {
+  with_server(() => {
+    wait(6m)
+    expect write_bytes("ann", "", 1s).is_closed()
   })
 }

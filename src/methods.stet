@@ -5,7 +5,7 @@ import json { Json }
 import server/rules
 import ./intake
 import ./marking { Mark }
-import ./questions { Referral }
+import ./questions { Question, Referral }
 import ./rpc { Call, Outcome, Refusal }
 import ./session { Role, Session }
 import ./state { database, Exercise, ExerciseName, Notation, Prompt }
@@ -13,39 +13,45 @@ import ./views { MarkResult }
 
 const questions_per_page = 100
 
-type Progress = done(Outcome) | referred(Referral)
+type Progress = done(Outcome) | needs_question(Referral) | has_question(Question)
 
 // Runs the calls in order, and then saves all of their new questions at once, so that a batch of
-// homework waits for the disk no more than one time.
+// homework waits for the disk only one time.
 pub fn run_all(edit session: Session, messages: [rpc.Message]) -> List<Outcome> {
-  progress = messages.map(message => run(edit session, message))
-  if progress.all(each => each is :done(_)) {
-    return finish(progress, _ => panic("nothing was referred"))
-  }
-
-  database.change(rules.no_caller(), (saved, tx) => {
-    finish(progress, referral => match saved.questions.refer(referral, tx.new_id()) {
-      some(question) => rpc.result(views.mark_result(question))
-      none => :error(Refusal(:too_many, "too many of your answers are waiting for a tutor"))
-    })
-  }) catch failure {
-    refusal = unsaved(failure)
-    finish(progress, _ => :error(refusal))
-  }
-}
-
-fn finish(progress: [Progress], refer: fn(Referral) -> Outcome) -> List<Outcome> {
+  progress = open_questions(messages.map(message => run(edit session, message)))
   progress.map(each => match each {
     :done(outcome) => outcome
-    :referred(referral) => refer(referral)
+    :needs_question(_) => :error(unsaved())
+    :has_question(question) => {
+      if question.stage.is_open { session.awaited.add(question.id) }
+      rpc.result(views.mark_result(question))
+    }
   })
+}
+
+// If the questions can't be saved, this returns the list as it was.
+fn open_questions(take progress: List<Progress>) -> List<Progress> {
+  if not progress.any(each => each is :needs_question(_)) { return progress }
+  database.change(rules.no_caller(), (saved, tx) => progress.map(each => {
+    :needs_question(referral) = each else return each
+    match saved.questions.refer(referral, tx.new_id()) {
+      some(question) => Progress.has_question(question)
+      none => :done(:error(Refusal(:too_many, "too many of your answers are waiting for a tutor")))
+    }
+  })) catch failure {
+    Log.line("can't save new questions: {failure}")
+    progress
+  }
 }
 
 fn run(edit session: Session, message: rpc.Message) -> Progress {
   dispatch(edit session, message) catch e {
     match e {
       Refusal(refusal) => :done(:error(refusal))
-      error.Error(failure) => :done(:error(unsaved(failure)))
+      error.Error(failure) => {
+        Log.line("can't save a change: {failure}")
+        :done(:error(unsaved()))
+      }
     }
   }
 }
@@ -63,8 +69,7 @@ fn dispatch(edit session: Session, message: rpc.Message) -> Progress {
 }
 
 // Every call is safe to repeat, so the client needn't know whether the change was saved.
-fn unsaved(failure: error.Error) -> Refusal {
-  Log.line("can't save a change: {failure}")
+fn unsaved() -> Refusal {
   Refusal(:try_later, "that may not have been saved, so send it again")
 }
 
@@ -103,8 +108,8 @@ fn mark(sender: Str, params: MarkParams) -> Progress {
   if not needs_tutor { return :done(rpc.result(MarkResult.marked(given))) }
 
   referral = Referral { exercise: params.exercise, tutor: exercise.tutor, sender, mark: given }
-  known = database.state().questions.about(referral.wording()) else return :referred(referral)
-  :done(rpc.result(views.mark_result(known)))
+  known = database.state().questions.about(referral.wording()) else return :needs_question(referral)
+  :has_question(known)
 }
 
 type QuestionId = Text where it.size <= 100

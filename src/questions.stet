@@ -39,7 +39,10 @@ Indexes is store.Indexes<Wording, Question> {
   }
 }
 
-pub type Questions { rows: store.Table<Wording, Question, store.InMemory, Indexes> = store.Table() }
+pub type Questions {
+  rows: store.Table<Wording, Question, store.InMemory, Indexes> = store.Table(),
+  pub readonly ruling_count: Int = 0,
+}
 
 pub Questions is store.Tables
 
@@ -64,6 +67,8 @@ fn is_forward(earlier: Question?, later: Question?) -> Bool {
 // ## Reading
 
 pub fn Questions.about(self, wording: Wording) -> Question? { @rows.get(wording) }
+
+pub fn Questions.with_id(self, id: Str) -> Question? { (try @rows.find(it => it.id, id)).1 }
 
 // Another tutor's question is refused in the same way as one that doesn't exist.
 pub fn Questions.for_tutor(self, tutor: Str, id: Str) -> (Wording, Question) fails Refusal {
@@ -113,4 +118,5 @@ pub fn Questions.rule(edit self, tutor: Str, id: Str, accept: Bool) fails Refusa
 
   mark = if accept { marking.perfect(question.mark.words) } else { question.mark }
   @rows.put(wording, Question { ..question, stage, mark })
+  @ruling_count += 1
 }

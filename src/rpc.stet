@@ -81,6 +81,10 @@ pub fn Frame.reply(self, outcomes: [Outcome]) -> Text {
 // The line for an error that belongs to no call.
 pub fn error_line(refusal: Refusal) -> Text { "{response("null", :error(refusal))}\n" }
 
+pub fn notification_line<T: Json>(method: Str, params: T) -> Text {
+  "{envelope().text("method", method).put("params", params).finish()}\n"
+}
+
 fn envelope() -> json.Writer { json.object().text("jsonrpc", "2.0") }
 
 fn response(id_json: Str, outcome: Outcome) -> Text {

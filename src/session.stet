@@ -1,7 +1,8 @@
-// Who is on a connection, and what they may do.
+// Who is on a connection, what they may do, and what they're waiting for.
 import net
 import server/auth_throttle
 import server/config
+import ./awaited { Awaited }
 import ./rpc { Refusal }
 
 pub data Accounts { tutors: config.Tokens, students: config.Tokens }
@@ -18,7 +19,12 @@ pub fn Accounts.from_env() -> Accounts {
 
 type User = nobody | student(Text) | tutor(Text)
 
-pub type Session { socket: net.ConnId, accounts: read Accounts, user: User = :nobody }
+pub type Session {
+  socket: net.ConnId,
+  accounts: read Accounts,
+  user: User = :nobody,
+  pub awaited: Awaited = Awaited(),
+}
 
 pub fn Session.new(socket: net.ConnId, accounts: Accounts) -> Session {
   Session { socket, accounts }

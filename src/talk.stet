@@ -1,13 +1,16 @@
-// Handles one connection: it reads each line, runs its calls and sends the reply.
+// Handles one connection: it answers each line, and between lines it sends any news.
 import net
 import tasks
 import server/listener
 import ./methods
 import ./rpc { Refusal }
 import ./session { Accounts, Session }
+import ./state { database }
+import ./views { LateMark }
 
 const max_line_size = 1 << 20
 const max_first_line_size = 4 << 10
+const max_unread_size = 8 * max_line_size
 const sign_in_timeout = 30s
 const idle_timeout = 5m
 
@@ -23,15 +26,43 @@ pub const options: listener.Options = listener.Options {
 pub fn handle_connection(edit connection: listener.Connection, accounts: Accounts) {
   var session = Session(connection.socket, accounts)
   loop {
-    connection.mark_idle()
-    line =
-      connection.read_line(if session.is_signed_in() { max_line_size } else { max_first_line_size })
+    send_late_marks(edit connection, edit session)
+    line = next_line(edit connection, session) else continue
 
     // This closes the connection, since the client may be speaking some other protocol.
-    frame = rpc.parse(line) catch refusal { return connection.send(rpc.error_line(refusal)) }
-    connection.send(frame.reply(methods.run_all(edit session, frame.messages)))
+    frame = rpc.parse(line) catch refusal { return send(edit connection, rpc.error_line(refusal)) }
+    send(edit connection, frame.reply(methods.run_all(edit session, frame.messages)))
     if not session.is_signed_in() { return }
-    connection.idle_timeout = idle_timeout
+  }
+}
+
+// Both sides write when they like, so each would wait forever if neither read meanwhile.
+fn send(edit connection: listener.Connection, lines: Str) {
+  connection.send_while_reading(lines, max_unread_size)
+}
+
+// Returns none if there may be something to send first.
+fn next_line(edit connection: listener.Connection, session: Session) -> List<u8>? {
+  connection.mark_idle()
+  if not session.is_signed_in() { return connection.read_line(max_first_line_size) }
+
+  // A tutor may take days. TCP keepalive drops a client that has gone.
+  connection.idle_timeout = if session.awaited.is_empty() { idle_timeout } else { forever }
+  awaited = session.awaited
+  news = database.watch(saved => awaited.may_have_news(saved.questions)) catch _ {
+    fail listener.EndReason.aborted
+  }
+
+  connection.read_line_or(max_line_size, news.key, () => news.is_due())
+}
+
+fn send_late_marks(edit connection: listener.Connection, edit session: Session) {
+  ruled = session.awaited.take_ruled(database.state().questions)
+  for question in ruled {
+    send(edit connection, rpc.notification_line("marked", LateMark {
+      question: question.id,
+      mark: question.mark,
+    }))
   }
 }
 

@@ -17,6 +17,9 @@ pub fn mark_result(question: Question) -> MarkResult {
   }
 }
 
+pub data LateMark { question: Text, mark: Mark }
+pub LateMark is Json
+
 // A question as its tutor sees it.
 pub data Review { question: Text, exercise: Text, prompt: Text, wording: Text, mark: Mark }
 pub Review is Json
