@@ -2,7 +2,7 @@
 import json
 import tasks
 import server/scenarios {
-  checkpoint, power_loss, send_sigterm, set_disk_fault, start, wait, write_bytes,
+  checkpoint, close, power_loss, send_sigterm, set_disk_fault, start, wait, write_bytes,
 }
 
 with scenarios
@@ -296,5 +296,83 @@ test "a client that waits for nothing is dropped after five silent minutes" {
   with_server(() => {
     wait(6m)
     expect write_bytes("ann", "", 1s).is_closed()
+  })
+}
+
+// ## Callbacks
+
+const attend = `{"jsonrpc":"2.0","id":1,"method":"attend"}`
+
+fn callback_count(lines: Str) -> Int { lines.count(`"method":"review"`) }
+
+test "a callback goes only to the exercise's tutor, with the wording and its nearest sentence" {
+  with_car_exercise(() => {
+    for tutor in ["marta", "pierre"] { expect send(tutor, attend).contains(`{"unanswered":0}`) }
+    expect error_code(send("ann", attend)) == 403
+    question = refer("ann", auto)
+
+    [line] = receive("marta") else panic("expected one callback")
+    callback = json.parse(line)
+    expect callback.at("id").text() == question and callback.at("method").text() == "review"
+    expect callback.at("params").at("wording").text() == auto
+    expect callback.at("params").at("mark").at("nearest").json() == `["ayer","compré","un","coche"]`
+    expect receive("pierre").is_empty() and receive("ann").is_empty()
+  })
+}
+
+test "when several students send one wording at once, the tutor is asked once" {
+  with_car_exercise(() => {
+    _ = send("marta", attend)
+    ids = simulate(
+      only: [],
+      () => tasks.map(["ann", "bob", "pierre"], sender => refer(sender, auto)),
+    )
+    expect Set.of(ids).size == 1
+    expect receive("marta").size == 1
+  })
+}
+
+test "a question waits for its tutor, and isn't asked again after a restart" {
+  with_car_exercise(() => {
+    _ = refer("ann", auto)
+    expect receive("marta").is_empty()
+    expect callback_count(send("marta", attend)) == 1
+
+    power_loss()
+    start([])
+    connect("again", "marta")
+    expect send("again", attend) == `{"jsonrpc":"2.0","id":1,"result":{"unanswered":1}}`
+    expect callback_count(send("again", mark(auto))) == 0
+    expect open_wordings("again") == [auto]
+  })
+}
+
+test "a tutor's newest connection takes over the callbacks" {
+  with_car_exercise(() => {
+    _ = send("marta", attend)
+    connect("phone", "marta")
+    _ = send("phone", attend)
+    _ = refer("ann", auto)
+    expect receive("marta") == [`{"jsonrpc":"2.0","method":"replaced","params":{}}`]
+    expect callback_count(receive("phone").join("")) == 1
+  })
+}
+
+// This runs many times, with a crash, a power failure or a disk fault at each step in turn.
+test "whatever fails, a question is never lost, and never asked twice" {
+  with_car_exercise(() => {
+    _ = send("marta", attend)
+    (reply, early) = simulate(() => (send("ann", mark(auto)), receive("marta")))
+    late = receive("marta")
+    close("marta")
+
+    connect("again", "marta")
+    if reply.contains(`"waiting"`) { expect open_wordings("again") == [auto] }
+    question = refer("again", auto)
+    if reply.contains(`"waiting"`) { expect reply.contains(question) }
+
+    resumed = send("again", attend)
+    expect callback_count((early + late).join("") + resumed) <= 1
+    expect callback_count(resumed) + resumed.count(`"unanswered":1`) == 1
   })
 }

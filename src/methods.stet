@@ -62,6 +62,7 @@ fn dispatch(edit session: Session, message: rpc.Message) -> Progress {
     "sign_in" => :done(sign_in(edit session, call.read_params<SignInParams>()))
     "mark" => mark(session.name(), call.read_params<MarkParams>())
     "define" => :done(define(session.tutor(), call.read_params<DefineParams>()))
+    "attend" => :done(attend(edit session))
     "questions" => :done(list_questions(session.tutor(), call.read_params<QuestionsParams>()))
     "rule" => :done(rule(session.tutor(), call.read_params<RuleParams>()))
     else => fail Refusal(:unknown_method, "there's no such method")
@@ -110,6 +111,15 @@ fn mark(sender: Str, params: MarkParams) -> Progress {
   referral = Referral { exercise: params.exercise, tutor: exercise.tutor, sender, mark: given }
   known = database.state().questions.about(referral.wording()) else return :needs_question(referral)
   :has_question(known)
+}
+
+data Attending is Json { unanswered: Int }
+
+fn attend(edit session: Session) -> Outcome {
+  tutor = session.tutor()
+  session.attendance =
+    database.change(rules.no_caller(), (saved, tx) => saved.attend(tutor, tx.new_id()))
+  rpc.result(Attending { unanswered: database.state().questions.unanswered_count(tutor) })
 }
 
 type QuestionId = Text where it.size <= 100

@@ -27,11 +27,13 @@ data Indexes {
   id: store.Index<Text>,
   open_by_sender: store.Index<Text>,
   open_by_tutor: store.Index<(Text, Text)>,
+  unasked_by_tutor: store.Index<(Text, Text)>,
 }
 
 Indexes is store.Indexes<Wording, Question> {
   fn add_keys(edit self, _wording: Wording, question: Question) {
     @id.add_unique(question.id)
+    if question.stage is :unasked { @unasked_by_tutor.add((question.tutor, question.id)) }
     if question.stage.is_open {
       @open_by_sender.add(question.first_sender)
       @open_by_tutor.add((question.tutor, question.id))
@@ -81,6 +83,18 @@ pub fn Questions.open_for(self, tutor: Str, after: Str, limit: Size) -> List<(Wo
   @rows.all_by(it => it.open_by_tutor).under(tutor).after((tutor, after)).limit(limit).to_list()
 }
 
+pub fn Questions.has_unasked(self, tutor: Str) -> Bool { not @unasked(tutor, 1).is_empty() }
+
+fn Questions.unasked(self, tutor: Str, limit: Size) -> List<Wording> {
+  @rows.all_by(it => it.unasked_by_tutor).under(tutor).limit(limit).keys()
+}
+
+// How many the tutor has been asked, and hasn't ruled on.
+pub fn Questions.unanswered_count(self, tutor: Str) -> Int {
+  @rows.all_by(it => it.open_by_tutor).under(tutor).count()
+    - @rows.all_by(it => it.unasked_by_tutor).under(tutor).count()
+}
+
 // ## Changing
 
 // Returns the question about this wording, which is new only if there was none. Returns none if
@@ -105,6 +119,22 @@ pub fn Questions.refer(
 
   @rows.insert(wording, question)
   question
+}
+
+// Records that the tutor is being asked their oldest new questions, and returns those.
+pub fn Questions.ask(edit self, tutor: Str, limit: Size) -> List<(Wording, Question)> {
+  var asked = List<(Wording, Question)>()
+  for wording in @unasked(tutor, limit) {
+    question = @rows.get(wording) else panic("the index lists a missing question")
+    if question.stage is not :unasked or question.tutor != tutor {
+      panic("the index lists the wrong question")
+    }
+
+    @rows.put(wording, Question { ..question, stage: :asked })
+    asked.push((wording, question))
+  }
+
+  asked
 }
 
 // Repeating a ruling does nothing, and reversing one is refused.

@@ -81,6 +81,10 @@ pub fn Frame.reply(self, outcomes: [Outcome]) -> Text {
 // The line for an error that belongs to no call.
 pub fn error_line(refusal: Refusal) -> Text { "{response("null", :error(refusal))}\n" }
 
+pub fn request_line<T: Json>(id: Str, method: Str, params: T) -> Text {
+  "{envelope().text("id", id).text("method", method).put("params", params).finish()}\n"
+}
+
 pub fn notification_line<T: Json>(method: Str, params: T) -> Text {
   "{envelope().text("method", method).put("params", params).finish()}\n"
 }

@@ -4,6 +4,7 @@ import server/auth_throttle
 import server/config
 import ./awaited { Awaited }
 import ./rpc { Refusal }
+import ./state { Attendance }
 
 pub data Accounts { tutors: config.Tokens, students: config.Tokens }
 
@@ -24,6 +25,7 @@ pub type Session {
   accounts: read Accounts,
   user: User = :nobody,
   pub awaited: Awaited = Awaited(),
+  pub attendance: Attendance? = none,
 }
 
 pub fn Session.new(socket: net.ConnId, accounts: Accounts) -> Session {

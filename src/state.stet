@@ -22,6 +22,10 @@ ExerciseIndexes is store.Indexes<Text, Exercise> {
 pub type State {
   exercises: store.Table<Text, Exercise, store.InMemory, ExerciseIndexes> = store.Table(),
   pub questions: Questions = Questions(),
+
+  // For each tutor, the id of their latest `attend` call, whose connection gets the callbacks. An
+  // older connection may be dead without our knowing.
+  attendances: store.Table<Text, Text> = store.Table(),
 }
 
 pub State is store.Tables
@@ -58,4 +62,15 @@ pub fn State.define(edit self, name: ExerciseName, exercise: Exercise) fails Ref
   }
 
   @exercises.insert(name, exercise)
+}
+
+pub data Attendance { tutor: Text, id: Text }
+
+pub fn State.attend(edit self, tutor: Str, new_id: Str) -> Attendance {
+  @attendances.put(tutor, new_id)
+  Attendance { tutor, id: new_id }
+}
+
+pub fn State.is_latest(self, attendance: Attendance) -> Bool {
+  @attendances.get(attendance.tutor) == attendance.id
 }

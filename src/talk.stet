@@ -3,10 +3,10 @@ import net
 import tasks
 import server/listener
 import ./methods
+import ./news
 import ./rpc { Refusal }
 import ./session { Accounts, Session }
 import ./state { database }
-import ./views { LateMark }
 
 const max_line_size = 1 << 20
 const max_first_line_size = 4 << 10
@@ -26,7 +26,13 @@ pub const options: listener.Options = listener.Options {
 pub fn handle_connection(edit connection: listener.Connection, accounts: Accounts) {
   var session = Session(connection.socket, accounts)
   loop {
-    send_late_marks(edit connection, edit session)
+    callbacks = news.take_callbacks(edit session) catch failure {
+      Log.line("can't save that a tutor was asked: {failure}")
+      return send(edit connection, rpc.error_line(Refusal(:try_later, "callbacks have stopped")))
+    }
+
+    for message in callbacks + news.take_late_marks(edit session) { send(edit connection, message) }
+
     line = next_line(edit connection, session) else continue
 
     // This closes the connection, since the client may be speaking some other protocol.
@@ -47,23 +53,12 @@ fn next_line(edit connection: listener.Connection, session: Session) -> List<u8>
   if not session.is_signed_in() { return connection.read_line(max_first_line_size) }
 
   // A tutor may take days. TCP keepalive drops a client that has gone.
-  connection.idle_timeout = if session.awaited.is_empty() { idle_timeout } else { forever }
-  awaited = session.awaited
-  news = database.watch(saved => awaited.may_have_news(saved.questions)) catch _ {
+  connection.idle_timeout = if news.is_expected(session) { forever } else { idle_timeout }
+  watch = database.watch(saved => news.may_be_due(session, saved)) catch _ {
     fail listener.EndReason.aborted
   }
 
-  connection.read_line_or(max_line_size, news.key, () => news.is_due())
-}
-
-fn send_late_marks(edit connection: listener.Connection, edit session: Session) {
-  ruled = session.awaited.take_ruled(database.state().questions)
-  for question in ruled {
-    send(edit connection, rpc.notification_line("marked", LateMark {
-      question: question.id,
-      mark: question.mark,
-    }))
-  }
+  connection.read_line_or(max_line_size, watch.key, () => watch.is_due())
 }
 
 pub fn send_goodbye(socket: net.Conn, reason: listener.EndReason) {
