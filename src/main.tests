@@ -376,3 +376,56 @@ test "whatever fails, a question is never lost, and never asked twice" {
     expect callback_count(resumed) + resumed.count(`"unanswered":1`) == 1
   })
 }
+
+fn respond(question: Str, member: Str, value: Str) -> Text {
+  json.object().text("jsonrpc", "2.0").text("id", question).raw(member, value).finish()
+}
+
+test "the response to a callback is the ruling" {
+  with_car_exercise(() => {
+    (accept, expected) = each((true, 100), (false, 75))
+    _ = send("marta", attend)
+    question = refer("ann", auto)
+    expect receive("marta").size == 1
+    expect send("marta", respond(question, "result", "\{\"accept\":{accept}}")) == ""
+    expect receive("ann").map(line => json.parse(line).at("params").at("mark").at("score").int())
+      == [expected]
+  })
+}
+
+test "an error, a malformed response or someone else's response leaves the question open" {
+  with_car_exercise(() => {
+    question = refer("ann", auto)
+    _ = send("marta", attend)
+    expect send("marta", respond(question, "error", `{"code":1,"message":"not now"}`)) == ""
+    for (user, result, code) in [
+      ("marta", `{}`, -32602),
+      ("ann", `{"accept":true}`, 403),
+      ("pierre", `{"accept":true}`, 404),
+    ] {
+      notice = json.parse(send(user, respond(question, "result", result)))
+      expect notice.at("method").text() == "response_refused"
+      expect error_code(notice.at("params").json()) == code
+    }
+
+    expect open_wordings("marta") == [auto]
+  })
+}
+
+test "when opposite rulings race, everyone gets the mark from the one that was confirmed" {
+  with_car_exercise(() => {
+    question = refer("ann", auto)
+    connect("phone", "marta")
+    (accepted, rejected) = simulate(
+      only: [],
+      () => tasks.all(
+        () => send("marta", rule(question, true)),
+        () => send("phone", rule(question, false)),
+      ),
+    )
+    expect (accepted == done) != (rejected == done)
+    expected = if accepted == done { 100 } else { 75 }
+    expect score(send("bob", mark(auto))) == expected
+    expect receive("ann").join("").count("\"score\":{expected},") == 1
+  })
+}

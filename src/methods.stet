@@ -57,7 +57,12 @@ fn run(edit session: Session, message: rpc.Message) -> Progress {
 }
 
 fn dispatch(edit session: Session, message: rpc.Message) -> Progress {
-  :call(call) = message else fail Refusal(:invalid_request, "this isn't JSON-RPC 2.0")
+  call = match message {
+    :call(sent) => sent
+    :response(response) => return :done(answer_callback(session.tutor(), response))
+    :invalid => fail Refusal(:invalid_request, "this isn't JSON-RPC 2.0")
+  }
+
   match call.method {
     "sign_in" => :done(sign_in(edit session, call.read_params<SignInParams>()))
     "mark" => mark(session.name(), call.read_params<MarkParams>())
@@ -140,4 +145,13 @@ fn rule(tutor: Str, params: RuleParams) -> Outcome {
     (saved, _) => saved.questions.rule(tutor, params.question, params.accept),
   )
   rpc.result(true)
+}
+
+data Ruling is Json { accept: Bool }
+
+// A callback's id is its question's. If the tutor responds with an error, the question stays open.
+fn answer_callback(tutor: Str, response: rpc.Response) -> Outcome {
+  ruling = rpc.decode<Ruling>(response.result else return rpc.result(false))
+  question = QuestionId.of(response.id) else fail Refusal(:not_found, "you have no such question")
+  rule(tutor, RuleParams { question, accept: ruling.accept })
 }

@@ -24,7 +24,10 @@ pub fn Refusal.new(code: Code, message: Str) -> Refusal { Refusal { code, messag
 // A call with no id is a notification, which gets no response.
 pub data Call { id: RawJson?, method: Text, params: Text }
 
-pub type Message = call(Call) | invalid
+// The client's response to one of our requests. It has no result if it reports an error.
+pub data Response { id: Text, result: Text? }
+
+pub type Message = call(Call) | response(Response) | invalid
 pub data Frame { messages: List<Message>, is_batch: Bool }
 pub type Outcome = result(RawJson) | error(Refusal)
 
@@ -49,33 +52,49 @@ fn read_message(node: json.Node) -> Message {
     else => return :invalid
   }
 
+  if node.get("method") is none { return read_response(node) }
   method = node.at("method").as_text() else return :invalid
   :call(Call { id, method, params: node.get("params")?.json() else "\{}" })
 }
 
-pub fn Call.read_params<T: Json + Owned>(self) -> T fails Refusal {
-  json.decode_strict<T>(@params) catch e { fail Refusal(:invalid_params, e.public_message()) }
+fn read_response(node: json.Node) -> Message {
+  id = node.at("id").as_text() else return :invalid
+  if (node.get("result") is none) == (node.get("error") is none) { return :invalid }
+  :response(Response { id, result: node.get("result")?.json() })
+}
+
+pub fn Call.read_params<T: Json + Owned>(self) -> T fails Refusal { decode<T>(@params) }
+
+pub fn decode<T: Json + Owned>(text: Str) -> T fails Refusal {
+  json.decode_strict<T>(text) catch e { fail Refusal(:invalid_params, e.public_message()) }
 }
 
 // ## Writing
 
 pub fn result<T: Json>(value: T) -> Outcome { :result(json.encode_raw(value)) }
 
-// Returns the line that answers this frame, given an outcome for each of its messages. It's empty
+// Returns the lines that answer this frame, given an outcome for each of its messages. It's empty
 // if none of them needs a response.
 pub fn Frame.reply(self, outcomes: [Outcome]) -> Text {
   require outcomes.size == @messages.size
 
-  var responses = List<Text>()
+  var responses = List<Text>(), notices = ""
   for at, message in @messages {
     match message {
       :call(call) => if call.id is some(id) { responses.push(response(id.text(), outcomes[at])) }
+      :response(theirs) => {
+        // JSON-RPC has no response to a response, but the client has to know that it failed.
+        if outcomes[at] is :error(refusal) {
+          params = json.object().text("id", theirs.id).object("error", error_object(refusal))
+          notices.add(notification_line("response_refused", params.finish_raw()))
+        }
+      }
       :invalid => responses.push(response("null", outcomes[at]))
     }
   }
 
-  if responses.is_empty() { return "" }
-  if @is_batch { "{json.raw_list(responses)}\n" } else { "{responses[0]}\n" }
+  if responses.is_empty() { return notices }
+  if @is_batch { "{json.raw_list(responses)}\n{notices}" } else { "{responses[0]}\n{notices}" }
 }
 
 // The line for an error that belongs to no call.
@@ -95,9 +114,10 @@ fn response(id_json: Str, outcome: Outcome) -> Text {
   start = envelope().raw("id", id_json)
   match outcome {
     :result(value) => start.json("result", value).finish()
-    :error(refusal) => {
-      details = json.object().int("code", refusal.code.number).text("message", refusal.message)
-      start.object("error", details).finish()
-    }
+    :error(refusal) => start.object("error", error_object(refusal)).finish()
   }
+}
+
+fn error_object(refusal: Refusal) -> json.Writer {
+  json.object().int("code", refusal.code.number).text("message", refusal.message)
 }

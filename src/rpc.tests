@@ -3,7 +3,7 @@ fn echo(line: Str) -> Text {
   frame = parse(line)
   frame.reply(frame.messages.map(message => match message {
     :call(call) => result(call.method)
-    :invalid => Outcome.error(Refusal(:invalid_request, "bad"))
+    :response(_) | :invalid => Outcome.error(Refusal(:invalid_request, "bad"))
   })).trim_end()
 }
 
