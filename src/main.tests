@@ -231,6 +231,18 @@ test "a ruling gives everyone the same mark, and is final" {
   })
 }
 
+test "a rejected wording is corrected toward an accepted one, and later rulings don't change it" {
+  with_car_exercise(() => {
+    expect send("marta", rule(refer("ann", "ayer compré una auto"), false)) == done
+    expect send("marta", rule(refer("pierre", auto), true)) == done
+    expect send("marta", rule(refer("marta", "ayer compre un auto"), false)).starts_with(done)
+
+    reply = send("bob", homework(["ayer compre un auto", "ayer compré una auto"]))
+    expect scores(reply) == [95, 65]
+    expect reply.contains(`"nearest":["ayer","compré","un","auto"]`)
+  })
+}
+
 test "only the exercise's tutor sees a question or rules on it" {
   with_car_exercise(() => {
     question = refer("ann", auto)

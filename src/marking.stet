@@ -1,9 +1,10 @@
-// Gives an answer its mark. A mark depends only on the pattern and the answer's words.
+// Gives an answer its mark. Nothing here depends on who sent it, or when.
 import json { Json }
 import ./corrections { Correction }
 import ./graph { Graph }
 import ./labels { Label }
 import ./nearest
+import ./pattern
 
 pub const full_marks = 100
 const min_near_miss_score = 50
@@ -30,6 +31,19 @@ pub fn mark(target: Graph, answer: [Text]) -> Mark {
 
   score = score_for(penalty, max(answer.size, corrected.size))
   Mark { score, words: answer, corrections: found, nearest: corrected }
+}
+
+// A rejected wording may be just an accent away from one that the tutor accepted, and then it
+// shouldn't lose a whole word.
+pub fn Mark.or_nearer(take self, accepted: [List<Text>]) -> Mark {
+  var best = self
+  for sentence in accepted {
+    target = Graph(pattern.exactly(sentence)) catch _ { panic("one sentence's graph is small") }
+    other = mark(target, best.words)
+    if other.score > best.score { best = other }
+  }
+
+  best
 }
 
 pub fn perfect(answer: [Text]) -> Mark {

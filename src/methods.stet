@@ -5,7 +5,7 @@ import json { Json }
 import server/rules
 import ./intake
 import ./marking { Mark }
-import ./questions { Question, Referral }
+import ./questions { Question, Referral, Ruling }
 import ./rpc { Call, Outcome, Refusal }
 import ./session { Role, Session }
 import ./state { database, Exercise, ExerciseName, Notation, Prompt }
@@ -140,18 +140,30 @@ fn list_questions(tutor: Str, params: QuestionsParams) -> Outcome {
 data RuleParams is Json { question: QuestionId, accept: Bool }
 
 fn rule(tutor: Str, params: RuleParams) -> Outcome {
+  ruling: Ruling = if params.accept {
+    :accept
+  } else {
+    :reject(mark_if_rejected(tutor, params.question))
+  }
+
   database.change(
     rules.no_caller(),
-    (saved, _) => saved.questions.rule(tutor, params.question, params.accept),
+    (saved, _) => saved.questions.rule(tutor, params.question, ruling),
   )
   rpc.result(true)
 }
 
-data Ruling is Json { accept: Bool }
+fn mark_if_rejected(tutor: Str, id: Str) -> Mark {
+  ((exercise, _), question) = database.state().questions.for_tutor(tutor, id)
+  accepted = database.state().questions.accepted_sentences(exercise)
+  compute(() => question.mark.or_nearer(accepted))
+}
+
+data ReviewResult is Json { accept: Bool }
 
 // A callback's id is its question's. If the tutor responds with an error, the question stays open.
 fn answer_callback(tutor: Str, response: rpc.Response) -> Outcome {
-  ruling = rpc.decode<Ruling>(response.result else return rpc.result(false))
+  review = rpc.decode<ReviewResult>(response.result else return rpc.result(false))
   question = QuestionId.of(response.id) else fail Refusal(:not_found, "you have no such question")
-  rule(tutor, RuleParams { question, accept: ruling.accept })
+  rule(tutor, RuleParams { question, accept: review.accept })
 }

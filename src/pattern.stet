@@ -24,3 +24,9 @@ pub fn Pattern.longest(self) -> Int {
     :shuffle(parts) => parts.sum(part => part.pattern.longest())
   }
 }
+
+// The pattern that allows only this sentence.
+pub fn exactly(sentence: [Text]) -> Pattern {
+  [first, ..] = sentence else return :nothing
+  :then(:word(first), exactly(sentence[1..]))
+}

@@ -17,6 +17,9 @@ pub table Stage | is_open: Bool {
 
 // While a question is open, `mark` is what the pattern alone gives, and only the tutor sees it.
 pub data Question { id: Text, tutor: Text, first_sender: Text, mark: Mark, stage: Stage }
+  where (mark.score == marking.full_marks) == (stage is :accepted)
+
+pub type Ruling = accept | reject(Mark)
 
 // An answer that needs the tutor's ruling.
 pub data Referral { exercise: Text, tutor: Text, sender: Text, mark: Mark }
@@ -25,15 +28,17 @@ pub fn Referral.wording(self) -> Wording { (@exercise, @mark.words.join(" ")) }
 
 data Indexes {
   id: store.Index<Text>,
+  accepted_by_exercise: store.Index<Text>,
   open_by_sender: store.Index<Text>,
   open_by_tutor: store.Index<(Text, Text)>,
   unasked_by_tutor: store.Index<(Text, Text)>,
 }
 
 Indexes is store.Indexes<Wording, Question> {
-  fn add_keys(edit self, _wording: Wording, question: Question) {
+  fn add_keys(edit self, wording: Wording, question: Question) {
     @id.add_unique(question.id)
     if question.stage is :unasked { @unasked_by_tutor.add((question.tutor, question.id)) }
+    if question.stage is :accepted { @accepted_by_exercise.add(wording.0) }
     if question.stage.is_open {
       @open_by_sender.add(question.first_sender)
       @open_by_tutor.add((question.tutor, question.id))
@@ -81,6 +86,13 @@ pub fn Questions.for_tutor(self, tutor: Str, id: Str) -> (Wording, Question) fai
 // The oldest come first. `after` is the id of the last one that the caller has seen, or "".
 pub fn Questions.open_for(self, tutor: Str, after: Str, limit: Size) -> List<(Wording, Question)> {
   @rows.all_by(it => it.open_by_tutor).under(tutor).after((tutor, after)).limit(limit).to_list()
+}
+
+pub fn Questions.accepted_sentences(self, exercise: Str) -> List<List<Text>> {
+  @rows
+    .all_with_key(it => it.accepted_by_exercise, exercise)
+    .values()
+    .map(question => question.mark.words)
 }
 
 pub fn Questions.has_unasked(self, tutor: Str) -> Bool { not @unasked(tutor, 1).is_empty() }
@@ -138,15 +150,18 @@ pub fn Questions.ask(edit self, tutor: Str, limit: Size) -> List<(Wording, Quest
 }
 
 // Repeating a ruling does nothing, and reversing one is refused.
-pub fn Questions.rule(edit self, tutor: Str, id: Str, accept: Bool) fails Refusal {
+pub fn Questions.rule(edit self, tutor: Str, id: Str, ruling: Ruling) fails Refusal {
   (wording, question) = @for_tutor(tutor, id)
-  stage: Stage = if accept { :accepted } else { :rejected }
+  (stage, mark) = match ruling {
+    :accept => (Stage.accepted, marking.perfect(question.mark.words))
+    :reject(given) => (Stage.rejected, given)
+  }
+
   if question.stage == stage { return }
   if not question.stage.is_open {
     fail Refusal(:conflict, "that wording is already {question.stage.name}")
   }
 
-  mark = if accept { marking.perfect(question.mark.words) } else { question.mark }
   @rows.put(wording, Question { ..question, stage, mark })
   @ruling_count += 1
 }

@@ -9,14 +9,14 @@ test "a sender's quota counts only their own open questions" {
   expect all.refer(referral("carro"), "2", quota: 1) is none
   expect all.refer(referral("auto"), "3", quota: 1)?.id == "1"
   expect all.refer(referral("buga", "bob"), "4", quota: 1)?.id == "4"
-  all.rule("marta", "1", true)
+  all.rule("marta", "1", :accept)
   expect all.refer(referral("carro"), "5", quota: 1)?.id == "5"
 }
 
 test "open questions are listed oldest first, a page at a time" {
   var all = Questions()
   for at, word in ["d", "c", "b", "a"] { _ = all.refer(referral(word), "{at}") }
-  all.rule("marta", "1", false)
+  all.rule("marta", "1", :reject(referral("c").mark))
   expect all.open_for("marta", "", 2).map(found => found.1.id) == ["0", "2"]
   expect all.open_for("marta", "2", 2).map(found => found.1.id) == ["3"]
   expect all.open_for(each("mart", "pierre"), "", 2).is_empty()
@@ -31,6 +31,11 @@ test "the rule refuses to reopen, reverse, renumber or remove a question" {
   expect not is_forward(asked, unasked)
   expect not is_forward(asked, Question { ..asked, id: "2" })
   expect not is_forward(asked, none)
-  expect not is_forward(rejected, Question { ..rejected, stage: :accepted })
-  expect not is_forward(rejected, Question { ..rejected, mark: marking.perfect(["auto"]) })
+  expect not is_forward(rejected, Question {
+    ..rejected,
+    stage: :accepted,
+    mark: marking.perfect(["auto"]),
+  })
+
+  expect not is_forward(rejected, Question { ..rejected, mark: Mark { ..rejected.mark, score: 1 } })
 }
