@@ -8,8 +8,7 @@ import ./graph { Graph }
 import ./labels { Label, Spelling }
 import ./words
 
-// With moves, the exact problem is NP-hard. If it takes more visits than this, the search starts
-// again without them, and then its table is exact and leads straight to the end.
+// With moves, the exact problem is NP-hard. After this many visits, `find` settles for fewer moves.
 const max_visits = 200_000
 
 const half_move = Label.misplaced_word.penalty / 2
@@ -17,14 +16,23 @@ const half_move = Label.misplaced_word.penalty / 2
 pub fn find(target: Graph, answer: [Text], visit_limit: Int = max_visits) -> List<Correction> {
   require answer.size <= words.max_words
 
-  with_moves = Search(target, answer, allows_moves: true).run(visit_limit)
-  with_moves
-    else Search(target, answer, allows_moves: false).run(none)
-    else panic("every graph has a sentence")
+  if Search(target, answer, may_move: every_word).run(visit_limit) is some(best) { return best }
+
+  // With no moves, the table is exact and leads straight to the end. After that, it's usually quick
+  // to try moving just the words that were found to be wrong.
+  unmoved = Search(target, answer, may_move: 0).run(none) else panic("every graph has a sentence")
+  var suspects: WordSet = 0
+  for correction in unmoved {
+    if correction.remove is some(at) { suspects |= only(at) }
+  }
+
+  Search(target, answer, may_move: suspects).run(visit_limit) else unmoved
 }
 
 // A set of the answer's words, with a bit for each.
 type WordSet = u64
+
+const every_word: WordSet = u64.max_value()
 
 fn only(at: Size) -> WordSet { u64(1) << at }
 
@@ -39,15 +47,10 @@ type Search {
   estimates: List<List<Int>> = [],    // the least that it can cost to finish, from each position
 }
 
-fn Search.new(target: Graph, answer: [Text], allows_moves: Bool) -> Search {
+fn Search.new(target: Graph, answer: [Text], may_move: WordSet) -> Search {
   var search = Search { target, answer }
   search.compare_words()
-  if allows_moves {
-    search.find_placeable()
-  } else {
-    search.placeable = List.filled(target.nodes.size, u64(0))
-  }
-
+  search.find_placeable(may_move)
   for node in 0..target.nodes.size { search.estimates.push(search.estimates_for(node)) }
 
   search
@@ -69,7 +72,7 @@ fn Search.compare_words(edit self) {
   }
 }
 
-fn Search.find_placeable(edit self) {
+fn Search.find_placeable(edit self, may_move: WordSet) {
   for index, node in @target.nodes {
     var found: WordSet = match node {
       :end => 0
@@ -81,7 +84,7 @@ fn Search.find_placeable(edit self) {
       if mistake != :wrong_word { found |= only(at) }
     }
 
-    @placeable.push(found)
+    @placeable.push(found & may_move)
   }
 }
 

@@ -96,3 +96,36 @@ test "the corrections give a sentence in the full list, with or without moves" (
     expect sample.sentences.has(corrections.apply(found, answer))
   }
 }
+
+// With this lower limit, about a third of the answers are too hard for the exact search.
+test "in a long answer with six mistakes, no word is called both extra and missing" {
+  target = Graph(
+    notation.parse(
+      `{ayer por la (tarde|noche)} {[muy] deprisa} (mi|la) (hermana|prima) [mayor] [de ana] (compró|ha comprado) _ `
+        + `un (coche|carro) [rojo] [de segunda mano] {en la (tienda|feria) de la (ciudad|plaza)}`
+    )
+  )
+  right = words.split(
+    "ayer por la tarde la hermana mayor de ana ha comprado un coche rojo de segunda mano en la tienda de la plaza muy deprisa"
+  )
+  var rng = random.new(1)
+  for _ in 0..100 {
+    var answer = copy right
+    for _ in 0..6 {
+      at = rng.below(answer.size)
+      match rng.below(4) {
+        0 => _ = answer.remove(at)
+        1 => answer.insert(at, right[rng.below(right.size)])
+        2 => answer[at] = "otro"
+        else => answer.swap(at, rng.below(answer.size))
+      }
+    }
+
+    found = find(target, answer, max_visits / 10)
+    expect target.allows(corrections.apply(found, answer))
+    extra = found.filter_map(fix => if fix.insert is none { answer[try fix.remove] } else { none })
+    expect not found.any(
+      fix => fix.remove is none and fix.insert is some(missing) and extra.has(missing.word)
+    )
+  }
+}
