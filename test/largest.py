@@ -1,0 +1,145 @@
+#!/usr/bin/env python3
+"""Runs the largest patterns, answers and batches through the built server, and then a whole class.
+
+The test runner starts this in an empty folder, with PROGRAM and PORT set.
+"""
+import json
+import os
+import random
+import socket
+import subprocess
+import time
+from concurrent.futures import ThreadPoolExecutor
+
+PORT = int(os.environ["PORT"])
+
+
+def token(role):
+    return f"the-test-token-of-a-{role}"
+
+
+def request(method, **params):
+    return {"jsonrpc": "2.0", "id": 1, "method": method, "params": params}
+
+
+class Client:
+    def __init__(self, role):
+        self.stream = socket.create_connection(("127.0.0.1", PORT), timeout=120).makefile("rwb")
+        assert self.call("sign_in", role=role, token=token(role))
+
+    def send(self, message):
+        self.stream.write(json.dumps(message, ensure_ascii=False).encode() + b"\n")
+        self.stream.flush()
+
+    def receive(self):
+        return json.loads(self.stream.readline())
+
+    def call(self, method, **params):
+        self.send(request(method, **params))
+        response = self.receive()
+        assert "result" in response, response
+        return response["result"]
+
+    def mark(self, exercise, answers):
+        self.send([request("mark", exercise=exercise, answer=answer) for answer in answers])
+        return [response["result"] for response in self.receive()]
+
+
+def apply_corrections(mark):
+    """Follows README.md, as a client would."""
+    removed = {each.get("remove") for each in mark["corrections"]}
+    inserts = [each["insert"] for each in mark["corrections"] if "insert" in each]
+    words = []
+    for at in range(len(mark["words"]) + 1):
+        words += [insert["word"] for insert in inserts if insert["before"] == at]
+        if at not in removed:
+            words += mark["words"][at : at + 1]
+    assert words == mark["nearest"]
+    return " ".join(words)
+
+
+def check_corrections(name, pattern, answers):
+    """Marks the answers, rejecting any that wait, and checks that each is right once corrected."""
+    tutor, student = Client("tutor"), Client("student")
+    tutor.call("define", exercise=name, pattern=pattern)
+    for question in {mark.get("question") for mark in student.mark(name, answers)} - {None}:
+        tutor.call("rule", question=question, accept=False)
+    for sentence in {apply_corrections(mark) for mark in tutor.mark(name, answers)}:
+        assert tutor.call("mark", exercise=name, answer=sentence)["score"] == 100
+
+
+def largest_graph():
+    rng = random.Random(1)
+    words = [f"{n}palabra" for n in range(64)]
+    movable = " ".join("{%s}" % " ".join(words[at : at + 3]) for at in range(0, 30, 3))
+    pattern = f"({movable}) {' '.join(words[30:])}"
+    answers = [" ".join(rng.sample(words, 64)) for _ in range(5)]
+    check_corrections("graph", pattern, answers)
+
+    # Here every word is a wrong ending of every other, so any of them could be moved anywhere.
+    def alike(text):
+        for n in reversed(range(64)):
+            text = text.replace(f"{n}palabra", f"palabra{n}")
+        return text
+
+    check_corrections("alike", alike(pattern), [alike(answer) for answer in answers])
+
+
+def most_alternatives():
+    check_corrections("alternatives", "|".join("a" * 4000), ["a", "b " * 64, "a " * 64, ""])
+
+
+def largest_reply():
+    pattern = " ".join(f"{n:x<100}" for n in range(64))
+    check_corrections("reply", pattern, ["palabrasuelta " * 64] * 1000)
+
+
+def whole_class():
+    tutor = Client("tutor")
+    tutor.call("define", exercise="car", pattern="{ayer} [yo] compré _ un (coche|carro) [rojo]")
+    assert tutor.call("attend") == {"unanswered": 0}
+    wordings = [f"ayer compré un auto{n}" for n in range(250)]
+    homework = wordings * 2 + ["Compré un coche ayer.", "ayer compre un carro"] * 250
+    students = [Client("student") for _ in range(30)]
+    with ThreadPoolExecutor(len(students)) as pool:
+        replies = list(pool.map(lambda student: student.mark("car", homework), students))
+    assert all(reply == replies[0] for reply in replies)
+    assert [mark.get("score") for mark in replies[0]] == [None] * 500 + [100, 95] * 250
+
+    callbacks = [tutor.receive() for _ in wordings]
+    assert [callback["params"]["wording"] for callback in callbacks] == wordings
+    scores = {}
+    for n, callback in enumerate(callbacks):
+        tutor.send({"jsonrpc": "2.0", "id": callback["id"], "result": {"accept": n >= 100}})
+        scores[callback["id"]] = 100 if n >= 100 else 75
+    assert tutor.call("questions") == []  # A repeated callback would arrive before this.
+
+    for student in students:
+        late = [student.receive()["params"] for _ in wordings]
+        assert {each["question"]: each["mark"]["score"] for each in late} == scores
+
+
+def longest_line():
+    student = Client("student")
+    student.send("x" * (1 << 20))
+    assert student.receive()["error"]["message"] == "the line is too long"
+
+
+def main():
+    accounts = {"TUTORS": "marta:" + token("tutor"), "STUDENTS": "class:" + token("student")}
+    command = [os.environ["PROGRAM"], "--listen", f"127.0.0.1:{PORT}"]
+    server = subprocess.Popen(command, env=os.environ | accounts, stdout=subprocess.PIPE)
+    try:
+        assert server.stdout.readline().startswith(b"listening")
+        for check in largest_graph, most_alternatives, largest_reply, whole_class, longest_line:
+            began = time.monotonic()
+            check()
+            print(f"{check.__name__}: {time.monotonic() - began:.2f} s")
+        server.terminate()
+        assert server.wait(20) == 0
+    finally:
+        server.kill()
+
+
+if __name__ == "__main__":
+    main()
