@@ -8,8 +8,12 @@ pub data Insertion { word: Text, before: Size }
 
 // Words that are inserted at one position go in the order of their corrections.
 pub fn apply(corrections: [Correction], answer: [Text]) -> List<Text> {
+  claim if corrections.is_empty() { result == answer }
+
   var corrected = List<Text>()
   for at in 0..answer.size + 1 {
+    invariant if corrections.is_empty() { corrected == answer[..min(at, answer.size)] }
+
     for correction in corrections {
       if correction.insert is some(insertion) and insertion.before == at {
         corrected.push(insertion.word)

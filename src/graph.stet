@@ -9,6 +9,23 @@ pub type Node = end | word(word: Text, next: Size) | fork(first: Size, second: S
 
 pub type Graph { pub readonly nodes: List<Node>, pub readonly start: Size }
 
+// Whether some path from that node to the end spells `sentence[at..]`.
+spec fn finishes(nodes: [Node], node: Int, sentence: [Text], at: Int) -> Bool {
+  decreases max(node, 0)
+
+  0 <= node < nodes.size and 0 <= at <= sentence.size and match nodes[node] {
+    :end => at == sentence.size
+    :word(word, next) => next < node
+      and at < sentence.size
+      and sentence[at] == word
+      and finishes(nodes, next, sentence, at + 1)
+    :fork(first, second) => (first < node and finishes(nodes, first, sentence, at))
+      or (second < node and finishes(nodes, second, sentence, at))
+  }
+}
+
+pub spec fn Graph.has_path(self, sentence: [Text]) -> Bool { finishes(@nodes, @start, sentence, 0) }
+
 pub data TooLarge {}
 
 pub fn Graph.new(source: Pattern) -> Graph fails TooLarge {
@@ -82,19 +99,29 @@ fn add_led_by(
 }
 
 pub fn Graph.allows(self, sentence: [Text]) -> Bool {
-  // `finishes[node][at]` says whether some path from that node spells `sentence[at..]`.
-  var finishes = List<List<Bool>>()
-  for node in @nodes {
+  claim result == @has_path(sentence)
+
+  var rows = List<List<Bool>>()
+  for index, node in @nodes {
+    invariant rows.size == index
+    invariant every done in 0..index { is_row(rows[done], @nodes, done, sentence) }
+
     row = List.filled_by(sentence.size + 1, at => match node {
       :end => at == sentence.size
-      :word(word, next) => at < sentence.size and finishes[next][at + 1] and sentence[at] == word
-      :fork(first, second) => finishes[first][at] or finishes[second][at]
+      :word(word, next) => at < sentence.size and rows[next][at + 1] and sentence[at] == word
+      :fork(first, second) => rows[first][at] or rows[second][at]
     })
 
-    finishes.push(row)
+    prove is_row(row, @nodes, index, sentence)
+    rows.push(row)
   }
 
-  finishes[@start][0]
+  rows[@start][0]
+}
+
+spec fn is_row(row: [Bool], nodes: [Node], node: Int, sentence: [Text]) -> Bool {
+  row.size == sentence.size + 1
+    and every at in 0..row.size { row[at] == finishes(nodes, node, sentence, at) }
 }
 
 pub fn Graph.has_word(self, wanted: Str) -> Bool {

@@ -21,6 +21,18 @@ pub data Mark {
 pub Mark is Json
 
 pub fn mark(target: Graph, answer: [Text]) -> Mark {
+  // Every allowed sentence gets full marks, and nothing else does.
+  claim (result.score == full_marks) == target.has_path(answer)
+
+  // A right answer is never "corrected".
+  claim if target.has_path(answer) { result.corrections.is_empty() }
+
+  // Applying the corrections to the student's own words gives an allowed sentence.
+  claim result.words == answer and target.has_path(result.nearest)
+  claim if corrections.apply(result.corrections, answer) returns applied {
+    applied == result.nearest
+  }
+
   if target.allows(answer) { return perfect(answer) }
 
   // The search only proposes corrections, and `allows` has the last word.
@@ -53,6 +65,7 @@ pub fn perfect(answer: [Text]) -> Mark {
 // Each word is worth an equal share. This rounds down, so that the smallest mistake shows.
 fn score_for(penalty: Int, word_count: Size) -> Score {
   require penalty > 0
+  claim result < full_marks
 
   worth = word_count * Label.wrong_word.penalty
   if penalty >= worth { 0 } else { full_marks * (worth - penalty) / worth }

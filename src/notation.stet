@@ -35,6 +35,8 @@ fn check_words_are_whole(take input: Scanner) fails ParseError {
 
 fn parse_alternatives(edit input: Scanner, depth: Int) -> Pattern fails ParseError {
   if depth > max_nesting { fail input.error("brackets may be {max_nesting} deep") }
+
+  // allow(may-not-terminate): each level adds to `depth`, which is limited above.
   var alternatives = parse_phrase(edit input, depth)
   while input.eat("|") {
     alternatives = :either(alternatives, parse_phrase(edit input, depth))
