@@ -1,5 +1,7 @@
 // A pattern as a graph, whose paths spell its sentences. Paths share their nodes, so twenty pairs
 // of alternatives take 61 nodes and not a million sentences.
+part proofs/graph
+
 import ./pattern { Part, Pattern }
 
 pub const max_nodes = 20_000
@@ -29,6 +31,11 @@ pub spec fn Graph.has_path(self, sentence: [Text]) -> Bool { finishes(@nodes, @s
 pub data TooLarge {}
 
 pub fn Graph.new(source: Pattern) -> Graph fails TooLarge {
+  // The graph has every sentence that the pattern allows, and no others.
+  claim if succeeds {
+    every sentence: [Text] { result.has_path(sentence) == source.allows(sentence) }
+  }
+
   var nodes: List<Node> = [:end]
   start = add_pattern(edit nodes, source, 0)
   Graph { nodes, start }
@@ -42,17 +49,36 @@ fn add_node(edit nodes: List<Node>, take node: Node) -> Size fails TooLarge {
 
 // Returns a node whose paths spell `source`, and then go on from `next`.
 fn add_pattern(edit nodes: List<Node>, source: Pattern, next: Size) -> Size fails TooLarge {
+  proved require next < nodes.size
+  claim terminates
+  claim if succeeds {
+    (old nodes).is_prefix_of(nodes) and stands_for(nodes, result, source, next)
+  }
+
+  decreases (pattern.weight(source), 0)
+
   match source {
     :nothing => next
     :word(word) => add_node(edit nodes, :word(word, next))
     :then(first, second) => {
+      // allow(deep-input): a pattern's 8,000 bytes make it at most 4,000 deep.
       middle = add_pattern(edit nodes, second, next)
-      add_pattern(edit nodes, first, middle)
+      spec before = nodes
+      start = add_pattern(edit nodes, first, middle)
+      proof pattern_is_kept(before, nodes, middle, second, next)
+      proof joins_then(nodes, start, first, middle, second, next)
+      start
     }
     :either(first, second) => {
       first_start = add_pattern(edit nodes, first, next)
+      spec with_first = nodes
       second_start = add_pattern(edit nodes, second, next)
-      add_node(edit nodes, :fork(first_start, second_start))
+      spec with_both = nodes
+      start = add_node(edit nodes, :fork(first_start, second_start))
+      proof pattern_is_kept(with_first, nodes, first_start, first, next)
+      proof pattern_is_kept(with_both, nodes, second_start, second, next)
+      proof joins_either(nodes, start, first, second, next)
+      start
     }
     :shuffle(parts) => {
       var built = Map<List<Part>, Size>()
@@ -69,17 +95,36 @@ fn add_shuffle(
   parts: [Part],
   next: Size,
 ) -> Size fails TooLarge {
+  proved require next < nodes.size and remembers_rightly(nodes, built, next)
+  claim if succeeds {
+    (old nodes).is_prefix_of(nodes) and remembers_rightly(nodes, built, next)
+  }
+
+  claim if succeeds { stands_for_parts(nodes, result, parts, next) }
+  decreases (pattern.total_weight(parts), 1)
+
   if parts.is_empty() { return next }
   if built.get(parts) is some(known) { return known }
 
   var start = add_led_by(edit nodes, edit built, parts, 0, next)
   for leader in 1..parts.size {
+    invariant (old nodes).is_prefix_of(nodes) and remembers_rightly(nodes, built, next)
+    invariant stands_for_leaders(nodes, start, parts, leader, next)
+
     if pattern.can_lead(parts, leader) {
+      spec before = nodes
+      spec earlier = start
       other = add_led_by(edit nodes, edit built, parts, leader, next)
+      spec with_other = nodes
       start = add_node(edit nodes, :fork(start, other))
+      proof leaders_are_kept(before, nodes, earlier, parts, leader, next)
+      proof leader_is_kept(with_other, nodes, other, parts, leader, next)
+      proof memory_is_kept(with_other, nodes, built, next)
+      proof adds_leader(nodes, start, parts, leader, next)
     }
   }
 
+  proof has_every_leader(nodes, start, parts, next)
   built[parts] = start
   start
 }
@@ -92,10 +137,24 @@ fn add_led_by(
   leader: Size,
   next: Size,
 ) -> Size fails TooLarge {
+  proved require next < nodes.size and remembers_rightly(nodes, built, next)
+  claim if succeeds {
+    (old nodes).is_prefix_of(nodes) and remembers_rightly(nodes, built, next)
+  }
+
+  claim if succeeds { stands_for_leader(nodes, result, parts, leader, next) }
+  decreases (pattern.total_weight(parts), 0)
+
   var rest: List<Part> = copy parts
   _ = rest.remove(leader)
   middle = add_shuffle(edit nodes, edit built, rest, next)
-  add_pattern(edit nodes, parts[leader].pattern, middle)
+  spec before = nodes
+  start = add_pattern(edit nodes, parts[leader].pattern, middle)
+  prove rest == parts.without(leader)
+  proof parts_are_kept(before, nodes, middle, parts.without(leader), next)
+  proof memory_is_kept(before, nodes, built, next)
+  proof joins_leader(nodes, start, parts, leader, middle, next)
+  start
 }
 
 pub fn Graph.allows(self, sentence: [Text]) -> Bool {

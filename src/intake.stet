@@ -5,6 +5,13 @@ import ./rpc { Refusal }
 import ./words { max_word_size, max_words }
 
 pub fn read_pattern(text: Str) -> Graph fails Refusal {
+  // The graph has just the sentences of the pattern that was read.
+  claim if succeeds {
+    if notation.parse(text) returns parsed {
+      every sentence: [Text] { result.has_path(sentence) == parsed.allows(sentence) }
+    }
+  }
+
   source = notation.parse(text) catch e {
     fail Refusal(:invalid_params, "in the pattern, at {e.line}:{e.column}: {e.message}")
   }
