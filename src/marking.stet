@@ -73,6 +73,9 @@ fn score_for(penalty: Int, word_count: Size) -> Score {
 
 // Whether this is a near miss with unfamiliar wording, which only the tutor can judge.
 pub fn Mark.needs_tutor(self, target: Graph) -> Bool {
+  // A right answer never waits.
+  claim if @corrections.is_empty() { not result }
+
   // In a very short answer, one word can be more than half of the score.
   is_near = @score >= min_near_miss_score or @corrections.size == 1
   is_near and @corrections.any(correction => {

@@ -79,6 +79,8 @@ pub fn Questions.with_id(self, id: Str) -> Question? { (try @rows.find(it => it.
 
 // Another tutor's question is refused in the same way as one that doesn't exist.
 pub fn Questions.for_tutor(self, tutor: Str, id: Str) -> (Wording, Question) fails Refusal {
+  claim if succeeds { result.1.tutor == tutor and @rows.row(result.0) == result.1 }
+
   if @rows.find(it => it.id, id) is some(found) and found.1.tutor == tutor { return found }
   fail Refusal(:not_found, "you have no such question")
 }
@@ -117,6 +119,11 @@ pub fn Questions.refer(
   new_id: Str,
   quota: Int = max_open_per_sender,
 ) -> Question? {
+  // However many calls send a wording, they share its first question.
+  claim if (old @rows).row(referral.wording()) is some(first) {
+    result == first and identical(self, old self)
+  }
+
   wording = referral.wording()
   if @rows.get(wording) is some(existing) { return existing }
   if @rows.count_by(it => it.open_by_sender, referral.sender) >= quota { return none }
@@ -135,8 +142,23 @@ pub fn Questions.refer(
 
 // Records that the tutor is being asked their oldest new questions, and returns those.
 pub fn Questions.ask(edit self, tutor: Str, limit: Size) -> List<(Wording, Question)> {
+  // Each is this tutor's, had never been asked, and now has been.
+  claim every found in result { is_newly_asked(old self, self, tutor, found) }
+  claim every later in 0..result.size {
+    every earlier in 0..later { result[earlier].0 != result[later].0 }
+  }
+
   var asked = List<(Wording, Question)>()
   for wording in @unasked(tutor, limit) {
+    invariant every found in asked { is_newly_asked(old self, self, tutor, found) }
+    invariant every later in 0..asked.size {
+      every earlier in 0..later { asked[earlier].0 != asked[later].0 }
+    }
+
+    invariant every other: Wording {
+      if @rows.row(other) is some(row) and row.stage is :unasked { (old @rows).row(other) == row }
+    }
+
     question = @rows.get(wording) else panic("the index lists a missing question")
     if question.stage is not :unasked or question.tutor != tutor {
       panic("the index lists the wrong question")
@@ -149,8 +171,28 @@ pub fn Questions.ask(edit self, tutor: Str, limit: Size) -> List<(Wording, Quest
   asked
 }
 
+spec fn is_newly_asked(
+  before: Questions,
+  after: Questions,
+  tutor: Str,
+  found: (Wording, Question),
+) -> Bool {
+  (wording, question) = found
+  before.rows.row(wording) == question
+    and question.tutor == tutor
+    and question.stage is :unasked
+    and after.rows.row(wording)?.stage == :asked
+}
+
 // Repeating a ruling does nothing, and reversing one is refused.
 pub fn Questions.rule(edit self, tutor: Str, id: Str, ruling: Ruling) fails Refusal {
+  // Nobody rules on another tutor's question.
+  claim every other: Wording {
+    if (old @rows).row(other) is some(theirs) and theirs.tutor != tutor {
+      @rows.row(other) == theirs
+    }
+  }
+
   (wording, question) = @for_tutor(tutor, id)
   (stage, mark) = match ruling {
     :accept => (Stage.accepted, marking.perfect(question.mark.words))
