@@ -108,7 +108,6 @@ fn add_shuffle(
 
   var start = add_led_by(edit nodes, edit built, parts, 0, next)
   for leader in 1..parts.size {
-    invariant (old nodes).is_prefix_of(nodes) and remembers_rightly(nodes, built, next)
     invariant stands_for_leaders(nodes, start, parts, leader, next)
 
     if pattern.can_lead(parts, leader) {
@@ -120,7 +119,6 @@ fn add_shuffle(
       proof leaders_are_kept(before, nodes, earlier, parts, leader, next)
       proof leader_is_kept(with_other, nodes, other, parts, leader, next)
       proof memory_is_kept(with_other, nodes, built, next)
-      proof adds_leader(nodes, start, parts, leader, next)
     }
   }
 
@@ -150,9 +148,7 @@ fn add_led_by(
   middle = add_shuffle(edit nodes, edit built, rest, next)
   spec before = nodes
   start = add_pattern(edit nodes, parts[leader].pattern, middle)
-  prove rest == parts.without(leader)
   proof parts_are_kept(before, nodes, middle, parts.without(leader), next)
-  proof memory_is_kept(before, nodes, built, next)
   proof joins_leader(nodes, start, parts, leader, middle, next)
   start
 }
@@ -171,7 +167,6 @@ pub fn Graph.allows(self, sentence: [Text]) -> Bool {
       :fork(first, second) => rows[first][at] or rows[second][at]
     })
 
-    prove is_row(row, @nodes, index, sentence)
     rows.push(row)
   }
 

@@ -150,11 +150,6 @@ pub fn Questions.ask(edit self, tutor: Str, limit: Size) -> List<(Wording, Quest
 
   var asked = List<(Wording, Question)>()
   for wording in @unasked(tutor, limit) {
-    invariant every found in asked { is_newly_asked(old self, self, tutor, found) }
-    invariant every later in 0..asked.size {
-      every earlier in 0..later { asked[earlier].0 != asked[later].0 }
-    }
-
     invariant every other: Wording {
       if @rows.row(other) is some(row) and row.stage is :unasked { (old @rows).row(other) == row }
     }

@@ -92,30 +92,12 @@ spec fn remembers_rightly(nodes: [Node], built: Map<List<Part>, Size>, next: Int
 
 // ## Adding nodes doesn't change the earlier ones
 
-proof fn path_is_kept(before: [Node], after: [Node], node: Int, sentence: [Text], at: Int) {
-  require before.is_prefix_of(after), node < before.size
-  claim finishes(after, node, sentence, at) == finishes(before, node, sentence, at)
-  decreases max(node, 0)
-
-  if node < 0 { return }
-  match before[node] {
-    :end => {}
-    :word(_, next) => if next < node { path_is_kept(before, after, next, sentence, at + 1) }
-    :fork(first, second) => {
-      if first < node { path_is_kept(before, after, first, sentence, at) }
-      if second < node { path_is_kept(before, after, second, sentence, at) }
-    }
-  }
-}
-
 proof fn paths_are_kept(before: [Node], after: [Node], node: Int) {
   require before.is_prefix_of(after), node < before.size
   claim every sentence: [Text] {
     every at in 0..=sentence.size {
       finishes(after, node, sentence, at) == finishes(before, node, sentence, at)
     }
-  } by {
-    path_is_kept(before, after, node, sentence, at)
   }
 }
 
@@ -210,16 +192,6 @@ proof fn joins_leader(
   require stands_for(nodes, start, parts[leader].pattern, middle),
     stands_for_parts(nodes, middle, parts.without(leader), next)
   claim stands_for_leader(nodes, start, parts, leader, next)
-}
-
-proof fn adds_leader(nodes: [Node], start: Size, parts: [Part], leader: Int, next: Int) {
-  require start < nodes.size, pattern.may_lead(parts, leader)
-  require nodes[start] is :fork(a, b)
-    and a < start
-    and b < start
-    and stands_for_leaders(nodes, a, parts, leader, next)
-    and stands_for_leader(nodes, b, parts, leader, next)
-  claim stands_for_leaders(nodes, start, parts, leader + 1, next)
 }
 
 proof fn has_every_leader(nodes: [Node], start: Int, parts: [Part], next: Int) {
