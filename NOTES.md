@@ -2,6 +2,7 @@
 
 ## Open questions
 - **Is a wording a whole sentence, or a phrase?** Here it's a whole sentence in one exercise, since a word that suits one sentence may not suit another. So two sentences that use the same new word are two questions.
+- **Is a lost callback sent again?** Here it isn't, since the tutor is asked once. Its question stays open, and the tutor's client has to fetch it.
 - **May a tutor change a pattern or a ruling?** Here they can't, since identical answers would then get different marks. A mended pattern needs a new exercise name.
 - **Do capitals and punctuation count?** Here they don't, so a German noun without its capital loses nothing.
 
@@ -13,3 +14,20 @@
 5. The tutor is asked once about a wording, however many calls are waiting on it.
 6. An answer that waits for the tutor holds up no other mark, and its question is never lost.
 7. Only an exercise's own tutor sees its questions or rules on them.
+
+## Other rules
+- An answer goes to the tutor if it has a wrong or extra word that's nowhere in the pattern, and it either scores at least 50 or has just one correction.
+- A question waits for as long as the tutor takes. It stays open if they respond to its callback with an error.
+- An accepted wording gets full marks, and doesn't make its words familiar in other sentences.
+- A rejected wording is marked against the pattern and the wordings accepted before it, and keeps the best of those marks.
+- A wrong ending is judged by spelling alone. The words begin with the same two or more letters, which are over half of the shorter one, and neither has more than four after those. So "carta" counts as a wrong ending of "carro", and "la" for "el" as a wrong word.
+- A misplaced phrase costs one `misplaced_word` for each of its words.
+- In a long and badly jumbled answer, the search may settle for corrections that aren't the cheapest. They still give an allowed sentence, and are the same every time.
+- Spaces and punctuation separate words, so Chinese or Japanese needs spaces typed in. An apostrophe or a hyphen between two letters is part of the word.
+- The capital I always stands for i, so a Turkish pattern should list both, as in `(ışık|Işık)`.
+- All tutors share one set of exercise names, and anyone who has signed in may send answers to any exercise.
+- An answer may have 32,000 bytes and 64 words, of 100 bytes each. A pattern that allows a longer sentence is refused.
+- A pattern may have 8,000 bytes, brackets 32 deep and 20,000 nodes in its graph, which is about ten movable phrases that share their places. An exercise's name may have 200 bytes, and its prompt 4,000.
+- A tutor may have 10,000 exercises, and an account may be the first sender of 10,000 open questions.
+- A line may have 1 MiB, and a batch 1 to 1,000 calls, which run in order. Anything else closes the connection, as does a line that isn't JSON.
+- The first line has to begin within 30 seconds, fit in 4 KiB and sign in. After that, five silent minutes close a connection, unless it's attending or waiting for a mark.

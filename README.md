@@ -1,3 +1,95 @@
 # Translation Exercise Marker
 
-A server that marks students' sentences against a tutor's pattern of acceptable answers. It speaks JSON-RPC 2.0 over TCP.
+A server that marks students' sentences against a tutor's pattern of acceptable answers. It finds the nearest acceptable sentence without listing them all, and labels each mistake. A near miss with an unfamiliar word goes to the tutor by callback, while the rest of its batch is marked at once.
+
+## Running it
+
+    stet build
+    TUTORS=marta:change-this-tutor-token STUDENTS=class:change-this-class-token tmp/main --listen 127.0.0.1:7000
+
+`TUTORS` and `STUDENTS` are lists of `name:token`, with commas between them. Use random tokens of at least 16 bytes. There's no TLS, so put a tunnel in front of it on a network that you don't trust. Exercises, questions and rulings are saved in the folder `DATA`, which is `data` by default.
+
+It speaks JSON-RPC 2.0 over TCP, with one message or batch on each line. To try it, in bash:
+
+```bash
+exec 3<>/dev/tcp/127.0.0.1/7000
+cat >&3 <<'END'
+{"jsonrpc":"2.0","id":1,"method":"sign_in","params":{"role":"tutor","token":"change-this-tutor-token"}}
+{"jsonrpc":"2.0","id":2,"method":"define","params":{"exercise":"car","prompt":"I bought a car yesterday.","pattern":"{ayer} [yo] compré _ un (coche|carro)"}}
+{"jsonrpc":"2.0","id":3,"method":"attend"}
+[{"jsonrpc":"2.0","id":4,"method":"mark","params":{"exercise":"car","answer":"Compre una coche ayer."}},{"jsonrpc":"2.0","id":5,"method":"mark","params":{"exercise":"car","answer":"Ayer compré un auto."}}]
+END
+head -n 5 <&3
+```
+
+The first answer scores 85, for a missing accent and a wrong ending. The second is `waiting`, and the last line is the callback about it.
+
+## Patterns
+
+| Write | For |
+|-|-|
+| `(coche\|carro)` | Alternatives |
+| `[yo]` | Optional words |
+| `{ayer}` | A movable phrase. It appears once: at the start or the end, at a `_`, or wherever any movable phrase is written |
+| `_` | One more place that movable phrases may go |
+
+All three kinds of bracket can nest and can hold alternatives. A movable phrase stays inside the brackets around it, so `un ({nuevo} coche) rojo` allows two sentences. Brackets go around whole words: write `(gato|gata)`, and not `gat(o|a)`. Capitals, punctuation and spacing don't count.
+
+## Methods
+
+| Method | Who | Params | Result |
+|-|-|-|-|
+| `sign_in` | anyone, on the first line | `role` (`"student"` or `"tutor"`), `token` | `true` |
+| `mark` | students and tutors | `exercise`, `answer` | A mark with `"status":"marked"`, or `{"status":"waiting","question":ID}` |
+| `define` | tutors | `exercise`, `pattern`, optional `prompt` | `true` |
+| `attend` | tutors | none | `{"unanswered":N}`, and this connection then gets the tutor's callbacks |
+| `questions` | tutors | optional `after`, a question's id | The next 100 open questions, each like the params of `review` |
+| `rule` | tutors | `question`, `accept` | `true` |
+
+The server sends these by itself:
+
+| Message | Params | Meaning |
+|-|-|-|
+| `review` | `question`, `exercise`, `prompt`, `wording`, `mark` | The callback. Respond to its id with the result `{"accept":true}` or `{"accept":false}`, or call `rule` later |
+| `marked` | `question`, `mark` | The mark for all of this connection's calls that are waiting on that question |
+| `response_refused` | `id`, `error` | A response to `review` failed |
+| `replaced` | none | The tutor called `attend` on another connection |
+
+A callback is never repeated, even if its connection broke. So when `attend` reports unanswered questions, fetch them with `questions`. A student who disconnects while waiting sends the same answer again.
+
+Besides JSON-RPC's own errors there are 401 (not signed in), 403 (tutors only), 404 (no such exercise or question), 409 (contradicts an earlier call), 429 (over a quota) and 503 (send it again, which is always safe). NOTES.md has the limits.
+
+## Marks
+
+```json
+{"score":95,"words":["ayer","compre","un","carro"],
+ "corrections":[{"labels":["missing_accent"],"remove":1,"insert":{"word":"compré","before":1}}],
+ "nearest":["ayer","compré","un","carro"]}
+```
+
+A correction has a `remove`, an `insert` or both. Every position is an index into `words`, as the student wrote them, and words inserted at one position go in the order listed. Applying them all gives `nearest`.
+
+| Label | Costs, in words |
+|-|-|
+| `missing_accent`, `wrong_accent` | 0.2 |
+| `wrong_ending`, `misplaced_word` | 0.4 |
+| `wrong_word`, `missing_word`, `extra_word` | 1 |
+
+The nearest sentence is the one whose corrections cost least. The score is the percentage that's left of the words in the longer of the two sentences, rounded down.
+
+## What's proved
+
+- Once a pattern and an answer have been read, the answer gets full marks and no corrections if the pattern allows it, and less than full marks if it doesn't. An answer with no corrections isn't picked for the tutor.
+- A saved exercise never changes. Nor does a ruling, or the mark that's saved with it.
+- A wording has at most one saved question, which is never removed. It's handed out for a callback at most once, and only for its own tutor. One tutor's ruling can't change another's question.
+
+The last two take the library's store on trust.
+
+**Checked on every call:** applying a mark's corrections gives an allowed sentence. The check is proved to be right, and the search that proposes the corrections is only tested. If the check failed, the connection would end with no mark.
+
+**Only tested:** everything else. That includes:
+- reading patterns, and that no sentence is nearer, both against a slow model that lists every sentence
+- splitting words, the labels and scores, and which near misses go to the tutor
+- that identical answers get identical marks, across students and restarts
+- sign-in, the protocol and the delivery of callbacks and late marks, with simulated races, crashes and disk faults
+- the largest inputs, and 30 clients who each send 1,000 answers at once (test/largest.py)
