@@ -43,3 +43,34 @@ test "a graph allows just the sentences in the full list" (seed: u64) {
     expect graph.allows(answer) == sample.sentences.has(answer)
   }
 }
+
+fn sentences_from(graph: Graph, node: Size) -> List<List<Text>> {
+  match graph.nodes[node] {
+    :end => [[]]
+    :word(word, next) => sentences_from(graph, next).map(rest => [word] + rest)
+    :fork(first, second) => sentences_from(graph, first) + sentences_from(graph, second)
+  }
+}
+
+test "a graph's paths spell the full list, and nothing else" (seed: u64) {
+  var rng = random.new(seed)
+  for _ in 0..10 {
+    sample = samples.any_pattern(edit rng, 1 + rng.below(8))
+    graph = graph_of(sample.text)
+    expect Set.of(sentences_from(graph, graph.start)) == Set.of(sample.sentences)
+  }
+}
+
+test "a bare | divides all that's in its brackets, and a movable phrase doesn't cross it" {
+  for (text, expected) in [
+    (`[a|b c] d`, "a d, b c d, d"),
+    (`{a|b} c d`, "a c d, b c d, c d a, c d b"),
+    (`{a} b|c`, "a b, b a, c"),
+    (`a b {c} d e`, "a b c d e, a b d e c, c a b d e"),
+    (`¿{Hoy,} «L’ami» (no|SÍ)?`, "hoy l'ami no, hoy l'ami sí, l'ami no hoy, l'ami sí hoy"),
+  ] {
+    graph = graph_of(text)
+    expect sentences_from(graph, graph.start).map(each => each.join(" ")).sorted().join(", ")
+      == expected
+  }
+}

@@ -31,7 +31,8 @@ test "just the sentences in the full list get full marks" (seed: u64) {
   var rng = random.new(seed)
   sample = samples.any_pattern(edit rng)
   answer = samples.any_answer(edit rng, sample)
-  given = mark_text(sample.text, answer.join(" "))
+  given = mark_text(sample.text, samples.any_typing(edit rng, answer))
+  expect given.words == answer
   expect (given.score == 100) == sample.sentences.has(answer)
   expect sample.sentences.has(given.nearest)
 }

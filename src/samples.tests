@@ -4,53 +4,139 @@ import random { Rng }
 
 pub data Sample { text: Text, sentences: List<List<Text>> }
 
-// With so few words, a sentence often repeats one, or has two that differ by an accent or ending.
-pub const vocabulary: List<Text> = ["el", "él", "rojo", "roja", "ayer", "coche", "no"]
+// Each word as the server shows it, and then other ways to type it. With so few words, a sentence
+// often repeats one, or has two that differ by an accent or ending.
+const spellings: List<List<Text>> = [
+  ["el", "El"],
+  ["él", "ÉL", "e\u{301}l"],
+  ["rojo", "ROJO"],
+  ["roja", "ro\u{ad}ja"],
+  ["l'été", "L’été", "l´E\u{301}TÉ"],
+  ["peut-être", "Peut\u{2011}être"],
+  ["no", "No"],
+]
 
-pub fn any_word(edit rng: Rng) -> Text { vocabulary[rng.below(vocabulary.size)] }
+const separators: List<Text> = [
+  " ",
+  "  ",
+  ", ",
+  ",",
+  ".",
+  "\n",
+  "\u{a0}",
+  "? ¿",
+  " - ",
+  "—",
+  " '",
+  "’ ",
+  "\"",
+  " « ",
+]
 
-pub fn any_pattern(edit rng: Rng, word_count: Int = 7) -> Sample {
-  if word_count <= 1 {
-    word = any_word(edit rng)
-    return Sample { text: word, sentences: [[word]] }
+fn any_of(edit rng: Rng, choices: [Text]) -> Text { choices[rng.below(choices.size)] }
+
+fn any_word(edit rng: Rng) -> Text { spellings[rng.below(spellings.size)][0] }
+
+fn any_spelling(edit rng: Rng, word: Str) -> Text {
+  any_of(edit rng, spellings.first_where(ways => ways[0] == word) else panic("an unknown word"))
+}
+
+// Puts spaces or punctuation between the texts, and sometimes around them.
+fn punctuated(edit rng: Rng, texts: [Text]) -> Text {
+  var whole = ""
+  for at in 0..=texts.size {
+    if 0 < at < texts.size or rng.below(4) == 0 { whole.add(any_of(edit rng, separators)) }
+    if at < texts.size { whole.add(texts[at]) }
   }
 
-  kind = rng.below(5)
-  if kind == 0 { return any_shuffle(edit rng, word_count) }
-  first_count = 1 + rng.below(word_count - 1)
-  a = any_pattern(edit rng, first_count)
-  b = any_pattern(edit rng, word_count - first_count)
-  match kind {
-    1 => Sample { text: "({a.text}|{b.text})", sentences: a.sentences + b.sentences }
-    2 => Sample { text: "[{a.text}] {b.text}", sentences: joined([a, b]) + b.sentences }
-    else => Sample { text: "{a.text} {b.text}", sentences: joined([a, b]) }
+  whole
+}
+
+// One of the ways that a student might type these words.
+pub fn any_typing(edit rng: Rng, sentence: [Text]) -> Text {
+  typed = sentence.map(word => any_spelling(edit rng, word))
+  punctuated(edit rng, typed)
+}
+
+// Divides `total` into `count` numbers of at least 1.
+fn any_shares(edit rng: Rng, total: Int, count: Size) -> List<Int> {
+  var shares = List.filled(count, 1)
+  for _ in count..total { shares[rng.below(count)] += 1 }
+  shares
+}
+
+// One phrase, or up to three with a bare `|` between them.
+pub fn any_pattern(edit rng: Rng, word_count: Int = 7) -> Sample {
+  count = if rng.below(3) == 0 { min(2 + rng.below(2), word_count) } else { 1 }
+  phrases = any_shares(edit rng, word_count, count).map(share => any_phrase(edit rng, share))
+  Sample {
+    text: phrases.map(phrase => phrase.text).join("|"),
+    sentences: phrases.flat_map(phrase => phrase.sentences),
   }
 }
 
-// Lays out the fixed pieces, and then puts each movable one into every gap.
-fn any_shuffle(edit rng: Rng, word_count: Int) -> Sample {
-  count = min(2 + rng.below(3), word_count)
+// `has_place` says whether a movable phrase may go just before this piece.
+data Piece { sample: Sample, has_place: Bool }
+
+fn any_phrase(edit rng: Rng, word_count: Int) -> Sample {
+  count = if rng.below(8) == 0 { 1 } else { min(2 + rng.below(4), word_count) }
+  has_movable = count > 1 and rng.below(2) == 0
   surely_movable = rng.below(count)
-  var texts = List<Text>(), fixed = List<Sample>(), movable = List<Sample>()
-  for at in 0..count {
-    piece = any_pattern(edit rng, (word_count + at) / count)
-    if at == surely_movable or rng.below(3) == 0 {
-      texts.push("\{{piece.text}}")
-      movable.push(piece)
+  var texts = List<Text>(), fixed = List<Piece>(), movable = List<Piece>(), has_place = true
+  for at, share in any_shares(edit rng, word_count, count) {
+    while has_movable and rng.below(4) == 0 {
+      texts.push("_")
+      has_place = true
+    }
+
+    if has_movable and (at == surely_movable or rng.below(4) == 0) {
+      sample = any_pattern(edit rng, share)
+      texts.push("\{{sample.text}}")
+      movable.push(Piece { sample, has_place: true })
+      has_place = true
     } else {
-      texts.push("{piece.text} _")
-      fixed.push(piece)
+      sample = any_fixed(edit rng, share)
+      texts.push(sample.text)
+      fixed.push(Piece { sample, has_place })
+      has_place = false
     }
   }
 
-  var orders: List<List<Sample>> = [fixed]
-  for piece in movable {
-    orders = orders.flat_map(
-      order => List.filled_by(order.size + 1, gap => order[..gap] + [piece] + order[gap..])
-    )
+  if has_movable and rng.below(4) == 0 { texts.push("_") }
+  Sample { text: punctuated(edit rng, texts), sentences: in_every_order(fixed, movable) }
+}
+
+fn any_fixed(edit rng: Rng, word_count: Int) -> Sample {
+  if word_count == 1 and rng.below(4) > 0 {
+    word = any_word(edit rng)
+    return Sample { text: any_spelling(edit rng, word), sentences: [[word]] }
   }
 
-  Sample { text: "({texts.join(" ")})", sentences: orders.flat_map(order => joined(order)) }
+  inner = any_pattern(edit rng, word_count)
+  if rng.below(2) == 0 {
+    Sample { text: "({inner.text})", sentences: inner.sentences }
+  } else {
+    Sample { text: "[{inner.text}]", sentences: inner.sentences + [[]] }
+  }
+}
+
+// Lays out the fixed pieces, and then puts each movable one into every place, and at the end.
+fn in_every_order(fixed: [Piece], movable: [Piece]) -> List<List<Text>> {
+  var orders: List<List<Piece>> = [fixed]
+  for piece in movable {
+    var longer = List<List<Piece>>()
+    for order in orders {
+      for at in 0..=order.size {
+        if at == order.size or order[at].has_place {
+          longer.push(order[..at] + [piece] + order[at..])
+        }
+      }
+    }
+
+    orders = longer
+  }
+
+  orders.flat_map(order => joined(order.map(piece => piece.sample)))
 }
 
 fn joined(pieces: [Sample]) -> List<List<Text>> {
