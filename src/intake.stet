@@ -1,8 +1,20 @@
 // Turns the text of a pattern or an answer into what marking needs, or explains why it can't.
+import scan { ParseError }
 import ./graph { Graph }
 import ./notation
 import ./rpc { Refusal }
 import ./words { max_word_size, max_words }
+
+// A check that's made stricter belongs here, so that it can't stop a saved exercise from being
+// read.
+pub fn check_new_pattern(text: Str) fails Refusal {
+  notation.check_words_are_whole(text) catch e { fail explained(e) }
+  _ = read_pattern(text)
+}
+
+fn explained(e: ParseError) -> Refusal {
+  Refusal(:invalid_params, "in the pattern, at {e.line}:{e.column}: {e.message}")
+}
 
 pub fn read_pattern(text: Str) -> Graph fails Refusal {
   // The graph has just the sentences of the pattern that was read.
@@ -12,9 +24,7 @@ pub fn read_pattern(text: Str) -> Graph fails Refusal {
     }
   }
 
-  source = notation.parse(text) catch e {
-    fail Refusal(:invalid_params, "in the pattern, at {e.line}:{e.column}: {e.message}")
-  }
+  source = notation.parse(text) catch e { fail explained(e) }
 
   // Otherwise the pattern would allow a sentence that `read_answer` refuses.
   if source.longest() > max_words {

@@ -12,3 +12,8 @@ test "a pattern with too many movable phrases is refused" {
     ..,
   }
 }
+
+test "a bracket inside a word is refused in a new pattern, and still read in a saved one" {
+  expect check_new_pattern("gat\u{ad}(o|a)") fails Refusal { code: :invalid_params, .. }
+  expect read_pattern("gat\u{ad}(o|a)").allows(["gat", "o"])
+}

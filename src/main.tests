@@ -135,6 +135,7 @@ test "a bad pattern is explained, and isn't saved" {
   with_server(() => {
     expect send("marta", define("car", "un (coche"))
       .contains(`"code":-32602,"message":"in the pattern, at 1:10: expected )"`)
+    expect send("marta", define("car", "un coche[s]")).contains("inside a word")
     expect error_code(send("ann", mark("un coche"))) == 404
   })
 }

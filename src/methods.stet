@@ -94,7 +94,7 @@ fn sign_in(edit session: Session, params: SignInParams) -> Outcome {
 data DefineParams is Json { exercise: ExerciseName, prompt: Prompt = "", pattern: Notation }
 
 fn define(tutor: Str, params: DefineParams) -> Outcome {
-  compute(() => { _ = intake.read_pattern(params.pattern) })
+  compute(() => intake.check_new_pattern(params.pattern))
   exercise = Exercise { tutor, prompt: params.prompt, pattern: params.pattern }
   database.change(rules.no_caller(), (saved, _) => saved.define(params.exercise, exercise))
   rpc.result(true)

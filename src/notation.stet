@@ -8,15 +8,14 @@ const special = ascii_set("()[]\{}|_")
 
 pub fn parse(text: Str) -> Pattern fails ParseError {
   var input = scan.new(text)
-  check_words_are_whole(input)
   whole = parse_alternatives(edit input, 0)
   if not input.is_at_end() { fail input.error("this bracket was never opened") }
   whole
 }
 
 // `gat(o|a)` would otherwise be read as two words, and then "gato" would be marked wrong.
-fn check_words_are_whole(take input: Scanner) fails ParseError {
-  var is_in_word = false, follows_bracket = false
+pub fn check_words_are_whole(text: Str) fails ParseError {
+  var input = scan.new(text), is_in_word = false, follows_bracket = false
   while input.next() is some(char) {
     if char is '(' | ')' | '[' | ']' | '{' | '}' | '_' {
       follows_bracket = true
@@ -27,7 +26,7 @@ fn check_words_are_whole(take input: Scanner) fails ParseError {
 
       is_in_word = true
       follows_bracket = false
-    } else if not words.is_joiner(char) {
+    } else if not words.is_joiner(char) and not words.is_invisible(char) {
       is_in_word = false
     }
   }

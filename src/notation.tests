@@ -1,3 +1,5 @@
+import ./graph { Graph }
+
 test "brackets make alternatives and optional words" {
   expect parse("¡Hola, Ana!") == :then(:word("hola"), :word("ana"))
   expect parse("a|b") == :either(:word("a"), :word("b"))
@@ -13,6 +15,7 @@ test "only a slot or a movable phrase divides the fixed words" {
 }
 
 fn complaint(text: Str) -> Text {
+  check_words_are_whole(text) catch e { return e.message }
   _ = parse(text) catch e { return e.message }
   "none"
 }
@@ -30,7 +33,22 @@ test "a mistake in a pattern is explained" {
 test "a bracket can't divide a word" {
   expect complaint(each("gat(o|a)", "(gat|perr)o", "chat[s]", "l'(ami|homme)", "[l’]ami", "(a)(b)"))
     .contains("inside a word")
+  expect complaint(each("gat\u{ad}(o|a)", "می\u{200c}(روم|رویم)")).contains("inside a word")
+  expect complaint("a\u{200f} (b|c)") == "none"
   expect complaint("¿(a|b)?,[c] (d)|(e)") == "none"
+}
+
+// Otherwise a student who typed the pattern without its brackets would be marked wrong.
+test "brackets that are accepted never change what the words are" {
+  chars = ["", "a", "7", "€", "\u{301}", " ", ",", "'", "’", "-", "\u{ad}", "\u{200c}", "\u{200f}"]
+  for first in chars {
+    for second in chars {
+      expected = words.split("x{first}{second}y")
+      for text in ["x{first}({second}y)", "(x{first}){second}y", "(x){first}{second}(y)"] {
+        expect complaint(text).contains("inside a word") or Graph(parse(text)).allows(expected)
+      }
+    }
+  }
 }
 
 test "nesting and the size of a word are limited" {

@@ -23,7 +23,7 @@ pub fn split(text: Str) -> List<Text> {
 fn standardize(text: Str) -> Text {
   var standard = ""
   for char in unicode.nfc(text).chars {
-    if not unicode.is_default_ignorable(char) { standard.push_char(standard_char(char)) }
+    if not is_invisible(char) { standard.push_char(standard_char(char)) }
   }
 
   standard
@@ -37,6 +37,9 @@ fn standard_char(char: Char) -> Char {
     else => char
   }
 }
+
+// These are dropped, so a soft hyphen or Persian's half space doesn't divide a word.
+pub fn is_invisible(char: Char) -> Bool { unicode.is_default_ignorable(char) }
 
 // These are part of a word only between two letters, as in "l'été" and "peut-être".
 pub fn is_joiner(char: Char) -> Bool { standard_char(char) is '\'' | '-' }
