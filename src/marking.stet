@@ -20,6 +20,11 @@ pub data Mark {
 
 pub Mark is Json
 
+// Whether applying the corrections to the student's words gives `nearest`.
+pub spec fn Mark.leads_to_nearest(self) -> Bool {
+  corrections.applied(@corrections, @words) == @nearest
+}
+
 pub fn mark(target: Graph, answer: [Text]) -> Mark {
   // Every allowed sentence gets full marks, and nothing else does.
   claim (result.score == full_marks) == target.has_path(answer)
@@ -28,10 +33,7 @@ pub fn mark(target: Graph, answer: [Text]) -> Mark {
   claim if target.has_path(answer) { result.corrections.is_empty() }
 
   // Applying the corrections to the student's own words gives an allowed sentence.
-  claim result.words == answer and target.has_path(result.nearest)
-  claim if corrections.apply(result.corrections, answer) returns applied {
-    applied == result.nearest
-  }
+  claim result.words == answer and result.leads_to_nearest() and target.has_path(result.nearest)
 
   if target.allows(answer) { return perfect(answer) }
 
@@ -48,17 +50,36 @@ pub fn mark(target: Graph, answer: [Text]) -> Mark {
 // A rejected wording may be just an accent away from one that the tutor accepted, and then it
 // shouldn't lose a whole word.
 pub fn Mark.or_nearer(take self, accepted: [List<Text>]) -> Mark {
+  // It's about the same words, and a new mark's corrections give one of the accepted sentences.
+  claim result.words == old @words
+  claim result == old self or (result.leads_to_nearest() and accepted.has(result.nearest))
+
+  // The student never loses by it, and only gains full marks for a sentence that was accepted.
+  claim result.score >= old @score
+  claim (result.score == full_marks) == (old @score == full_marks or accepted.has(old @words))
+
+  // No accepted sentence would give a better mark.
+  claim every sentence in accepted {
+    if mark_against(sentence, old @words) returns other { other.score <= result.score }
+  }
+
   var best = self
   for sentence in accepted {
-    target = Graph(pattern.exactly(sentence)) catch _ { panic("one sentence's graph is small") }
-    other = mark(target, best.words)
+    other = mark_against(sentence, best.words)
     if other.score > best.score { best = other }
   }
 
   best
 }
 
+fn mark_against(sentence: [Text], answer: [Text]) -> Mark {
+  target = Graph(pattern.exactly(sentence)) catch _ { panic("one sentence's graph is small") }
+  mark(target, answer)
+}
+
 pub fn perfect(answer: [Text]) -> Mark {
+  claim result.leads_to_nearest() by { corrections.no_corrections_change_nothing(answer) }
+
   Mark { score: full_marks, words: answer, corrections: [], nearest: answer }
 }
 

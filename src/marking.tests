@@ -37,6 +37,18 @@ test "just the sentences in the full list get full marks" (seed: u64) {
   expect sample.sentences.has(given.nearest)
 }
 
+test "a rejected wording keeps its best mark, and the pattern wins a tie" {
+  by_pattern = mark_text("yo compré un coche", "yo compre un auto")
+  near = words.split("yo compré un auto")
+  further = words.split("yo compré una auto")
+  tied = words.split("yo compré un buga")
+  expect by_pattern.or_nearer([]) == by_pattern and by_pattern.or_nearer([tied]) == by_pattern
+  for accepted in [[near, further, tied], [further, near, tied], [tied, further, near]] {
+    best = by_pattern.or_nearer(accepted)
+    expect best.nearest == near and best.score == 95
+  }
+}
+
 fn goes_to_tutor(pattern: Str, answer: Str) -> Bool {
   mark_text(pattern, answer).needs_tutor(Graph(notation.parse(pattern)))
 }

@@ -95,7 +95,28 @@ pub fn Pattern.longest(self) -> Int {
 
 // The pattern that allows only this sentence.
 pub fn exactly(sentence: [Text]) -> Pattern {
+  claim every other: [Text] { result.allows(other) == (other == sentence) }
+
   var whole = Pattern.nothing
-  for word in reverse sentence { whole = :then(:word(word), whole) }
+  for at, word in reverse sentence {
+    invariant spells_only(whole, sentence[at..])
+
+    proof one_more_word(word, whole, sentence[at + 1..])
+    whole = :then(:word(word), whole)
+  }
+
   whole
+}
+
+spec fn spells_only(pattern: Pattern, ending: [Text]) -> Bool {
+  every other: [Text] {
+    every from in 0..=other.size {
+      spells(pattern, other, from, other.size) == (other[from..] == ending)
+    }
+  }
+}
+
+proof fn one_more_word(word: Text, pattern: Pattern, ending: [Text]) {
+  require spells_only(pattern, ending)
+  claim spells_only(:then(:word(word), pattern), [word] + ending)
 }
