@@ -1,9 +1,11 @@
 // These tests run the real main on a simulated network, disk and clock.
 import json
 import tasks
+import unicode
 import server/scenarios {
-  checkpoint, close, power_loss, send_sigterm, set_disk_fault, start, wait, write_bytes,
+  checkpoint, close, kill, power_loss, send_sigterm, set_disk_fault, start, wait, write_bytes,
 }
+import ./histories { Action, Exercise, Seen, User, Wording }
 
 with scenarios
 
@@ -441,4 +443,107 @@ test "when opposite rulings race, everyone gets the mark from the one that was c
     expect score(send("bob", mark(auto))) == expected
     expect receive("ann").join("").count("\"score\":{expected},") == 1
   })
+}
+
+// ## Histories
+
+// Returns what was seen after each action, with an alias in place of each question's id.
+fn play(history: [Action]) -> List<Seen> {
+  var ids = Map<Text, Text>(), seen = List<Seen>()
+  with_server(() => {
+    for exercise in Exercise.all {
+      expect send(exercise.tutor.name, define(exercise.name, exercise.solution().text())) == done
+    }
+
+    for action in history { seen.push(observe(action, edit ids)) }
+  })
+
+  seen
+}
+
+// `ids` has the first id that was given for each wording, under its alias.
+fn observe(action: Action, edit ids: Map<Text, Text>) -> Seen {
+  var seen = Seen { reply: "", news: User.all.map(_ => List<Text>()) }
+  if perform(action, ids) is some((user, request)) {
+    for line in send(user.name, request).lines() {
+      message = json.parse(line)
+      if action is :answer(_, wording, _)
+          and message.at("result").at("question").as_text() is some(id) {
+        _ = ids.get_or_insert(wording.alias(), id)
+      }
+
+      if message.at("method").as_text() is some(method) and method != "response_refused" {
+        seen.news[Int(user)].push(with_aliases(line, ids))
+      } else {
+        seen.reply.add(with_aliases(line, ids))
+      }
+    }
+  }
+
+  for user in User.all {
+    for line in receive(user.name) { seen.news[Int(user)].push(with_aliases(line, ids)) }
+  }
+
+  seen
+}
+
+fn with_aliases(line: Str, ids: Map<Text, Text>) -> Text {
+  var text: Text = line
+  for alias, id in ids { text = text.replace(id, alias) }
+  text
+}
+
+// Returns the line to send and its sender, or else carries out an action that has no line.
+fn perform(action: Action, ids: Map<Text, Text>) -> (User, Text)? {
+  match action {
+    :answer(user, wording, is_shouted) => {
+      plain = wording.sentence.text()
+      answer = if is_shouted { "¡{unicode.upper(plain)}!" } else { plain }
+      (
+        user,
+        call("mark", json.object().text("exercise", wording.exercise.name).text("answer", answer)),
+      )
+    }
+    :rule(user, wording, accept) => (user, rule(id_of(wording, ids), accept))
+    :respond(user, wording, accept) =>
+      (user, respond(id_of(wording, ids), "result", "\{\"accept\":{accept}}"))
+    :attend(user) => (user, attend)
+    :list(user, after) => {
+      cursor = if after is some(wording) { ids.get(wording.alias()) else "" } else { "" }
+      (user, call("questions", json.object().text("after", cursor)))
+    }
+    :reconnect(user) => {
+      reconnect(user)
+      none
+    }
+    :restart(stop) => {
+      match stop {
+        :shutdown => send_sigterm()
+        :crash => kill()
+        :power_failure => power_loss()
+      }
+
+      start([])
+      for user in User.all { reconnect(user) }
+      none
+    }
+  }
+}
+
+// A wording that has no question gets an id that nothing has.
+fn id_of(wording: Wording, ids: Map<Text, Text>) -> Text {
+  ids.get(wording.alias()) else wording.alias()
+}
+
+fn reconnect(user: User) {
+  close(user.name)
+  connect(user.name, user.name)
+}
+
+test "in any history of answers, rulings and restarts, the server agrees with a plain model" (
+  seed: u64,
+) {
+  set_time_limit(120s)
+  history = histories.any_history(seed)
+  histories.expect_model_agrees(history, play(history))
 }
