@@ -9,6 +9,8 @@ pub data Insertion { word: Text, before: Size }
 // What README.md tells a client to do. Each position gives the words that are inserted before it,
 // in the order of their corrections, and then the student's own word unless that's removed.
 pub spec fn applied(corrections: [Correction], answer: [Text]) -> [Text] {
+  opaque
+
   range_list(0, answer.size + 1).flat_map(at => words_at(corrections, answer, at))
 }
 

@@ -19,9 +19,7 @@ fn explained(e: ParseError) -> Refusal {
 pub fn read_pattern(text: Str) -> Graph fails Refusal {
   // The graph has just the sentences of the pattern that was read.
   claim if succeeds {
-    if notation.parse(text) returns parsed {
-      every sentence: [Text] { result.has_path(sentence) == parsed.allows(sentence) }
-    }
+    every sentence: [Text] { result.has_path(sentence) == notation.allows(text, sentence) }
   }
 
   source = notation.parse(text) catch e { fail explained(e) }

@@ -3,17 +3,18 @@ import cores
 import error
 import json { Json }
 import server/rules
+import ./assessment { Assessment }
 import ./intake
 import ./marking { Mark }
-import ./questions { Question, Referral, Ruling }
+import ./questions { Question, Questions, Ruling }
 import ./rpc { Call, Outcome, Refusal }
 import ./session { Role, Session }
-import ./state { database, Exercise, ExerciseName, Notation, Prompt }
+import ./state { database, Exercise, ExerciseName, Notation, Prompt, Submission }
 import ./views { MarkResult }
 
 const questions_per_page = 100
 
-type Progress = done(Outcome) | needs_question(Referral) | has_question(Question)
+type Progress = done(Outcome) | needs_question(Submission) | has_question(Question)
 
 // Runs the calls in order, and then saves all of their new questions at once, so that a batch of
 // homework waits for the disk only one time.
@@ -33,8 +34,8 @@ pub fn run_all(edit session: Session, messages: [rpc.Message]) -> List<Outcome> 
 fn open_questions(take progress: List<Progress>) -> List<Progress> {
   if not progress.any(each => each is :needs_question(_)) { return progress }
   database.change(rules.no_caller(), (saved, tx) => progress.map(each => {
-    :needs_question(referral) = each else return each
-    match saved.questions.refer(referral, tx.new_id()) {
+    :needs_question(submission) = each else return each
+    match saved.refer(submission, tx.new_id()) {
       some(question) => Progress.has_question(question)
       none => :done(:error(Refusal(:too_many, "too many of your answers are waiting for a tutor")))
     }
@@ -105,17 +106,18 @@ data MarkParams is Json { exercise: ExerciseName, answer: Answer }
 
 fn mark(sender: Str, params: MarkParams) -> Progress {
   exercise = database.state().exercise(params.exercise)
-  (given, needs_tutor) = compute(() => {
-    target = intake.read_pattern(exercise.pattern)
-    by_pattern = marking.mark(target, intake.read_answer(params.answer))
-    (by_pattern, by_pattern.needs_tutor(target))
-  })
+  assessment = assess(exercise.pattern, params.answer)
+  if not assessment.needs_tutor { return :done(rpc.result(MarkResult.marked(assessment.mark))) }
 
-  if not needs_tutor { return :done(rpc.result(MarkResult.marked(given))) }
-
-  referral = Referral { exercise: params.exercise, tutor: exercise.tutor, sender, mark: given }
-  known = database.state().questions.about(referral.wording()) else return :needs_question(referral)
+  submission = Submission { exercise: params.exercise, sender, assessment }
+  known = database.state().question_about(submission) else return :needs_question(submission)
   :has_question(known)
+}
+
+fn assess(pattern: Str, answer: Str) -> Assessment {
+  claim if succeeds { result == Assessment(pattern, intake.read_answer(answer)) }
+
+  compute(() => Assessment(pattern, intake.read_answer(answer)))
 }
 
 data Attending is Json { unanswered: Int }
@@ -146,17 +148,32 @@ fn rule(tutor: Str, params: RuleParams) -> Outcome {
     :reject(mark_if_rejected(tutor, params.question))
   }
 
-  database.change(
-    rules.no_caller(),
-    (saved, _) => saved.questions.rule(tutor, params.question, ruling),
-  )
+  database.change(rules.no_caller(), (saved, _) => saved.rule(tutor, params.question, ruling))
   rpc.result(true)
 }
 
 fn mark_if_rejected(tutor: Str, id: Str) -> Mark {
+  // It's this question's mark, or a nearer one from the sentences accepted for the same exercise.
+  claim before Questions.for_tutor(_, asker, asked_id) { (asker, asked_id) == (tutor, id) }
+  claim before Questions.accepted_sentences(_, name) {
+    last Questions.for_tutor returned found and name == found.0.0
+  }
+
+  claim if succeeds {
+    last Questions.for_tutor returned found
+      and last Questions.accepted_sentences returned sentences
+      and result == found.1.mark.or_nearer(sentences)
+  }
+
   ((exercise, _), question) = database.state().questions.for_tutor(tutor, id)
   accepted = database.state().questions.accepted_sentences(exercise)
-  compute(() => question.mark.or_nearer(accepted))
+  compute_nearer(question.mark, accepted)
+}
+
+fn compute_nearer(by_pattern: Mark, accepted: [List<Text>]) -> Mark {
+  claim if succeeds { result == by_pattern.or_nearer(accepted) }
+
+  compute(() => by_pattern.or_nearer(accepted))
 }
 
 data ReviewResult is Json { accept: Bool }

@@ -6,6 +6,14 @@ import ./words
 const max_nesting = 32
 const special = ascii_set("()[]\{}|_")
 
+// Whether the text is a pattern that allows the sentence.
+pub spec fn allows(text: Str, sentence: [Text]) -> Bool {
+  opaque
+
+  // Only these two forms have a value even if `parse` panics, which `State.rules` needs.
+  parse(text) returns _ and (if parse(text) returns parsed { parsed.allows(sentence) })
+}
+
 pub fn parse(text: Str) -> Pattern fails ParseError {
   var input = scan.new(text)
   whole = parse_alternatives(edit input, 0)

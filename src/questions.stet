@@ -1,5 +1,6 @@
 // The questions for tutors. A question's key is its wording, so a wording can't have two.
 import server/store
+import ./corrections
 import ./marking { Mark }
 import ./rpc { Refusal }
 
@@ -21,7 +22,7 @@ pub data Question { id: Text, tutor: Text, first_sender: Text, mark: Mark, stage
 
 pub type Ruling = accept | reject(Mark)
 
-// An answer that needs the tutor's ruling.
+// What a new question is made from.
 pub data Referral { exercise: Text, tutor: Text, sender: Text, mark: Mark }
 
 pub fn Referral.wording(self) -> Wording { (@exercise, @mark.words.join(" ")) }
@@ -73,6 +74,14 @@ fn is_forward(earlier: Question?, later: Question?) -> Bool {
 
 // ## Reading
 
+pub spec fn Questions.row(self, wording: Wording) -> Question? { @rows.row(wording) }
+
+pub spec fn Questions.has_accepted(self, exercise: Str, sentence: [Text]) -> Bool {
+  @rows.contents().get((exercise, sentence.join(" "))) is some(question)
+    and question.stage is :accepted
+    and question.mark.words == sentence
+}
+
 pub fn Questions.about(self, wording: Wording) -> Question? { @rows.get(wording) }
 
 pub fn Questions.with_id(self, id: Str) -> Question? { (try @rows.find(it => it.id, id)).1 }
@@ -91,6 +100,16 @@ pub fn Questions.open_for(self, tutor: Str, after: Str, limit: Size) -> List<(Wo
 }
 
 pub fn Questions.accepted_sentences(self, exercise: Str) -> List<List<Text>> {
+  // These are all that were accepted for this exercise, and none from another.
+  claim every sentence: List<Text> {
+    result.has(sentence) == any wording: Wording {
+      wording.0 == exercise
+        and @row(wording) is some(question)
+        and question.stage is :accepted
+        and question.mark.words == sentence
+    }
+  }
+
   @rows
     .all_with_key(it => it.accepted_by_exercise, exercise)
     .values()
@@ -124,6 +143,15 @@ pub fn Questions.refer(
     result == first and identical(self, old self)
   }
 
+  // Otherwise it adds just that question.
+  claim every other: Wording {
+    @row(other) == if other == referral.wording() { result } else { (old self).row(other) }
+  }
+
+  claim if (old self).row(referral.wording()) is none and result is some(new) {
+    new.tutor == referral.tutor and new.mark == referral.mark and new.stage is :unasked
+  }
+
   wording = referral.wording()
   if @rows.get(wording) is some(existing) { return existing }
   if @rows.count_by(it => it.open_by_sender, referral.sender) >= quota { return none }
@@ -148,11 +176,16 @@ pub fn Questions.ask(edit self, tutor: Str, limit: Size) -> List<(Wording, Quest
     every earlier in 0..later { result[earlier].0 != result[later].0 }
   }
 
+  // Nothing else changes.
+  claim every other: Wording { is_at_most_asked((old self).row(other), @row(other)) }
+
   var asked = List<(Wording, Question)>()
   for wording in @unasked(tutor, limit) {
     invariant every other: Wording {
       if @rows.row(other) is some(row) and row.stage is :unasked { (old @rows).row(other) == row }
     }
+
+    invariant every other: Wording { is_at_most_asked((old self).row(other), @row(other)) }
 
     question = @rows.get(wording) else panic("the index lists a missing question")
     if question.stage is not :unasked or question.tutor != tutor {
@@ -164,6 +197,13 @@ pub fn Questions.ask(edit self, tutor: Str, limit: Size) -> List<(Wording, Quest
   }
 
   asked
+}
+
+spec fn is_at_most_asked(earlier: Question?, later: Question?) -> Bool {
+  later == earlier
+    or (earlier is some(was)
+      and was.stage is :unasked
+      and later == Question { ..was, stage: :asked })
 }
 
 spec fn is_newly_asked(
@@ -188,6 +228,19 @@ pub fn Questions.rule(edit self, tutor: Str, id: Str, ruling: Ruling) fails Refu
     }
   }
 
+  // It only closes open questions. Any new mark leads from the question's own words to a sentence
+  // that's accepted for the same exercise.
+  claim every other: Wording {
+    @row(other) == (old self).row(other) or is_newly_ruled(old self, self, other)
+  }
+
+  // A tutor's ruling on their own open question is always taken, and counted for those who wait.
+  claim if (old self).for_tutor(tutor, id) returns found and found.1.stage.is_open {
+    succeeds
+      and @row(found.0)?.stage == (if ruling is :accept { Stage.accepted } else { :rejected })
+      and @ruling_count == old @ruling_count + 1
+  }
+
   (wording, question) = @for_tutor(tutor, id)
   (stage, mark) = match ruling {
     :accept => (Stage.accepted, marking.perfect(question.mark.words))
@@ -199,6 +252,41 @@ pub fn Questions.rule(edit self, tutor: Str, id: Str, ruling: Ruling) fails Refu
     fail Refusal(:conflict, "that wording is already {question.stage.name}")
   }
 
+  if ruling is :reject(given) and not @may_replace(wording.0, question.mark, given) {
+    panic("a rejected wording's mark has to lead from its words to an accepted sentence")
+  }
+
   @rows.put(wording, Question { ..question, stage, mark })
   @ruling_count += 1
+}
+
+// A rejected wording's mark is worked out before its change begins, so the change checks it.
+fn Questions.may_replace(self, exercise: Str, by_pattern: Mark, given: Mark) -> Bool {
+  claim if result and given != by_pattern {
+    given.words == by_pattern.words
+      and given.leads_to_nearest()
+      and @has_accepted(exercise, given.nearest)
+  }
+
+  if given == by_pattern { return true }
+  target = @about((exercise, given.nearest.join(" "))) else return false
+  target.stage is :accepted
+    and target.mark.words == given.nearest
+    and given.words == by_pattern.words
+    and corrections.apply(given.corrections, given.words) == given.nearest
+}
+
+spec fn is_newly_ruled(before: Questions, after: Questions, wording: Wording) -> Bool {
+  was = before.row(wording) else return false
+  now = after.row(wording) else return false
+  is_accepted = if now.stage is :accepted {
+    now.mark.nearest == now.mark.words
+  } else {
+    before.has_accepted(wording.0, now.mark.nearest)
+  }
+
+  was.stage.is_open
+    and not now.stage.is_open
+    and (now.id, now.tutor, now.mark.words) == (was.id, was.tutor, was.mark.words)
+    and (now.mark == was.mark or (now.mark.leads_to_nearest() and is_accepted))
 }

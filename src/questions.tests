@@ -39,3 +39,27 @@ test "the rule refuses to reopen, reverse, renumber or remove a question" {
 
   expect not is_forward(rejected, Question { ..rejected, mark: Mark { ..rejected.mark, score: 1 } })
 }
+
+test "a rejected wording's mark has to lead from its words to one accepted in its exercise" {
+  var all = Questions()
+  _ = all.refer(referral("auto"), "accepted")
+  _ = all.refer(referral("autos"), "open")
+  _ = all.refer(referral("autito"), "rejected")
+  _ = all.refer(Referral { ..referral("autobús"), exercise: "bus" }, "elsewhere")
+  for id in ["accepted", "elsewhere"] { all.rule("marta", id, :accept) }
+  all.rule("marta", "rejected", :reject(referral("autito").mark))
+
+  own = referral("autó").mark
+  nearer = own.or_nearer(all.accepted_sentences("car"))
+  expect nearer.nearest == ["auto"]
+  expect all.may_replace("car", own, own) and all.may_replace("car", own, nearer)
+  for wrong in [
+    own.or_nearer([["autos"]]),
+    own.or_nearer([["autito"]]),
+    own.or_nearer([["autobús"]]),
+    referral("áuto").mark.or_nearer([["auto"]]),
+    Mark { ..nearer, corrections: [] },
+  ] {
+    expect not all.may_replace("car", own, wrong)
+  }
+}

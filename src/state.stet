@@ -1,7 +1,11 @@
 // The saved data, and the rules that every change to it has to follow.
+part proofs/state
+
 import server/saved_state
 import server/store
-import ./questions { Questions }
+import ./assessment { Assessment }
+import ./notation
+import ./questions { Question, Questions, Referral, Ruling, Wording }
 import ./rpc { Refusal }
 
 const max_exercises_per_tutor = 10_000
@@ -43,8 +47,35 @@ pub State is saved_state.Stored {
     kept_moved_forward =
       tx.keeps_rule("a question only moves forward, and a ruling is final", moved_forward)
     proved require kept_moved_forward
+
+    if not tx.skips_proof {
+      proved require if before.is_valid() { after.is_valid() }
+    }
   }
 }
+
+// Whether the exercise's pattern allows the sentence, or its tutor accepted it for that exercise.
+pub spec fn State.allows(self, name: Text, sentence: [Text]) -> Bool {
+  @exercises.contents().get(name) is some(exercise)
+    and (notation.allows(exercise.pattern, sentence) or @questions.has_accepted(name, sentence))
+}
+
+pub spec fn State.is_valid(self) -> Bool {
+  every wording: Wording {
+    if @questions.row(wording) is some(question) { @is_valid_question(wording, question) }
+  }
+}
+
+// It belongs to its exercise's tutor. Its mark is about its own wording, and the corrections give
+// a sentence that's allowed in that exercise.
+spec fn State.is_valid_question(self, wording: Wording, question: Question) -> Bool {
+  @exercises.contents().get(wording.0)?.tutor == question.tutor
+    and question.mark.words.join(" ") == wording.1
+    and question.mark.leads_to_nearest()
+    and @allows(wording.0, question.mark.nearest)
+}
+
+pub proof fn new_state_is_valid() { claim State {}.is_valid() }
 
 pub fn State.exercise(self, name: Str) -> Exercise fails Refusal {
   @exercises.get(name) else fail Refusal(:not_found, "there's no such exercise")
@@ -62,6 +93,37 @@ pub fn State.define(edit self, name: ExerciseName, exercise: Exercise) fails Ref
   }
 
   @exercises.insert(name, exercise)
+}
+
+// An answer that needs the tutor's ruling.
+pub data Submission { exercise: Text, sender: Text, assessment: Assessment }
+
+pub fn State.question_about(self, submission: Submission) -> Question? {
+  @questions.about(@referral_for(submission).wording())
+}
+
+// Returns none if the sender has too many open questions.
+pub fn State.refer(edit self, submission: Submission, new_id: Str) -> Question? {
+  claim if (old self).is_valid() { @is_valid() }
+
+  spec before = self
+  question = @questions.refer(@referral_for(submission), new_id)
+  proof stays_valid(before, self)
+  question
+}
+
+pub fn State.rule(edit self, tutor: Str, id: Str, ruling: Ruling) fails Refusal {
+  claim if (old self).is_valid() { @is_valid() }
+
+  @questions.rule(tutor, id, ruling)
+}
+
+// The answer was assessed from an earlier state, so this checks that it's for the same pattern.
+fn State.referral_for(self, submission: Submission) -> Referral {
+  Submission { exercise, sender, assessment } = submission
+  saved = @exercises.get(exercise) else panic("an exercise is never removed")
+  if saved.pattern != assessment.pattern { panic("an exercise never changes") }
+  Referral { exercise, tutor: saved.tutor, sender, mark: assessment.mark }
 }
 
 pub data Attendance { tutor: Text, id: Text }

@@ -1,0 +1,25 @@
+// What a pattern alone makes of an answer, before any ruling.
+import ./intake
+import ./marking { Mark, full_marks }
+import ./notation
+import ./rpc { Refusal }
+
+pub type Assessment {
+  pub readonly pattern: Text,
+  pub readonly mark: Mark,
+  pub readonly needs_tutor: Bool,
+}
+  // Just the pattern's sentences get full marks, and they never wait.
+  claim (@mark.score == full_marks) == notation.allows(@pattern, @mark.words)
+  claim if @mark.score == full_marks { @mark.corrections.is_empty() and not @needs_tutor }
+  // The corrections give one of the pattern's sentences.
+  claim @mark.leads_to_nearest() and notation.allows(@pattern, @mark.nearest)
+
+pub fn Assessment.new(pattern: Str, answer: [Text]) -> Assessment fails Refusal {
+  claim if succeeds { result.pattern == pattern and result.mark.words == answer }
+
+  target = intake.read_pattern(pattern)
+  mark = marking.mark(target, answer)
+  needs_tutor = mark.needs_tutor(target)
+  Assessment { pattern, mark, needs_tutor }
+}

@@ -1,0 +1,26 @@
+// Why each change keeps the state valid.
+part of state
+
+// What's allowed stays allowed, so only a question that's new or has a new mark needs looking at.
+proof fn stays_valid(before: State, after: State) {
+  require every name: Text {
+    if before.exercises.row(name) is some(exercise) { after.exercises.row(name) == exercise }
+  }
+
+  require every wording: Wording {
+    if before.questions.row(wording) is some(was) and was.stage is :accepted {
+      after.questions.row(wording) == was
+    }
+  }
+
+  require every wording: Wording {
+    if after.questions.row(wording) is some(now) {
+      (before.questions.row(wording) is some(was)
+          and was.tutor == now.tutor
+          and was.mark == now.mark)
+        or after.is_valid_question(wording, now)
+    }
+  }
+
+  claim if before.is_valid() { after.is_valid() }
+}
