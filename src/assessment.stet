@@ -3,6 +3,7 @@ import ./intake
 import ./marking { Mark, full_marks }
 import ./notation
 import ./rpc { Refusal }
+import ./words
 
 pub type Assessment {
   pub readonly pattern: Text,
@@ -15,11 +16,23 @@ pub type Assessment {
   // The corrections give one of the pattern's sentences.
   claim @mark.leads_to_nearest() and notation.allows(@pattern, @mark.nearest)
 
-pub fn Assessment.new(pattern: Str, answer: [Text]) -> Assessment fails Refusal {
-  claim if succeeds { result.pattern == pattern and result.mark.words == answer }
+pub fn Assessment.new(pattern: Str, answer: Str) -> Assessment fails Refusal {
+  claim succeeds == (intake.read_pattern(pattern) succeeds and intake.read_answer(answer) succeeds)
+  claim if succeeds {
+    result.pattern == pattern and result.mark.words == words.split(answer)
+  }
 
   target = intake.read_pattern(pattern)
-  mark = marking.mark(target, answer)
+  mark = marking.mark(target, intake.read_answer(answer))
   needs_tutor = mark.needs_tutor(target)
   Assessment { pattern, mark, needs_tutor }
+}
+
+// Specs use this form, since it has a value even if the call doesn't return.
+pub fn Assessment.of(pattern: Str, answer: Str) -> Assessment? {
+  claim if result is some(found) {
+    found.pattern == pattern and found.mark.words == words.split(answer)
+  }
+
+  Assessment(pattern, answer) catch _ { none }
 }

@@ -35,6 +35,11 @@ pub fn read_pattern(text: Str) -> Graph fails Refusal {
 }
 
 pub fn read_answer(text: Str) -> List<Text> fails Refusal {
+  // Only an answer that's over the limits is refused.
+  claim succeeds
+    == (words.split(text).size <= 64 and every word in words.split(text) { word.size <= 100 })
+  claim if succeeds { result == words.split(text) }
+
   answer = words.split(text)
   if answer.size > max_words or answer.any(word => word.size > max_word_size) {
     fail Refusal(

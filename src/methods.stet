@@ -3,18 +3,34 @@ import cores
 import error
 import json { Json }
 import server/rules
+import server/saved_state
 import ./assessment { Assessment }
 import ./intake
 import ./marking { Mark }
 import ./questions { Question, Questions, Ruling }
 import ./rpc { Call, Outcome, Refusal }
 import ./session { Role, Session }
-import ./state { database, Exercise, ExerciseName, Notation, Prompt, Submission }
+import ./state { database, Exercise, ExerciseName, Notation, Prompt, State, Submission }
 import ./views { MarkResult }
+import ./words
 
 const questions_per_page = 100
 
 type Progress = done(Outcome) | needs_question(Submission) | has_question(Question)
+
+// Whether the client is to be told this mark, where none means that the answer waits.
+spec fn Progress.reports(self, expected: Mark?) -> Bool {
+  match self {
+    :done(outcome) => expected is some(given)
+      and outcome is :result(sent)
+      and json.spells(sent.text(), MarkResult.marked(given))
+    :needs_question(_) => expected is none
+    :has_question(question) => match views.mark_result(question) {
+      :marked(given) => expected == given
+      :waiting(ticket) => expected is none and ticket.question == question.id
+    }
+  }
+}
 
 // Runs the calls in order, and then saves all of their new questions at once, so that a batch of
 // homework waits for the disk only one time.
@@ -105,6 +121,25 @@ type Answer = Text where it.size <= 32_000
 data MarkParams is Json { exercise: ExerciseName, answer: Answer }
 
 fn mark(sender: Str, params: MarkParams) -> Progress {
+  // Whoever sends it, the answer gets the mark that it has in the saved state, or else waits.
+  claim if succeeds {
+    last saved_state.Database<State>.state returned saved
+      and result.reports(saved.mark_for(params.exercise, params.answer))
+  }
+
+  // If it waits, that's for the question about its own wording.
+  claim if succeeds and result is :has_question(question) {
+    last saved_state.Database<State>.state returned saved
+      and saved.questions.row_for(params.exercise, words.split(params.answer)) == question
+  }
+
+  claim if succeeds and result is :needs_question(new) {
+    new.exercise == params.exercise and new.assessment.mark.words == words.split(params.answer)
+  }
+
+  // Nothing else refuses it.
+  claim if fails { State.exercise failed _ or assess failed _ }
+
   exercise = database.state().exercise(params.exercise)
   assessment = assess(exercise.pattern, params.answer)
   if not assessment.needs_tutor { return :done(rpc.result(MarkResult.marked(assessment.mark))) }
@@ -115,9 +150,12 @@ fn mark(sender: Str, params: MarkParams) -> Progress {
 }
 
 fn assess(pattern: Str, answer: Str) -> Assessment {
-  claim if succeeds { result == Assessment(pattern, intake.read_answer(answer)) }
+  claim if succeeds { Assessment.of(pattern, answer) == result }
+  claim if Assessment.of(pattern, answer) is not none {
+    succeeds or fails Refusal { code: :try_later, .. }
+  }
 
-  compute(() => Assessment(pattern, intake.read_answer(answer)))
+  compute(() => Assessment(pattern, answer))
 }
 
 data Attending is Json { unanswered: Int }

@@ -76,10 +76,12 @@ fn is_forward(earlier: Question?, later: Question?) -> Bool {
 
 pub spec fn Questions.row(self, wording: Wording) -> Question? { @rows.row(wording) }
 
+pub spec fn Questions.row_for(self, exercise: Str, sentence: [Text]) -> Question? {
+  @rows.contents().get((exercise, sentence.join(" ")))
+}
+
 pub spec fn Questions.has_accepted(self, exercise: Str, sentence: [Text]) -> Bool {
-  @rows.contents().get((exercise, sentence.join(" "))) is some(question)
-    and question.stage is :accepted
-    and question.mark.words == sentence
+  @row_for(exercise, sentence)?.stage == :accepted
 }
 
 pub fn Questions.about(self, wording: Wording) -> Question? { @rows.get(wording) }

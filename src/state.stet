@@ -1,12 +1,14 @@
 // The saved data, and the rules that every change to it has to follow.
-part proofs/state
+part marks, proofs/state
 
 import server/saved_state
 import server/store
 import ./assessment { Assessment }
+import ./marking { Mark, full_marks }
 import ./notation
 import ./questions { Question, Questions, Referral, Ruling, Wording }
 import ./rpc { Refusal }
+import ./words
 
 const max_exercises_per_tutor = 10_000
 
@@ -78,6 +80,8 @@ spec fn State.is_valid_question(self, wording: Wording, question: Question) -> B
 pub proof fn new_state_is_valid() { claim State {}.is_valid() }
 
 pub fn State.exercise(self, name: Str) -> Exercise fails Refusal {
+  claim if @exercises.row(name) is some(saved) { succeeds and result == saved } else { fails }
+
   @exercises.get(name) else fail Refusal(:not_found, "there's no such exercise")
 }
 
@@ -98,13 +102,23 @@ pub fn State.define(edit self, name: ExerciseName, exercise: Exercise) fails Ref
 // An answer that needs the tutor's ruling.
 pub data Submission { exercise: Text, sender: Text, assessment: Assessment }
 
+spec fn State.has_pattern_of(self, submission: Submission) -> Bool {
+  @exercises.row(submission.exercise)?.pattern == submission.assessment.pattern
+}
+
 pub fn State.question_about(self, submission: Submission) -> Question? {
+  claim @has_pattern_of(submission)
+  claim result == @questions.row_for(submission.exercise, submission.assessment.mark.words)
+
   @questions.about(@referral_for(submission).wording())
 }
 
 // Returns none if the sender has too many open questions.
 pub fn State.refer(edit self, submission: Submission, new_id: Str) -> Question? {
   claim if (old self).is_valid() { @is_valid() }
+
+  claim @has_pattern_of(submission)
+  claim result == @questions.row_for(submission.exercise, submission.assessment.mark.words)
 
   spec before = self
   question = @questions.refer(@referral_for(submission), new_id)

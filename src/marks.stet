@@ -1,0 +1,36 @@
+// Which mark an answer has in a saved state, and the rules that such a mark keeps. `methods.mark`
+// claims to return it.
+part of state
+
+// This is none if the answer is refused, or has to wait.
+pub spec fn State.mark_for(self, name: Str, answer: Str) -> Mark? {
+  exercise = try @exercises.contents().get(name)
+  assessed = try Assessment.of(exercise.pattern, answer)
+  if not assessed.needs_tutor { return assessed.mark }
+  question = try @questions.row_for(name, assessed.mark.words)
+  if question.stage.is_open { none } else { question.mark }
+}
+
+pub proof fn marks_are_right(saved: State, name: Text, answer: Text) {
+  require saved.is_valid()
+
+  // An answer gets full marks just if the pattern allows it, or the tutor accepted it.
+  claim if saved.mark_for(name, answer) is some(given) and given.score == full_marks {
+    saved.allows(name, words.split(answer))
+  }
+
+  claim if saved.exercises.row(name) is some(exercise)
+      and Assessment.of(exercise.pattern, answer) is not none
+      and notation.allows(exercise.pattern, words.split(answer)) {
+    saved.mark_for(name, answer) is some(given)
+      and given.score == full_marks
+      and given.corrections.is_empty()
+  }
+
+  // The mark is about the student's own sentence, and its corrections give an allowed one.
+  claim if saved.mark_for(name, answer) is some(given) {
+    given.words.join(" ") == words.split(answer).join(" ")
+      and given.leads_to_nearest()
+      and saved.allows(name, given.nearest)
+  }
+}
