@@ -34,3 +34,41 @@ pub proof fn marks_are_right(saved: State, name: Text, answer: Text) {
       and saved.allows(name, given.nearest)
   }
 }
+
+// ## Identical answers get identical marks
+
+// Whether every exercise and ruling is still as it was. `State.rules` requires it of each change.
+pub spec fn State.follows(self, earlier: State) -> Bool {
+  keeps_exercises = every name: Text {
+    if earlier.exercises.row(name) is some(exercise) { @exercises.row(name) == exercise }
+  }
+
+  keeps_exercises and every wording: Wording {
+    if earlier.questions.row(wording) is some(question) and not question.stage.is_open {
+      @questions.row(wording) == question
+    }
+  }
+}
+
+// So it holds across any number of changes.
+pub proof fn follows_is_transitive(first: State, second: State, third: State) {
+  claim first.follows(first)
+  claim if second.follows(first) and third.follows(second) { third.follows(first) }
+}
+
+// Once an answer has a mark, any answer with the same words gets that mark, and never waits again.
+pub proof fn identical_answers_get_identical_marks(
+  earlier: State,
+  later: State,
+  name: Text,
+  first: Text,
+  second: Text,
+) {
+  require later.follows(earlier), words.split(first) == words.split(second)
+
+  claim if earlier.mark_for(name, first) is some(given)
+      and earlier.exercises.row(name) is some(exercise)
+      and Assessment.of(exercise.pattern, second) returns _ {
+    later.mark_for(name, second) == given
+  }
+}
