@@ -74,6 +74,11 @@ fn run(edit session: Session, message: rpc.Message) -> Progress {
 }
 
 fn dispatch(edit session: Session, message: rpc.Message) -> Progress {
+  // Questions are only listed, counted or ruled on in the name of the tutor who has signed in.
+  claim before Questions.open_for(_, asker, _, _) { (old session).is_tutor(asker) }
+  claim before Questions.unanswered_count(_, asker) { (old session).is_tutor(asker) }
+  claim before Questions.for_tutor(_, asker, _) { (old session).is_tutor(asker) }
+
   call = match message {
     :call(sent) => sent
     :response(response) => return :done(answer_callback(session.tutor(), response))
@@ -161,6 +166,12 @@ fn assess(pattern: Str, answer: Str) -> Assessment {
 data Attending is Json { unanswered: Int }
 
 fn attend(edit session: Session) -> Outcome {
+  claim if succeeds {
+    last saved_state.Database<State>.state returned saved
+      and result
+        == rpc.result(Attending { unanswered: saved.questions.unanswered_count(session.tutor()) })
+  }
+
   tutor = session.tutor()
   session.attendance =
     database.change(rules.no_caller(), (saved, tx) => saved.attend(tutor, tx.new_id()))
@@ -171,6 +182,12 @@ type QuestionId = Text where it.size <= 100
 data QuestionsParams is Json { after: QuestionId = "" }
 
 fn list_questions(tutor: Str, params: QuestionsParams) -> Outcome {
+  claim if succeeds {
+    last saved_state.Database<State>.state returned state
+      and result
+        == rpc.result(views.reviews(state, state.questions.open_for(tutor, params.after, 100)))
+  }
+
   saved = database.state()
   rpc.result(
     views.reviews(saved, saved.questions.open_for(tutor, params.after, questions_per_page))

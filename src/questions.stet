@@ -1,4 +1,6 @@
 // The questions for tutors. A question's key is its wording, so a wording can't have two.
+part privacy
+
 import server/store
 import ./corrections
 import ./marking { Mark }
@@ -30,6 +32,7 @@ pub fn Referral.wording(self) -> Wording { (@exercise, @mark.words.join(" ")) }
 data Indexes {
   id: store.Index<Text>,
   accepted_by_exercise: store.Index<Text>,
+  asked_by_tutor: store.Index<Text>,
   open_by_sender: store.Index<Text>,
   open_by_tutor: store.Index<(Text, Text)>,
   unasked_by_tutor: store.Index<(Text, Text)>,
@@ -39,6 +42,7 @@ Indexes is store.Indexes<Wording, Question> {
   fn add_keys(edit self, wording: Wording, question: Question) {
     @id.add_unique(question.id)
     if question.stage is :unasked { @unasked_by_tutor.add((question.tutor, question.id)) }
+    if question.stage is :asked { @asked_by_tutor.add(question.tutor) }
     if question.stage is :accepted { @accepted_by_exercise.add(wording.0) }
     if question.stage.is_open {
       @open_by_sender.add(question.first_sender)
@@ -92,13 +96,43 @@ pub fn Questions.with_id(self, id: Str) -> Question? { (try @rows.find(it => it.
 pub fn Questions.for_tutor(self, tutor: Str, id: Str) -> (Wording, Question) fails Refusal {
   claim if succeeds { result.1.tutor == tutor and @rows.row(result.0) == result.1 }
 
+  claim if succeeds { result.1.id == id }
+
+  // The refusal is always the same, and is never given for a tutor's own question.
+  claim if fails refusal { refusal == Refusal(:not_found, "you have no such question") }
+  claim every wording: Wording {
+    if @row(wording) is some(own) and own.tutor == tutor and own.id == id {
+      succeeds and result == (wording, own)
+    }
+  }
+
   if @rows.find(it => it.id, id) is some(found) and found.1.tutor == tutor { return found }
   fail Refusal(:not_found, "you have no such question")
 }
 
 // The oldest come first. `after` is the id of the last one that the caller has seen, or "".
 pub fn Questions.open_for(self, tutor: Str, after: Str, limit: Size) -> List<(Wording, Question)> {
+  // Each is one of this tutor's open questions, and they're in order.
+  claim every found in result { @row(found.0) == found.1 and found.1.is_listed(tutor, after) }
+  claim every later in 0..result.size {
+    every earlier in 0..later { result[earlier].1.id <= result[later].1.id }
+  }
+
+  // None is left out, unless the page is full.
+  claim result.size <= limit
+  claim every wording: Wording {
+    if @row(wording) is some(question)
+        and question.is_listed(tutor, after)
+        and result.size < limit {
+      result.map(found => found.0).has(wording)
+    }
+  }
+
   @rows.all_by(it => it.open_by_tutor).under(tutor).after((tutor, after)).limit(limit).to_list()
+}
+
+spec fn Question.is_listed(self, tutor: Str, after: Str) -> Bool {
+  @tutor == tutor and @stage.is_open and @id > after
 }
 
 pub fn Questions.accepted_sentences(self, exercise: Str) -> List<List<Text>> {
@@ -118,7 +152,13 @@ pub fn Questions.accepted_sentences(self, exercise: Str) -> List<List<Text>> {
     .map(question => question.mark.words)
 }
 
-pub fn Questions.has_unasked(self, tutor: Str) -> Bool { not @unasked(tutor, 1).is_empty() }
+pub fn Questions.has_unasked(self, tutor: Str) -> Bool {
+  claim result == any wording: Wording {
+    @row(wording) is some(question) and question.tutor == tutor and question.stage is :unasked
+  }
+
+  not @unasked(tutor, 1).is_empty()
+}
 
 fn Questions.unasked(self, tutor: Str, limit: Size) -> List<Wording> {
   @rows.all_by(it => it.unasked_by_tutor).under(tutor).limit(limit).keys()
@@ -126,8 +166,13 @@ fn Questions.unasked(self, tutor: Str, limit: Size) -> List<Wording> {
 
 // How many the tutor has been asked, and hasn't ruled on.
 pub fn Questions.unanswered_count(self, tutor: Str) -> Int {
-  @rows.all_by(it => it.open_by_tutor).under(tutor).count()
-    - @rows.all_by(it => it.unasked_by_tutor).under(tutor).count()
+  claim result == min(@unanswered_by(tutor).size(), 1 << 50)
+
+  @rows.count_by(it => it.asked_by_tutor, tutor)
+}
+
+spec fn Questions.unanswered_by(self, tutor: Str) -> SpecMap<Wording, Question> {
+  @rows.contents().filter((_, question) => question.tutor == tutor and question.stage is :asked)
 }
 
 // ## Changing
@@ -241,6 +286,11 @@ pub fn Questions.rule(edit self, tutor: Str, id: Str, ruling: Ruling) fails Refu
     succeeds
       and @row(found.0)?.stage == (if ruling is :accept { Stage.accepted } else { :rejected })
       and @ruling_count == old @ruling_count + 1
+  }
+
+  // Any other id gets just the refusal that `for_tutor` gives.
+  claim if (old self).for_tutor(tutor, id) fails refusal {
+    fails refusal and identical(self, old self)
   }
 
   (wording, question) = @for_tutor(tutor, id)

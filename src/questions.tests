@@ -63,3 +63,24 @@ test "a rejected wording's mark has to lead from its words to one accepted in it
     expect not all.may_replace("car", own, wrong)
   }
 }
+
+test "the pages have each of a tutor's open questions once, among another tutor's" (
+  drawn: List<(Bool, Bool)>,
+) {
+  var all = Questions(), expected = List<Text>()
+  for at, (is_martas, is_open) in drawn {
+    tutor = if is_martas { "marta" } else { "martas" }
+    id = at.zero_pad(6)
+    _ = all.refer(Referral { ..referral("{drawn.size - at}"), tutor }, id)
+    if not is_open { all.rule(tutor, id, :accept) }
+    if is_martas and is_open { expected.push(id) }
+  }
+
+  var after = ""
+  for page in expected.chunks(2) {
+    expect all.open_for("marta", after, 2).map(found => found.1.id) == page
+    after = page[page.size - 1]
+  }
+
+  expect all.open_for("marta", after, 2).is_empty()
+}

@@ -62,8 +62,12 @@ pub fn Session.name(self) -> Text fails Refusal {
   }
 }
 
+pub spec fn Session.is_tutor(self, name: Str) -> Bool { @user is :tutor(own) and own == name }
+
 // Returns the tutor's name, and refuses anyone else.
 pub fn Session.tutor(self) -> Text fails Refusal {
+  claim if @user is :tutor(name) { succeeds and result == name } else { fails }
+
   match @user {
     :tutor(name) => name
     :student(_) => fail Refusal(:forbidden, "only a tutor may do that")

@@ -25,6 +25,13 @@ pub data Review { question: Text, exercise: Text, prompt: Text, wording: Text, m
 pub Review is Json
 
 pub fn reviews(saved: State, found: [(Wording, Question)]) -> List<Review> {
+  claim result.size == found.size
+  claim every at, review in result {
+    (review.exercise, review.wording) == found[at].0
+      and review.question == found[at].1.id
+      and review.mark == found[at].1.mark
+  }
+
   found.map((((exercise, wording), question)) => {
     prompt = saved.exercise(exercise).prompt catch _ { panic("an exercise is never removed") }
     Review { question: question.id, exercise, prompt, wording, mark: question.mark }
