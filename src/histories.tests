@@ -53,6 +53,22 @@ pub type Action =
   | reconnect(User)
   | restart(Stop)
 
+pub fn Action.user(self) -> User? {
+  match self {
+    :answer(user, _, _) | :rule(user, _, _) | :respond(user, _, _) => user
+    :attend(user) | :list(user, _) | :reconnect(user) => user
+    :restart(_) => none
+  }
+}
+
+pub fn Action.wording(self) -> Wording? {
+  match self {
+    :answer(_, wording, _) | :rule(_, wording, _) | :respond(_, wording, _) => wording
+    :list(_, after) => after
+    :attend(_) | :reconnect(_) | :restart(_) => none
+  }
+}
+
 // The response to an action, and the other lines that each user then received.
 pub data Seen { reply: Text, news: List<List<Text>> }
 

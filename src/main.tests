@@ -445,6 +445,29 @@ test "when opposite rulings race, everyone gets the mark from the one that was c
   })
 }
 
+test "when a rejection races with a nearby acceptance, its mark is settled once" {
+  with_car_exercise(() => {
+    misspelled = "ayer compre un auto"
+    (right, wrong) = (refer("bob", auto), refer("ann", misspelled))
+    connect("phone", "marta")
+    replies = simulate(
+      only: [],
+      () => tasks.all(
+        () => send("marta", rule(right, true)),
+        () => send("phone", rule(wrong, false)),
+      ),
+    )
+    expect replies == (done, done)
+
+    first = send("pierre", mark(misspelled))
+    expected = if first.contains(`"nearest":["ayer","compré","un","auto"]`) { 95 } else { 70 }
+    expect score(first) == expected
+    expect receive("ann").join("").count("\"score\":{expected},") == 1
+    expect send("phone", rule(wrong, false)) == done
+    expect send("ann", mark(misspelled)) == first
+  })
+}
+
 // ## Histories
 
 // Returns what was seen after each action, with an alias in place of each question's id.
@@ -546,4 +569,30 @@ test "in any history of answers, rulings and restarts, the server agrees with a 
   set_time_limit(120s)
   history = histories.any_history(seed)
   histories.expect_model_agrees(history, play(history))
+}
+
+fn seen_by_pierre(history: [Action]) -> List<Text> {
+  var lines = List<Text>()
+  for at, seen in play(history) {
+    if history[at].user() == :pierre { lines.push(seen.reply) }
+    lines.extend(seen.news[Int(User.pierre)])
+  }
+
+  lines
+}
+
+// He also tries to rule on them by their real ids. But he sends no answers to her exercises, since
+// those share their questions and marks with everyone's, and he doesn't page from her ids.
+test "nothing that Pierre is sent depends on Marta's questions" (seed: u64) {
+  set_time_limit(120s)
+  with_hers = histories.any_history(seed).filter(action => {
+    action.user() != :pierre
+      or action.wording()?.exercise.tutor != :marta
+      or action is :rule(_, _, _) | :respond(_, _, _)
+  })
+
+  without_hers = with_hers.filter(
+    action => action.user() == :pierre or action.wording()?.exercise.tutor != :marta
+  )
+  expect seen_by_pierre(with_hers) == seen_by_pierre(without_hers)
 }

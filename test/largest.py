@@ -94,6 +94,18 @@ def largest_reply():
     check_corrections("reply", pattern, ["palabrasuelta " * 64] * 1000)
 
 
+def largest_wording():
+    """The longest name and sentence make a question, which is rejected toward an accepted one."""
+    name, words = "\0" * 200, [f"{n:x<100}" for n in range(63)]
+    tutor, student = Client("tutor"), Client("student")
+    tutor.call("define", exercise=name, pattern=" ".join(words + ["coche"]))
+    right, wrong = (" ".join(words + ["a" * 99 + ending]) for ending in "os")
+    for mark, accept in zip(student.mark(name, [right, wrong]), [True, False]):
+        tutor.call("rule", question=mark["question"], accept=accept)
+    marks = tutor.mark(name, [right, wrong])
+    assert [(mark["score"], apply_corrections(mark)) for mark in marks] == [(100, right), (99, right)]
+
+
 def whole_class():
     tutor = Client("tutor")
     tutor.call("define", exercise="car", pattern="{ayer} [yo] compré _ un (coche|carro) [rojo]")
@@ -131,7 +143,8 @@ def main():
     server = subprocess.Popen(command, env=os.environ | accounts, stdout=subprocess.PIPE)
     try:
         assert server.stdout.readline().startswith(b"listening")
-        for check in largest_graph, most_alternatives, largest_reply, whole_class, longest_line:
+        sizes = [largest_graph, most_alternatives, largest_reply, largest_wording]
+        for check in sizes + [whole_class, longest_line]:
             began = time.monotonic()
             check()
             print(f"{check.__name__}: {time.monotonic() - began:.2f} s")
