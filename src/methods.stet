@@ -79,6 +79,10 @@ fn dispatch(edit session: Session, message: rpc.Message) -> Progress {
   claim before Questions.unanswered_count(_, asker) { (old session).is_tutor(asker) }
   claim before Questions.for_tutor(_, asker, _) { (old session).is_tutor(asker) }
 
+  // Only marking looks one up without asking whose it is.
+  claim never uses Questions.with_id
+  claim never uses Questions.about except [mark, Questions.rule]
+
   call = match message {
     :call(sent) => sent
     :response(response) => return :done(answer_callback(session.tutor(), response))

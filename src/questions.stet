@@ -223,6 +223,9 @@ pub fn Questions.ask(edit self, tutor: Str, limit: Size) -> List<(Wording, Quest
     every earlier in 0..later { result[earlier].0 != result[later].0 }
   }
 
+  // If any question is due, at least one is asked.
+  claim if limit > 0 and (old self).has_unasked(tutor) { not result.is_empty() }
+
   // Nothing else changes.
   claim every other: Wording { is_at_most_asked((old self).row(other), @row(other)) }
 
