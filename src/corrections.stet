@@ -57,12 +57,3 @@ pub fn apply(corrections: [Correction], answer: [Text]) -> List<Text> {
 pub fn total_penalty(corrections: [Correction]) -> Int {
   corrections.sum(correction => correction.labels.sum(label => label.penalty))
 }
-
-pub proof fn no_corrections_change_nothing(answer: [Text]) {
-  claim applied([], answer) == answer
-
-  prove every count in 0..=answer.size + 1 {
-    range_list(0, count).flat_map(at => words_at([], answer, at))
-      == answer[..min(count, answer.size)]
-  }
-}

@@ -65,6 +65,8 @@ fn add_pattern(edit nodes: List<Node>, source: Pattern, next: Size) -> Size fail
       middle = add_pattern(edit nodes, second, next)
       spec before = nodes
       start = add_pattern(edit nodes, first, middle)
+
+      // The second piece keeps its paths, and those of the first lead into them.
       proof pattern_is_kept(before, nodes, middle, second, next)
       proof joins_then(nodes, start, first, middle, second, next)
       start
@@ -108,6 +110,7 @@ fn add_shuffle(
 
   var start = add_led_by(edit nodes, edit built, parts, 0, next)
   for leader in 1..parts.size {
+    // `start` has the orders that begin with one of the parts so far.
     invariant stands_for_leaders(nodes, start, parts, leader, next)
 
     if pattern.can_lead(parts, leader) {

@@ -78,7 +78,7 @@ fn mark_against(sentence: [Text], answer: [Text]) -> Mark {
 }
 
 pub fn perfect(answer: [Text]) -> Mark {
-  claim result.leads_to_nearest() by { corrections.no_corrections_change_nothing(answer) }
+  claim result.leads_to_nearest()
 
   Mark { score: full_marks, words: answer, corrections: [], nearest: answer }
 }

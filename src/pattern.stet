@@ -99,6 +99,7 @@ pub fn exactly(sentence: [Text]) -> Pattern {
 
   var whole = Pattern.nothing
   for at, word in reverse sentence {
+    // The pattern so far spells the end of the sentence, and nothing else.
     invariant spells_only(whole, sentence[at..])
 
     proof one_more_word(word, whole, sentence[at + 1..])

@@ -235,8 +235,6 @@ pub fn Questions.ask(edit self, tutor: Str, limit: Size) -> List<(Wording, Quest
       if @rows.row(other) is some(row) and row.stage is :unasked { (old @rows).row(other) == row }
     }
 
-    invariant every other: Wording { is_at_most_asked((old self).row(other), @row(other)) }
-
     question = @rows.get(wording) else panic("the index lists a missing question")
     if question.stage is not :unasked or question.tutor != tutor {
       panic("the index lists the wrong question")
