@@ -5,15 +5,16 @@
 - **Is a lost callback sent again?** Here it isn't, since the tutor is asked once. Its question stays open, and the tutor's client has to fetch it.
 - **May a tutor change a pattern or a ruling?** Here they can't, since identical answers would then get different marks. A mended pattern needs a new exercise name.
 - **Do capitals and punctuation count?** Here they don't, so a German noun without its capital loses nothing.
+- **May a tutor answer another tutor's exercise?** Here they may, as any student can. Like a student, they then learn that wording's mark if it has been ruled on, or else its question's id, which shows when someone first sent it.
 
 ## Rules that must always hold
 1. Any sentence that the pattern allows gets full marks.
 2. No other answer gets full marks, unless the tutor accepted it.
-3. Applying the listed corrections always produces an allowed sentence: one of the pattern's, or one that the tutor accepted.
+3. Applying the listed corrections always produces an allowed sentence: one of the pattern's, or one that the tutor accepted for that exercise.
 4. Identical answers get identical marks, whoever sends them, and whenever.
 5. The tutor is asked once about a wording, however many calls are waiting on it.
 6. An answer that waits for the tutor holds up no other mark, and its question is never lost.
-7. Only an exercise's own tutor sees its questions or rules on them.
+7. Only an exercise's own tutor sees its questions or rules on them. Apart from the results of answers sent to that exercise, nothing that another tutor is sent depends on them.
 
 ## Other rules
 - An answer goes to the tutor if it has a wrong or extra word that's nowhere in the pattern, and it either scores at least 50 or has just one correction.
@@ -24,6 +25,7 @@
 - A misplaced phrase costs one `misplaced_word` for each of its words.
 - In a long and badly jumbled answer, the search may settle for corrections that aren't the cheapest. They still give an allowed sentence, and are the same every time.
 - Spaces and punctuation separate words, so Chinese or Japanese needs spaces typed in. An apostrophe or a hyphen between two letters is part of the word. Invisible characters, such as a soft hyphen or Persian's half space, are dropped and don't separate words.
+- A bracket inside a word is refused when a pattern is defined. A pattern that's already saved isn't checked again, so its marks don't change.
 - The capital I always stands for i, so a Turkish pattern should list both, as in `(ışık|Işık)`.
 - All tutors share one set of exercise names, and anyone who has signed in may send answers to any exercise.
 - An answer may have 32,000 bytes and 64 words, of 100 bytes each. A pattern that allows a longer sentence is refused.

@@ -79,17 +79,36 @@ The nearest sentence is the one whose corrections cost least. The score is the p
 
 ## What's proved
 
-- Once a pattern and an answer have been read, the answer gets full marks and no corrections if the pattern allows it, and less than full marks if it doesn't. An answer with no corrections isn't picked for the tutor.
-- A saved exercise never changes. Nor does a ruling, or the mark that's saved with it.
-- A wording has at most one saved question, which is never removed. It's handed out for a callback at most once, and only for its own tutor. One tutor's ruling can't change another's question.
+**Marks** (src/marks.stet, and `mark` in src/methods.stet). Once the pattern has been parsed and the answer split into words:
+- A sentence that the pattern allows gets full marks and no corrections, and never waits. No other gets full marks, unless the tutor accepted it for that exercise.
+- A mark is about the student's own sentence. Applying its corrections, as described above, gives a sentence of the pattern or one that was accepted for that exercise. That holds for a rejected wording too, and for every mark that's saved.
+- Once an answer has a mark, any answer to that exercise with the same words gets the same mark, whoever sends it and whatever is saved meanwhile.
+- A rejected wording's mark is the best of those against the pattern and against each wording that was accepted when the rejection began.
 
-The last two take the library's store on trust.
+These stop at what `mark` returns for one call. Reading the call, putting its result in the batch's reply, replying after a new question is saved, and sending a late mark are only tested.
 
-**Checked on every call:** applying a mark's corrections gives an allowed sentence. The check is proved to be right, and the search that proposes the corrections is only tested. If the check failed, the connection would end with no mark.
+**Saved data** (src/state.stet and src/questions.stet):
+- An exercise never changes. Nor does a ruling, or the mark that's saved with it.
+- A wording has at most one question, which belongs to its exercise's tutor and is never removed. It's handed out for a callback at most once, and only for that tutor. Delivering the callback is only tested.
+
+**Other tutors' questions** (src/privacy.stet, and `dispatch` in src/methods.stet):
+- Questions are only listed, counted or ruled on in the name of the connection's tutor, and one tutor's ruling can't change another's question.
+- `questions` lists only that tutor's open questions, in the order of their ids, and leaves none out unless the page is full. `attend` counts just those that they've been asked and haven't ruled on.
+- Other tutors' questions make no difference to that count, to which questions are on a page that isn't full, to whether a callback is due, or to how the id in a ruling is found or refused.
+
+That says nothing of timing, or of how ids are made. Where a full page ends, and that whole replies don't depend on others' questions, are only tested. `mark` is left out, since everyone who answers an exercise shares its questions (see NOTES.md).
+
+The proofs take the library's store on trust, and suppose that the data began empty and was only changed by this code. They're about calls that return, so they don't rule out a panic.
+
+**Checked on every call.** The checks are proved to be right. If one failed, the connection would end, and that mark would be neither sent nor saved.
+- The corrections that the search proposes give an allowed sentence. The search itself is only tested.
+- As a rejected wording's mark is saved, it's the one that the question had, or leads from the same words to an accepted sentence.
+- As a question is saved or looked up, its exercise has the pattern that the answer was marked against.
 
 **Only tested:** everything else. That includes:
-- reading patterns, and that no sentence is nearer, both against a slow model that lists every sentence
+- parsing patterns, and that no sentence is nearer, both against a slow model that lists every sentence. The drawn patterns have every kind of bracket, bare `|`, any placing of `_`, capitals, punctuation and apostrophes
 - splitting words, the labels and scores, and which near misses go to the tutor
-- that identical answers get identical marks, across students and restarts
+- the replies, callbacks and late marks in drawn histories of answers, rulings and restarts, against a plain model (src/histories.tests)
+- that a tutor is sent the same lines in such a history, apart from ids, with and without another tutor's questions
 - sign-in, the protocol and the delivery of callbacks and late marks, with simulated races, crashes and disk faults
 - the largest inputs, and 30 clients who each send 1,000 answers at once (test/largest.py)
