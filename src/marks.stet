@@ -14,11 +14,12 @@ pub spec fn State.mark_for(self, name: Str, answer: Str) -> Mark? {
 pub proof fn marks_are_right(saved: State, name: Text, answer: Text) {
   require saved.is_valid()
 
-  // An answer gets full marks just if the pattern allows it, or the tutor accepted it.
+  // An answer gets full marks only if the pattern allows it, or the tutor accepted it.
   claim if saved.mark_for(name, answer) is some(given) and given.score == full_marks {
     saved.allows(name, words.split(answer))
   }
 
+  // Any sentence that the pattern allows gets full marks, without waiting.
   claim if saved.exercises.row(name) is some(exercise)
       and Assessment.of(exercise.pattern, answer) is not none
       and notation.allows(exercise.pattern, words.split(answer)) {

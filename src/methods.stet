@@ -201,6 +201,14 @@ fn list_questions(tutor: Str, params: QuestionsParams) -> Outcome {
 data RuleParams is Json { question: QuestionId, accept: Bool }
 
 fn rule(tutor: Str, params: RuleParams) -> Outcome {
+  // What's saved is the ruling that the tutor gave, with the mark that was worked out for it.
+  claim before Questions.rule(_, asker, id, saved) {
+    asker == tutor and id == params.question and match saved {
+      :accept => params.accept
+      :reject(given) => not params.accept and mark_if_rejected returned given
+    }
+  }
+
   ruling: Ruling = if params.accept {
     :accept
   } else {

@@ -286,6 +286,7 @@ pub fn Questions.rule(edit self, tutor: Str, id: Str, ruling: Ruling) fails Refu
   claim if (old self).for_tutor(tutor, id) returns found and found.1.stage.is_open {
     succeeds
       and @row(found.0)?.stage == (if ruling is :accept { Stage.accepted } else { :rejected })
+      and (if ruling is :reject(given) { @row(found.0)?.mark == given })
       and @ruling_count == old @ruling_count + 1
   }
 
