@@ -38,6 +38,11 @@ test "a bracket can't divide a word" {
   expect complaint("¿(a|b)?,[c] (d)|(e)") == "none"
 }
 
+test "a bracket can't divide a word in any alternative, or when optional words are left out" {
+  text = each("voy a( la|l) mar", "(l'|un )ami", "I do( not|n't) know", "l'[autre ]ami")
+  expect complaint(text).contains("inside a word")
+}
+
 // Otherwise a student who typed the pattern without its brackets would be marked wrong.
 test "brackets that are accepted never change what the words are" {
   chars = ["", "a", "7", "€", "\u{301}", " ", ",", "'", "’", "-", "\u{ad}", "\u{200c}", "\u{200f}"]
