@@ -1,4 +1,6 @@
+import random { Rng }
 import ./graph { Graph }
+import ./samples
 
 test "brackets make alternatives and optional words" {
   expect parse("¡Hola, Ana!") == :then(:word("hola"), :word("ana"))
@@ -53,6 +55,51 @@ test "brackets that are accepted never change what the words are" {
         expect complaint(text).contains("inside a word") or Graph(parse(text)).allows(expected)
       }
     }
+  }
+}
+
+// A pattern's text, and all that can be typed by choosing among its brackets, letter for letter.
+data Scribble { text: Text, readings: List<Text> }
+
+// Unlike those in samples.tests, these have brackets anywhere at all.
+fn any_scribble(edit rng: Rng, depth: Int) -> Scribble {
+  pieces: List<Text> = ["a", " b", "c ", " d ", "l'", "-e", "f,", "\u{ad}g", " "]
+  if depth == 0 or rng.below(4) == 0 {
+    piece = pieces[rng.below(pieces.size)]
+    return Scribble { text: piece, readings: [piece] }
+  }
+
+  first = any_scribble(edit rng, depth - 1)
+  second = any_scribble(edit rng, depth - 1)
+  either = first.readings + second.readings
+  match rng.below(8) {
+    0 => Scribble { text: "[{first.text}]", readings: first.readings + [""] }
+    1 => Scribble { text: "[{first.text}|{second.text}]", readings: either + [""] }
+    2 => Scribble { text: "({first.text}|{second.text})", readings: either }
+    3 => Scribble { text: "\{{first.text}|{second.text}| h }", readings: either + [" h "] }
+    else => Scribble {
+      text: first.text + second.text,
+      readings: first.readings.flat_map(start => second.readings.map(end => start + end)),
+    }
+  }
+}
+
+test "a pattern that's accepted allows every way of reading its text" (seed: u64) {
+  var rng = random.new(seed)
+  for _ in 0..100 {
+    scribble = any_scribble(edit rng, 3)
+    if complaint(scribble.text) != "none" { continue }
+    graph = Graph(parse(scribble.text))
+    wronged = scribble.readings.first_where(reading => not graph.allows(words.split(reading)))
+    expect wronged.map(reading => "{scribble.text} doesn't allow {reading}") == none
+  }
+}
+
+test "brackets around whole words are always accepted" (seed: u64) {
+  var rng = random.new(seed)
+  expect complaint(samples.any_pattern(edit rng).text) == "none"
+  for text in ["[yo ][no ]sé", "voy[ hoy]( a| al) mar", "(el |un )coche", "a|b", "(a)|(b)"] {
+    expect complaint(text) == "none"
   }
 }
 
