@@ -33,7 +33,7 @@ The first answer scores 85, for a missing accent and a wrong ending. The second 
 | `{ayer}` | A movable phrase. It appears once: at the start or the end, at a `_`, or wherever any movable phrase is written |
 | `_` | One more place that movable phrases may go |
 
-All three kinds of bracket can nest and can hold alternatives. A movable phrase stays inside the brackets around it, so `un ({nuevo} coche) rojo` allows two sentences. Brackets go around whole words: write `(gato|gata)`, and not `gat(o|a)`. Capitals, punctuation and spacing don't count.
+All three kinds of bracket can nest and can hold alternatives. A movable phrase stays inside the brackets around it, so `un ({nuevo} coche) rojo` allows two sentences. Brackets go around whole words: write `(gato|gata)` and `(a la|al)`, and not `gat(o|a)` or `a( la|l)`. Capitals, punctuation and spacing don't count.
 
 ## Methods
 

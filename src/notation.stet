@@ -21,13 +21,34 @@ pub fn parse(text: Str) -> Pattern fails ParseError {
   whole
 }
 
-// `gat(o|a)` would otherwise be read as two words, and then "gato" would be marked wrong.
+// Whether a word may be unfinished where a group's bracket opens, and where it closes.
+data GroupEdges { opens_in_word: Bool, closes_in_word: Bool }
+
+// `gat(o|a)` would otherwise be read as two words, and then "gato" would be marked wrong. Every
+// alternative touches what's around its brackets, so `a( la|l)` is refused too. Brackets that don't
+// match are left for `parse` to explain.
 pub fn check_words_are_whole(text: Str) fails ParseError {
   var input = scan.new(text), is_in_word = false, follows_bracket = false
+  var open_groups = List<GroupEdges>()
   while input.next() is some(char) {
-    if char is '(' | ')' | '[' | ']' | '{' | '}' | '_' {
+    if char is '(' | '[' | '{' {
+      is_optional = char == '['
+      open_groups.push(GroupEdges {
+        opens_in_word: is_in_word,
+        closes_in_word: is_optional and is_in_word,
+      })
+
       follows_bracket = true
-    } else if char != '|' and words.is_word_char(char) {
+    } else if char == '|' {
+      if edit open_groups.last() is some(group) and is_in_word { group.closes_in_word = true }
+      is_in_word = open_groups.last()?.opens_in_word == true
+      follows_bracket = true
+    } else if char is ')' | ']' | '}' {
+      if open_groups.pop()?.closes_in_word == true { is_in_word = true }
+      follows_bracket = true
+    } else if char == '_' {
+      follows_bracket = true
+    } else if words.is_word_char(char) {
       if is_in_word and follows_bracket {
         fail input.error("a bracket can't be inside a word, so write out each whole word")
       }
