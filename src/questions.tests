@@ -13,6 +13,14 @@ test "a sender's quota counts only their own open questions" {
   expect all.refer(referral("carro"), "5", quota: 1)?.id == "5"
 }
 
+test "questions that Marta leaves open don't keep the same sender's from Pierre" {
+  var all = Questions()
+  _ = all.refer(referral("auto"), "1", quota: 1)
+  for_pierre = Referral { ..referral("auto"), exercise: "other_car", tutor: "pierre" }
+  expect all.refer(for_pierre, "2", quota: 1)?.id == "2"
+  expect all.has_unasked("pierre")
+}
+
 test "open questions are listed oldest first, a page at a time" {
   var all = Questions()
   for at, word in ["d", "c", "b", "a"] { _ = all.refer(referral(word), "{at}") }
