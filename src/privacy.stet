@@ -10,6 +10,7 @@ pub proof fn others_questions_are_hidden(
   one: Questions,
   other: Questions,
   tutor: Text,
+  sender: Text,
   id: Text,
   limit: Size,
 ) {
@@ -18,6 +19,9 @@ pub proof fn others_questions_are_hidden(
   // `attend` counts the same, and a callback is due in both or in neither.
   claim one.unanswered_count(tutor) == other.unanswered_count(tutor)
   claim one.has_unasked(tutor) == other.has_unasked(tutor)
+
+  // `refer` has the same room for a new question.
+  claim one.open_between(sender, tutor).size() == other.open_between(sender, tutor).size()
 
   // `rule` finds the same question, or gives the same refusal.
   claim if one.for_tutor(tutor, id) returns found { other.for_tutor(tutor, id) == found }
@@ -30,4 +34,14 @@ pub proof fn others_questions_are_hidden(
 
   pigeonhole(one.unanswered_by(tutor).keys(), key => key, other.unanswered_by(tutor).keys())
   pigeonhole(other.unanswered_by(tutor).keys(), key => key, one.unanswered_by(tutor).keys())
+  pigeonhole(
+    one.open_between(sender, tutor).keys(),
+    key => key,
+    other.open_between(sender, tutor).keys(),
+  )
+  pigeonhole(
+    other.open_between(sender, tutor).keys(),
+    key => key,
+    one.open_between(sender, tutor).keys(),
+  )
 }

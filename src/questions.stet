@@ -175,6 +175,14 @@ spec fn Questions.unanswered_by(self, tutor: Str) -> SpecMap<Wording, Question> 
   @rows.contents().filter((_, question) => question.tutor == tutor and question.stage is :asked)
 }
 
+spec fn Questions.open_between(self, sender: Str, tutor: Str) -> SpecMap<Wording, Question> {
+  @rows.contents().filter(
+    (_, question) => question.first_sender == sender
+      and question.tutor == tutor
+      and question.stage.is_open
+  )
+}
+
 // ## Changing
 
 // Returns the question about this wording, which is new only if there was none. Returns none if
@@ -197,6 +205,12 @@ pub fn Questions.refer(
 
   claim if (old self).row(referral.wording()) is none and result is some(new) {
     new.tutor == referral.tutor and new.mark == referral.mark and new.stage is :unasked
+  }
+
+  // Only the questions that this sender has open with this tutor can keep a new one out.
+  claim if (old self).row(referral.wording()) is none {
+    (result is none)
+      == (min((old self).open_between(referral.sender, referral.tutor).size(), 1 << 50) >= quota)
   }
 
   wording = referral.wording()
