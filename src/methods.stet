@@ -53,7 +53,8 @@ fn open_questions(take progress: List<Progress>) -> List<Progress> {
     :needs_question(submission) = each else return each
     match saved.refer(submission, tx.new_id()) {
       some(question) => Progress.has_question(question)
-      none => :done(:error(Refusal(:too_many, "too many of your answers are waiting for a tutor")))
+      none =>
+        :done(:error(Refusal(:too_many, "too many of your answers are waiting for this tutor")))
     }
   })) catch failure {
     Log.line("can't save new questions: {failure}")

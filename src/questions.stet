@@ -6,6 +6,7 @@ import ./corrections
 import ./marking { Mark }
 import ./rpc { Refusal }
 
+// It's counted for each tutor, so that one who is away doesn't hold up the others.
 const max_open_per_sender = 10_000
 
 // An exercise's name, and an answer's words with spaces between them.
@@ -33,7 +34,7 @@ data Indexes {
   id: store.Index<Text>,
   accepted_by_exercise: store.Index<Text>,
   asked_by_tutor: store.Index<Text>,
-  open_by_sender: store.Index<Text>,
+  open_by_sender_and_tutor: store.Index<(Text, Text)>,
   open_by_tutor: store.Index<(Text, Text)>,
   unasked_by_tutor: store.Index<(Text, Text)>,
 }
@@ -45,7 +46,7 @@ Indexes is store.Indexes<Wording, Question> {
     if question.stage is :asked { @asked_by_tutor.add(question.tutor) }
     if question.stage is :accepted { @accepted_by_exercise.add(wording.0) }
     if question.stage.is_open {
-      @open_by_sender.add(question.first_sender)
+      @open_by_sender_and_tutor.add((question.first_sender, question.tutor))
       @open_by_tutor.add((question.tutor, question.id))
     }
   }
@@ -175,6 +176,13 @@ spec fn Questions.unanswered_by(self, tutor: Str) -> SpecMap<Wording, Question> 
   @rows.contents().filter((_, question) => question.tutor == tutor and question.stage is :asked)
 }
 
+// How many of the tutor's open questions were first sent by this sender.
+fn Questions.open_count(self, sender: Text, tutor: Text) -> Int {
+  claim result == min(@open_between(sender, tutor).size(), 1 << 50)
+
+  @rows.count_by(it => it.open_by_sender_and_tutor, (sender, tutor))
+}
+
 spec fn Questions.open_between(self, sender: Str, tutor: Str) -> SpecMap<Wording, Question> {
   @rows.contents().filter(
     (_, question) => question.first_sender == sender
@@ -186,7 +194,7 @@ spec fn Questions.open_between(self, sender: Str, tutor: Str) -> SpecMap<Wording
 // ## Changing
 
 // Returns the question about this wording, which is new only if there was none. Returns none if
-// the sender has too many open.
+// the sender has too many open with that tutor.
 pub fn Questions.refer(
   edit self,
   referral: Referral,
@@ -215,7 +223,7 @@ pub fn Questions.refer(
 
   wording = referral.wording()
   if @rows.get(wording) is some(existing) { return existing }
-  if @rows.count_by(it => it.open_by_sender, referral.sender) >= quota { return none }
+  if @open_count(referral.sender, referral.tutor) >= quota { return none }
 
   question = Question {
     id: new_id,

@@ -114,7 +114,7 @@ pub fn State.question_about(self, submission: Submission) -> Question? {
   @questions.about(@referral_for(submission).wording())
 }
 
-// Returns none if the sender has too many open questions.
+// Returns none if the sender has too many questions open with the exercise's tutor.
 pub fn State.refer(edit self, submission: Submission, new_id: Str) -> Question? {
   claim if (old self).is_valid() { @is_valid() }
 
