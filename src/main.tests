@@ -216,6 +216,13 @@ test "an unfamiliar wording waits, while the rest of its batch is marked" {
   })
 }
 
+test "a batch lists the question that it has just made" {
+  with_car_exercise(() => {
+    reply = send("marta", json.raw_list([mark(auto), call("questions", json.object())]))
+    expect reply.contains("\"wording\":\"{auto}\"")
+  })
+}
+
 test "a ruling gives everyone the same mark, and is final" {
   with_car_exercise(() => {
     (accept, expected) = each((true, 100), (false, 75))
