@@ -1,5 +1,6 @@
 // These tests run the real main on a simulated network, disk and clock.
 import json
+import random
 import tasks
 import unicode
 import server/scenarios {
@@ -221,6 +222,46 @@ test "a batch lists the question that it has just made" {
     reply = send("marta", json.raw_list([mark(auto), call("questions", json.object())]))
     expect reply.contains("\"wording\":\"{auto}\"")
   })
+}
+
+// Returns Marta's responses to twelve drawn calls, without the ids of their questions. `attend` is
+// left out, since it counts callbacks, which are only sent between lines.
+fn responses_in_batches(seed: u64, batch_size: Size) -> List<Text> {
+  var rng = random.new(seed), responses = List<Text>()
+  with_car_exercise(() => {
+    earlier = refer("ann", auto)
+    choices = [
+      mark(auto),
+      mark("ayer compre un auto"),
+      mark("ayer compré un coche"),
+      define("bus", "un autobús"),
+      call("mark", json.object().text("exercise", "bus").text("answer", "un camión")),
+      call("questions", json.object()),
+      rule(earlier, true),
+      rule(earlier, false),
+    ]
+
+    calls = List.filled_by(12, _ => choices[rng.below(choices.size)])
+    for batch in calls.chunks(batch_size) {
+      reply = send("marta", json.raw_list(batch))
+      for response in json.parse(reply.lines()[0]).root().items() {
+        responses.push(without_question_ids(response.json()))
+      }
+    }
+  })
+
+  responses
+}
+
+fn without_question_ids(response: Str) -> Text {
+  (start, rest) = response.cut_text(`"question":"`)
+  (_, after_id) = (rest else return start).cut('"')
+  start + without_question_ids(after_id else panic("a string has an end"))
+}
+
+test "calls get the same responses, however they're divided into batches" (seed: u64) {
+  one_by_one = responses_in_batches(seed, 1)
+  for size in [5, 12] { expect responses_in_batches(seed, size) == one_by_one }
 }
 
 test "a ruling gives everyone the same mark, and is final" {
