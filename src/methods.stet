@@ -32,10 +32,14 @@ spec fn Progress.reports(self, expected: Mark?) -> Bool {
   }
 }
 
-// Runs the calls in order, and then saves all of their new questions at once, so that a batch of
-// homework waits for the disk only one time.
+// Runs the calls in order. Neighboring `mark` calls save their new questions together, so that a
+// batch of homework waits for the disk only one time.
 pub fn run_all(edit session: Session, messages: [rpc.Message]) -> List<Outcome> {
-  progress = open_questions(messages.map(message => run(edit session, message)))
+  var progress = List<Progress>()
+  for neighbors in messages.chunks_by(message => message is :call(call) and call.method == "mark") {
+    progress.append(open_questions(neighbors.map(message => run(edit session, message))))
+  }
+
   progress.map(each => match each {
     :done(outcome) => outcome
     :needs_question(_) => :error(unsaved())
