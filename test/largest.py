@@ -131,6 +131,27 @@ def whole_class():
         assert {each["question"]: each["mark"]["score"] for each in late} == scores
 
 
+def rulings_beside_a_backlog():
+    """A ruling isn't slowed by the clients who are waiting on other questions."""
+    tutor = Client("tutor")
+    tutor.call("define", exercise="backlog", pattern="yo compré un coche")
+
+    def time_rulings(noun):
+        marks = Client("student").mark("backlog", [f"yo compré un {noun}{n}" for n in range(100)])
+        began = time.monotonic()
+        for mark in marks:
+            tutor.call("rule", question=mark["question"], accept=True)
+        return time.monotonic() - began
+
+    alone = time_rulings("buga")
+    students = [Client("student") for _ in range(15)]
+    for student in students:
+        for start in range(0, 9000, 1000):
+            student.mark("backlog", [f"yo compré un auto{start + n}" for n in range(1000)])
+    beside = time_rulings("taxi")
+    assert beside < 3 + 5 * alone, (alone, beside)
+
+
 def longest_line():
     student = Client("student")
     student.send("x" * (1 << 20))
@@ -144,7 +165,7 @@ def main():
     try:
         assert server.stdout.readline().startswith(b"listening")
         sizes = [largest_graph, most_alternatives, largest_reply, largest_wording]
-        for check in sizes + [whole_class, longest_line]:
+        for check in sizes + [whole_class, rulings_beside_a_backlog, longest_line]:
             began = time.monotonic()
             check()
             print(f"{check.__name__}: {time.monotonic() - began:.2f} s")
