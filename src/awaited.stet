@@ -16,6 +16,10 @@ pub fn Awaited.may_have_news(self, saved: Questions) -> Bool {
 }
 
 pub fn Awaited.take_ruled(edit self, saved: Questions) -> List<Question> {
+  // However many are awaited, it reads only the questions that it returns, and just a few at once.
+  claim Questions.with_id.calls.size == result.size
+  claim result.size <= 100
+
   if not @may_have_news(saved) { return [] }
   @rulings_seen = saved.ruling_count
   ruled = @ids.filter_map(id => {

@@ -1,0 +1,37 @@
+import random
+import ./marking { Mark }
+import ./questions { Referral }
+
+test "each ruling that's awaited arrives once, however far behind the connection is" (seed: u64) {
+  var rng = random.new(seed), saved = Questions(), awaited = Awaited()
+  var open = List<Text>(), expected = List<Text>(), arrived = List<Text>()
+  for round in 0..4 {
+    for at in 0..rng.below(150) {
+      id = "{round}.{at}"
+      mark = Mark { score: 0, words: [id], corrections: [], nearest: [] }
+      _ = saved.refer(Referral { exercise: "car", tutor: "marta", sender: "ann", mark }, id)
+      open.push(id)
+    }
+
+    is_sending = rng.below(3) > 0
+    for id in open {
+      if is_sending and rng.below(4) > 0 {
+        awaited.add(id)
+        expected.push_unique(id)
+      }
+    }
+
+    rng.shuffle(edit open)
+    for id in open.split_off(rng.below(open.size + 1)) { saved.rule("marta", id, :accept) }
+    if rng.below(2) == 0 {
+      arrived.append(awaited.take_ruled(saved).map(question => question.id))
+    }
+  }
+
+  while awaited.may_have_news(saved) {
+    arrived.append(awaited.take_ruled(saved).map(question => question.id))
+  }
+
+  expect arrived.sorted() == expected.filter(id => not open.has(id)).sorted()
+  expect awaited.is_empty() == (arrived.size == expected.size)
+}
