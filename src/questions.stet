@@ -55,6 +55,10 @@ Indexes is store.Indexes<Wording, Question> {
 pub type Questions {
   rows: store.Table<Wording, Question, store.InMemory, Indexes> = store.Table(),
   pub readonly ruling_count: Int = 0,
+
+  // The question's id for each ruling, by number. No connection outlasts a restart, so none needs
+  // the rulings from before it.
+  ruled_ids: store.Table<Int, Text, store.Unsaved> = store.Table(),
 }
 
 pub Questions is store.Tables
@@ -92,6 +96,9 @@ pub spec fn Questions.has_accepted(self, exercise: Str, sentence: [Text]) -> Boo
 pub fn Questions.about(self, wording: Wording) -> Question? { @rows.get(wording) }
 
 pub fn Questions.with_id(self, id: Str) -> Question? { (try @rows.find(it => it.id, id)).1 }
+
+// Rulings are numbered from 0. This is none for one that was made before the server started.
+pub fn Questions.ruled_id(self, number: Int) -> Text? { @ruled_ids.get(number) }
 
 // Another tutor's question is refused in the same way as one that doesn't exist.
 pub fn Questions.for_tutor(self, tutor: Str, id: Str) -> (Wording, Question) fails Refusal {
@@ -310,6 +317,7 @@ pub fn Questions.rule(edit self, tutor: Str, id: Str, ruling: Ruling) fails Refu
       and @row(found.0)?.stage == (if ruling is :accept { Stage.accepted } else { :rejected })
       and (if ruling is :reject(given) { @row(found.0)?.mark == given })
       and @ruling_count == old @ruling_count + 1
+      and @ruled_ids.row(old @ruling_count) == id
   }
 
   // Any other id gets just the refusal that `for_tutor` gives.
@@ -333,6 +341,7 @@ pub fn Questions.rule(edit self, tutor: Str, id: Str, ruling: Ruling) fails Refu
   }
 
   @rows.put(wording, Question { ..question, stage, mark })
+  @ruled_ids.put(@ruling_count, id)
   @ruling_count += 1
 }
 
