@@ -106,6 +106,40 @@ def largest_wording():
     assert [(mark["score"], apply_corrections(mark)) for mark in marks] == [(100, right), (99, right)]
 
 
+ARRIVED = "cuando llegamos a la casa de mi abuela"
+SUNDAY = "el domingo por la tarde"
+PLAYED = "todos los niños de la familia jugaban en el jardín con el perro de los vecinos"
+READING = "mientras mi padre leía el periódico en el salón"
+
+
+def rejections_among_many_accepted():
+    """A rejection doesn't keep the tutor waiting, even after 500 wordings have been accepted."""
+    rng, tutor = random.Random(1), Client("tutor")
+    pattern = "{%s} {%s} %s {%s}" % (ARRIVED, SUNDAY, PLAYED, READING)
+    tutor.call("define", exercise="garden", pattern=pattern)
+
+    def any_wording():
+        text = " ".join(rng.sample([ARRIVED, SUNDAY, PLAYED, READING], 4))
+        for synonyms in ["niños chicos críos", "jardín patio", "padre viejo", "salón living"]:
+            text = text.replace(synonyms.split()[0], rng.choice(synonyms.split()))
+        return text.replace("periódico", rng.choice(["diario", "semanario"]))
+
+    def rule_on(wordings, accept):
+        marks = Client("student").mark("garden", wordings)
+        for mark, wording in zip(marks, wordings):
+            began = time.monotonic()
+            tutor.call("rule", question=mark["question"], accept=accept)
+            assert time.monotonic() - began < 5, (time.monotonic() - began, wording)
+
+    accepted = sorted({any_wording() for _ in range(700)})[:500]
+    rule_on(accepted, True)
+    muddled = (
+        "mientras padre mi leía diario en salón el todos los chicos la familia de jugaban en "
+        "patio con perro el de vecinos domingo por tarde la cuando a la casa llegamos de mi abuela"
+    )
+    rule_on([muddled], False)
+
+
 def whole_class():
     tutor = Client("tutor")
     tutor.call("define", exercise="car", pattern="{ayer} [yo] compré _ un (coche|carro) [rojo]")
@@ -165,7 +199,8 @@ def main():
     try:
         assert server.stdout.readline().startswith(b"listening")
         sizes = [largest_graph, most_alternatives, largest_reply, largest_wording]
-        for check in sizes + [whole_class, rulings_beside_a_backlog, longest_line]:
+        loads = [rejections_among_many_accepted, whole_class, rulings_beside_a_backlog]
+        for check in sizes + loads + [longest_line]:
             began = time.monotonic()
             check()
             print(f"{check.__name__}: {time.monotonic() - began:.2f} s")
