@@ -49,6 +49,16 @@ test "a rejected wording keeps its best mark, and the pattern wins a tie" {
   }
 }
 
+test "a rejected wording scores as well as against any one accepted sentence" (seed: u64) {
+  var rng = random.new(seed)
+  sample = samples.any_pattern(edit rng)
+  answer = samples.any_answer(edit rng, sample)
+  by_pattern = mark_against(["coche"], answer)
+  accepted = List.filled_by(8, _ => samples.any_answer(edit rng, sample))
+  expect accepted.map(sentence => mark_against(sentence, answer).score).max()
+    == by_pattern.or_nearer(accepted).score
+}
+
 fn goes_to_tutor(pattern: Str, answer: Str) -> Bool {
   mark_text(pattern, answer).needs_tutor(Graph(notation.parse(pattern)))
 }

@@ -137,7 +137,15 @@ def rejections_among_many_accepted():
         "mientras padre mi leía diario en salón el todos los chicos la familia de jugaban en "
         "patio con perro el de vecinos domingo por tarde la cuando a la casa llegamos de mi abuela"
     )
-    rule_on([muddled], False)
+
+    def with_slips(count):
+        words = any_wording().split()
+        for _ in range(count):
+            word = words.pop(rng.randrange(len(words)))
+            words.insert(rng.randrange(len(words)), rng.choice([word, word + "s", ""]))
+        return " ".join(words + ["pues"])
+
+    rule_on([with_slips(count) for count in range(12)] + [muddled], False)
 
 
 def whole_class():
