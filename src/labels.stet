@@ -23,6 +23,13 @@ pub fn Spelling.new(word: Str) -> Spelling {
   Spelling { chars, letters: chars.filter(char => not is_accent(char)) }
 }
 
+// Two words whose beginnings differ are always a `wrong_word` apart.
+pub fn Spelling.beginning(self) -> Text {
+  var text = ""
+  for letter in @letters.first_items(min_stem_size) { text.push_char(letter) }
+  text
+}
+
 // This leaves out the marks of other scripts, such as Devanagari's, which are vowels.
 fn is_accent(char: Char) -> Bool { char is '\u{300}'..='\u{36f}' }
 

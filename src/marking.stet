@@ -1,6 +1,7 @@
 // Gives an answer its mark. Nothing here depends on who sent it, or when.
 import json { Json }
 import ./corrections { Correction }
+import ./distance
 import ./graph { Graph }
 import ./labels { Label }
 import ./nearest
@@ -58,18 +59,58 @@ pub fn Mark.or_nearer(take self, accepted: [List<Text>]) -> Mark {
   claim result.score >= old @score
   claim (result.score == full_marks) == (old @score == full_marks or accepted.has(old @words))
 
-  // No accepted sentence would give a better mark.
+  // No accepted sentence would give a better mark. That none beats its ceiling is only tested.
   claim every sentence in accepted {
-    if mark_against(sentence, old @words) returns other { other.score <= result.score }
+    if mark_against(sentence, old @words) returns other {
+      min(other.score, score_ceiling(sentence, old @words)) <= result.score
+    }
   }
 
+  // A search can be slow, so this skips the sentences that can't win.
+  candidates = likeliest_first(accepted, @words)
   var best = self
-  for sentence in accepted {
-    other = mark_against(sentence, best.words)
+  for at, candidate in candidates {
+    // Each sentence so far either couldn't win, or was tried.
+    invariant every done in candidates[..at] {
+      done.ceiling <= best.score
+        or (if mark_against(done.sentence, old @words) returns tried { tried.score <= best.score })
+    }
+
+    invariant every done in candidates[..at] {
+      if done.sentence == old @words { best.score == full_marks }
+    }
+
+    if candidate.ceiling <= best.score { continue }
+    other = mark_against(candidate.sentence, best.words)
     if other.score > best.score { best = other }
   }
 
   best
+}
+
+data Candidate { sentence: List<Text>, ceiling: Score }
+
+fn likeliest_first(sentences: [List<Text>], answer: [Text]) -> List<Candidate> {
+  claim every sentence in sentences {
+    any found in result { found.sentence == sentence }
+  }
+
+  claim every found in result {
+    sentences.has(found.sentence) and found.ceiling == score_ceiling(found.sentence, answer)
+  }
+
+  sentences
+    .map(sentence => Candidate { sentence, ceiling: score_ceiling(sentence, answer) })
+    .sorted_by(candidate => -candidate.ceiling)
+}
+
+// The most that the answer could score against this sentence.
+fn score_ceiling(sentence: [Text], answer: [Text]) -> Score {
+  claim if sentence == answer { result == full_marks }
+
+  penalty = distance.least_penalty(sentence, answer)
+  if penalty <= 0 or sentence == answer { return full_marks }
+  score_for(penalty, max(sentence.size, answer.size))
 }
 
 fn mark_against(sentence: [Text], answer: [Text]) -> Mark {
