@@ -214,6 +214,11 @@ fn rule(tutor: Str, params: RuleParams) -> Outcome {
     }
   }
 
+  // The tutor is only told that it's done once it has been made and saved.
+  claim if succeeds {
+    Questions.rule returned _ and saved_state.Database<State>.change returned _
+  }
+
   ruling: Ruling = if params.accept {
     :accept
   } else {

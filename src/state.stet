@@ -129,6 +129,7 @@ pub fn State.refer(edit self, submission: Submission, new_id: Str) -> Question? 
 
 pub fn State.rule(edit self, tutor: Str, id: Str, ruling: Ruling) fails Refusal {
   claim if (old self).is_valid() { @is_valid() }
+  claim if succeeds { Questions.rule returned _ }
 
   @questions.rule(tutor, id, ruling)
 }
