@@ -136,7 +136,16 @@ pub fn Questions.open_for(self, tutor: Str, after: Str, limit: Size) -> List<(Wo
     }
   }
 
-  @rows.all_by(it => it.open_by_tutor).under(tutor).after((tutor, after)).limit(limit).to_list()
+  walk = @rows.all_by(it => it.open_by_tutor).under(tutor).after((tutor, after))
+
+  // Until it's cut to a page, the walk has them all.
+  prove every wording: Wording {
+    if @row(wording) is some(question) and question.is_listed(tutor, after) {
+      walk.rows_left().has(wording)
+    }
+  }
+
+  walk.limit(limit).to_list()
 }
 
 spec fn Question.is_listed(self, tutor: Str, after: Str) -> Bool {
