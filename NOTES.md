@@ -6,6 +6,13 @@
 - **May a tutor change a pattern or a ruling?** Here they can't, since identical answers would then get different marks. A mended pattern needs a new exercise name.
 - **Do capitals and punctuation count?** Here they don't, so a German noun without its capital loses nothing.
 - **May a tutor answer another tutor's exercise?** Here they may, as any student can. Like a student, they then learn that wording's mark if it has been ruled on, or else its question's id, which shows when someone first sent it.
+- **Should the marks below be changed?** Here they stay, since a change would alter marks that students already have (rule 4). The alternative is new rules for new exercises only.
+  - A different word can pass for a wrong ending, and then the tutor is never asked: "carta" for "carro", "l'auto" for "l'ami", and "100" for "10".
+  - "5" gets full marks for "-5", and "boys" for "boys'".
+  - "5€" loses marks for "5 €", and "STRASSE" for "Straße".
+  - Polish "l" for "ł" isn't labeled as a missing accent.
+- **Should `define` refuse `(l'|un) ami`?** Here it's taken to mean the two words "l ami", so "l'ami" scores 0. Refusing an apostrophe at the end of an alternative would also refuse `un (po'|poco) di`.
+- **Should an account's connections or work be limited?** Here they aren't, since a class may share one. With 200 connections sending jumbled answers to the hardest kind of pattern, one student slowed others' marks to nearly a second each. One who fills the quota with the longest wordings takes about 800 MB for each tutor.
 
 ## Rules that must always hold
 1. Any sentence that the pattern allows gets full marks.
@@ -21,7 +28,7 @@
 - A question waits for as long as the tutor takes. It stays open if they respond to its callback with an error.
 - An accepted wording gets full marks, and doesn't make its words familiar in other sentences.
 - A rejected wording is marked against the pattern and the wordings accepted before it, and keeps the best of those marks.
-- A wrong ending is judged by spelling alone. The words begin with the same two or more letters, which are over half of the shorter one, and neither has more than four after those. So "carta" counts as a wrong ending of "carro", and "la" for "el" as a wrong word.
+- A wrong ending is judged by spelling alone. The words begin with the same two or more letters, which are over half of the shorter one, and neither has more than four after those. Digits, symbols, apostrophes and hyphens count as letters. So "carta" counts as a wrong ending of "carro", and "la" for "el" as a wrong word.
 - A misplaced phrase costs one `misplaced_word` for each of its words.
 - In a long and badly jumbled answer, the search may settle for corrections that aren't the cheapest. They still give an allowed sentence, and are the same every time.
 - Spaces and punctuation separate words, so Chinese or Japanese needs spaces typed in. An apostrophe or a hyphen between two letters is part of the word. Invisible characters, such as a soft hyphen or Persian's half space, are dropped and don't separate words.

@@ -33,7 +33,7 @@ The first answer scores 85, for a missing accent and a wrong ending. The second 
 | `{ayer}` | A movable phrase. It appears once: at the start or the end, at a `_`, or wherever any movable phrase is written |
 | `_` | One more place that movable phrases may go |
 
-All three kinds of bracket can nest and can hold alternatives. A movable phrase stays inside the brackets around it, so `un ({nuevo} coche) rojo` allows two sentences. Brackets go around whole words: write `(gato|gata)` and `(a la|al)`, and not `gat(o|a)` or `a( la|l)`. Capitals, punctuation and spacing don't count.
+All three kinds of bracket can nest and can hold alternatives. A movable phrase stays inside the brackets around it, so `un ({nuevo} coche) rojo` allows two sentences. Brackets go around whole words: write `(gato|gata)` and `(a la|al)`, and not `gat(o|a)` or `a( la|l)`. Capitals don't count, and nor do the punctuation and spacing between words. But `l'ami` and `5€` are each one word, so write `(l'ami|un ami)`, and not `(l'|un) ami`, and to allow both spacings write `(5 €|5€)`.
 
 ## Methods
 
@@ -85,6 +85,8 @@ The nearest sentence is the one whose corrections cost least. The score is the p
 - Once an answer has a mark, any answer to that exercise with the same words gets the same mark, whoever sends it and whatever is saved meanwhile.
 - A rejected wording's mark is the best of those against the pattern and against each wording that was accepted when the rejection began. A quick estimate skips the wordings that can't be best, and that estimate is only tested.
 
+That every sentence of a pattern fits within an answer's limits is only tested. A mark that needs no ruling isn't saved, so a later version that splits or compares words differently would change it.
+
 These stop at what `mark` returns for one call. Reading the call, putting its result in the batch's reply, replying after a new question is saved, and sending a late mark are only tested.
 
 **Saved data** (src/state.stet and src/questions.stet):
@@ -94,7 +96,7 @@ These stop at what `mark` returns for one call. Reading the call, putting its re
 **Other tutors' questions** (src/privacy.stet, and `dispatch` in src/methods.stet):
 - Questions are only listed, counted or ruled on in the name of the connection's tutor, and one tutor's ruling can't change another's question.
 - `questions` lists only that tutor's open questions, in the order of their ids, and leaves none out unless the page is full. `attend` counts just those that they've been asked and haven't ruled on.
-- Other tutors' questions make no difference to that count, to which questions are on a page that isn't full, to whether a callback is due, or to how the id in a ruling is found or refused.
+- Other tutors' questions make no difference to that count, to which questions are on a page that isn't full, to whether there's room for a new question, to whether a callback is due, or to how the id in a ruling is found or refused.
 
 That says nothing of timing, or of how ids are made. Where a full page ends, and that whole replies don't depend on others' questions, are only tested. `mark` is left out, since everyone who answers an exercise shares its questions (see NOTES.md).
 
@@ -110,5 +112,6 @@ The proofs take the library's store on trust, and suppose that the data began em
 - splitting words, the labels and scores, and which near misses go to the tutor
 - the replies, callbacks and late marks in drawn histories of answers, rulings and restarts, against a plain model (src/histories.tests)
 - that a tutor is sent the same lines in such a history, apart from ids, with and without another tutor's questions
+- that calls get the same responses however they're divided into batches
 - sign-in, the protocol and the delivery of callbacks and late marks, with simulated races, crashes and disk faults
-- the largest inputs, and 30 clients who each send 1,000 answers at once (test/largest.py)
+- the largest inputs, 30 clients who each send 1,000 answers at once, and that rulings stay quick as questions and accepted wordings pile up (test/largest.py)
