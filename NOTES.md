@@ -1,29 +1,24 @@
 # Notes
 
 ## Open questions
-- **Is a wording a whole sentence, or a phrase?** Here it's a whole sentence in one exercise, since a word that suits one sentence may not suit another. So two sentences that use the same new word are two questions.
-- **Is a lost callback sent again?** Here it isn't, since the tutor is asked once. Its question stays open, and the tutor's client has to fetch it.
-- **May a tutor change a pattern or a ruling?** Here they can't, since identical answers would then get different marks. A mended pattern needs a new exercise name.
-- **Do capitals and punctuation count?** Here they don't, so a German noun without its capital loses nothing.
-- **May a tutor answer another tutor's exercise?** Here they may, as any student can. Like a student, they then learn that wording's mark if it has been ruled on, or else its question's id, which shows when someone first sent it.
-- **Should the marks below be changed?** Here they stay, since a change would alter marks that students already have (rule 4). The alternative is new rules for new exercises only.
-  - A different word can pass for a wrong ending, and then the tutor is never asked: "carta" for "carro", "l'auto" for "l'ami", and "100" for "10".
-  - "5" gets full marks for "-5", and "boys" for "boys'".
-  - "5€" loses marks for "5 €", and "STRASSE" for "Straße".
-  - Polish "l" for "ł" isn't labeled as a missing accent.
-- **Should `define` refuse `(l'|un) ami`?** Here it's taken to mean the two words "l ami", so "l'ami" scores 0. Refusing an apostrophe at the end of an alternative would also refuse `un (po'|poco) di`.
-- **Should an account's connections or work be limited?** Here they aren't, since a class may share one. With 200 connections sending jumbled answers to the hardest kind of pattern, one student slowed others' marks to nearly a second each. One who fills the quota with the longest wordings takes about 800 MB for each tutor.
+None.
 
 ## Rules that must always hold
 1. Any sentence that the pattern allows gets full marks.
 2. No other answer gets full marks, unless the tutor accepted it.
 3. Applying the listed corrections always produces an allowed sentence: one of the pattern's, or one that the tutor accepted for that exercise.
-4. Identical answers get identical marks, whoever sends them, and whenever.
+4. Identical answers get identical marks, whoever sends them, and whenever, within one version of the marker.
 5. The tutor is asked once about a wording, however many calls are waiting on it.
 6. An answer that waits for the tutor holds up no other mark, and its question is never lost.
 7. Only an exercise's own tutor sees its questions or rules on them. Apart from the results of answers sent to that exercise, nothing that another tutor is sent depends on them.
 
 ## Other rules
+- A wording is a whole sentence in one exercise. So two sentences that use the same new word are two questions.
+- A lost callback isn't repeated. Its question stays open, and the tutor's client has to fetch it.
+- Patterns and rulings are final. A mended pattern needs a new exercise name.
+- Capitals and punctuation don't count. So a German noun without its capital loses nothing, and "boys" passes for "boys'".
+- A tutor may answer any exercise. Like a student, they then learn that wording's mark if it has been ruled on, or else its question's id, which shows when someone first sent it.
+- An account's connections and work aren't limited, since a class may share one. So one student can slow the others' marks.
 - An answer goes to the tutor if it has a wrong or extra word that's nowhere in the pattern, and it either scores at least 50 or has just one correction.
 - A question waits for as long as the tutor takes. It stays open if they respond to its callback with an error.
 - An accepted wording gets full marks, and doesn't make its words familiar in other sentences.
