@@ -59,6 +59,25 @@ test "a rejected wording scores as well as against any one accepted sentence" (s
     == by_pattern.or_nearer(accepted).score
 }
 
+test "a rejected wording is corrected toward a long accepted word with another ending" {
+  by_pattern = mark_text("la maestra llega hoy", "la profesor llega hoy")
+  accepted = words.split("la profesora llega hoy")
+  best = by_pattern.or_nearer([accepted])
+  expect best.score == 90 and best.nearest == accepted
+  expect best.corrections.flat_map(each => each.labels) == [:wrong_ending]
+}
+
+test "a rejected wording gets its best mark, with words of every length and kind" (seed: u64) {
+  var rng = random.new(seed)
+  for _ in 0..10 {
+    families = List.filled_by(1 + rng.below(4), _ => samples.any_family(edit rng))
+    answer = samples.any_relatives(edit rng, families)
+    accepted = List.filled_by(6, _ => samples.any_relatives(edit rng, families))
+    expect accepted.map(sentence => mark_against(sentence, answer).score).max()
+      == mark_against(["coche"], answer).or_nearer(accepted).score
+  }
+}
+
 fn goes_to_tutor(pattern: Str, answer: Str) -> Bool {
   mark_text(pattern, answer).needs_tutor(Graph(notation.parse(pattern)))
 }

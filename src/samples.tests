@@ -167,3 +167,42 @@ pub fn any_answer(edit rng: Rng, sample: Sample) -> List<Text> {
 
   answer
 }
+
+// ## Words of every length and kind
+
+const openings: List<Text> = ["", "", "", "l'", "d'", "qu'", "dell'", "jusqu'", "-1", "10", "2"]
+
+const letters: List<Text> = ["a", "á", "e", "l", "ł", "o", "ø", "d", "đ", "œ", "s", "ß", "к", "ि"]
+
+fn any_letters(edit rng: Rng, count: Int) -> Text {
+  List.filled_by(count, _ => any_of(edit rng, letters)).join("")
+}
+
+// Words of up to 100 bytes that are mostly an accent, an ending, a digit or an elision apart.
+pub fn any_family(edit rng: Rng) -> List<Text> {
+  opening = any_of(edit rng, openings)
+  stem = any_letters(edit rng, 1 + rng.below(if rng.below(4) == 0 { 26 } else { 9 }))
+  List.filled_by(4, _ => match rng.below(8) {
+    0 => any_of(edit rng, openings) + stem
+    1 => opening + stem + any_of(edit rng, ["0", "1", "٢", "²"])
+    2 => opening + stem.replace("ł", "l").replace("ø", "o").replace("đ", "d")
+    3 => opening + stem.replace("á", "a").replace("œ", "oe").replace("ß", "ss")
+    else => opening + stem + any_letters(edit rng, rng.below(6))
+  })
+}
+
+// Mostly one word from each family in turn, so that two such sentences are near each other.
+pub fn any_relatives(edit rng: Rng, families: [List<Text>]) -> List<Text> {
+  var sentence = List<Text>()
+  for family in families {
+    word = any_of(edit rng, family)
+    match rng.below(8) {
+      0 => {}
+      1 => sentence.insert(rng.below(sentence.size + 1), word)
+      2 => sentence += [word, any_of(edit rng, ["€", "%", "°", word])]
+      else => sentence.push(word)
+    }
+  }
+
+  sentence
+}
