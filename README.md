@@ -103,7 +103,7 @@ That says nothing of timing, or of how ids are made. Where a full page ends, and
 The proofs take the library's store on trust, and suppose that the data began empty and was only changed by this code. They're about calls that return, so they don't rule out a panic.
 
 **Checked on every call.** The checks are proved to be right. If one failed, the connection would end, and that mark would be neither sent nor saved.
-- The corrections that the search proposes give an allowed sentence. The search itself is only tested.
+- The corrections that the search proposes give an allowed sentence, and each has the labels for what it does. The search itself is only tested.
 - As a rejected wording's mark is saved, it's the one that the question had, or leads from the same words to an accepted sentence.
 - As a question is saved or looked up, its exercise has the pattern that the answer was marked against.
 

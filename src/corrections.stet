@@ -1,5 +1,5 @@
 // A correction, and what applying a list of them means.
-import ./labels { Label }
+import ./labels { Label, Spelling }
 
 // A correction removes a word, inserts one, or both. Its positions are in the student's own
 // sentence, so they don't depend on the other corrections.
@@ -56,4 +56,44 @@ pub fn apply(corrections: [Correction], answer: [Text]) -> List<Text> {
 
 pub fn total_penalty(corrections: [Correction]) -> Int {
   corrections.sum(correction => correction.labels.sum(label => label.penalty))
+}
+
+// ## Labels
+
+// Whether each correction has the labels for what it does, and no two remove the same word.
+pub spec fn are_fair(corrections: [Correction], answer: [Text]) -> Bool {
+  opaque
+
+  // Only these two forms have a value even if `is_fair` panics.
+  remove_once(corrections, answer) and every correction in corrections {
+    correction.is_fair(answer) returns _ and (if correction.is_fair(answer) returns fair { fair })
+  }
+}
+
+pub spec fn remove_once(corrections: [Correction], answer: [Text]) -> Bool {
+  every at in 0..answer.size { corrections.count(correction => correction.removes(at)) <= 1 }
+}
+
+pub spec fn Correction.removes(self, at: Int) -> Bool { @remove is some(index) and index == at }
+
+pub fn check_fair(corrections: [Correction], answer: [Text]) -> Bool {
+  claim if result { are_fair(corrections, answer) }
+
+  for at in 0..answer.size {
+    if corrections.count(correction => correction.remove == at) > 1 { return false }
+  }
+
+  corrections.all(correction => correction.is_fair(answer))
+}
+
+pub fn Correction.is_fair(self, answer: [Text]) -> Bool {
+  if @remove is some(at) and at >= answer.size { return false }
+  insert = @insert else return @remove is not none and @labels == [:extra_word]
+  if insert.before > answer.size { return false }
+  at = @remove else return @labels == [:missing_word]
+
+  is_moved = insert.before != at
+  if answer[at] == insert.word { return is_moved and @labels == [:misplaced_word] }
+  mistake = labels.compare(Spelling(answer[at]), Spelling(insert.word)) else return false
+  @labels == if is_moved { [:misplaced_word, mistake] } else { [mistake] }
 }

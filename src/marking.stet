@@ -36,10 +36,21 @@ pub fn mark(target: Graph, answer: [Text]) -> Mark {
   // Applying the corrections to the student's own words gives an allowed sentence.
   claim result.words == answer and result.leads_to_nearest() and target.has_path(result.nearest)
 
+  // Each correction has the right labels, and the score is what those leave.
+  claim if not target.has_path(answer) {
+    corrections.are_fair(result.corrections, answer)
+      and corrections.total_penalty(result.corrections) > 0
+      and result.score == score_for(
+        corrections.total_penalty(result.corrections),
+        max(answer.size, result.nearest.size),
+      )
+  }
+
   if target.allows(answer) { return perfect(answer) }
 
-  // The search only proposes corrections, and `allows` has the last word.
+  // The search only proposes corrections, and `check_fair` and `allows` have the last word.
   found = nearest.find(target, answer)
+  if not corrections.check_fair(found, answer) { panic("the search's labels are wrong") }
   corrected = corrections.apply(found, answer)
   penalty = corrections.total_penalty(found)
   if not target.allows(corrected) or penalty <= 0 { panic("the search's corrections are wrong") }
