@@ -14,13 +14,13 @@ pub spec fn applied(corrections: [Correction], answer: [Text]) -> [Text] {
   range_list(0, answer.size + 1).flat_map(at => words_at(corrections, answer, at))
 }
 
-spec fn words_at(corrections: [Correction], answer: [Text], at: Int) -> [Text] {
+pub spec fn words_at(corrections: [Correction], answer: [Text], at: Int) -> [Text] {
   is_removed = any correction in corrections { correction.remove is some(index) and index == at }
   inserted(corrections, at)
     + if 0 <= at < answer.size and not is_removed { [answer[at]] } else { [] }
 }
 
-spec fn inserted(corrections: [Correction], at: Int) -> [Text] {
+pub spec fn inserted(corrections: [Correction], at: Int) -> [Text] {
   corrections.flat_map(each => if each.insert is some(insertion) and insertion.before == at {
     [insertion.word]
   } else {

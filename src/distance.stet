@@ -1,12 +1,24 @@
 // A quick lower bound on what it costs to correct an answer into one given sentence.
-import ./labels { Label, Spelling }
+part proofs/distance
+
+import ./corrections { Correction }
+import ./labels { Label, beginning_of }
 
 // A word that isn't wholly wrong has a partner in the other sentence, which begins in the same way.
 // This supposes that as many words as possible have a partner, that as many as possible are in
 // order, and that as many as possible are spelled right, though those needn't all be true at once.
 pub fn least_penalty(sentence: [Text], answer: [Text]) -> Int {
-  expected = sentence.map(word => Spelling(word).beginning())
-  written = answer.map(word => Spelling(word).beginning())
+  // No corrections cost less, however they were found.
+  claim every fixes: [Correction] {
+    if corrections.are_fair(fixes, answer) and corrections.applied(fixes, answer) == sentence {
+      result <= fixes.sum(fix => fix.labels.sum(label => label.penalty))
+    }
+  } by {
+    no_fixes_cost_less(fixes, sentence, answer)
+  }
+
+  expected = sentence.map(word => beginning_of(word))
+  written = answer.map(word => beginning_of(word))
   paired = count_shared(expected, written)
 
   unpaired = max(sentence.size, answer.size) - paired
@@ -17,9 +29,13 @@ pub fn least_penalty(sentence: [Text], answer: [Text]) -> Int {
     + misspelled * Label.missing_accent.penalty
 }
 
-fn count_shared(first: [Text], second: [Text]) -> Int {
+fn count_shared<T: Equal + Copy + Owned>(first: [T], second: [T]) -> Int {
+  claim result == second.size - unmatched(first, second).size
+
   var unused = copy second
-  for item in first {
+  for done, item in first {
+    invariant unused == unmatched(first[..done], second)
+
     if unused.find(item) is some(at) { _ = unused.swap_remove(at) }
   }
 
@@ -27,12 +43,20 @@ fn count_shared(first: [Text], second: [Text]) -> Int {
 }
 
 // The size of the longest common subsequence.
-fn count_shared_in_order(first: [Text], second: [Text]) -> Int {
+fn count_shared_in_order<T: Equal>(first: [T], second: [T]) -> Int {
+  claim result == in_order(first, second)
+
   var row = List.filled(second.size + 1, 0)
-  for item in first {
+  for done, item in first {
+    invariant row.size == second.size + 1
+    invariant every end, size in row { size == in_order(first[..done], second[..end]) }
+
     var next: List<Int> = [0]
     for at, other in second {
-      next.push(if item == other { row[at] + 1 } else { max(row[at + 1], next[at]) })
+      invariant next.size == at + 1
+      invariant every end, size in next { size == in_order(first[..done + 1], second[..end]) }
+
+      next.push(max(row[at] + Int(item == other), max(row[at + 1], next[at])))
     }
 
     row = next

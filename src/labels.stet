@@ -23,18 +23,19 @@ pub fn Spelling.new(word: Str) -> Spelling {
   Spelling { chars, letters: chars.filter(char => not is_accent(char)) }
 }
 
-// Two words whose beginnings differ are always a `wrong_word` apart.
-pub fn Spelling.beginning(self) -> Text {
-  var text = ""
-  for letter in @letters.first_items(min_stem_size) { text.push_char(letter) }
-  text
-}
+pub fn Spelling.beginning(self) -> List<Char> { copy @letters.first_items(min_stem_size) }
+
+// This is only none to a proof, which needs a value even for a call that doesn't return.
+pub fn beginning_of(word: Text) -> List<Char>? { Spelling(word).beginning() }
 
 // This leaves out the marks of other scripts, such as Devanagari's, which are vowels.
 fn is_accent(char: Char) -> Bool { char is '\u{300}'..='\u{36f}' }
 
 // Returns the mistake in writing one word for another, or none if they're the same.
 pub fn compare(written: Spelling, expected: Spelling) -> Label? {
+  // Two words whose beginnings differ are always a `wrong_word` apart.
+  claim if written.beginning() != expected.beginning() { result == :wrong_word }
+
   if written.letters != expected.letters {
     return if share_a_stem(written.letters, expected.letters) { :wrong_ending } else { :wrong_word }
   }
