@@ -83,7 +83,7 @@ The nearest sentence is the one whose corrections cost least. The score is the p
 - A sentence that the pattern allows gets full marks and no corrections, and never waits. No other gets full marks, unless the tutor accepted it for that exercise.
 - A mark is about the student's own sentence. Applying its corrections, as described above, gives a sentence of the pattern or one that was accepted for that exercise. That holds for a rejected wording too, and for every mark that's saved.
 - Once an answer has a mark, any answer to that exercise with the same words gets the same mark, whoever sends it and whatever is saved meanwhile.
-- A rejected wording's mark is the best of those against the pattern and against each wording that was accepted when the rejection began. A quick estimate skips the wordings that can't be best, and that estimate is only tested.
+- A rejected wording's mark is the best of those against the pattern and against each wording that was accepted when the rejection began. That includes the wordings that a quick estimate skips.
 
 That every sentence of a pattern fits within an answer's limits is only tested. A mark that needs no ruling isn't saved, so a later version that splits or compares words differently would change it.
 

@@ -70,11 +70,9 @@ pub fn Mark.or_nearer(take self, accepted: [List<Text>]) -> Mark {
   claim result.score >= old @score
   claim (result.score == full_marks) == (old @score == full_marks or accepted.has(old @words))
 
-  // No accepted sentence would give a better mark. That none beats its ceiling is only tested.
+  // No accepted sentence would give a better mark.
   claim every sentence in accepted {
-    if mark_against(sentence, old @words) returns other {
-      min(other.score, score_ceiling(sentence, old @words)) <= result.score
-    }
+    if mark_against(sentence, old @words) returns other { other.score <= result.score }
   }
 
   // A search can be slow, so this skips the sentences that can't win.
@@ -118,9 +116,15 @@ fn likeliest_first(sentences: [List<Text>], answer: [Text]) -> List<Candidate> {
 // The most that the answer could score against this sentence.
 fn score_ceiling(sentence: [Text], answer: [Text]) -> Score {
   claim if sentence == answer { result == full_marks }
+  claim if mark_against(sentence, answer) returns given { given.score <= result }
 
   penalty = distance.least_penalty(sentence, answer)
+  prove if sentence != answer and mark_against(sentence, answer) returns given {
+    given.nearest == sentence and penalty <= corrections.total_penalty(given.corrections)
+  }
+
   if penalty <= 0 or sentence == answer { return full_marks }
+  proof more_never_scores_higher(penalty, max(sentence.size, answer.size))
   score_for(penalty, max(sentence.size, answer.size))
 }
 
@@ -142,6 +146,17 @@ fn score_for(penalty: Int, word_count: Size) -> Score {
 
   worth = word_count * Label.wrong_word.penalty
   if penalty >= worth { 0 } else { full_marks * (worth - penalty) / worth }
+}
+
+proof fn more_never_scores_higher(penalty: Int, word_count: Size) {
+  require penalty > 0
+  claim every more: Int {
+    if more >= penalty
+        and score_for(more, word_count) returns low
+        and score_for(penalty, word_count) returns high {
+      low <= high
+    }
+  }
 }
 
 // Whether this is a near miss with unfamiliar wording, which only the tutor can judge.
