@@ -10,6 +10,7 @@ import socket
 import subprocess
 import time
 from concurrent.futures import ThreadPoolExecutor
+from contextlib import contextmanager
 
 PORT = int(os.environ["PORT"])
 
@@ -200,22 +201,28 @@ def longest_line():
     assert student.receive()["error"]["message"] == "the line is too long"
 
 
-def main():
+@contextmanager
+def running_server():
     accounts = {"TUTORS": "marta:" + token("tutor"), "STUDENTS": "class:" + token("student")}
     command = [os.environ["PROGRAM"], "--listen", f"127.0.0.1:{PORT}"]
     server = subprocess.Popen(command, env=os.environ | accounts, stdout=subprocess.PIPE)
     try:
         assert server.stdout.readline().startswith(b"listening")
+        yield
+        server.terminate()
+        assert server.wait(20) == 0
+    finally:
+        server.kill()
+
+
+def main():
+    with running_server():
         sizes = [largest_graph, most_alternatives, largest_reply, largest_wording]
         loads = [rejections_among_many_accepted, whole_class, rulings_beside_a_backlog]
         for check in sizes + loads + [longest_line]:
             began = time.monotonic()
             check()
             print(f"{check.__name__}: {time.monotonic() - began:.2f} s")
-        server.terminate()
-        assert server.wait(20) == 0
-    finally:
-        server.kill()
 
 
 if __name__ == "__main__":

@@ -1,0 +1,65 @@
+#!/usr/bin/env python3
+"""Runs the built server on data that the first version of the marker saved.
+
+The archive is that version's data folder, without its empty file state.room. It has these exercises
+and questions, and the scores that it gave:
+
+    friend  je vois (l'|un) ami
+    price   cuesta 5 €
+    sum     cinco (−|menos) tres
+    prices  "5€ " 40 times, and then está
+    sister  ma sœur est là
+              ma soeur est la       rejected   70
+              ma soeur est là       accepted  100
+              ma soeur est lá       open       70
+              ma soeur est ici      open       50
+    tight   cuesta 5€ al mes
+              cuesta 5 € al mes     rejected   60
+              cuesta 5€ al año      accepted  100
+              cuesta euros al mes   rejected   75
+    cold    hace -5 grados
+              hace 5 grados hoy     rejected   75
+              hace 5 grados fuera   open       75
+              hace 5 grados aquí    accepted  100
+              hace 5 grados aqui    rejected   95
+"""
+import tarfile
+from pathlib import Path
+
+from largest import Client, running_server
+
+
+def scores(exercise, *answers):
+    return [mark.get("score") for mark in Client("student").mark(exercise, answers)]
+
+
+def patterns_still_mark():
+    assert scores("friend", "je vois un ami") == [100]
+    assert scores("price", "cuesta 5 €") == [100]
+    assert scores("sum", "cinco − tres", "cinco menos tres") == [100, 100]
+    assert scores("prices", "5€ " * 40 + "está", "5€ " * 40 + "esta") == [100, 99]
+
+
+def questions_still_decide():
+    assert scores("sister", "ma soeur est là", "ma soeur est la") == [100, 70]
+    assert scores("tight", "cuesta euros al mes") == [75]
+
+    tutor, student = Client("tutor"), Client("student")
+    reviews = {review["wording"]: review for review in tutor.call("questions")}
+    for wording, score in [("ma soeur est lá", 95), ("ma soeur est ici", 75)]:
+        question = reviews[wording]["question"]
+        assert student.mark("sister", [wording]) == [{"status": "waiting", "question": question}]
+        tutor.call("rule", question=question, accept=False)
+        assert student.receive()["params"]["mark"]["score"] == score
+
+
+def main():
+    with tarfile.open(Path(__file__).parent / "fixtures" / "first_version.tar.xz") as archive:
+        archive.extractall()
+    with running_server():
+        patterns_still_mark()
+        questions_still_decide()
+
+
+if __name__ == "__main__":
+    main()
