@@ -15,6 +15,21 @@ pub type Assessment {
   claim if @mark.score == full_marks { @mark.corrections.is_empty() and not @needs_tutor }
   // The corrections give one of the pattern's sentences.
   claim @mark.leads_to_nearest() and notation.allows(@pattern, @mark.nearest)
+  // Whether it needs the tutor depends only on the words.
+  claim @needs_tutor == goes_to_tutor(@pattern, @mark.words)
+
+pub spec fn goes_to_tutor(pattern: Str, sentence: [Text]) -> Bool {
+  opaque
+
+  // Only these two forms have a value even if the call panics.
+  needs_ruling(pattern, sentence) returns _
+    and (if needs_ruling(pattern, sentence) returns needs { needs })
+}
+
+fn needs_ruling(pattern: Str, sentence: [Text]) -> Bool fails Refusal {
+  target = intake.read_pattern(pattern)
+  marking.mark(target, sentence).needs_tutor(target)
+}
 
 pub fn Assessment.new(pattern: Str, answer: Str) -> Assessment fails Refusal {
   claim succeeds == (intake.read_pattern(pattern) succeeds and intake.read_answer(answer) succeeds)
@@ -26,6 +41,12 @@ pub fn Assessment.new(pattern: Str, answer: Str) -> Assessment fails Refusal {
   mark = marking.mark(target, intake.read_answer(answer))
   needs_tutor = mark.needs_tutor(target)
   Assessment { pattern, mark, needs_tutor }
+}
+
+// Whether a question with the same key decides this answer's result. An earlier version may have
+// asked about words that this one would mark by itself.
+pub fn Assessment.defers_to(self, asked: Mark) -> Bool {
+  @needs_tutor or (@mark.score < full_marks and asked.words == @mark.words)
 }
 
 // Specs use this form, since it has a value even if the call doesn't return.

@@ -6,9 +6,12 @@ part of state
 pub spec fn State.mark_for(self, name: Str, answer: Str) -> Mark? {
   exercise = try @exercises.contents().get(name)
   assessed = try Assessment.of(exercise.pattern, answer)
-  if not assessed.needs_tutor { return assessed.mark }
-  question = try @questions.row_for(name, assessed.mark.words)
-  if question.stage.is_open { none } else { question.mark }
+  if @questions.row_for(name, assessed.mark.words) is some(question)
+      and assessed.defers_to(question.mark) {
+    return if question.stage.is_open { none } else { question.mark }
+  }
+
+  if assessed.needs_tutor { none } else { assessed.mark }
 }
 
 pub proof fn marks_are_right(saved: State, name: Text, answer: Text) {
@@ -36,15 +39,40 @@ pub proof fn marks_are_right(saved: State, name: Text, answer: Text) {
   }
 }
 
+// This holds of any saved data, even an earlier version's.
+pub proof fn saved_questions_decide(saved: State, name: Text, answer: Text) {
+  claim if saved.exercises.row(name) is some(exercise)
+      and Assessment.of(exercise.pattern, answer) is not none
+      and saved.questions.row_for(name, words.split(answer)) is some(question)
+      and question.mark.words == words.split(answer) {
+    if notation.allows(exercise.pattern, words.split(answer)) {
+      saved.mark_for(name, answer)?.score == full_marks
+    } else if question.stage.is_open {
+      saved.mark_for(name, answer) is none
+    } else {
+      saved.mark_for(name, answer) == question.mark
+    }
+  }
+}
+
 // ## Identical answers get identical marks
 
-// Whether every exercise and ruling is still as it was. `State.rules` requires it of each change.
+// Whether every exercise and ruling is still as it was, and any new question is about words that
+// needed one. `State.rules` requires it of each change.
 pub spec fn State.follows(self, earlier: State) -> Bool {
   keeps_exercises = every name: Text {
     if earlier.exercises.row(name) is some(exercise) { @exercises.row(name) == exercise }
   }
 
-  keeps_exercises and every wording: Wording {
+  asks_rightly = every wording: Wording {
+    if @questions.row(wording) is some(question) {
+      earlier.questions.row(wording)?.mark.words == question.mark.words
+        or (@exercises.row(wording.0) is some(exercise)
+          and assessment.goes_to_tutor(exercise.pattern, question.mark.words))
+    }
+  }
+
+  keeps_exercises and asks_rightly and every wording: Wording {
     if earlier.questions.row(wording) is some(question) and not question.stage.is_open {
       @questions.row(wording) == question
     }

@@ -156,11 +156,14 @@ fn mark(sender: Str, params: MarkParams) -> Progress {
 
   exercise = database.state().exercise(params.exercise)
   assessment = assess(exercise.pattern, params.answer)
-  if not assessment.needs_tutor { return :done(rpc.result(MarkResult.marked(assessment.mark))) }
-
   submission = Submission { exercise: params.exercise, sender, assessment }
-  known = database.state().question_about(submission) else return :needs_question(submission)
-  :has_question(known)
+  if database.state().question_about(submission) is some(known)
+      and assessment.defers_to(known.mark) {
+    return :has_question(known)
+  }
+
+  if assessment.needs_tutor { return :needs_question(submission) }
+  :done(rpc.result(MarkResult.marked(assessment.mark)))
 }
 
 fn assess(pattern: Str, answer: Str) -> Assessment {

@@ -100,7 +100,7 @@ pub fn State.define(edit self, name: ExerciseName, exercise: Exercise) fails Ref
   @exercises.insert(name, exercise)
 }
 
-// An answer that needs the tutor's ruling.
+// An answer, with what the pattern alone makes of it.
 pub data Submission { exercise: Text, sender: Text, assessment: Assessment }
 
 spec fn State.has_pattern_of(self, submission: Submission) -> Bool {
@@ -116,6 +116,7 @@ pub fn State.question_about(self, submission: Submission) -> Question? {
 
 // Returns none if the sender has too many questions open with the exercise's tutor.
 pub fn State.refer(edit self, submission: Submission, new_id: Str) -> Question? {
+  require submission.assessment.needs_tutor
   claim if (old self).is_valid() { @is_valid() }
 
   claim @has_pattern_of(submission)
