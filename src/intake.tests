@@ -17,3 +17,26 @@ test "a bracket inside a word is refused in a new pattern, and still read in a s
   expect check_new_pattern("gat\u{ad}(o|a)") fails Refusal { code: :invalid_params, .. }
   expect read_pattern("gat\u{ad}(o|a)").allows(["gat", "o"])
 }
+
+test "an apostrophe between a word and a bracket is refused, with what to write instead" {
+  text = each(
+    "je vois (l'|un) ami",
+    "j' (aime|adore) le café",
+    "je [n'] aime pas",
+    "I (am|'m) here",
+    "un (po'|poco) di pane",
+  )
+  expect check_new_pattern(text) fails Refusal { code: :invalid_params, .. }
+  check_new_pattern(text) catch refusal {
+    expect refusal.message.contains(
+      "write whole words, or leave out an apostrophe that only begins or ends a word"
+    )
+  }
+}
+
+test "whole words are taken, and an apostrophe that only ends one doesn't count" {
+  expect check_new_pattern("je vois (l'ami|un ami)") succeeds
+  text = each("un po' di pane", "un (po|poco) di pane")
+  expect check_new_pattern(text) succeeds
+  expect read_pattern(text).allows(words.split("Un po' di pane"))
+}
