@@ -95,6 +95,35 @@ test "a pattern that's accepted allows every way of reading its text" (seed: u64
   }
 }
 
+// A student closes up an elision, whatever the tutor put between its halves.
+test "a pattern that's accepted allows an elision that it divides at a bracket" {
+  var wrongly_taken = List<Text>()
+  spaces = ["", " ", "\n\u{a0}", " \u{200f} "]
+  for apostrophe in ["'", "’", "‘", "ʼ", "´", "`", "\u{ad}'\u{ad}"] {
+    for (start, middle, end) in [
+      ("(", ")", ""),
+      ("(", "|x )", ""),
+      ("[", "]", ""),
+      (`{`, `}`, ""),
+      ("", "(", "| x)"),
+      ("", "[", "]"),
+      ("", `{`, `}`),
+      ("", "_", ` {[x]}`),
+    ] {
+      for gap in spaces.flat_map(before => spaces.map(after => before + middle + after)) {
+        for divided in ["é{apostrophe}{gap}a", "é{gap}{apostrophe}a"] {
+          text = start + divided + end
+          if complaint(text) == "none" and not Graph(parse(text)).allows(["é'a"]) {
+            wrongly_taken.push(text)
+          }
+        }
+      }
+    }
+  }
+
+  expect wrongly_taken == []
+}
+
 test "brackets around whole words are always accepted" (seed: u64) {
   var rng = random.new(seed)
   expect complaint(samples.any_pattern(edit rng).text) == "none"
