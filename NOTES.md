@@ -28,7 +28,8 @@ None.
 - A misplaced phrase costs one `misplaced_word` for each of its words.
 - In a long and badly jumbled answer, the search may settle for corrections that aren't the cheapest. They still give an allowed sentence, and are the same every time.
 - Spaces and punctuation separate words, so Chinese or Japanese needs spaces typed in. An apostrophe or a hyphen between two letters is part of the word. Invisible characters, such as a soft hyphen or Persian's half space, are dropped and don't separate words.
-- `define` refuses a pattern if any choice of its alternatives and optional words puts a bracket inside a word. A saved exercise with such a pattern keeps its marks, though repeating its `define` is refused.
+- `define` refuses a pattern if any choice of its alternatives and optional words puts a bracket inside a word.
+- A saved pattern that `define` would now refuse still marks answers, though repeating its `define` is refused.
 - The capital I always stands for i, so a Turkish pattern should list both, as in `(ışık|Işık)`.
 - All tutors share one set of exercise names, and anyone who has signed in may send answers to any exercise.
 - An answer may have 32,000 bytes and 64 words, of 100 bytes each. A pattern that allows a longer sentence is refused.

@@ -1,5 +1,6 @@
 // Reads a pattern as a tutor writes it, such as `{ayer} [yo] compré _ un (coche|carro)`.
 import scan { ParseError, Scanner }
+import unicode
 import ./pattern { Part, Pattern }
 import ./words
 
@@ -21,13 +22,49 @@ pub fn parse(text: Str) -> Pattern fails ParseError {
   whole
 }
 
+pub fn check_words_are_whole(text: Str) fails ParseError {
+  check_apostrophes(text)
+  check_brackets(text)
+}
+
+// `(l'|un) ami` may mean "l'ami", and `(po'|poco) di` doesn't mean "po'di". Nothing in the pattern
+// tells them apart.
+fn check_apostrophes(text: Str) fails ParseError {
+  visible = unicode.char_indices(text).filter(((_, char)) => not words.is_invisible(char))
+  chars = visible.map(((_, char)) => char)
+  for at, (offset, char) in visible {
+    if not words.is_apostrophe(char) { continue }
+    (before, after) = (chars[..at], chars[at + 1..])
+    ends_word =
+      is_of_word(before.last()) and is_special(after.first_where(next => not next.is_space()))
+    begins_word =
+      is_of_word(after.first()) and is_special(before.last_where(earlier => not earlier.is_space()))
+    if ends_word or begins_word {
+      fail scan.new(text).error_at(
+        offset,
+        "this apostrophe may put a bracket, | or _ inside a word, so write whole words, "
+          + "or leave out an apostrophe that only begins or ends a word",
+      )
+    }
+  }
+}
+
+// In an answer, `|` is a symbol like any other.
+fn is_of_word(char: Char?) -> Bool {
+  char is some(found) and words.is_word_char(found) and not is_special(found)
+}
+
+fn is_special(char: Char?) -> Bool {
+  char is some(found) and u8.of(Int(found)) is some(byte) and special.has(byte)
+}
+
 // Whether a word may be unfinished where a group's bracket opens, and where it closes.
 data GroupEdges { opens_in_word: Bool, closes_in_word: Bool }
 
 // `gat(o|a)` would otherwise be read as two words, and then "gato" would be marked wrong. Every
 // alternative touches what's around its brackets, so `a( la|l)` is refused too. Brackets that don't
 // match are left for `parse` to explain.
-pub fn check_words_are_whole(text: Str) fails ParseError {
+fn check_brackets(text: Str) fails ParseError {
   var input = scan.new(text), is_in_word = false, follows_bracket = false
   var open_groups = List<GroupEdges>()
   while input.next() is some(char) {

@@ -124,9 +124,33 @@ test "a pattern that's accepted allows an elision that it divides at a bracket" 
   expect wrongly_taken == []
 }
 
-test "brackets around whole words are always accepted" (seed: u64) {
+// Whether one of the samples' patterns has an apostrophe between a word and a bracket.
+fn has_doubtful_apostrophe(text: Str) -> Bool {
+  var shape = ""
+  for char in text.chars {
+    shape.add(match char {
+      '(' | ')' | '[' | ']' | '{' | '}' | '|' | '_' => "|"
+      '\'' | '’' | '´' => "'"
+      '\u{301}' => ""
+      else => if char.is_space() { " " } else if unicode.is_letter(char) { "a" } else { "." }
+    })
+  }
+
+  squeezed = shape.words().list().join(" ").replace(" |", "|").replace("| ", "|")
+  squeezed.contains("a'|") or squeezed.contains("|'a")
+}
+
+test "brackets around whole words are accepted, unless an apostrophe is in doubt" (seed: u64) {
   var rng = random.new(seed)
-  expect complaint(samples.any_pattern(edit rng).text) == "none"
+  for _ in 0..20 {
+    drawn = samples.any_pattern(edit rng).text
+    if has_doubtful_apostrophe(drawn) {
+      expect complaint(drawn).contains("leave out an apostrophe")
+    } else {
+      expect complaint(drawn) == "none"
+    }
+  }
+
   for text in ["[yo ][no ]sé", "voy[ hoy]( a| al) mar", "(el |un )coche", "a|b", "(a)|(b)"] {
     expect complaint(text) == "none"
   }

@@ -41,6 +41,8 @@ fn standard_char(char: Char) -> Char {
 // These are dropped, so a soft hyphen or Persian's half space doesn't divide a word.
 pub fn is_invisible(char: Char) -> Bool { unicode.is_default_ignorable(char) }
 
+pub fn is_apostrophe(char: Char) -> Bool { standard_char(char) == '\'' }
+
 // These are part of a word only between two letters, as in "l'été" and "peut-être".
 pub fn is_joiner(char: Char) -> Bool { standard_char(char) is '\'' | '-' }
 
