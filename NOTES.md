@@ -32,7 +32,7 @@ None.
 - A saved pattern that `define` would now refuse still marks answers, though repeating its `define` is refused.
 - The capital I always stands for i, so a Turkish pattern should list both, as in `(ışık|Işık)`.
 - All tutors share one set of exercise names, and anyone who has signed in may send answers to any exercise.
-- An answer may have 32,000 bytes and 64 words, of 100 bytes each. A pattern that allows a longer sentence is refused.
+- An answer may have 32,000 bytes and 64 words, of 100 bytes each. A pattern that allows a longer sentence is refused. If a saved one now splits into more words, its answers may have as many as its longest sentence, and only their first 64 can count as misplaced.
 - A pattern may have 8,000 bytes, brackets 32 deep and 20,000 nodes in its graph, which is about ten movable phrases that share their places. An exercise's name may have 200 bytes, and its prompt 4,000.
 - A tutor may have 10,000 exercises, and an account may be the first sender of 10,000 of each tutor's open questions. Accounts with the same name share that quota, even a student's and a tutor's.
 - A line may have 1 MiB, and a batch 1 to 1,000 calls, which run in order. Anything else closes the connection, as does a line that isn't JSON.

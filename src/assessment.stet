@@ -32,13 +32,15 @@ fn needs_ruling(pattern: Str, sentence: [Text]) -> Bool fails Refusal {
 }
 
 pub fn Assessment.new(pattern: Str, answer: Str) -> Assessment fails Refusal {
-  claim succeeds == (intake.read_pattern(pattern) succeeds and intake.read_answer(answer) succeeds)
+  claim succeeds
+    == (intake.read_pattern(pattern) returns graph
+      and intake.read_answer(answer, graph.longest) succeeds)
   claim if succeeds {
     result.pattern == pattern and result.mark.words == words.split(answer)
   }
 
   target = intake.read_pattern(pattern)
-  mark = marking.mark(target, intake.read_answer(answer))
+  mark = marking.mark(target, intake.read_answer(answer, target.longest))
   needs_tutor = mark.needs_tutor(target)
   Assessment { pattern, mark, needs_tutor }
 }

@@ -9,7 +9,11 @@ pub const max_nodes = 20_000
 // A node only leads to earlier ones, so the end comes first.
 pub type Node = end | word(word: Text, next: Size) | fork(first: Size, second: Size)
 
-pub type Graph { pub readonly nodes: List<Node>, pub readonly start: Size }
+pub type Graph {
+  pub readonly nodes: List<Node>,
+  pub readonly start: Size,
+  pub readonly longest: Int,  // the number of words in its longest sentence
+}
 
 // Whether some path from that node to the end spells `sentence[at..]`.
 spec fn finishes(nodes: [Node], node: Int, sentence: [Text], at: Int) -> Bool {
@@ -30,25 +34,26 @@ pub spec fn Graph.has_path(self, sentence: [Text]) -> Bool { finishes(@nodes, @s
 
 pub data TooLarge {}
 
-pub fn Graph.new(source: Pattern) -> Graph fails TooLarge {
+pub fn Graph.new(source: Pattern, limit: Int = max_nodes) -> Graph fails TooLarge {
   // The graph has every sentence that the pattern allows, and no others.
   claim if succeeds {
     every sentence: [Text] { result.has_path(sentence) == source.allows(sentence) }
   }
 
   var nodes: List<Node> = [:end]
-  start = add_pattern(edit nodes, source, 0)
-  Graph { nodes, start }
+  start = add_pattern(edit nodes, source, 0, limit)
+  Graph { nodes, start, longest: source.longest() }
 }
 
-fn add_node(edit nodes: List<Node>, take node: Node) -> Size fails TooLarge {
-  if nodes.size >= max_nodes { fail TooLarge {} }
+fn add_node(edit nodes: List<Node>, take node: Node, limit: Int) -> Size fails TooLarge {
+  if nodes.size >= limit { fail TooLarge {} }
   nodes.push(node)
   nodes.size - 1
 }
 
 // Returns a node whose paths spell `source`, and then go on from `next`.
-fn add_pattern(edit nodes: List<Node>, source: Pattern, next: Size) -> Size fails TooLarge {
+fn add_pattern(edit nodes: List<Node>, source: Pattern, next: Size, limit: Int) -> Size
+    fails TooLarge {
   proved require next < nodes.size
   claim terminates
   claim if succeeds {
@@ -59,12 +64,12 @@ fn add_pattern(edit nodes: List<Node>, source: Pattern, next: Size) -> Size fail
 
   match source {
     :nothing => next
-    :word(word) => add_node(edit nodes, :word(word, next))
+    :word(word) => add_node(edit nodes, :word(word, next), limit)
     :then(first, second) => {
-      // allow(deep-input): a pattern's 8,000 bytes make it at most 4,000 deep.
-      middle = add_pattern(edit nodes, second, next)
+      // allow(deep-input): a pattern's 8,000 bytes make it at most 8,000 deep.
+      middle = add_pattern(edit nodes, second, next, limit)
       spec before = nodes
-      start = add_pattern(edit nodes, first, middle)
+      start = add_pattern(edit nodes, first, middle, limit)
 
       // The second piece keeps its paths, and those of the first lead into them.
       proof pattern_is_kept(before, nodes, middle, second, next)
@@ -72,11 +77,11 @@ fn add_pattern(edit nodes: List<Node>, source: Pattern, next: Size) -> Size fail
       start
     }
     :either(first, second) => {
-      first_start = add_pattern(edit nodes, first, next)
+      first_start = add_pattern(edit nodes, first, next, limit)
       spec with_first = nodes
-      second_start = add_pattern(edit nodes, second, next)
+      second_start = add_pattern(edit nodes, second, next, limit)
       spec with_both = nodes
-      start = add_node(edit nodes, :fork(first_start, second_start))
+      start = add_node(edit nodes, :fork(first_start, second_start), limit)
       proof pattern_is_kept(with_first, nodes, first_start, first, next)
       proof pattern_is_kept(with_both, nodes, second_start, second, next)
       proof joins_either(nodes, start, first, second, next)
@@ -84,7 +89,7 @@ fn add_pattern(edit nodes: List<Node>, source: Pattern, next: Size) -> Size fail
     }
     :shuffle(parts) => {
       var built = Map<List<Part>, Size>()
-      add_shuffle(edit nodes, edit built, parts, next)
+      add_shuffle(edit nodes, edit built, parts, next, limit)
     }
   }
 }
@@ -96,6 +101,7 @@ fn add_shuffle(
   edit built: Map<List<Part>, Size>,
   parts: [Part],
   next: Size,
+  limit: Int,
 ) -> Size fails TooLarge {
   proved require next < nodes.size and remembers_rightly(nodes, built, next)
   claim if succeeds {
@@ -108,7 +114,7 @@ fn add_shuffle(
   if parts.is_empty() { return next }
   if built.get(parts) is some(known) { return known }
 
-  var start = add_led_by(edit nodes, edit built, parts, 0, next)
+  var start = add_led_by(edit nodes, edit built, parts, 0, next, limit)
   for leader in 1..parts.size {
     // `start` has the orders that begin with one of the parts so far.
     invariant stands_for_leaders(nodes, start, parts, leader, next)
@@ -116,9 +122,9 @@ fn add_shuffle(
     if pattern.can_lead(parts, leader) {
       spec before = nodes
       spec earlier = start
-      other = add_led_by(edit nodes, edit built, parts, leader, next)
+      other = add_led_by(edit nodes, edit built, parts, leader, next, limit)
       spec with_other = nodes
-      start = add_node(edit nodes, :fork(start, other))
+      start = add_node(edit nodes, :fork(start, other), limit)
       proof leaders_are_kept(before, nodes, earlier, parts, leader, next)
       proof leader_is_kept(with_other, nodes, other, parts, leader, next)
       proof memory_is_kept(with_other, nodes, built, next)
@@ -137,6 +143,7 @@ fn add_led_by(
   parts: [Part],
   leader: Size,
   next: Size,
+  limit: Int,
 ) -> Size fails TooLarge {
   proved require next < nodes.size and remembers_rightly(nodes, built, next)
   claim if succeeds {
@@ -148,9 +155,9 @@ fn add_led_by(
 
   var rest: List<Part> = copy parts
   _ = rest.remove(leader)
-  middle = add_shuffle(edit nodes, edit built, rest, next)
+  middle = add_shuffle(edit nodes, edit built, rest, next, limit)
   spec before = nodes
-  start = add_pattern(edit nodes, parts[leader].pattern, middle)
+  start = add_pattern(edit nodes, parts[leader].pattern, middle, limit)
   proof parts_are_kept(before, nodes, middle, parts.without(leader), next)
   proof joins_leader(nodes, start, parts, leader, middle, next)
   start

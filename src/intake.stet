@@ -9,11 +9,20 @@ import ./words { max_word_size, max_words }
 // read.
 pub fn check_new_pattern(text: Str) fails Refusal {
   notation.check_words_are_whole(text) catch e { fail explained(e) }
-  _ = read_pattern(text)
+  source = notation.parse(text) catch e { fail explained(e) }
+  if source.longest() > max_words {
+    fail Refusal(:invalid_params, "the pattern allows a sentence of over {max_words} words")
+  }
+
+  _ = Graph(source) catch _ { fail too_large() }
 }
 
 fn explained(e: ParseError) -> Refusal {
   Refusal(:invalid_params, "in the pattern, at {e.line}:{e.column}: {e.message}")
+}
+
+fn too_large() -> Refusal {
+  Refusal(:invalid_params, "the pattern has too many movable phrases for its size")
 }
 
 pub fn read_pattern(text: Str) -> Graph fails Refusal {
@@ -24,28 +33,23 @@ pub fn read_pattern(text: Str) -> Graph fails Refusal {
 
   source = notation.parse(text) catch e { fail explained(e) }
 
-  // Otherwise the pattern would allow a sentence that `read_answer` refuses.
-  if source.longest() > max_words {
-    fail Refusal(:invalid_params, "the pattern allows a sentence of over {max_words} words")
-  }
-
-  Graph(source) catch _ {
-    fail Refusal(:invalid_params, "the pattern has too many movable phrases for its size")
-  }
+  // What was one word when the pattern was saved may now be one for each of its bytes.
+  Graph(source, limit: graph.max_nodes * max_word_size) catch _ { fail too_large() }
 }
 
-pub fn read_answer(text: Str) -> List<Text> fails Refusal {
+// `longest` is the size of the pattern's longest sentence, which is only over `max_words` if it was
+// saved when words were split differently.
+pub fn read_answer(text: Str, longest: Int) -> List<Text> fails Refusal {
   // Only an answer that's over the limits is refused.
   claim succeeds
-    == (words.split(text).size <= 64 and every word in words.split(text) { word.size <= 100 })
+    == (words.split(text).size <= max(64, longest)
+      and every word in words.split(text) { word.size <= 100 })
   claim if succeeds { result == words.split(text) }
 
   answer = words.split(text)
-  if answer.size > max_words or answer.any(word => word.size > max_word_size) {
-    fail Refusal(
-      :invalid_params,
-      "an answer may have {max_words} words, of {max_word_size} bytes each",
-    )
+  limit = max(max_words, longest)
+  if answer.size > limit or answer.any(word => word.size > max_word_size) {
+    fail Refusal(:invalid_params, "an answer may have {limit} words, of {max_word_size} bytes each")
   }
 
   answer

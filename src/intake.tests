@@ -1,16 +1,26 @@
 test "every sentence that a pattern allows fits in an answer" {
   longest = "{"a".repeat(100)} ".repeat(64)
-  expect read_pattern(longest).allows(read_answer(longest))
-  expect read_pattern(longest + "[b]") fails Refusal { code: :invalid_params, .. }
-  expect read_answer(longest + "b") fails Refusal { code: :invalid_params, .. }
-  expect read_answer("a".repeat(101)) fails Refusal { code: :invalid_params, .. }
+  expect check_new_pattern(longest) succeeds
+  expect read_pattern(longest).allows(read_answer(longest, 64))
+  expect check_new_pattern(longest + "[b]") fails Refusal { code: :invalid_params, .. }
+  expect read_answer(longest + "b", each(1, 64)) fails Refusal { code: :invalid_params, .. }
+  expect read_answer("a".repeat(101), 1) fails Refusal { code: :invalid_params, .. }
 }
 
 test "a pattern with too many movable phrases is refused" {
-  expect read_pattern(List.filled_by(each(11, 1_000), at => "\{{at}}").join(" ")) fails Refusal {
-    code: :invalid_params,
-    ..,
-  }
+  expect check_new_pattern(
+    List.filled_by(each(11, 1_000), at => "\{{at}}").join(" ")
+  ) fails Refusal { code: :invalid_params, .. }
+}
+
+test "a saved pattern that's over the limits still marks its sentences" {
+  text = List.filled_by(10, at => "\{{"{at} ".repeat(7)}}").join(" ")
+  sentence = text.replace(`{`, "").replace(`}`, "")
+  expect check_new_pattern(text) fails Refusal { code: :invalid_params, .. }
+  saved = read_pattern(text)
+  expect saved.nodes.size > graph.max_nodes and saved.longest == 70
+  expect saved.allows(read_answer(sentence, saved.longest))
+  expect read_answer(sentence + "b", saved.longest) fails Refusal { code: :invalid_params, .. }
 }
 
 test "a bracket inside a word is refused in a new pattern, and still read in a saved one" {

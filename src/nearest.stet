@@ -6,7 +6,6 @@
 import ./corrections { Correction, Insertion }
 import ./graph { Graph }
 import ./labels { Label, Spelling }
-import ./words
 
 // With moves, the exact problem is NP-hard. After this many visits, `find` settles for fewer moves.
 const max_visits = 200_000
@@ -14,8 +13,6 @@ const max_visits = 200_000
 const half_move = Label.misplaced_word.penalty / 2
 
 pub fn find(target: Graph, answer: [Text], visit_limit: Int = max_visits) -> List<Correction> {
-  require answer.size <= words.max_words
-
   if Search(target, answer, may_move: every_word).run(visit_limit) is some(best) { return best }
 
   // With no moves, the table is exact and leads straight to the end. After that, it's usually quick
@@ -29,12 +26,14 @@ pub fn find(target: Graph, answer: [Text], visit_limit: Int = max_visits) -> Lis
   Search(target, answer, may_move: suspects).run(visit_limit) else unmoved
 }
 
-// A set of the answer's words, with a bit for each.
+// A set of the answer's first 64 words, with a bit for each. Any after those are never moved.
 type WordSet = u64
 
 const every_word: WordSet = u64.max_value()
 
-fn only(at: Size) -> WordSet { u64(1) << at }
+fn only(at: Size) -> WordSet {
+  if at < 64 { u64(1) << at } else { 0 }
+}
 
 // ## The tables
 
@@ -176,7 +175,7 @@ fn Search.each_step(self, here: Position, take_step: fn(Step, Position, Int)) {
 // The least that it can cost to finish, or none if a lifted word has nowhere left to go.
 fn Search.estimate(self, position: Position) -> Int? {
   stranded = position.moving & ~@placeable[position.node]
-  if stranded.trailing_zeros() < position.at { return none }
+  if stranded != 0 and stranded.trailing_zeros() < position.at { return none }
   max(@estimates[position.node][position.at], half_move * position.moving.count_ones())
 }
 

@@ -1,6 +1,7 @@
 import random
 import ./notation
 import ./samples
+import ./words
 
 // Describes each correction as its labels and the word that it inserts, or else removes.
 fn explain(pattern: Str, text: Str, visit_limit: Int = max_visits) -> Text {
@@ -43,6 +44,13 @@ test "the last of 64 words can be moved, among billions of billions of sentences
   pattern = List.filled_by(64, at => "(a{at}xxxxx|b{at}xxxxx)").join(" ")
   answer = List.filled_by(64, at => "b{(at + 1) % 64}xxxxx").join(" ")
   expect explain(pattern, answer) == "misplaced_word b0xxxxx"
+}
+
+test "after the 64th word, mistakes are still found, but no word is moved" {
+  start = List.filled_by(70, at => "{at}xxxxx").join(" ")
+  expect explain("sí {start} él", "{start} sí el")
+    == "missing_word sí, extra_word sí, missing_accent él"
+  expect explain("{start} él", "él {start}") == "misplaced_word él"
 }
 
 // ## A slow model
