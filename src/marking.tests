@@ -27,6 +27,21 @@ test "one accent in the longest sentence loses a mark" {
   expect mark_text("sí ".repeat(64), "sí ".repeat(63) + "si").score == 99
 }
 
+// The score and each correction's labels, and whether the answer has to wait for the tutor.
+fn summary(pattern: Str, answer: Str) -> Text {
+  given = mark_text(pattern, answer)
+  names = given.corrections.flat_map(each => each.labels).map(label => " {label.name}")
+  "{given.score}{names.join("")}{if goes_to_tutor(pattern, answer) { ", waits" } else { "" }}"
+}
+
+test "a currency sign, % or ° is a word by itself" {
+  expect summary("cuesta 5 €", "Cuesta 5€") == "100"
+  expect mark_text("cuesta 5 €", "Cuesta 5€").words == ["cuesta", "5", "€"]
+  expect summary("cuesta 5 €", "cuesta €5") == "86 misplaced_word"
+  expect summary("sube un 5%", "sube un 5 %") == "100"
+  expect summary("hace 20 °C", "hace 20°C") == "100"
+}
+
 test "just the sentences in the full list get full marks" (seed: u64) {
   var rng = random.new(seed)
   sample = samples.any_pattern(edit rng)
