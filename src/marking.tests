@@ -42,6 +42,36 @@ test "a currency sign, % or ° is a word by itself" {
   expect summary("hace 20 °C", "hace 20°C") == "100"
 }
 
+// Puts nothing or a space beside each sign, and a space between other words.
+fn any_spacing(edit rng: random.Rng, sentence: [Text], signs: [Text]) -> Text {
+  var text = ""
+  for at, word in sentence {
+    is_beside_sign = signs.has(word) or (at > 0 and signs.has(sentence[at - 1]))
+    gaps: List<Text> = if is_beside_sign { ["", "", " ", "\u{202f}"] } else { [" "] }
+    text.add(gaps[rng.below(gaps.size)] + word)
+  }
+
+  text
+}
+
+test "an allowed sentence gets full marks, however it and its pattern space their signs" (
+  seed: u64,
+) {
+  var rng = random.new(seed)
+  signs = "% ° € $ £ ¥ ¢ ₹ ₽ ₺ ₿ ฿ ﷼ ＄".words().map(sign => "{sign}")
+  others = "5 20 ٢ ½ c us l'été к +".words().map(word => "{word}")
+  for _ in 0..20 {
+    sentence = List.filled_by(1 + rng.below(6), _ => {
+      choices = if rng.below(2) == 0 { signs } else { others }
+      choices[rng.below(choices.size)]
+    })
+
+    given =
+      mark_text(any_spacing(edit rng, sentence, signs), any_spacing(edit rng, sentence, signs))
+    expect (given.words, given.score) == (sentence, 100)
+  }
+}
+
 test "just the sentences in the full list get full marks" (seed: u64) {
   var rng = random.new(seed)
   sample = samples.any_pattern(edit rng)

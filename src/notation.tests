@@ -63,7 +63,7 @@ data Scribble { text: Text, readings: List<Text> }
 
 // Unlike those in samples.tests, these have brackets anywhere at all.
 fn any_scribble(edit rng: Rng, depth: Int) -> Scribble {
-  pieces: List<Text> = ["a", " b", "c ", " d ", "l'", "-e", "f,", "\u{ad}g", " "]
+  pieces: List<Text> = ["a", " b", "c ", " d ", "l'", "-e", "f,", "\u{ad}g", " ", "€", "5"]
   if depth == 0 or rng.below(4) == 0 {
     piece = pieces[rng.below(pieces.size)]
     return Scribble { text: piece, readings: [piece] }
