@@ -33,9 +33,10 @@ The first answer scores 85, for a missing accent and a wrong ending. The second 
 | `{ayer}` | A movable phrase. It appears once: at the start or the end, at a `_`, or wherever any movable phrase is written |
 | `_` | One more place that movable phrases may go |
 
-All three kinds of bracket can nest and can hold alternatives. A movable phrase stays inside the brackets around it, so `un ({nuevo} coche) rojo` allows two sentences. Brackets go around whole words: write `(gato|gata)` and `(a la|al)`, and not `gat(o|a)` or `a( la|l)`. Capitals don't count, and nor do the punctuation and spacing between words. But `5€` is one word, so to allow both spacings write `(5 €|5€)`.
+All three kinds of bracket can nest and can hold alternatives. A movable phrase stays inside the brackets around it, so `un ({nuevo} coche) rojo` allows two sentences. Brackets go around whole words: write `(gato|gata)` and `(a la|al)`, and not `gat(o|a)` or `a( la|l)`. Capitals don't count, and nor do the punctuation and spacing between words.
 
 - **Apostrophes.** `define` refuses one that touches a word on one side and has a bracket, `|` or `_` on the other, even with spaces between. Write whole words, as in `(l'ami|un ami)`. Leave out an apostrophe that only begins or ends a word, since it doesn't count: `un (po|poco) di` allows "un po' di". Any other apostrophe is taken, so `l' ami` and `(l|d)' ami` mean two words, and don't allow "l'ami".
+- **Signs.** In patterns and answers alike, a currency sign, % or ° is a word by itself, however it's spaced. So `5 €` allows "5€", and `20 °C` is three words. Their order still counts, so "€5" has a misplaced word. Other symbols, such as + and ℃, are part of the word that they touch.
 
 ## Methods
 

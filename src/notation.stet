@@ -51,7 +51,9 @@ fn check_apostrophes(text: Str) fails ParseError {
 
 // In an answer, `|` is a symbol like any other.
 fn is_of_word(char: Char?) -> Bool {
-  char is some(found) and words.is_word_char(found) and not is_special(found)
+  char is some(found)
+    and (words.is_word_char(found) or words.is_sign(found))
+    and not is_special(found)
 }
 
 fn is_special(char: Char?) -> Bool {

@@ -40,6 +40,10 @@ test "a bracket can't divide a word" {
   expect complaint("¿(a|b)?,[c] (d)|(e)") == "none"
 }
 
+test "a sign is a word that an apostrophe can touch" {
+  expect complaint(each("5 €' (a|b)", "(a|b) '€")).contains("leave out an apostrophe")
+}
+
 test "a bracket can't divide a word in any alternative, or when optional words are left out" {
   text = each("voy a( la|l) mar", "(l'|un )ami", "I do( not|n't) know", "l'[autre ]ami")
   expect complaint(text).contains("inside a word")
@@ -151,7 +155,15 @@ test "brackets around whole words are accepted, unless an apostrophe is in doubt
     }
   }
 
-  for text in ["[yo ][no ]sé", "voy[ hoy]( a| al) mar", "(el |un )coche", "a|b", "(a)|(b)"] {
+  for text in [
+    "[yo ][no ]sé",
+    "voy[ hoy]( a| al) mar",
+    "(el |un )coche",
+    "a|b",
+    "(a)|(b)",
+    "5(€|$)",
+    "20°[C]",
+  ] {
     expect complaint(text) == "none"
   }
 }

@@ -11,9 +11,13 @@ pub fn split(text: Str) -> List<Text> {
   for at, char in chars {
     is_inside_word =
       0 < at < chars.size - 1 and is_word_char(chars[at - 1]) and is_word_char(chars[at + 1])
-    spaced.push_char(
-      if is_word_char(char) or (is_joiner(char) and is_inside_word) { char } else { ' ' }
-    )
+    if is_sign(char) {
+      spaced.add(" {char} ")
+    } else if is_word_char(char) or (is_joiner(char) and is_inside_word) {
+      spaced.push_char(char)
+    } else {
+      spaced.push(' ')
+    }
   }
 
   // A Greek capital sigma depends on its neighbors, so each word is lowered by itself.
@@ -46,7 +50,14 @@ pub fn is_apostrophe(char: Char) -> Bool { standard_char(char) == '\'' }
 // These are part of a word only between two letters, as in "l'été" and "peut-être".
 pub fn is_joiner(char: Char) -> Bool { standard_char(char) is '\'' | '-' }
 
-// Letters, marks and numbers, and the symbols that a sentence can't do without, such as € and °.
+// Each of these is a word by itself, however it's spaced.
+pub fn is_sign(char: Char) -> Bool {
+  char is '%' | '°' or unicode.category(char) is :currency_symbol
+}
+
+// Letters, marks and numbers, and the other symbols that a sentence can't do without, such as +.
 pub fn is_word_char(char: Char) -> Bool {
-  not is_joiner(char) and (unicode.category(char).label[0] is 'L' | 'M' | 'N' | 'S' or char == '%')
+  unicode.category(char).label[0] is 'L' | 'M' | 'N' | 'S'
+    and not is_joiner(char)
+    and not is_sign(char)
 }

@@ -13,7 +13,7 @@ test "an apostrophe or a hyphen counts only inside a word" {
 }
 
 test "numbers, symbols and other scripts are words" {
-  expect split("5 € 10% Дом किताब") == ["5", "€", "10%", "дом", "किताब"]
+  expect split("5 € 10% Дом किताब") == ["5", "€", "10", "%", "дом", "किताब"]
 }
 
 test "a sentence that the server shows splits into the same words" (text: Text) {

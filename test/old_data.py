@@ -35,7 +35,7 @@ def scores(exercise, *answers):
 
 def patterns_still_mark():
     assert scores("friend", "je vois un ami") == [100]
-    assert scores("price", "cuesta 5 €") == [100]
+    assert scores("price", "cuesta 5 €", "cuesta 5€") == [100, 100]
     assert scores("sum", "cinco − tres", "cinco menos tres") == [100, 100]
     assert scores("prices", "5€ " * 40 + "está", "5€ " * 40 + "esta") == [100, 99]
 
@@ -53,12 +53,18 @@ def questions_still_decide():
         assert student.receive()["params"]["mark"]["score"] == score
 
 
+def wordings_that_split_differently():
+    """The pattern now allows one that was rejected, and one that was accepted is asked again."""
+    assert scores("tight", "cuesta 5 € al mes", "cuesta 5€ al año") == [100, None]
+
+
 def main():
     with tarfile.open(Path(__file__).parent / "fixtures" / "first_version.tar.xz") as archive:
         archive.extractall()
     with running_server():
         patterns_still_mark()
         questions_still_decide()
+        wordings_that_split_differently()
 
 
 if __name__ == "__main__":
