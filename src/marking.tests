@@ -42,6 +42,13 @@ test "a currency sign, % or ° is a word by itself" {
   expect summary("hace 20 °C", "hace 20°C") == "100"
 }
 
+test "a minus belongs to its number" {
+  expect summary("hace -5 grados", "hace −5 grados") == "100"
+  expect summary("hace -5 grados", "hace 5 grados") == "66 wrong_word, waits"
+  expect mark_text("hace -5 grados", "hace 5 grados").corrections[0].insert?.word == "-5"
+  expect summary("tengo 5 libros", "tengo - 5 libros") == "100"
+}
+
 // Puts nothing or a space beside each sign, and a space between other words.
 fn any_spacing(edit rng: random.Rng, sentence: [Text], signs: [Text]) -> Text {
   var text = ""
