@@ -62,12 +62,26 @@ test "brackets that are accepted never change what the words are" {
   }
 }
 
+test "a bracket that's accepted never gives a number a minus, or takes one away" {
+  chars = ["", "a", "7", "€", " ", "'", "-", "−", "\u{ad}"]
+  for first in chars {
+    for second in chars {
+      for third in chars {
+        expected = words.split("x{first}{second}{third}5")
+        for text in ["x{first}{second}({third}5)", "(x{first}){second}{third}5"] {
+          expect complaint(text) != "none" or Graph(parse(text)).allows(expected)
+        }
+      }
+    }
+  }
+}
+
 // A pattern's text, and all that can be typed by choosing among its brackets, letter for letter.
 data Scribble { text: Text, readings: List<Text> }
 
 // Unlike those in samples.tests, these have brackets anywhere at all.
 fn any_scribble(edit rng: Rng, depth: Int) -> Scribble {
-  pieces: List<Text> = ["a", " b", "c ", " d ", "l'", "-e", "f,", "\u{ad}g", " ", "€", "5"]
+  pieces: List<Text> = ["a", " b", "c ", " d ", "l'", "-e", "f,", "\u{ad}g", " ", "€", "5", " -", "-5"]
   if depth == 0 or rng.below(4) == 0 {
     piece = pieces[rng.below(pieces.size)]
     return Scribble { text: piece, readings: [piece] }
