@@ -1,7 +1,7 @@
 # Notes
 
 ## Open questions
-None.
+- **Should "€-5" get full marks for `€ -5`?** Here it doesn't. The spacing of a sign isn't meant to count, but a minus directly after one doesn't belong to its number, as in "5€-10€". The second rule is the more exact, so it wins.
 
 ## Rules that must always hold
 1. Any sentence that the pattern allows gets full marks.
@@ -16,7 +16,7 @@ None.
 - A wording is a whole sentence in one exercise. So two sentences that use the same new word are two questions.
 - A lost callback isn't repeated. Its question stays open, and the tutor's client has to fetch it.
 - Patterns and rulings are final. A mended pattern needs a new exercise name.
-- Capitals and punctuation don't count. So a German noun without its capital loses nothing, and "boys" passes for "boys'".
+- Capitals don't count, and nor does punctuation, apart from a minus. So a German noun without its capital loses nothing, and "boys" passes for "boys'".
 - A tutor may answer any exercise. Like a student, they then learn that wording's mark if it has been ruled on, or else its question's id, which shows when someone first sent it.
 - An account's connections and work aren't limited, since a class may share one. So one student can slow the others' marks.
 - An answer goes to the tutor if it has a wrong or extra word that's nowhere in the pattern, and it either scores at least 50 or has just one correction.
@@ -28,11 +28,12 @@ None.
 - A misplaced phrase costs one `misplaced_word` for each of its words.
 - In a long and badly jumbled answer, the search may settle for corrections that aren't the cheapest. They still give an allowed sentence, and are the same every time.
 - Spaces and punctuation separate words, so Chinese or Japanese needs spaces typed in. An apostrophe or a hyphen between two letters is part of the word. Invisible characters, such as a soft hyphen or Persian's half space, are dropped and don't separate words.
-- `define` refuses a pattern if any choice of its alternatives and optional words puts a bracket inside a word.
-- A saved pattern that `define` would now refuse still marks answers, though repeating its `define` is refused.
+- `define` refuses a pattern if any choice of its alternatives and optional words puts a bracket inside a word, or between a number and its minus, or between a sign and a minus before a digit.
+- A saved pattern that `define` would now refuse still marks answers, though repeating its `define` is refused. Its brackets still divide words, so `-(5|6)` allows "5" and not "-5".
+- A digit is anything that Unicode calls a number, such as ٢, ² or ½. A typeset hyphen counts as `-`, so it can be a minus too.
 - The capital I always stands for i, so a Turkish pattern should list both, as in `(ışık|Işık)`.
 - All tutors share one set of exercise names, and anyone who has signed in may send answers to any exercise.
-- An answer may have 32,000 bytes and 64 words, of 100 bytes each. A pattern that allows a longer sentence is refused. If a saved one now splits into more words, its answers may have as many as its longest sentence, and only their first 64 can count as misplaced.
+- An answer may have 32,000 bytes and 64 words, of 100 bytes each besides a minus. A pattern that allows a longer sentence is refused. If a saved one now splits into more words, its answers may have as many as its longest sentence, and only their first 64 can count as misplaced.
 - A pattern may have 8,000 bytes, brackets 32 deep and 20,000 nodes in its graph, which is about ten movable phrases that share their places. An exercise's name may have 200 bytes, and its prompt 4,000.
 - A tutor may have 10,000 exercises, and an account may be the first sender of 10,000 of each tutor's open questions. Accounts with the same name share that quota, even a student's and a tutor's.
 - A line may have 1 MiB, and a batch 1 to 1,000 calls, which run in order. Anything else closes the connection, as does a line that isn't JSON.

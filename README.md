@@ -37,6 +37,7 @@ All three kinds of bracket can nest and can hold alternatives. A movable phrase 
 
 - **Apostrophes.** `define` refuses one that touches a word on one side and has a bracket, `|` or `_` on the other, even with spaces between. Write whole words, as in `(l'ami|un ami)`. Leave out an apostrophe that only begins or ends a word, since it doesn't count: `un (po|poco) di` allows "un po' di". Any other apostrophe is taken, so `l' ami` and `(l|d)' ami` mean two words, and don't allow "l'ami".
 - **Signs.** In patterns and answers alike, a currency sign, % or ° is a word by itself, however it's spaced. So `5 €` allows "5€", and `20 °C` is three words. Their order still counts, so "€5" has a misplaced word. Other symbols, such as + and ℃, are part of the word that they touch.
+- **Minus.** `-` and `−` count as the same. One belongs to a number if it's directly before a digit, and not directly after a letter, a digit, a currency sign, % or °. So "-5" is a different word from "5", and brackets go around it, as in `(-5|-6)`. Any other is a hyphen or punctuation: "3-5" is one word, and "- 5", "-€5" and "€-5" lose their minus.
 
 ## Methods
 

@@ -9,7 +9,9 @@ import ./words { max_word_size, max_words }
 // read.
 pub fn check_new_pattern(text: Str) fails Refusal {
   notation.check_words_are_whole(text) catch e { fail explained(e) }
-  source = notation.parse(text) catch e { fail explained(e) }
+
+  // Only a saved pattern may have a − where it needs a word.
+  source = notation.parse(text.replace("−", "-")) catch e { fail explained(e) }
   if source.longest() > max_words {
     fail Refusal(:invalid_params, "the pattern allows a sentence of over {max_words} words")
   }
@@ -43,12 +45,12 @@ pub fn read_answer(text: Str, longest: Int) -> List<Text> fails Refusal {
   // Only an answer that's over the limits is refused.
   claim succeeds
     == (words.split(text).size <= max(64, longest)
-      and every word in words.split(text) { word.size <= 100 })
+      and every word in words.split(text) { word.trim_prefix("-").size <= 100 })
   claim if succeeds { result == words.split(text) }
 
   answer = words.split(text)
   limit = max(max_words, longest)
-  if answer.size > limit or answer.any(word => word.size > max_word_size) {
+  if answer.size > limit or answer.any(word => words.is_too_long(word)) {
     fail Refusal(:invalid_params, "an answer may have {limit} words, of {max_word_size} bytes each")
   }
 

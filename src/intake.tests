@@ -50,3 +50,16 @@ test "whole words are taken, and an apostrophe that only ends one doesn't count"
   expect check_new_pattern(text) succeeds
   expect read_pattern(text).allows(words.split("Un po' di pane"))
 }
+
+test "a − isn't a word in a new pattern, and a saved one that used it as a word is still read" {
+  text = each("a (−|menos) b", "a [−] b", `a {−} b`, `({a} −) b`)
+  expect check_new_pattern(text) fails Refusal { code: :invalid_params, .. }
+  expect read_pattern(text).allows(words.split("a − b"))
+}
+
+test "a minus doesn't make a number too long" {
+  number = "-" + "1".repeat(100)
+  expect check_new_pattern(number) succeeds
+  expect read_pattern(number).allows(read_answer(number, 1))
+  expect read_answer(number + "1", 1) fails Refusal { code: :invalid_params, .. }
+}

@@ -37,8 +37,8 @@ fn check_apostrophes(text: Str) fails ParseError {
     (before, after) = (chars[..at], chars[at + 1..])
     ends_word =
       is_of_word(before.last()) and is_special(after.first_where(next => not next.is_space()))
-    begins_word =
-      is_of_word(after.first()) and is_special(before.last_where(earlier => not earlier.is_space()))
+    begins_word = (is_of_word(after.first()) or words.begins_negative(after))
+      and is_special(before.last_where(earlier => not earlier.is_space()))
     if ends_word or begins_word {
       fail scan.new(text).error_at(
         offset,
@@ -60,42 +60,62 @@ fn is_special(char: Char?) -> Bool {
   char is some(found) and u8.of(Int(found)) is some(byte) and special.has(byte)
 }
 
-// Whether a word may be unfinished where a group's bracket opens, and where it closes.
-data GroupEdges { opens_in_word: Bool, closes_in_word: Bool }
+// What some reading of the text ends with so far. It's cut if a bracket has come since.
+type Tail = gap | word | sign | minus | cut_word | cut_sign | cut_minus
+
+fn Tail.cut(self) -> Tail {
+  match self {
+    :word => :cut_word
+    :sign => :cut_sign
+    :minus => :cut_minus
+    else => self
+  }
+}
+
+// This is none if a bracket would change what the words are, as in `a(b)`, `-(5)` and `(€)-5`.
+fn Tail.then(self, char: Char) -> Tail? {
+  if is_special(char) { return @cut() }
+  if words.is_sign(char) { return :sign }
+  if words.is_word_char(char) {
+    is_divided = self is :cut_word or (self is :cut_minus and words.is_digit(char))
+    return if is_divided { none } else { :word }
+  }
+
+  match self {
+    :word | :cut_word if words.is_joiner(char) => self
+    :cut_sign if words.is_hyphen(char) => :cut_minus
+    :gap | :minus | :cut_minus if words.is_hyphen(char) => :minus
+    else => :gap
+  }
+}
+
+// The tails where a group's bracket opens, and those of its alternatives so far.
+data GroupEdges { opening: Set<Tail>, closing: Set<Tail> }
 
 // `gat(o|a)` would otherwise be read as two words, and then "gato" would be marked wrong. Every
 // alternative touches what's around its brackets, so `a( la|l)` is refused too. Brackets that don't
 // match are left for `parse` to explain.
 fn check_brackets(text: Str) fails ParseError {
-  var input = scan.new(text), is_in_word = false, follows_bracket = false
-  var open_groups = List<GroupEdges>()
+  var input = scan.new(text), tails = Set.of([Tail.gap]), open_groups = List<GroupEdges>()
   while input.next() is some(char) {
+    if words.is_invisible(char) { continue }
+    tails = Set.of(
+      tails.map(
+        tail => tail.then(char)
+          else fail input.error("a bracket can't be inside a word, so write out each whole word")
+      )
+    )
+
     if char is '(' | '[' | '{' {
-      is_optional = char == '['
       open_groups.push(GroupEdges {
-        opens_in_word: is_in_word,
-        closes_in_word: is_optional and is_in_word,
+        opening: tails,
+        closing: if char == '[' { tails } else { Set() },
       })
-
-      follows_bracket = true
     } else if char == '|' {
-      if edit open_groups.last() is some(group) and is_in_word { group.closes_in_word = true }
-      is_in_word = open_groups.last()?.opens_in_word == true
-      follows_bracket = true
-    } else if char is ')' | ']' | '}' {
-      if open_groups.pop()?.closes_in_word == true { is_in_word = true }
-      follows_bracket = true
-    } else if char == '_' {
-      follows_bracket = true
-    } else if words.is_word_char(char) {
-      if is_in_word and follows_bracket {
-        fail input.error("a bracket can't be inside a word, so write out each whole word")
-      }
-
-      is_in_word = true
-      follows_bracket = false
-    } else if not words.is_joiner(char) and not words.is_invisible(char) {
-      is_in_word = false
+      if edit open_groups.last() is some(group) { group.closing.add_all(tails) }
+      tails = copy open_groups.last()?.opening else Set.of([Tail.gap])
+    } else if char is ')' | ']' | '}' and open_groups.pop() is some(group) {
+      tails.add_all(group.closing)
     }
   }
 }
@@ -121,10 +141,11 @@ fn parse_group(edit input: Scanner, closer: Str, depth: Int) -> Pattern fails Pa
 type Item = fixed(Pattern) | movable(Pattern) | slot
 
 fn parse_phrase(edit input: Scanner, depth: Int) -> Pattern fails ParseError {
+  start = input.offset()
   var items = List<Item>()
   loop {
     for word in words.split(input.eat_until_one_of(special)) {
-      if word.size > words.max_word_size {
+      if words.is_too_long(word) {
         fail input.error("a word may have {words.max_word_size} bytes")
       }
 
@@ -142,6 +163,11 @@ fn parse_phrase(edit input: Scanner, depth: Int) -> Pattern fails ParseError {
     } else {
       break
     }
+  }
+
+  // A − was once a word by itself, and a saved phrase may have no other.
+  if items is [] | [:movable(_)] and input.text_since(start).contains("−") {
+    items.push(:fixed(:nothing))
   }
 
   combine(items, input)

@@ -40,8 +40,14 @@ test "a bracket can't divide a word" {
   expect complaint("¿(a|b)?,[c] (d)|(e)") == "none"
 }
 
-test "a sign is a word that an apostrophe can touch" {
-  expect complaint(each("5 €' (a|b)", "(a|b) '€")).contains("leave out an apostrophe")
+test "a sign or a negative number is a word that an apostrophe can touch" {
+  expect complaint(each("5 €' (a|b)", "(a|b) '€", "(a|b) '-5")).contains("leave out an apostrophe")
+}
+
+test "a bracket can't part a number from its minus" {
+  expect complaint(each("hace -(5|6)", "−[casi ]5", "(a -|b )5", "(5€|6€)-9€"))
+    .contains("inside a word")
+  expect complaint(each("hace (-5|-6)", "-(sí|no)", "- (5|6)", "5€-(8|9)€", "(a|b) -5")) == "none"
 }
 
 test "a bracket can't divide a word in any alternative, or when optional words are left out" {
@@ -81,7 +87,21 @@ data Scribble { text: Text, readings: List<Text> }
 
 // Unlike those in samples.tests, these have brackets anywhere at all.
 fn any_scribble(edit rng: Rng, depth: Int) -> Scribble {
-  pieces: List<Text> = ["a", " b", "c ", " d ", "l'", "-e", "f,", "\u{ad}g", " ", "€", "5", " -", "-5"]
+  pieces: List<Text> = [
+    "a",
+    " b",
+    "c ",
+    " d ",
+    "l'",
+    "-e",
+    "f,",
+    "\u{ad}g",
+    " ",
+    "€",
+    "5",
+    " -",
+    "-5",
+  ]
   if depth == 0 or rng.below(4) == 0 {
     piece = pieces[rng.below(pieces.size)]
     return Scribble { text: piece, readings: [piece] }

@@ -9,12 +9,10 @@ pub fn split(text: Str) -> List<Text> {
   chars = standardize(text).char_list()
   var spaced = ""
   for at, char in chars {
-    is_inside_word =
-      0 < at < chars.size - 1 and is_word_char(chars[at - 1]) and is_word_char(chars[at + 1])
-    if is_sign(char) {
-      spaced.add(" {char} ")
-    } else if is_word_char(char) or (is_joiner(char) and is_inside_word) {
+    if is_word_char(char) or (is_joiner(char) and joins(chars[..at], chars[at..])) {
       spaced.push_char(char)
+    } else if is_sign(char) {
+      spaced.add(" {char} ")
     } else {
       spaced.push(' ')
     }
@@ -23,6 +21,16 @@ pub fn split(text: Str) -> List<Text> {
   // A Greek capital sigma depends on its neighbors, so each word is lowered by itself.
   spaced.words().map(word => unicode.nfc(unicode.lower(word)))
 }
+
+// Whether the apostrophe or hyphen that begins `rest` is part of a word.
+fn joins(before: [Char], rest: [Char]) -> Bool {
+  previous = before.last() else ' '
+  if begins_negative(rest) { return not is_sign(previous) }
+  is_word_char(previous) and rest is [_, next, ..] and is_word_char(next)
+}
+
+// A number's minus isn't counted.
+pub fn is_too_long(word: Str) -> Bool { word.trim_prefix("-").size > max_word_size }
 
 fn standardize(text: Str) -> Text {
   var standard = ""
@@ -36,7 +44,7 @@ fn standardize(text: Str) -> Text {
 fn standard_char(char: Char) -> Char {
   match char {
     '’' | '‘' | 'ʼ' | '´' | '`' => '\''
-    '\u{2010}' | '\u{2011}' => '-'
+    '\u{2010}' | '\u{2011}' | '−' => '-'
     'İ' => 'i'  // Unicode's lower case would add a second dot.
     else => char
   }
@@ -47,7 +55,16 @@ pub fn is_invisible(char: Char) -> Bool { unicode.is_default_ignorable(char) }
 
 pub fn is_apostrophe(char: Char) -> Bool { standard_char(char) == '\'' }
 
-// These are part of a word only between two letters, as in "l'été" and "peut-être".
+pub fn is_hyphen(char: Char) -> Bool { standard_char(char) == '-' }
+
+// This includes other scripts' digits, and such as ² and ½.
+pub fn is_digit(char: Char) -> Bool { unicode.category(char).label[0] == 'N' }
+
+pub fn begins_negative(chars: [Char]) -> Bool {
+  chars is [minus, digit, ..] and is_hyphen(minus) and is_digit(digit)
+}
+
+// These are part of a word between two letters, as in "l'été" and "peut-être".
 pub fn is_joiner(char: Char) -> Bool { standard_char(char) is '\'' | '-' }
 
 // Each of these is a word by itself, however it's spaced.

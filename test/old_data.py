@@ -37,6 +37,7 @@ def patterns_still_mark():
     assert scores("friend", "je vois un ami") == [100]
     assert scores("price", "cuesta 5 €", "cuesta 5€") == [100, 100]
     assert scores("sum", "cinco − tres", "cinco menos tres") == [100, 100]
+    assert scores("cold", "hace −5 grados", "hace 5 grados") == [100, None]
     assert scores("prices", "5€ " * 40 + "está", "5€ " * 40 + "esta") == [100, 99]
 
 
