@@ -26,7 +26,7 @@ and questions, and the scores that it gave:
 import tarfile
 from pathlib import Path
 
-from largest import Client, running_server
+from largest import Client, apply_corrections, running_server
 
 
 def scores(exercise, *answers):
@@ -59,6 +59,31 @@ def wordings_that_split_differently():
     assert scores("tight", "cuesta 5 € al mes", "cuesta 5€ al año") == [100, None]
 
 
+def corrections_have_their_minus():
+    """The saved marks of the first two lead to "hace 5 grados", which is no longer allowed."""
+    tutor, student = Client("tutor"), Client("student")
+    answers = ["hace 5 grados hoy", "hace 5 grados fuera", "hace 5 grados aqui"]
+    question = student.call("mark", exercise="cold", answer=answers[1])["question"]
+    tutor.call("rule", question=question, accept=False)
+    late = student.receive()["params"]["mark"]
+    marks = student.mark("cold", answers)
+    assert marks[1] == late | {"status": "marked"}
+    assert [(mark["score"], apply_corrections(mark)) for mark in marks] == [
+        (75, "hace -5 grados"),
+        (75, "hace -5 grados"),
+        (95, "hace 5 grados aquí"),
+    ]
+
+    # Accepting that sentence afterwards changes nothing.
+    question = Client("student").call("mark", exercise="cold", answer="hace 5 grados")["question"]
+    tutor.call("rule", question=question, accept=True)
+    assert student.mark("cold", answers) == marks
+
+    # This one's sentence only splits differently, so it's sent as it was saved.
+    [mark] = student.mark("tight", ["cuesta euros al mes"])
+    assert mark["nearest"] == ["cuesta", "5€", "al", "mes"]
+
+
 def main():
     with tarfile.open(Path(__file__).parent / "fixtures" / "first_version.tar.xz") as archive:
         archive.extractall()
@@ -66,6 +91,7 @@ def main():
         patterns_still_mark()
         questions_still_decide()
         wordings_that_split_differently()
+        corrections_have_their_minus()
 
 
 if __name__ == "__main__":
