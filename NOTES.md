@@ -1,6 +1,7 @@
 # Notes
 
 ## Open questions
+- **Should a saved mark be sent as it is, even if its corrections leave out a minus?** With `hace -5 grados`, the first version corrected answers to "hace 5 grados", which is no longer allowed. Rule 3 wins here: a student gets the saved score, with corrections toward the pattern as it's read now, which may not add up to that score. The saved mark isn't rewritten, and the tutor still sees it in an open question.
 - **Should "€-5" get full marks for `€ -5`?** Here it doesn't. The spacing of a sign isn't meant to count, but a minus directly after one doesn't belong to its number, as in "5€-10€". The second rule is the more exact, so it wins.
 
 ## Rules that must always hold

@@ -8,7 +8,8 @@ pub spec fn State.mark_for(self, name: Str, answer: Str) -> Mark? {
   assessed = try Assessment.of(exercise.pattern, answer)
   if @questions.row_for(name, assessed.mark.words) is some(question)
       and assessed.defers_to(question.mark) {
-    return if question.stage.is_open { none } else { question.mark }
+    if question.stage.is_open { return none }
+    return @mended(name, assessed, question) else question.mark
   }
 
   if assessed.needs_tutor { none } else { assessed.mark }
@@ -50,7 +51,8 @@ pub proof fn saved_questions_decide(saved: State, name: Text, answer: Text) {
     } else if question.stage.is_open {
       saved.mark_for(name, answer) is none
     } else {
-      saved.mark_for(name, answer) == question.mark
+      saved.mark_for(name, answer)?.score == question.mark.score
+        and (question.has_old_mark or saved.mark_for(name, answer) == question.mark)
     }
   }
 }
@@ -72,7 +74,15 @@ pub spec fn State.follows(self, earlier: State) -> Bool {
     }
   }
 
-  keeps_exercises and asks_rightly and every wording: Wording {
+  no_new_old_marks = every wording: Wording {
+    if @questions.row(wording) is some(question)
+        and question.stage is :accepted
+        and question.has_old_mark {
+      earlier.questions.row(wording) == question
+    }
+  }
+
+  keeps_exercises and asks_rightly and no_new_old_marks and every wording: Wording {
     if earlier.questions.row(wording) is some(question) and not question.stage.is_open {
       @questions.row(wording) == question
     }

@@ -16,7 +16,11 @@ import ./words
 
 const questions_per_page = 100
 
-type Progress = done(Outcome) | needs_question(Submission) | has_question(Question)
+type Progress =
+  | done(Outcome)
+  | needs_question(Submission)
+  | has_question(Question)
+  | has_outdated_question(id: Text, mended: Mark)  // which is open
 
 // Whether the client is to be told this mark, where none means that the answer waits.
 spec fn Progress.reports(self, expected: Mark?) -> Bool {
@@ -24,7 +28,7 @@ spec fn Progress.reports(self, expected: Mark?) -> Bool {
     :done(outcome) => expected is some(given)
       and outcome is :result(sent)
       and json.spells(sent.text(), MarkResult.marked(given))
-    :needs_question(_) => expected is none
+    :needs_question(_) | :has_outdated_question(_, _) => expected is none
     :has_question(question) => match views.mark_result(question) {
       :marked(given) => expected == given
       :waiting(ticket) => expected is none and ticket.question == question.id
@@ -46,6 +50,11 @@ pub fn run_all(edit session: Session, messages: [rpc.Message]) -> List<Outcome> 
     :has_question(question) => {
       if question.stage.is_open { session.awaited.add(question.id) }
       rpc.result(views.mark_result(question))
+    }
+    :has_outdated_question(id, mended) => {
+      session.awaited.add(id)
+      session.mended_marks[id] = mended
+      rpc.result(MarkResult.waiting(views.Ticket { question: id }))
     }
   })
 }
@@ -147,6 +156,11 @@ fn mark(sender: Str, params: MarkParams) -> Progress {
       and saved.questions.row_for(params.exercise, words.split(params.answer)) == question
   }
 
+  claim if succeeds and result is :has_outdated_question(id, _) {
+    last saved_state.Database<State>.state returned saved
+      and saved.questions.row_for(params.exercise, words.split(params.answer))?.id == id
+  }
+
   claim if succeeds and result is :needs_question(new) {
     new.exercise == params.exercise and new.assessment.mark.words == words.split(params.answer)
   }
@@ -157,9 +171,11 @@ fn mark(sender: Str, params: MarkParams) -> Progress {
   exercise = database.state().exercise(params.exercise)
   assessment = assess(exercise.pattern, params.answer)
   submission = Submission { exercise: params.exercise, sender, assessment }
-  if database.state().question_about(submission) is some(known)
-      and assessment.defers_to(known.mark) {
-    return :has_question(known)
+  state = database.state()
+  if state.question_about(submission) is some(known) and assessment.defers_to(known.mark) {
+    mended = state.mended(params.exercise, assessment, known) else return :has_question(known)
+    if known.stage.is_open { return :has_outdated_question(known.id, mended) }
+    return :done(rpc.result(MarkResult.marked(mended)))
   }
 
   if assessment.needs_tutor { return :needs_question(submission) }

@@ -20,7 +20,9 @@ pub fn may_be_due(session: Session, saved: State) -> Bool {
 
 pub fn take_late_marks(edit session: Session) -> List<Text> {
   session.awaited.take_ruled(database.state().questions).map(question => {
-    rpc.notification_line("marked", LateMark { question: question.id, mark: question.mark })
+    mended = session.mended_marks.swap_remove(question.id)
+    mark = if question.has_old_mark { mended else question.mark } else { question.mark }
+    rpc.notification_line("marked", LateMark { question: question.id, mark })
   })
 }
 

@@ -20,8 +20,14 @@ pub table Stage | is_open: Bool {
 }
 
 // While a question is open, `mark` is what the pattern alone gives, and only the tutor sees it.
-pub data Question { id: Text, tutor: Text, first_sender: Text, mark: Mark, stage: Stage }
-  where (mark.score == marking.full_marks) == (stage is :accepted)
+pub data Question {
+  id: Text,
+  tutor: Text,
+  first_sender: Text,
+  mark: Mark,
+  stage: Stage,
+  has_old_mark: Bool = true,  // from the first version, which dropped a number's minus
+} where (mark.score == marking.full_marks) == (stage is :accepted)
 
 pub type Ruling = accept | reject(Mark)
 
@@ -94,6 +100,13 @@ pub spec fn Questions.has_accepted(self, exercise: Str, sentence: [Text]) -> Boo
 }
 
 pub fn Questions.about(self, wording: Wording) -> Question? { @rows.get(wording) }
+
+// Whether the first version accepted this sentence.
+pub fn Questions.accepted_of_old(self, exercise: Str, sentence: [Text]) -> Bool {
+  @rows.get((exercise, sentence.join(" "))) is some(question)
+    and question.stage is :accepted
+    and question.has_old_mark
+}
 
 pub fn Questions.with_id(self, id: Str) -> Question? { (try @rows.find(it => it.id, id)).1 }
 
@@ -228,7 +241,10 @@ pub fn Questions.refer(
   }
 
   claim if (old self).row(referral.wording()) is none and result is some(new) {
-    new.tutor == referral.tutor and new.mark == referral.mark and new.stage is :unasked
+    new.tutor == referral.tutor
+      and new.mark == referral.mark
+      and new.stage is :unasked
+      and not new.has_old_mark
   }
 
   // Only the questions that this sender has open with this tutor can keep a new one out.
@@ -247,6 +263,7 @@ pub fn Questions.refer(
     first_sender: referral.sender,
     mark: referral.mark,
     stage: :unasked,
+    has_old_mark: false,
   }
 
   @rows.insert(wording, question)
@@ -349,7 +366,8 @@ pub fn Questions.rule(edit self, tutor: Str, id: Str, ruling: Ruling) fails Refu
     panic("a rejected wording's mark has to lead from its words to an accepted sentence")
   }
 
-  @rows.put(wording, Question { ..question, stage, mark })
+  has_old_mark = question.has_old_mark and mark == question.mark
+  @rows.put(wording, Question { ..question, stage, mark, has_old_mark })
   @ruled_ids.put(@ruling_count, id)
   @ruling_count += 1
 }
@@ -381,6 +399,7 @@ spec fn is_newly_ruled(before: Questions, after: Questions, wording: Wording) ->
 
   was.stage.is_open
     and not now.stage.is_open
+    and now.has_old_mark == (was.has_old_mark and now.mark == was.mark)
     and (now.id, now.tutor, now.mark.words) == (was.id, was.tutor, was.mark.words)
     and (now.mark == was.mark or (now.mark.leads_to_nearest() and is_accepted))
 }

@@ -74,6 +74,7 @@ pub spec fn State.is_valid(self) -> Bool {
 spec fn State.is_valid_question(self, wording: Wording, question: Question) -> Bool {
   @exercises.contents().get(wording.0)?.tutor == question.tutor
     and question.mark.words.join(" ") == wording.1
+    and not question.has_old_mark
     and question.mark.leads_to_nearest()
     and @allows(wording.0, question.mark.nearest)
 }
@@ -112,6 +113,15 @@ pub fn State.question_about(self, submission: Submission) -> Question? {
   claim result == @questions.row_for(submission.exercise, submission.assessment.mark.words)
 
   @questions.about(@referral_for(submission).wording())
+}
+
+// What to send in place of an old mark whose corrections no longer give an allowed sentence.
+pub fn State.mended(self, name: Str, assessed: Assessment, question: Question) -> Mark? {
+  if not question.has_old_mark or @questions.accepted_of_old(name, question.mark.nearest) {
+    return none
+  }
+
+  assessed.mended(question.mark)
 }
 
 // Returns none if the sender has too many questions open with the exercise's tutor.

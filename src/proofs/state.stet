@@ -17,7 +17,8 @@ proof fn stays_valid(before: State, after: State) {
     if after.questions.row(wording) is some(now) {
       (before.questions.row(wording) is some(was)
           and was.tutor == now.tutor
-          and was.mark == now.mark)
+          and was.mark == now.mark
+          and was.has_old_mark == now.has_old_mark)
         or after.is_valid_question(wording, now)
     }
   }
