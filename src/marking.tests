@@ -49,6 +49,11 @@ test "a minus belongs to its number" {
   expect summary("tengo 5 libros", "tengo - 5 libros") == "100"
 }
 
+test "a number with other digits is a wrong word" {
+  expect summary("tengo 10 libros", "tengo 100 libros") == "66 wrong_word, waits"
+  expect summary("it is the 101st", "it is the 101th") == "90 wrong_ending"
+}
+
 // Puts nothing or a space beside each sign, and a space between other words.
 fn any_spacing(edit rng: random.Rng, sentence: [Text], signs: [Text]) -> Text {
   var text = ""
