@@ -36,6 +36,12 @@ pub fn compare(written: Spelling, expected: Spelling) -> Label? {
   // Two words whose beginnings differ are always a `wrong_word` apart.
   claim if written.beginning() != expected.beginning() { result == :wrong_word }
 
+  // Words whose digits differ are never just an ending or an accent apart.
+  claim if written.letters.filter(char => unicode.category(char).label[0] == 'N')
+      != expected.letters.filter(char => unicode.category(char).label[0] == 'N') {
+    result == :wrong_word
+  }
+
   if written.letters != expected.letters {
     return if share_a_stem(written.letters, expected.letters) { :wrong_ending } else { :wrong_word }
   }

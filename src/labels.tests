@@ -1,3 +1,6 @@
+import random
+import ./samples
+
 fn label(written: Str, expected: Str) -> Label? { compare(Spelling(written), Spelling(expected)) }
 
 test "an accent is missing or wrong" {
@@ -34,4 +37,18 @@ test "words that only begin alike are different words" {
     expect label(a, b) == :wrong_word
     expect label(b, a) == :wrong_word
   }
+}
+
+test "words whose digits differ are different words" (seed: u64) {
+  var rng = random.new(seed)
+  for _ in 0..20 {
+    family = samples.any_family(edit rng)
+    for (a, b) in family.flat_map(first => family.map(second => (first, second))) {
+      if digits_of(a) != digits_of(b) { expect (a, b, label(a, b)) == (a, b, :wrong_word) }
+    }
+  }
+}
+
+fn digits_of(word: Str) -> List<Char> {
+  word.char_list().filter(char => char is '0'..='9' | '٢' | '²')
 }
