@@ -79,6 +79,8 @@ A correction has a `remove`, an `insert` or both. Every position is an index int
 | `wrong_ending`, `misplaced_word` | 0.4 |
 | `wrong_word`, `missing_word`, `extra_word` | 1 |
 
+- **Numbers.** Two words whose digits differ are always a `wrong_word`, like "100" for "10". With the same digits, "101th" for "101st" is a `wrong_ending`. Values aren't compared, so "10" for "diez" or "010" is wrong too, and a comma or a point divides a number into two words.
+
 The nearest sentence is the one whose corrections cost least. The score is the percentage that's left of the words in the longer of the two sentences, rounded down.
 
 ## What's proved

@@ -1,5 +1,6 @@
 // The kinds of mistake, what each costs, and which one a wrong word is.
 import unicode
+import ./words
 
 // A penalty is in tenths of a word.
 pub table Label  | penalty: Int {
@@ -25,6 +26,8 @@ pub fn Spelling.new(word: Str) -> Spelling {
 
 pub fn Spelling.beginning(self) -> List<Char> { copy @letters.first_items(min_stem_size) }
 
+fn Spelling.digits(self) -> List<Char> { @letters.filter(char => words.is_digit(char)) }
+
 // This is only none to a proof, which needs a value even for a call that doesn't return.
 pub fn beginning_of(word: Text) -> List<Char>? { Spelling(word).beginning() }
 
@@ -43,7 +46,9 @@ pub fn compare(written: Spelling, expected: Spelling) -> Label? {
   }
 
   if written.letters != expected.letters {
-    return if share_a_stem(written.letters, expected.letters) { :wrong_ending } else { :wrong_word }
+    is_related =
+      share_a_stem(written.letters, expected.letters) and written.digits() == expected.digits()
+    return if is_related { :wrong_ending } else { :wrong_word }
   }
 
   if written.chars == expected.chars { return none }
