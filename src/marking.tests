@@ -54,6 +54,11 @@ test "a number with other digits is a wrong word" {
   expect summary("it is the 101st", "it is the 101th") == "90 wrong_ending"
 }
 
+test "an elided article doesn't make two words alike" {
+  expect summary("je vois l'ami", "je vois l'auto") == "66 wrong_word, waits"
+  expect summary("je vois l'ami", "je vois l'amie") == "86 wrong_ending"
+}
+
 // Puts nothing or a space beside each sign, and a space between other words.
 fn any_spacing(edit rng: random.Rng, sentence: [Text], signs: [Text]) -> Text {
   var text = ""
