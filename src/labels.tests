@@ -52,3 +52,23 @@ test "words whose digits differ are different words" (seed: u64) {
 fn digits_of(word: Str) -> List<Char> {
   word.char_list().filter(char => char is '0'..='9' | '٢' | '²')
 }
+
+test "an elision that both words have makes no difference to their label" (seed: u64) {
+  var rng = random.new(seed)
+  for _ in 0..10 {
+    family = samples.any_family(edit rng).filter(word => not word.contains("'"))
+    for (a, b) in family.flat_map(first => family.map(second => (first, second))) {
+      for elision in ["l'", "qu'", "all'", "dell'", "dèll'", "п'"] {
+        expect (elision, a, b, label(elision + a, elision + b)) == (elision, a, b, label(a, b))
+      }
+    }
+  }
+}
+
+test "only the same one to four letters are an elision, whatever their accents" {
+  expect label("dèll'auto", "dell'ami") == :wrong_word
+  expect label("jusqu'à", "jusqu'en") == :wrong_ending
+  expect label("10'a", "10'e") == :wrong_ending
+  expect label("dell'a", "della") == :wrong_ending
+  expect label("l'amie", "d'ami") == :wrong_word
+}
