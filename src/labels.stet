@@ -15,6 +15,7 @@ pub table Label  | penalty: Int {
 
 const min_stem_size = 2
 const max_ending_size = 4
+const max_elided_size = 4
 
 // A word that's ready to be compared many times. In `chars`, each accent follows its letter.
 pub type Spelling { chars: List<Char>, letters: List<Char> }
@@ -46,13 +47,21 @@ pub fn compare(written: Spelling, expected: Spelling) -> Label? {
   }
 
   if written.letters != expected.letters {
-    is_related =
-      share_a_stem(written.letters, expected.letters) and written.digits() == expected.digits()
+    start = shared_elision_size(written.letters, expected.letters)
+    is_related = share_a_stem(written.letters[start..], expected.letters[start..])
+      and written.digits() == expected.digits()
     return if is_related { :wrong_ending } else { :wrong_word }
   }
 
   if written.chars == expected.chars { return none }
   if is_subsequence(written.chars, expected.chars) { :missing_accent } else { :wrong_accent }
+}
+
+// The size of the "l'" in "l'ami" and "l'auto", or 0 if the words don't begin with the same one.
+fn shared_elision_size(a: [Char], b: [Char]) -> Size {
+  at = a.find('\'') else return 0
+  is_elision = 1 <= at <= max_elided_size and a[..at].all(char => unicode.is_letter(char))
+  if is_elision and a[..at + 1] == b.first_items(at + 1) { at + 1 } else { 0 }
 }
 
 // There's no dictionary, so this goes by spelling alone.
