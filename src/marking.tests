@@ -59,6 +59,13 @@ test "an elided article doesn't make two words alike" {
   expect summary("je vois l'ami", "je vois l'amie") == "86 wrong_ending"
 }
 
+test "ł, œ and ß are accented forms of l, oe and ss" {
+  expect summary("mam mały dom", "mam maly dom") == "93 missing_accent"
+  expect summary("ma sœur est là", "ma soeur est là") == "95 missing_accent"
+  expect summary("ich gehe in die Straße", "ICH GEHE IN DIE STRASSE") == "96 missing_accent"
+  expect summary("ich muss gehen", "ich muß gehen") == "93 wrong_accent"
+}
+
 // Puts nothing or a space beside each sign, and a space between other words.
 fn any_spacing(edit rng: random.Rng, sentence: [Text], signs: [Text]) -> Text {
   var text = ""
