@@ -72,3 +72,37 @@ test "only the same one to four letters are an elision, whatever their accents" 
   expect label("dell'a", "della") == :wrong_ending
   expect label("l'amie", "d'ami") == :wrong_word
 }
+
+test "in any word, a special letter's plain form is just a missing accent" (seed: u64) {
+  var rng = random.new(seed)
+  family = samples.any_family(edit rng)
+  for (special, plain) in [
+    ("ł", "l"),
+    ("ø", "o"),
+    ("đ", "d"),
+    ("œ", "oe"),
+    ("ß", "ss"),
+    ("Ł", "L"),
+    ("Ø", "O"),
+    ("Đ", "D"),
+    ("Œ", "OE"),
+    ("ẞ", "SS"),
+    ("ǿ", "o"),
+  ] {
+    for (start, end) in [("", ""), (family[0], ""), ("", family[1]), (family[2], family[3])] {
+      (right, typed) = (words.split(start + special + end)[0], words.split(start + plain + end)[0])
+      expect (typed, right, label(typed, right)) == (typed, right, :missing_accent)
+      expect (right, typed, label(right, typed)) == (right, typed, :wrong_accent)
+    }
+  }
+}
+
+// `marking.mark` would panic on a word that differed with no label.
+test "a special letter is never the same as its plain form with some accent" {
+  for (special, plain) in [("ł", "l"), ("ø", "o"), ("đ", "d"), ("œ", "oe"), ("ß", "ss")] {
+    for code in 0x300..=0x36f {
+      accent = Char.of(u32(code)) else panic("it's a character")
+      expect label("{plain}{accent}", special) == :wrong_accent
+    }
+  }
+}
