@@ -81,6 +81,7 @@ A correction has a `remove`, an `insert` or both. Every position is an index int
 
 - **Numbers.** Two words whose digits differ are always a `wrong_word`, like "100" for "10". With the same digits, "101th" for "101st" is a `wrong_ending`. Values aren't compared, so "10" for "diez" or "010" is wrong too, and a comma or a point divides a number into two words.
 - **Elisions.** Where both words begin with the same one to four letters and an apostrophe, the ending is judged on what follows it. So for "l'ami", "l'amie" is a `wrong_ending` and "l'auto" is a `wrong_word`. A longer one, such as "jusqu'", is still part of the stem.
+- **Special letters.** ł, ø, đ, œ and ß are accented forms of l, o, d, oe and ss. So "soeur" for "sœur" and "STRASSE" for "Straße" have a `missing_accent`, and "muß" for "muss" a `wrong_accent`. No others are, so "ae" isn't a form of æ or ä.
 
 The nearest sentence is the one whose corrections cost least. The score is the percentage that's left of the words in the longer of the two sentences, rounded down.
 

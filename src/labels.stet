@@ -21,7 +21,12 @@ const max_elided_size = 4
 pub type Spelling { chars: List<Char>, letters: List<Char> }
 
 pub fn Spelling.new(word: Str) -> Spelling {
-  chars = unicode.nfd(word).char_list()
+  var chars = List<Char>()
+  for char in unicode.nfd(word).chars {
+    if plain_form(char) is some(plain) { chars.append(plain.char_list()) }
+    chars.push(char)
+  }
+
   Spelling { chars, letters: chars.filter(char => not is_accent(char)) }
 }
 
@@ -32,8 +37,21 @@ fn Spelling.digits(self) -> List<Char> { @letters.filter(char => words.is_digit(
 // This is only none to a proof, which needs a value even for a call that doesn't return.
 pub fn beginning_of(word: Text) -> List<Char>? { Spelling(word).beginning() }
 
+// Unicode doesn't split these into letters and an accent. So each stands for its own accent, after
+// its plain form.
+table plain_form(char: Char) -> Str? {
+  'ł'  => "l"
+  'ø'  => "o"
+  'đ'  => "d"
+  'œ'  => "oe"
+  'ß'  => "ss"
+  else => none
+}
+
 // This leaves out the marks of other scripts, such as Devanagari's, which are vowels.
-fn is_accent(char: Char) -> Bool { char is '\u{300}'..='\u{36f}' }
+fn is_accent(char: Char) -> Bool {
+  char is '\u{300}'..='\u{36f}' or plain_form(char) is not none
+}
 
 // Returns the mistake in writing one word for another, or none if they're the same.
 pub fn compare(written: Spelling, expected: Spelling) -> Label? {
