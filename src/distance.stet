@@ -2,9 +2,9 @@
 part proofs/distance
 
 import ./corrections { Correction }
-import ./labels { Label, beginning_of }
+import ./labels { Label, outline_of }
 
-// A word that isn't wholly wrong has a partner in the other sentence, which begins in the same way.
+// A word that isn't wholly wrong has a partner in the other sentence, with the same outline.
 // This supposes that as many words as possible have a partner, that as many as possible are in
 // order, and that as many as possible are spelled right, though those needn't all be true at once.
 pub fn least_penalty(sentence: [Text], answer: [Text]) -> Int {
@@ -17,8 +17,8 @@ pub fn least_penalty(sentence: [Text], answer: [Text]) -> Int {
     no_fixes_cost_less(fixes, sentence, answer)
   }
 
-  expected = sentence.map(word => beginning_of(word))
-  written = answer.map(word => beginning_of(word))
+  expected = sentence.map(word => outline_of(word))
+  written = answer.map(word => outline_of(word))
   paired = count_shared(expected, written)
 
   unpaired = max(sentence.size, answer.size) - paired

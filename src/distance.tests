@@ -19,6 +19,12 @@ test "an accent, a move or a whole word is counted in full" {
   }
 }
 
+// Otherwise a rejection would search every accepted wording that has another number or noun.
+test "so is another number, or another word after an elided article" {
+  expect least_penalty(["100"], ["101"]) == 10
+  expect least_penalty(["l'ami"], ["l'auto"]) == 10
+}
+
 // These differ by every label, and some begin alike but are different words.
 fn any_sentence(edit rng: Rng) -> List<Text> {
   choices =

@@ -30,12 +30,21 @@ pub fn Spelling.new(word: Str) -> Spelling {
   Spelling { chars, letters: chars.filter(char => not is_accent(char)) }
 }
 
-pub fn Spelling.beginning(self) -> List<Char> { copy @letters.first_items(min_stem_size) }
+// The letters that any related word begins with. Those that begin with "l'" have to share a stem
+// after it. That isn't so of a longer elision, since "dell'a" is related to "della".
+pub fn Spelling.beginning(self) -> List<Char> {
+  start = if @letters is [first, '\'', ..] and unicode.is_letter(first) { 2 } else { 0 }
+  @letters[..start] + @letters[start..].first_items(min_stem_size)
+}
 
 fn Spelling.digits(self) -> List<Char> { @letters.filter(char => words.is_digit(char)) }
 
-// This is only none to a proof, which needs a value even for a call that doesn't return.
-pub fn beginning_of(word: Text) -> List<Char>? { Spelling(word).beginning() }
+// What a word shares with all that are less than a `wrong_word` from it. This is only none to a
+// proof, which needs a value even for a call that doesn't return.
+pub fn outline_of(word: Text) -> List<Char>? {
+  spelling = Spelling(word)
+  spelling.beginning() + spelling.digits()
+}
 
 // Unicode doesn't split these into letters and an accent. So each stands for its own accent, after
 // its plain form.
@@ -68,6 +77,10 @@ pub fn compare(written: Spelling, expected: Spelling) -> Label? {
     start = shared_elision_size(written.letters, expected.letters)
     is_related = share_a_stem(written.letters[start..], expected.letters[start..])
       and written.digits() == expected.digits()
+    prove if is_related {
+      written.letters[..start + 2] == expected.letters[..start + 2]
+    }
+
     return if is_related { :wrong_ending } else { :wrong_word }
   }
 
@@ -84,6 +97,10 @@ fn shared_elision_size(a: [Char], b: [Char]) -> Size {
 
 // There's no dictionary, so this goes by spelling alone.
 fn share_a_stem(a: [Char], b: [Char]) -> Bool {
+  claim if result {
+    a.size >= 2 and b.size >= 2 and a[0] == b[0] and a[1] == b[1]
+  }
+
   shorter = min(a.size, b.size)
   var stem = 0
   while stem < shorter and a[stem] == b[stem] { stem += 1 }

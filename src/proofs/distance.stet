@@ -8,13 +8,13 @@ spec fn up_to(fixes: [Correction], answer: [Text], end: Int) -> [Text] {
 }
 
 // The sums below are only proved if the prover doesn't look inside this.
-spec fn beginning(word: Text) -> List<Char>? {
+spec fn outline(word: Text) -> List<Char>? {
   opaque
 
-  beginning_of(word)
+  outline_of(word)
 }
 
-spec fn beginnings(sentence: [Text]) -> [List<Char>?] { sentence.map(word => beginning(word)) }
+spec fn outlines(sentence: [Text]) -> [List<Char>?] { sentence.map(word => outline(word)) }
 
 spec fn is_in_range(fix: Correction, answer: [Text]) -> Bool {
   (if fix.remove is some(at) { at < answer.size })
@@ -196,18 +196,18 @@ proof fn in_order_grows<T: Exact>(first: [T], more: [T], second: [T], item: T) {
 spec fn displaces(fix: Correction, answer: [Text], from: Int, to: Int) -> Bool {
   fix.remove is some(at)
     and from <= at < to
-    and (loses(fix, answer, word => beginning(word)) or fix.insert?.before != at)
+    and (loses(fix, answer, word => outline(word)) or fix.insert?.before != at)
 }
 
 proof fn stays_unless_displaced(fixes: [Correction], answer: [Text], at: Int) {
   require 0 <= at < answer.size
-  claim beginnings(corrections.words_at(fixes, answer, at)).has(beginning(answer[at]))
+  claim outlines(corrections.words_at(fixes, answer, at)).has(outline(answer[at]))
     or fixes.count(fix => displaces(fix, answer, at, at + 1)) > 0
 }
 
 proof fn few_are_displaced(fixes: [Correction], answer: [Text], end: Int) {
   require 0 <= end <= answer.size
-  claim in_order(beginnings(up_to(fixes, answer, end)), beginnings(answer[..end]))
+  claim in_order(outlines(up_to(fixes, answer, end)), outlines(answer[..end]))
     >= end - fixes.count(fix => displaces(fix, answer, 0, end))
 
   if end > 0 {
@@ -216,14 +216,9 @@ proof fn few_are_displaced(fixes: [Correction], answer: [Text], end: Int) {
     stays_unless_displaced(fixes, answer, at)
     (done, more) = (up_to(fixes, answer, at), corrections.words_at(fixes, answer, at))
     prove up_to(fixes, answer, end) == done + more
-    prove beginnings(up_to(fixes, answer, end)) == beginnings(done) + beginnings(more)
-    prove beginnings(answer[..end]) == beginnings(answer[..at]) + [beginning(answer[at])]
-    in_order_grows(
-      beginnings(done),
-      beginnings(more),
-      beginnings(answer[..at]),
-      beginning(answer[at]),
-    )
+    prove outlines(up_to(fixes, answer, end)) == outlines(done) + outlines(more)
+    prove outlines(answer[..end]) == outlines(answer[..at]) + [outline(answer[at])]
+    in_order_grows(outlines(done), outlines(more), outlines(answer[..at]), outline(answer[at]))
     prove fixes.count(fix => displaces(fix, answer, 0, end))
       == fixes.count(fix => displaces(fix, answer, 0, at))
         + fixes.count(fix => displaces(fix, answer, at, at + 1))
@@ -235,7 +230,7 @@ proof fn few_are_displaced(fixes: [Correction], answer: [Text], end: Int) {
 // The most that one correction can add to `least_penalty`.
 spec fn share(fix: Correction, answer: [Text]) -> Int {
   10 * Int(fix.remove is none)
-    + 4 * Int(loses(fix, answer, word => beginning(word)))
+    + 4 * Int(loses(fix, answer, word => outline(word)))
     + 4 * Int(displaces(fix, answer, 0, answer.size))
     + 2 * Int(loses(fix, answer, word => word))
 }
@@ -247,7 +242,7 @@ proof fn pays_its_share(fix: Correction, answer: [Text]) {
 
 // `least_penalty`, multiplied out.
 spec fn bound(sentence: [Text], answer: [Text]) -> Int {
-  (expected, written) = (beginnings(sentence), beginnings(answer))
+  (expected, written) = (outlines(sentence), outlines(answer))
   10 * max(sentence.size - answer.size, 0)
     + 4 * unmatched(expected, written).size
     + 4 * (answer.size - in_order(expected, written))
@@ -270,7 +265,7 @@ proof fn no_fixes_cost_less(fixes: [Correction], sentence: [Text], answer: [Text
     <= fixes.count(fix => fix.remove is none)
   prove sentence.size <= answer.size + fixes.count(fix => fix.remove is none)
 
-  few_are_unmatched(fixes, answer, word => beginning(word))
+  few_are_unmatched(fixes, answer, word => outline(word))
   few_are_unmatched(fixes, answer, word => word)
   prove sentence.map(word => word) == sentence and answer.map(word => word) == answer
 
@@ -278,14 +273,14 @@ proof fn no_fixes_cost_less(fixes: [Correction], sentence: [Text], answer: [Text
   (done, more) =
     (up_to(fixes, answer, answer.size), corrections.words_at(fixes, answer, answer.size))
   prove sentence == done + more
-  prove beginnings(sentence) == beginnings(done) + beginnings(more)
-  in_order_grows(beginnings(done), beginnings(more), beginnings(answer), none)
+  prove outlines(sentence) == outlines(done) + outlines(more)
+  in_order_grows(outlines(done), outlines(more), outlines(answer), none)
 
   prove fixes.sum(fix => share(fix, answer))
     <= fixes.sum(fix => fix.labels.sum(label => label.penalty))
   prove fixes.sum(fix => share(fix, answer))
     == 10 * fixes.count(fix => fix.remove is none)
-      + 4 * fixes.count(fix => loses(fix, answer, word => beginning(word)))
+      + 4 * fixes.count(fix => loses(fix, answer, word => outline(word)))
       + 4 * fixes.count(fix => displaces(fix, answer, 0, answer.size))
       + 2 * fixes.count(fix => loses(fix, answer, word => word))
 }
