@@ -139,6 +139,7 @@ test "a bad pattern is explained, and isn't saved" {
     expect send("marta", define("car", "un (coche"))
       .contains(`"code":-32602,"message":"in the pattern, at 1:10: expected )"`)
     expect send("marta", define("car", "un coche[s]")).contains("inside a word")
+    expect error_code(send("marta", define("car", "je vois (l'|un) ami"))) == -32602
     expect error_code(send("ann", mark("un coche"))) == 404
   })
 }
@@ -291,6 +292,18 @@ test "a rejected wording is corrected toward an accepted one, and later rulings 
     reply = send("bob", homework(["ayer compre un auto", "ayer compré una auto"]))
     expect scores(reply) == [95, 65]
     expect reply.contains(`"nearest":["ayer","compré","un","auto"]`)
+  })
+}
+
+test "a rejected wording has only a wrong ending, if that's all it lacks of an accepted one" {
+  with_server(() => {
+    expect send("marta", define("car", "la maestra llega hoy")) == done
+    expect send("marta", rule(refer("ann", "la profesora llega hoy"), true)) == done
+    expect send("marta", rule(refer("pierre", "la profesor llega hoy"), false)) == done
+
+    reply = send("bob", mark("la profesor llega hoy"))
+    expect score(reply) == 90 and reply.contains(`"labels":["wrong_ending"]`)
+    expect reply.contains(`"nearest":["la","profesora","llega","hoy"]`)
   })
 }
 
