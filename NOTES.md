@@ -22,7 +22,7 @@
 - An account's connections and work aren't limited, since a class may share one. So one student can slow the others' marks.
 - An answer goes to the tutor if it has a wrong or extra word that's nowhere in the pattern, and it either scores at least 50 or has just one correction.
 - A question waits for as long as the tutor takes. It stays open if they respond to its callback with an error.
-- A new version marks saved exercises in its own way. Saved questions and their marks aren't rewritten, and each still decides the result of an answer with the same words, unless the pattern now allows them. A wording that now splits differently may be asked about once more.
+- A new version marks saved exercises in its own way. Saved questions and their marks aren't rewritten, and each still decides the result of an answer with the same words, unless the pattern now allows them. A wording that now splits differently may be asked about once more, and an accepted one is compared with rejected ones as it was saved.
 - An accepted wording gets full marks, and doesn't make its words familiar in other sentences.
 - A rejected wording is marked against the pattern and the wordings accepted before it, and keeps the best of those marks.
 - A wrong ending is judged by spelling alone. The words begin with the same two or more letters, which are over half of the shorter one, and neither has more than four after those. Digits, symbols, apostrophes and hyphens count as letters here, though not in an elision, and œ and ß count as two. README.md gives the rules for numbers and elisions. So "carta" counts as a wrong ending of "carro", and "la" for "el" as a wrong word.
@@ -34,7 +34,7 @@
 - A digit is anything that Unicode calls a number, such as ٢, ² or ½. A typeset hyphen counts as `-`, so it can be a minus too.
 - The capital I always stands for i, so a Turkish pattern should list both, as in `(ışık|Işık)`.
 - All tutors share one set of exercise names, and anyone who has signed in may send answers to any exercise.
-- An answer may have 32,000 bytes and 64 words, of 100 bytes each besides a minus. A pattern that allows a longer sentence is refused. If a saved one now splits into more words, its answers may have as many as its longest sentence, and only their first 64 can count as misplaced.
+- An answer may have 32,000 bytes and 64 words, of 100 bytes each besides a minus. A pattern that allows a longer sentence is refused. If a saved one now splits into more words, its answers may have as many as its longest sentence, and only their first 64 can count as misplaced. If that makes its graph many times too large, an answer may run out of memory, which closes its connection.
 - A pattern may have 8,000 bytes, brackets 32 deep and 20,000 nodes in its graph, which is about ten movable phrases that share their places. An exercise's name may have 200 bytes, and its prompt 4,000.
 - A tutor may have 10,000 exercises, and an account may be the first sender of 10,000 of each tutor's open questions. Accounts with the same name share that quota, even a student's and a tutor's.
 - A line may have 1 MiB, and a batch 1 to 1,000 calls, which run in order. Anything else closes the connection, as does a line that isn't JSON.

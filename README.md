@@ -90,8 +90,10 @@ The nearest sentence is the one whose corrections cost least. The score is the p
 **Marks** (src/marks.stet, and `mark` in src/methods.stet). Once the pattern has been parsed and the answer split into words:
 - A sentence that the pattern allows gets full marks and no corrections, and never waits. No other gets full marks, unless the tutor accepted it for that exercise.
 - A mark is about the student's own sentence. Applying its corrections, as described above, gives a sentence of the pattern or one that was accepted for that exercise. That holds for a rejected wording too, and for every mark that's saved.
-- Once an answer has a mark, any answer to that exercise with the same words gets the same mark, whoever sends it and whatever is saved meanwhile.
-- A rejected wording's mark is the best of those against the pattern and against each wording that was accepted when the rejection began. That includes the wordings that a quick estimate skips.
+- Once an answer has a mark, any answer to that exercise with the same words gets the same mark, whoever sends it and whatever is saved meanwhile, within one version of the marker.
+- A rejected wording's mark is the best of those against the pattern and against each wording that was accepted when the rejection began. That includes the wordings that a quick estimate skips. For a question that an earlier version saved, its saved mark stands for the pattern's.
+- Two words whose digits differ are compared as a `wrong_word` (src/labels.stet).
+- A saved question decides whether an answer with the same words waits, and its score, unless the pattern allows them. That holds for an earlier version's questions too.
 
 That every sentence of a pattern fits within an answer's limits is only tested. A mark that needs no ruling isn't saved, so a later version that splits or compares words differently would change it.
 
@@ -108,16 +110,17 @@ These stop at what `mark` returns for one call. Reading the call, putting its re
 
 That says nothing of timing, or of how ids are made. Where a full page ends, and that whole replies don't depend on others' questions, are only tested. `mark` is left out, since everyone who answers an exercise shares its questions (see NOTES.md).
 
-The proofs take the library's store on trust, and suppose that the data began empty and was only changed by this code. They're about calls that return, so they don't rule out a panic.
+The proofs take the library's store on trust, and suppose that the data began empty and was only changed by this version, except where they say otherwise. They're about calls that return, so they don't rule out a panic.
 
 **Checked on every call.** The checks are proved to be right. If one failed, the connection would end, and that mark would be neither sent nor saved.
-- The corrections that the search proposes give an allowed sentence, and each has the labels for what it does. The search itself is only tested.
+- The corrections that the search proposes give an allowed sentence, and each has the labels for what it does, as the two words compare. The search itself is only tested.
 - As a rejected wording's mark is saved, it's the one that the question had, or leads from the same words to an accepted sentence.
 - As a question is saved or looked up, its exercise has the pattern that the answer was marked against.
 
 **Only tested:** everything else. That includes:
 - parsing patterns, and that no sentence is nearer, both against a slow model that lists every sentence. The drawn patterns have every kind of bracket, bare `|`, any placing of `_`, capitals, punctuation and apostrophes
-- splitting words, the labels and scores, and which near misses go to the tutor
+- which patterns `define` refuses, splitting words (with their signs and minuses), which other label two words get, the scores, and which near misses go to the tutor
+- that the first version's data still opens and marks answers, and that its marks' corrections are sent with their minus (test/old_data.py)
 - the replies, callbacks and late marks in drawn histories of answers, rulings and restarts, against a plain model (src/histories.tests)
 - that a tutor is sent the same lines in such a history, apart from ids, with and without another tutor's questions
 - that calls get the same responses however they're divided into batches
