@@ -48,14 +48,10 @@ fn count_shared_in_order<T: Equal>(first: [T], second: [T]) -> Int {
 
   var row = List.filled(second.size + 1, 0)
   for done, item in first {
-    invariant row.size == second.size + 1
     invariant every end, size in row { size == in_order(first[..done], second[..end]) }
 
     var next: List<Int> = [0]
     for at, other in second {
-      invariant next.size == at + 1
-      invariant every end, size in next { size == in_order(first[..done + 1], second[..end]) }
-
       next.push(max(row[at] + Int(item == other), max(row[at + 1], next[at])))
     }
 

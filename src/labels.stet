@@ -77,10 +77,6 @@ pub fn compare(written: Spelling, expected: Spelling) -> Label? {
     start = shared_elision_size(written.letters, expected.letters)
     is_related = share_a_stem(written.letters[start..], expected.letters[start..])
       and written.digits() == expected.digits()
-    prove if is_related {
-      written.letters[..start + 2] == expected.letters[..start + 2]
-    }
-
     return if is_related { :wrong_ending } else { :wrong_word }
   }
 

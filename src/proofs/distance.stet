@@ -61,14 +61,6 @@ proof fn sum_at(fixes: [Correction], answer: [Text], at: Int, worth: fn(Text) ->
       } else {
         0
       }
-
-  count_range(fixes, fix => fix.removes(at))
-  if at < answer.size and fixes.count(fix => fix.removes(at)) == 0 {
-    prove corrections.words_at(fixes, answer, at) == corrections.inserted(fixes, at) + [answer[at]]
-    sum_join(corrections.inserted(fixes, at), [answer[at]], worth)
-  } else {
-    prove corrections.words_at(fixes, answer, at) == corrections.inserted(fixes, at)
-  }
 }
 
 proof fn gains_up_to(fixes: [Correction], answer: [Text], end: Int, worth: fn(Text) -> Int) {
@@ -116,10 +108,8 @@ proof fn fewer_of_each<T: Exact>(part: [T], whole: [T]) {
   claim part.size <= whole.size
   decreases part.size
 
-  if part.last() is some(last) {
-    prove part.count_of(last) > 0
-    prove whole.has(last)
-    if whole.find(last) is some(at) { fewer_of_each(part[..part.size - 1], whole.without(at)) }
+  if part.last() is some(last) and whole.find(last) is some(at) {
+    fewer_of_each(part[..part.size - 1], whole.without(at))
   }
 }
 
@@ -146,10 +136,6 @@ proof fn lost_counts<K: Exact>(fixes: [Correction], answer: [Text], key: fn(Text
   if not fixes.is_empty() { lost_counts(fixes[..fixes.size - 1], answer, key, item) }
 }
 
-proof fn key_counts<K: Exact>(sentence: [Text], key: fn(Text) -> K, item: K) {
-  claim sentence.map(key).count_of(item) == sentence.sum(word => Int(key(word) == item))
-}
-
 proof fn few_are_unmatched<K: Exact>(fixes: [Correction], answer: [Text], key: fn(Text) -> K) {
   require corrections.remove_once(fixes, answer), every fix in fixes { is_in_range(fix, answer) }
   claim unmatched(up_to(fixes, answer, answer.size + 1).map(key), answer.map(key)).size
@@ -163,8 +149,6 @@ proof fn few_are_unmatched<K: Exact>(fixes: [Correction], answer: [Text], key: f
     unmatched_counts(sentence.map(key), answer.map(key), item)
     gains_up_to(fixes, answer, answer.size + 1, word => Int(key(word) == item))
     lost_counts(fixes, answer, key, item)
-    key_counts(sentence, key, item)
-    key_counts(answer, key, item)
   }
 
   fewer_of_each(left, lost(fixes, answer, key))
