@@ -22,10 +22,10 @@
 - An account's connections and work aren't limited, since a class may share one. So one student can slow the others' marks.
 - An answer goes to the tutor if it has a wrong or extra word that's nowhere in the pattern, and it either scores at least 50 or has just one correction.
 - A question waits for as long as the tutor takes. It stays open if they respond to its callback with an error.
-- A new version marks saved exercises in its own way. Saved questions and their marks aren't rewritten, and each still decides the result of an answer with the same words, unless the pattern now allows them. A wording that now splits differently may be asked about once more, and an accepted one is compared with rejected ones as it was saved.
+- A new version marks saved exercises in its own way. Saved questions and their marks aren't rewritten, and each still decides the result of an answer with the same words, unless the pattern now allows them (but see the first open question). A wording that now splits differently may be asked about once more, and an accepted one is compared with rejected ones as it was saved.
 - An accepted wording gets full marks, and doesn't make its words familiar in other sentences.
 - A rejected wording is marked against the pattern and the wordings accepted before it, and keeps the best of those marks.
-- A wrong ending is judged by spelling alone. The words begin with the same two or more letters, which are over half of the shorter one, and neither has more than four after those. Digits, symbols, apostrophes and hyphens count as letters here, though not in an elision, and œ and ß count as two. README.md gives the rules for numbers and elisions. So "carta" counts as a wrong ending of "carro", and "la" for "el" as a wrong word.
+- A wrong ending is judged by spelling alone. The words begin with the same two or more letters, which are over half of the shorter one, and neither has more than four after those. Digits, symbols, apostrophes and hyphens count as letters here, though not in an elision, and œ and ß count as two. So "carta" counts as a wrong ending of "carro", and "la" for "el" as a wrong word. README.md gives the rules for numbers and elisions.
 - A misplaced phrase costs one `misplaced_word` for each of its words.
 - In a long and badly jumbled answer, the search may settle for corrections that aren't the cheapest. They still give an allowed sentence, and are the same every time.
 - Spaces and punctuation separate words, so Chinese or Japanese needs spaces typed in. An apostrophe or a hyphen between two letters is part of the word. Invisible characters, such as a soft hyphen or Persian's half space, are dropped and don't separate words.
