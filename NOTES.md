@@ -1,30 +1,39 @@
 # Notes
 
 ## Open questions
-- **Should a saved mark be sent as it is, even if its corrections leave out a minus?** With `hace -5 grados`, the first version corrected answers to "hace 5 grados", which is no longer allowed. Rule 3 wins here: a student gets the saved score, with corrections toward the pattern as it's read now, which may not add up to that score. The saved mark isn't rewritten, and the tutor still sees it in an open question.
-- **Should "€-5" get full marks for `€ -5`?** Here it doesn't. The spacing of a sign isn't meant to count, but a minus directly after one doesn't belong to its number, as in "5€-10€". The second rule is the more exact, so it wins.
+- **Should `revise` refuse the current pattern, if it's a saved one that `define` would now refuse?** Here it doesn't. It refuses what `define` does, but sending the current pattern reports the current revision. The second rule is the more exact, so it wins. Nothing changes either way.
 
 ## Rules that must always hold
-1. Any sentence that the pattern allows gets full marks.
+1. Any sentence that the current pattern allows gets full marks.
 2. No other answer gets full marks, unless the tutor accepted it.
-3. Applying the listed corrections always produces an allowed sentence: one of the pattern's, or one that the tutor accepted for that exercise.
-4. Identical answers get identical marks, whoever sends them, and whenever, within one version of the marker.
-5. The tutor is asked once about a wording, however many calls are waiting on it.
-6. An answer that waits for the tutor holds up no other mark, and its question is never lost.
-7. Only an exercise's own tutor sees its questions or rules on them. Apart from the results of answers sent to that exercise, nothing that another tutor is sent depends on them.
+3. Applying the listed corrections always produces an allowed sentence: one that the mark's own revision allows, or one that the tutor accepted for that exercise.
+4. Identical answers get identical marks, whoever sends them, and whenever, within one revision of the exercise and one version of the marker.
+5. The tutor is asked once about a wording, however many calls are waiting on it, and however revisions follow each other.
+6. An answer that waits for the tutor holds up no other mark. Its student has an open question or is sent a mark, however revisions follow each other.
+7. Only an exercise's own tutor sees or revises its pattern, and sees its questions or rules on them. Apart from the results of answers sent to that exercise, nothing that another tutor is sent depends on them.
+8. After a revision, a wording with no ruling gets the result that it would get if the exercise had been defined with the new pattern, apart from ids and revision numbers.
+9. Rulings are final, and a wording that has one never waits again.
+10. A revision is saved whole or not at all, and holds up no other exercise's marks. An answer or a ruling that arrives during one counts as wholly before it or wholly after it, or gets 503.
 
 ## Other rules
 - A wording is a whole sentence in one exercise. So two sentences that use the same new word are two questions.
 - A lost callback isn't repeated. Its question stays open, and the tutor's client has to fetch it.
-- Patterns and rulings are final. A mended pattern needs a new exercise name.
+- An exercise's tutor and prompt are final. A repeated `define` is compared with the current pattern.
+- A revision settles each open question whose wording the new pattern wouldn't send to the tutor. That isn't accepting it, and a ruling on it gets 409. The other open questions keep their ids, and get the new pattern's marks.
+- If a later revision would send a settled wording to the tutor, the next such answer reopens its question, under the same id. It gets a callback only if it never had one, and counts toward the quota of the account that reopened it.
+- If a question is settled and reopened before a busy connection has been told, that connection goes on waiting for it.
+- A `revise` whose `revision` isn't current gets 409, even if its pattern is bad too. Sending the current pattern still lists the rejected wordings that it allows.
 - Capitals don't count, and nor does punctuation, apart from a minus. So a German noun without its capital loses nothing, and "boys" passes for "boys'".
+- "€-5" doesn't get full marks for `€ -5`. A minus directly after a sign doesn't belong to its number, as in "5€-10€", so there the spacing of a sign counts.
 - A tutor may answer any exercise. Like a student, they then learn that wording's mark if it has been ruled on, or else its question's id, which shows when someone first sent it.
 - An account's connections and work aren't limited, since a class may share one. So one student can slow the others' marks.
 - An answer goes to the tutor if it has a wrong or extra word that's nowhere in the pattern, and it either scores at least 50 or has just one correction.
 - A question waits for as long as the tutor takes. It stays open if they respond to its callback with an error.
-- A new version marks saved exercises in its own way. Saved questions and their marks aren't rewritten, and each still decides the result of an answer with the same words, unless the pattern now allows them (but see the first open question). A wording that now splits differently may be asked about once more, and an accepted one is compared with rejected ones as it was saved.
+- A new version marks saved exercises in its own way. Until a revision, saved questions and their marks aren't rewritten, and each still decides the result of an answer with the same words, unless the pattern now allows them. A wording that now splits differently may be asked about once more, and is compared with rejected wordings and revised patterns as it was saved.
+- If the first version saved a mark whose corrections leave out a minus, a student gets the saved score, with corrections toward the pattern as it's read now, which may not add up to that score. The tutor still sees the saved mark in an open question.
 - An accepted wording gets full marks, and doesn't make its words familiar in other sentences.
-- A rejected wording is marked against the pattern and the wordings accepted before it, and keeps the best of those marks.
+- A rejected wording gets full marks while the pattern allows it. Otherwise it gets its best mark against the current pattern and the wordings that were accepted before its rejection or the latest revision, whichever came later.
+- After a revision, the first answer with a rejected wording has its new mark worked out and saved. So it takes as long as a rejection, and gets 503 if the disk is full.
 - A wrong ending is judged by spelling alone. The words begin with the same two or more letters, which are over half of the shorter one, and neither has more than four after those. Digits, symbols, apostrophes and hyphens count as letters here, though not in an elision, and œ and ß count as two. So "carta" counts as a wrong ending of "carro", and "la" for "el" as a wrong word. README.md gives the rules for numbers and elisions.
 - A misplaced phrase costs one `misplaced_word` for each of its words.
 - In a long and badly jumbled answer, the search may settle for corrections that aren't the cheapest. They still give an allowed sentence, and are the same every time.
@@ -34,7 +43,7 @@
 - A digit is anything that Unicode calls a number, such as ٢, ² or ½. A typeset hyphen counts as `-`, so it can be a minus too.
 - The capital I always stands for i, so a Turkish pattern should list both, as in `(ışık|Işık)`.
 - All tutors share one set of exercise names, and anyone who has signed in may send answers to any exercise.
-- An answer may have 32,000 bytes and 64 words, of 100 bytes each besides a minus. A pattern that allows a longer sentence is refused. If a saved one now splits into more words, its answers may have as many as its longest sentence, and only their first 64 can count as misplaced. If that makes its graph many times too large, an answer may run out of memory, which closes its connection.
+- An answer may have 32,000 bytes and 64 words, of 100 bytes each besides a minus. A pattern that allows a longer sentence is refused. If a saved one now splits into more words, its answers may have as many as its longest sentence until it's revised, and only their first 64 can count as misplaced. If that makes its graph many times too large, an answer may run out of memory, which closes its connection.
 - A pattern may have 8,000 bytes, brackets 32 deep and 20,000 nodes in its graph, which is about ten movable phrases that share their places. An exercise's name may have 200 bytes, and its prompt 4,000.
 - A tutor may have 10,000 exercises, and an account may be the first sender of 10,000 of each tutor's open questions. Accounts with the same name share that quota, even a student's and a tutor's.
 - A line may have 1 MiB, and a batch 1 to 1,000 calls, which run in order. Anything else closes the connection, as does a line that isn't JSON.
