@@ -144,6 +144,22 @@ test "a bad pattern is explained, and isn't saved" {
   })
 }
 
+fn show(exercise: Str) -> Text { call("show", json.object().text("exercise", exercise)) }
+
+fn result_of(reply: Str) -> Text { json.parse(reply).at("result").json() }
+
+test "an exercise is shown as it was written, and only to its own tutor" {
+  with_server(() => {
+    params =
+      json.object().text("exercise", "car").text("prompt", "A car").text("pattern", "¡Un  coche!")
+    expect send("marta", call("define", params)) == done
+    expect result_of(send("marta", show("car")))
+      == `{"prompt":"A car","pattern":"¡Un  coche!","revision":1}`
+    for user in ["ann", "pierre"] { expect error_code(send(user, show("car"))) == 403 }
+    expect error_code(send("marta", show("bus"))) == 404
+  })
+}
+
 // ## Marking
 
 fn with_car_exercise(scenario: fn()) {

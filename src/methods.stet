@@ -107,6 +107,7 @@ fn dispatch(edit session: Session, message: rpc.Message) -> Progress {
     "sign_in" => :done(sign_in(edit session, call.read_params<SignInParams>()))
     "mark" => mark(session.name(), call.read_params<MarkParams>())
     "define" => :done(define(session.tutor(), call.read_params<DefineParams>()))
+    "show" => :done(show(session.tutor(), call.read_params<ShowParams>()))
     "attend" => :done(attend(edit session))
     "questions" => :done(list_questions(session.tutor(), call.read_params<QuestionsParams>()))
     "rule" => :done(rule(session.tutor(), call.read_params<RuleParams>()))
@@ -138,6 +139,14 @@ fn define(tutor: Str, params: DefineParams) -> Outcome {
   exercise = Exercise { tutor, prompt: params.prompt, pattern: params.pattern }
   database.change(rules.no_caller(), (saved, _) => saved.define(params.exercise, exercise))
   rpc.result(true)
+}
+
+data ShowParams is Json { exercise: ExerciseName }
+data ShowResult is Json { prompt: Text, pattern: Text, revision: Int }
+
+fn show(tutor: Str, params: ShowParams) -> Outcome {
+  Exercise { prompt, pattern, revision, .. } = database.state().own_exercise(tutor, params.exercise)
+  rpc.result(ShowResult { prompt, pattern, revision })
 }
 
 type Answer = Text where it.size <= 32_000

@@ -17,7 +17,7 @@ pub type Prompt = Text where it.size <= 4_000
 pub type Notation = Text where it.size <= 8_000
 
 // `prompt` is what the student translates, and `pattern` is as the tutor wrote it.
-pub data Exercise { tutor: Text, prompt: Prompt, pattern: Notation }
+pub data Exercise { tutor: Text, prompt: Prompt, pattern: Notation, revision: Int = 1 }
 
 data ExerciseIndexes { tutor: store.Index<Text> }
 
@@ -87,10 +87,22 @@ pub fn State.exercise(self, name: Str) -> Exercise fails Refusal {
   @exercises.get(name) else fail Refusal(:not_found, "there's no such exercise")
 }
 
+pub fn State.own_exercise(self, tutor: Str, name: Str) -> Exercise fails Refusal {
+  claim if @exercises.row(name) is some(saved) and saved.tutor == tutor {
+    succeeds and result == saved
+  } else {
+    fails
+  }
+
+  exercise = @exercise(name)
+  if exercise.tutor != tutor { fail Refusal(:forbidden, "that's another tutor's exercise") }
+  exercise
+}
+
 // Repeating a definition does nothing, so a call whose response was lost can be sent again.
 pub fn State.define(edit self, name: ExerciseName, exercise: Exercise) fails Refusal {
   if @exercises.get(name) is some(existing) {
-    if existing == exercise { return }
+    if existing == Exercise { ..exercise, revision: existing.revision } { return }
     fail Refusal(:conflict, "a different exercise already has that name")
   }
 
