@@ -9,7 +9,10 @@ test "each ruling that's awaited arrives once, however far behind the connection
     for at in 0..rng.below(150) {
       id = "{round}.{at}"
       mark = Mark { score: 0, words: [id], corrections: [], nearest: [] }
-      _ = saved.refer(Referral { exercise: "car", tutor: "marta", sender: "ann", mark }, id)
+      _ = saved.refer(
+        Referral { exercise: "car", revision: 1, tutor: "marta", sender: "ann", mark },
+        id,
+      )
       open.push(id)
     }
 

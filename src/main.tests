@@ -184,7 +184,7 @@ test "a mark lists its corrections, and the sentence that they give" {
     expect json.parse(send("ann", mark("Ayer compre un carro."))).at("result").json()
       == `{"status":"marked","score":95,"words":["ayer","compre","un","carro"],`
         + `"corrections":[{"labels":["missing_accent"],"remove":1,"insert":{"word":"compré","before":1}}],`
-        + `"nearest":["ayer","compré","un","carro"]}`
+        + `"nearest":["ayer","compré","un","carro"],"revision":1}`
   })
 }
 
@@ -368,6 +368,7 @@ test "everyone who waits gets the mark once, however long the tutor takes" {
         + `","mark":{"score":100,`
     )
 
+    expect news[0].ends_with(`"revision":1}}}`)
     expect send("later", rule(refer("bob", "ayer compré un automóvil"), false)) == done
     expect receive("bob").size == 1 and receive("ann").is_empty()
   })
@@ -408,6 +409,7 @@ test "a callback goes only to the exercise's tutor, with the wording and its nea
     expect callback.at("id").text() == question and callback.at("method").text() == "review"
     expect callback.at("params").at("wording").text() == auto
     expect callback.at("params").at("mark").at("nearest").json() == `["ayer","compré","un","coche"]`
+    expect callback.at("params").at("mark").at("revision").int() == 1
     expect receive("pierre").is_empty() and receive("ann").is_empty()
   })
 }

@@ -11,7 +11,7 @@ import ./questions { Question, Questions, Ruling }
 import ./rpc { Call, Outcome, Refusal }
 import ./session { Role, Session }
 import ./state { database, Exercise, ExerciseName, Notation, Prompt, State, Submission }
-import ./views { MarkResult }
+import ./views { MarkResult, SentMark }
 import ./words
 
 const questions_per_page = 100
@@ -22,15 +22,16 @@ type Progress =
   | has_question(Question)
   | has_outdated_question(id: Text, mended: Mark)  // which is open
 
-// Whether the client is to be told this mark, where none means that the answer waits.
-spec fn Progress.reports(self, expected: Mark?) -> Bool {
+// Whether the client is to be told this mark and revision, where no mark means that the answer
+// waits.
+spec fn Progress.reports(self, expected: Mark?, revision: Int) -> Bool {
   match self {
     :done(outcome) => expected is some(given)
       and outcome is :result(sent)
-      and json.spells(sent.text(), MarkResult.marked(given))
+      and json.spells(sent.text(), MarkResult.marked(SentMark(given, revision)))
     :needs_question(_) | :has_outdated_question(_, _) => expected is none
     :has_question(question) => match views.mark_result(question) {
-      :marked(given) => expected == given
+      :marked(sent) => expected == sent.mark.value and sent.revision == revision
       :waiting(ticket) => expected is none and ticket.question == question.id
     }
   }
@@ -156,7 +157,8 @@ fn mark(sender: Str, params: MarkParams) -> Progress {
   // Whoever sends it, the answer gets the mark that it has in the saved state, or else waits.
   claim if succeeds {
     last saved_state.Database<State>.state returned saved
-      and result.reports(saved.mark_for(params.exercise, params.answer))
+      and saved.exercise(params.exercise) returns current
+      and result.reports(saved.mark_for(params.exercise, params.answer), current.revision)
   }
 
   // If it waits, that's for the question about its own wording.
@@ -184,11 +186,11 @@ fn mark(sender: Str, params: MarkParams) -> Progress {
   if state.question_about(submission) is some(known) and assessment.defers_to(known.mark) {
     mended = state.mended(params.exercise, assessment, known) else return :has_question(known)
     if known.stage.is_open { return :has_outdated_question(known.id, mended) }
-    return :done(rpc.result(MarkResult.marked(mended)))
+    return :done(rpc.result(MarkResult.marked(SentMark(mended, exercise.revision))))
   }
 
   if assessment.needs_tutor { return :needs_question(submission) }
-  :done(rpc.result(MarkResult.marked(assessment.mark)))
+  :done(rpc.result(MarkResult.marked(SentMark(assessment.mark, exercise.revision))))
 }
 
 fn assess(pattern: Str, answer: Str) -> Assessment {

@@ -4,7 +4,7 @@ import server/rules
 import ./rpc
 import ./session { Session }
 import ./state { database, State }
-import ./views { LateMark }
+import ./views { LateMark, SentMark }
 
 const callbacks_per_change = 100
 
@@ -22,7 +22,8 @@ pub fn take_late_marks(edit session: Session) -> List<Text> {
   session.awaited.take_ruled(database.state().questions).map(question => {
     mended = session.mended_marks.swap_remove(question.id)
     mark = if question.has_old_mark { mended else question.mark } else { question.mark }
-    rpc.notification_line("marked", LateMark { question: question.id, mark })
+    late = LateMark { question: question.id, mark: SentMark(mark, question.revision) }
+    rpc.notification_line("marked", late)
   })
 }
 

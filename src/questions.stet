@@ -27,12 +27,13 @@ pub data Question {
   mark: Mark,
   stage: Stage,
   has_old_mark: Bool = true,  // from the first version, which dropped a number's minus
+  revision: Int = 1,          // the exercise's, when `mark` was worked out
 } where (mark.score == marking.full_marks) == (stage is :accepted)
 
 pub type Ruling = accept | reject(Mark)
 
 // What a new question is made from.
-pub data Referral { exercise: Text, tutor: Text, sender: Text, mark: Mark }
+pub data Referral { exercise: Text, revision: Int, tutor: Text, sender: Text, mark: Mark }
 
 pub fn Referral.wording(self) -> Wording { (@exercise, @mark.words.join(" ")) }
 
@@ -243,6 +244,7 @@ pub fn Questions.refer(
   claim if (old self).row(referral.wording()) is none and result is some(new) {
     new.tutor == referral.tutor
       and new.mark == referral.mark
+      and new.revision == referral.revision
       and new.stage is :unasked
       and not new.has_old_mark
   }
@@ -264,6 +266,7 @@ pub fn Questions.refer(
     mark: referral.mark,
     stage: :unasked,
     has_old_mark: false,
+    revision: referral.revision,
   }
 
   @rows.insert(wording, question)

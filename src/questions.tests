@@ -1,6 +1,6 @@
 fn referral(word: Str, sender: Str = "ann") -> Referral {
   mark = Mark { score: 0, words: [word], corrections: [], nearest: ["coche"] }
-  Referral { exercise: "car", tutor: "marta", sender, mark }
+  Referral { exercise: "car", revision: 1, tutor: "marta", sender, mark }
 }
 
 test "a sender's quota counts only their own open questions" {

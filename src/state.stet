@@ -162,7 +162,7 @@ fn State.referral_for(self, submission: Submission) -> Referral {
   Submission { exercise, sender, assessment } = submission
   saved = @exercises.get(exercise) else panic("an exercise is never removed")
   if saved.pattern != assessment.pattern { panic("an exercise never changes") }
-  Referral { exercise, tutor: saved.tutor, sender, mark: assessment.mark }
+  Referral { exercise, revision: saved.revision, tutor: saved.tutor, sender, mark: assessment.mark }
 }
 
 pub data Attendance { tutor: Text, id: Text }
