@@ -17,18 +17,27 @@ pub fn Awaited.may_have_news(self, saved: Questions) -> Bool {
   not @is_empty() and saved.ruling_count != @rulings_seen
 }
 
-// Goes through the next few rulings, and returns those that were awaited. `may_have_news` stays
-// true while there are more.
+// Goes through the next few rulings, and returns the awaited questions that they closed. One that
+// has reopened since is still awaited. `may_have_news` stays true while there are more.
 pub fn Awaited.take_ruled(edit self, saved: Questions) -> List<Question> {
-  // However many are awaited, it reads only the questions that it returns, and just a few at once.
-  claim Questions.with_id.calls.size == result.size
-  claim result.size <= 100
+  // However many are awaited, it reads only those that a ruling names, and just a few at once.
+  claim before Questions.with_id(_, id) {
+    (old @ids).has(id) and last Questions.ruled_id returned named and named == id
+  }
+
+  claim Questions.with_id.calls.size <= 100 and result.size <= 100
+
+  // An open question's mark is never sent, and a question is awaited until its mark is.
+  claim every question in result { not question.stage.is_open }
+  claim every id in old @ids {
+    @ids.has(id) or (saved.with_id(id) is some(question) and result.has(question))
+  }
 
   // It always gets further, and passes over no ruling that's awaited.
   claim if old @rulings_seen < saved.ruling_count { @rulings_seen > old @rulings_seen }
   claim every number in old @rulings_seen..@rulings_seen {
     if saved.ruled_id(number) is some(id) and (old @ids).has(id) {
-      saved.with_id(id) is some(question) and result.has(question)
+      saved.with_id(id) is some(question) and (question.stage.is_open or result.has(question))
     }
   }
 
@@ -38,9 +47,12 @@ pub fn Awaited.take_ruled(edit self, saved: Questions) -> List<Question> {
 
   var ruled = List<Question>()
   for number in start..@rulings_seen {
-    // The rulings so far are no longer awaited, and whatever was taken is in the list.
+    // The rulings so far are only awaited if they're open again, and whatever was taken is in the
+    // list.
     invariant every done in start..number {
-      if saved.ruled_id(done) is some(past) { not @ids.has(past) }
+      if saved.ruled_id(done) is some(past) and @ids.has(past) {
+        saved.with_id(past) is some(question) and question.stage.is_open
+      }
     }
 
     invariant every taken in old @ids {
@@ -48,9 +60,11 @@ pub fn Awaited.take_ruled(edit self, saved: Questions) -> List<Question> {
     }
 
     id = saved.ruled_id(number) else panic("a connection only waits for rulings since the start")
-    if @ids.swap_remove(id) {
-      ruled.push(saved.with_id(id) else panic("a question is never removed"))
-    }
+    if not @ids.has(id) { continue }
+    question = saved.with_id(id) else panic("a question is never removed")
+    if question.stage.is_open { continue }
+    _ = @ids.swap_remove(id)
+    ruled.push(question)
   }
 
   ruled

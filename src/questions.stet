@@ -12,11 +12,14 @@ const max_open_per_sender = 10_000
 // An exercise's name, and an answer's words with spaces between them.
 pub type Wording = (Text, Text)
 
-pub table Stage | is_open: Bool {
-  unasked       | true
-  asked         | true
-  accepted      | false
-  rejected      | false
+// A question is settled by a revision that doesn't need it. That's no ruling, so it may reopen.
+pub table Stage   | is_open: Bool | is_settled: Bool {
+  unasked         | true          | false
+  asked           | true          | false
+  accepted        | false         | false
+  rejected        | false         | false
+  settled_unasked | false         | true
+  settled_asked   | false         | true
 }
 
 // While a question is open, `mark` is what the pattern alone gives, and only the tutor sees it.
@@ -28,7 +31,7 @@ pub data Question {
   stage: Stage,
   has_old_mark: Bool = true,  // from the first version, which dropped a number's minus
   revision: Int = 1,          // the exercise's, when `mark` was worked out
-} where (mark.score == marking.full_marks) == (stage is :accepted)
+} where stage.is_settled or (mark.score == marking.full_marks) == (stage is :accepted)
 
 pub type Ruling = accept | reject(Mark)
 
@@ -61,7 +64,7 @@ Indexes is store.Indexes<Wording, Question> {
 
 pub type Questions {
   rows: store.Table<Wording, Question, store.InMemory, Indexes> = store.Table(),
-  pub readonly ruling_count: Int = 0,
+  pub readonly ruling_count: Int = 0,  // Settling a question counts as one here, and below.
 
   // The question's id for each ruling, by number. No connection outlasts a restart, so none needs
   // the rulings from before it.
@@ -83,7 +86,9 @@ fn is_forward(earlier: Question?, later: Question?) -> Bool {
   now = later else return false
   now.id == was.id and now.tutor == was.tutor and match was.stage {
     :unasked => true
-    :asked => now.stage is not :unasked
+    :asked => now.stage is not (:unasked | :settled_unasked)
+    :settled_unasked => now == was or now.stage is :unasked
+    :settled_asked => now == was or now.stage is :asked
     :accepted | :rejected => now == was
   }
 }
@@ -98,6 +103,15 @@ pub spec fn Questions.row_for(self, exercise: Str, sentence: [Text]) -> Question
 
 pub spec fn Questions.has_accepted(self, exercise: Str, sentence: [Text]) -> Bool {
   @row_for(exercise, sentence)?.stage == :accepted
+}
+
+// A settled question has no say in an answer's result.
+pub spec fn Questions.unsettled(self, exercise: Str, sentence: [Text]) -> Question? {
+  if @row_for(exercise, sentence) is some(question) and not question.stage.is_settled {
+    question
+  } else {
+    none
+  }
 }
 
 pub fn Questions.about(self, wording: Wording) -> Question? { @rows.get(wording) }
@@ -223,8 +237,8 @@ spec fn Questions.open_between(self, sender: Str, tutor: Str) -> SpecMap<Wording
 
 // ## Changing
 
-// Returns the question about this wording, which is new only if there was none. Returns none if
-// the sender has too many open with that tutor.
+// Returns the question about this wording, which is new only if there was none, and is reopened if
+// it was settled. Returns none if the sender has too many open with that tutor.
 pub fn Questions.refer(
   edit self,
   referral: Referral,
@@ -232,44 +246,49 @@ pub fn Questions.refer(
   quota: Int = max_open_per_sender,
 ) -> Question? {
   // However many calls send a wording, they share its first question.
-  claim if (old @rows).row(referral.wording()) is some(first) {
+  spec earlier = (old self).row(referral.wording())
+  claim if earlier is some(first) and not first.stage.is_settled {
     result == first and identical(self, old self)
   }
 
-  // Otherwise it adds just that question.
+  // Otherwise it adds or reopens just that question.
   claim every other: Wording {
-    @row(other) == if other == referral.wording() { result } else { (old self).row(other) }
+    @row(other)
+      == if other == referral.wording() { result else earlier } else { (old self).row(other) }
   }
 
-  claim if (old self).row(referral.wording()) is none and result is some(new) {
+  spec is_opening = earlier?.stage.is_settled else true
+  claim if is_opening and result is some(new) {
     new.tutor == referral.tutor
       and new.mark == referral.mark
       and new.revision == referral.revision
-      and new.stage is :unasked
+      and new.id == (earlier?.id else new_id)
+      and new.stage == (if earlier?.stage == :settled_asked { Stage.asked } else { :unasked })
       and not new.has_old_mark
   }
 
   // Only the questions that this sender has open with this tutor can keep a new one out.
-  claim if (old self).row(referral.wording()) is none {
+  claim if is_opening {
     (result is none)
       == (min((old self).open_between(referral.sender, referral.tutor).size(), 1 << 50) >= quota)
   }
 
   wording = referral.wording()
-  if @rows.get(wording) is some(existing) { return existing }
+  existing = @rows.get(wording)
+  if existing is some(found) and not found.stage.is_settled { return found }
   if @open_count(referral.sender, referral.tutor) >= quota { return none }
 
   question = Question {
-    id: new_id,
+    id: existing?.id else new_id,
     tutor: referral.tutor,
     first_sender: referral.sender,
     mark: referral.mark,
-    stage: :unasked,
+    stage: if existing?.stage == :settled_asked { :asked } else { :unasked },
     has_old_mark: false,
     revision: referral.revision,
   }
 
-  @rows.insert(wording, question)
+  @rows.put(wording, question)
   question
 }
 
@@ -361,6 +380,10 @@ pub fn Questions.rule(edit self, tutor: Str, id: Str, ruling: Ruling) fails Refu
   }
 
   if question.stage == stage { return }
+  if question.stage.is_settled {
+    fail Refusal(:conflict, "a revision has settled that question")
+  }
+
   if not question.stage.is_open {
     fail Refusal(:conflict, "that wording is already {question.stage.name}")
   }
@@ -371,6 +394,24 @@ pub fn Questions.rule(edit self, tutor: Str, id: Str, ruling: Ruling) fails Refu
 
   has_old_mark = question.has_old_mark and mark == question.mark
   @rows.put(wording, Question { ..question, stage, mark, has_old_mark })
+  @tell_those_waiting(id)
+}
+
+// Gives an open question a new revision's mark, and settles it unless it still needs the tutor.
+pub fn Questions.revise(edit self, wording: Wording, mark: Mark, revision: Int, needs_tutor: Bool) {
+  question = @rows.get(wording) else panic("a question is never removed")
+  stage: Stage = match question.stage {
+    :unasked | :asked if needs_tutor => question.stage
+    :unasked => :settled_unasked
+    :asked => :settled_asked
+    else => panic("only an open question is revised")
+  }
+
+  @rows.put(wording, Question { ..question, stage, mark, revision, has_old_mark: false })
+  if not needs_tutor { @tell_those_waiting(question.id) }
+}
+
+fn Questions.tell_those_waiting(edit self, id: Str) {
   @ruled_ids.put(@ruling_count, id)
   @ruling_count += 1
 }

@@ -92,3 +92,48 @@ test "the pages have each of a tutor's open questions once, among another tutor'
 
   expect all.open_for("marta", after, 2).is_empty()
 }
+
+fn Questions.settle(edit self, word: Str) {
+  @revise(("car", word), marking.perfect([word]), 2, needs_tutor: false)
+}
+
+test "a settled question isn't listed, counted, asked or ruled on" {
+  var all = Questions()
+  _ = all.refer(referral("auto"), "1")
+  _ = all.ask("marta", each(0, 1))
+  all.settle("auto")
+  expect all.open_for("marta", "", 2).is_empty()
+  expect all.unanswered_count("marta") == 0 and not all.has_unasked("marta")
+  expect all.rule("marta", "1", :accept) fails Refusal { code: :conflict, .. }
+  expect all.accepted_sentences("car").is_empty()
+}
+
+test "a settled question reopens under its id, and is asked only if it never was" {
+  var all = Questions()
+  _ = all.refer(referral("auto"), "1")
+  first = all.ask("marta", each(0, 1))
+  all.settle("auto")
+  expect all.refer(referral("auto"), "2")?.id == "1"
+  expect first.size + all.ask("marta", 1).size == 1
+  expect all.unanswered_count("marta") == 1
+}
+
+test "settling frees a sender's quota, and reopening takes that of whoever does it" {
+  var all = Questions()
+  _ = all.refer(referral("auto"), "1", quota: 1)
+  all.settle("auto")
+  expect all.refer(referral("carro"), "2", quota: 1)?.id == "2"
+  expect all.refer(referral("auto"), "3", quota: 1) is none
+  expect all.refer(referral("auto", "bob"), "4", quota: 1)?.id == "1"
+  expect all.refer(referral("buga", "bob"), "5", quota: 1) is none
+}
+
+test "the rule refuses to forget that a settled question was asked, or to rule on it" {
+  var all = Questions()
+  unasked = all.refer(referral("auto"), "1") else panic("there's room")
+  asked = Question { ..unasked, stage: :asked }
+  settled = Question { ..unasked, stage: :settled_asked }
+  expect is_forward(asked, settled) and is_forward(settled, asked)
+  expect not is_forward(asked, Question { ..asked, stage: :settled_unasked })
+  expect not is_forward(settled, Question { ..settled, stage: each(Stage.unasked, :rejected) })
+}
