@@ -45,6 +45,16 @@ pub fn Assessment.new(pattern: Str, answer: Str) -> Assessment fails Refusal {
   Assessment { pattern, mark, needs_tutor }
 }
 
+// This is for a question's words, which have been split already.
+pub fn Assessment.of_words(pattern: Str, sentence: [Text]) -> Assessment fails Refusal {
+  claim if succeeds { result.pattern == pattern and result.mark.words == sentence }
+
+  target = intake.read_pattern(pattern)
+  mark = marking.mark(target, sentence)
+  needs_tutor = mark.needs_tutor(target)
+  Assessment { pattern, mark, needs_tutor }
+}
+
 // Whether a question with the same key decides this answer's result. An earlier version may have
 // asked about words that this one would mark by itself.
 pub fn Assessment.defers_to(self, asked: Mark) -> Bool {

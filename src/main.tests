@@ -547,6 +547,158 @@ test "when a rejection races with a nearby acceptance, its mark is settled once"
   })
 }
 
+// ## Revisions
+
+const narrow = `{ayer} compré un (coche|carro) rojo`
+const wide = `{ayer} compré un (coche|carro|auto) rojo`
+const red_auto = "ayer compré un auto rojo"
+const unaccented_auto = "compre un auto rojo ayer"
+const blue_auto = "ayer compré un auto azul"
+
+fn with_narrow_exercise(scenario: fn()) {
+  with_server(() => {
+    expect send("marta", define("car", narrow)) == done
+    scenario()
+  })
+}
+
+fn revise(pattern: Str, revision: Int, preview: Bool = false, exercise: Str = "car") -> Text {
+  params =
+    json.object().text("exercise", exercise).text("pattern", pattern).int("revision", revision)
+  call("revise", if preview { params.bool("preview", true) } else { params })
+}
+
+fn report(revision: Int, settled: Int, open: Int) -> Text {
+  json.object().int("revision", revision).int("settled", settled).int("open", open).finish()
+}
+
+fn expect_shown(connection: Str, pattern: Str, revision: Int) {
+  expect result_of(send(connection, show("car")))
+    == json.object().text("prompt", "").text("pattern", pattern).int("revision", revision).finish()
+}
+
+// A mark's score, labels and revision.
+fn summary(given: json.Node) -> Text {
+  labels =
+    given.at("corrections").items().map(correction => " {correction.at("labels").item(0).text()}")
+  "{given.at("score").int()}{labels.join("")}, revision {given.at("revision").int()}"
+}
+
+fn marked(connection: Str, answer: Str) -> Text {
+  summary(json.parse(send(connection, mark(answer))).at("result"))
+}
+
+fn question_and_mark(params: json.Node) -> (Text, Text) {
+  (params.at("question").text(), summary(params.at("mark")))
+}
+
+fn late_marks(connection: Str) -> List<(Text, Text)> {
+  receive(connection).map(line => {
+    message = json.parse(line)
+    expect message.at("method").text() == "marked"
+    question_and_mark(message.at("params"))
+  })
+}
+
+fn listed(connection: Str) -> List<(Text, Text)> {
+  reply = json.parse(send(connection, call("questions", json.object())))
+  reply.at("result").items().map(review => question_and_mark(review))
+}
+
+// Ann waits for three questions, which Marta has been asked. This passes on their ids.
+fn with_three_questions(scenario: fn(Text, Text, Text)) {
+  with_narrow_exercise(() => {
+    _ = send("marta", attend)
+    ids = (refer("ann", red_auto), refer("ann", unaccented_auto), refer("ann", blue_auto))
+    expect callback_count(receive("marta").join("")) == 3
+    scenario(ids.0, ids.1, ids.2)
+  })
+}
+
+test "a preview reports what a revision would do, and changes nothing" {
+  with_three_questions((_, _, _) => {
+    earlier = listed("marta")
+    expect result_of(send("marta", revise(wide, 1, preview: true))) == report(2, 2, 1)
+    expect_shown("marta", narrow, 1)
+    expect earlier.size == 3 and listed("marta") == earlier
+    expect receive("ann").is_empty()
+  })
+}
+
+test "a revision settles the questions that it doesn't need, and marks the others again" {
+  with_three_questions((red, unaccented, blue) => {
+    expect listed("marta").last() == (blue, "60 wrong_word wrong_word, revision 1")
+    reply = send("marta", revise(wide, 1))
+    expect callback_count(reply) == 0 and result_of(reply) == report(2, 2, 1)
+    expect late_marks("ann")
+      == [(red, "100, revision 2"), (unaccented, "96 missing_accent, revision 2")]
+    expect listed("marta") == [(blue, "80 wrong_word, revision 2")]
+    expect result_of(send("marta", attend)) == `{"unanswered":1}`
+    for accept in [true, false] { expect error_code(send("marta", rule(red, accept))) == 409 }
+
+    power_loss()
+    start([])
+    connect("again", "marta")
+    expect_shown("again", wide, 2)
+    expect marked("again", unaccented_auto) == "96 missing_accent, revision 2"
+  })
+}
+
+test "a revision can be repeated, and is refused if it's stale, bad or someone else's" {
+  with_three_questions((_, _, _) => {
+    preview = each(false, true)
+    _ = send("marta", revise(wide, 1))
+    expect late_marks("ann").size == 2
+    for revision in [1, 2, 3, -1] {
+      expect result_of(send("marta", revise(wide, revision, preview))) == report(2, 0, 1)
+    }
+
+    for revision in [1, 3] {
+      expect error_code(send("marta", revise(narrow, revision, preview))) == 409
+    }
+
+    for bad in ["gat(o|a)", "(l'|un) ami", "", "a ".repeat(65), "a|".repeat(4000) + "a"] {
+      expect error_code(send("marta", revise(bad, 2, preview))) == -32602
+    }
+
+    expect error_code(send("marta", revise(narrow, 2, preview, "bus"))) == 404
+    for user in ["ann", "pierre"] {
+      for line in [revise(narrow, 2, preview), revise(wide, 2, preview), show("car")] {
+        expect error_code(send(user, line)) == 403
+      }
+    }
+
+    expect error_code(send("marta", define("car", narrow))) == 409
+    expect send("marta", define("car", wide)) == done
+    expect_shown("marta", wide, 2)
+  })
+}
+
+test "a settled question reopens under its old id, with no second callback" {
+  with_three_questions((red, _, blue) => {
+    _ = send("marta", revise(wide, 1))
+    expect late_marks("ann").size == 2
+    expect result_of(send("marta", revise(narrow, 2))) == report(3, 0, 1)
+    expect refer("ann", red_auto) == red
+    expect receive("marta").is_empty() and receive("ann").is_empty()
+    expect listed("marta")
+      == [(red, "80 wrong_word, revision 3"), (blue, "60 wrong_word wrong_word, revision 3")]
+    expect send("marta", rule(red, false)) == done
+    expect late_marks("ann") == [(red, "80 wrong_word, revision 3")]
+  })
+}
+
+test "a question that was settled before its callback gets one when it reopens" {
+  with_narrow_exercise(() => {
+    red = refer("ann", red_auto)
+    _ = send("marta", revise(wide, 1))
+    expect send("marta", attend) == `{"jsonrpc":"2.0","id":1,"result":{"unanswered":0}}`
+    expect callback_count(send("marta", revise(narrow, 2))) == 0
+    expect refer("bob", red_auto) == red
+    expect receive("marta").map(line => json.parse(line).at("id").text()) == [red]
+  })
+}
+
 // ## Histories
 
 // Returns what was seen after each action, with an alias in place of each question's id.

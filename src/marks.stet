@@ -6,7 +6,7 @@ part of state
 pub spec fn State.mark_for(self, name: Str, answer: Str) -> Mark? {
   exercise = try @exercises.contents().get(name)
   assessed = try Assessment.of(exercise.pattern, answer)
-  if @questions.row_for(name, assessed.mark.words) is some(question)
+  if @questions.unsettled(name, assessed.mark.words) is some(question)
       and assessed.defers_to(question.mark) {
     if question.stage.is_open { return none }
     return @mended(name, assessed, question) else question.mark
@@ -44,7 +44,7 @@ pub proof fn marks_are_right(saved: State, name: Text, answer: Text) {
 pub proof fn saved_questions_decide(saved: State, name: Text, answer: Text) {
   claim if saved.exercises.row(name) is some(exercise)
       and Assessment.of(exercise.pattern, answer) is not none
-      and saved.questions.row_for(name, words.split(answer)) is some(question)
+      and saved.questions.unsettled(name, words.split(answer)) is some(question)
       and question.mark.words == words.split(answer) {
     if notation.allows(exercise.pattern, words.split(answer)) {
       saved.mark_for(name, answer)?.score == full_marks

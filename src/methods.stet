@@ -10,7 +10,7 @@ import ./marking { Mark }
 import ./questions { Question, Questions, Ruling }
 import ./rpc { Call, Outcome, Refusal }
 import ./session { Role, Session }
-import ./state { database, Exercise, ExerciseName, Notation, Prompt, State, Submission }
+import ./state { database, Draft, Exercise, ExerciseName, Notation, Prompt, State, Submission }
 import ./views { MarkResult, SentMark }
 import ./words
 
@@ -65,6 +65,7 @@ fn open_questions(take progress: List<Progress>) -> List<Progress> {
   if not progress.any(each => each is :needs_question(_)) { return progress }
   database.change(rules.no_caller(), (saved, tx) => progress.map(each => {
     :needs_question(submission) = each else return each
+    if saved.is_revised_since(submission) { return :done(:error(questions.revised_meanwhile())) }
     match saved.refer(submission, tx.new_id()) {
       some(question) => Progress.has_question(question)
       none =>
@@ -94,9 +95,9 @@ fn dispatch(edit session: Session, message: rpc.Message) -> Progress {
   claim before Questions.unanswered_count(_, asker) { (old session).is_tutor(asker) }
   claim before Questions.for_tutor(_, asker, _) { (old session).is_tutor(asker) }
 
-  // Only marking looks one up without asking whose it is.
+  // Only marking looks one up without asking whose it is. `revise` asks whose the exercise is.
   claim never uses Questions.with_id
-  claim never uses Questions.about except [mark, Questions.rule]
+  claim never uses Questions.about except [mark, revise, Questions.rule]
 
   call = match message {
     :call(sent) => sent
@@ -109,6 +110,7 @@ fn dispatch(edit session: Session, message: rpc.Message) -> Progress {
     "mark" => mark(session.name(), call.read_params<MarkParams>())
     "define" => :done(define(session.tutor(), call.read_params<DefineParams>()))
     "show" => :done(show(session.tutor(), call.read_params<ShowParams>()))
+    "revise" => :done(revise(session.tutor(), call.read_params<ReviseParams>()))
     "attend" => :done(attend(edit session))
     "questions" => :done(list_questions(session.tutor(), call.read_params<QuestionsParams>()))
     "rule" => :done(rule(session.tutor(), call.read_params<RuleParams>()))
@@ -150,6 +152,45 @@ fn show(tutor: Str, params: ShowParams) -> Outcome {
   rpc.result(ShowResult { prompt, pattern, revision })
 }
 
+data ReviseParams is Json {
+  exercise: ExerciseName,
+  pattern: Notation,
+  revision: Int,
+  preview: Bool = false,
+}
+
+fn revise(tutor: Str, params: ReviseParams) -> Outcome {
+  var draft = Draft {
+    tutor,
+    exercise: params.exercise,
+    pattern: params.pattern,
+    replaces: params.revision,
+  }
+
+  loop {
+    state = database.state()
+    is_changed = state.is_changed_by(draft)
+    if is_changed { compute(() => intake.check_new_pattern(params.pattern)) }
+    assess_questions(edit draft, state.questions)
+    report = if is_changed and not params.preview {
+      database.change(rules.no_caller(), (saved, _) => saved.revise(draft))
+    } else {
+      compute(() => state.preview(draft))
+    }
+
+    if report is some(whole) { return rpc.result(whole) }
+  }
+}
+
+fn assess_questions(edit draft: Draft, saved: Questions) {
+  for wording in saved.wordings_of(draft.exercise) {
+    question = saved.about(wording) else panic("a listed wording has a question")
+    if not draft.lacks(question) { continue }
+    assessment = compute(() => Assessment.of_words(draft.pattern, question.mark.words))
+    draft.assessments[question.id] = Frozen.of(assessment)
+  }
+}
+
 type Answer = Text where it.size <= 32_000
 data MarkParams is Json { exercise: ExerciseName, answer: Answer }
 
@@ -177,12 +218,21 @@ fn mark(sender: Str, params: MarkParams) -> Progress {
   }
 
   // Nothing else refuses it.
-  claim if fails { State.exercise failed _ or assess failed _ }
+  claim if fails {
+    State.exercise failed _ or assess failed _ or State.is_revised_since returned true
+  }
 
   exercise = database.state().exercise(params.exercise)
   assessment = assess(exercise.pattern, params.answer)
-  submission = Submission { exercise: params.exercise, sender, assessment }
+  submission = Submission {
+    exercise: params.exercise,
+    revision: exercise.revision,
+    sender,
+    assessment,
+  }
+
   state = database.state()
+  if state.is_revised_since(submission) { fail questions.revised_meanwhile() }
   if state.question_about(submission) is some(known) and assessment.defers_to(known.mark) {
     mended = state.mended(params.exercise, assessment, known) else return :has_question(known)
     if known.stage.is_open { return :has_outdated_question(known.id, mended) }
@@ -240,7 +290,7 @@ fn rule(tutor: Str, params: RuleParams) -> Outcome {
   claim before Questions.rule(_, asker, id, saved) {
     asker == tutor and id == params.question and match saved {
       :accept => params.accept
-      :reject(given) => not params.accept and mark_if_rejected returned given
+      :reject(_, _) => not params.accept and rejection returned saved
     }
   }
 
@@ -249,18 +299,13 @@ fn rule(tutor: Str, params: RuleParams) -> Outcome {
     Questions.rule returned _ and saved_state.Database<State>.change returned _
   }
 
-  ruling: Ruling = if params.accept {
-    :accept
-  } else {
-    :reject(mark_if_rejected(tutor, params.question))
-  }
-
+  ruling: Ruling = if params.accept { :accept } else { rejection(tutor, params.question) }
   database.change(rules.no_caller(), (saved, _) => saved.rule(tutor, params.question, ruling))
   rpc.result(true)
 }
 
-fn mark_if_rejected(tutor: Str, id: Str) -> Mark {
-  // It's this question's mark, or a nearer one from the sentences accepted for the same exercise.
+fn rejection(tutor: Str, id: Str) -> Ruling {
+  // It has this question's mark, or a nearer one from the sentences accepted for the same exercise.
   claim before Questions.for_tutor(_, asker, asked_id) { (asker, asked_id) == (tutor, id) }
   claim before Questions.accepted_sentences(_, name) {
     last Questions.for_tutor returned found and name == found.0.0
@@ -269,12 +314,12 @@ fn mark_if_rejected(tutor: Str, id: Str) -> Mark {
   claim if succeeds {
     last Questions.for_tutor returned found
       and last Questions.accepted_sentences returned sentences
-      and result == found.1.mark.or_nearer(sentences)
+      and result == :reject(found.1.mark.or_nearer(sentences), found.1.revision)
   }
 
   ((exercise, _), question) = database.state().questions.for_tutor(tutor, id)
   accepted = database.state().questions.accepted_sentences(exercise)
-  compute_nearer(question.mark, accepted)
+  :reject(compute_nearer(question.mark, accepted), question.revision)
 }
 
 fn compute_nearer(by_pattern: Mark, accepted: [List<Text>]) -> Mark {

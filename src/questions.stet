@@ -33,7 +33,7 @@ pub data Question {
   revision: Int = 1,          // the exercise's, when `mark` was worked out
 } where stage.is_settled or (mark.score == marking.full_marks) == (stage is :accepted)
 
-pub type Ruling = accept | reject(Mark)
+pub type Ruling = accept | reject(mark: Mark, revision: Int)
 
 // What a new question is made from.
 pub data Referral { exercise: Text, revision: Int, tutor: Text, sender: Text, mark: Mark }
@@ -115,6 +115,10 @@ pub spec fn Questions.unsettled(self, exercise: Str, sentence: [Text]) -> Questi
 }
 
 pub fn Questions.about(self, wording: Wording) -> Question? { @rows.get(wording) }
+
+pub fn Questions.wordings_of(self, exercise: Str) -> List<Wording> {
+  @rows.all().under(exercise).keys()
+}
 
 // Whether the first version accepted this sentence.
 pub fn Questions.accepted_of_old(self, exercise: Str, sentence: [Text]) -> Bool {
@@ -344,6 +348,10 @@ spec fn is_newly_asked(
     and after.rows.row(wording)?.stage == :asked
 }
 
+pub fn revised_meanwhile() -> Refusal {
+  Refusal(:try_later, "the exercise was being revised, so send it again")
+}
+
 // Repeating a ruling does nothing, and reversing one is refused.
 pub fn Questions.rule(edit self, tutor: Str, id: Str, ruling: Ruling) fails Refusal {
   // Nobody rules on another tutor's question.
@@ -359,11 +367,14 @@ pub fn Questions.rule(edit self, tutor: Str, id: Str, ruling: Ruling) fails Refu
     @row(other) == (old self).row(other) or is_newly_ruled(old self, self, other)
   }
 
-  // A tutor's ruling on their own open question is always taken, and counted for those who wait.
-  claim if (old self).for_tutor(tutor, id) returns found and found.1.stage.is_open {
+  // A tutor's ruling on their own open question is always taken, and counted for those who wait,
+  // unless its mark is for another revision.
+  claim if (old self).for_tutor(tutor, id) returns found
+      and found.1.stage.is_open
+      and (if ruling is :reject(_, revision) { revision == found.1.revision }) {
     succeeds
       and @row(found.0)?.stage == (if ruling is :accept { Stage.accepted } else { :rejected })
-      and (if ruling is :reject(given) { @row(found.0)?.mark == given })
+      and (if ruling is :reject(given, _) { @row(found.0)?.mark == given })
       and @ruling_count == old @ruling_count + 1
       and @ruled_ids.row(old @ruling_count) == id
   }
@@ -376,7 +387,7 @@ pub fn Questions.rule(edit self, tutor: Str, id: Str, ruling: Ruling) fails Refu
   (wording, question) = @for_tutor(tutor, id)
   (stage, mark) = match ruling {
     :accept => (Stage.accepted, marking.perfect(question.mark.words))
-    :reject(given) => (Stage.rejected, given)
+    :reject(given, _) => (Stage.rejected, given)
   }
 
   if question.stage == stage { return }
@@ -388,7 +399,8 @@ pub fn Questions.rule(edit self, tutor: Str, id: Str, ruling: Ruling) fails Refu
     fail Refusal(:conflict, "that wording is already {question.stage.name}")
   }
 
-  if ruling is :reject(given) and not @may_replace(wording.0, question.mark, given) {
+  if ruling is :reject(_, revision) and revision != question.revision { fail revised_meanwhile() }
+  if ruling is :reject(given, _) and not @may_replace(wording.0, question.mark, given) {
     panic("a rejected wording's mark has to lead from its words to an accepted sentence")
   }
 

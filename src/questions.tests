@@ -24,7 +24,7 @@ test "questions that Marta leaves open don't keep the same sender's from Pierre"
 test "open questions are listed oldest first, a page at a time" {
   var all = Questions()
   for at, word in ["d", "c", "b", "a"] { _ = all.refer(referral(word), "{at}") }
-  all.rule("marta", "1", :reject(referral("c").mark))
+  all.rule("marta", "1", :reject(referral("c").mark, 1))
   expect all.open_for("marta", "", 2).map(found => found.1.id) == ["0", "2"]
   expect all.open_for("marta", "2", 2).map(found => found.1.id) == ["3"]
   expect all.open_for(each("mart", "pierre"), "", 2).is_empty()
@@ -55,7 +55,7 @@ test "a rejected wording's mark has to lead from its words to one accepted in it
   _ = all.refer(referral("autito"), "rejected")
   _ = all.refer(Referral { ..referral("autobús"), exercise: "bus" }, "elsewhere")
   for id in ["accepted", "elsewhere"] { all.rule("marta", id, :accept) }
-  all.rule("marta", "rejected", :reject(referral("autito").mark))
+  all.rule("marta", "rejected", :reject(referral("autito").mark, 1))
 
   own = referral("autó").mark
   nearer = own.or_nearer(all.accepted_sentences("car"))

@@ -1,6 +1,7 @@
 // The saved data, and the rules that every change to it has to follow.
-part marks, proofs/state
+part marks, revisions, proofs/state
 
+import json { Json }
 import server/saved_state
 import server/store
 import ./assessment { Assessment }
@@ -40,10 +41,12 @@ pub const database = saved_state.Database<State>.new()
 
 pub State is saved_state.Stored {
   fn rules(before: State, after: State, edit tx: saved_state.Tx) {
-    exercises_are_fixed = after.exercises.all_old_rows(before.exercises, _ => false)
-    kept_exercises_are_fixed =
-      tx.keeps_rule("an exercise is never changed or removed", exercises_are_fixed)
-    proved require kept_exercises_are_fixed
+    only_revised = after.exercises.all_changes(
+      before.exercises,
+      (_, earlier, later) => is_revised(earlier, later),
+    )
+    kept_only_revised = tx.keeps_rule("an exercise only changes by a revision", only_revised)
+    proved require kept_only_revised
 
     moved_forward = after.questions.only_moved_forward(before.questions)
     kept_moved_forward =
@@ -55,6 +58,12 @@ pub State is saved_state.Stored {
       proved require after.follows(before)
     }
   }
+}
+
+fn is_revised(earlier: Exercise?, later: Exercise?) -> Bool {
+  was = earlier else return true
+  now = later else return false
+  (now.tutor, now.prompt) == (was.tutor, was.prompt) and (now == was or now.revision > was.revision)
 }
 
 // Whether the exercise's pattern allows the sentence, or its tutor accepted it for that exercise.
@@ -114,17 +123,23 @@ pub fn State.define(edit self, name: ExerciseName, exercise: Exercise) fails Ref
 }
 
 // An answer, with what the pattern alone makes of it.
-pub data Submission { exercise: Text, sender: Text, assessment: Assessment }
+pub data Submission { exercise: Text, revision: Int, sender: Text, assessment: Assessment }
+
+pub fn State.is_revised_since(self, submission: Submission) -> Bool {
+  @exercises.get(submission.exercise)?.revision != submission.revision
+}
 
 spec fn State.has_pattern_of(self, submission: Submission) -> Bool {
   @exercises.row(submission.exercise)?.pattern == submission.assessment.pattern
+    and @exercises.row(submission.exercise)?.revision == submission.revision
 }
 
 pub fn State.question_about(self, submission: Submission) -> Question? {
   claim @has_pattern_of(submission)
-  claim result == @questions.row_for(submission.exercise, submission.assessment.mark.words)
+  claim result == @questions.unsettled(submission.exercise, submission.assessment.mark.words)
 
-  @questions.about(@referral_for(submission).wording())
+  question = try @questions.about(@referral_for(submission).wording())
+  if question.stage.is_settled { none } else { question }
 }
 
 // What to send in place of an old mark whose corrections no longer give an allowed sentence.
@@ -142,7 +157,7 @@ pub fn State.refer(edit self, submission: Submission, new_id: Str) -> Question? 
   claim if (old self).is_valid() { @is_valid() }
 
   claim @has_pattern_of(submission)
-  claim result == @questions.row_for(submission.exercise, submission.assessment.mark.words)
+  claim result == @questions.unsettled(submission.exercise, submission.assessment.mark.words)
 
   spec before = self
   question = @questions.refer(@referral_for(submission), new_id)
@@ -159,10 +174,13 @@ pub fn State.rule(edit self, tutor: Str, id: Str, ruling: Ruling) fails Refusal 
 
 // The answer was assessed from an earlier state, so this checks that it's for the same pattern.
 fn State.referral_for(self, submission: Submission) -> Referral {
-  Submission { exercise, sender, assessment } = submission
+  Submission { exercise, revision, sender, assessment } = submission
   saved = @exercises.get(exercise) else panic("an exercise is never removed")
-  if saved.pattern != assessment.pattern { panic("an exercise never changes") }
-  Referral { exercise, revision: saved.revision, tutor: saved.tutor, sender, mark: assessment.mark }
+  if saved.revision != revision or saved.pattern != assessment.pattern {
+    panic("the answer was assessed for another revision")
+  }
+
+  Referral { exercise, revision, tutor: saved.tutor, sender, mark: assessment.mark }
 }
 
 pub data Attendance { tutor: Text, id: Text }
