@@ -699,6 +699,67 @@ test "a question that was settled before its callback gets one when it reopens" 
   })
 }
 
+// A mark's summary, and the sentence that its corrections give.
+fn marked_toward(answer: Str) -> Text {
+  reply = json.parse(send("bob", mark(answer)))
+  nearest = reply.at("result").at("nearest").items().map(word => word.text())
+  "{summary(reply.at("result"))}: {nearest.join(" ")}"
+}
+
+// Returns the question's id.
+fn rule_on(answer: Str, accept: Bool) -> Text {
+  question = refer("ann", answer)
+  expect send("marta", rule(question, accept)) == done
+  expect late_marks("ann").size == 1
+  question
+}
+
+test "a revision mends a typing slip, for rejected wordings too" {
+  with_server(() => {
+    expect send("marta", define("car", "tengo un gatto")) == done
+    expect marked("bob", "tengo un gato") == "86 wrong_ending, revision 1"
+    _ = rule_on("tengo un tigre", false)
+    expect marked_toward("tengo un tigre") == "66 wrong_word, revision 1: tengo un gatto"
+
+    expect result_of(send("marta", revise("tengo un gato", 1))) == report(2, 0, 0)
+    expect marked("bob", "tengo un gato") == "100, revision 2"
+    expect marked("bob", "tengo un gatto") == "86 wrong_ending, revision 2"
+    expect marked_toward("tengo un tigre") == "66 wrong_word, revision 2: tengo un gato"
+  })
+}
+
+const red_vehicle = "ayer compré un vehículo rojo"
+
+test "rulings outlast revisions, and a rejected wording has full marks while it's allowed" {
+  with_narrow_exercise(() => {
+    plural = "ayer compré un autos rojo"
+    red = rule_on(red_auto, false)
+    _ = rule_on(plural, false)
+    _ = rule_on(red_vehicle, true)
+    expect result_of(send("marta", revise(wide, 1))) == report(2, 0, 0)
+    expect marked("bob", red_auto) == "100, revision 2"
+    expect marked("bob", plural) == "92 wrong_ending, revision 2"
+    expect marked("bob", red_vehicle) == "100, revision 2"
+
+    expect result_of(send("marta", revise(`{ayer} compré un coche azul`, 2))) == report(3, 0, 0)
+    expect marked("bob", red_vehicle) == "100, revision 3"
+    expect marked_toward(red_auto) == "80 wrong_word, revision 3: {red_vehicle}"
+    expect send("marta", rule(red, false)) == done
+    expect error_code(send("marta", rule(red, true))) == 409
+  })
+}
+
+test "a wording that's accepted after a revision only helps an earlier rejection at the next one" {
+  with_narrow_exercise(() => {
+    _ = rule_on("ayer compre un auto rojo", false)
+    _ = send("marta", revise("ayer compré un coche rojo", 1))
+    _ = rule_on(red_auto, true)
+    expect marked("bob", "ayer compre un auto rojo") == "76 missing_accent wrong_word, revision 2"
+    _ = send("marta", revise(narrow, 2))
+    expect marked("bob", "ayer compre un auto rojo") == "96 missing_accent, revision 3"
+  })
+}
+
 // ## Histories
 
 // Returns what was seen after each action, with an alias in place of each question's id.

@@ -2,13 +2,13 @@
 // claims to return it.
 part of state
 
-// This is none if the answer is refused, or has to wait.
+// This is none if the answer is refused or has to wait, or its mark is yet to be worked out.
 pub spec fn State.mark_for(self, name: Str, answer: Str) -> Mark? {
   exercise = try @exercises.contents().get(name)
   assessed = try Assessment.of(exercise.pattern, answer)
   if @questions.unsettled(name, assessed.mark.words) is some(question)
       and assessed.defers_to(question.mark) {
-    if question.stage.is_open { return none }
+    if question.stage.is_open or question.needs_new_mark(exercise.revision) { return none }
     return @mended(name, assessed, question) else question.mark
   }
 
@@ -48,7 +48,7 @@ pub proof fn saved_questions_decide(saved: State, name: Text, answer: Text) {
       and question.mark.words == words.split(answer) {
     if notation.allows(exercise.pattern, words.split(answer)) {
       saved.mark_for(name, answer)?.score == full_marks
-    } else if question.stage.is_open {
+    } else if question.stage.is_open or question.needs_new_mark(exercise.revision) {
       saved.mark_for(name, answer) is none
     } else {
       saved.mark_for(name, answer)?.score == question.mark.score

@@ -202,6 +202,13 @@ fn mark(sender: Str, params: MarkParams) -> Progress {
       and result.reports(saved.mark_for(params.exercise, params.answer), current.revision)
   }
 
+  // A wording that has a ruling never waits.
+  claim if succeeds and result is not :done(_) {
+    last saved_state.Database<State>.state returned saved
+      and (saved.questions.unsettled(params.exercise, words.split(params.answer))?.stage.is_open
+        else true)
+  }
+
   // If it waits, that's for the question about its own wording.
   claim if succeeds and result is :has_question(question) {
     last saved_state.Database<State>.state returned saved
@@ -219,7 +226,10 @@ fn mark(sender: Str, params: MarkParams) -> Progress {
 
   // Nothing else refuses it.
   claim if fails {
-    State.exercise failed _ or assess failed _ or State.is_revised_since returned true
+    State.exercise failed _
+      or assess failed _
+      or State.is_revised_since returned true
+      or mark_again failed _
   }
 
   exercise = database.state().exercise(params.exercise)
@@ -231,16 +241,39 @@ fn mark(sender: Str, params: MarkParams) -> Progress {
     assessment,
   }
 
-  state = database.state()
-  if state.is_revised_since(submission) { fail questions.revised_meanwhile() }
-  if state.question_about(submission) is some(known) and assessment.defers_to(known.mark) {
-    mended = state.mended(params.exercise, assessment, known) else return :has_question(known)
-    if known.stage.is_open { return :has_outdated_question(known.id, mended) }
-    return :done(rpc.result(MarkResult.marked(SentMark(mended, exercise.revision))))
+  loop {
+    state = database.state()
+    if state.is_revised_since(submission) { fail questions.revised_meanwhile() }
+    known = state.question_about(submission) else break
+    if not assessment.defers_to(known.mark) { break }
+    if known.needs_new_mark(exercise.revision) {
+      mark_again(submission)
+      continue
+    }
+
+    mended = state.mended(params.exercise, assessment, known)
+    if not known.stage.is_open { return marked(mended else known.mark, exercise.revision) }
+    return if mended is some(new) {
+      :has_outdated_question(known.id, new)
+    } else {
+      :has_question(known)
+    }
   }
 
   if assessment.needs_tutor { return :needs_question(submission) }
-  :done(rpc.result(MarkResult.marked(SentMark(assessment.mark, exercise.revision))))
+  marked(assessment.mark, exercise.revision)
+}
+
+fn marked(given: Mark, revision: Int) -> Progress {
+  :done(rpc.result(MarkResult.marked(SentMark(given, revision))))
+}
+
+// Comparing every rejected wording with every accepted one could take a revision hours. So each
+// gets its new mark when it's next sent.
+fn mark_again(submission: Submission) {
+  accepted = database.state().questions.accepted_sentences(submission.exercise, submission.revision)
+  given = compute_nearer(submission.assessment.mark, accepted)
+  database.change(rules.no_caller(), (saved, _) => saved.mark_again(submission, given))
 }
 
 fn assess(pattern: Str, answer: Str) -> Assessment {
@@ -307,8 +340,8 @@ fn rule(tutor: Str, params: RuleParams) -> Outcome {
 fn rejection(tutor: Str, id: Str) -> Ruling {
   // It has this question's mark, or a nearer one from the sentences accepted for the same exercise.
   claim before Questions.for_tutor(_, asker, asked_id) { (asker, asked_id) == (tutor, id) }
-  claim before Questions.accepted_sentences(_, name) {
-    last Questions.for_tutor returned found and name == found.0.0
+  claim before Questions.accepted_sentences(_, name, limit) {
+    last Questions.for_tutor returned found and name == found.0.0 and limit is none
   }
 
   claim if succeeds {

@@ -33,6 +33,11 @@ pub data Question {
   revision: Int = 1,          // the exercise's, when `mark` was worked out
 } where stage.is_settled or (mark.score == marking.full_marks) == (stage is :accepted)
 
+// Whether it's a rejected wording whose mark is for an earlier revision than this one.
+pub fn Question.needs_new_mark(self, current: Int) -> Bool {
+  @stage is :rejected and @revision < current
+}
+
 pub type Ruling = accept | reject(mark: Mark, revision: Int)
 
 // What a new question is made from.
@@ -89,7 +94,8 @@ fn is_forward(earlier: Question?, later: Question?) -> Bool {
     :asked => now.stage is not (:unasked | :settled_unasked)
     :settled_unasked => now == was or now.stage is :unasked
     :settled_asked => now == was or now.stage is :asked
-    :accepted | :rejected => now == was
+    :accepted => now == was
+    :rejected => now == was or (now.stage is :rejected and now.revision > was.revision)
   }
 }
 
@@ -184,13 +190,18 @@ spec fn Question.is_listed(self, tutor: Str, after: Str) -> Bool {
   @tutor == tutor and @stage.is_open and @id > after
 }
 
-pub fn Questions.accepted_sentences(self, exercise: Str) -> List<List<Text>> {
-  // These are all that were accepted for this exercise, and none from another.
+pub fn Questions.accepted_sentences(
+  self,
+  exercise: Str,
+  before_revision: Int? = none,
+) -> List<List<Text>> {
+  // These are all that were accepted in time for this exercise, and none from another.
   claim every sentence: List<Text> {
     result.has(sentence) == any wording: Wording {
       wording.0 == exercise
         and @row(wording) is some(question)
         and question.stage is :accepted
+        and (if before_revision is some(limit) { question.revision < limit })
         and question.mark.words == sentence
     }
   }
@@ -198,6 +209,7 @@ pub fn Questions.accepted_sentences(self, exercise: Str) -> List<List<Text>> {
   @rows
     .all_with_key(it => it.accepted_by_exercise, exercise)
     .values()
+    .filter(question => before_revision.map(limit => question.revision < limit) else true)
     .map(question => question.mark.words)
 }
 
@@ -421,6 +433,19 @@ pub fn Questions.revise(edit self, wording: Wording, mark: Mark, revision: Int, 
 
   @rows.put(wording, Question { ..question, stage, mark, revision, has_old_mark: false })
   if not needs_tutor { @tell_those_waiting(question.id) }
+}
+
+// Saves a rejected wording's mark for the referral's revision, unless it has one already.
+pub fn Questions.mark_again(edit self, referral: Referral, given: Mark) {
+  wording = referral.wording()
+  question = @rows.get(wording) else panic("a question is never removed")
+  if not question.needs_new_mark(referral.revision) { return }
+  if not @may_replace(referral.exercise, referral.mark, given) {
+    panic("a rejected wording's mark has to lead from its words to an accepted sentence")
+  }
+
+  revision = referral.revision
+  @rows.put(wording, Question { ..question, mark: given, revision, has_old_mark: false })
 }
 
 fn Questions.tell_those_waiting(edit self, id: Str) {

@@ -46,6 +46,8 @@ test "the rule refuses to reopen, reverse, renumber or remove a question" {
   })
 
   expect not is_forward(rejected, Question { ..rejected, mark: Mark { ..rejected.mark, score: 1 } })
+  expect is_forward(rejected, Question { ..rejected, revision: 2 })
+  expect not is_forward(rejected, Question { ..asked, revision: 2 })
 }
 
 test "a rejected wording's mark has to lead from its words to one accepted in its exercise" {

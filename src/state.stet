@@ -165,6 +165,11 @@ pub fn State.refer(edit self, submission: Submission, new_id: Str) -> Question? 
   question
 }
 
+pub fn State.mark_again(edit self, submission: Submission, given: Mark) fails Refusal {
+  if @is_revised_since(submission) { fail questions.revised_meanwhile() }
+  @questions.mark_again(@referral_for(submission), given)
+}
+
 pub fn State.rule(edit self, tutor: Str, id: Str, ruling: Ruling) fails Refusal {
   claim if (old self).is_valid() { @is_valid() }
   claim if succeeds { Questions.rule returned _ }
