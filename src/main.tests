@@ -568,8 +568,13 @@ fn revise(pattern: Str, revision: Int, preview: Bool = false, exercise: Str = "c
   call("revise", if preview { params.bool("preview", true) } else { params })
 }
 
-fn report(revision: Int, settled: Int, open: Int) -> Text {
-  json.object().int("revision", revision).int("settled", settled).int("open", open).finish()
+fn report(revision: Int, settled: Int, open: Int, overruled: [Text] = []) -> Text {
+  json.object()
+    .int("revision", revision)
+    .int("settled", settled)
+    .int("open", open)
+    .raw("overruled", json.raw_list(overruled.map(wording => json.quote(wording))))
+    .finish()
 }
 
 fn expect_shown(connection: Str, pattern: Str, revision: Int) {
@@ -736,7 +741,7 @@ test "rulings outlast revisions, and a rejected wording has full marks while it'
     red = rule_on(red_auto, false)
     _ = rule_on(plural, false)
     _ = rule_on(red_vehicle, true)
-    expect result_of(send("marta", revise(wide, 1))) == report(2, 0, 0)
+    expect result_of(send("marta", revise(wide, 1))) == report(2, 0, 0, [red_auto])
     expect marked("bob", red_auto) == "100, revision 2"
     expect marked("bob", plural) == "92 wrong_ending, revision 2"
     expect marked("bob", red_vehicle) == "100, revision 2"
@@ -757,6 +762,24 @@ test "a wording that's accepted after a revision only helps an earlier rejection
     expect marked("bob", "ayer compre un auto rojo") == "76 missing_accent wrong_word, revision 2"
     _ = send("marta", revise(narrow, 2))
     expect marked("bob", "ayer compre un auto rojo") == "96 missing_accent, revision 3"
+  })
+}
+
+test "the first 100 overruled wordings are listed, oldest question first" {
+  with_server(() => {
+    expect send("marta", define("car", "tengo un coche")) == done
+    numbers = List.filled_by(102, at => "{200 - at}")
+    wordings = numbers.map(number => "tengo un {number}")
+    waiting = json.parse(send("ann", json.raw_list(wordings.map(wording => mark(wording)))))
+    ids = waiting.root().items().map(response => response.at("result").at("question").text())
+    rulings = ids.reversed().map(id => rule(id, accept: id == ids[0]))
+    _ = send("marta", json.raw_list(rulings))
+
+    pattern = "tengo un ({numbers.join("|")})"
+    for preview in [true, false, false] {
+      expect result_of(send("marta", revise(pattern, 1, preview)))
+        == report(2, 0, 0, wordings[1..101])
+    }
   })
 }
 

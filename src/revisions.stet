@@ -1,6 +1,8 @@
 // What revising an exercise's pattern does to its questions.
 part of state
 
+const max_overruled = 100
+
 // A tutor's new pattern. Marking is slow, so the exercise's wordings are assessed against it before
 // the change begins, and are kept here by question id.
 pub data Draft {
@@ -11,7 +13,7 @@ pub data Draft {
   assessments: Map<Text, Frozen<Assessment>> = Map(),
 }
 
-pub data Report { revision: Int, settled: Int = 0, open: Int = 0 }
+pub data Report { revision: Int, settled: Int, open: Int, overruled: List<Text> }
 pub Report is Json
 
 // Returns false for the current pattern, so a call whose response was lost can be sent again.
@@ -26,7 +28,7 @@ pub fn State.is_changed_by(self, draft: Draft) -> Bool fails Refusal {
 }
 
 pub fn Draft.lacks(self, question: Question) -> Bool {
-  question.stage.is_open and not @assessments.has(question.id)
+  (question.stage.is_open or question.stage is :rejected) and not @assessments.has(question.id)
 }
 
 fn Draft.assessment_of(self, question: Question) -> Frozen<Assessment> {
@@ -41,19 +43,27 @@ fn Draft.assessment_of(self, question: Question) -> Frozen<Assessment> {
 // Returns what `revise` would.
 pub fn State.preview(self, draft: Draft) -> Report? fails Refusal {
   is_changed = @is_changed_by(draft)
-  var report = Report { revision: @exercise(draft.exercise).revision + Int(is_changed) }
+  var settled = 0, open = 0, allowed = List<(Text, Text)>()
   for wording in @questions.wordings_of(draft.exercise) {
     question = @questions.about(wording) else panic("a listed wording has a question")
     if draft.lacks(question) { return none }
-    if not question.stage.is_open { continue }
-    if is_changed and not draft.assessment_of(question).needs_tutor {
-      report.settled += 1
-    } else {
-      report.open += 1
+    if question.stage.is_open {
+      stays_open = not is_changed or draft.assessment_of(question).needs_tutor
+      if stays_open { open += 1 } else { settled += 1 }
+    }
+
+    if question.stage is :rejected and draft.assessment_of(question).mark.score == full_marks {
+      allowed.push((question.id, wording.1))
     }
   }
 
-  report
+  allowed.sort()  // Ids are in the order that their questions were made.
+  Report {
+    revision: @exercise(draft.exercise).revision + Int(is_changed),
+    settled,
+    open,
+    overruled: allowed.first_items(max_overruled).map(found => found.1),
+  }
 }
 
 // Changes nothing and returns none if the draft lacks a question, which must have come since.
