@@ -21,6 +21,7 @@
 - An exercise's tutor and prompt are final. A repeated `define` is compared with the current pattern.
 - A revision settles each open question whose wording the new pattern wouldn't send to the tutor. That isn't accepting it, and a ruling on it gets 409. The other open questions keep their ids, and get the new pattern's marks.
 - If a later revision would send a settled wording to the tutor, the next such answer reopens its question, under the same id. It gets a callback only if it never had one, and counts toward the quota of the account that reopened it.
+- A revision takes effect at once, and its open questions are then brought up to it, 100 at a time. Until that's done, a ruling on one that's behind gets 503, and the tutor's callbacks, `questions`, `attend` and `revise` wait. After a crash or a disk fault, the server finishes it unasked. So a `revise` that got 503 may have taken effect, and its repeat then reports none settled.
 - If a question is settled and reopened before a busy connection has been told, that connection goes on waiting for it.
 - A `revise` whose `revision` isn't current gets 409, even if its pattern is bad too. Sending the current pattern still lists the rejected wordings that it allows.
 - Capitals don't count, and nor does punctuation, apart from a minus. So a German noun without its capital loses nothing, and "boys" passes for "boys'".

@@ -45,11 +45,11 @@ test "a question that was settled and has reopened is still awaited" {
   referral = Referral { exercise: "car", revision: 1, tutor: "marta", sender: "ann", mark }
   _ = saved.refer(referral, "1")
   awaited.add("1")
-  saved.revise(referral.wording(), marking.perfect(["auto"]), 2, needs_tutor: false)
+  saved.catch_up(referral.wording(), marking.perfect(["auto"]), 2, needs_tutor: false)
   _ = saved.refer(Referral { ..referral, revision: 3 }, "2")
   expect awaited.take_ruled(saved).is_empty() and not awaited.may_have_news(saved)
 
-  saved.revise(referral.wording(), marking.perfect(["auto"]), 4, needs_tutor: false)
+  saved.catch_up(referral.wording(), marking.perfect(["auto"]), 4, needs_tutor: false)
   expect awaited.take_ruled(saved).map(question => (question.id, question.revision)) == [("1", 4)]
   expect awaited.is_empty()
 }

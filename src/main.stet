@@ -7,6 +7,7 @@ import system
 import tasks
 import server/listener
 import server/saved_state
+import ./methods
 import ./session { Accounts }
 import ./state { database }
 import ./talk
@@ -23,6 +24,7 @@ fn serve(address: net.Address, accounts: Accounts) {
     port => Console.line("listening on {address.line_with_port(port)}"),
     connection => talk.handle_connection(edit connection, accounts),
     talk.send_goodbye,
+    methods.keep_finishing_revisions,
   )
   if not has_listened { tasks.quit(1) }
 }

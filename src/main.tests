@@ -783,6 +783,89 @@ test "the first 100 overruled wordings are listed, oldest question first" {
   })
 }
 
+// This runs many times, with a crash, a power failure or a disk fault at each step in turn.
+test "whatever fails, a revision is saved whole or not at all" {
+  set_time_limit(120s)
+  with_three_questions((red, _, blue) => {
+    reply = simulate(() => send("marta", revise(wide, 1)))
+    close("marta")
+    connect("again", "marta")
+    is_revised = send("again", show("car")).contains(`"revision":2`)
+    if reply.contains(`"result"`) { expect is_revised and result_of(reply) == report(2, 2, 1) }
+
+    if is_revised {
+      expect marked("again", unaccented_auto) == "96 missing_accent, revision 2"
+      expect listed("again") == [(blue, "80 wrong_word, revision 2")]
+    } else {
+      connect("student", "bob")
+      expect refer("student", red_auto) == red
+      expect listed("again").map(found => found.1.ends_with("revision 1")) == [true, true, true]
+    }
+
+    expect result_of(send("again", revise(wide, 1))) == report(2, if is_revised { 0 } else { 2 }, 1)
+    expect send("again", attend) == `{"jsonrpc":"2.0","id":1,"result":{"unanswered":1}}`
+  })
+}
+
+// The disk fills up just after the revision is made, so its questions are left behind.
+fn revise_until_disk_is_full() {
+  set_disk_fault(:slow(2s))
+  expect write_bytes("marta", "{revise(wide, 1)}\n", 1s).bytes().is_empty()
+  set_disk_fault(:full)
+  expect error_code(write_bytes("marta", "", 3s).bytes().utf8_lossy()) == 503
+  expect_shown("marta", wide, 2)
+}
+
+test "a revision that was cut short finishes by itself, and nobody sees it half done" {
+  with_three_questions((red, unaccented, blue) => {
+    revise_until_disk_is_full()
+    for line in [
+      call("questions", json.object()),
+      attend,
+      rule(blue, true),
+      mark(blue_auto),
+      revise(narrow, 2),
+    ] {
+      expect error_code(send("marta", line)) == 503
+    }
+
+    expect marked("bob", red_auto) == "100, revision 2"
+    set_disk_fault(:ok)
+    wait(6s)
+    expect late_marks("ann")
+      == [(red, "100, revision 2"), (unaccented, "96 missing_accent, revision 2")]
+  })
+}
+
+test "an answer, a list or a further revision catches up the questions that it needs" {
+  with_three_questions((red, unaccented, blue) => {
+    revise_until_disk_is_full()
+    set_disk_fault(:ok)
+    expect error_code(send("marta", rule(red, true))) == 503
+    expect marked("bob", unaccented_auto) == "96 missing_accent, revision 2"
+    match each(0..3) {
+      0 => expect listed("marta") == [(blue, "80 wrong_word, revision 2")]
+      1 => expect result_of(send("marta", attend)) == `{"unanswered":1}`
+      else => expect result_of(send("marta", revise(narrow, 2))) == report(3, 0, 1)
+    }
+
+    expect late_marks("ann")
+      == [(unaccented, "96 missing_accent, revision 2"), (red, "100, revision 2")]
+  })
+}
+
+test "a question that's behind isn't called back, if the revision will settle it" {
+  with_narrow_exercise(() => {
+    blue = refer("ann", blue_auto)
+    _ = refer("ann", red_auto)
+    revise_until_disk_is_full()
+    set_disk_fault(:ok)
+    [_, callback] = send("marta", attend).lines() else panic("expected one callback")
+    expect question_and_mark(json.parse(callback).at("params"))
+      == (blue, "80 wrong_word, revision 2")
+  })
+}
+
 // ## Histories
 
 // Returns what was seen after each action, with an alias in place of each question's id.

@@ -1,16 +1,21 @@
 // The methods that a client can call.
+part revising
+
 import cores
 import error
 import json { Json }
+import tasks
 import server/rules
 import server/saved_state
 import ./assessment { Assessment }
 import ./intake
 import ./marking { Mark }
-import ./questions { Question, Questions, Ruling }
+import ./questions { Question, Questions, Ruling, Wording }
 import ./rpc { Call, Outcome, Refusal }
 import ./session { Role, Session }
-import ./state { database, Draft, Exercise, ExerciseName, Notation, Prompt, State, Submission }
+import ./state {
+  database, Draft, Exercise, ExerciseName, Notation, Prompt, Report, State, Submission,
+}
 import ./views { MarkResult, SentMark }
 import ./words
 
@@ -68,6 +73,8 @@ fn open_questions(take progress: List<Progress>) -> List<Progress> {
     if saved.is_revised_since(submission) { return :done(:error(questions.revised_meanwhile())) }
     match saved.refer(submission, tx.new_id()) {
       some(question) => Progress.has_question(question)
+      none if saved.catching_up().has(submission.exercise) =>
+        :done(:error(questions.revised_meanwhile()))
       none =>
         :done(:error(Refusal(:too_many, "too many of your answers are waiting for this tutor")))
     }
@@ -95,9 +102,9 @@ fn dispatch(edit session: Session, message: rpc.Message) -> Progress {
   claim before Questions.unanswered_count(_, asker) { (old session).is_tutor(asker) }
   claim before Questions.for_tutor(_, asker, _) { (old session).is_tutor(asker) }
 
-  // Only marking looks one up without asking whose it is. `revise` asks whose the exercise is.
+  // Only marking looks one up without asking whose it is.
   claim never uses Questions.with_id
-  claim never uses Questions.about except [mark, revise, Questions.rule]
+  claim never uses Questions.about except [mark, Questions.rule]
 
   call = match message {
     :call(sent) => sent
@@ -150,45 +157,6 @@ data ShowResult is Json { prompt: Text, pattern: Text, revision: Int }
 fn show(tutor: Str, params: ShowParams) -> Outcome {
   Exercise { prompt, pattern, revision, .. } = database.state().own_exercise(tutor, params.exercise)
   rpc.result(ShowResult { prompt, pattern, revision })
-}
-
-data ReviseParams is Json {
-  exercise: ExerciseName,
-  pattern: Notation,
-  revision: Int,
-  preview: Bool = false,
-}
-
-fn revise(tutor: Str, params: ReviseParams) -> Outcome {
-  var draft = Draft {
-    tutor,
-    exercise: params.exercise,
-    pattern: params.pattern,
-    replaces: params.revision,
-  }
-
-  loop {
-    state = database.state()
-    is_changed = state.is_changed_by(draft)
-    if is_changed { compute(() => intake.check_new_pattern(params.pattern)) }
-    assess_questions(edit draft, state.questions)
-    report = if is_changed and not params.preview {
-      database.change(rules.no_caller(), (saved, _) => saved.revise(draft))
-    } else {
-      compute(() => state.preview(draft))
-    }
-
-    if report is some(whole) { return rpc.result(whole) }
-  }
-}
-
-fn assess_questions(edit draft: Draft, saved: Questions) {
-  for wording in saved.wordings_of(draft.exercise) {
-    question = saved.about(wording) else panic("a listed wording has a question")
-    if not draft.lacks(question) { continue }
-    assessment = compute(() => Assessment.of_words(draft.pattern, question.mark.words))
-    draft.assessments[question.id] = Frozen.of(assessment)
-  }
 }
 
 type Answer = Text where it.size <= 32_000
@@ -247,7 +215,7 @@ fn mark(sender: Str, params: MarkParams) -> Progress {
     known = state.question_about(submission) else break
     if not assessment.defers_to(known.mark) { break }
     if known.needs_new_mark(exercise.revision) {
-      mark_again(submission)
+      mark_again(submission, known)
       continue
     }
 
@@ -268,11 +236,19 @@ fn marked(given: Mark, revision: Int) -> Progress {
   :done(rpc.result(MarkResult.marked(SentMark(given, revision))))
 }
 
-// Comparing every rejected wording with every accepted one could take a revision hours. So each
-// gets its new mark when it's next sent.
-fn mark_again(submission: Submission) {
-  accepted = database.state().questions.accepted_sentences(submission.exercise, submission.revision)
-  given = compute_nearer(submission.assessment.mark, accepted)
+fn mark_again(submission: Submission, known: Question) {
+  Submission { exercise, revision, assessment, .. } = submission
+  if known.stage.is_open {
+    return database.change(
+      rules.no_caller(),
+      (saved, _) => saved.catch_up(exercise, revision, assessment),
+    )
+  }
+
+  // Comparing every rejected wording with every accepted one could take a revision hours. So each
+  // gets its new mark here, when it's next sent.
+  accepted = database.state().questions.accepted_sentences(exercise, revision)
+  given = compute_nearer(assessment.mark, accepted)
   database.change(rules.no_caller(), (saved, _) => saved.mark_again(submission, given))
 }
 
@@ -297,7 +273,7 @@ fn attend(edit session: Session) -> Outcome {
   tutor = session.tutor()
   session.attendance =
     database.change(rules.no_caller(), (saved, tx) => saved.attend(tutor, tx.new_id()))
-  rpc.result(Attending { unanswered: database.state().questions.unanswered_count(tutor) })
+  rpc.result(Attending { unanswered: caught_up_state(tutor).questions.unanswered_count(tutor) })
 }
 
 type QuestionId = Text where it.size <= 100
@@ -310,7 +286,7 @@ fn list_questions(tutor: Str, params: QuestionsParams) -> Outcome {
         == rpc.result(views.reviews(state, state.questions.open_for(tutor, params.after, 100)))
   }
 
-  saved = database.state()
+  saved = caught_up_state(tutor)
   rpc.result(
     views.reviews(saved, saved.questions.open_for(tutor, params.after, questions_per_page))
   )

@@ -15,7 +15,7 @@ pub fn is_expected(session: Session) -> Bool {
 pub fn may_be_due(session: Session, saved: State) -> Bool {
   if session.awaited.may_have_news(saved.questions) { return true }
   attendance = session.attendance else return false
-  not saved.is_latest(attendance) or saved.questions.has_unasked(attendance.tutor)
+  not saved.is_latest(attendance) or saved.has_callbacks_due(attendance.tutor)
 }
 
 pub fn take_late_marks(edit session: Session) -> List<Text> {
@@ -38,9 +38,9 @@ pub fn take_callbacks(edit session: Session) -> List<Text> {
     return [rpc.notification_line("replaced", NoParams {})]
   }
 
-  if not database.state().questions.has_unasked(attendance.tutor) { return [] }
+  if not database.state().has_callbacks_due(attendance.tutor) { return [] }
   asked = database.change(rules.no_caller(), (saved, _) => {
-    if saved.is_latest(attendance) {
+    if saved.is_latest(attendance) and saved.has_callbacks_due(attendance.tutor) {
       saved.questions.ask(attendance.tutor, callbacks_per_change)
     } else {
       []

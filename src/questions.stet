@@ -22,6 +22,8 @@ pub table Stage   | is_open: Bool | is_settled: Bool {
   settled_asked   | false         | true
 }
 
+pub fn Stage.depends_on_pattern(self) -> Bool { @is_open or self is :rejected }
+
 // While a question is open, `mark` is what the pattern alone gives, and only the tutor sees it.
 pub data Question {
   id: Text,
@@ -33,9 +35,11 @@ pub data Question {
   revision: Int = 1,          // the exercise's, when `mark` was worked out
 } where stage.is_settled or (mark.score == marking.full_marks) == (stage is :accepted)
 
-// Whether it's a rejected wording whose mark is for an earlier revision than this one.
+// Whether it's open, and hasn't yet been brought up to the exercise's current revision.
+pub fn Question.is_behind(self, current: Int) -> Bool { @stage.is_open and @revision < current }
+
 pub fn Question.needs_new_mark(self, current: Int) -> Bool {
-  @stage is :rejected and @revision < current
+  @stage.depends_on_pattern() and @revision < current
 }
 
 pub type Ruling = accept | reject(mark: Mark, revision: Int)
@@ -122,8 +126,17 @@ pub spec fn Questions.unsettled(self, exercise: Str, sentence: [Text]) -> Questi
 
 pub fn Questions.about(self, wording: Wording) -> Question? { @rows.get(wording) }
 
-pub fn Questions.wordings_of(self, exercise: Str) -> List<Wording> {
-  @rows.all().under(exercise).keys()
+pub fn Questions.of_exercise(self, exercise: Str) -> store.Iter<Wording, Question> {
+  @rows.all().under(exercise)
+}
+
+pub fn Questions.page_of(
+  self,
+  exercise: Str,
+  after: Wording?,
+  limit: Size,
+) -> List<(Wording, Question)> {
+  @of_exercise(exercise).after(after).limit(limit).to_list()
 }
 
 // Whether the first version accepted this sentence.
@@ -421,16 +434,18 @@ pub fn Questions.rule(edit self, tutor: Str, id: Str, ruling: Ruling) fails Refu
   @tell_those_waiting(id)
 }
 
-// Gives an open question a new revision's mark, and settles it unless it still needs the tutor.
-pub fn Questions.revise(edit self, wording: Wording, mark: Mark, revision: Int, needs_tutor: Bool) {
+// Gives a question that's behind a revision's mark, and settles it unless it still needs the tutor.
+pub fn Questions.catch_up(
+  edit self,
+  wording: Wording,
+  mark: Mark,
+  revision: Int,
+  needs_tutor: Bool,
+) {
   question = @rows.get(wording) else panic("a question is never removed")
-  stage: Stage = match question.stage {
-    :unasked | :asked if needs_tutor => question.stage
-    :unasked => :settled_unasked
-    :asked => :settled_asked
-    else => panic("only an open question is revised")
-  }
-
+  if not question.is_behind(revision) { return }
+  settled: Stage = if question.stage is :asked { :settled_asked } else { :settled_unasked }
+  stage = if needs_tutor { question.stage } else { settled }
   @rows.put(wording, Question { ..question, stage, mark, revision, has_old_mark: false })
   if not needs_tutor { @tell_those_waiting(question.id) }
 }
@@ -439,7 +454,7 @@ pub fn Questions.revise(edit self, wording: Wording, mark: Mark, revision: Int, 
 pub fn Questions.mark_again(edit self, referral: Referral, given: Mark) {
   wording = referral.wording()
   question = @rows.get(wording) else panic("a question is never removed")
-  if not question.needs_new_mark(referral.revision) { return }
+  if question.stage is not :rejected or question.revision >= referral.revision { return }
   if not @may_replace(referral.exercise, referral.mark, given) {
     panic("a rejected wording's mark has to lead from its words to an accepted sentence")
   }

@@ -96,7 +96,7 @@ test "the pages have each of a tutor's open questions once, among another tutor'
 }
 
 fn Questions.settle(edit self, word: Str) {
-  @revise(("car", word), marking.perfect([word]), 2, needs_tutor: false)
+  @catch_up(("car", word), marking.perfect([word]), 2, needs_tutor: false)
 }
 
 test "a settled question isn't listed, counted, asked or ruled on" {

@@ -1,10 +1,13 @@
 // What revising an exercise's pattern does to its questions.
+//
+// One small change makes the revision, since every other change would have to wait for a large one.
+// That leaves the exercise's open questions *behind*, and later changes catch them up, a few at a
+// time. Nobody is shown a question that's behind, and no further revision is made while one is.
 part of state
 
 const max_overruled = 100
 
-// A tutor's new pattern. Marking is slow, so the exercise's wordings are assessed against it before
-// the change begins, and are kept here by question id.
+// A tutor's new pattern, and what it makes of the exercise's wordings, by question id.
 pub data Draft {
   tutor: Text,
   exercise: Text,
@@ -27,33 +30,20 @@ pub fn State.is_changed_by(self, draft: Draft) -> Bool fails Refusal {
   true
 }
 
-pub fn Draft.lacks(self, question: Question) -> Bool {
-  (question.stage.is_open or question.stage is :rejected) and not @assessments.has(question.id)
-}
-
-fn Draft.assessment_of(self, question: Question) -> Frozen<Assessment> {
-  found = @assessments.get(question.id) else panic("the draft lacks a question")
-  if found.pattern != @pattern or found.mark.words != question.mark.words {
-    panic("the draft has the wrong assessment")
-  }
-
-  found
-}
-
-// Returns what `revise` would.
-pub fn State.preview(self, draft: Draft) -> Report? fails Refusal {
+// What the draft would do to this state. It has to have assessed the open and rejected wordings.
+pub fn State.report_on(self, draft: Draft) -> Report fails Refusal {
   is_changed = @is_changed_by(draft)
   var settled = 0, open = 0, allowed = List<(Text, Text)>()
-  for wording in @questions.wordings_of(draft.exercise) {
-    question = @questions.about(wording) else panic("a listed wording has a question")
-    if draft.lacks(question) { return none }
-    if question.stage.is_open {
-      stays_open = not is_changed or draft.assessment_of(question).needs_tutor
-      if stays_open { open += 1 } else { settled += 1 }
-    }
-
-    if question.stage is :rejected and draft.assessment_of(question).mark.score == full_marks {
-      allowed.push((question.id, wording.1))
+  for row in @questions.of_exercise(draft.exercise) {
+    (id, stage) = row.read(question => (question.id, question.stage))
+    if not stage.depends_on_pattern() { continue }
+    assessed = draft.assessments.get(id) else panic("the draft lacks a question")
+    if stage is :rejected {
+      if assessed.mark.score == full_marks { allowed.push((id, row.key().1)) }
+    } else if is_changed and not assessed.needs_tutor {
+      settled += 1
+    } else {
+      open += 1
     }
   }
 
@@ -66,20 +56,47 @@ pub fn State.preview(self, draft: Draft) -> Report? fails Refusal {
   }
 }
 
-// Changes nothing and returns none if the draft lacks a question, which must have come since.
-pub fn State.revise(edit self, draft: Draft) -> Report? fails Refusal {
-  report = try @preview(draft)
-  if not @is_changed_by(draft) { return report }
-
+// Returns false if the exercise has that pattern already.
+pub fn State.revise(edit self, draft: Draft) -> Bool fails Refusal {
+  if not @is_changed_by(draft) { return false }
   current = @exercise(draft.exercise)
-  revision = current.revision + 1
-  @exercises.put(draft.exercise, Exercise { ..current, pattern: draft.pattern, revision })
-  for wording in @questions.wordings_of(draft.exercise) {
-    question = @questions.about(wording) else panic("a listed wording has a question")
-    if not question.stage.is_open { continue }
-    assessed = draft.assessment_of(question)
-    @questions.revise(wording, assessed.mark, revision, assessed.needs_tutor)
+  if current.is_catching_up { fail questions.revised_meanwhile() }
+  @exercises.put(draft.exercise, Exercise {
+    ..current,
+    pattern: draft.pattern,
+    revision: current.revision + 1,
+    is_catching_up: true,
+  })
+
+  true
+}
+
+// Brings the question about the assessed words up to that revision, if it's still behind.
+pub fn State.catch_up(edit self, name: Text, revision: Int, assessed: Assessment) {
+  current = @exercises.get(name) else panic("an exercise is never removed")
+  if current.revision != revision { return }
+  if current.pattern != assessed.pattern { panic("the words were assessed for another revision") }
+  wording = (name, assessed.mark.words.join(" "))
+  @questions.catch_up(wording, assessed.mark, revision, assessed.needs_tutor)
+}
+
+// Records that none of the exercise's questions is behind that revision.
+pub fn State.finish_revision(edit self, name: Text, revision: Int) {
+  current = @exercises.get(name) else panic("an exercise is never removed")
+  if current.revision != revision { return }
+  @exercises.put(name, Exercise { ..current, is_catching_up: false })
+}
+
+// The exercises whose questions may be behind, for one tutor or for all.
+pub fn State.catching_up(self, tutor: Str? = none) -> List<Text> {
+  if tutor is some(name) {
+    return @exercises.all_with_key(it => it.catching_up, name).keys()
   }
 
-  report
+  @exercises.all_by(it => it.catching_up).keys()
+}
+
+// Callbacks wait for a revision to finish, since it may settle their questions.
+pub fn State.has_callbacks_due(self, tutor: Str) -> Bool {
+  @questions.has_unasked(tutor) and @catching_up(tutor).is_empty()
 }

@@ -18,12 +18,21 @@ pub type Prompt = Text where it.size <= 4_000
 pub type Notation = Text where it.size <= 8_000
 
 // `prompt` is what the student translates, and `pattern` is as the tutor wrote it.
-pub data Exercise { tutor: Text, prompt: Prompt, pattern: Notation, revision: Int = 1 }
+pub data Exercise {
+  tutor: Text,
+  prompt: Prompt,
+  pattern: Notation,
+  revision: Int = 1,
+  is_catching_up: Bool = false,  // See revisions.stet.
+}
 
-data ExerciseIndexes { tutor: store.Index<Text> }
+data ExerciseIndexes { tutor: store.Index<Text>, catching_up: store.Index<Text> }
 
 ExerciseIndexes is store.Indexes<Text, Exercise> {
-  fn add_keys(edit self, _name: Text, exercise: Exercise) { @tutor.add(exercise.tutor) }
+  fn add_keys(edit self, _name: Text, exercise: Exercise) {
+    @tutor.add(exercise.tutor)
+    if exercise.is_catching_up { @catching_up.add(exercise.tutor) }
+  }
 }
 
 pub type State {
@@ -63,7 +72,12 @@ pub State is saved_state.Stored {
 fn is_revised(earlier: Exercise?, later: Exercise?) -> Bool {
   was = earlier else return true
   now = later else return false
-  (now.tutor, now.prompt) == (was.tutor, was.prompt) and (now == was or now.revision > was.revision)
+  (now.tutor, now.prompt) == (was.tutor, was.prompt)
+    and if now.revision == was.revision {
+      now.pattern == was.pattern
+    } else {
+      now.revision > was.revision and not was.is_catching_up
+    }
 }
 
 // Whether the exercise's pattern allows the sentence, or its tutor accepted it for that exercise.
@@ -111,7 +125,8 @@ pub fn State.own_exercise(self, tutor: Str, name: Str) -> Exercise fails Refusal
 // Repeating a definition does nothing, so a call whose response was lost can be sent again.
 pub fn State.define(edit self, name: ExerciseName, exercise: Exercise) fails Refusal {
   if @exercises.get(name) is some(existing) {
-    if existing == Exercise { ..exercise, revision: existing.revision } { return }
+    Exercise { tutor, prompt, pattern, .. } = existing
+    if (tutor, prompt, pattern) == (exercise.tutor, exercise.prompt, exercise.pattern) { return }
     fail Refusal(:conflict, "a different exercise already has that name")
   }
 
@@ -174,6 +189,8 @@ pub fn State.rule(edit self, tutor: Str, id: Str, ruling: Ruling) fails Refusal 
   claim if (old self).is_valid() { @is_valid() }
   claim if succeeds { Questions.rule returned _ }
 
+  ((name, _), question) = @questions.for_tutor(tutor, id)
+  if question.is_behind(@exercise(name).revision) { fail questions.revised_meanwhile() }
   @questions.rule(tutor, id, ruling)
 }
 
