@@ -783,6 +783,80 @@ test "the first 100 overruled wordings are listed, oldest question first" {
   })
 }
 
+// Runs each user's line at once, in many orders.
+fn race(first: (Str, Str), second: (Str, Str)) -> (Text, Text) {
+  simulate(only: [], () => tasks.all(() => send(first.0, first.1), () => send(second.0, second.1)))
+}
+
+test "an answer that arrives during a revision is wholly before it or after it, or gets 503" {
+  with_narrow_exercise(() => {
+    (revised, reply) = race(("marta", revise(wide, 1)), ("ann", mark(red_auto)))
+    is_before = reply.contains(`"waiting"`)
+    expect result_of(revised) == report(2, Int(is_before), 0)
+    if error_code(reply.lines()[0]) != 503 {
+      lines = reply + receive("ann").join("")
+      expect lines.count(`"score":100`) == 1 and lines.count(`"revision":2`) == 1
+    }
+
+    expect listed("marta").is_empty()
+  })
+}
+
+test "a ruling that arrives during a revision is wholly before it or after it, or gets 503" {
+  with_narrow_exercise(() => {
+    accept = each(true, false)
+    red = refer("ann", red_auto)
+    connect("phone", "marta")
+    (revised, ruled) = race(("marta", revise(wide, 1)), ("phone", rule(red, accept)))
+    if ruled == done {
+      expect result_of(revised) == report(2, 0, 0, if accept { [] } else { [red_auto] })
+      expect late_marks("ann")
+        == [(red, "{if accept { "100" } else { "80 wrong_word" }}, revision 1")]
+    } else {
+      expect error_code(ruled) is some(409 | 503) and result_of(revised) == report(2, 1, 0)
+      expect late_marks("ann") == [(red, "100, revision 2")]
+    }
+  })
+}
+
+test "a rejection that races with a revision never keeps the old pattern's mark" {
+  with_narrow_exercise(() => {
+    blue = refer("ann", blue_auto)
+    connect("phone", "marta")
+    (_, ruled) = race(("marta", revise(wide, 1)), ("phone", rule(blue, false)))
+    if error_code(ruled) == 503 { expect send("phone", rule(blue, false)) == done }
+    expect marked("bob", blue_auto) == "80 wrong_word, revision 2"
+    expect late_marks("ann").size == 1
+  })
+}
+
+test "when two revisions race, only one is made" {
+  with_three_questions((_, _, _) => {
+    other = each(wide, `{ayer} compré un auto (rojo|verde)`)
+    connect("phone", "marta")
+    (first, second) = race(("marta", revise(wide, 1)), ("phone", revise(other, 1)))
+    (made, late) = if first.contains(`"settled":2`) { (first, second) } else { (second, first) }
+    expect result_of(made) == report(2, 2, 1)
+    if other == wide {
+      expect result_of(late) == report(2, 0, 1)
+    } else {
+      expect error_code(late) == 409
+    }
+
+    expect_shown("marta", if made == first { wide } else { other }, 2)
+    expect late_marks("ann").size == 2
+  })
+}
+
+test "students who send a rejected wording at once after a revision get the same mark" {
+  with_narrow_exercise(() => {
+    _ = rule_on(blue_auto, false)
+    _ = send("marta", revise(wide, 1))
+    (first, second) = race(("ann", mark(blue_auto)), ("bob", mark(blue_auto)))
+    expect first == second and score(first) == 80
+  })
+}
+
 // This runs many times, with a crash, a power failure or a disk fault at each step in turn.
 test "whatever fails, a revision is saved whole or not at all" {
   set_time_limit(120s)
