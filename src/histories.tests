@@ -1,5 +1,5 @@
-// Random histories of answers, rulings and restarts, and a plain model of what everyone is then
-// sent. The model follows README.md and NOTES.md, and uses none of the server's code.
+// Random histories of answers, rulings, revisions and restarts, and a plain model of what everyone
+// is then sent. The model follows README.md and NOTES.md, and uses none of the server's code.
 import json
 import random { Rng }
 
@@ -32,7 +32,7 @@ fn Sentence.score_against(self, right: Sentence) -> Int {
     - (if @noun == right.noun { 0 } else { 25 })
 }
 
-// The one sentence that the exercise's pattern allows.
+// The one sentence that the exercise's first pattern allows.
 pub fn Exercise.solution(self) -> Sentence {
   Sentence { has_accent: true, has_right_ending: true, noun: @noun }
 }
@@ -42,12 +42,16 @@ pub data Wording { exercise: Exercise, sentence: Sentence }
 // This stands for the id of the wording's question, which is random.
 pub fn Wording.alias(self) -> Text { "<{@exercise.name}: {@sentence.text()}>" }
 
+// The new pattern just lists its sentences.
+pub data Revision { exercise: Exercise, sentences: List<Sentence>, is_stale: Bool, preview: Bool }
+
 pub type Stop = shutdown | crash | power_failure
 
 pub type Action =
   | answer(user: User, wording: Wording, is_shouted: Bool)
   | rule(user: User, wording: Wording, accept: Bool)
   | respond(user: User, wording: Wording, accept: Bool)
+  | revise(user: User, revision: Revision)
   | attend(User)
   | list(user: User, after: Wording?)
   | reconnect(User)
@@ -56,7 +60,7 @@ pub type Action =
 pub fn Action.user(self) -> User? {
   match self {
     :answer(user, _, _) | :rule(user, _, _) | :respond(user, _, _) => user
-    :attend(user) | :list(user, _) | :reconnect(user) => user
+    :revise(user, _) | :attend(user) | :list(user, _) | :reconnect(user) => user
     :restart(_) => none
   }
 }
@@ -65,7 +69,7 @@ pub fn Action.wording(self) -> Wording? {
   match self {
     :answer(_, wording, _) | :rule(_, wording, _) | :respond(_, wording, _) => wording
     :list(_, after) => after
-    :attend(_) | :reconnect(_) | :restart(_) => none
+    :revise(_, _) | :attend(_) | :reconnect(_) | :restart(_) => none
   }
 }
 
@@ -86,15 +90,28 @@ fn any_wording(edit rng: Rng) -> Wording {
   Wording { exercise: any_of(edit rng, Exercise.all), sentence }
 }
 
+// It often allows an earlier wording, or goes back to the first pattern.
+fn any_revision(edit rng: Rng, wording: Wording) -> Revision {
+  first = wording.exercise.solution()
+  other = any_wording(edit rng).sentence
+  choices: List<List<Sentence>> = [[first], [first], [first, wording.sentence], [other]]
+  Revision {
+    exercise: wording.exercise,
+    sentences: any_of(edit rng, choices),
+    is_stale: rng.below(8) == 0,
+    preview: rng.below(8) == 0,
+  }
+}
+
 pub fn any_history(seed: u64) -> List<Action> {
   var rng = random.new(seed), history = List<Action>()
   var earlier: List<Wording> = [any_wording(edit rng)]
-  for _ in 0..50 {
+  for _ in 0..65 {
     anyone = any_of(edit rng, User.all)
     wording = any_of(edit rng, earlier)
     usually_its_tutor = if rng.below(4) == 0 { anyone } else { wording.exercise.tutor }
     coin = rng.below(2) == 0
-    history.push(match rng.below(20) {
+    history.push(match rng.below(26) {
       0..=4 => {
         fresh = any_wording(edit rng)
         earlier.push(fresh)
@@ -106,7 +123,8 @@ pub fn any_history(seed: u64) -> List<Action> {
       14..=15 => :attend(usually_its_tutor)
       16..=17 => :list(usually_its_tutor, if coin { wording } else { none })
       18 => :reconnect(anyone)
-      else => :restart(any_of(edit rng, Stop.all))
+      19 => :restart(any_of(edit rng, Stop.all))
+      else => :revise(usually_its_tutor, any_revision(edit rng, wording))
     })
   }
 
@@ -115,14 +133,24 @@ pub fn any_history(seed: u64) -> List<Action> {
 
 // ## The model
 
-// Once there's a ruling, `allowed` has the sentences that were allowed when it was made.
-data Question { wording: Wording, was_asked: Bool = false, allowed: List<Sentence>? = none }
+type Status = open | settled | accepted | rejected
 
-fn Question.is_accepted(self) -> Bool {
-  @allowed is some(allowed) and allowed.has(@wording.sentence)
+// `accepted` has the sentences that had been by its ruling, or by the latest revision since.
+data Question {
+  wording: Wording,
+  was_asked: Bool = false,
+  status: Status = :open,
+  accepted: List<Sentence> = [],
+}
+
+data Pattern { sentences: List<Sentence>, revision: Int }
+
+fn Pattern.needs_tutor(self, sentence: Sentence) -> Bool {
+  not @sentences.any(each => each.noun == sentence.noun)
 }
 
 type Model {
+  patterns: List<Pattern>,  // for each exercise
   questions: List<Question> = [],
   attending: List<User> = [],
   waiting: List<(User, Wording)> = [],
@@ -131,7 +159,13 @@ type Model {
 
 pub fn expect_model_agrees(history: [Action], seen: [Seen]) {
   expect seen.size == history.size
-  var model = Model {}
+  var model = Model {
+    patterns: Exercise.all.map(exercise => Pattern {
+      sentences: [exercise.solution()],
+      revision: 1,
+    }),
+  }
+
   for at, action in history {
     model.follow(action, seen[at].reply)
     for user in User.all { model.expect_news(user, seen[at].news[Int(user)]) }
@@ -152,6 +186,7 @@ fn Model.follow(edit self, action: Action, line: Str) {
       refusal = @rule(user, wording, accept)
       expect error_code(reply.at("params")) == refusal
     }
+    :revise(user, revision) => @revise(user, revision, reply)
     :attend(user) | :list(user, _) if not user.is_tutor => expect error_code(reply) == 403
     :attend(tutor) => {
       expect reply.at("result").at("unanswered").int()
@@ -160,10 +195,12 @@ fn Model.follow(edit self, action: Action, line: Str) {
     }
     :list(tutor, after) => {
       start = (@questions.find_where(each => each.wording == after) else -1) + 1
+      open = @questions[start..].filter(each => each.is_open_for(tutor))
       expect reply.at("result").items().map(review => review.at("question").text())
-        == @questions[start..]
-          .filter(each => each.is_open_for(tutor))
-          .map(each => each.wording.alias())
+        == open.map(each => each.wording.alias())
+      for at, question in open {
+        @expect_best(reply.at("result").item(at).at("mark"), question.wording, [])
+      }
     }
     :reconnect(user) => {
       @attending.retain(each => each != user)
@@ -179,23 +216,29 @@ fn Model.follow(edit self, action: Action, line: Str) {
 fn error_code(reply: json.Node) -> Int? { reply.at("error").at("code").as_int() }
 
 fn Question.is_open_for(self, tutor: User) -> Bool {
-  @allowed is none and @wording.exercise.tutor == tutor
+  @status is :open and @wording.exercise.tutor == tutor
+}
+
+fn Model.pattern_of(self, exercise: Exercise) -> Pattern { @patterns[Int(exercise)] }
+
+fn Model.question_about(self, wording: Wording) -> Question? {
+  @questions.first_where(each => each.wording == wording)
 }
 
 fn Model.answer(edit self, user: User, wording: Wording, response: json.Node) {
-  if wording.sentence.noun == wording.exercise.noun {
-    return @expect_mark(response, wording, [wording.exercise.solution()])
+  has_ruling = @question_about(wording)?.status is some(:accepted | :rejected)
+  if has_ruling or not @pattern_of(wording.exercise).needs_tutor(wording.sentence) {
+    return @expect_mark(response, wording)
   }
 
-  if @ruling_on(wording) is some(allowed) { return @expect_mark(response, wording, allowed) }
   expect response.json()
     == json.object().text("status", "waiting").text("question", wording.alias()).finish()
-  if not @questions.any(each => each.wording == wording) { @questions.push(Question { wording }) }
-  @waiting.push_unique((user, wording))
-}
+  match @questions.find_where(each => each.wording == wording) {
+    some(at) => @questions[at].status = :open
+    none => @questions.push(Question { wording })
+  }
 
-fn Model.ruling_on(self, wording: Wording) -> List<Sentence>? {
-  (try @questions.first_where(each => each.wording == wording)).allowed
+  @waiting.push_unique((user, wording))
 }
 
 // Returns the error's code if the ruling is refused.
@@ -203,58 +246,111 @@ fn Model.rule(edit self, user: User, wording: Wording, accept: Bool) -> Int? {
   if not user.is_tutor { return 403 }
   if user != wording.exercise.tutor { return 404 }
   at = @questions.find_where(each => each.wording == wording) else return 404
-  if @questions[at].allowed is not none {
-    return if @questions[at].is_accepted() == accept { none } else { 409 }
+  status: Status = if accept { :accepted } else { :rejected }
+  if @questions[at].status is not :open {
+    return if @questions[at].status == status { none } else { 409 }
   }
 
-  var allowed = @questions
-    .filter(each => each.wording.exercise == wording.exercise and each.is_accepted())
-    .map(each => each.wording.sentence)
-  allowed.push(wording.exercise.solution())
-  if accept { allowed.push(wording.sentence) }
-  @questions[at].allowed = allowed
+  @questions[at].status = status
+  @questions[at].accepted = @sentences_that_are(:accepted, wording.exercise)
   none
 }
 
-fn Model.expect_mark(edit self, mark: json.Node, wording: Wording, allowed: [Sentence]) {
+fn Model.sentences_that_are(self, status: Status, exercise: Exercise) -> List<Sentence> {
+  @questions
+    .filter(each => each.wording.exercise == exercise and each.status == status)
+    .map(each => each.wording.sentence)
+}
+
+fn Model.revise(edit self, user: User, revision: Revision, reply: json.Node) {
+  Revision { exercise, sentences, is_stale, preview } = revision
+  current = @pattern_of(exercise)
+  is_changed = sentences != current.sentences
+  if user != exercise.tutor or (is_changed and is_stale) {
+    expect error_code(reply) == if user != exercise.tutor { 403 } else { 409 }
+    return
+  }
+
+  pattern = Pattern { sentences, revision: current.revision + Int(is_changed) }
+  were_open = @sentences_that_are(:open, exercise)
+  still_open = were_open.count(sentence => pattern.needs_tutor(sentence))
+  overruled = @sentences_that_are(:rejected, exercise).filter(sentence => sentences.has(sentence))
+  expect reply.at("result").json()
+    == json.object()
+      .int("revision", pattern.revision)
+      .int("settled", were_open.size - still_open)
+      .int("open", still_open)
+      .put("overruled", overruled.map(sentence => sentence.text()))
+      .finish()
+  if preview or not is_changed { return }
+
+  accepted = @sentences_that_are(:accepted, exercise)
+  for edit question in @questions {
+    if question.wording.exercise != exercise { continue }
+    if question.status is :accepted | :rejected { question.accepted = accepted }
+    if question.status is :open and not pattern.needs_tutor(question.wording.sentence) {
+      question.status = :settled
+    }
+  }
+
+  @patterns[Int(exercise)] = pattern
+}
+
+// It's the best mark against the current pattern and those other sentences.
+fn Model.expect_best(self, mark: json.Node, wording: Wording, others: [Sentence]) {
+  pattern = @pattern_of(wording.exercise)
+  allowed = pattern.sentences + others
   score = mark.at("score").int()
+  expect mark.at("revision").int() == pattern.revision
   expect sentence_in(mark.at("words")) == wording.sentence.text()
   expect allowed.map(right => wording.sentence.score_against(right)).max() == score
   nearest = sentence_in(mark.at("nearest"))
   expect allowed.any(
     right => right.text() == nearest and wording.sentence.score_against(right) == score
   )
+}
 
-  // Identical answers get identical marks, whoever sends them, and whenever.
+fn Model.expect_mark(edit self, mark: json.Node, wording: Wording) {
+  @expect_best(mark, wording, @question_about(wording)?.accepted else [])
+
+  // Within a revision, identical answers get identical marks, whoever sends them, and whenever.
   whole: List<Text> = ["score", "corrections", "nearest"].map(member => mark.at(member).json())
-  first = copy @first_marks.get_or_insert(wording.alias(), whole)
+  first = copy @first_marks.get_or_insert("{wording.alias()} {mark.at("revision").int()}", whole)
   expect whole == first
 }
 
 fn sentence_in(words: json.Node) -> Text { words.items().map(word => word.text()).join(" ") }
 
-// The user gets each callback and late mark that's due, and nothing else.
+// The user gets each callback and late mark that's due, and nothing else. Callbacks come in the
+// order of their questions, and a revision's marks in any order.
 fn Model.expect_news(edit self, user: User, lines: [Text]) {
-  var due = List<(Text, Wording)>()
+  var callbacks = List<Wording>(), marks = List<Wording>()
   for edit question in @questions {
     if question.is_open_for(user) and @attending.has(user) and not question.was_asked {
       question.was_asked = true
-      due.push(("review", question.wording))
+      callbacks.push(question.wording)
     }
 
-    if question.allowed is not none and @waiting.find((user, question.wording)) is some(at) {
+    if question.status is not :open and @waiting.find((user, question.wording)) is some(at) {
       _ = @waiting.remove(at)
-      due.push(("marked", question.wording))
+      marks.push(question.wording)
     }
   }
 
-  expect lines.size == due.size
-  for at, (method, wording) in due {
+  expect lines.size == callbacks.size + marks.size
+  for at, wording in callbacks {
     message = json.parse(lines[at])
-    expect message.at("method").text() == method
+    expect message.at("method").text() == "review"
     expect message.at("params").at("question").text() == wording.alias()
-    if @ruling_on(wording) is some(allowed) {
-      @expect_mark(message.at("params").at("mark"), wording, allowed)
-    }
+    @expect_best(message.at("params").at("mark"), wording, [])
+  }
+
+  for wording in marks {
+    message = json.parse(
+      lines.first_where(line => line.contains(wording.alias())) else panic("a mark is missing")
+    )
+    expect message.at("method").text() == "marked"
+    expect message.at("params").at("question").text() == wording.alias()
+    @expect_mark(message.at("params").at("mark"), wording)
   }
 }

@@ -252,6 +252,8 @@ fn responses_in_batches(seed: u64, batch_size: Size) -> List<Text> {
       mark("ayer compre un auto"),
       mark("ayer compré un coche"),
       define("bus", "un autobús"),
+      revise("ayer compré un (auto|coche)", 1),
+      revise("ayer compré un coche", 2),
       call("mark", json.object().text("exercise", "bus").text("answer", "un camión")),
       call("questions", json.object()),
       rule(earlier, true),
@@ -1002,6 +1004,12 @@ fn perform(action: Action, ids: Map<Text, Text>) -> (User, Text)? {
     :rule(user, wording, accept) => (user, rule(id_of(wording, ids), accept))
     :respond(user, wording, accept) =>
       (user, respond(id_of(wording, ids), "result", "\{\"accept\":{accept}}"))
+    :revise(user, revision) => {
+      shown = json.parse(send(revision.exercise.tutor.name, show(revision.exercise.name)))
+      replaces = shown.at("result").at("revision").int() - Int(revision.is_stale)
+      pattern = revision.sentences.map(sentence => sentence.text()).join("|")
+      (user, revise(pattern, replaces, revision.preview, revision.exercise.name))
+    }
     :attend(user) => (user, attend)
     :list(user, after) => {
       cursor = if after is some(wording) { ids.get(wording.alias()) else "" } else { "" }
@@ -1035,7 +1043,7 @@ fn reconnect(user: User) {
   connect(user.name, user.name)
 }
 
-test "in any history of answers, rulings and restarts, the server agrees with a plain model" (
+test "in any history of answers, rulings, revisions and restarts, the server agrees with a plain model" (
   seed: u64,
 ) {
   set_time_limit(120s)
