@@ -1,8 +1,8 @@
 #!/usr/bin/env python3
-"""Runs the built server on data that the first version of the marker saved.
+"""Runs the built server on data that earlier versions of the marker saved.
 
-The archive is that version's data folder, without its empty file state.room. It has these exercises
-and questions, and the scores that it gave:
+Each archive is a version's data folder, without its empty file state.room. The first version's has
+these exercises and questions, and the scores that it gave:
 
     friend  je vois (l'|un) ami
     price   cuesta 5 €
@@ -22,7 +22,13 @@ and questions, and the scores that it gave:
               hace 5 grados fuera   open       75
               hace 5 grados aquí    accepted  100
               hace 5 grados aqui    rejected   95
+
+The last version without revisions saved just this:
+
+    car     {ayer} compré un (coche|carro) rojo
+              ayer compré un auto rojo   open   80
 """
+import shutil
 import tarfile
 from pathlib import Path
 
@@ -84,14 +90,56 @@ def corrections_have_their_minus():
     assert mark["nearest"] == ["cuesta", "5€", "al", "mes"]
 
 
-def main():
-    with tarfile.open(Path(__file__).parent / "fixtures" / "first_version.tar.xz") as archive:
+def old_marks_give_way_to_a_revision():
+    tutor, student = Client("tutor"), Client("student")
+    question = student.call("mark", exercise="cold", answer="hace 5 grados fuera")["question"]
+    report = tutor.call("revise", exercise="cold", pattern="hace -5 grados (fuera|dentro)", revision=1)
+    assert report == {"revision": 2, "settled": 0, "open": 1, "overruled": []}
+    tutor.call("rule", question=question, accept=False)
+    marks = [student.receive()["params"]["mark"]]
+    marks += student.mark("cold", ["hace 5 grados hoy", "hace 5 grados aquí"])
+    assert [(mark["score"], mark["revision"], apply_corrections(mark)) for mark in marks] == [
+        (75, 2, "hace -5 grados fuera"),
+        (75, 2, "hace 5 grados aquí"),
+        (100, 2, "hace 5 grados aquí"),
+    ]
+
+    # `define` would refuse this pattern, but it's the current one.
+    report = tutor.call("revise", exercise="friend", pattern="je vois (l'|un) ami", revision=1)
+    assert report == {"revision": 1, "settled": 0, "open": 0, "overruled": []}
+
+
+def saved_exercise_is_at_revision_1():
+    tutor = Client("tutor")
+    assert tutor.call("show", exercise="car")["revision"] == 1
+    assert [review["mark"]["revision"] for review in tutor.call("questions")] == [1]
+    pattern = "{ayer} compré un (coche|carro|auto) rojo"
+    report = tutor.call("revise", exercise="car", pattern=pattern, revision=1)
+    assert report == {"revision": 2, "settled": 1, "open": 0, "overruled": []}
+    assert scores("car", "ayer compré un auto rojo") == [100]
+
+
+def restore(name):
+    shutil.rmtree("data", ignore_errors=True)
+    with tarfile.open(Path(__file__).parent / "fixtures" / f"{name}.tar.xz") as archive:
         archive.extractall()
+
+
+def main():
+    restore("first_version")
     with running_server():
         patterns_still_mark()
         questions_still_decide()
         wordings_that_split_differently()
         corrections_have_their_minus()
+
+    restore("first_version")
+    with running_server():
+        old_marks_give_way_to_a_revision()
+
+    restore("before_revisions")
+    with running_server():
+        saved_exercise_is_at_revision_1()
 
 
 if __name__ == "__main__":
