@@ -174,6 +174,45 @@ def whole_class():
         assert {each["question"]: each["mark"]["score"] for each in late} == scores
 
 
+def largest_revision(start="ayer por la tarde yo compré con mi padre un", count=10_000):
+    """A revision marks every question again, while answers arrive for it and another exercise."""
+    tutor, student = Client("tutor"), Client("student")
+    tutor.call("define", exercise="revised", pattern=f"{start} coche")
+    tutor.call("define", exercise="beside", pattern="yo compré un coche")
+    wordings = [f"{start} {noun}" for n in range(count // 2) for noun in [f"auto{n}", f"taxi{n}"]]
+    ids = []
+    for at in range(0, count, 100):
+        ids += [mark["question"] for mark in student.mark("revised", wordings[at : at + 100])]
+
+    def revise(pattern, revision):
+        return tutor.call("revise", exercise="revised", pattern=pattern, revision=revision)
+
+    sender, sent, slowest = Client("tutor"), 0, 0
+    with ThreadPoolExecutor() as pool:
+        revising = pool.submit(revise, f"{start} (coche|auto1s|taxi1s)", 1)
+        while not revising.done():
+            sent += 1
+            began = time.monotonic()
+            marks = sender.mark("beside", ["yo compré un coche", f"yo compré un auto{sent}"])
+            assert [mark["status"] for mark in marks] == ["marked", "waiting"]
+            slowest = max(slowest, time.monotonic() - began)
+            sender.send(request("mark", exercise="revised", answer=f"{start} buga{sent}"))
+            reply = sender.receive()
+            assert "result" in reply or reply["error"]["code"] == 503, reply
+            time.sleep(0.01)
+    assert slowest < 2, slowest
+    report = revising.result()
+    assert report["settled"] == 2 and count - 2 <= report["open"] <= count - 2 + sent, report
+
+    revise("no lo sé", 2)
+    late = [student.receive()["params"] for _ in ids]
+    assert sorted(each["question"] for each in late) == sorted(ids)
+    assert {each["question"] for each in late if each["mark"]["revision"] == 2} == set(ids[2:4])
+    assert revise("no lo sé", 3)["open"] == 0
+    tutor.call("revise", exercise="beside", pattern="no lo sé", revision=1)
+    assert tutor.call("questions") == []
+
+
 def rulings_beside_a_backlog():
     """A ruling isn't slowed by the clients who are waiting on other questions."""
     tutor = Client("tutor")
@@ -218,8 +257,8 @@ def running_server():
 def main():
     with running_server():
         sizes = [largest_graph, most_alternatives, largest_reply, largest_wording]
-        loads = [rejections_among_many_accepted, whole_class, rulings_beside_a_backlog]
-        for check in sizes + loads + [longest_line]:
+        loads = [rejections_among_many_accepted, whole_class, largest_revision]
+        for check in sizes + loads + [rulings_beside_a_backlog, longest_line]:
             began = time.monotonic()
             check()
             print(f"{check.__name__}: {time.monotonic() - began:.2f} s")
