@@ -1,5 +1,4 @@
 // Gives an answer its mark. Nothing here depends on who sent it, or when.
-import json { Json }
 import ./corrections { Correction }
 import ./distance
 import ./graph { Graph }
@@ -18,8 +17,6 @@ pub data Mark {
   corrections: List<Correction>,
   nearest: List<Text>,
 }
-
-pub Mark is Json
 
 // Whether applying the corrections to the student's words gives `nearest`.
 pub spec fn Mark.leads_to_nearest(self) -> Bool {

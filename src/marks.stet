@@ -57,20 +57,60 @@ pub proof fn saved_questions_decide(saved: State, name: Text, answer: Text) {
   }
 }
 
+// If the sentence has a question, that's settled, or else open at this revision.
+pub spec fn State.has_no_ruling(self, name: Str, sentence: [Text], revision: Int) -> Bool {
+  question = @questions.unsettled(name, sentence) else return true
+  question.stage.is_open and question.revision >= revision
+}
+
+// However the exercise was revised, a wording with no ruling waits just if the current pattern
+// needs the tutor, and otherwise has that pattern's own mark, as it would in a new exercise.
+pub proof fn revisions_leave_no_trace(saved: State, name: Text, answer: Text) {
+  require saved.is_valid()
+
+  claim if saved.exercises.row(name) is some(exercise)
+      and Assessment.of(exercise.pattern, answer) is some(assessed) {
+    if saved.has_no_ruling(name, words.split(answer), exercise.revision) {
+      saved.mark_for(name, answer) == if assessed.needs_tutor { none } else { some(assessed.mark) }
+    }
+  }
+}
+
+// An accepted wording has full marks, whatever the pattern is now.
+pub proof fn accepted_wordings_keep_full_marks(saved: State, name: Text, answer: Text) {
+  require saved.is_valid()
+
+  claim if saved.exercises.row(name) is some(exercise)
+      and Assessment.of(exercise.pattern, answer) is not none
+      and saved.questions.row_for(name, words.split(answer)) is some(question)
+      and question.stage is :accepted
+      and question.mark.words == words.split(answer) {
+    saved.mark_for(name, answer)?.score == full_marks
+  }
+}
+
 // ## Identical answers get identical marks
 
-// Whether every exercise and ruling is still as it was, and any new question is about words that
-// needed one. `State.rules` requires it of each change.
+// Whether every ruling still stands, and no exercise has gone back a revision. For one that's still
+// at the same revision, its pattern and its rulings' marks are as they were, and any new or
+// reopened question is about words that needed one. `State.rules` requires it of each change.
 pub spec fn State.follows(self, earlier: State) -> Bool {
   keeps_exercises = every name: Text {
-    if earlier.exercises.row(name) is some(exercise) { @exercises.row(name) == exercise }
+    if earlier.exercises.row(name) is some(was) {
+      @exercises.row(name) is some(now)
+        and now.revision >= was.revision
+        and (if now.revision == was.revision { now.pattern == was.pattern })
+    }
   }
 
   asks_rightly = every wording: Wording {
-    if @questions.row(wording) is some(question) {
-      earlier.questions.row(wording)?.mark.words == question.mark.words
-        or (@exercises.row(wording.0) is some(exercise)
-          and assessment.goes_to_tutor(exercise.pattern, question.mark.words))
+    if @questions.row(wording) is some(question)
+        and not question.stage.is_settled
+        and @unrevised(earlier, wording.0) is some(exercise) {
+      (earlier.questions.row(wording) is some(was)
+          and not was.stage.is_settled
+          and was.mark.words == question.mark.words)
+        or assessment.goes_to_tutor(exercise.pattern, question.mark.words)
     }
   }
 
@@ -83,10 +123,22 @@ pub spec fn State.follows(self, earlier: State) -> Bool {
   }
 
   keeps_exercises and asks_rightly and no_new_old_marks and every wording: Wording {
-    if earlier.questions.row(wording) is some(question) and not question.stage.is_open {
-      @questions.row(wording) == question
+    if earlier.questions.row(wording) is some(was) and was.stage is :accepted | :rejected {
+      @questions.row(wording) is some(now)
+        and now.stage == was.stage
+        and (if was.stage is :accepted { now == was })
+        and (if @unrevised(earlier, wording.0) is some(exercise)
+            and not was.needs_new_mark(exercise.revision) {
+              now == was
+            })
     }
   }
+}
+
+// The exercise, if it's still at the revision that it was.
+spec fn State.unrevised(self, earlier: State, name: Text) -> Exercise? {
+  was = try earlier.exercises.row(name)
+  if @exercises.row(name)?.revision == was.revision { was } else { none }
 }
 
 // So it holds across any number of changes.
@@ -95,7 +147,8 @@ pub proof fn follows_is_transitive(first: State, second: State, third: State) {
   claim if second.follows(first) and third.follows(second) { third.follows(first) }
 }
 
-// Once an answer has a mark, any answer with the same words gets that mark, and never waits again.
+// Once an answer has a mark, any answer with the same words gets that mark, and doesn't wait,
+// until the exercise is revised.
 pub proof fn identical_answers_get_identical_marks(
   earlier: State,
   later: State,
@@ -106,7 +159,7 @@ pub proof fn identical_answers_get_identical_marks(
   require later.follows(earlier), words.split(first) == words.split(second)
 
   claim if earlier.mark_for(name, first) is some(given)
-      and earlier.exercises.row(name) is some(exercise)
+      and later.unrevised(earlier, name) is some(exercise)
       and Assessment.of(exercise.pattern, second) returns _ {
     later.mark_for(name, second) == given
   }

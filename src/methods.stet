@@ -36,7 +36,7 @@ spec fn Progress.reports(self, expected: Mark?, revision: Int) -> Bool {
       and json.spells(sent.text(), MarkResult.marked(SentMark(given, revision)))
     :needs_question(_) | :has_outdated_question(_, _) => expected is none
     :has_question(question) => match views.mark_result(question) {
-      :marked(sent) => expected == sent.mark.value and sent.revision == revision
+      :marked(sent) => expected is some(given) and sent == SentMark(given, revision)
       :waiting(ticket) => expected is none and ticket.question == question.id
     }
   }
@@ -101,6 +101,9 @@ fn dispatch(edit session: Session, message: rpc.Message) -> Progress {
   claim before Questions.open_for(_, asker, _, _) { (old session).is_tutor(asker) }
   claim before Questions.unanswered_count(_, asker) { (old session).is_tutor(asker) }
   claim before Questions.for_tutor(_, asker, _) { (old session).is_tutor(asker) }
+
+  // So are patterns shown and revised.
+  claim before State.own_exercise(_, asker, _) { (old session).is_tutor(asker) }
 
   // Only marking looks one up without asking whose it is.
   claim never uses Questions.with_id
@@ -170,11 +173,11 @@ fn mark(sender: Str, params: MarkParams) -> Progress {
       and result.reports(saved.mark_for(params.exercise, params.answer), current.revision)
   }
 
-  // A wording that has a ruling never waits.
+  // A wording that has a ruling never waits, and none waits for an earlier revision's question.
   claim if succeeds and result is not :done(_) {
     last saved_state.Database<State>.state returned saved
-      and (saved.questions.unsettled(params.exercise, words.split(params.answer))?.stage.is_open
-        else true)
+      and saved.exercise(params.exercise) returns current
+      and saved.has_no_ruling(params.exercise, words.split(params.answer), current.revision)
   }
 
   // If it waits, that's for the question about its own wording.
@@ -237,19 +240,36 @@ fn marked(given: Mark, revision: Int) -> Progress {
 }
 
 fn mark_again(submission: Submission, known: Question) {
-  Submission { exercise, revision, assessment, .. } = submission
-  if known.stage.is_open {
-    return database.change(
-      rules.no_caller(),
-      (saved, _) => saved.catch_up(exercise, revision, assessment),
-    )
+  // What's saved for a rejected wording is the mark that was worked out for it.
+  claim before State.mark_again(_, saved, given) {
+    saved == submission and mark_since_revision returned given
   }
 
-  // Comparing every rejected wording with every accepted one could take a revision hours. So each
-  // gets its new mark here, when it's next sent.
-  accepted = database.state().questions.accepted_sentences(exercise, revision)
-  given = compute_nearer(assessment.mark, accepted)
-  database.change(rules.no_caller(), (saved, _) => saved.mark_again(submission, given))
+  Submission { exercise, revision, assessment, .. } = submission
+  if known.stage.is_open {
+    batch = [Frozen.of(assessment)]
+    database.change(rules.no_caller(), (saved, _) => saved.catch_up(exercise, revision, batch))
+  } else {
+    given = mark_since_revision(submission)
+    database.change(rules.no_caller(), (saved, _) => saved.mark_again(submission, given))
+  }
+}
+
+// Comparing every rejected wording with every accepted one could take a revision hours. So each
+// gets its new mark here, when it's next sent.
+fn mark_since_revision(submission: Submission) -> Mark {
+  // It's the pattern's mark, or a nearer one from the sentences accepted before this revision.
+  claim before Questions.accepted_sentences(_, name, limit) {
+    name == submission.exercise and limit == submission.revision
+  }
+
+  claim if succeeds {
+    last Questions.accepted_sentences returned sentences
+      and result == submission.assessment.mark.or_nearer(sentences)
+  }
+
+  accepted = database.state().questions.accepted_sentences(submission.exercise, submission.revision)
+  compute_nearer(submission.assessment.mark, accepted)
 }
 
 fn assess(pattern: Str, answer: Str) -> Assessment {

@@ -24,6 +24,10 @@ pub table Stage   | is_open: Bool | is_settled: Bool {
 
 pub fn Stage.depends_on_pattern(self) -> Bool { @is_open or self is :rejected }
 
+pub fn Stage.once_settled(self) -> Stage {
+  if self is :asked { :settled_asked } else { :settled_unasked }
+}
+
 // While a question is open, `mark` is what the pattern alone gives, and only the tutor sees it.
 pub data Question {
   id: Text,
@@ -219,11 +223,26 @@ pub fn Questions.accepted_sentences(
     }
   }
 
-  @rows
-    .all_with_key(it => it.accepted_by_exercise, exercise)
-    .values()
-    .filter(question => before_revision.map(limit => question.revision < limit) else true)
-    .map(question => question.mark.words)
+  accepted = @rows.all_with_key(it => it.accepted_by_exercise, exercise).values()
+  prove every question in accepted {
+    any wording: Wording {
+      wording.0 == exercise and @row(wording) == question and question.stage is :accepted
+    }
+  }
+
+  prove every wording: Wording {
+    if wording.0 == exercise and @row(wording) is some(question) and question.stage is :accepted {
+      accepted.has(question)
+    }
+  }
+
+  accepted.filter_map(question => {
+    if before_revision is some(limit) and question.revision >= limit {
+      none
+    } else {
+      question.mark.words
+    }
+  })
 }
 
 pub fn Questions.has_unasked(self, tutor: Str) -> Bool {
@@ -291,7 +310,7 @@ pub fn Questions.refer(
     new.tutor == referral.tutor
       and new.mark == referral.mark
       and new.revision == referral.revision
-      and new.id == (earlier?.id else new_id)
+      and (new.id, new.tutor) == (earlier?.id else new_id, earlier?.tutor else referral.tutor)
       and new.stage == (if earlier?.stage == :settled_asked { Stage.asked } else { :unasked })
       and not new.has_old_mark
   }
@@ -305,6 +324,10 @@ pub fn Questions.refer(
   wording = referral.wording()
   existing = @rows.get(wording)
   if existing is some(found) and not found.stage.is_settled { return found }
+  if existing is some(found) and found.tutor != referral.tutor {
+    panic("an exercise keeps its tutor")
+  }
+
   if @open_count(referral.sender, referral.tutor) >= quota { return none }
 
   question = Question {
@@ -442,20 +465,55 @@ pub fn Questions.catch_up(
   revision: Int,
   needs_tutor: Bool,
 ) {
+  // Only that question changes, and only if it's behind.
+  claim every other: Wording {
+    if (old self).row(other) is some(was) and other == wording and was.is_behind(revision) {
+      @row(other) is some(now)
+        and now == Question { ..was, stage: now.stage, mark, revision, has_old_mark: false }
+        and if needs_tutor {
+          now.stage == was.stage
+        } else {
+          now.stage.is_settled and (now.stage is :settled_asked) == (was.stage is :asked)
+        }
+    } else {
+      @row(other) == (old self).row(other)
+    }
+  }
+
+  // If it's settled, that's counted for those who wait.
+  claim if (old self).row(wording) is some(was) and was.is_behind(revision) and not needs_tutor {
+    @ruling_count == old @ruling_count + 1 and @ruled_ids.row(old @ruling_count) == was.id
+  }
+
   question = @rows.get(wording) else panic("a question is never removed")
   if not question.is_behind(revision) { return }
-  settled: Stage = if question.stage is :asked { :settled_asked } else { :settled_unasked }
-  stage = if needs_tutor { question.stage } else { settled }
+  stage = if needs_tutor { question.stage } else { question.stage.once_settled() }
   @rows.put(wording, Question { ..question, stage, mark, revision, has_old_mark: false })
   if not needs_tutor { @tell_those_waiting(question.id) }
 }
 
 // Saves a rejected wording's mark for the referral's revision, unless it has one already.
 pub fn Questions.mark_again(edit self, referral: Referral, given: Mark) {
+  // Nothing else changes. The mark is the pattern's, or leads to an accepted sentence.
+  claim every other: Wording {
+    if (old self).row(other) is some(was)
+        and other == referral.wording()
+        and was.stage is :rejected
+        and was.revision < referral.revision {
+      @row(other)
+          == Question { ..was, mark: given, revision: referral.revision, has_old_mark: false }
+        and given.words == was.mark.words
+        and (old self).may_replace(referral.exercise, referral.mark, given)
+    } else {
+      @row(other) == (old self).row(other)
+    }
+  }
+
   wording = referral.wording()
   question = @rows.get(wording) else panic("a question is never removed")
   if question.stage is not :rejected or question.revision >= referral.revision { return }
-  if not @may_replace(referral.exercise, referral.mark, given) {
+  if given.words != question.mark.words
+      or not @may_replace(referral.exercise, referral.mark, given) {
     panic("a rejected wording's mark has to lead from its words to an accepted sentence")
   }
 
@@ -494,8 +552,9 @@ spec fn is_newly_ruled(before: Questions, after: Questions, wording: Wording) ->
   }
 
   was.stage.is_open
-    and not now.stage.is_open
+    and now.stage is :accepted | :rejected
     and now.has_old_mark == (was.has_old_mark and now.mark == was.mark)
     and (now.id, now.tutor, now.mark.words) == (was.id, was.tutor, was.mark.words)
+    and now.revision == was.revision
     and (now.mark == was.mark or (now.mark.leads_to_nearest() and is_accepted))
 }

@@ -12,6 +12,14 @@ data ReviseParams is Json {
 }
 
 fn revise(tutor: Str, params: ReviseParams) -> Outcome {
+  // A preview never makes the revision, and nor does a pattern that `define` would refuse.
+  claim before State.revise(_, draft) {
+    not params.preview
+      and (draft.tutor, draft.exercise, draft.replaces) == (tutor, params.exercise, params.revision)
+      and draft.pattern == params.pattern
+      and intake.check_new_pattern(params.pattern) returned _
+  }
+
   ReviseParams { exercise, pattern, revision, preview } = params
   var draft = Draft { tutor, exercise, pattern, replaces: revision }
   loop {
@@ -64,9 +72,10 @@ fn finish_revision(edit draft: Draft) {
       if question.is_behind(revision) { batch.push(assess_once(edit draft, question)) }
     }
 
-    database.change(rules.no_caller(), (saved, _) => {
-      for assessed in batch { saved.catch_up(draft.exercise, revision, assessed) }
-    })
+    database.change(
+      rules.no_caller(),
+      (saved, _) => saved.catch_up(draft.exercise, revision, batch),
+    )
   }
 
   database.change(rules.no_caller(), (saved, _) => saved.finish_revision(draft.exercise, revision))
@@ -80,6 +89,10 @@ fn resume_revision(name: Str, state: State) {
 
 // Returns a state in which none of the tutor's questions is behind.
 fn caught_up_state(tutor: Str) -> Frozen<State> {
+  claim if succeeds {
+    last saved_state.Database<State>.state returned latest and identical(latest, result)
+  }
+
   loop {
     state = database.state()
     [name, ..] = state.catching_up(tutor) else return state

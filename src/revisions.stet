@@ -58,6 +58,21 @@ pub fn State.report_on(self, draft: Draft) -> Report fails Refusal {
 
 // Returns false if the exercise has that pattern already.
 pub fn State.revise(edit self, draft: Draft) -> Bool fails Refusal {
+  claim if (old self).is_valid() { @is_valid() }
+
+  // Only the exercise's own tutor revises it, and only from the revision that they named.
+  claim every name: Text {
+    if succeeds and result and name == draft.exercise {
+      (old @exercises).row(name) is some(was)
+        and (was.tutor, was.revision) == (draft.tutor, draft.replaces)
+        and @exercises.row(name) is some(now)
+        and now.pattern == draft.pattern
+        and now.revision == was.revision + 1
+    } else {
+      @exercises.row(name) == (old @exercises).row(name)
+    }
+  }
+
   if not @is_changed_by(draft) { return false }
   current = @exercise(draft.exercise)
   if current.is_catching_up { fail questions.revised_meanwhile() }
@@ -71,13 +86,36 @@ pub fn State.revise(edit self, draft: Draft) -> Bool fails Refusal {
   true
 }
 
-// Brings the question about the assessed words up to that revision, if it's still behind.
-pub fn State.catch_up(edit self, name: Text, revision: Int, assessed: Assessment) {
+// Brings the questions about the assessed words up to that revision, if they're still behind.
+pub fn State.catch_up(edit self, name: Text, revision: Int, batch: [Frozen<Assessment>]) {
+  claim if (old self).is_valid() { @is_valid() }
+  claim @follows(old self)
+  claim every wording: Wording {
+    is_at_most_caught_up((old self).questions.row(wording), @questions.row(wording), revision)
+  }
+
   current = @exercises.get(name) else panic("an exercise is never removed")
   if current.revision != revision { return }
-  if current.pattern != assessed.pattern { panic("the words were assessed for another revision") }
-  wording = (name, assessed.mark.words.join(" "))
-  @questions.catch_up(wording, assessed.mark, revision, assessed.needs_tutor)
+  for assessed in batch {
+    invariant if (old self).is_valid() { @is_valid() }
+    invariant @follows(old self)
+    invariant every wording: Wording {
+      is_at_most_caught_up((old self).questions.row(wording), @questions.row(wording), revision)
+    }
+
+    if current.pattern != assessed.pattern { panic("the words were assessed for another revision") }
+    wording = (name, assessed.mark.words.join(" "))
+    @questions.catch_up(wording, assessed.mark, revision, assessed.needs_tutor)
+  }
+}
+
+spec fn is_at_most_caught_up(earlier: Question?, later: Question?, revision: Int) -> Bool {
+  later == earlier
+    or (earlier is some(was)
+      and was.is_behind(revision)
+      and later is some(now)
+      and (now.id, now.tutor, now.revision) == (was.id, was.tutor, revision)
+      and (now.stage == was.stage or now.stage == was.stage.once_settled()))
 }
 
 // Records that none of the exercise's questions is behind that revision.

@@ -92,14 +92,20 @@ pub spec fn State.is_valid(self) -> Bool {
   }
 }
 
-// It belongs to its exercise's tutor. Its mark is about its own wording, and the corrections give
-// a sentence that's allowed in that exercise.
+// It belongs to its exercise's tutor, and its mark is about its own wording. Unless that mark is
+// for an earlier revision, the corrections give a sentence that's allowed in that exercise.
 spec fn State.is_valid_question(self, wording: Wording, question: Question) -> Bool {
-  @exercises.contents().get(wording.0)?.tutor == question.tutor
+  @exercises.contents().get(wording.0) is some(exercise)
+    and exercise.tutor == question.tutor
+    and question.revision <= exercise.revision
     and question.mark.words.join(" ") == wording.1
     and not question.has_old_mark
     and question.mark.leads_to_nearest()
-    and @allows(wording.0, question.mark.nearest)
+    and (if question.stage is :accepted { question.mark.nearest == question.mark.words })
+    and (if question.stage.is_open and question.revision == exercise.revision {
+      assessment.goes_to_tutor(exercise.pattern, question.mark.words)
+    })
+    and (if question.revision == exercise.revision { @allows(wording.0, question.mark.nearest) })
 }
 
 pub proof fn new_state_is_valid() { claim State {}.is_valid() }
@@ -181,6 +187,8 @@ pub fn State.refer(edit self, submission: Submission, new_id: Str) -> Question? 
 }
 
 pub fn State.mark_again(edit self, submission: Submission, given: Mark) fails Refusal {
+  claim if (old self).is_valid() { @is_valid() }
+
   if @is_revised_since(submission) { fail questions.revised_meanwhile() }
   @questions.mark_again(@referral_for(submission), given)
 }

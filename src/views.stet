@@ -1,15 +1,25 @@
 // What clients are told about marks and questions.
-import format { Flat }
 import json { Json }
-import ./marking { Mark }
+import ./corrections { Correction }
+import ./marking { Mark, Score }
 import ./questions { Question, Wording }
 import ./state { State }
 
 // A mark, with the revision of the exercise that it's for.
-pub data SentMark { mark: Flat<Mark>, revision: Int }
+pub data SentMark {
+  score: Score,
+  words: List<Text>,
+  corrections: List<Correction>,
+  nearest: List<Text>,
+  revision: Int,
+}
 
 pub fn SentMark.new(mark: Mark, revision: Int) -> SentMark {
-  SentMark { mark: Flat(mark), revision }
+  claim (result.score, result.corrections) == (mark.score, mark.corrections)
+  claim (result.words, result.nearest, result.revision) == (mark.words, mark.nearest, revision)
+
+  Mark { score, words, corrections, nearest } = mark
+  SentMark { score, words, corrections, nearest, revision }
 }
 
 pub data Ticket { question: Text }

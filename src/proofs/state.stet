@@ -1,7 +1,8 @@
 // Why each change keeps the state valid.
 part of state
 
-// What's allowed stays allowed, so only a question that's new or has a new mark needs looking at.
+// Within a revision, what's allowed stays allowed, so only a question that's new or has a new mark
+// needs looking at.
 proof fn stays_valid(before: State, after: State) {
   require every name: Text {
     if before.exercises.row(name) is some(exercise) { after.exercises.row(name) == exercise }
@@ -18,6 +19,9 @@ proof fn stays_valid(before: State, after: State) {
       (before.questions.row(wording) is some(was)
           and was.tutor == now.tutor
           and was.mark == now.mark
+          and was.revision == now.revision
+          and was.stage.is_open == now.stage.is_open
+          and (was.stage is :accepted) == (now.stage is :accepted)
           and was.has_old_mark == now.has_old_mark)
         or after.is_valid_question(wording, now)
     }
