@@ -46,6 +46,8 @@ All three kinds of bracket can nest and can hold alternatives. A movable phrase 
 | `sign_in` | anyone, on the first line | `role` (`"student"` or `"tutor"`), `token` | `true` |
 | `mark` | students and tutors | `exercise`, `answer` | A mark with `"status":"marked"`, or `{"status":"waiting","question":ID}` |
 | `define` | tutors | `exercise`, `pattern`, optional `prompt` | `true` |
+| `show` | the exercise's tutor | `exercise` | Its `prompt`, `pattern` and `revision`, which counts from 1 |
+| `revise` | the exercise's tutor | `exercise`, the new `pattern`, the `revision` that it replaces, optional `preview` | See Revisions, below |
 | `attend` | tutors | none | `{"unanswered":N}`, and this connection then gets the tutor's callbacks |
 | `questions` | tutors | optional `after`, a question's id | The next 100 open questions, each like the params of `review` |
 | `rule` | tutors | `question`, `accept` | `true` |
@@ -61,17 +63,17 @@ The server sends these by itself:
 
 A callback is never repeated, even if its connection broke. So when `attend` reports unanswered questions, fetch them with `questions`. A student who disconnects while waiting sends the same answer again.
 
-Besides JSON-RPC's own errors there are 401 (not signed in), 403 (tutors only), 404 (no such exercise or question), 409 (contradicts an earlier call), 429 (over a quota) and 503 (send it again, which is always safe). NOTES.md has the limits.
+Besides JSON-RPC's own errors there are 401 (not signed in), 403 (tutors only, or another tutor's exercise), 404 (no such exercise or question), 409 (contradicts an earlier call), 429 (over a quota) and 503 (send it again, which is always safe). NOTES.md has the limits.
 
 ## Marks
 
 ```json
 {"score":95,"words":["ayer","compre","un","carro"],
  "corrections":[{"labels":["missing_accent"],"remove":1,"insert":{"word":"compré","before":1}}],
- "nearest":["ayer","compré","un","carro"]}
+ "nearest":["ayer","compré","un","carro"],"revision":1}
 ```
 
-A correction has a `remove`, an `insert` or both. Every position is an index into `words`, as the student wrote them, and words inserted at one position go in the order listed. Applying them all gives `nearest`.
+A correction has a `remove`, an `insert` or both. Every position is an index into `words`, as the student wrote them, and words inserted at one position go in the order listed. Applying them all gives `nearest`. A mark's `revision` is the exercise's when it was given, so a client can tell which answers to send again.
 
 | Label | Costs, in words |
 |-|-|
@@ -85,23 +87,39 @@ A correction has a `remove`, an `insert` or both. Every position is an index int
 
 The nearest sentence is the one whose corrections cost least. The score is the percentage that's left of the words in the longer of the two sentences, rounded down.
 
+## Revisions
+
+`revise` replaces an exercise's pattern with any that `define` would take, and returns a report:
+
+```json
+{"revision":2,"settled":2,"open":1,"overruled":["ayer compré un auto rojo"]}
+```
+
+- `settled` counts the open questions that the new pattern wouldn't have raised. Whoever is waiting on one gets `marked`. Settling isn't accepting, so a later revision may lead to the question being reopened.
+- `open` counts the exercise's other open questions, which now have the new pattern's marks.
+- `overruled` has the first 100 rejected wordings that the new pattern allows, oldest question first. They get full marks for as long as it does. Accepted wordings always do.
+
+Sending the current pattern, letter for letter, changes nothing and reports the current revision. Otherwise a `revision` that isn't current gets 409. With `"preview":true`, the result or error is the same, but nothing changes. An answer or a ruling that arrives during a revision may get 503.
+
 ## What's proved
 
-**Marks** (src/marks.stet, and `mark` in src/methods.stet). Once the pattern has been parsed and the answer split into words:
+**Marks** (src/marks.stet, and `mark` in src/methods.stet). Once the exercise's current pattern has been parsed and the answer split into words:
 - A sentence that the pattern allows gets full marks and no corrections, and never waits. No other gets full marks, unless the tutor accepted it for that exercise.
-- A mark is about the student's own sentence. Applying its corrections, as described above, gives a sentence of the pattern or one that was accepted for that exercise. That holds for a rejected wording too, and for every mark that's saved.
-- Once an answer has a mark, any answer to that exercise with the same words gets the same mark, whoever sends it and whatever is saved meanwhile, within one version of the marker.
-- A rejected wording's mark is the best of those against the pattern and against each wording that was accepted when the rejection began. That includes the wordings that a quick estimate skips. For a question that an earlier version saved, its saved mark stands for the pattern's.
+- A mark is about the student's own sentence. Applying its corrections, as described above, gives a sentence of the pattern or one that was accepted for that exercise. That holds for a rejected wording too, and for every saved mark of the current revision. A result's `revision` is the current one.
+- Once an answer has a mark, any answer to that exercise with the same words gets the same mark, whoever sends it and whatever is saved meanwhile, within one revision and one version of the marker.
+- However the exercise was revised, a wording with no ruling waits just if the current pattern needs the tutor, and otherwise gets that pattern's own mark. A wording with a ruling never waits, and an accepted one gets full marks.
+- A rejected wording's mark is the best of those against the pattern and against each wording that was accepted when the rejection began. After a revision, it's the best against the new pattern and each wording that was accepted at an earlier revision. That includes the wordings that a quick estimate skips. For a question that an earlier version saved, its saved mark stands for the pattern's.
 - Two words whose digits differ are compared as a `wrong_word` (src/labels.stet).
-- A saved question decides whether an answer with the same words waits, and its score, unless the pattern allows them. That holds for an earlier version's questions too.
+- A saved question decides whether an answer with the same words waits, and its score, unless the pattern allows them, or the question is settled or needs a new revision's mark. That holds for an earlier version's questions too.
 
 That every sentence of a pattern fits within an answer's limits is only tested. A mark that needs no ruling isn't saved, so a later version that splits or compares words differently would change it.
 
 These stop at what `mark` returns for one call. Reading the call, putting its result in the batch's reply, replying after a new question is saved, and sending a late mark are only tested.
 
 **Saved data** (src/state.stet and src/questions.stet):
-- An exercise never changes. Nor does a ruling, or the mark that's saved with it.
-- A wording has at most one question, which belongs to its exercise's tutor and is never removed. It's handed out for a callback at most once, and only for that tutor. Delivering the callback is only tested.
+- An exercise's tutor and prompt never change, and its pattern only does with a higher revision. `revise` only makes one for the exercise's own tutor, from the revision that they named, with a pattern that passed `define`'s check, and never in a preview.
+- A ruling never changes. Nor does the mark that's saved with it, except that a rejected wording's is replaced at most once in each revision.
+- A wording has at most one question, which keeps its id, belongs to its exercise's tutor and is never removed. It's handed out for a callback at most once, even if it's settled and reopened, and only for that tutor. Delivering the callback is only tested.
 
 **Other tutors' questions** (src/privacy.stet, and `dispatch` in src/methods.stet):
 - Questions are only listed, counted or ruled on in the name of the connection's tutor, and one tutor's ruling can't change another's question.
@@ -114,15 +132,16 @@ The proofs take the library's store on trust, and suppose that the data began em
 
 **Checked on every call.** The checks are proved to be right. If one failed, the connection would end, and that mark would be neither sent nor saved.
 - The corrections that the search proposes give an allowed sentence, and each has the labels for what it does, as the two words compare. The search itself is only tested.
-- As a rejected wording's mark is saved, it's the one that the question had, or leads from the same words to an accepted sentence.
-- As a question is saved or looked up, its exercise has the pattern that the answer was marked against.
+- As a rejected wording's mark is saved, it's the one that the question had or the new pattern gives, or leads from the same words to an accepted sentence.
+- As a question is saved or looked up, its exercise has the revision and pattern that the answer was marked against.
 
 **Only tested:** everything else. That includes:
 - parsing patterns, and that no sentence is nearer, both against a slow model that lists every sentence. The drawn patterns have every kind of bracket, bare `|`, any placing of `_`, capitals, punctuation and apostrophes
 - which patterns `define` refuses, splitting words (with their signs and minuses), which other label two words get, the scores, and which near misses go to the tutor
-- that the first version's data still opens and marks answers, and that its marks' corrections are sent with their minus (test/old_data.py)
-- the replies, callbacks and late marks in drawn histories of answers, rulings and restarts, against a plain model (src/histories.tests)
+- a revision's report, that it reaches every open question, even after a crash or a disk fault, and that none is listed or called back with an earlier revision's mark
+- that earlier versions' data still opens, marks answers and can be revised, and that the first version's corrections are sent with their minus (test/old_data.py)
+- the replies, callbacks and late marks in drawn histories of answers, rulings, revisions and restarts, against a plain model (src/histories.tests)
 - that a tutor is sent the same lines in such a history, apart from ids, with and without another tutor's questions
 - that calls get the same responses however they're divided into batches
-- sign-in, the protocol and the delivery of callbacks and late marks, with simulated races, crashes and disk faults
-- the largest inputs, 30 clients who each send 1,000 answers at once, and that rulings stay quick as questions and accepted wordings pile up (test/largest.py)
+- sign-in, the protocol, revisions and the delivery of callbacks and late marks, with simulated races, crashes and disk faults
+- the largest inputs, 30 clients who each send 1,000 answers at once, that rulings stay quick as questions and accepted wordings pile up, and that other exercises' marks do while one with 10,000 questions is revised (test/largest.py, and slow/longest_revision.py for the longest wordings)
