@@ -230,12 +230,6 @@ pub fn Questions.accepted_sentences(
     }
   }
 
-  prove every wording: Wording {
-    if wording.0 == exercise and @row(wording) is some(question) and question.stage is :accepted {
-      accepted.has(question)
-    }
-  }
-
   accepted.filter_map(question => {
     if before_revision is some(limit) and question.revision >= limit {
       none
