@@ -1,19 +1,21 @@
 # Notes
 
 ## Open questions
-- **Should `revise` refuse the current pattern, if it's a saved one that `define` would now refuse?** Here it doesn't. It refuses what `define` does, but sending the current pattern reports the current revision. The second rule is the more exact, so it wins. Nothing changes either way.
+- **May a withdrawal raise the exercise's revision?** Here it does. It changes marks, and rule 4 says that they don't change within a revision. So it makes a revision with the same pattern, and a `revise` that names the one before gets 409.
+- **Should `withdraw` reach an acceptance that an earlier version split into other words,** such as "cuesta 5€ al año"? Here it doesn't, since the wording is read as an answer is, and as an answer it has no ruling. That acceptance gives nobody full marks, but a rejected wording may still be corrected toward it.
 
 ## Rules that must always hold
 1. Any sentence that the current pattern allows gets full marks.
-2. No other answer gets full marks, unless the tutor accepted it.
-3. Applying the listed corrections always produces an allowed sentence: one that the mark's own revision allows, or one that the tutor accepted for that exercise.
+2. No other answer gets full marks, unless the tutor accepted it and hasn't withdrawn it.
+3. Applying the listed corrections always produces an allowed sentence: one that the mark's own revision allows, or one that the tutor accepted for that exercise, and hadn't withdrawn by that revision.
 4. Identical answers get identical marks, whoever sends them, and whenever, within one revision of the exercise and one version of the marker.
 5. The tutor is asked once about a wording, however many calls are waiting on it, and however revisions follow each other.
 6. An answer that waits for the tutor holds up no other mark. Its student has an open question or is sent a mark, however revisions follow each other.
-7. Only an exercise's own tutor sees or revises its pattern, and sees its questions or rules on them. Apart from the results of answers sent to that exercise, nothing that another tutor is sent depends on them.
+7. Only an exercise's own tutor sees or revises its pattern, and sees its questions, rules on them or withdraws an acceptance. Apart from the results of answers sent to that exercise, nothing that another tutor is sent depends on them.
 8. After a revision, a wording with no ruling gets the result that it would get if the exercise had been defined with the new pattern, apart from ids and revision numbers.
-9. Rulings are final, and a wording that has one never waits again.
+9. Rulings are final, except that an acceptance can be withdrawn. A wording that has had a ruling never waits again, and the tutor isn't asked about it again.
 10. A revision is saved whole or not at all, and holds up no other exercise's marks. An answer or a ruling that arrives during one counts as wholly before it or wholly after it, or gets 503.
+11. Once `withdraw` has returned `true`, that wording gets full marks only while the pattern allows it, even after a crash. Every other accepted wording keeps its full marks, in that exercise and in others.
 
 ## Other rules
 - A wording is a whole sentence in one exercise. So two sentences that use the same new word are two questions.
@@ -24,6 +26,9 @@
 - A revision takes effect at once, and its open questions are then brought up to it, 100 at a time. Until that's done, a ruling on one that's behind gets 503, and the tutor's callbacks, `questions`, `attend` and `revise` wait. After a crash or a disk fault, the server finishes it unasked. So a `revise` that got 503 may have taken effect, and its repeat then reports none settled.
 - If a question is settled and reopened before a busy connection has been told, that connection goes on waiting for it.
 - A `revise` whose `revision` isn't current gets 409, even if its pattern is bad too. Sending the current pattern still lists the rejected wordings that it allows.
+- Sending `revise` the current pattern reports the current revision, even if it's a saved one that `define` would now refuse.
+- A withdrawal is a revision that keeps the pattern, so all that's said here of revisions holds for it. It takes as long, and one that got 503 may have taken effect. A `withdraw` that changes nothing makes no revision.
+- A withdrawn wording counts as one that was rejected at that moment. A student who already has its mark isn't sent another. A busy connection that hadn't yet been told of the acceptance is sent the wording's current mark instead.
 - Capitals don't count, and nor does punctuation, apart from a minus. So a German noun without its capital loses nothing, and "boys" passes for "boys'".
 - "€-5" doesn't get full marks for `€ -5`. A minus directly after a sign doesn't belong to its number, as in "5€-10€", so there the spacing of a sign counts.
 - A tutor may answer any exercise. Like a student, they then learn that wording's mark if it has been ruled on, or else its question's id, which shows when someone first sent it.
@@ -33,7 +38,7 @@
 - A new version marks saved exercises in its own way. Until a revision, saved questions and their marks aren't rewritten, and each still decides the result of an answer with the same words, unless the pattern now allows them. A wording that now splits differently may be asked about once more, and is compared with rejected wordings and revised patterns as it was saved.
 - If the first version saved a mark whose corrections leave out a minus, a student gets the saved score, with corrections toward the pattern as it's read now, which may not add up to that score. The tutor still sees the saved mark in an open question.
 - An accepted wording gets full marks, and doesn't make its words familiar in other sentences.
-- A rejected wording gets full marks while the pattern allows it. Otherwise it gets its best mark against the current pattern and the wordings that were accepted before its rejection or the latest revision, whichever came later.
+- A rejected wording gets full marks while the pattern allows it. Otherwise it gets its best mark against the current pattern and the wordings that were accepted before its rejection or the latest revision, whichever came later, and haven't been withdrawn.
 - After a revision, the first answer with a rejected wording has its new mark worked out and saved. So it takes as long as a rejection, and gets 503 if the disk is full.
 - A wrong ending is judged by spelling alone. The words begin with the same two or more letters, which are over half of the shorter one, and neither has more than four after those. Digits, symbols, apostrophes and hyphens count as letters here, though not in an elision, and œ and ß count as two. So "carta" counts as a wrong ending of "carro", and "la" for "el" as a wrong word. README.md gives the rules for numbers and elisions.
 - A misplaced phrase costs one `misplaced_word` for each of its words.
