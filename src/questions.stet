@@ -13,6 +13,8 @@ const max_open_per_sender = 10_000
 pub type Wording = (Text, Text)
 
 // A question is settled by a revision that doesn't need it. That's no ruling, so it may reopen.
+// A withdrawn one counts as rejected. It keeps its acceptance's mark, which is out of date, until
+// `mark_again` gives it a new one and makes it :rejected.
 pub table Stage   | is_open: Bool | is_settled: Bool {
   unasked         | true          | false
   asked           | true          | false
@@ -20,9 +22,12 @@ pub table Stage   | is_open: Bool | is_settled: Bool {
   rejected        | false         | false
   settled_unasked | false         | true
   settled_asked   | false         | true
+  withdrawn       | false         | false
 }
 
-pub fn Stage.depends_on_pattern(self) -> Bool { @is_open or self is :rejected }
+pub fn Stage.counts_as_rejected(self) -> Bool { self is :rejected | :withdrawn }
+
+pub fn Stage.depends_on_pattern(self) -> Bool { @is_open or @counts_as_rejected() }
 
 pub fn Stage.once_settled(self) -> Stage {
   if self is :asked { :settled_asked } else { :settled_unasked }
@@ -37,7 +42,7 @@ pub data Question {
   stage: Stage,
   has_old_mark: Bool = true,  // from the first version, which dropped a number's minus
   revision: Int = 1,          // the exercise's, when `mark` was worked out
-} where stage.is_settled or (mark.score == marking.full_marks) == (stage is :accepted)
+} where stage.is_settled or (mark.score == marking.full_marks) == (stage is :accepted | :withdrawn)
 
 // Whether it's open, and hasn't yet been brought up to the exercise's current revision.
 pub fn Question.is_behind(self, current: Int) -> Bool { @stage.is_open and @revision < current }
@@ -102,8 +107,9 @@ fn is_forward(earlier: Question?, later: Question?) -> Bool {
     :asked => now.stage is not (:unasked | :settled_unasked)
     :settled_unasked => now == was or now.stage is :unasked
     :settled_asked => now == was or now.stage is :asked
-    :accepted => now == was
-    :rejected => now == was or (now.stage is :rejected and now.revision > was.revision)
+    :accepted =>
+      now == was or (now.stage is :withdrawn and now == Question { ..was, stage: :withdrawn })
+    :rejected | :withdrawn => now == was or (now.stage is :rejected and now.revision > was.revision)
   }
 }
 
@@ -432,13 +438,14 @@ pub fn Questions.rule(edit self, tutor: Str, id: Str, ruling: Ruling) fails Refu
     :reject(given, _) => (Stage.rejected, given)
   }
 
-  if question.stage == stage { return }
+  if question.stage == stage or (question.stage is :withdrawn and stage is :rejected) { return }
   if question.stage.is_settled {
     fail Refusal(:conflict, "a revision has settled that question")
   }
 
   if not question.stage.is_open {
-    fail Refusal(:conflict, "that wording is already {question.stage.name}")
+    earlier = if question.stage.counts_as_rejected() { "rejected" } else { "accepted" }
+    fail Refusal(:conflict, "that wording is already {earlier}")
   }
 
   if ruling is :reject(_, revision) and revision != question.revision { fail revised_meanwhile() }
@@ -449,6 +456,23 @@ pub fn Questions.rule(edit self, tutor: Str, id: Str, ruling: Ruling) fails Refu
   has_old_mark = question.has_old_mark and mark == question.mark
   @rows.put(wording, Question { ..question, stage, mark, has_old_mark })
   @tell_those_waiting(id)
+}
+
+// Returns false if it's rejected or withdrawn already, so a call can be sent again.
+pub fn Questions.can_withdraw(self, wording: Wording) -> Bool fails Refusal {
+  if @rows.get(wording)?.stage is some(stage) {
+    if stage is :accepted { return true }
+    if stage.counts_as_rejected() { return false }
+  }
+
+  fail Refusal(:conflict, "that wording has no ruling")
+}
+
+// Nobody is told, since the acceptance has been counted for those who were waiting.
+pub fn Questions.withdraw(edit self, wording: Wording) fails Refusal {
+  if not @can_withdraw(wording) { return }
+  question = @rows.get(wording) else panic("a question is never removed")
+  @rows.put(wording, Question { ..question, stage: :withdrawn })
 }
 
 // Gives a question that's behind a revision's mark, and settles it unless it still needs the tutor.
@@ -492,10 +516,15 @@ pub fn Questions.mark_again(edit self, referral: Referral, given: Mark) {
   claim every other: Wording {
     if (old self).row(other) is some(was)
         and other == referral.wording()
-        and was.stage is :rejected
+        and was.stage.counts_as_rejected()
         and was.revision < referral.revision {
-      @row(other)
-          == Question { ..was, mark: given, revision: referral.revision, has_old_mark: false }
+      @row(other) == Question {
+        ..was,
+        stage: :rejected,
+        mark: given,
+        revision: referral.revision,
+        has_old_mark: false,
+      }
         and given.words == was.mark.words
         and (old self).may_replace(referral.exercise, referral.mark, given)
     } else {
@@ -505,14 +534,20 @@ pub fn Questions.mark_again(edit self, referral: Referral, given: Mark) {
 
   wording = referral.wording()
   question = @rows.get(wording) else panic("a question is never removed")
-  if question.stage is not :rejected or question.revision >= referral.revision { return }
+  if not question.stage.counts_as_rejected() or question.revision >= referral.revision { return }
   if given.words != question.mark.words
       or not @may_replace(referral.exercise, referral.mark, given) {
     panic("a rejected wording's mark has to lead from its words to an accepted sentence")
   }
 
   revision = referral.revision
-  @rows.put(wording, Question { ..question, mark: given, revision, has_old_mark: false })
+  @rows.put(wording, Question {
+    ..question,
+    stage: :rejected,
+    mark: given,
+    revision,
+    has_old_mark: false,
+  })
 }
 
 fn Questions.tell_those_waiting(edit self, id: Str) {

@@ -139,3 +139,34 @@ test "the rule refuses to forget that a settled question was asked, or to rule o
   expect not is_forward(asked, Question { ..asked, stage: :settled_unasked })
   expect not is_forward(settled, Question { ..settled, stage: each(Stage.unasked, :rejected) })
 }
+
+test "a withdrawn wording counts as rejected, and nothing is corrected toward it" {
+  var all = Questions()
+  for word in ["auto", "carro"] {
+    _ = all.refer(referral(word), word)
+    all.rule("marta", word, :accept)
+  }
+
+  for _ in 0..2 { all.withdraw(("car", "auto")) }
+  expect all.accepted_sentences("car") == [["carro"]] and all.ruling_count == 2
+  expect all.rule("marta", "auto", :accept) fails Refusal { code: :conflict, .. }
+  all.rule("marta", "auto", :reject(referral("auto").mark, 1))
+
+  own = referral("autó").mark
+  expect not all.may_replace("car", own, own.or_nearer([["auto"]]))
+
+  all.mark_again(Referral { ..referral("auto"), revision: 2 }, referral("auto").mark)
+  expect all.with_id("auto")?.stage == :rejected and all.with_id("auto")?.mark.score == 0
+}
+
+test "the rule lets an acceptance be withdrawn, but not restored or reopened" {
+  var all = Questions()
+  unasked = all.refer(referral("auto"), "1") else panic("there's room")
+  accepted = Question { ..unasked, stage: :accepted, mark: marking.perfect(["auto"]) }
+  withdrawn = Question { ..accepted, stage: :withdrawn }
+  rejected = Question { ..unasked, stage: :rejected, revision: 2 }
+  expect is_forward(accepted, withdrawn) and is_forward(withdrawn, rejected)
+  expect not is_forward(accepted, rejected) and not is_forward(withdrawn, accepted)
+  expect not is_forward(withdrawn, Question { ..rejected, revision: 1 })
+  expect not is_forward(each(accepted, withdrawn), Question { ..rejected, stage: :asked })
+}

@@ -38,7 +38,7 @@ pub fn State.report_on(self, draft: Draft) -> Report fails Refusal {
     (id, stage) = row.read(question => (question.id, question.stage))
     if not stage.depends_on_pattern() { continue }
     assessed = draft.assessments.get(id) else panic("the draft lacks a question")
-    if stage is :rejected {
+    if stage.counts_as_rejected() {
       if assessed.mark.score == full_marks { allowed.push((id, row.key().1)) }
     } else if is_changed and not assessed.needs_tutor {
       settled += 1
