@@ -942,6 +942,150 @@ test "a question that's behind isn't called back, if the revision will settle it
   })
 }
 
+// ## Withdrawals
+
+const red_cat = "ayer compré un gato rojo"
+const red_car = "ayer compré un coche rojo"
+
+fn withdraw(wording: Str, exercise: Str = "car") -> Text {
+  call("withdraw", json.object().text("exercise", exercise).text("wording", wording))
+}
+
+test "a withdrawn wording is marked at once as a rejected one, and stays rejected" {
+  with_narrow_exercise(() => {
+    _ = send("marta", attend)
+    question = refer("ann", red_cat)
+    close("ann")
+    expect receive("marta").size == 1 and send("marta", rule(question, true)) == done
+    expect send("marta", withdraw("Ayer, compré un GATO rojo.")) == done
+    if each(true, false) { expect marked("bob", red_cat) == "80 wrong_word, revision 2" }
+
+    expect send("marta", withdraw(red_cat)) == done
+    expect error_code(send("marta", rule(question, true))) == 409
+    expect send("marta", rule(question, false)) == done
+    expect marked_toward(red_cat) == "80 wrong_word, revision 2: {red_car}"
+    expect receive("marta").is_empty() and listed("marta").is_empty()
+
+    first = send("bob", mark(red_cat))
+    kill()
+    start([])
+    connect("again", "bob")
+    expect send("again", mark(red_cat)) == first
+  })
+}
+
+test "a withdrawn wording is corrected toward one that was accepted before, but not after" {
+  with_narrow_exercise(() => {
+    plural = "ayer compré un vehículos rojo"
+    for wording in [red_vehicle, plural] { _ = rule_on(wording, true) }
+    expect send("marta", withdraw(plural)) == done
+    _ = rule_on("ayer compré un vehiculos rojo", true)
+    expect marked_toward(plural) == "92 wrong_ending, revision 2: {red_vehicle}"
+    expect marked("bob", red_vehicle) == "100, revision 2"
+  })
+}
+
+test "a wording that was corrected toward a withdrawn one gets a new mark, in a new revision" {
+  with_narrow_exercise(() => {
+    plural = "ayer compré un gatos rojo"
+    _ = rule_on(red_cat, true)
+    is_accepted = each(true, false)
+    _ = rule_on(plural, is_accepted)
+    if is_accepted { expect send("marta", withdraw(plural)) == done }
+    revision = 1 + Int(is_accepted)
+    expect marked_toward(plural) == "92 wrong_ending, revision {revision}: {red_cat}"
+
+    expect send("marta", withdraw(red_cat)) == done
+    expect marked_toward(plural) == "80 wrong_word, revision {revision + 1}: {red_car}"
+    expect receive("ann").is_empty()
+  })
+}
+
+test "a withdrawal leaves other exercises alone" {
+  with_narrow_exercise(() => {
+    elsewhere = call("mark", json.object().text("exercise", "other").text("answer", red_cat))
+    expect send("marta", define("other", narrow)) == done
+    question = json.parse(send("pierre", elsewhere)).at("result").at("question").text()
+    expect send("marta", rule(question, true)) == done
+    _ = rule_on(red_cat, true)
+    expect send("marta", withdraw(red_cat)) == done
+    expect marked("bob", red_cat) == "80 wrong_word, revision 2"
+    expect summary(json.parse(send("bob", elsewhere)).at("result")) == "100, revision 1"
+  })
+}
+
+test "a withdrawal leaves open questions open, with no second callback" {
+  with_three_questions((red, unaccented, blue) => {
+    expect send("marta", rule(red, true)) == done and late_marks("ann").size == 1
+    expect send("marta", withdraw(red_auto)) == done
+    expect receive("ann").is_empty() and send("marta", rule(unaccented, true)) == done
+    expect late_marks("ann") == [(unaccented, "100, revision 2")]
+    expect listed("marta") == [(blue, "60 wrong_word wrong_word, revision 2")]
+  })
+}
+
+test "a wording with no ruling can't be withdrawn, and withdrawing a rejected one does nothing" {
+  with_narrow_exercise(() => {
+    question = refer("ann", red_cat)
+    for wording in [red_cat, red_car, "ayer compré un perro rojo", ""] {
+      expect error_code(send("marta", withdraw(wording))) == 409
+    }
+
+    expect open_wordings("marta") == [red_cat]
+    expect send("marta", rule(question, false)) == done
+    expect send("marta", withdraw(red_cat)) == done
+    expect_shown("marta", narrow, 1)
+
+    _ = refer("bob", red_auto)
+    _ = send("marta", revise(wide, 1))
+    expect error_code(send("marta", withdraw(red_auto))) == 409
+    expect_shown("marta", wide, 2)
+  })
+}
+
+test "a withdrawal is refused if it's someone else's, or over an answer's limits" {
+  with_narrow_exercise(() => {
+    _ = rule_on(red_cat, true)
+    for user in ["ann", "pierre"] {
+      for wording in [red_cat, red_car] { expect error_code(send(user, withdraw(wording))) == 403 }
+    }
+
+    expect error_code(send("marta", withdraw(red_cat, "bus"))) == 404
+    for long in ["a ".repeat(65), "a".repeat(101), red_cat + " ".repeat(32_000)] {
+      expect error_code(send("marta", withdraw(long))) == -32602
+    }
+
+    expect marked("bob", red_cat) == "100, revision 1"
+  })
+}
+
+const with_cat = `{ayer} compré un (coche|carro|gato) rojo`
+
+test "a withdrawn wording has full marks just while the pattern allows it" {
+  with_narrow_exercise(() => {
+    _ = rule_on(red_cat, true)
+    expect send("marta", withdraw(red_cat)) == done
+    expect_shown("marta", narrow, 2)
+    expect error_code(send("marta", revise(with_cat, 1))) == 409
+    expect result_of(send("marta", revise(with_cat, 2))) == report(3, 0, 0, [red_cat])
+    expect marked("bob", red_cat) == "100, revision 3"
+    expect result_of(send("marta", revise(narrow, 3))) == report(4, 0, 0)
+    expect marked("bob", red_cat) == "80 wrong_word, revision 4"
+  })
+}
+
+test "an acceptance can be withdrawn while the pattern allows its wording" {
+  with_narrow_exercise(() => {
+    _ = rule_on(red_cat, true)
+    _ = send("marta", revise(with_cat, 1))
+    expect send("marta", withdraw(red_cat)) == done
+    expect marked("bob", red_cat) == "100, revision 3"
+    expect result_of(send("marta", revise(with_cat, 3))) == report(3, 0, 0, [red_cat])
+    _ = send("marta", revise(narrow, 3))
+    expect marked("bob", red_cat) == "80 wrong_word, revision 4"
+  })
+}
+
 // ## Histories
 
 // Returns what was seen after each action, with an alias in place of each question's id.

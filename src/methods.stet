@@ -1,5 +1,5 @@
 // The methods that a client can call.
-part revising
+part revising, withdrawing
 
 import cores
 import error
@@ -102,7 +102,7 @@ fn dispatch(edit session: Session, message: rpc.Message) -> Progress {
   claim before Questions.unanswered_count(_, asker) { (old session).is_tutor(asker) }
   claim before Questions.for_tutor(_, asker, _) { (old session).is_tutor(asker) }
 
-  // So are patterns shown and revised.
+  // So are patterns shown and revised, and acceptances withdrawn.
   claim before State.own_exercise(_, asker, _) { (old session).is_tutor(asker) }
 
   // Only marking looks one up without asking whose it is.
@@ -124,6 +124,7 @@ fn dispatch(edit session: Session, message: rpc.Message) -> Progress {
     "attend" => :done(attend(edit session))
     "questions" => :done(list_questions(session.tutor(), call.read_params<QuestionsParams>()))
     "rule" => :done(rule(session.tutor(), call.read_params<RuleParams>()))
+    "withdraw" => :done(withdraw(session.tutor(), call.read_params<WithdrawParams>()))
     else => fail Refusal(:unknown_method, "there's no such method")
   }
 }

@@ -74,16 +74,25 @@ pub fn State.revise(edit self, draft: Draft) -> Bool fails Refusal {
   }
 
   if not @is_changed_by(draft) { return false }
-  current = @exercise(draft.exercise)
-  if current.is_catching_up { fail questions.revised_meanwhile() }
-  @exercises.put(draft.exercise, Exercise {
-    ..current,
-    pattern: draft.pattern,
-    revision: current.revision + 1,
-    is_catching_up: true,
-  })
-
+  @begin_revision(draft.exercise, draft.pattern)
   true
+}
+
+// Withdraws an acceptance, in a revision that keeps the pattern. Returns false, and changes
+// nothing, if there has been another revision since the draft was made.
+pub fn State.withdraw(edit self, draft: Draft, sentence: Str) -> Bool fails Refusal {
+  current = @own_exercise(draft.tutor, draft.exercise)
+  if current.revision != draft.replaces { return false }
+  @begin_revision(draft.exercise, current.pattern)
+  @questions.withdraw((draft.exercise, sentence))
+  true
+}
+
+fn State.begin_revision(edit self, name: Text, pattern: Notation) fails Refusal {
+  current = @exercise(name)
+  if current.is_catching_up { fail questions.revised_meanwhile() }
+  revision = current.revision + 1
+  @exercises.put(name, Exercise { ..current, pattern, revision, is_catching_up: true })
 }
 
 // Brings the questions about the assessed words up to that revision, if they're still behind.

@@ -1,0 +1,28 @@
+// The method `withdraw`. Marks never change within a revision, so a withdrawal makes a new one with
+// the same pattern. Like any other, that puts the rejected wordings' marks out of date, including
+// those that lead to the withdrawn wording.
+part of methods
+
+data WithdrawParams is Json { exercise: ExerciseName, wording: Answer }
+
+fn withdraw(tutor: Str, params: WithdrawParams) -> Outcome {
+  exercise = params.exercise
+  loop {
+    state = caught_up_state(tutor)
+    Exercise { pattern, revision, .. } = state.own_exercise(tutor, exercise)
+    sentence = assess(pattern, params.wording).mark.words.join(" ")
+    if not state.questions.can_withdraw((exercise, sentence)) { return rpc.result(true) }
+
+    // As in `revise`, the slow work is done first, so questions aren't behind for long.
+    var draft = Draft { tutor, exercise, pattern, replaces: revision }
+    for row in state.questions.of_exercise(exercise) {
+      question = row.value()
+      if question.stage.is_open { _ = assess_once(edit draft, question) }
+    }
+
+    if database.change(rules.no_caller(), (saved, _) => saved.withdraw(draft, sentence)) {
+      finish_revision(edit draft)
+      return rpc.result(true)
+    }
+  }
+}
