@@ -1086,6 +1086,28 @@ test "an acceptance can be withdrawn while the pattern allows its wording" {
   })
 }
 
+// A connection is only sent late marks between its lines, so here Marta waits for her own ruling.
+test "a late mark that's sent after a withdrawal is the wording's current one" {
+  with_narrow_exercise(() => {
+    _ = rule_on(red_vehicle, true)
+    plural = "ayer compré un vehículos rojo"
+    question = refer("marta", plural)
+    (allow, undo) = (revise(plural, 1), revise(narrow, 3))
+    choices: List<(List<Text>, Text)> = [
+      ([withdraw(plural)], "92 wrong_ending, revision 2"),
+      ([withdraw(plural), mark(plural)], "92 wrong_ending, revision 2"),
+      ([allow, withdraw(plural)], "100, revision 3"),
+      ([allow, withdraw(plural), undo], "92 wrong_ending, revision 4"),
+    ]
+
+    (calls, expected) = choices[each(0..4)]
+    reply = send("marta", json.raw_list([rule(question, true)] + calls))
+    [_, late] = reply.lines() else panic("expected one late mark")
+    expect question_and_mark(json.parse(late).at("params")) == (question, expected)
+    expect marked("bob", plural) == expected
+  })
+}
+
 // ## Histories
 
 // Returns what was seen after each action, with an alias in place of each question's id.

@@ -1,6 +1,7 @@
 // What the server sends unasked: late marks, and callbacks to tutors.
 import json { Json }
 import server/rules
+import ./methods
 import ./rpc
 import ./session { Session }
 import ./state { database, State }
@@ -19,11 +20,17 @@ pub fn may_be_due(session: Session, saved: State) -> Bool {
 }
 
 pub fn take_late_marks(edit session: Session) -> List<Text> {
-  session.awaited.take_ruled(database.state().questions).map(question => {
+  saved = database.state()
+  session.awaited.take_ruled(saved.questions).map(question => {
     mended = session.mended_marks.swap_remove(question.id)
     mark = if question.has_old_mark { mended else question.mark } else { question.mark }
-    late = LateMark { question: question.id, mark: SentMark(mark, question.revision) }
-    rpc.notification_line("marked", late)
+    sent = if question.stage is :withdrawn {
+      methods.mark_withdrawn(saved, question)
+    } else {
+      SentMark(mark, question.revision)
+    }
+
+    rpc.notification_line("marked", LateMark { question: question.id, mark: sent })
   })
 }
 

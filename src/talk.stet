@@ -31,7 +31,13 @@ pub fn handle_connection(edit connection: listener.Connection, accounts: Account
       return send(edit connection, rpc.error_line(Refusal(:try_later, "callbacks have stopped")))
     }
 
-    for message in callbacks + news.take_late_marks(edit session) { send(edit connection, message) }
+    for message in callbacks { send(edit connection, message) }
+
+    late_marks = news.take_late_marks(edit session) catch refusal {
+      return send(edit connection, rpc.error_line(refusal))
+    }
+
+    for message in late_marks { send(edit connection, message) }
 
     line = next_line(edit connection, session) else continue
 
