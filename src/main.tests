@@ -1108,6 +1108,104 @@ test "a late mark that's sent after a withdrawal is the wording's current one" {
   })
 }
 
+const red_cats = "ayer compré un gatos rojo"
+
+// Marta has accepted `red_cat`, and has a second connection. This passes on the question's id.
+fn with_cat_accepted(scenario: fn(Text)) {
+  with_narrow_exercise(() => {
+    connect("phone", "marta")
+    scenario(rule_on(red_cat, true))
+  })
+}
+
+test "an answer that arrives during a withdrawal is wholly before it or after it, or gets 503" {
+  with_cat_accepted(_ => {
+    (withdrawn, reply) = race(("marta", withdraw(red_cat)), ("bob", mark(red_cat)))
+    expect withdrawn == done
+    if error_code(reply) != 503 {
+      expect summary(json.parse(reply).at("result")) is "100, revision 1"
+        | "80 wrong_word, revision 2"
+    }
+
+    expect marked("bob", red_cat) == "80 wrong_word, revision 2"
+  })
+}
+
+test "a rejection that races with a withdrawal is never left leading to the withdrawn wording" {
+  with_cat_accepted(_ => {
+    question = refer("ann", red_cats)
+    (withdrawn, ruled) = race(("marta", withdraw(red_cat)), ("phone", rule(question, false)))
+    expect withdrawn == done
+    expect (if error_code(ruled) == 503 { send("phone", rule(question, false)) } else { ruled })
+      == done
+    expect marked_toward(red_cats) == "80 wrong_word, revision 2: {red_car}"
+    [(_, late)] = late_marks("ann") else panic("expected one late mark")
+    expect late is "92 wrong_ending, revision 1" | "80 wrong_word, revision 2"
+  })
+}
+
+test "an acceptance that races with a withdrawal helps its wording just if it came first" {
+  with_cat_accepted(_ => {
+    question = refer("ann", red_cats)
+    (withdrawn, ruled) = race(("marta", withdraw(red_cat)), ("phone", rule(question, true)))
+    expect withdrawn == done
+    expect (if error_code(ruled) == 503 { send("phone", rule(question, true)) } else { ruled })
+      == done
+    came_first = late_marks("ann") == [(question, "100, revision 1")]
+    expect score(send("bob", mark(red_cat))) == if came_first { 92 } else { 80 }
+  })
+}
+
+test "when withdrawals race, each wording is withdrawn once" {
+  with_cat_accepted(_ => {
+    _ = rule_on(red_cats, true)
+    other = each(red_cat, red_cats)
+    expect race(("marta", withdraw(red_cat)), ("phone", withdraw(other))) == (done, done)
+    expected = if other == red_cat {
+      "92 wrong_ending, revision 2"
+    } else {
+      "80 wrong_word, revision 3"
+    }
+
+    for wording in [red_cat, other] { expect marked("bob", wording) == expected }
+  })
+}
+
+test "a withdrawal that races with a revision never puts the old pattern back" {
+  with_cat_accepted(_ => {
+    (withdrawn, revised) = race(("marta", withdraw(red_cat)), ("phone", revise(wide, 1)))
+    expect withdrawn == done
+    if error_code(revised) == 409 {
+      expect_shown("marta", narrow, 2)
+    } else {
+      expect result_of(revised) == report(2, 0, 0)
+      expect_shown("marta", wide, 3)
+    }
+
+    expect score(send("bob", mark(red_cat))) == 80
+  })
+}
+
+// This runs many times, with a crash, a power failure or a disk fault at each step in turn.
+test "whatever fails, a withdrawal is saved whole or not at all, and is safe to repeat" {
+  set_time_limit(120s)
+  with_cat_accepted(_ => {
+    _ = rule_on(red_cats, false)
+    blue = refer("ann", blue_auto)
+    reply = simulate(() => send("marta", withdraw(red_cat)))
+    close("marta")
+    connect("again", "marta")
+    is_withdrawn = send("again", show("car")).contains(`"revision":2`)
+    if reply == done { expect is_withdrawn }
+    expect scores(send("again", homework([red_cat, red_cats])))
+      == if is_withdrawn { [80, 80] } else { [100, 92] }
+
+    expect send("again", withdraw(red_cat)) == done
+    expect marked("again", red_cat) == "80 wrong_word, revision 2"
+    expect listed("again") == [(blue, "60 wrong_word wrong_word, revision 2")]
+  })
+}
+
 // ## Histories
 
 // Returns what was seen after each action, with an alias in place of each question's id.
