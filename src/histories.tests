@@ -1,5 +1,6 @@
-// Random histories of answers, rulings, revisions and restarts, and a plain model of what everyone
-// is then sent. The model follows README.md and NOTES.md, and uses none of the server's code.
+// Random histories of answers, rulings, withdrawals, revisions and restarts, and a plain model of
+// what everyone is then sent. It follows README.md and NOTES.md, and uses none of the server's
+// code.
 import json
 import random { Rng }
 
@@ -51,6 +52,7 @@ pub type Action =
   | answer(user: User, wording: Wording, is_shouted: Bool)
   | rule(user: User, wording: Wording, accept: Bool)
   | respond(user: User, wording: Wording, accept: Bool)
+  | withdraw(user: User, wording: Wording, is_shouted: Bool)
   | revise(user: User, revision: Revision)
   | attend(User)
   | list(user: User, after: Wording?)
@@ -59,7 +61,7 @@ pub type Action =
 
 pub fn Action.user(self) -> User? {
   match self {
-    :answer(user, _, _) | :rule(user, _, _) | :respond(user, _, _) => user
+    :answer(user, _, _) | :rule(user, _, _) | :respond(user, _, _) | :withdraw(user, _, _) => user
     :revise(user, _) | :attend(user) | :list(user, _) | :reconnect(user) => user
     :restart(_) => none
   }
@@ -68,6 +70,7 @@ pub fn Action.user(self) -> User? {
 pub fn Action.wording(self) -> Wording? {
   match self {
     :answer(_, wording, _) | :rule(_, wording, _) | :respond(_, wording, _) => wording
+    :withdraw(_, wording, _) => wording
     :list(_, after) => after
     :revise(_, _) | :attend(_) | :reconnect(_) | :restart(_) => none
   }
@@ -106,12 +109,12 @@ fn any_revision(edit rng: Rng, wording: Wording) -> Revision {
 pub fn any_history(seed: u64) -> List<Action> {
   var rng = random.new(seed), history = List<Action>()
   var earlier: List<Wording> = [any_wording(edit rng)]
-  for _ in 0..65 {
+  for _ in 0..75 {
     anyone = any_of(edit rng, User.all)
     wording = any_of(edit rng, earlier)
     usually_its_tutor = if rng.below(4) == 0 { anyone } else { wording.exercise.tutor }
     coin = rng.below(2) == 0
-    history.push(match rng.below(26) {
+    history.push(match rng.below(30) {
       0..=4 => {
         fresh = any_wording(edit rng)
         earlier.push(fresh)
@@ -124,6 +127,12 @@ pub fn any_history(seed: u64) -> List<Action> {
       16..=17 => :list(usually_its_tutor, if coin { wording } else { none })
       18 => :reconnect(anyone)
       19 => :restart(any_of(edit rng, Stop.all))
+      20..=23 => {
+        accepted = history.filter(action => action is :rule(_, _, true) | :respond(_, _, true))
+        likely = if accepted.is_empty() { none } else { any_of(edit rng, accepted).wording() }
+        chosen = likely else wording
+        :withdraw(if rng.below(4) == 0 { anyone } else { chosen.exercise.tutor }, chosen, coin)
+      }
       else => :revise(usually_its_tutor, any_revision(edit rng, wording))
     })
   }
@@ -185,6 +194,11 @@ fn Model.follow(edit self, action: Action, line: Str) {
     :respond(user, wording, accept) => {
       refusal = @rule(user, wording, accept)
       expect error_code(reply.at("params")) == refusal
+    }
+    :withdraw(user, wording, _) => {
+      refusal = @withdraw(user, wording)
+      expect error_code(reply) == refusal
+      if refusal is none { expect reply.at("result").json() == "true" }
     }
     :revise(user, revision) => @revise(user, revision, reply)
     :attend(user) | :list(user, _) if not user.is_tutor => expect error_code(reply) == 403
@@ -256,6 +270,20 @@ fn Model.rule(edit self, user: User, wording: Wording, accept: Bool) -> Int? {
   none
 }
 
+// Returns the error's code if the withdrawal is refused.
+fn Model.withdraw(edit self, user: User, wording: Wording) -> Int? {
+  if user != wording.exercise.tutor { return 403 }
+  at = @questions.find_where(each => each.wording == wording) else return 409
+  if @questions[at].status is :open | :settled { return 409 }
+  if @questions[at].status is :accepted {
+    @questions[at].status = :rejected
+    Pattern { sentences, revision } = @pattern_of(wording.exercise)
+    @set_pattern(wording.exercise, Pattern { sentences, revision: revision + 1 })
+  }
+
+  none
+}
+
 fn Model.sentences_that_are(self, status: Status, exercise: Exercise) -> List<Sentence> {
   @questions
     .filter(each => each.wording.exercise == exercise and each.status == status)
@@ -282,8 +310,10 @@ fn Model.revise(edit self, user: User, revision: Revision, reply: json.Node) {
       .int("open", still_open)
       .put("overruled", overruled.map(sentence => sentence.text()))
       .finish()
-  if preview or not is_changed { return }
+  if is_changed and not preview { @set_pattern(exercise, pattern) }
+}
 
+fn Model.set_pattern(edit self, exercise: Exercise, pattern: Pattern) {
   accepted = @sentences_that_are(:accepted, exercise)
   for edit question in @questions {
     if question.wording.exercise != exercise { continue }

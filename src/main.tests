@@ -1258,8 +1258,7 @@ fn with_aliases(line: Str, ids: Map<Text, Text>) -> Text {
 fn perform(action: Action, ids: Map<Text, Text>) -> (User, Text)? {
   match action {
     :answer(user, wording, is_shouted) => {
-      plain = wording.sentence.text()
-      answer = if is_shouted { "¡{unicode.upper(plain)}!" } else { plain }
+      answer = typed(wording, is_shouted)
       (
         user,
         call("mark", json.object().text("exercise", wording.exercise.name).text("answer", answer)),
@@ -1268,6 +1267,8 @@ fn perform(action: Action, ids: Map<Text, Text>) -> (User, Text)? {
     :rule(user, wording, accept) => (user, rule(id_of(wording, ids), accept))
     :respond(user, wording, accept) =>
       (user, respond(id_of(wording, ids), "result", "\{\"accept\":{accept}}"))
+    :withdraw(user, wording, is_shouted) =>
+      (user, withdraw(typed(wording, is_shouted), wording.exercise.name))
     :revise(user, revision) => {
       shown = json.parse(send(revision.exercise.tutor.name, show(revision.exercise.name)))
       replaces = shown.at("result").at("revision").int() - Int(revision.is_stale)
@@ -1295,6 +1296,11 @@ fn perform(action: Action, ids: Map<Text, Text>) -> (User, Text)? {
       none
     }
   }
+}
+
+fn typed(wording: Wording, is_shouted: Bool) -> Text {
+  plain = wording.sentence.text()
+  if is_shouted { "¡{unicode.upper(plain)}!" } else { plain }
 }
 
 // A wording that has no question gets an id that nothing has.
@@ -1332,7 +1338,7 @@ test "nothing that Pierre is sent depends on Marta's questions" (seed: u64) {
   with_hers = histories.any_history(seed).filter(action => {
     action.user() != :pierre
       or action.wording()?.exercise.tutor != :marta
-      or action is :rule(_, _, _) | :respond(_, _, _)
+      or action is :rule(_, _, _) | :respond(_, _, _) | :withdraw(_, _, _)
   })
 
   without_hers = with_hers.filter(
