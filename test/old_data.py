@@ -27,12 +27,19 @@ The last version without revisions saved just this:
 
     car     {ayer} compré un (coche|carro) rojo
               ayer compré un auto rojo   open   80
+
+The last version without withdrawals saved this:
+
+    car     {ayer} compré un (coche|carro) rojo
+              ayer compré un gato rojo    accepted  100
+              ayer compré un gatos rojo   rejected   92
+              ayer compré un auto rojo    open       80
 """
 import shutil
 import tarfile
 from pathlib import Path
 
-from largest import Client, apply_corrections, running_server
+from largest import Client, apply_corrections, request, running_server
 
 
 def scores(exercise, *answers):
@@ -119,6 +126,29 @@ def saved_exercise_is_at_revision_1():
     assert scores("car", "ayer compré un auto rojo") == [100]
 
 
+def saved_acceptance_is_withdrawn():
+    answers = [f"ayer compré un {noun} rojo" for noun in ["gato", "gatos", "auto"]]
+    assert scores("car", *answers) == [100, 92, None]
+    assert Client("tutor").call("withdraw", exercise="car", wording=answers[0]) is True
+    assert scores("car", *answers) == [80, 80, None]
+
+
+def first_versions_acceptances_are_withdrawn():
+    tutor, student = Client("tutor"), Client("student")
+    tutor.call("withdraw", exercise="cold", wording="hace 5 grados aquí")
+    marks = student.mark("cold", ["hace 5 grados aquí", "hace 5 grados aqui"])
+    assert [(mark["score"], apply_corrections(mark)) for mark in marks] == [(50, "hace -5 grados")] * 2
+
+    # The pattern alone now marks this one, and like any revision this settles the open "lá".
+    tutor.call("withdraw", exercise="sister", wording="ma soeur est là")
+    assert scores("sister", "ma soeur est là", "ma soeur est lá") == [95, 90]
+
+    # This one now splits differently, so as an answer it has no ruling.
+    tutor.send(request("withdraw", exercise="tight", wording="cuesta 5€ al año"))
+    assert tutor.receive()["error"]["code"] == 409
+    assert scores("tight", "cuesta 5€ al año") == [None]
+
+
 def restore(name):
     shutil.rmtree("data", ignore_errors=True)
     with tarfile.open(Path(__file__).parent / "fixtures" / f"{name}.tar.xz") as archive:
@@ -140,6 +170,14 @@ def main():
     restore("before_revisions")
     with running_server():
         saved_exercise_is_at_revision_1()
+
+    restore("before_withdrawals")
+    with running_server():
+        saved_acceptance_is_withdrawn()
+
+    restore("first_version")
+    with running_server():
+        first_versions_acceptances_are_withdrawn()
 
 
 if __name__ == "__main__":
