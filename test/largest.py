@@ -96,7 +96,10 @@ def largest_reply():
 
 
 def largest_wording():
-    """The longest name and sentence make a question, which is rejected toward an accepted one."""
+    """The longest name and sentence make a question, which is rejected toward an accepted one.
+
+    That one is then withdrawn.
+    """
     name, words = "\0" * 200, [f"{n:x<100}" for n in range(63)]
     tutor, student = Client("tutor"), Client("student")
     tutor.call("define", exercise=name, pattern=" ".join(words + ["coche"]))
@@ -105,6 +108,8 @@ def largest_wording():
         tutor.call("rule", question=mark["question"], accept=accept)
     marks = tutor.mark(name, [right, wrong])
     assert [(mark["score"], apply_corrections(mark)) for mark in marks] == [(100, right), (99, right)]
+    tutor.call("withdraw", exercise=name, wording=right + " " * (32_000 - len(right)))
+    assert [mark["score"] for mark in tutor.mark(name, [right, wrong])] == [98, 98]
 
 
 ARRIVED = "cuando llegamos a la casa de mi abuela"
@@ -213,6 +218,39 @@ def largest_revision(start="ayer por la tarde yo compré con mi padre un", count
     assert tutor.call("questions") == []
 
 
+def largest_withdrawal(start="ayer por la tarde yo compré con mi padre un", accepted=1000):
+    """One wording is withdrawn beside 10,000 open questions, and then the rest in one batch."""
+    tutor, student = Client("tutor"), Client("student")
+    tutor.call("define", exercise="withdrawn", pattern=f"{start} coche")
+    tutor.call("define", exercise="untouched", pattern="yo compré un coche")
+    wordings = [f"{start} gato{n}" for n in range(accepted)]
+    marks = Client("student").mark("withdrawn", wordings)
+    tutor.send([request("rule", question=mark["question"], accept=True) for mark in marks])
+    tutor.receive()
+    for at in range(0, 10_000, 100):
+        student.mark("withdrawn", [f"{start} auto{at + n}" for n in range(100)])
+
+    sender, sent, slowest = Client("tutor"), 0, 0
+    with ThreadPoolExecutor() as pool:
+        withdrawing = pool.submit(tutor.call, "withdraw", exercise="withdrawn", wording=wordings[0])
+        while not withdrawing.done():
+            sent += 1
+            began = time.monotonic()
+            assert sender.mark("untouched", [f"yo compré un auto{sent}"])[0]["status"] == "waiting"
+            slowest = max(slowest, time.monotonic() - began)
+            time.sleep(0.01)
+    assert withdrawing.result() and slowest < 2, slowest
+    first, second = tutor.mark("withdrawn", wordings[:2])
+    assert first["score"] < 100 == second["score"]
+
+    # Each withdrawal marks the open questions again, so those are settled first.
+    assert tutor.call("revise", exercise="withdrawn", pattern="no", revision=2)["settled"] == 10_000
+    tutor.call("revise", exercise="untouched", pattern="no lo sé", revision=1)
+    tutor.send([request("withdraw", exercise="withdrawn", wording=each) for each in wordings])
+    assert [response["result"] for response in tutor.receive()] == [True] * accepted
+    assert {mark["score"] for mark in tutor.mark("withdrawn", wordings)} == {0}
+
+
 def rulings_beside_a_backlog():
     """A ruling isn't slowed by the clients who are waiting on other questions."""
     tutor = Client("tutor")
@@ -257,7 +295,7 @@ def running_server():
 def main():
     with running_server():
         sizes = [largest_graph, most_alternatives, largest_reply, largest_wording]
-        loads = [rejections_among_many_accepted, whole_class, largest_revision]
+        loads = [rejections_among_many_accepted, whole_class, largest_revision, largest_withdrawal]
         for check in sizes + loads + [rulings_beside_a_backlog, longest_line]:
             began = time.monotonic()
             check()
