@@ -89,11 +89,25 @@ pub proof fn accepted_wordings_keep_full_marks(saved: State, name: Text, answer:
   }
 }
 
+// Once a wording is withdrawn or rejected, it never waits again, and only has full marks while the
+// pattern allows it.
+pub proof fn withdrawals_last(earlier: State, later: State, name: Text, answer: Text) {
+  require later.follows(earlier), later.is_valid()
+  require earlier.questions.has_rejected(name, words.split(answer).join(" "))
+
+  claim later.exercises.row(name) is some(exercise)
+    and not later.has_no_ruling(name, words.split(answer), exercise.revision)
+    and if later.mark_for(name, answer)?.score == full_marks {
+      notation.allows(exercise.pattern, words.split(answer))
+    }
+}
+
 // ## Identical answers get identical marks
 
-// Whether every ruling still stands, and no exercise has gone back a revision. For one that's still
-// at the same revision, its pattern and its rulings' marks are as they were, and any new or
-// reopened question is about words that needed one. `State.rules` requires it of each change.
+// Whether every ruling still stands or was withdrawn, and no exercise has gone back a revision. For
+// one that's still at the same revision, its pattern, its acceptances and its rulings' marks are as
+// they were, and any new or reopened question is about words that needed one. `State.rules`
+// requires it of each change.
 pub spec fn State.follows(self, earlier: State) -> Bool {
   keeps_exercises = every name: Text {
     if earlier.exercises.row(name) is some(was) {
@@ -123,10 +137,10 @@ pub spec fn State.follows(self, earlier: State) -> Bool {
   }
 
   keeps_exercises and asks_rightly and no_new_old_marks and every wording: Wording {
-    if earlier.questions.row(wording) is some(was) and was.stage is :accepted | :rejected {
+    if earlier.questions.row(wording) is some(was)
+        and was.stage is :accepted | :rejected | :withdrawn {
       @questions.row(wording) is some(now)
-        and now.stage == was.stage
-        and (if was.stage is :accepted { now == was })
+        and (now.stage.counts_as_rejected() or now == was)
         and (if @unrevised(earlier, wording.0) is some(exercise)
             and not was.needs_new_mark(exercise.revision) {
               now == was

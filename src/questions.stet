@@ -125,6 +125,10 @@ pub spec fn Questions.has_accepted(self, exercise: Str, sentence: [Text]) -> Boo
   @row_for(exercise, sentence)?.stage == :accepted
 }
 
+pub spec fn Questions.has_rejected(self, exercise: Str, sentence: Str) -> Bool {
+  @rows.contents().get((exercise, sentence))?.stage is some(:rejected | :withdrawn)
+}
+
 // A settled question has no say in an answer's result.
 pub spec fn Questions.unsettled(self, exercise: Str, sentence: [Text]) -> Question? {
   if @row_for(exercise, sentence) is some(question) and not question.stage.is_settled {
@@ -460,6 +464,12 @@ pub fn Questions.rule(edit self, tutor: Str, id: Str, ruling: Ruling) fails Refu
 
 // Returns false if it's rejected or withdrawn already, so a call can be sent again.
 pub fn Questions.can_withdraw(self, wording: Wording) -> Bool fails Refusal {
+  claim match @row(wording)?.stage {
+    some(:accepted) => succeeds and result
+    some(:rejected | :withdrawn) => succeeds and not result
+    else => fails Refusal { code: :conflict, .. }
+  }
+
   if @rows.get(wording)?.stage is some(stage) {
     if stage is :accepted { return true }
     if stage.counts_as_rejected() { return false }
@@ -470,6 +480,18 @@ pub fn Questions.can_withdraw(self, wording: Wording) -> Bool fails Refusal {
 
 // Nobody is told, since the acceptance has been counted for those who were waiting.
 pub fn Questions.withdraw(edit self, wording: Wording) fails Refusal {
+  // Only that question changes, and only if it's accepted.
+  claim every other: Wording {
+    if (old self).row(other) is some(was) and other == wording and was.stage is :accepted {
+      succeeds and @row(other) == Question { ..was, stage: :withdrawn }
+    } else {
+      @row(other) == (old self).row(other)
+    }
+  }
+
+  claim if succeeds { @has_rejected(wording.0, wording.1) }
+  claim @ruling_count == old @ruling_count
+
   if not @can_withdraw(wording) { return }
   question = @rows.get(wording) else panic("a question is never removed")
   @rows.put(wording, Question { ..question, stage: :withdrawn })

@@ -81,6 +81,26 @@ pub fn State.revise(edit self, draft: Draft) -> Bool fails Refusal {
 // Withdraws an acceptance, in a revision that keeps the pattern. Returns false, and changes
 // nothing, if there has been another revision since the draft was made.
 pub fn State.withdraw(edit self, draft: Draft, sentence: Str) -> Bool fails Refusal {
+  claim if succeeds and (old self).is_valid() { @is_valid() }
+
+  // Only the exercise's own tutor withdraws a wording, and no pattern changes.
+  claim every name: Text {
+    if succeeds and result and name == draft.exercise {
+      (old @exercises).row(name) is some(was)
+        and was.tutor == draft.tutor
+        and @exercises.row(name) is some(now)
+        and (now.pattern, now.revision) == (was.pattern, was.revision + 1)
+    } else if succeeds {
+      @exercises.row(name) == (old @exercises).row(name)
+    }
+  }
+
+  // That wording then counts as rejected, and every other question is as it was.
+  claim if succeeds and result { @questions.has_rejected(draft.exercise, sentence) }
+  claim every other: Wording {
+    other == (draft.exercise, sentence) or @questions.row(other) == (old @questions).row(other)
+  }
+
   current = @own_exercise(draft.tutor, draft.exercise)
   if current.revision != draft.replaces { return false }
   @begin_revision(draft.exercise, current.pattern)

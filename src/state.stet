@@ -58,8 +58,10 @@ pub State is saved_state.Stored {
     proved require kept_only_revised
 
     moved_forward = after.questions.only_moved_forward(before.questions)
-    kept_moved_forward =
-      tx.keeps_rule("a question only moves forward, and a ruling is final", moved_forward)
+    kept_moved_forward = tx.keeps_rule(
+      "a question only moves forward, and a ruling is final unless withdrawn",
+      moved_forward,
+    )
     proved require kept_moved_forward
 
     if not tx.skips_proof {
@@ -102,6 +104,7 @@ spec fn State.is_valid_question(self, wording: Wording, question: Question) -> B
     and not question.has_old_mark
     and question.mark.leads_to_nearest()
     and (if question.stage is :accepted { question.mark.nearest == question.mark.words })
+    and (if question.stage is :withdrawn { question.revision < exercise.revision })
     and (if question.stage.is_open and question.revision == exercise.revision {
       assessment.goes_to_tutor(exercise.pattern, question.mark.words)
     })

@@ -6,6 +6,22 @@ part of methods
 data WithdrawParams is Json { exercise: ExerciseName, wording: Answer }
 
 fn withdraw(tutor: Str, params: WithdrawParams) -> Outcome {
+  // Only the wording that the tutor sent is withdrawn, and only its own tutor learns its ruling.
+  spec named = words.split(params.wording).join(" ")
+  claim before State.withdraw(_, made, withdrawn) {
+    (made.tutor, made.exercise, withdrawn) == (tutor, params.exercise, named)
+  }
+
+  claim before Questions.can_withdraw(_, wording) {
+    wording == (params.exercise, named) and State.own_exercise(_, tutor, params.exercise) returned _
+  }
+
+  // The tutor is only told that it's done once the wording is saved as withdrawn or rejected.
+  claim if succeeds {
+    Questions.can_withdraw returned false
+      or (State.withdraw returned true and saved_state.Database<State>.change returned _)
+  }
+
   exercise = params.exercise
   loop {
     state = caught_up_state(tutor)
