@@ -51,6 +51,7 @@ All three kinds of bracket can nest and can hold alternatives. A movable phrase 
 | `attend` | tutors | none | `{"unanswered":N}`, and this connection then gets the tutor's callbacks |
 | `questions` | tutors | optional `after`, a question's id | The next 100 open questions, each like the params of `review` |
 | `rule` | tutors | `question`, `accept` | `true` |
+| `withdraw` | the exercise's tutor | `exercise`, `wording` | `true`. See Withdrawals, below |
 
 The server sends these by itself:
 
@@ -97,18 +98,29 @@ The nearest sentence is the one whose corrections cost least. The score is the p
 
 - `settled` counts the open questions that the new pattern wouldn't have raised. Whoever is waiting on one gets `marked`. Settling isn't accepting, so a later revision may lead to the question being reopened.
 - `open` counts the exercise's other open questions, which now have the new pattern's marks.
-- `overruled` has the first 100 rejected wordings that the new pattern allows, oldest question first. They get full marks for as long as it does. Accepted wordings always do.
+- `overruled` has the first 100 rejected wordings that the new pattern allows, oldest question first. They get full marks for as long as it does. Accepted wordings do whatever the pattern is.
 
 Sending the current pattern, letter for letter, changes nothing and reports the current revision. Otherwise a `revision` that isn't current gets 409. With `"preview":true`, the result or error is the same, but nothing changes. An answer or a ruling that arrives during a revision may get 503.
+
+## Withdrawals
+
+`withdraw` takes back an acceptance, and is the only way to reverse a ruling. Its `wording` is the sentence itself, which is read as an answer is.
+
+- An accepted wording counts from then on as one that the tutor rejected at that moment. So it gets full marks only while the pattern allows it, never waits, and can't be accepted again.
+- For one that's already rejected or withdrawn, the result is `true` and nothing changes.
+- One with no ruling gets 409, even if its question is open or settled.
+
+A withdrawal changes marks, so **it raises the exercise's `revision` by one**, and keeps the pattern. As after any revision, rejected wordings are marked again, so none is still corrected toward the withdrawn one. Call `show` for the number that the next `revise` replaces. A student who already has a mark isn't sent another.
 
 ## What's proved
 
 **Marks** (src/marks.stet, and `mark` in src/methods.stet). Once the exercise's current pattern has been parsed and the answer split into words:
-- A sentence that the pattern allows gets full marks and no corrections, and never waits. No other gets full marks, unless the tutor accepted it for that exercise.
-- A mark is about the student's own sentence. Applying its corrections, as described above, gives a sentence of the pattern or one that was accepted for that exercise. That holds for a rejected wording too, and for every saved mark of the current revision. A result's `revision` is the current one.
+- A sentence that the pattern allows gets full marks and no corrections, and never waits. No other gets full marks, unless the tutor accepted it for that exercise and hasn't withdrawn it.
+- A mark is about the student's own sentence. Applying its corrections, as described above, gives a sentence of the pattern or one that's still accepted for that exercise. That holds for a rejected wording too, and for every saved mark of the current revision. A result's `revision` is the current one.
 - Once an answer has a mark, any answer to that exercise with the same words gets the same mark, whoever sends it and whatever is saved meanwhile, within one revision and one version of the marker.
 - However the exercise was revised, a wording with no ruling waits just if the current pattern needs the tutor, and otherwise gets that pattern's own mark. A wording with a ruling never waits, and an accepted one gets full marks.
-- A rejected wording's mark is the best of those against the pattern and against each wording that was accepted when the rejection began. After a revision, it's the best against the new pattern and each wording that was accepted at an earlier revision. That includes the wordings that a quick estimate skips. For a question that an earlier version saved, its saved mark stands for the pattern's.
+- Once a wording is withdrawn, it never waits, and gets full marks only while the pattern allows it, whatever is saved later.
+- A rejected wording's mark is the best of those against the pattern and against each wording that was accepted when the rejection began. After a revision, it's the best against the new pattern and each wording that was accepted at an earlier revision and hasn't been withdrawn. So is a withdrawn wording's. That includes the wordings that a quick estimate skips. For a question that an earlier version saved, its saved mark stands for the pattern's.
 - Two words whose digits differ are compared as a `wrong_word` (src/labels.stet).
 - A saved question decides whether an answer with the same words waits, and its score, unless the pattern allows them, or the question is settled or needs a new revision's mark. That holds for an earlier version's questions too.
 
@@ -118,7 +130,8 @@ These stop at what `mark` returns for one call. Reading the call, putting its re
 
 **Saved data** (src/state.stet and src/questions.stet):
 - An exercise's tutor and prompt never change, and its pattern only does with a higher revision. `revise` only makes one for the exercise's own tutor, from the revision that they named, with a pattern that passed `define`'s check, and never in a preview.
-- A ruling never changes. Nor does the mark that's saved with it, except that a rejected wording's is replaced at most once in each revision.
+- A ruling never changes, except that an acceptance may be withdrawn, together with a new revision. Nor does the mark that's saved with it, except that a rejected or withdrawn wording's is replaced at most once in each revision.
+- `withdraw` only withdraws the wording that was sent, and only for the exercise's own tutor. That change leaves every pattern and every other question as it was. It only returns `true` once the wording is saved as withdrawn or rejected, and so never for one with no ruling. That it succeeds for an accepted one is only tested.
 - A wording has at most one question, which keeps its id, belongs to its exercise's tutor and is never removed. It's handed out for a callback at most once, even if it's settled and reopened, and only for that tutor. Delivering the callback is only tested.
 
 **Other tutors' questions** (src/privacy.stet, and `dispatch` in src/methods.stet):
@@ -139,9 +152,10 @@ The proofs take the library's store on trust, and suppose that the data began em
 - parsing patterns, and that no sentence is nearer, both against a slow model that lists every sentence. The drawn patterns have every kind of bracket, bare `|`, any placing of `_`, capitals, punctuation and apostrophes
 - which patterns `define` refuses, splitting words (with their signs and minuses), which other label two words get, the scores, and which near misses go to the tutor
 - a revision's report, that it reaches every open question, even after a crash or a disk fault, and that none is listed or called back with an earlier revision's mark
-- that earlier versions' data still opens, marks answers and can be revised, and that the first version's corrections are sent with their minus (test/old_data.py)
-- the replies, callbacks and late marks in drawn histories of answers, rulings, revisions and restarts, against a plain model (src/histories.tests)
+- that a late mark that's sent after a withdrawal is the wording's current one
+- that earlier versions' data still opens, marks answers, can be revised and can have its acceptances withdrawn, and that the first version's corrections are sent with their minus (test/old_data.py)
+- the replies, callbacks and late marks in drawn histories of answers, rulings, withdrawals, revisions and restarts, against a plain model (src/histories.tests)
 - that a tutor is sent the same lines in such a history, apart from ids, with and without another tutor's questions
 - that calls get the same responses however they're divided into batches
-- sign-in, the protocol, revisions and the delivery of callbacks and late marks, with simulated races, crashes and disk faults
-- the largest inputs, 30 clients who each send 1,000 answers at once, that rulings stay quick as questions and accepted wordings pile up, and that other exercises' marks do while one with 10,000 questions is revised (test/largest.py, and slow/longest_revision.py for the longest wordings)
+- sign-in, the protocol, revisions, withdrawals and the delivery of callbacks and late marks, with simulated races, crashes and disk faults
+- the largest inputs, 30 clients who each send 1,000 answers at once, that rulings stay quick as questions and accepted wordings pile up, and that other exercises' marks do while one with 10,000 questions is revised or has a wording withdrawn (test/largest.py, and slow/longest_revision.py for revising the longest wordings)
