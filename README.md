@@ -114,34 +114,37 @@ A withdrawal changes marks, so **it raises the exercise's `revision` by one**, a
 
 ## What's proved
 
-**Marks** (src/marks.stet, and `mark` in src/methods.stet). Once the exercise's current pattern has been parsed and the answer split into words:
-- A sentence that the pattern allows gets full marks and no corrections, and never waits. No other gets full marks, unless the tutor accepted it for that exercise and hasn't withdrawn it.
-- A mark is about the student's own sentence. Applying its corrections, as described above, gives a sentence of the pattern or one that's still accepted for that exercise. That holds for a rejected wording too, and for every saved mark of the current revision. A result's `revision` is the current one.
-- Once an answer has a mark, any answer to that exercise with the same words gets the same mark, whoever sends it and whatever is saved meanwhile, within one revision and one version of the marker.
-- However the exercise was revised, a wording with no ruling waits just if the current pattern needs the tutor, and otherwise gets that pattern's own mark. A wording with a ruling never waits, and an accepted one gets full marks.
-- Once a wording is withdrawn, it never waits, and gets full marks only while the pattern allows it, whatever is saved later.
-- A rejected wording's mark is the best of those against the pattern and against each wording that was accepted when the rejection began. After a revision, it's the best against the new pattern and each wording that was accepted at an earlier revision and hasn't been withdrawn. So is a withdrawn wording's. That includes the wordings that a quick estimate skips. For a question that an earlier version saved, its saved mark stands for the pattern's.
+These limits apply to all of the proofs:
+- They suppose that the data began empty and was only changed by this version, except where they say otherwise. So on an upgraded server's data, the rest is only tested.
+- They're about calls that return, so they don't rule out a panic, or a 503 during a revision or a disk fault. They take the library's store on trust.
+- They stop short of the connection. Signing in, reading a call, taking a response to a callback as the tutor's ruling, and sending replies, callbacks and late marks to the right client are only tested.
+
+**Marks** (src/marks.stet, and `mark` in src/methods.stet). These are about what one `mark` call returns, once the pattern has been parsed and the answer split into words:
+- A sentence that the pattern allows gets full marks and no corrections, and never waits. That it fits within an answer's limits is only tested.
+- No other sentence gets full marks, unless the tutor accepted it for that exercise and hasn't withdrawn it.
+- A mark is about the student's own sentence, and has the current `revision`.
+- Applying its corrections gives a sentence of the pattern, or one that's still accepted for that exercise. This is checked on every call, as described below. **That the corrections are the cheapest isn't proved,** and a long answer with a clause out of place can score far too low (REVIEWS.md).
+- Answers with the same words get the same mark, whoever sends them and whatever is saved meanwhile, within one revision and one version of the marker.
+- A wording with no ruling is treated as it would be in a new exercise with the current pattern: it waits, or gets that pattern's mark.
+- A wording with a ruling never waits. An accepted one gets full marks. A rejected or withdrawn one gets them only while the pattern allows it, whatever is saved later.
+- A rejected wording gets the best of its marks against the pattern and against each wording that was accepted when the rejection began. After a revision or a withdrawal, rejected and withdrawn wordings get the best against the current pattern and each wording that was accepted before then and hasn't been withdrawn.
 - Two words whose digits differ are compared as a `wrong_word` (src/labels.stet).
-- A saved question decides whether an answer with the same words waits, and its score, unless the pattern allows them, or the question is settled or needs a new revision's mark. That holds for an earlier version's questions too.
+- Even in an earlier version's data, an answer with the same words as an open question waits, and one with the same words as a ruled question gets its saved score. The exceptions are a sentence that the pattern allows, and a question whose mark a revision has put out of date.
 
-That every sentence of a pattern fits within an answer's limits is only tested. A mark that needs no ruling isn't saved, so a later version that splits or compares words differently would change it.
-
-These stop at what `mark` returns for one call. Reading the call, putting its result in the batch's reply, replying after a new question is saved, and sending a late mark are only tested.
-
-**Saved data** (src/state.stet and src/questions.stet):
-- An exercise's tutor and prompt never change, and its pattern only does with a higher revision. `revise` only makes one for the exercise's own tutor, from the revision that they named, with a pattern that passed `define`'s check, and never in a preview.
-- A ruling never changes, except that an acceptance may be withdrawn, together with a new revision. Nor does the mark that's saved with it, except that a rejected or withdrawn wording's is replaced at most once in each revision.
-- `withdraw` only withdraws the wording that was sent, and only for the exercise's own tutor. That change leaves every pattern and every other question as it was. It only returns `true` once the wording is saved as withdrawn or rejected, and so never for one with no ruling. That it succeeds for an accepted one is only tested.
-- A wording has at most one question, which keeps its id, belongs to its exercise's tutor and is never removed. It's handed out for a callback at most once, even if it's settled and reopened, and only for that tutor. Delivering the callback is only tested.
+**Saved data** (src/state.stet, src/questions.stet and src/revisions.stet):
+- An exercise's tutor and prompt never change, and its pattern only changes with a new revision.
+- `revise` only changes the tutor's own exercise, from the revision that they named, to a pattern that passed `define`'s check. A preview never does.
+- A ruling never changes, except that an acceptance may be withdrawn, together with a new revision. A rejected or withdrawn wording's saved mark is replaced at most once in each revision.
+- `withdraw` only withdraws the wording that was sent, and only for the exercise's own tutor. Every pattern and every other ruling stays as it was, though other rejected wordings' marks may change, as after any revision.
+- `withdraw` only returns `true` once the wording is saved as withdrawn or rejected. That it succeeds for an accepted one is only tested.
+- A wording has at most one question, which keeps its id, belongs to its exercise's tutor and is never removed. It's handed out for a callback at most once, even if it's settled and reopened.
 
 **Other tutors' questions** (src/privacy.stet, and `dispatch` in src/methods.stet):
 - Questions are only listed, counted or ruled on in the name of the connection's tutor, and one tutor's ruling can't change another's question.
-- `questions` lists only that tutor's open questions, in the order of their ids, and leaves none out unless the page is full. `attend` counts just those that they've been asked and haven't ruled on.
+- `questions` lists only that tutor's open questions, in the order of their ids, and leaves none out unless the page is full. `attend` counts just their open questions that have been handed out for a callback.
 - Other tutors' questions make no difference to that count, to which questions are on a page that isn't full, to whether there's room for a new question, to whether a callback is due, or to how the id in a ruling is found or refused.
 
 That says nothing of timing, or of how ids are made. Where a full page ends, and that whole replies don't depend on others' questions, are only tested. `mark` is left out, since everyone who answers an exercise shares its questions (see NOTES.md).
-
-The proofs take the library's store on trust, and suppose that the data began empty and was only changed by this version, except where they say otherwise. They're about calls that return, so they don't rule out a panic.
 
 **Checked on every call.** The checks are proved to be right. If one failed, the connection would end, and that mark would be neither sent nor saved.
 - The corrections that the search proposes give an allowed sentence, and each has the labels for what it does, as the two words compare. The search itself is only tested.
@@ -149,10 +152,10 @@ The proofs take the library's store on trust, and suppose that the data began em
 - As a question is saved or looked up, its exercise has the revision and pattern that the answer was marked against.
 
 **Only tested:** everything else. That includes:
-- parsing patterns, and that no sentence is nearer, both against a slow model that lists every sentence. The drawn patterns have every kind of bracket, bare `|`, any placing of `_`, capitals, punctuation and apostrophes
+- parsing patterns, and that no sentence is nearer to a short answer, both against a slow model that lists every sentence. The drawn patterns have every kind of bracket, bare `|`, any placing of `_`, capitals, punctuation and apostrophes
 - which patterns `define` refuses, splitting words (with their signs and minuses), which other label two words get, the scores, and which near misses go to the tutor
 - a revision's report, that it reaches every open question, even after a crash or a disk fault, and that none is listed or called back with an earlier revision's mark
-- that a late mark that's sent after a withdrawal is the wording's current one
+- that a late mark that's sent after a withdrawal isn't the acceptance's. It should be the wording's current mark, but can be an earlier revision's (REVIEWS.md)
 - that earlier versions' data still opens, marks answers, can be revised and can have its acceptances withdrawn, and that the first version's corrections are sent with their minus (test/old_data.py)
 - the replies, callbacks and late marks in drawn histories of answers, rulings, withdrawals, revisions and restarts, against a plain model (src/histories.tests)
 - that a tutor is sent the same lines in such a history, apart from ids, with and without another tutor's questions
