@@ -1,5 +1,6 @@
 // These tests run the real main on a simulated network, disk and clock.
 import json
+import net
 import random
 import tasks
 import unicode
@@ -546,6 +547,55 @@ test "when a rejection races with a nearby acceptance, its mark is settled once"
     expect receive("ann").join("").count("\"score\":{expected},") == 1
     expect send("phone", rule(wrong, false)) == done
     expect send("ann", mark(misspelled)) == first
+  })
+}
+
+// ## A tutor who is behind with their reading
+
+// Marta's client, which only reads when it's told to.
+type SlowClient { socket: net.Conn }
+
+fn SlowClient.send(self, line: Str) { @socket.add("{line}\n") }
+
+fn SlowClient.read_all(self) -> List<Text> {
+  var bytes = List<u8>()
+  while tasks.limit_waits(1s, () => Net.read(@socket, edit bytes, 1 << 20)) is :ok(_) {}
+  bytes.utf8_lossy().lines().map(line => "{line}")
+}
+
+// Ann waits for that many questions, and Marta attends but reads nothing. The prompt is so long
+// that about 15 callbacks fill her connection. This passes on the questions' ids.
+fn with_backlog(count: Size, scenario: fn(SlowClient, [Text])) {
+  with_server(() => {
+    params = json.object()
+      .text("exercise", "car")
+      .text("prompt", "a".repeat(4_000))
+      .text("pattern", narrow)
+    expect send("marta", call("define", params)) == done
+    answers = List.filled_by(count, at => mark("ayer compré un auto{at} rojo"))
+    waiting = json.parse(send("ann", json.raw_list(answers)))
+    ids = waiting.root().items().map(response => response.at("result").at("question").text())
+
+    marta = SlowClient { socket: net.connect("127.0.0.1", 8090) }
+    for line in [sign_in("tutor", token_of("marta")), attend] { marta.send(line) }
+    wait(1s)
+    scenario(marta, ids)
+  })
+}
+
+fn called_back(lines: [Text]) -> List<Text> {
+  lines.filter(line => callback_count(line) == 1).map(line => json.parse(line).at("id").text())
+}
+
+test "a tutor's responses take effect while callbacks are unread, and the rest still arrive" {
+  with_backlog(250, (marta, ids) => {
+    for id in ids[..3] {
+      marta.send(respond(id, "result", `{"accept":true}`))
+      expect late_marks("ann") == [(id, "100, revision 1")]
+    }
+
+    wait(2m)
+    expect called_back(marta.read_all()) == ids
   })
 }
 

@@ -272,6 +272,31 @@ def rulings_beside_a_backlog():
     assert beside < 3 + 5 * alone, (alone, beside)
 
 
+def rulings_behind_callbacks(pause=0):
+    """A tutor responds to 20 of 5,000 callbacks, reading one at a time, and later reads the rest."""
+    tutor, student = Client("tutor"), Client("student")
+    pattern, prompt = "{ayer} compré un (coche|carro) rojo", "I bought a red car yesterday."
+    tutor.call("define", exercise="unread", pattern=pattern, prompt=prompt)
+    ids = []
+    for start in range(0, 5000, 1000):
+        wordings = [f"ayer compré un auto{start + n} rojo" for n in range(1000)]
+        ids += [mark["question"] for mark in student.mark("unread", wordings)]
+
+    tutor.call("attend")
+    time.sleep(1)  # The connection fills up.
+    began = time.monotonic()
+    for question in ids[:20]:
+        assert tutor.receive()["id"] == question
+        tutor.send({"jsonrpc": "2.0", "id": question, "result": {"accept": True}})
+    late = [student.receive()["params"] for _ in range(20)]
+    assert [(each["question"], each["mark"]["score"]) for each in late] == [(id, 100) for id in ids[:20]]
+    assert time.monotonic() - began < 5
+
+    time.sleep(pause)
+    assert [tutor.receive()["id"] for _ in ids[20:]] == ids[20:]
+    assert tutor.call("revise", exercise="unread", pattern="no lo sé", revision=1)["settled"] == 4980
+
+
 def longest_line():
     student = Client("student")
     student.send("x" * (1 << 20))
@@ -296,7 +321,8 @@ def main():
     with running_server():
         sizes = [largest_graph, most_alternatives, largest_reply, largest_wording]
         loads = [rejections_among_many_accepted, whole_class, largest_revision, largest_withdrawal]
-        for check in sizes + loads + [rulings_beside_a_backlog, longest_line]:
+        backlogs = [rulings_behind_callbacks, rulings_beside_a_backlog]
+        for check in sizes + loads + backlogs + [longest_line]:
             began = time.monotonic()
             check()
             print(f"{check.__name__}: {time.monotonic() - began:.2f} s")
