@@ -599,6 +599,71 @@ test "a tutor's responses take effect while callbacks are unread, and the rest s
   })
 }
 
+// Marta may be behind with callbacks, long replies, refusals and late marks of her own.
+test "whatever a tutor hasn't read, each ruling takes effect, and nothing is lost or repeated" (
+  seed: u64,
+) {
+  set_time_limit(120s)
+  var rng = random.new(seed), replies = 2, refusals = 0, own_marks = 0
+  with_backlog(if rng.below(2) == 0 { 120 } else { 6 }, (marta, ids) => {
+    for at, id in ids[..6] {
+      match rng.below(5) {
+        0 => {
+          marta.send(json.raw_list(List.filled(3, call("questions", json.object()))))
+          replies += 1
+        }
+        1 => {
+          marta.send(mark("ayer compré un auto{at} rojo"))
+          (replies, own_marks) = (replies + 1, own_marks + 1)
+        }
+        2 => {
+          marta.send(respond("unknown", "result", `{"accept":true}`))
+          refusals += 1
+        }
+        3 => wait(7m)
+        else => {}
+      }
+
+      accept = rng.below(2) == 0
+      is_call = rng.below(2) == 0
+      line = if is_call {
+        rule(id, accept)
+      } else {
+        respond(id, "result", "\{\"accept\":{accept}}")
+      }
+
+      replies += Int(is_call)
+      cut = rng.below(line.size)
+      marta.socket.add(line[..cut])
+      wait(1s)
+      marta.send(line[cut..])
+      expect late_marks("ann")
+        == [(id, "{if accept { "100" } else { "80 wrong_word" }}, revision 1")]
+    }
+
+    lines = marta.read_all()
+    expect called_back(lines) == ids
+    expect lines.count(line => line.contains(`"id":1,"result"`)) == replies
+    expect lines.count(line => line.contains(`"method":"response_refused"`)) == refusals
+    expect lines.count(line => line.contains(`"method":"marked"`)) == own_marks
+    expect lines.size == ids.size + replies + refusals + own_marks
+  })
+}
+
+test "a tutor who is behind gets their replies, even if their last line ends the connection" {
+  with_backlog(120, (marta, ids) => {
+    marta.send(rule(ids[0], true))
+    match each(0..3) {
+      0 => Net.shutdown(marta.socket)
+      1 => marta.send("HELLO")
+      else => marta.send("a".repeat((1 << 20) + 1))
+    }
+
+    wait(1s)
+    expect marta.read_all().count(line => line == done) == 2
+  })
+}
+
 // ## Revisions
 
 const narrow = `{ayer} compré un (coche|carro) rojo`

@@ -297,6 +297,23 @@ def rulings_behind_callbacks(pause=0):
     assert tutor.call("revise", exercise="unread", pattern="no lo sé", revision=1)["settled"] == 4980
 
 
+def rulings_behind_replies():
+    """Rulings take effect behind 20 MB of replies, and behind 40 MB once the tutor has left."""
+    words = [f"{n:x<100}" for n in range(64)]
+    Client("tutor").call("define", exercise="replies", pattern=" ".join(words))
+    for pages, leaves in [(1, True), (50, False), (100, True)]:
+        tutor, student = Client("tutor"), Client("student")
+        wordings = [" ".join(words[:63] + [f"auto{pages}x{n}"]) for n in range(20)]
+        ids = [mark["question"] for mark in student.mark("replies", wordings)]
+        tutor.send([request("questions")] * pages)
+        for question in ids:
+            tutor.send(request("rule", question=question, accept=True))
+        if leaves:
+            tutor.stream.read(1)
+            tutor.stream.close()
+        assert [student.receive()["params"]["question"] for _ in ids] == ids
+
+
 def longest_line():
     student = Client("student")
     student.send("x" * (1 << 20))
@@ -321,7 +338,7 @@ def main():
     with running_server():
         sizes = [largest_graph, most_alternatives, largest_reply, largest_wording]
         loads = [rejections_among_many_accepted, whole_class, largest_revision, largest_withdrawal]
-        backlogs = [rulings_behind_callbacks, rulings_beside_a_backlog]
+        backlogs = [rulings_behind_callbacks, rulings_behind_replies, rulings_beside_a_backlog]
         for check in sizes + loads + backlogs + [longest_line]:
             began = time.monotonic()
             check()
