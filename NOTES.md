@@ -16,6 +16,7 @@
 9. Rulings are final, except that an acceptance can be withdrawn. A wording that has had a ruling never waits again, and the tutor isn't asked about it again.
 10. A revision is saved whole or not at all, and holds up no other exercise's marks. An answer or a ruling that arrives during one counts as wholly before it or wholly after it, or gets 503.
 11. Once `withdraw` has returned `true`, that wording gets full marks only while the pattern allows it, even after a crash. Every other accepted wording keeps its full marks, in that exercise and in others.
+12. A ruling that a tutor sends takes effect, or they're told that it failed, whatever is waiting to be sent to them.
 
 ## Other rules
 - A wording is a whole sentence in one exercise. So two sentences that use the same new word are two questions.
@@ -54,3 +55,4 @@
 - A tutor may have 10,000 exercises, and an account may be the first sender of 10,000 of each tutor's open questions. Accounts with the same name share that quota, even a student's and a tutor's.
 - A line may have 1 MiB, and a batch 1 to 1,000 calls, which run in order. Anything else closes the connection, as does a line that isn't JSON.
 - The first line has to begin within 30 seconds, fit in 4 KiB and sign in. After that, five silent minutes close a connection, unless it's attending or waiting for a mark.
+- A tutor's lines are run however many callbacks they haven't read, and for as long as they attend, they may leave them unread. Behind 32 MiB of unread replies to their own calls, their next line waits until they read on or leave. A student's next line waits until they've been sent the last reply, and a minute without reading closes their connection.

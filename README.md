@@ -62,7 +62,7 @@ The server sends these by itself:
 | `response_refused` | `id`, `error` | A response to `review` failed |
 | `replaced` | none | The tutor called `attend` on another connection |
 
-A callback is never repeated, even if its connection broke. So when `attend` reports unanswered questions, fetch them with `questions`. A student who disconnects while waiting sends the same answer again.
+A tutor's client may respond to each callback before it reads the next, or read them all first. A callback is never repeated, even if its connection broke. So when `attend` reports unanswered questions, fetch them with `questions`. A student who disconnects while waiting sends the same answer again.
 
 Besides JSON-RPC's own errors there are 401 (not signed in), 403 (tutors only, or another tutor's exercise), 404 (no such exercise or question), 409 (contradicts an earlier call), 429 (over a quota) and 503 (send it again, which is always safe). NOTES.md has the limits.
 

@@ -57,6 +57,8 @@ fn owner_of(token: Str, tokens: config.Tokens, socket: net.ConnId) -> Text {
 
 pub fn Session.is_signed_in(self) -> Bool { @user is not :nobody }
 
+pub fn Session.has_tutor(self) -> Bool { @user is :tutor(_) }
+
 pub fn Session.name(self) -> Text fails Refusal {
   match @user {
     :tutor(name) | :student(name) => name

@@ -4,13 +4,13 @@ import tasks
 import server/listener
 import ./methods
 import ./news
+import ./outbox { Outbox }
 import ./rpc { Refusal }
 import ./session { Accounts, Session }
 import ./state { database }
 
 const max_line_size = 1 << 20
 const max_first_line_size = 4 << 10
-const max_unread_size = 8 * max_line_size
 const sign_in_timeout = 30s
 const idle_timeout = 5m
 
@@ -24,42 +24,63 @@ pub const options: listener.Options = listener.Options {
 }
 
 pub fn handle_connection(edit connection: listener.Connection, accounts: Accounts) {
+  var outbox = Outbox()
+  converse(edit connection, edit outbox, accounts) catch reason {
+    if reason is :closed | :too_long | :draining { outbox.send_all(edit connection) }
+    fail reason
+  }
+
+  outbox.send_all(edit connection)
+}
+
+fn converse(edit connection: listener.Connection, edit outbox: Outbox, accounts: Accounts) {
   var session = Session(connection.socket, accounts)
   loop {
-    callbacks = news.take_callbacks(edit session) catch failure {
-      Log.line("can't save that a tutor was asked: {failure}")
-      return send(edit connection, rpc.error_line(Refusal(:try_later, "callbacks have stopped")))
+    // News stays in the saved state until the client has room for it.
+    if outbox.is_clear() {
+      callbacks = news.take_callbacks(edit session) catch failure {
+        Log.line("can't save that a tutor was asked: {failure}")
+        return outbox.add(rpc.error_line(Refusal(:try_later, "callbacks have stopped")))
+      }
+
+      outbox.add(callbacks.join(""))
+      late_marks = news.take_late_marks(edit session) catch refusal {
+        return outbox.add(rpc.error_line(refusal))
+      }
+
+      outbox.add(late_marks.join(""))
+      send(edit connection, edit outbox, session)
     }
 
-    for message in callbacks { send(edit connection, message) }
-
-    late_marks = news.take_late_marks(edit session) catch refusal {
-      return send(edit connection, rpc.error_line(refusal))
-    }
-
-    for message in late_marks { send(edit connection, message) }
-
-    line = next_line(edit connection, session) else continue
+    line = next_line(edit connection, outbox, session) else continue
 
     // This closes the connection, since the client may be speaking some other protocol.
-    frame = rpc.parse(line) catch refusal { return send(edit connection, rpc.error_line(refusal)) }
-    send(edit connection, frame.reply(methods.run_all(edit session, frame.messages)))
+    frame = rpc.parse(line) catch refusal { return outbox.add(rpc.error_line(refusal)) }
+    outbox.add(frame.reply(methods.run_all(edit session, frame.messages)))
     if not session.is_signed_in() { return }
+    send(edit connection, edit outbox, session)
   }
 }
 
-// Both sides write when they like, so each would wait forever if neither read meanwhile.
-fn send(edit connection: listener.Connection, lines: Str) {
-  connection.send_while_reading(lines, max_unread_size)
+// Returns once the outbox is clear, or a tutor's next line can be read without waiting.
+fn send(edit connection: listener.Connection, edit outbox: Outbox, session: Session) {
+  if not session.has_tutor() { return outbox.send_all(edit connection) }
+  outbox.send_until_line(edit connection, max_line_size, patience(session))
+}
+
+// A tutor may take days. TCP keepalive drops a client that has gone.
+fn patience(session: Session) -> Duration {
+  if news.is_expected(session) { forever } else { idle_timeout }
 }
 
 // Returns none if there may be something to send first.
-fn next_line(edit connection: listener.Connection, session: Session) -> List<u8>? {
+fn next_line(edit connection: listener.Connection, outbox: Outbox, session: Session) -> List<u8>? {
+  if not outbox.is_clear() { return connection.read_line(max_line_size) }
+
   connection.mark_idle()
   if not session.is_signed_in() { return connection.read_line(max_first_line_size) }
 
-  // A tutor may take days. TCP keepalive drops a client that has gone.
-  connection.idle_timeout = if news.is_expected(session) { forever } else { idle_timeout }
+  connection.idle_timeout = patience(session)
   watch = database.watch(saved => news.may_be_due(session, saved)) catch _ {
     fail listener.EndReason.aborted
   }
