@@ -66,6 +66,27 @@ test "ł, œ and ß are accented forms of l, oe and ss" {
   expect summary("ich muss gehen", "ich muß gehen") == "93 wrong_accent"
 }
 
+test "swapped clauses and a few slips cost no more than undoing them" {
+  pattern = "{samples.arrived} {samples.played}"
+  for (answer, least) in [
+    ("{samples.played} {samples.arrived}", 81),
+    ("{samples.played} cuando llegamos a casa de la abuela en el domingo en la tarde", 70),
+    (
+      "hija de la vecina jugaba en el jardín con el perro de la familia "
+        + "cuando llegamos a la de la abuela en domingo por la tarde",
+      70,
+    ),
+  ] {
+    expect mark_text(pattern, answer).score >= least and not goes_to_tutor(pattern, answer)
+  }
+
+  english = "when we got to the house of the old man at the end of the road "
+    + "the dog of the family was in the garden with the son of the cook"
+  swapped = "dog of the family was in the garden with the son of the cook "
+    + "when we got to house of the old man at the end of road"
+  expect mark_text(english, swapped).score >= 72 and not goes_to_tutor(english, swapped)
+}
+
 // Puts nothing or a space beside each sign, and a space between other words.
 fn any_spacing(edit rng: random.Rng, sentence: [Text], signs: [Text]) -> Text {
   var text = ""

@@ -206,3 +206,8 @@ pub fn any_relatives(edit rng: Rng, families: [List<Text>]) -> List<Text> {
 
   sentence
 }
+
+// ## Long sentences
+
+pub const arrived = "cuando llegamos a la casa de la abuela el domingo por la tarde"
+pub const played = "la hija de la vecina jugaba en el jardín con el perro de la familia"
