@@ -137,3 +137,15 @@ test "in a long answer with six mistakes, no word is called both extra and missi
     )
   }
 }
+
+test "one moved phrase and up to three slips never cost more than undoing them" (seed: u64) {
+  var rng = random.new(seed)
+  for slip_count in [0, 1, 2, 2, 3, 3, 3, 3] {
+    (pattern, sentence) = samples.any_long_pattern(edit rng, 2 + rng.below(60))
+    target = Graph(notation.parse(pattern))
+    (answer, cost_of_undoing) = samples.with_phrase_moved(edit rng, sentence, slip_count)
+    found = find(target, answer)
+    expect corrections.check_fair(found, answer) and target.allows(corrections.apply(found, answer))
+    expect corrections.total_penalty(found) <= cost_of_undoing
+  }
+}

@@ -211,3 +211,66 @@ pub fn any_relatives(edit rng: Rng, families: [List<Text>]) -> List<Text> {
 
 pub const arrived = "cuando llegamos a la casa de la abuela el domingo por la tarde"
 pub const played = "la hija de la vecina jugaba en el jardín con el perro de la familia"
+
+const prose = arrived
+  + " "
+  + played
+  + " mientras los hijos de las vecinas leían él periódico en un salón y una tía"
+
+// A pattern, with one of its sentences. Prose repeats its short words, and one in four of these
+// has hardly any others.
+pub fn any_long_pattern(edit rng: Rng, word_count: Size) -> (Text, List<Text>) {
+  vocabulary = prose.words().map(word => "{word}")
+  variety = if rng.below(4) == 0 { 3 + rng.below(5) } else { vocabulary.size }
+  choices = vocabulary[2..].first_items(variety)
+  is_plain = rng.below(2) == 0
+  var pieces = List<Text>(), sentence = List<Text>(), movable_count = 0
+  while sentence.size < word_count {
+    size = min(1 + rng.below(3), word_count - sentence.size)
+    phrase = List.filled_by(size, _ => any_of(edit rng, choices))
+    text = phrase.join(" ")
+    sentence.append(phrase)
+    pieces.push(match rng.below(8) {
+      0 if not is_plain => "({any_of(edit rng, choices)}|{text})"
+      1 if not is_plain => "[{text}]"
+      2 if not is_plain and movable_count < 3 => {
+        movable_count += 1
+        "\{{text}}"
+      }
+      else => text
+    })
+  }
+
+  (pieces.join(" "), sentence)
+}
+
+type Origin = in_place | moved | replaced_in_phrase
+
+// Moves one phrase, and then drops, adds or replaces that many words. Returns the answer, and what
+// README.md's costs make it to undo all that, in tenths of a word.
+pub fn with_phrase_moved(edit rng: Rng, sentence: [Text], slip_count: Size) -> (List<Text>, Int) {
+  start = rng.below(sentence.size)
+  end = start + 1 + rng.below(sentence.size - start)
+  rest = (sentence[..start] + sentence[end..]).map(word => (word, Origin.in_place))
+  place = if rng.below(2) == 0 { rest.size * rng.below(2) } else { rng.below(rest.size + 1) }
+  var answer =
+    rest[..place] + sentence[start..end].map(word => (word, Origin.moved)) + rest[place..]
+
+  for _ in 0..slip_count {
+    if answer.is_empty() { break }
+    at = rng.below(answer.size)
+    word = if rng.below(3) == 0 { "otro" } else { any_of(edit rng, sentence) }
+    match rng.below(3) {
+      0 => _ = answer.remove(at)
+      1 => answer.insert(at + rng.below(2), (word, :in_place))
+      else =>
+        answer[at] = (word, if answer[at].1 is :in_place { :in_place } else { :replaced_in_phrase })
+    }
+  }
+
+  // If none of the phrase is left, what replaced it is extra, and the phrase itself is missing.
+  moved = answer.count(each => each.1 is :moved)
+  replaced = answer.count(each => each.1 is :replaced_in_phrase)
+  cost_of_moving = if moved > 0 { 4 * (moved + replaced) } else { 10 * replaced }
+  (answer.map(each => each.0), cost_of_moving + 10 * slip_count)
+}
