@@ -17,6 +17,7 @@
 10. A revision is saved whole or not at all, and holds up no other exercise's marks. An answer or a ruling that arrives during one counts as wholly before it or wholly after it, or gets 503.
 11. Once `withdraw` has returned `true`, that wording gets full marks only while the pattern allows it, even after a crash. Every other accepted wording keeps its full marks, in that exercise and in others.
 12. A ruling that a tutor sends takes effect, or they're told that it failed, whatever is waiting to be sent to them.
+13. One moved phrase and up to three slips never cost more than undoing them does, within the limit that README.md gives.
 
 ## Other rules
 - A wording is a whole sentence in one exercise. So two sentences that use the same new word are two questions.
@@ -42,8 +43,8 @@
 - A rejected wording gets full marks while the pattern allows it. Otherwise it gets its best mark against the current pattern and the wordings that were accepted before its rejection or the latest revision, whichever came later, and haven't been withdrawn.
 - After a revision, the first answer with a rejected wording has its new mark worked out and saved. So it takes as long as a rejection, and gets 503 if the disk is full.
 - A wrong ending is judged by spelling alone. The words begin with the same two or more letters, which are over half of the shorter one, and neither has more than four after those. Digits, symbols, apostrophes and hyphens count as letters here, though not in an elision, and œ and ß count as two. So "carta" counts as a wrong ending of "carro", and "la" for "el" as a wrong word. README.md gives the rules for numbers and elisions.
-- A misplaced phrase costs one `misplaced_word` for each of its words.
-- In a long and badly jumbled answer, the search may settle for corrections that aren't the cheapest. They still give an allowed sentence, and are the same every time.
+- A wrong word is only misplaced too as part of an answer's one moved phrase, beside a better word, and where the corrections cost at most three words more than moving that phrase. Anywhere else, it's an extra word and a missing one.
+- In a long answer with more wrong than rule 13 covers, the search may settle for corrections that aren't the cheapest. They still give an allowed sentence, and are the same every time.
 - Spaces and punctuation separate words, so Chinese or Japanese needs spaces typed in. An apostrophe or a hyphen between two letters is part of the word. Invisible characters, such as a soft hyphen or Persian's half space, are dropped and don't separate words.
 - `define` refuses a pattern if any choice of its alternatives and optional words puts a bracket inside a word, or between a number and its minus, or between a sign and a minus before a digit.
 - A saved pattern that `define` would now refuse still marks answers, though repeating its `define` is refused. Its brackets still divide words, so `-(5|6)` allows "5" and not "-5".

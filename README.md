@@ -82,6 +82,7 @@ A correction has a `remove`, an `insert` or both. Every position is an index int
 | `wrong_ending`, `misplaced_word` | 0.4 |
 | `wrong_word`, `missing_word`, `extra_word` | 1 |
 
+- **Moved phrases.** Each word of a phrase that's out of place is a `misplaced_word`, besides any other label that it has. Move one phrase of an allowed sentence, and drop, add or replace up to three words: the corrections never cost more than moving the phrase back and undoing those slips. A phrase that has none of its words left isn't moved, so that's extra words and missing ones. The one limit is that the search for the phrase stops after 400 million steps, or about two seconds. In trials that took an answer of about 60 words, and a pattern with either 1,500 words of alternatives, or ten movable phrases and nearly all of its words alike.
 - **Numbers.** Two words whose digits differ are always a `wrong_word`, like "100" for "10". With the same digits, "101th" for "101st" is a `wrong_ending`. Values aren't compared, so "10" for "diez" or "010" is wrong too, and a comma or a point divides a number into two words.
 - **Elisions.** Where both words begin with the same one to four letters and an apostrophe, the ending is judged on what follows it. So for "l'ami", "l'amie" is a `wrong_ending` and "l'auto" is a `wrong_word`. A longer one, such as "jusqu'", is still part of the stem.
 - **Special letters.** ł, ø, đ, œ and ß are accented forms of l, o, d, oe and ss. So "soeur" for "sœur" and "STRASSE" for "Straße" have a `missing_accent`, and "muß" for "muss" a `wrong_accent`. No others are, so "ae" isn't a form of æ or ä.
@@ -123,7 +124,7 @@ These limits apply to all of the proofs:
 - A sentence that the pattern allows gets full marks and no corrections, and never waits. That it fits within an answer's limits is only tested.
 - No other sentence gets full marks, unless the tutor accepted it for that exercise and hasn't withdrawn it.
 - A mark is about the student's own sentence, and has the current `revision`.
-- Applying its corrections gives a sentence of the pattern, or one that's still accepted for that exercise. This is checked on every call, as described below. **That the corrections are the cheapest isn't proved,** and a long answer with a clause out of place can score far too low (REVIEWS.md).
+- Applying its corrections gives a sentence of the pattern, or one that's still accepted for that exercise. This is checked on every call, as described below. **That the corrections are the cheapest isn't proved.**
 - Answers with the same words get the same mark, whoever sends them and whatever is saved meanwhile, within one revision and one version of the marker.
 - A wording with no ruling is treated as it would be in a new exercise with the current pattern: it waits, or gets that pattern's mark.
 - A wording with a ruling never waits. An accepted one gets full marks. A rejected or withdrawn one gets them only while the pattern allows it, whatever is saved later.
@@ -153,6 +154,7 @@ That says nothing of timing, or of how ids are made. Where a full page ends, and
 
 **Only tested:** everything else. That includes:
 - parsing patterns, and that no sentence is nearer to a short answer, both against a slow model that lists every sentence. The drawn patterns have every kind of bracket, bare `|`, any placing of `_`, capitals, punctuation and apostrophes
+- that one moved phrase and up to three slips never cost more than undoing them, in drawn sentences of up to 61 words
 - which patterns `define` refuses, splitting words (with their signs and minuses), which other label two words get, the scores, and which near misses go to the tutor
 - a revision's report, that it reaches every open question, even after a crash or a disk fault, and that none is listed or called back with an earlier revision's mark
 - that a late mark that's sent after a withdrawal isn't the acceptance's. It should be the wording's current mark, but can be an earlier revision's (REVIEWS.md)

@@ -3,6 +3,11 @@
 // This is an A* search that walks the graph and the answer together. A misplaced word takes two
 // steps, in either order: it's lifted from the answer, and it's placed at a node. The search is
 // guided by a table of edit distances in which those two steps needn't pair up.
+//
+// That search may give up, and never moves a wrong word. So phrases.stet then looks for something
+// cheaper that moves one phrase as a whole.
+part phrases
+
 import ./corrections { Correction, Insertion }
 import ./graph { Graph }
 import ./labels { Label, Spelling }
@@ -13,8 +18,12 @@ const max_visits = 200_000
 const half_move = Label.misplaced_word.penalty / 2
 
 pub fn find(target: Graph, answer: [Text], visit_limit: Int = max_visits) -> List<Correction> {
-  if Search(target, answer, may_move: every_word).run(visit_limit) is some(best) { return best }
+  search = Search(target, answer, may_move: every_word)
+  found = search.run(visit_limit) else with_fewer_moves(target, answer, visit_limit)
+  search.move_one_phrase(to_beat: corrections.total_penalty(found)) else found
+}
 
+fn with_fewer_moves(target: Graph, answer: [Text], visit_limit: Int) -> List<Correction> {
   // With no moves, the table is exact and leads straight to the end. After that, it's usually quick
   // to try moving just the words that were found to be wrong.
   unmoved = Search(target, answer, may_move: 0).run(none) else panic("every graph has a sentence")
@@ -217,24 +226,25 @@ fn Search.corrections_up_to(self, visits: [Visit], last: Size) -> List<Correctio
   var found = List<Correction>(), visit = visits[last]
   while visit.step is not :begin {
     previous = visits[visit.previous]
-    if @correction_for(previous.position, visit.step) is some(correction) { found.push(correction) }
+    Position { node, at, .. } = previous.position
+    if @correction_for(node, at, visit.step) is some(correction) { found.push(correction) }
     visit = previous
   }
 
   found.reversed()
 }
 
-fn Search.correction_for(self, here: Position, step: Step) -> Correction? {
-  if step is :drop { return Correction { labels: [:extra_word], remove: here.at } }
-  :word(word, _) = @target.nodes[here.node] else return none
-  insert = Insertion { word, before: here.at }
+fn Search.correction_for(self, node: Size, at: Size, step: Step) -> Correction? {
+  if step is :drop { return Correction { labels: [:extra_word], remove: at } }
+  :word(word, _) = @target.nodes[node] else return none
+  insert = Insertion { word, before: at }
   match step {
     :begin | :branch | :drop | :lift => none
     :supply => Correction { labels: [:missing_word], insert }
-    :pair => Correction { labels: [try @mistakes[here.node][here.at]], remove: here.at, insert }
+    :pair => Correction { labels: [try @mistakes[node][at]], remove: at, insert }
     :place(from) => {
       var all: List<Label> = [:misplaced_word]
-      if @mistakes[here.node][from] is some(mistake) { all.push(mistake) }
+      if @mistakes[node][from] is some(mistake) { all.push(mistake) }
       Correction { labels: all, remove: from, insert }
     }
   }

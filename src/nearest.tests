@@ -36,8 +36,16 @@ test "a phrase in the wrong place keeps the alternative that the student chose" 
     == "misplaced_word esta, misplaced_word tarde"
 }
 
-test "a search that runs out of visits carries on without moves" {
-  expect explain("a b c d", "b c d a", visit_limit: 1) == "missing_word a, extra_word a"
+test "a wrong word moves along with its phrase, but never by itself" {
+  expect explain("a b c d e f g", "c d e f g a z")
+    == "misplaced_word a, misplaced_word+wrong_word b"
+  expect explain("a b c d e f g", "b c d e f g z") == "missing_word a, extra_word z"
+}
+
+test "a search that runs out of visits carries on, and moves one phrase at most" {
+  expect explain("a b c d", "b c d a", visit_limit: 1) == "misplaced_word a"
+  expect explain("a b c d e f g h", "b c d a f g h e", visit_limit: 1)
+    == "misplaced_word a, missing_word e, extra_word e"
 }
 
 test "the last of 64 words can be moved, among billions of billions of sentences" {
@@ -85,14 +93,69 @@ fn model_distance(answer: [Text], sentence: [Text], unused: [Int], last_stayed: 
   best
 }
 
+// Aligns the words in order. Each says whether it's in the moved phrase, and one that is has to be
+// better than a wrong word. Returns none if none is.
+fn model_in_order(answer: [(Text, Bool)], sentence: [Text], has_good_move: Bool) -> Int? {
+  [(written, is_moved), ..] = answer
+    else return if has_good_move { 10 * sentence.size } else { none }
+  var costs: List<Int?> = [
+    model_in_order(answer[1..], sentence, has_good_move).map(rest => 10 + rest),
+  ]
+  if sentence is [expected, ..] {
+    spelling = model_spelling(written, expected)
+    paired =
+      model_in_order(answer[1..], sentence[1..], has_good_move or (is_moved and spelling < 10))
+    costs.push(paired.map(rest => 4 * Int(is_moved) + spelling + rest))
+    costs.push(model_in_order(answer, sentence[1..], has_good_move).map(rest => 10 + rest))
+  }
+
+  costs.filter_map(cost => cost).min()
+}
+
+// Tries every phrase in every other place. It may cost three words more than moving the phrase.
+fn model_phrase_distances(answer: [Text], sentence: [Text]) -> List<Int> {
+  var costs = List<Int>()
+  for start in 0..answer.size {
+    for end in start + 1..=answer.size {
+      phrase = answer[start..end].map(word => (word, true))
+      rest = (answer[..start] + answer[end..]).map(word => (word, false))
+      for place in 0..=rest.size {
+        if place == start { continue }
+        cost = model_in_order(rest[..place] + phrase + rest[place..], sentence, false) else continue
+        if cost <= 30 + 4 * phrase.size { costs.push(cost) }
+      }
+    }
+  }
+
+  costs
+}
+
+fn model_least_cost(answer: [Text], sentences: [List<Text>]) -> Int? {
+  positions = List.filled_by(answer.size, at => Int(at))
+  sentences
+    .flat_map(
+      sentence => [model_distance(answer, sentence, positions, -1)]
+        + model_phrase_distances(answer, sentence)
+    )
+    .min()
+}
+
 test "no sentence in the full list is nearer" (seed: u64) {
   var rng = random.new(seed)
   sample = samples.any_pattern(edit rng, 5)
   answer = samples.any_answer(edit rng, sample)
   found = find(Graph(notation.parse(sample.text)), answer)
-  positions = List.filled_by(answer.size, at => Int(at))
-  distances = sample.sentences.map(sentence => model_distance(answer, sentence, positions, -1))
-  expect distances.min() == corrections.total_penalty(found)
+  expect model_least_cost(answer, sample.sentences) == corrections.total_penalty(found)
+}
+
+test "nor is one after a phrase has been moved" (seed: u64) {
+  var rng = random.new(seed)
+  sample = samples.any_pattern(edit rng, 5)
+  sentence = sample.sentences.max_by(each => each.size) else panic("a pattern has a sentence")
+  (answer, _) = samples.with_phrase_moved(edit rng, sentence, rng.below(3))
+  found = find(Graph(notation.parse(sample.text)), answer)
+  expect model_least_cost(answer, Set.of(sample.sentences).keys())
+    == corrections.total_penalty(found)
 }
 
 test "the corrections give a sentence in the full list, with or without moves" (seed: u64) {
@@ -144,8 +207,11 @@ test "one moved phrase and up to three slips never cost more than undoing them" 
     (pattern, sentence) = samples.any_long_pattern(edit rng, 2 + rng.below(60))
     target = Graph(notation.parse(pattern))
     (answer, cost_of_undoing) = samples.with_phrase_moved(edit rng, sentence, slip_count)
-    found = find(target, answer)
-    expect corrections.check_fair(found, answer) and target.allows(corrections.apply(found, answer))
-    expect corrections.total_penalty(found) <= cost_of_undoing
+    for visit_limit in [0, max_visits] {  // The rule can't depend on the first search's luck.
+      found = find(target, answer, visit_limit)
+      expect corrections.check_fair(found, answer)
+      expect target.allows(corrections.apply(found, answer))
+      expect corrections.total_penalty(found) <= cost_of_undoing
+    }
   }
 }
