@@ -44,97 +44,121 @@ fn only(at: Size) -> WordSet {
   if at < 64 { u64(1) << at } else { 0 }
 }
 
+fn each_in(set: WordSet, visit: fn(Size)) {
+  var left = set
+  while left != 0 {
+    visit(left.trailing_zeros())
+    left &= left - 1
+  }
+}
+
 // ## The tables
 
-// Each list has an item for each node.
+// The mistake in writing each of the answer's words for one of the pattern's, and the words that
+// could be moved to stand for it.
+data Comparison { mistakes: List<Label?>, movable: WordSet }
+
 type Search {
   target: read Graph,
   answer: [Text],
-  mistakes: List<List<Label?>> = [],  // in writing each of the answer's words for the node's
-  placeable: List<WordSet> = [],      // the words that could be placed there, or further on
-  estimates: List<List<Int>> = [],    // the least that it can cost to finish, from each position
+  comparisons: List<Comparison> = [],  // for each different word in the graph
+  word_ids: List<Size> = [],           // for each node that has a word, its comparison
+  placeable: List<WordSet> = [],       // for each node, the words that could go there or further on
+  estimates: List<Int> = [],           // the least that it can cost to finish, by node and word
 }
 
 fn Search.new(target: Graph, answer: [Text], may_move: WordSet) -> Search {
   var search = Search { target, answer }
-  search.compare_words()
-  search.find_placeable(may_move)
-  for node in 0..target.nodes.size { search.estimates.push(search.estimates_for(node)) }
-
+  search.compare_words(may_move)
+  search.find_placeable()
+  search.fill_estimates()
   search
 }
 
-fn Search.compare_words(edit self) {
+fn Search.compare_words(edit self, may_move: WordSet) {
   written = @answer.map(word => Spelling(word))
-  var by_word = Map<Text, List<Label?>>()
+  var ids = Map<Text, Size>()
   for node in @target.nodes {
     :word(word, _) = node else {
-      @mistakes.push([])
+      @word_ids.push(0)
       continue
     }
 
-    @mistakes.push(by_word.get_or_insert_by(word, () => {
+    @word_ids.push(ids.get_or_insert_by(word, () => {
       expected = Spelling(word)
-      written.map(spelling => labels.compare(spelling, expected))
+      mistakes = written.map(spelling => labels.compare(spelling, expected))
+      var related: WordSet = 0
+      for at, mistake in mistakes {
+        if mistake != :wrong_word { related |= only(at) }
+      }
+
+      @comparisons.push(Comparison { mistakes, movable: related & may_move })
+      @comparisons.size - 1
     }))
   }
 }
 
-fn Search.find_placeable(edit self, may_move: WordSet) {
+fn Search.find_placeable(edit self) {
   for index, node in @target.nodes {
-    var found: WordSet = match node {
+    @placeable.push(match node {
       :end => 0
-      :word(_, next) => @placeable[next]
+      :word(_, next) => @placeable[next] | @movable_to(index)
       :fork(first, second) => @placeable[first] | @placeable[second]
-    }
-
-    for at, mistake in @mistakes[index] {
-      if mistake != :wrong_word { found |= only(at) }
-    }
-
-    @placeable.push(found & may_move)
+    })
   }
 }
 
 fn Search.is_movable(self, at: Size) -> Bool { @placeable[@target.start] & only(at) != 0 }
 
-fn Search.spelling_cost(self, node: Size, at: Size) -> Int { @mistakes[node][at]?.penalty else 0 }
+fn Search.movable_to(self, node: Size) -> WordSet { @comparisons[@word_ids[node]].movable }
 
-fn Search.can_place(self, node: Size, from: Size) -> Bool {
-  @is_movable(from) and @mistakes[node][from] != :wrong_word
+fn Search.mistake(self, node: Size, at: Size) -> Label? {
+  @comparisons[@word_ids[node]].mistakes[at]
 }
 
-fn Search.estimates_for(self, node: Size) -> List<Int> {
+fn Search.spelling_cost(self, node: Size, at: Size) -> Int { @mistake(node, at)?.penalty else 0 }
+
+fn Search.cell(self, node: Size, at: Size) -> Size { node * (@answer.size + 1) + at }
+
+fn Search.cost_to_skip(self, at: Size) -> Int {
+  if @is_movable(at) { half_move } else { Label.extra_word.penalty }
+}
+
+// What it costs to give a node its word without pairing it.
+fn Search.cost_to_fill(self, node: Size) -> Int {
+  var least = Label.missing_word.penalty
+  each_in(@movable_to(node), from => { least = min(least, half_move + @spelling_cost(node, from)) })
+
+  least
+}
+
+fn Search.fill_estimates(edit self) {
   size = @answer.size
-  var row = match @target.nodes[node] {
-    :end => List.filled_by(size + 1, at => (size - at) * Label.extra_word.penalty)
-    :fork(first, second) =>
-      List.filled_by(size + 1, at => min(@estimates[first][at], @estimates[second][at]))
-    :word(_, next) => {
-      var to_supply = Label.missing_word.penalty
-      for from in 0..size {
-        if @can_place(node, from) {
-          to_supply = min(to_supply, half_move + @spelling_cost(node, from))
+  to_skip = List.filled_by(size, at => @cost_to_skip(at))
+  var table = List.filled(@cell(@target.nodes.size, 0), 0)
+  for index, node in @target.nodes {
+    row = @cell(index, 0)
+    match node {
+      :end => for at in reverse 0..size { table[at] = to_skip[at] + table[at + 1] }
+      :fork(first, second) => {
+        (one, other) = (@cell(first, 0), @cell(second, 0))
+        for at in 0..=size { table[row + at] = min(table[one + at], table[other + at]) }
+      }
+      :word(_, next) => {
+        (after, to_fill) = (@cell(next, 0), @cost_to_fill(index))
+        mistakes = @comparisons[@word_ids[index]].mistakes
+        var least = to_fill + table[after + size]
+        table[row + size] = least
+        for at in reverse 0..size {
+          paired = (mistakes[at]?.penalty else 0) + table[after + at + 1]
+          least = min(to_skip[at] + least, min(paired, to_fill + table[after + at]))
+          table[row + at] = least
         }
       }
-
-      List.filled_by(size + 1, at => {
-        supplied = to_supply + @estimates[next][at]
-        if at == size {
-          supplied
-        } else {
-          min(supplied, @spelling_cost(node, at) + @estimates[next][at + 1])
-        }
-      })
     }
   }
 
-  for at in reverse 0..size {
-    to_skip = if @is_movable(at) { half_move } else { Label.extra_word.penalty }
-    row[at] = min(row[at], to_skip + row[at + 1])
-  }
-
-  row
+  @estimates = table
 }
 
 // ## The search
@@ -168,13 +192,13 @@ fn Search.each_step(self, here: Position, take_step: fn(Step, Position, Int)) {
 
   :word(_, next) = @target.nodes[node] else return
   take_step(:supply, Position { ..here, node: next }, Label.missing_word.penalty)
-  for from in 0..@answer.size {
+  each_in(@movable_to(node), from => {
     is_free = if moving & only(from) == 0 { from > at } else { from < at }
-    if is_free and @can_place(node, from) {
+    if is_free {
       placed = Position { node: next, at, moving: moving ^ only(from) }
       take_step(:place(from), placed, half_move + @spelling_cost(node, from))
     }
-  }
+  })
 
   if has_word {
     take_step(:pair, Position { node: next, at: at + 1, moving }, @spelling_cost(node, at))
@@ -185,7 +209,7 @@ fn Search.each_step(self, here: Position, take_step: fn(Step, Position, Int)) {
 fn Search.estimate(self, position: Position) -> Int? {
   stranded = position.moving & ~@placeable[position.node]
   if stranded != 0 and stranded.trailing_zeros() < position.at { return none }
-  max(@estimates[position.node][position.at], half_move * position.moving.count_ones())
+  max(@estimates[@cell(position.node, position.at)], half_move * position.moving.count_ones())
 }
 
 fn Search.run(self, visit_limit: Int?) -> List<Correction>? {
@@ -241,10 +265,10 @@ fn Search.correction_for(self, node: Size, at: Size, step: Step) -> Correction? 
   match step {
     :begin | :branch | :drop | :lift => none
     :supply => Correction { labels: [:missing_word], insert }
-    :pair => Correction { labels: [try @mistakes[node][at]], remove: at, insert }
+    :pair => Correction { labels: [try @mistake(node, at)], remove: at, insert }
     :place(from) => {
       var all: List<Label> = [:misplaced_word]
-      if @mistakes[node][from] is some(mistake) { all.push(mistake) }
+      if @mistake(node, from) is some(mistake) { all.push(mistake) }
       Correction { labels: all, remove: from, insert }
     }
   }

@@ -40,8 +40,8 @@ type PhraseSearch {
 // Returns none unless they cost less than `to_beat`.
 fn Search.move_one_phrase(self, to_beat: Int) -> List<Correction>? {
   var least_costs = List.filled(@answer.size, Label.wrong_word.penalty)
-  for row in @mistakes {
-    for at, mistake in row {
+  for comparison in @comparisons {
+    for at, mistake in comparison.mistakes {
       least_costs[at] = min(least_costs[at], mistake?.penalty else 0)
     }
   }
@@ -135,7 +135,7 @@ fn PhraseSearch.read(edit self, front: Front, at: Size, moved_to: Size? = none) 
     if was_loose and not is_moved { continue }
     is_loose = is_moved and (was_loose or front.moved_count == 0)
     if @tables.target.nodes[node] is :word(_, after) {
-      mistake = @tables.mistakes[node][at]
+      mistake = @tables.mistake(node, at)
       @arrive(Reach {
         node: after,
         cost: cost + (mistake?.penalty else 0) + (if is_moved { move_cost } else { 0 }),
