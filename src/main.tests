@@ -850,6 +850,35 @@ test "a revision mends a typing slip, for rejected wordings too" {
   })
 }
 
+test "a contraction is asked about once, and gets the ruling's mark" {
+  with_server(() => {
+    (pattern, answer, asked, accept, given) = each(
+      ("I do not know", "I don't know", "65 wrong_ending missing_word", true, "100"),
+      ("I can swim", "I can't swim", "86 wrong_ending", false, "86 wrong_ending"),
+    )
+    expect send("marta", define("car", pattern)) == done
+    _ = send("marta", attend)
+    question = refer("ann", answer)
+    expect refer("bob", answer) == question
+    expect receive("marta").map(line => question_and_mark(json.parse(line).at("params")))
+      == [(question, "{asked}, revision 1")]
+    expect send("marta", rule(question, accept)) == done
+    for student in ["ann", "bob"] {
+      expect late_marks(student) == [(question, "{given}, revision 1")]
+    }
+  })
+}
+
+test "a revision only settles a contraction's question once the pattern has it" {
+  with_server(() => {
+    expect send("marta", define("car", "I do not know")) == done
+    question = refer("ann", "I don't know")
+    expect result_of(send("marta", revise("[well] I do not know", 1))) == report(2, 0, 1)
+    expect result_of(send("marta", revise("I (do not|don't) know", 2))) == report(3, 1, 0)
+    expect late_marks("ann") == [(question, "100, revision 3")]
+  })
+}
+
 const red_vehicle = "ayer compré un vehículo rojo"
 
 test "rulings outlast revisions, and a rejected wording has full marks while it's allowed" {

@@ -195,3 +195,17 @@ test "familiar mistakes and distant answers don't go to the tutor" {
     expect not goes_to_tutor("yo compré un coche", answer)
   }
 }
+
+test "a contraction goes to the tutor, and so do words where the pattern has one" {
+  expect summary("I do not know", "I don't know") == "65 wrong_ending missing_word, waits"
+  expect summary("it is cold", "It's cold") == "53 wrong_ending missing_word, waits"
+  expect summary("I can't swim", "I cannot swim") == "86 wrong_ending, waits"
+  expect summary("I can swim", "I can’t swim") == "86 wrong_ending, waits"
+}
+
+test "a wrong ending doesn't if it's distant or familiar, or both words or neither has an apostrophe" {
+  expect summary("it is", "it's") == "30 wrong_ending missing_word"
+  expect summary("I can swim but he can't", "I can't swim but he can't") == "93 wrong_ending"
+  expect summary("je vois l'ami", "je vois l'amie") == "86 wrong_ending"
+  expect summary("she walks home", "she walk home") == "86 wrong_ending"
+}
