@@ -209,3 +209,31 @@ test "a wrong ending doesn't if it's distant or familiar, or both words or neith
   expect summary("je vois l'ami", "je vois l'amie") == "86 wrong_ending"
   expect summary("she walks home", "she walk home") == "86 wrong_ending"
 }
+
+// Each is what's written in full, and then its contraction.
+fn any_contraction(edit rng: random.Rng) -> (Text, Text) {
+  verbs = "do does did is are was were has have had could should would must need".words().list()
+  subjects = "i you he she it we they that there who what".words().list()
+  endings = [("is", "s"), ("are", "re"), ("will", "ll"), ("have", "ve"), ("would", "d")]
+  verb = verbs[rng.below(verbs.size)]
+  subject = subjects[rng.below(subjects.size)]
+  (full, short) = endings[rng.below(endings.size)]
+  match rng.below(8) {
+    0 => ("cannot", "can't")
+    1 => ("will not", "won't")
+    2..=4 => ("{verb} not", "{verb}n't")
+    else => ("{subject} {full}", "{subject}'{short}")
+  }
+}
+
+test "any contraction that the pattern lacks goes to the tutor, even out of place" (seed: u64) {
+  var rng = random.new(seed)
+  for _ in 0..20 {
+    (full, short) = any_contraction(edit rng)
+    (expected, written) = if rng.below(2) == 0 { (full, short) } else { (short, full) }
+    var answer: List<Text> = ["mum", "says", "so", "every", "day"]
+    answer.insert(rng.below(6), written.replace("'", ["'", "’", "´"][rng.below(3)]))
+    expect goes_to_tutor("mum says {expected} so every day", answer.join(" "))
+    expect not goes_to_tutor("mum says ({expected}|{written}) so every day", answer.join(" "))
+  }
+}
