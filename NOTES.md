@@ -35,7 +35,7 @@
 - "€-5" doesn't get full marks for `€ -5`. A minus directly after a sign doesn't belong to its number, as in "5€-10€", so there the spacing of a sign counts.
 - A tutor may answer any exercise. Like a student, they then learn that wording's mark if it has been ruled on, or else its question's id, which shows when someone first sent it.
 - An account's connections and work aren't limited, since a class may share one. So one student can slow the others' marks.
-- An answer goes to the tutor if it has a wrong or extra word that's nowhere in the pattern, and it either scores at least 50 or has just one correction.
+- An answer goes to the tutor if it has a wrong or extra word that's nowhere in the pattern, and it either scores at least 50 or has just one correction. A wrong ending counts as a wrong word here if exactly one of its two words has an apostrophe, as "don't" for "do" does.
 - A question waits for as long as the tutor takes. It stays open if they respond to its callback with an error.
 - A new version marks saved exercises in its own way. Until a revision, saved questions and their marks aren't rewritten, and each still decides the result of an answer with the same words, unless the pattern now allows them. A wording that now splits differently may be asked about once more, and is compared with rejected wordings and revised patterns as it was saved.
 - If the first version saved a mark whose corrections leave out a minus, a student gets the saved score, with corrections toward the pattern as it's read now, which may not add up to that score. The tutor still sees the saved mark in an open question.

@@ -1,6 +1,6 @@
 # Translation Exercise Marker
 
-A server that marks students' sentences against a tutor's pattern of acceptable answers. It finds the nearest acceptable sentence without listing them all, and labels each mistake. A near miss with an unfamiliar word goes to the tutor by callback, while the rest of its batch is marked at once.
+A server that marks students' sentences against a tutor's pattern of acceptable answers. It finds the nearest acceptable sentence without listing them all, and labels each mistake. A near miss with an unfamiliar word or contraction goes to the tutor by callback, while the rest of its batch is marked at once.
 
 ## Running it
 

@@ -164,7 +164,16 @@ pub fn Mark.needs_tutor(self, target: Graph) -> Bool {
   // In a very short answer, one word can be more than half of the score.
   is_near = @score >= min_near_miss_score or @corrections.size == 1
   is_near and @corrections.any(correction => {
-    discards_word = correction.labels.any(label => label is :wrong_word | :extra_word)
-    discards_word and correction.remove is some(at) and not target.has_word(@words[at])
+    at = correction.remove else return false
+    is_other_wording(correction, @words[at]) and not target.has_word(@words[at])
+  })
+}
+
+// A contraction begins as its first word does, so it's labeled as a wrong ending of that.
+fn is_other_wording(correction: Correction, written: Str) -> Bool {
+  correction.labels.any(label => match label {
+    :wrong_word | :extra_word => true
+    :wrong_ending => correction.insert is some(right) and right.word.has('\'') != written.has('\'')
+    :missing_accent | :wrong_accent | :misplaced_word | :missing_word => false
   })
 }
