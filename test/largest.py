@@ -154,6 +154,53 @@ def rejections_among_many_accepted():
     rule_on([with_slips(count) for count in range(12)] + [muddled], False)
 
 
+FIRST = "cuando llegamos a la casa de la abuela el domingo por la tarde"
+SECOND = "la hija de la vecina jugaba en el jardín con el perro de la familia"
+
+
+@contextmanager
+def within_five_seconds():
+    began = time.monotonic()
+    yield
+    assert time.monotonic() - began < 5, time.monotonic() - began
+
+
+def rule_on_all(exercise, wordings, accept):
+    marks = Client("student").mark(exercise, wordings)
+    tutor = Client("tutor")
+    tutor.send([request("rule", question=mark["question"], accept=accept) for mark in marks])
+    assert [response["result"] for response in tutor.receive()] == [True] * len(wordings)
+
+
+def accept_255_wordings(exercise, sentence):
+    wordings = [sentence]
+    synonyms = "casa vivienda abuela yaya hija niña vecina señora jardín patio perro can "
+    synonyms = (synonyms + "jugaba retozaba llegamos vinimos").split()
+    for word, synonym in zip(synonyms[::2], synonyms[1::2]):
+        wordings += [wording.replace(word, synonym) for wording in wordings]
+    rule_on_all(exercise, wordings[1:], True)
+    return wordings[1:]
+
+
+def batch_after_a_revision():
+    """Five rejected wordings get their new marks, beside 255 accepted ones in another order."""
+    tutor, student = Client("tutor"), Client("student")
+    tutor.call("define", exercise="swapped", pattern="{%s} %s" % (FIRST, SECOND))
+    right = f"{FIRST} {SECOND}"
+    accept_255_wordings("swapped", right)
+    rejected = [
+        f"la hija el la vecina jugaba en el {place} con el perro a la familia "
+        "cuando vinimos a casa de la abuela el domingo por la tarde"
+        for place in ["parque", "huerto", "campo", "prado", "césped"]
+    ]
+    rule_on_all("swapped", rejected, False)
+    tutor.call("revise", exercise="swapped", pattern=right, revision=1)
+    with within_five_seconds():
+        marks = student.mark("swapped", [right] + rejected)
+    assert marks[0]["score"] == 100 and all(55 <= mark["score"] <= 99 for mark in marks[1:]), marks
+    assert student.mark("swapped", [right] + rejected) == marks
+
+
 def whole_class():
     tutor = Client("tutor")
     tutor.call("define", exercise="car", pattern="{ayer} [yo] compré _ un (coche|carro) [rojo]")
@@ -338,8 +385,9 @@ def main():
     with running_server():
         sizes = [largest_graph, most_alternatives, largest_reply, largest_wording]
         loads = [rejections_among_many_accepted, whole_class, largest_revision, largest_withdrawal]
+        searches = [batch_after_a_revision]
         backlogs = [rulings_behind_callbacks, rulings_behind_replies, rulings_beside_a_backlog]
-        for check in sizes + loads + backlogs + [longest_line]:
+        for check in sizes + loads + searches + backlogs + [longest_line]:
             began = time.monotonic()
             check()
             print(f"{check.__name__}: {time.monotonic() - began:.2f} s")
