@@ -172,11 +172,15 @@ def rule_on_all(exercise, wordings, accept):
     assert [response["result"] for response in tutor.receive()] == [True] * len(wordings)
 
 
+SYNONYMS = dict(
+    casa="vivienda", abuela="yaya", hija="niña", vecina="señora",
+    jardín="patio", perro="can", jugaba="retozaba", llegamos="vinimos",
+)
+
+
 def accept_255_wordings(exercise, sentence):
     wordings = [sentence]
-    synonyms = "casa vivienda abuela yaya hija niña vecina señora jardín patio perro can "
-    synonyms = (synonyms + "jugaba retozaba llegamos vinimos").split()
-    for word, synonym in zip(synonyms[::2], synonyms[1::2]):
+    for word, synonym in SYNONYMS.items():
         wordings += [wording.replace(word, synonym) for wording in wordings]
     rule_on_all(exercise, wordings[1:], True)
     return wordings[1:]
@@ -199,6 +203,43 @@ def batch_after_a_revision():
         marks = student.mark("swapped", [right] + rejected)
     assert marks[0]["score"] == 100 and all(55 <= mark["score"] <= 99 for mark in marks[1:]), marks
     assert student.mark("swapped", [right] + rejected) == marks
+
+
+def drawn_rejections():
+    """Whatever is moved or mistaken, rejected wordings get their best marks, and quickly.
+
+    The best is what they get from one pattern that allows all of the accepted wordings.
+    """
+    rng, tutor = random.Random(1), Client("tutor")
+    third = "mientras mi padre leía el periódico en el salón de la finca con los nietos de la tía"
+    for right in [f"{FIRST} {SECOND}", f"{FIRST} {SECOND} {third}"]:
+        name = f"drawn {len(right)}"
+        tutor.call("define", exercise=name, pattern=right)
+        accepted = accept_255_wordings(name, right)
+        all_in_one = " ".join(f"({word}|{SYNONYMS.get(word, word)})" for word in right.split())
+        tutor.call("define", exercise=f"{name} in one", pattern=all_in_one)
+        rule_on_all(name, [f"{right} y tal y tal y tal y tal"], True)
+
+        def any_wording(slip_count):
+            words = rng.choice(accepted[:8]).split()
+            start, middle, end = sorted(rng.sample(range(len(words) + 1), 3))
+            words = words[:start] + words[middle:end] + words[start:middle] + words[end:]
+            for _ in range(slip_count):
+                at = rng.randrange(len(words))
+                words[at : at + rng.randrange(2)] = rng.sample(words, rng.randrange(2))
+            words[rng.randrange(len(words))] = "parque"
+            return " ".join(words)
+
+        wordings = [any_wording(slip_count) for slip_count in range(8)]
+        for wording in wordings:
+            with within_five_seconds():
+                rule_on_all(name, [wording], False)
+        tutor.call("withdraw", exercise=name, wording=f"{right} y tal y tal y tal y tal")
+        with within_five_seconds():
+            marks = tutor.mark(name, wordings)
+        rule_on_all(f"{name} in one", wordings, False)
+        best = tutor.mark(f"{name} in one", wordings)
+        assert [mark["score"] for mark in marks] == [mark["score"] for mark in best]
 
 
 def whole_class():
@@ -385,7 +426,7 @@ def main():
     with running_server():
         sizes = [largest_graph, most_alternatives, largest_reply, largest_wording]
         loads = [rejections_among_many_accepted, whole_class, largest_revision, largest_withdrawal]
-        searches = [batch_after_a_revision]
+        searches = [batch_after_a_revision, drawn_rejections]
         backlogs = [rulings_behind_callbacks, rulings_behind_replies, rulings_beside_a_backlog]
         for check in sizes + loads + searches + backlogs + [longest_line]:
             began = time.monotonic()
