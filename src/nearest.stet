@@ -2,11 +2,12 @@
 //
 // This is an A* search that walks the graph and the answer together. A misplaced word takes two
 // steps, in either order: it's lifted from the answer, and it's placed at a node. The search is
-// guided by a table of edit distances in which those two steps needn't pair up.
+// guided by a table of edit distances in which those two steps needn't pair up. If that isn't
+// guidance enough, prices.stet improves it.
 //
 // That search may give up, and never moves a wrong word. So phrases.stet then looks for something
 // cheaper that moves one phrase as a whole.
-part phrases
+part phrases, prices
 
 import ./corrections { Correction, Insertion }
 import ./graph { Graph }
@@ -14,12 +15,13 @@ import ./labels { Label, Spelling }
 
 // With moves, the exact problem is NP-hard. After this many visits, `find` settles for fewer moves.
 const max_visits = 200_000
+const min_unpriced_visits = 1_000
 
 const half_move = Label.misplaced_word.penalty / 2
 
 pub fn find(target: Graph, answer: [Text], visit_limit: Int = max_visits) -> List<Correction> {
-  search = Search(target, answer, may_move: every_word)
-  found = search.run(visit_limit) else with_fewer_moves(target, answer, visit_limit)
+  var search = Search(target, answer, may_move: every_word)
+  found = search.solve(visit_limit) else with_fewer_moves(target, answer, visit_limit)
   search.move_one_phrase(to_beat: corrections.total_penalty(found)) else found
 }
 
@@ -32,7 +34,16 @@ fn with_fewer_moves(target: Graph, answer: [Text], visit_limit: Int) -> List<Cor
     if correction.remove is some(at) { suspects |= only(at) }
   }
 
-  Search(target, answer, may_move: suspects).run(visit_limit) else unmoved
+  var search = Search(target, answer, may_move: suspects)
+  search.solve(visit_limit) else unmoved
+}
+
+// Most answers are solved in less time than it takes to set prices, which grows with the table.
+fn Search.solve(edit self, visit_limit: Int) -> List<Correction>? {
+  quick_limit = max(min_unpriced_visits, @estimates.size)
+  if @run(min(quick_limit, visit_limit)) is some(best) { return best }
+  @set_prices()
+  @run(visit_limit)
 }
 
 // A set of the answer's first 64 words, with a bit for each. Any after those are never moved.
@@ -43,6 +54,10 @@ const every_word: WordSet = u64.max_value()
 fn only(at: Size) -> WordSet {
   if at < 64 { u64(1) << at } else { 0 }
 }
+
+fn all_before(at: Size) -> WordSet { only(at) -% 1 }
+
+fn first_of(set: WordSet) -> WordSet { set & (~set +% 1) }
 
 fn each_in(set: WordSet, visit: fn(Size)) {
   var left = set
@@ -64,11 +79,13 @@ type Search {
   comparisons: List<Comparison> = [],  // for each different word in the graph
   word_ids: List<Size> = [],           // for each node that has a word, its comparison
   placeable: List<WordSet> = [],       // for each node, the words that could go there or further on
+  twins: List<WordSet> = [],           // for each word that's movable, all such copies of it
+  prices: List<Int> = [],              // for each word. See prices.stet.
   estimates: List<Int> = [],           // the least that it can cost to finish, by node and word
 }
 
 fn Search.new(target: Graph, answer: [Text], may_move: WordSet) -> Search {
-  var search = Search { target, answer }
+  var search = Search { target, answer, prices: List.filled(answer.size, 0) }
   search.compare_words(may_move)
   search.find_placeable()
   search.fill_estimates()
@@ -106,6 +123,17 @@ fn Search.find_placeable(edit self) {
       :fork(first, second) => @placeable[first] | @placeable[second]
     })
   }
+
+  @twins = List.filled_by(@answer.size, at => {
+    var found: WordSet = 0
+    if @is_movable(at) {
+      each_in(@placeable[@target.start], other => {
+        if @answer[other] == @answer[at] { found |= only(other) }
+      })
+    }
+
+    found
+  })
 }
 
 fn Search.is_movable(self, at: Size) -> Bool { @placeable[@target.start] & only(at) != 0 }
@@ -120,18 +148,6 @@ fn Search.spelling_cost(self, node: Size, at: Size) -> Int { @mistake(node, at)?
 
 fn Search.cell(self, node: Size, at: Size) -> Size { node * (@answer.size + 1) + at }
 
-fn Search.cost_to_skip(self, at: Size) -> Int {
-  if @is_movable(at) { half_move } else { Label.extra_word.penalty }
-}
-
-// What it costs to give a node its word without pairing it.
-fn Search.cost_to_fill(self, node: Size) -> Int {
-  var least = Label.missing_word.penalty
-  each_in(@movable_to(node), from => { least = min(least, half_move + @spelling_cost(node, from)) })
-
-  least
-}
-
 fn Search.fill_estimates(edit self) {
   size = @answer.size
   to_skip = List.filled_by(size, at => @cost_to_skip(at))
@@ -145,12 +161,12 @@ fn Search.fill_estimates(edit self) {
         for at in 0..=size { table[row + at] = min(table[one + at], table[other + at]) }
       }
       :word(_, next) => {
-        (after, to_fill) = (@cell(next, 0), @cost_to_fill(index))
+        (after, to_fill) = (@cell(next, 0), @cheapest_filling(index).0)
         mistakes = @comparisons[@word_ids[index]].mistakes
         var least = to_fill + table[after + size]
         table[row + size] = least
         for at in reverse 0..size {
-          paired = (mistakes[at]?.penalty else 0) + table[after + at + 1]
+          paired = price_scale * (mistakes[at]?.penalty else 0) + table[after + at + 1]
           least = min(to_skip[at] + least, min(paired, to_fill + table[after + at]))
           table[row + at] = least
         }
@@ -163,19 +179,22 @@ fn Search.fill_estimates(edit self) {
 
 // ## The search
 
-// `at` is the answer's next word. The words in `moving` have made one of their two steps, so those
-// before `at` have been lifted, and the others have been placed.
-data Position { node: Size, at: Size, moving: WordSet }
+// `at` is the answer's next word. A word is used once it's paired, dropped or placed, so one before
+// `at` that isn't has been lifted. Twins are used in order, whichever of them are really lifted, or
+// every choice among a sentence's "la"s would be a position of its own.
+data Position { node: Size, at: Size, used: WordSet }
 
 type Step = begin | branch | pair | drop | supply | lift | place(from: Size)
 data Visit { position: Position, cost: Int, step: Step, previous: Size }
 
 // Calls `take_step` with each step that's possible, where it leads and what it costs.
 fn Search.each_step(self, here: Position, take_step: fn(Step, Position, Int)) {
-  Position { node, at, moving } = here
+  Position { node, at, used } = here
   has_word = at < @answer.size
-  if has_word and moving & only(at) != 0 {
-    return take_step(:lift, Position { node, at: at + 1, moving: moving ^ only(at) }, half_move)
+  may_lift = has_word and @is_movable(at)
+  unused = if may_lift { @twins[at] & ~used } else { only(at) }
+  if may_lift and unused == 0 {
+    return take_step(:lift, Position { ..here, at: at + 1 }, half_move)
   }
 
   if @target.nodes[node] is :fork(first, second) {
@@ -183,38 +202,42 @@ fn Search.each_step(self, here: Position, take_step: fn(Step, Position, Int)) {
     return take_step(:branch, Position { ..here, node: first }, 0)
   }
 
-  if has_word {
-    take_step(:drop, Position { ..here, at: at + 1 }, Label.extra_word.penalty)
-    if @is_movable(at) {
-      take_step(:lift, Position { node, at: at + 1, moving: moving ^ only(at) }, half_move)
-    }
-  }
+  passed = Position { node, at: at + 1, used: used | first_of(unused) }
+  if has_word { take_step(:drop, passed, Label.extra_word.penalty) }
+  if may_lift { take_step(:lift, Position { ..here, at: at + 1 }, half_move) }
 
   :word(_, next) = @target.nodes[node] else return
   take_step(:supply, Position { ..here, node: next }, Label.missing_word.penalty)
-  each_in(@movable_to(node), from => {
-    is_free = if moving & only(from) == 0 { from > at } else { from < at }
-    if is_free {
-      placed = Position { node: next, at, moving: moving ^ only(from) }
+  each_in(@movable_to(node) & ~used, from => {
+    left = @twins[from] & ~used
+    if first_of(left) == only(from) and left != only(at) {
+      placed = Position { node: next, at, used: used | only(from) }
       take_step(:place(from), placed, half_move + @spelling_cost(node, from))
     }
   })
 
   if has_word {
-    take_step(:pair, Position { node: next, at: at + 1, moving }, @spelling_cost(node, at))
+    take_step(:pair, Position { ..passed, node: next }, @spelling_cost(node, at))
   }
 }
 
 // The least that it can cost to finish, or none if a lifted word has nowhere left to go.
 fn Search.estimate(self, position: Position) -> Int? {
-  stranded = position.moving & ~@placeable[position.node]
-  if stranded != 0 and stranded.trailing_zeros() < position.at { return none }
-  max(@estimates[@cell(position.node, position.at)], half_move * position.moving.count_ones())
+  Position { node, at, used } = position
+  (lifted, placed) = (all_before(at) & ~used, used & ~all_before(at))
+  if lifted & ~@placeable[node] != 0 { return none }
+
+  var least = @estimates[@cell(node, at)]
+  each_in(lifted, word => least += @prices[word])
+  each_in(placed, word => least -= @prices[word])
+
+  // Every cost is a whole number of half moves.
+  half_move * max(least.ceil_div(half_move * price_scale), (lifted | placed).count_ones())
 }
 
 fn Search.run(self, visit_limit: Int?) -> List<Correction>? {
-  start = Position { node: @target.start, at: 0, moving: 0 }
-  goal = Position { node: 0, at: @answer.size, moving: 0 }
+  start = Position { node: @target.start, at: 0, used: 0 }
+  goal = Position { node: 0, at: @answer.size, used: all_before(@answer.size) }
   var visits: List<Visit> = [Visit { position: start, cost: 0, step: :begin, previous: 0 }]
   var cheapest = Map.of_pairs([(start, 0)]), queue = Heap<Lead>()
   queue.push(Lead { total: 0, visit: 0 }, is_better)
@@ -247,15 +270,20 @@ fn is_better(a: Lead, b: Lead) -> Bool { (a.total, b.visit) < (b.total, a.visit)
 // ## The result
 
 fn Search.corrections_up_to(self, visits: [Visit], last: Size) -> List<Correction> {
-  var found = List<Correction>(), visit = visits[last]
+  var path = List<(Position, Step)>(), lifted: WordSet = 0, visit = visits[last]
   while visit.step is not :begin {
     previous = visits[visit.previous]
-    Position { node, at, .. } = previous.position
-    if @correction_for(node, at, visit.step) is some(correction) { found.push(correction) }
+    if visit.step is :lift { lifted |= only(previous.position.at) }
+    path.push((previous.position, visit.step))
     visit = previous
   }
 
-  found.reversed()
+  path.reversed().filter_map(((here, step)) => {
+    :place(twin) = step else return @correction_for(here.node, here.at, step)
+    from = (lifted & @twins[twin]).trailing_zeros()
+    lifted ^= only(from)
+    @correction_for(here.node, here.at, :place(from))
+  })
 }
 
 fn Search.correction_for(self, node: Size, at: Size, step: Step) -> Correction? {

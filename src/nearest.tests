@@ -158,6 +158,37 @@ test "nor is one after a phrase has been moved" (seed: u64) {
     == corrections.total_penalty(found)
 }
 
+// Short answers never need prices, so this sets some by hand.
+test "whatever the prices are, the search finds the cheapest corrections" (seed: u64) {
+  var rng = random.new(seed)
+  sample = samples.any_pattern(edit rng, 5)
+  answer = samples.any_answer(edit rng, sample)
+  target = Graph(notation.parse(sample.text))
+  var search = Search(target, answer, may_move: every_word)
+  drawn = answer.map(_ => rng.between(-max_price, max_price))
+  search.prices = answer.map(word => drawn[answer.find(word) else panic("it's there")])
+  search.fill_estimates()
+  if rng.below(2) == 0 { search.set_prices() }
+
+  found = search.run(none) else panic("it has no limit")
+  positions = List.filled_by(answer.size, at => Int(at))
+  distances = sample.sentences.map(sentence => model_distance(answer, sentence, positions, -1))
+  expect distances.min() == corrections.total_penalty(found)
+  expect corrections.check_fair(found, answer)
+}
+
+test "with prices, a long answer with a moved phrase and many slips takes few visits" {
+  var rng = random.new(1)
+  sentence = words.split("{samples.arrived} {samples.played} {samples.arrived}")
+  target = Graph(notation.parse(sentence.join(" ")))
+  for _ in 0..100 {
+    (answer, _) = samples.with_phrase_moved(edit rng, sentence, 8)
+    var search = Search(target, answer, may_move: every_word)
+    found = search.solve(max_visits / 20) else panic("it gave up on {answer}")
+    expect corrections.check_fair(found, answer)
+  }
+}
+
 test "the corrections give a sentence in the full list, with or without moves" (seed: u64) {
   var rng = random.new(seed)
   sample = samples.any_pattern(edit rng, 9)
@@ -168,7 +199,7 @@ test "the corrections give a sentence in the full list, with or without moves" (
   }
 }
 
-// With this lower limit, about a third of the answers are too hard for the exact search.
+// With the lowest limit, several of the answers are too hard for the exact search.
 test "in a long answer with six mistakes, no word is called both extra and missing" {
   target = Graph(
     notation.parse(
@@ -179,6 +210,7 @@ test "in a long answer with six mistakes, no word is called both extra and missi
   right = words.split(
     "ayer por la tarde la hermana mayor de ana ha comprado un coche rojo de segunda mano en la tienda de la plaza muy deprisa"
   )
+  visit_limit = each(300, max_visits / 10)
   var rng = random.new(1)
   for _ in 0..100 {
     var answer = copy right
@@ -192,7 +224,7 @@ test "in a long answer with six mistakes, no word is called both extra and missi
       }
     }
 
-    found = find(target, answer, max_visits / 10)
+    found = find(target, answer, visit_limit)
     expect target.allows(corrections.apply(found, answer))
     extra = found.filter_map(fix => if fix.insert is none { answer[try fix.remove] } else { none })
     expect not found.any(
