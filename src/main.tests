@@ -1252,6 +1252,22 @@ test "a late mark that's sent after a withdrawal is the wording's current one" {
   })
 }
 
+test "a late mark is current after a withdrawal, an answer and then a revision" {
+  with_narrow_exercise(() => {
+    question = refer("marta", red_cat)
+    calls = [
+      rule(question, true),
+      withdraw(red_cat),
+      mark(red_cat),
+      revise(with_cat, 2),
+      mark(red_cat),
+    ]
+    [reply, late] = send("marta", json.raw_list(calls)).lines() else panic("expected one late mark")
+    expect summary(json.parse(reply).root().item(4).at("result")) == "100, revision 3"
+    expect question_and_mark(json.parse(late).at("params")) == (question, "100, revision 3")
+  })
+}
+
 const red_cats = "ayer compré un gatos rojo"
 
 // Marta has accepted `red_cat`, and has a second connection. This passes on the question's id.
