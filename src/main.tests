@@ -1268,6 +1268,43 @@ test "a late mark is current after a withdrawal, an answer and then a revision" 
   })
 }
 
+test "whatever happens while a connection is busy, its late mark is what an answer would get" (
+  seed: u64,
+) {
+  var rng = random.new(seed)
+  with_narrow_exercise(() => {
+    (question, neighbor) = (refer("marta", red_cats), refer("ann", red_cat))
+    patterns: List<Text> = [narrow, wide, red_cats, "ayer compre un gatos rojo", with_cat]
+    var calls = List<Text>()
+    for made in 0..1 + rng.below(7) {
+      (id, wording) = if rng.below(3) == 0 { (neighbor, red_cat) } else { (question, red_cats) }
+      match rng.below(5) {
+        0 => calls.push(rule(id, accept: rng.below(3) > 0))
+        1 => calls.push(withdraw(wording))
+        2 => calls.push(mark(wording))
+        else => {
+          // One of these names the current revision.
+          pattern = patterns[rng.below(patterns.size)]
+          for revision in 1..=made + 1 { calls.push(revise(pattern, revision)) }
+        }
+      }
+    }
+
+    late = send("marta", json.raw_list(calls))
+      .lines()[1..]
+      .filter(line => line.contains(question))
+      .map(line => json.parse(line).at("params").at("mark").json())
+    connect("phone", "marta")
+    expect late.size == Int(not open_wordings("phone").has(red_cats))
+
+    // A settled wording has no current mark if it would now go to the tutor again.
+    current = result_of(send("bob", mark(red_cats)))
+    if not current.contains(`"waiting"`) {
+      expect late == [current.replace(`"status":"marked",`, "")]
+    }
+  })
+}
+
 const red_cats = "ayer compré un gatos rojo"
 
 // Marta has accepted `red_cat`, and has a second connection. This passes on the question's id.
