@@ -30,7 +30,8 @@
 - A `revise` whose `revision` isn't current gets 409, even if its pattern is bad too. Sending the current pattern still lists the rejected wordings that it allows.
 - Sending `revise` the current pattern reports the current revision, even if it's a saved one that `define` would now refuse.
 - A withdrawal is a revision that keeps the pattern, so all that's said here of revisions holds for it. It takes as long, and one that got 503 may have taken effect. A `withdraw` that changes nothing makes no revision.
-- A withdrawn wording counts as one that was rejected at that moment. A student who already has its mark isn't sent another. A busy connection that hadn't yet been told of the acceptance is sent the wording's current mark instead.
+- A withdrawn wording counts as one that was rejected at that moment. A student who already has its mark isn't sent another.
+- A late mark is the wording's current one, whatever revisions and withdrawals came while its connection was busy. But a settled wording that would now go to the tutor again has none, so it's sent the mark that settled it, with that revision.
 - Capitals don't count, and nor does punctuation, apart from a minus. So a German noun without its capital loses nothing, and "boys" passes for "boys'".
 - "€-5" doesn't get full marks for `€ -5`. A minus directly after a sign doesn't belong to its number, as in "5€-10€", so there the spacing of a sign counts.
 - A tutor may answer any exercise. Like a student, they then learn that wording's mark if it has been ruled on, or else its question's id, which shows when someone first sent it.

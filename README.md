@@ -58,7 +58,7 @@ The server sends these by itself:
 | Message | Params | Meaning |
 |-|-|-|
 | `review` | `question`, `exercise`, `prompt`, `wording`, `mark` | The callback. Respond to its id with the result `{"accept":true}` or `{"accept":false}`, or call `rule` later |
-| `marked` | `question`, `mark` | The mark for all of this connection's calls that are waiting on that question |
+| `marked` | `question`, `mark` | The current mark for all of this connection's calls that are waiting on that question |
 | `response_refused` | `id`, `error` | A response to `review` failed |
 | `replaced` | none | The tutor called `attend` on another connection |
 
@@ -157,7 +157,7 @@ That says nothing of timing, or of how ids are made. Where a full page ends, and
 - that one moved phrase and up to three slips never cost more than undoing them, in drawn sentences of up to 61 words
 - which patterns `define` refuses, splitting words (with their signs and minuses), which other label two words get, the scores, and which near misses go to the tutor
 - a revision's report, that it reaches every open question, even after a crash or a disk fault, and that none is listed or called back with an earlier revision's mark
-- that a late mark that's sent after a withdrawal isn't the acceptance's. It should be the wording's current mark, but can be an earlier revision's (REVIEWS.md)
+- that a late mark is what a new answer would get, whatever rulings, withdrawals and revisions came while its connection was busy
 - that earlier versions' data still opens, marks answers, can be revised and can have its acceptances withdrawn, and that the first version's corrections are sent with their minus (test/old_data.py)
 - the replies, callbacks and late marks in drawn histories of answers, rulings, withdrawals, revisions and restarts, against a plain model (src/histories.tests)
 - that a tutor is sent the same lines in such a history, apart from ids, with and without another tutor's questions

@@ -5,7 +5,8 @@ import random
 import tasks
 import unicode
 import server/scenarios {
-  checkpoint, close, kill, power_loss, send_sigterm, set_disk_fault, start, wait, write_bytes,
+  checkpoint, close, kill, power_loss, send_sigterm, set_disk_fault, start, stored_rows, wait,
+  write_bytes,
 }
 import ./histories { Action, Exercise, Seen, User, Wording }
 
@@ -956,8 +957,11 @@ test "a ruling that arrives during a revision is wholly before it or after it, o
     (revised, ruled) = race(("marta", revise(wide, 1)), ("phone", rule(red, accept)))
     if ruled == done {
       expect result_of(revised) == report(2, 0, 0, if accept { [] } else { [red_auto] })
-      expect late_marks("ann")
-        == [(red, "{if accept { "100" } else { "80 wrong_word" }}, revision 1")]
+
+      // The revision may still come before Ann is told.
+      late = late_marks("ann")
+      expect late == [(red, "{if accept { "100" } else { "80 wrong_word" }}, revision 1")]
+        or late == [(red, "100, revision 2")]
     } else {
       expect error_code(ruled) is some(409 | 503) and result_of(revised) == report(2, 1, 0)
       expect late_marks("ann") == [(red, "100, revision 2")]
@@ -1348,8 +1352,14 @@ test "an acceptance that races with a withdrawal helps its wording just if it ca
     expect withdrawn == done
     expect (if error_code(ruled) == 503 { send("phone", rule(question, true)) } else { ruled })
       == done
-    came_first = late_marks("ann") == [(question, "100, revision 1")]
+    saved = stored_rows().first_where(row => row.key.contains(red_cats)) else panic("it's saved")
+    came_first = json.parse(saved.value).at("revision").int() == 1
     expect score(send("bob", mark(red_cat))) == if came_first { 92 } else { 80 }
+
+    // Even if it came first, the withdrawal may come before Ann is told.
+    late = late_marks("ann")
+    expect late == [(question, "100, revision 2")]
+      or (came_first and late == [(question, "100, revision 1")])
   })
 }
 

@@ -5,7 +5,7 @@ import ./methods
 import ./rpc
 import ./session { Session }
 import ./state { database, State }
-import ./views { LateMark, SentMark }
+import ./views { LateMark }
 
 const callbacks_per_change = 100
 
@@ -24,12 +24,7 @@ pub fn take_late_marks(edit session: Session) -> List<Text> {
   session.awaited.take_ruled(saved.questions).map(question => {
     mended = session.mended_marks.swap_remove(question.id)
     mark = if question.has_old_mark { mended else question.mark } else { question.mark }
-    sent = if question.stage is :withdrawn {
-      methods.mark_withdrawn(saved, question)
-    } else {
-      SentMark(mark, question.revision)
-    }
-
+    sent = methods.current_mark(saved, question, mark)
     rpc.notification_line("marked", LateMark { question: question.id, mark: sent })
   })
 }

@@ -113,3 +113,22 @@ pub fn keep_finishing_revisions() {
     if tasks.sleep(retry_interval) is not :woke { return }
   }
 }
+
+// The late mark for a closed question, which a busy connection may only hear of after revisions.
+pub fn current_mark(state: State, question: Question, saved_mark: Mark) -> SentMark {
+  ((name, _), _) = state.questions.for_tutor(question.tutor, question.id)
+  Exercise { pattern, revision, .. } = state.exercise(name)
+  if question.revision == revision or question.stage is :accepted {
+    return SentMark(saved_mark, revision)
+  }
+
+  assessed = compute(() => Assessment.of_words(pattern, question.mark.words))
+  if question.stage.counts_as_rejected() {
+    accepted = state.questions.accepted_sentences(name, revision)
+    return SentMark(compute_nearer(assessed.mark, accepted), revision)
+  }
+
+  // A settled wording that would go to the tutor again has no newer mark.
+  if assessed.needs_tutor { return SentMark(saved_mark, question.revision) }
+  SentMark(assessed.mark, revision)
+}

@@ -42,11 +42,3 @@ fn withdraw(tutor: Str, params: WithdrawParams) -> Outcome {
     }
   }
 }
-
-// The current mark, for a connection that hadn't been told of the acceptance when it was withdrawn.
-pub fn mark_withdrawn(state: State, question: Question) -> SentMark {
-  ((name, _), _) = state.questions.for_tutor(question.tutor, question.id)
-  Exercise { pattern, revision, .. } = state.exercise(name)
-  by_pattern = compute(() => Assessment.of_words(pattern, question.mark.words)).mark
-  SentMark(compute_nearer(by_pattern, state.questions.accepted_sentences(name, revision)), revision)
-}
