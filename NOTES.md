@@ -1,8 +1,7 @@
 # Notes
 
 ## Open questions
-- **May a withdrawal raise the exercise's revision?** Here it does. It changes marks, and rule 4 says that they don't change within a revision. So it makes a revision with the same pattern, and a `revise` that names the one before gets 409.
-- **Should `withdraw` reach an acceptance that an earlier version split into other words,** such as "cuesta 5€ al año"? Here it doesn't, since the wording is read as an answer is, and as an answer it has no ruling. That acceptance gives nobody full marks, but a rejected wording may still be corrected toward it.
+- **Has a phrase been moved, if every word of it was then replaced?** Here it hasn't, so rule 13 doesn't cover it. Such an answer can't be told from one with a word missing here and another extra there, which would otherwise cost 1.4 words and not 2.
 
 ## Rules that must always hold
 1. Any sentence that the current pattern allows gets full marks.
@@ -29,7 +28,8 @@
 - If a question is settled and reopened before a busy connection has been told, that connection goes on waiting for it.
 - A `revise` whose `revision` isn't current gets 409, even if its pattern is bad too. Sending the current pattern still lists the rejected wordings that it allows.
 - Sending `revise` the current pattern reports the current revision, even if it's a saved one that `define` would now refuse.
-- A withdrawal is a revision that keeps the pattern, so all that's said here of revisions holds for it. It takes as long, and one that got 503 may have taken effect. A `withdraw` that changes nothing makes no revision.
+- A withdrawal is a revision that keeps the pattern, so all that's said here of revisions holds for it, and a `revise` that names the revision before it gets 409. It takes as long, and one that got 503 may have taken effect. A `withdraw` that changes nothing makes no revision.
+- `withdraw` doesn't reach an acceptance that an earlier version split into other words, such as "cuesta 5€ al año", since as an answer that has no ruling. The acceptance gives nobody full marks, but a rejected wording may still be corrected toward it.
 - A withdrawn wording counts as one that was rejected at that moment. A student who already has its mark isn't sent another.
 - A late mark is the wording's current one, whatever revisions and withdrawals came while its connection was busy. But a settled wording that would now go to the tutor again has none, so it's sent the mark that settled it, with that revision.
 - Capitals don't count, and nor does punctuation, apart from a minus. So a German noun without its capital loses nothing, and "boys" passes for "boys'".

@@ -35,9 +35,11 @@ The first answer scores 85, for a missing accent and a wrong ending. The second 
 
 All three kinds of bracket can nest and can hold alternatives. A movable phrase stays inside the brackets around it, so `un ({nuevo} coche) rojo` allows two sentences. Brackets go around whole words: write `(gato|gata)` and `(a la|al)`, and not `gat(o|a)` or `a( la|l)`. Capitals don't count, and nor do the punctuation and spacing between words.
 
+- **A slash doesn't give alternatives.** It's punctuation, so `coche/carro` is taken without a warning, and means both words in turn. Write `(coche|carro)`.
 - **Apostrophes.** `define` refuses one that touches a word on one side and has a bracket, `|` or `_` on the other, even with spaces between. Write whole words, as in `(l'ami|un ami)`. Leave out an apostrophe that only begins or ends a word, since it doesn't count: `un (po|poco) di` allows "un po' di". Any other apostrophe is taken, so `l' ami` and `(l|d)' ami` mean two words, and don't allow "l'ami".
 - **Signs.** In patterns and answers alike, a currency sign, % or ° is a word by itself, however it's spaced. So `5 €` allows "5€", and `20 °C` is three words. Their order still counts, so "€5" has a misplaced word. Other symbols, such as + and ℃, are part of the word that they touch.
-- **Minus.** `-` and `−` count as the same. One belongs to a number if it's directly before a digit, and not directly after a letter, a digit, a currency sign, % or °. So "-5" is a different word from "5", and brackets go around it, as in `(-5|-6)`. Any other is a hyphen or punctuation: "3-5" is one word, and "- 5", "-€5" and "€-5" lose their minus.
+- **Minus.** `-` and `−` count as the same. One belongs to a number if it's directly before a digit, and not directly after a letter, a digit, a currency sign, % or °. So "-5" is a different word from "5", and brackets go around it, as in `(-5|-6)`. Any other is a hyphen or punctuation: "3-5" is one word, and "- 5", "-€5" and "€-5" lose their minus. **An en dash isn't a minus,** though a word processor may type one for it. So `–5` allows "5", and not "-5".
+- **Arabic and Hebrew marks aren't accents.** Vowel marks and hamzas count as letters, so a word without them is a wrong word or a wrong ending. List each spelling that you accept, as in `(שָׁלוֹם|שלום)`.
 
 ## Methods
 
@@ -163,4 +165,5 @@ That says nothing of timing, or of how ids are made. Where a full page ends, and
 - that a tutor is sent the same lines in such a history, apart from ids, with and without another tutor's questions
 - that calls get the same responses however they're divided into batches
 - sign-in, the protocol, revisions, withdrawals and the delivery of callbacks and late marks, with simulated races, crashes and disk faults
-- the largest inputs, 30 clients who each send 1,000 answers at once, that rulings stay quick as questions and accepted wordings pile up, and that other exercises' marks do while one with 10,000 questions is revised or has a wording withdrawn (test/largest.py, and slow/longest_revision.py for revising the longest wordings)
+- that a tutor's rulings take effect behind unread callbacks, replies and late marks, even if the tutor then leaves (src/main.tests, test/largest.py, and slow/thinking_tutor.py for a pause of two minutes)
+- the largest inputs, 30 clients who each send 1,000 answers at once, that rulings and rejected wordings' marks stay quick as questions and accepted wordings pile up, and that other exercises' marks do too while one with 10,000 questions is revised or has a wording withdrawn (test/largest.py, and slow/longest_revision.py for revising the longest wordings)
