@@ -86,6 +86,18 @@ def largest_graph():
     check_corrections("alike", alike(pattern), [alike(answer) for answer in answers])
 
 
+def largest_phrases():
+    """Twenty words are moved, with three slips, in the largest graph and the longest forks."""
+    words = [f"{n}palabra" for n in range(64)]
+    movable = " ".join("{%s}" % " ".join(words[at : at + 3]) for at in range(0, 30, 3))
+    patterns = [f"({movable}) {' '.join(words[30:])}", f"({'a|' * 3600}{words[0]}) {' '.join(words[1:])}"]
+    answer = words[44:50] + ["otro"] + words[51:] + words[:5] + words[6:40] + words[:1] + words[40:44]
+    tutor = Client("tutor")
+    for n, pattern in enumerate(patterns):
+        check_corrections(f"phrases {n}", pattern, [" ".join(answer)])
+        assert tutor.mark(f"phrases {n}", [" ".join(answer)])[0]["score"] >= 100 * (640 - 110) // 640
+
+
 def most_alternatives():
     check_corrections("alternatives", "|".join("a" * 4000), ["a", "b " * 64, "a " * 64, ""])
 
@@ -424,7 +436,7 @@ def running_server():
 
 def main():
     with running_server():
-        sizes = [largest_graph, most_alternatives, largest_reply, largest_wording]
+        sizes = [largest_graph, largest_phrases, most_alternatives, largest_reply, largest_wording]
         loads = [rejections_among_many_accepted, whole_class, largest_revision, largest_withdrawal]
         searches = [batch_after_a_revision, drawn_rejections]
         backlogs = [rulings_behind_callbacks, rulings_behind_replies, rulings_beside_a_backlog]
