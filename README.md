@@ -84,7 +84,7 @@ A correction has a `remove`, an `insert` or both. Every position is an index int
 | `wrong_ending`, `misplaced_word` | 0.4 |
 | `wrong_word`, `missing_word`, `extra_word` | 1 |
 
-- **Moved phrases.** Each word of a phrase that's out of place is a `misplaced_word`, besides any other label that it has. Move one phrase of an allowed sentence, and drop, add or replace up to three words: the corrections never cost more than moving the phrase back and undoing those slips. A phrase that has none of its words left isn't moved, so that's extra words and missing ones. The one limit is that the search for the phrase stops after 400 million steps, or about two seconds. In trials that took an answer of about 60 words, and a pattern with either 1,500 words of alternatives, or ten movable phrases and nearly all of its words alike.
+- **Moved phrases.** Each word of a phrase that's out of place is a `misplaced_word`, besides any other label that it has. Move one phrase of an allowed sentence, and drop, add or replace up to three words: the corrections never cost more than moving the phrase back and undoing those slips. A phrase that has none of its words left isn't moved, so that's extra words and missing ones. **The limit:** the search for the phrase stops after 400 million steps, or about two seconds. In trials, reaching that took an answer of about 60 words, and a pattern with either 1,500 words of alternatives, or ten movable phrases and nearly all of its words alike.
 - **Numbers.** Two words whose digits differ are always a `wrong_word`, like "100" for "10". With the same digits, "101th" for "101st" is a `wrong_ending`. Values aren't compared, so "10" for "diez" or "010" is wrong too, and a comma or a point divides a number into two words.
 - **Elisions.** Where both words begin with the same one to four letters and an apostrophe, the ending is judged on what follows it. So for "l'ami", "l'amie" is a `wrong_ending` and "l'auto" is a `wrong_word`. A longer one, such as "jusqu'", is still part of the stem.
 - **Special letters.** ł, ø, đ, œ and ß are accented forms of l, o, d, oe and ss. So "soeur" for "sœur" and "STRASSE" for "Straße" have a `missing_accent`, and "muß" for "muss" a `wrong_accent`. No others are, so "ae" isn't a form of æ or ä.

@@ -1,5 +1,7 @@
 # Reviews
 
+Each says what was seen at its commit. Bugs 1 to 4 have since been fixed, and contractions now go to the tutor.
+
 ## 2027-01-08, after withdrawals (38f40b6)
 
 All of this was seen on the built server. G is "ayer compré un gato rojo", and its pattern is `{ayer} compré un (coche|carro) rojo`.
