@@ -1,8 +1,5 @@
 # Notes
 
-## Open questions
-- **Has a phrase been moved, if every word of it was then replaced?** Here it hasn't, so rule 13 doesn't cover it. Such an answer can't be told from one with a word missing here and another extra there, which would otherwise cost 1.4 words and not 2.
-
 ## Rules that must always hold
 1. Any sentence that the current pattern allows gets full marks.
 2. No other answer gets full marks, unless the tutor accepted it and hasn't withdrawn it.
@@ -16,7 +13,7 @@
 10. A revision is saved whole or not at all, and holds up no other exercise's marks. An answer or a ruling that arrives during one counts as wholly before it or wholly after it, or gets 503.
 11. Once `withdraw` has returned `true`, that wording gets full marks only while the pattern allows it, even after a crash. Every other accepted wording keeps its full marks, in that exercise and in others.
 12. A ruling that a tutor sends takes effect, or they're told that it failed, whatever is waiting to be sent to them.
-13. One moved phrase and up to three slips never cost more than undoing them does, within the limit that README.md gives.
+13. One moved phrase and up to three slips never cost more than undoing them does, within the limit that README.md gives. A phrase with none of its words left isn't moved.
 
 ## Other rules
 - A wording is a whole sentence in one exercise. So two sentences that use the same new word are two questions.
@@ -56,5 +53,6 @@
 - A pattern may have 8,000 bytes, brackets 32 deep and 20,000 nodes in its graph, which is about ten movable phrases that share their places. An exercise's name may have 200 bytes, and its prompt 4,000.
 - A tutor may have 10,000 exercises, and an account may be the first sender of 10,000 of each tutor's open questions. Accounts with the same name share that quota, even a student's and a tutor's.
 - A line may have 1 MiB, and a batch 1 to 1,000 calls, which run in order. Anything else closes the connection, as does a line that isn't JSON.
+- A batch with a huge reply can close its connection, as 200 `questions` calls over 20 of the longest wordings do.
 - The first line has to begin within 30 seconds, fit in 4 KiB and sign in. After that, five silent minutes close a connection, unless it's attending or waiting for a mark.
 - A tutor's lines are run however many callbacks they haven't read, and for as long as they attend, they may leave them unread. Behind 32 MiB of unread replies to their own calls, their next line waits until they read on or leave. A student's next line waits until they've been sent the last reply, and a minute without reading closes their connection.
