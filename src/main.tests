@@ -100,6 +100,26 @@ test "a first line that doesn't sign in closes the connection" {
   })
 }
 
+test "a first line may have 4 KiB, and a longer one closes the connection" {
+  with_server(() => {
+    line = sign_in("student", token_of("ann"))
+    expect send("padded", line.pad_end(4_096)) == done
+    reply = write_bytes("too-long", "{line.pad_end(5_000)}\n", 1s)
+    expect reply.bytes().utf8_lossy().contains(`"code":-32600,"message":"the line is too long"`)
+    expect reply.is_closed()
+  })
+}
+
+test "the server doesn't start if a tutor and a student share a token" {
+  with_server(() => {
+    kill()
+    since = checkpoint()
+    start(["STUDENTS=ann:{token_of("ann")},bob:{token_of("pierre")}"])
+    expect since.exit_codes() == [2] and since.output().is_empty()
+    expect since.was_logged("TUTORS and STUDENTS share a token")
+  })
+}
+
 test "a connection can't change its user" {
   with_server(() => {
     expect error_code(send("ann", sign_in("student", token_of("bob")))) == 409
@@ -202,6 +222,28 @@ test "a batch gets its marks in order, and a bad call doesn't spoil the rest" {
   })
 }
 
+test "a slash, an en dash, a vowel mark and a capital I count as README.md and NOTES.md say" {
+  (pattern, answer, waits, expected) = each(
+    ("un coche/carro rojo", "un coche carro rojo", false, "100"),
+    ("un coche/carro rojo", "un coche rojo", false, "75 missing_word"),
+    ("hace –5 grados", "hace 5 grados", false, "100"),
+    ("hace –5 grados", "hace -5 grados", true, "66 wrong_word"),
+    ("שָׁלוֹם", "שלום", true, "0 wrong_word"),
+    ("ışık var", "Işık var", true, "50 wrong_word"),
+    ("(ışık|Işık) var", "Işık var", false, "100"),
+    ("(ışık|Işık) var", "ışık var", false, "100"),
+  )
+  with_server(() => {
+    expect send("marta", define("car", pattern)) == done
+    if waits {
+      question = refer("ann", answer)
+      expect listed("marta") == [(question, "{expected}, revision 1")]
+    } else {
+      expect marked("ann", answer) == "{expected}, revision 1"
+    }
+  })
+}
+
 test "nothing is marked for a stranger" {
   with_car_exercise(() => { expect error_code(send("stranger", mark("un coche"))) == 401 })
 }
@@ -221,8 +263,9 @@ fn rule(question: Str, accept: Bool) -> Text {
   call("rule", json.object().text("question", question).bool("accept", accept))
 }
 
-fn open_wordings(connection: Str) -> List<Text> {
-  reply = json.parse(send(connection, call("questions", json.object())))
+fn open_wordings(connection: Str, after: Str? = none) -> List<Text> {
+  params = if after is some(id) { json.object().text("after", id) } else { json.object() }
+  reply = json.parse(send(connection, call("questions", params)))
   reply.at("result").items().map(review => review.at("wording").text())
 }
 
@@ -233,6 +276,17 @@ test "an unfamiliar wording waits, while the rest of its batch is marked" {
     expect scores(reply) == [none, 100, none, 0]
     expect reply.count(`{"status":"waiting","question":"` + refer("bob", auto)) == 2
     expect open_wordings("marta") == [auto]
+  })
+}
+
+test "questions are listed 100 at a time, in the order that they were sent" {
+  with_narrow_exercise(() => {
+    wordings = List.filled_by(101, at => "ayer compré un auto{at} rojo")
+    waiting = json.parse(send("ann", json.raw_list(wordings.map(wording => mark(wording)))))
+    ids = waiting.root().items().map(response => response.at("result").at("question").text())
+    expect open_wordings("marta") == wordings[..100]
+    expect open_wordings("marta", after: ids[99]) == wordings[100..]
+    expect open_wordings("marta", after: ids[100]).is_empty()
   })
 }
 
@@ -375,6 +429,24 @@ test "everyone who waits gets the mark once, however long the tutor takes" {
     expect news[0].ends_with(`"revision":1}}}`)
     expect send("later", rule(refer("bob", "ayer compré un automóvil"), false)) == done
     expect receive("bob").size == 1 and receive("ann").is_empty()
+  })
+}
+
+test "a wrong word in a moved phrase has both labels, for the tutor and in the late mark" {
+  with_server(() => {
+    pattern = "el sábado por la noche vamos al cine con mi hermana mayor"
+    expect send("marta", define("car", pattern)) == done
+    question = refer("ann", "vamos al cine con mi hermana mayor el viernes por la noche")
+    expected = "75 misplaced_word misplaced_word+wrong_word misplaced_word misplaced_word "
+      + "misplaced_word, revision 1"
+    expect listed("marta") == [(question, expected)]
+
+    reviews = json.parse(send("marta", call("questions", json.object())))
+    shown = reviews.at("result").item(0).at("mark")
+    expect shown.at("corrections").items().map(each => each.at("remove").int()) == [7, 8, 9, 10, 11]
+    expect send("marta", rule(question, false)) == done
+    expect receive("ann").map(line => json.parse(line).at("params").at("mark").json())
+      == [shown.json()]
   })
 }
 
@@ -700,10 +772,12 @@ fn expect_shown(connection: Str, pattern: Str, revision: Int) {
     == json.object().text("prompt", "").text("pattern", pattern).int("revision", revision).finish()
 }
 
-// A mark's score, labels and revision.
+// A mark's score, labels and revision. A + joins the labels of one correction.
 fn summary(given: json.Node) -> Text {
-  labels =
-    given.at("corrections").items().map(correction => " {correction.at("labels").item(0).text()}")
+  labels = given.at("corrections").items().map(correction => {
+    " " + correction.at("labels").items().map(label => label.text()).join("+")
+  })
+
   "{given.at("score").int()}{labels.join("")}, revision {given.at("revision").int()}"
 }
 
@@ -794,6 +868,27 @@ test "a revision can be repeated, and is refused if it's stale, bad or someone e
     expect error_code(send("marta", define("car", narrow))) == 409
     expect send("marta", define("car", wide)) == done
     expect_shown("marta", wide, 2)
+  })
+}
+
+test "a revision that's both stale and bad is refused as stale" {
+  with_narrow_exercise(() => {
+    expect error_code(send("marta", revise("un (coche", 7))) == 409
+    expect error_code(send("marta", revise("un (coche", 1))) == -32602
+    expect_shown("marta", narrow, 1)
+  })
+}
+
+test "a settled wording that would wait again has the late mark that settled it" {
+  with_narrow_exercise(() => {
+    red = refer("marta", red_auto)
+    [reply, late] = send("marta", json.raw_list([revise(wide, 1), revise(narrow, 2)])).lines()
+      else panic("expected one late mark")
+    expect json.parse(reply).root().items().map(response => response.at("result").json())
+      == [report(2, 1, 0), report(3, 0, 0)]
+    expect question_and_mark(json.parse(late).at("params")) == (red, "100, revision 2")
+    expect listed("marta").is_empty()
+    expect refer("marta", red_auto) == red
   })
 }
 
