@@ -61,17 +61,6 @@ pub fn Assessment.defers_to(self, asked: Mark) -> Bool {
   @needs_tutor or (@mark.score < full_marks and asked.words == @mark.words)
 }
 
-// If the pattern no longer allows the sentence that a saved mark leads to, this returns a mark with
-// the same score, and corrections that lead to one that it does.
-pub fn Assessment.mended(self, saved: Mark) -> Mark? {
-  claim if result is some(mark) { mark == Mark { ..@mark, score: saved.score } }
-
-  if saved.nearest == @mark.nearest { return none }
-  target = intake.read_pattern(@pattern) catch _ { panic("the pattern has been read before") }
-  if target.allows(words.split(saved.nearest.join(" "))) { return none }
-  Mark { ..@mark, score: saved.score }
-}
-
 // Specs use this form, since it has a value even if the call doesn't return.
 pub fn Assessment.of(pattern: Str, answer: Str) -> Assessment? {
   claim if result is some(found) {

@@ -9,7 +9,7 @@ pub spec fn State.mark_for(self, name: Str, answer: Str) -> Mark? {
   if @questions.unsettled(name, assessed.mark.words) is some(question)
       and assessed.defers_to(question.mark) {
     if question.stage.is_open or question.needs_new_mark(exercise.revision) { return none }
-    return @mended(name, assessed, question) else question.mark
+    return first_version.mark_to_send(@questions, name, question, assessed)
   }
 
   if assessed.needs_tutor { none } else { assessed.mark }
@@ -52,7 +52,7 @@ pub proof fn saved_questions_decide(saved: State, name: Text, answer: Text) {
       saved.mark_for(name, answer) is none
     } else {
       saved.mark_for(name, answer)?.score == question.mark.score
-        and (question.has_old_mark or saved.mark_for(name, answer) == question.mark)
+        and (question.has_first_version_mark or saved.mark_for(name, answer) == question.mark)
     }
   }
 }
@@ -128,15 +128,15 @@ pub spec fn State.follows(self, earlier: State) -> Bool {
     }
   }
 
-  no_new_old_marks = every wording: Wording {
+  no_new_first_version_marks = every wording: Wording {
     if @questions.row(wording) is some(question)
         and question.stage is :accepted
-        and question.has_old_mark {
+        and question.has_first_version_mark {
       earlier.questions.row(wording) == question
     }
   }
 
-  keeps_exercises and asks_rightly and no_new_old_marks and every wording: Wording {
+  keeps_exercises and asks_rightly and no_new_first_version_marks and every wording: Wording {
     if earlier.questions.row(wording) is some(was)
         and was.stage is :accepted | :rejected | :withdrawn {
       @questions.row(wording) is some(now)

@@ -8,6 +8,7 @@ import tasks
 import server/rules
 import server/saved_state
 import ./assessment { Assessment }
+import ./first_version
 import ./intake
 import ./marking { Mark }
 import ./questions { Question, Questions, Ruling, Wording }
@@ -21,11 +22,7 @@ import ./words
 
 const questions_per_page = 100
 
-type Progress =
-  | done(Outcome)
-  | needs_question(Submission)
-  | has_question(Question)
-  | has_outdated_question(id: Text, mended: Mark)  // which is open
+type Progress = done(Outcome) | needs_question(Submission) | has_question(Question)
 
 // Whether the client is to be told this mark and revision, where no mark means that the answer
 // waits.
@@ -34,7 +31,7 @@ spec fn Progress.reports(self, expected: Mark?, revision: Int) -> Bool {
     :done(outcome) => expected is some(given)
       and outcome is :result(sent)
       and json.spells(sent.text(), MarkResult.marked(SentMark(given, revision)))
-    :needs_question(_) | :has_outdated_question(_, _) => expected is none
+    :needs_question(_) => expected is none
     :has_question(question) => match views.mark_result(question) {
       :marked(sent) => expected is some(given) and sent == SentMark(given, revision)
       :waiting(ticket) => expected is none and ticket.question == question.id
@@ -56,11 +53,6 @@ pub fn run_all(edit session: Session, messages: [rpc.Message]) -> List<Outcome> 
     :has_question(question) => {
       if question.stage.is_open { session.awaited.add(question.id) }
       rpc.result(views.mark_result(question))
-    }
-    :has_outdated_question(id, mended) => {
-      session.awaited.add(id)
-      session.mended_marks[id] = mended
-      rpc.result(MarkResult.waiting(views.Ticket { question: id }))
     }
   })
 }
@@ -187,11 +179,6 @@ fn mark(sender: Str, params: MarkParams) -> Progress {
       and saved.questions.row_for(params.exercise, words.split(params.answer)) == question
   }
 
-  claim if succeeds and result is :has_outdated_question(id, _) {
-    last saved_state.Database<State>.state returned saved
-      and saved.questions.row_for(params.exercise, words.split(params.answer))?.id == id
-  }
-
   claim if succeeds and result is :needs_question(new) {
     new.exercise == params.exercise and new.assessment.mark.words == words.split(params.answer)
   }
@@ -223,13 +210,9 @@ fn mark(sender: Str, params: MarkParams) -> Progress {
       continue
     }
 
-    mended = state.mended(params.exercise, assessment, known)
-    if not known.stage.is_open { return marked(mended else known.mark, exercise.revision) }
-    return if mended is some(new) {
-      :has_outdated_question(known.id, new)
-    } else {
-      :has_question(known)
-    }
+    if known.stage.is_open { return :has_question(known) }
+    given = first_version.mark_to_send(state.questions, params.exercise, known, assessment)
+    return marked(given, exercise.revision)
   }
 
   if assessment.needs_tutor { return :needs_question(submission) }

@@ -22,9 +22,7 @@ pub fn may_be_due(session: Session, saved: State) -> Bool {
 pub fn take_late_marks(edit session: Session) -> List<Text> {
   saved = database.state()
   session.awaited.take_ruled(saved.questions).map(question => {
-    mended = session.mended_marks.swap_remove(question.id)
-    mark = if question.has_old_mark { mended else question.mark } else { question.mark }
-    sent = methods.current_mark(saved, question, mark)
+    sent = methods.current_mark(saved, question)
     rpc.notification_line("marked", LateMark { question: question.id, mark: sent })
   })
 }

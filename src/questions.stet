@@ -40,9 +40,14 @@ pub data Question {
   first_sender: Text,
   mark: Mark,
   stage: Stage,
-  has_old_mark: Bool = true,  // from the first version, which dropped a number's minus
-  revision: Int = 1,          // the exercise's, when `mark` was worked out
+
+  // See first_version.stet. That version's rows lack this field, so they're read with its default,
+  // which has to stay true. Every mark that's saved now sets it to false.
+  has_first_version_mark: Bool = true,
+  revision: Int = 1,  // the exercise's, when `mark` was worked out
 } where stage.is_settled or (mark.score == marking.full_marks) == (stage is :accepted | :withdrawn)
+
+pub Question is store.Row { has_first_version_mark as "has_old_mark" }
 
 // Whether it's open, and hasn't yet been brought up to the exercise's current revision.
 pub fn Question.is_behind(self, current: Int) -> Bool { @stage.is_open and @revision < current }
@@ -151,13 +156,6 @@ pub fn Questions.page_of(
   limit: Size,
 ) -> List<(Wording, Question)> {
   @of_exercise(exercise).after(after).limit(limit).to_list()
-}
-
-// Whether the first version accepted this sentence.
-pub fn Questions.accepted_of_old(self, exercise: Str, sentence: [Text]) -> Bool {
-  @rows.get((exercise, sentence.join(" "))) is some(question)
-    and question.stage is :accepted
-    and question.has_old_mark
 }
 
 pub fn Questions.with_id(self, id: Str) -> Question? { (try @rows.find(it => it.id, id)).1 }
@@ -316,7 +314,7 @@ pub fn Questions.refer(
       and new.revision == referral.revision
       and (new.id, new.tutor) == (earlier?.id else new_id, earlier?.tutor else referral.tutor)
       and new.stage == (if earlier?.stage == :settled_asked { Stage.asked } else { :unasked })
-      and not new.has_old_mark
+      and not new.has_first_version_mark
   }
 
   // Only the questions that this sender has open with this tutor can keep a new one out.
@@ -340,7 +338,7 @@ pub fn Questions.refer(
     first_sender: referral.sender,
     mark: referral.mark,
     stage: if existing?.stage == :settled_asked { :asked } else { :unasked },
-    has_old_mark: false,
+    has_first_version_mark: false,
     revision: referral.revision,
   }
 
@@ -457,8 +455,8 @@ pub fn Questions.rule(edit self, tutor: Str, id: Str, ruling: Ruling) fails Refu
     panic("a rejected wording's mark has to lead from its words to an accepted sentence")
   }
 
-  has_old_mark = question.has_old_mark and mark == question.mark
-  @rows.put(wording, Question { ..question, stage, mark, has_old_mark })
+  has_first_version_mark = question.has_first_version_mark and mark == question.mark
+  @rows.put(wording, Question { ..question, stage, mark, has_first_version_mark })
   @tell_those_waiting(id)
 }
 
@@ -509,7 +507,8 @@ pub fn Questions.catch_up(
   claim every other: Wording {
     if (old self).row(other) is some(was) and other == wording and was.is_behind(revision) {
       @row(other) is some(now)
-        and now == Question { ..was, stage: now.stage, mark, revision, has_old_mark: false }
+        and now
+          == Question { ..was, stage: now.stage, mark, revision, has_first_version_mark: false }
         and if needs_tutor {
           now.stage == was.stage
         } else {
@@ -528,7 +527,7 @@ pub fn Questions.catch_up(
   question = @rows.get(wording) else panic("a question is never removed")
   if not question.is_behind(revision) { return }
   stage = if needs_tutor { question.stage } else { question.stage.once_settled() }
-  @rows.put(wording, Question { ..question, stage, mark, revision, has_old_mark: false })
+  @rows.put(wording, Question { ..question, stage, mark, revision, has_first_version_mark: false })
   if not needs_tutor { @tell_those_waiting(question.id) }
 }
 
@@ -545,7 +544,7 @@ pub fn Questions.mark_again(edit self, referral: Referral, given: Mark) {
         stage: :rejected,
         mark: given,
         revision: referral.revision,
-        has_old_mark: false,
+        has_first_version_mark: false,
       }
         and given.words == was.mark.words
         and (old self).may_replace(referral.exercise, referral.mark, given)
@@ -568,7 +567,7 @@ pub fn Questions.mark_again(edit self, referral: Referral, given: Mark) {
     stage: :rejected,
     mark: given,
     revision,
-    has_old_mark: false,
+    has_first_version_mark: false,
   })
 }
 
@@ -604,7 +603,7 @@ spec fn is_newly_ruled(before: Questions, after: Questions, wording: Wording) ->
 
   was.stage.is_open
     and now.stage is :accepted | :rejected
-    and now.has_old_mark == (was.has_old_mark and now.mark == was.mark)
+    and now.has_first_version_mark == (was.has_first_version_mark and now.mark == was.mark)
     and (now.id, now.tutor, now.mark.words) == (was.id, was.tutor, was.mark.words)
     and now.revision == was.revision
     and (now.mark == was.mark or (now.mark.leads_to_nearest() and is_accepted))

@@ -3,7 +3,6 @@ import net
 import server/auth_throttle
 import server/config
 import ./awaited { Awaited }
-import ./marking { Mark }
 import ./rpc { Refusal }
 import ./state { Attendance }
 
@@ -26,7 +25,6 @@ pub type Session {
   accounts: read Accounts,
   user: User = :nobody,
   pub awaited: Awaited = Awaited(),
-  pub mended_marks: Map<Text, Mark> = Map(),  // for awaited questions, from `State.mended`
   pub attendance: Attendance? = none,
 }
 

@@ -5,6 +5,7 @@ import json { Json }
 import server/saved_state
 import server/store
 import ./assessment { Assessment }
+import ./first_version
 import ./marking { Mark, full_marks }
 import ./notation
 import ./questions { Question, Questions, Referral, Ruling, Wording }
@@ -101,7 +102,7 @@ spec fn State.is_valid_question(self, wording: Wording, question: Question) -> B
     and exercise.tutor == question.tutor
     and question.revision <= exercise.revision
     and question.mark.words.join(" ") == wording.1
-    and not question.has_old_mark
+    and not question.has_first_version_mark
     and question.mark.leads_to_nearest()
     and (if question.stage is :accepted { question.mark.nearest == question.mark.words })
     and (if question.stage is :withdrawn { question.revision < exercise.revision })
@@ -164,15 +165,6 @@ pub fn State.question_about(self, submission: Submission) -> Question? {
 
   question = try @questions.about(@referral_for(submission).wording())
   if question.stage.is_settled { none } else { question }
-}
-
-// What to send in place of an old mark whose corrections no longer give an allowed sentence.
-pub fn State.mended(self, name: Str, assessed: Assessment, question: Question) -> Mark? {
-  if not question.has_old_mark or @questions.accepted_of_old(name, question.mark.nearest) {
-    return none
-  }
-
-  assessed.mended(question.mark)
 }
 
 // Returns none if the sender has too many questions open with the exercise's tutor.

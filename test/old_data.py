@@ -97,7 +97,7 @@ def corrections_have_their_minus():
     assert mark["nearest"] == ["cuesta", "5€", "al", "mes"]
 
 
-def old_marks_give_way_to_a_revision():
+def first_versions_marks_give_way_to_a_revision():
     tutor, student = Client("tutor"), Client("student")
     question = student.call("mark", exercise="cold", answer="hace 5 grados fuera")["question"]
     report = tutor.call("revise", exercise="cold", pattern="hace -5 grados (fuera|dentro)", revision=1)
@@ -165,7 +165,7 @@ def main():
 
     restore("first_version")
     with running_server():
-        old_marks_give_way_to_a_revision()
+        first_versions_marks_give_way_to_a_revision()
 
     restore("before_revisions")
     with running_server():

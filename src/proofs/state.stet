@@ -23,7 +23,7 @@ proof fn stays_valid(before: State, after: State) {
           and was.stage.is_open == now.stage.is_open
           and (was.stage is :accepted) == (now.stage is :accepted)
           and (was.stage is :withdrawn) == (now.stage is :withdrawn)
-          and was.has_old_mark == now.has_old_mark)
+          and was.has_first_version_mark == now.has_first_version_mark)
         or after.is_valid_question(wording, now)
     }
   }
