@@ -1,28 +1,28 @@
 // The questions that one connection is waiting on.
 import ./questions { Question, Questions }
 
-const rulings_per_turn = 100
+const closings_per_turn = 100
 
-pub type Awaited { ids: Set<Text> = Set(), rulings_seen: Int = 0 }
+pub type Awaited { ids: Set<Text> = Set(), closings_seen: Int = 0 }
 
 pub fn Awaited.new() -> Awaited { Awaited {} }
 
 pub fn Awaited.is_empty(self) -> Bool { @ids.is_empty() }
 
-// The question has to have been open at some time since the last call of `take_ruled`.
+// The question has to have been open at some time since the last call of `take_closed`.
 pub fn Awaited.add(edit self, id: Str) { @ids.add(id) }
 
 // This is tested before every line, so it doesn't look at each question.
 pub fn Awaited.may_have_news(self, saved: Questions) -> Bool {
-  not @is_empty() and saved.ruling_count != @rulings_seen
+  not @is_empty() and saved.closing_count != @closings_seen
 }
 
-// Goes through the next few rulings, and returns the awaited questions that they closed. One that
-// has reopened since is still awaited. `may_have_news` stays true while there are more.
-pub fn Awaited.take_ruled(edit self, saved: Questions) -> List<Question> {
-  // However many are awaited, it reads only those that a ruling names, and just a few at once.
+// Goes through the next few closings, and returns the awaited questions among them. One that has
+// reopened since is still awaited. `may_have_news` stays true while there are more.
+pub fn Awaited.take_closed(edit self, saved: Questions) -> List<Question> {
+  // However many are awaited, it reads only those that a closing names, and just a few at once.
   claim before Questions.with_id(_, id) {
-    (old @ids).has(id) and last Questions.ruled_id returned named and named == id
+    (old @ids).has(id) and last Questions.closed_id returned named and named == id
   }
 
   claim Questions.with_id.calls.size <= 100 and result.size <= 100
@@ -33,39 +33,39 @@ pub fn Awaited.take_ruled(edit self, saved: Questions) -> List<Question> {
     @ids.has(id) or (saved.with_id(id) is some(question) and result.has(question))
   }
 
-  // It always gets further, and passes over no ruling that's awaited.
-  claim if old @rulings_seen < saved.ruling_count { @rulings_seen > old @rulings_seen }
-  claim every number in old @rulings_seen..@rulings_seen {
-    if saved.ruled_id(number) is some(id) and (old @ids).has(id) {
+  // It always gets further, and passes over no closing that's awaited.
+  claim if old @closings_seen < saved.closing_count { @closings_seen > old @closings_seen }
+  claim every number in old @closings_seen..@closings_seen {
+    if saved.closed_id(number) is some(id) and (old @ids).has(id) {
       saved.with_id(id) is some(question) and (question.stage.is_open or result.has(question))
     }
   }
 
-  if @is_empty() { @rulings_seen = saved.ruling_count }
-  start = @rulings_seen
-  @rulings_seen = min(start + rulings_per_turn, saved.ruling_count)
+  if @is_empty() { @closings_seen = saved.closing_count }
+  start = @closings_seen
+  @closings_seen = min(start + closings_per_turn, saved.closing_count)
 
-  var ruled = List<Question>()
-  for number in start..@rulings_seen {
-    // The rulings so far are only awaited if they're open again, and whatever was taken is in the
+  var closed = List<Question>()
+  for number in start..@closings_seen {
+    // The closings so far are only awaited if they're open again, and whatever was taken is in the
     // list.
     invariant every done in start..number {
-      if saved.ruled_id(done) is some(past) and @ids.has(past) {
+      if saved.closed_id(done) is some(past) and @ids.has(past) {
         saved.with_id(past) is some(question) and question.stage.is_open
       }
     }
 
     invariant every taken in old @ids {
-      @ids.has(taken) or (saved.with_id(taken) is some(question) and ruled.has(question))
+      @ids.has(taken) or (saved.with_id(taken) is some(question) and closed.has(question))
     }
 
-    id = saved.ruled_id(number) else panic("a connection only waits for rulings since the start")
+    id = saved.closed_id(number) else panic("a connection only waits for closings since the start")
     if not @ids.has(id) { continue }
     question = saved.with_id(id) else panic("a question is never removed")
     if question.stage.is_open { continue }
     _ = @ids.swap_remove(id)
-    ruled.push(question)
+    closed.push(question)
   }
 
-  ruled
+  closed
 }

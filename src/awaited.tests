@@ -27,12 +27,12 @@ test "each ruling that's awaited arrives once, however far behind the connection
     rng.shuffle(edit open)
     for id in open.split_off(rng.below(open.size + 1)) { saved.rule("marta", id, :accept) }
     if rng.below(2) == 0 {
-      arrived.append(awaited.take_ruled(saved).map(question => question.id))
+      arrived.append(awaited.take_closed(saved).map(question => question.id))
     }
   }
 
   while awaited.may_have_news(saved) {
-    arrived.append(awaited.take_ruled(saved).map(question => question.id))
+    arrived.append(awaited.take_closed(saved).map(question => question.id))
   }
 
   expect arrived.sorted() == expected.filter(id => not open.has(id)).sorted()
@@ -47,9 +47,9 @@ test "a question that was settled and has reopened is still awaited" {
   awaited.add("1")
   saved.catch_up(referral.wording(), marking.perfect(["auto"]), 2, needs_tutor: false)
   _ = saved.refer(Referral { ..referral, revision: 3 }, "2")
-  expect awaited.take_ruled(saved).is_empty() and not awaited.may_have_news(saved)
+  expect awaited.take_closed(saved).is_empty() and not awaited.may_have_news(saved)
 
   saved.catch_up(referral.wording(), marking.perfect(["auto"]), 4, needs_tutor: false)
-  expect awaited.take_ruled(saved).map(question => (question.id, question.revision)) == [("1", 4)]
+  expect awaited.take_closed(saved).map(question => (question.id, question.revision)) == [("1", 4)]
   expect awaited.is_empty()
 }

@@ -87,14 +87,16 @@ Indexes is store.Indexes<Wording, Question> {
 
 pub type Questions {
   rows: store.Table<Wording, Question, store.InMemory, Indexes> = store.Table(),
-  pub readonly ruling_count: Int = 0,  // Settling a question counts as one here, and below.
 
-  // The question's id for each ruling, by number. No connection outlasts a restart, so none needs
-  // the rulings from before it.
-  ruled_ids: store.Table<Int, Text, store.Unsaved> = store.Table(),
+  // A question closes when it's ruled on or settled. Those who wait for it go through the closings.
+  pub readonly closing_count: Int = 0,
+
+  // The question's id for each closing, by number. No connection outlasts a restart, so none needs
+  // the closings from before it.
+  closed_ids: store.Table<Int, Text, store.Unsaved> = store.Table(),
 }
 
-pub Questions is store.Tables
+pub Questions is store.Tables { closing_count as "ruling_count" }
 
 pub fn Questions.new() -> Questions { Questions {} }
 
@@ -160,8 +162,8 @@ pub fn Questions.page_of(
 
 pub fn Questions.with_id(self, id: Str) -> Question? { (try @rows.find(it => it.id, id)).1 }
 
-// Rulings are numbered from 0. This is none for one that was made before the server started.
-pub fn Questions.ruled_id(self, number: Int) -> Text? { @ruled_ids.get(number) }
+// Closings are numbered from 0. This is none for one from before the server started.
+pub fn Questions.closed_id(self, number: Int) -> Text? { @closed_ids.get(number) }
 
 // Another tutor's question is refused in the same way as one that doesn't exist.
 pub fn Questions.for_tutor(self, tutor: Str, id: Str) -> (Wording, Question) fails Refusal {
@@ -425,8 +427,8 @@ pub fn Questions.rule(edit self, tutor: Str, id: Str, ruling: Ruling) fails Refu
     succeeds
       and @row(found.0)?.stage == (if ruling is :accept { Stage.accepted } else { :rejected })
       and (if ruling is :reject(given, _) { @row(found.0)?.mark == given })
-      and @ruling_count == old @ruling_count + 1
-      and @ruled_ids.row(old @ruling_count) == id
+      and @closing_count == old @closing_count + 1
+      and @closed_ids.row(old @closing_count) == id
   }
 
   // Any other id gets just the refusal that `for_tutor` gives.
@@ -457,7 +459,7 @@ pub fn Questions.rule(edit self, tutor: Str, id: Str, ruling: Ruling) fails Refu
 
   has_first_version_mark = question.has_first_version_mark and mark == question.mark
   @rows.put(wording, Question { ..question, stage, mark, has_first_version_mark })
-  @tell_those_waiting(id)
+  @record_closing(id)
 }
 
 // Returns false if it's rejected or withdrawn already, so a call can be sent again.
@@ -488,7 +490,7 @@ pub fn Questions.withdraw(edit self, wording: Wording) fails Refusal {
   }
 
   claim if succeeds { @has_rejected(wording.0, wording.1) }
-  claim @ruling_count == old @ruling_count
+  claim @closing_count == old @closing_count
 
   if not @can_withdraw(wording) { return }
   question = @rows.get(wording) else panic("a question is never removed")
@@ -521,14 +523,14 @@ pub fn Questions.catch_up(
 
   // If it's settled, that's counted for those who wait.
   claim if (old self).row(wording) is some(was) and was.is_behind(revision) and not needs_tutor {
-    @ruling_count == old @ruling_count + 1 and @ruled_ids.row(old @ruling_count) == was.id
+    @closing_count == old @closing_count + 1 and @closed_ids.row(old @closing_count) == was.id
   }
 
   question = @rows.get(wording) else panic("a question is never removed")
   if not question.is_behind(revision) { return }
   stage = if needs_tutor { question.stage } else { question.stage.once_settled() }
   @rows.put(wording, Question { ..question, stage, mark, revision, has_first_version_mark: false })
-  if not needs_tutor { @tell_those_waiting(question.id) }
+  if not needs_tutor { @record_closing(question.id) }
 }
 
 // Saves a rejected wording's mark for the referral's revision, unless it has one already.
@@ -571,9 +573,9 @@ pub fn Questions.mark_again(edit self, referral: Referral, given: Mark) {
   })
 }
 
-fn Questions.tell_those_waiting(edit self, id: Str) {
-  @ruled_ids.put(@ruling_count, id)
-  @ruling_count += 1
+fn Questions.record_closing(edit self, id: Str) {
+  @closed_ids.put(@closing_count, id)
+  @closing_count += 1
 }
 
 // A rejected wording's mark is worked out before its change begins, so the change checks it.

@@ -148,7 +148,7 @@ test "a withdrawn wording counts as rejected, and nothing is corrected toward it
   }
 
   for _ in 0..2 { all.withdraw(("car", "auto")) }
-  expect all.accepted_sentences("car") == [["carro"]] and all.ruling_count == 2
+  expect all.accepted_sentences("car") == [["carro"]] and all.closing_count == 2
   expect all.rule("marta", "auto", :accept) fails Refusal { code: :conflict, .. }
   all.rule("marta", "auto", :reject(referral("auto").mark, 1))
 
