@@ -14,37 +14,35 @@ import ./marking { Mark }
 import ./questions { Question, Questions }
 import ./words
 
-// The question's saved mark, mended if it has to be. `assessed` is about the question's words.
-pub fn mark_to_send(
-  saved: Questions,
-  exercise: Str,
-  question: Question,
-  assessed: Assessment,
-) -> Mark {
-  claim result.score == question.mark.score
-  claim question.has_first_version_mark or result == question.mark
-
-  if not question.has_first_version_mark
-      or question.mark.nearest == assessed.mark.nearest
-      or not leads_astray(saved, exercise, question, assessed.pattern) {
-    return question.mark
-  }
-
-  Mark { ..assessed.mark, score: question.mark.score }
+// Returns none if the saved mark can be sent as it is. `assessed` is about the question's words.
+pub fn mended(saved: Questions, exercise: Str, question: Question, assessed: Assessment) -> Mark? {
+  if is_suspect(saved, exercise, question) { mended_by(assessed, question.mark) } else { none }
 }
 
-// Whether the question has the first version's mark, which leads to a sentence that isn't allowed.
-pub fn leads_astray(saved: Questions, exercise: Str, question: Question, pattern: Str) -> Bool {
-  question.has_first_version_mark
-    and not was_accepted_then(saved, exercise, question.mark.nearest)
-    and not is_still_allowed(pattern, question.mark.nearest)
+// This can tell without assessing the question's words.
+pub fn may_need_mending(saved: Questions, exercise: Str, question: Question, pattern: Str) -> Bool {
+  is_suspect(saved, exercise, question) and not is_still_allowed(pattern, question.mark.nearest)
 }
 
-// A later acceptance doesn't count, or it would change the corrections within a revision.
+// Whether it has the first version's mark, and that leads to a sentence of the pattern as it was
+// read then. A later acceptance of that sentence makes no difference, since the corrections mustn't
+// change within a revision.
+fn is_suspect(saved: Questions, exercise: Str, question: Question) -> Bool {
+  question.has_first_version_mark and not was_accepted_then(saved, exercise, question.mark.nearest)
+}
+
 fn was_accepted_then(saved: Questions, exercise: Str, sentence: [Text]) -> Bool {
   saved.about((exercise, sentence.join(" "))) is some(question)
     and question.stage is :accepted
     and question.has_first_version_mark
+}
+
+fn mended_by(assessed: Assessment, saved: Mark) -> Mark? {
+  claim if result is some(mark) { mark == Mark { ..assessed.mark, score: saved.score } }
+
+  if saved.nearest == assessed.mark.nearest { return none }
+  if is_still_allowed(assessed.pattern, saved.nearest) { return none }
+  Mark { ..assessed.mark, score: saved.score }
 }
 
 // The sentence is split again, since one word then may be two now, as "5€" is.

@@ -9,7 +9,7 @@ pub spec fn State.mark_for(self, name: Str, answer: Str) -> Mark? {
   if @questions.unsettled(name, assessed.mark.words) is some(question)
       and assessed.defers_to(question.mark) {
     if question.stage.is_open or question.needs_new_mark(exercise.revision) { return none }
-    return first_version.mark_to_send(@questions, name, question, assessed)
+    return first_version.mended(@questions, name, question, assessed) else question.mark
   }
 
   if assessed.needs_tutor { none } else { assessed.mark }

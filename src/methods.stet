@@ -1,5 +1,5 @@
 // The methods that a client can call.
-part revising, withdrawing
+part answering, revising, withdrawing
 
 import cores
 import error
@@ -8,7 +8,6 @@ import tasks
 import server/rules
 import server/saved_state
 import ./assessment { Assessment }
-import ./first_version
 import ./intake
 import ./marking { Mark }
 import ./questions { Question, Questions, Ruling, Wording }
@@ -155,116 +154,6 @@ fn show(tutor: Str, params: ShowParams) -> Outcome {
   rpc.result(ShowResult { prompt, pattern, revision })
 }
 
-type Answer = Text where it.size <= 32_000
-data MarkParams is Json { exercise: ExerciseName, answer: Answer }
-
-fn mark(sender: Str, params: MarkParams) -> Progress {
-  // Whoever sends it, the answer gets the mark that it has in the saved state, or else waits.
-  claim if succeeds {
-    last saved_state.Database<State>.state returned saved
-      and saved.exercise(params.exercise) returns current
-      and result.reports(saved.mark_for(params.exercise, params.answer), current.revision)
-  }
-
-  // A wording that has a ruling never waits, and none waits for an earlier revision's question.
-  claim if succeeds and result is not :done(_) {
-    last saved_state.Database<State>.state returned saved
-      and saved.exercise(params.exercise) returns current
-      and saved.has_no_ruling(params.exercise, words.split(params.answer), current.revision)
-  }
-
-  // If it waits, that's for the question about its own wording.
-  claim if succeeds and result is :has_question(question) {
-    last saved_state.Database<State>.state returned saved
-      and saved.questions.row_for(params.exercise, words.split(params.answer)) == question
-  }
-
-  claim if succeeds and result is :needs_question(new) {
-    new.exercise == params.exercise and new.assessment.mark.words == words.split(params.answer)
-  }
-
-  // Nothing else refuses it.
-  claim if fails {
-    State.exercise failed _
-      or assess failed _
-      or State.is_revised_since returned true
-      or mark_again failed _
-  }
-
-  exercise = database.state().exercise(params.exercise)
-  assessment = assess(exercise.pattern, params.answer)
-  submission = Submission {
-    exercise: params.exercise,
-    revision: exercise.revision,
-    sender,
-    assessment,
-  }
-
-  loop {
-    state = database.state()
-    if state.is_revised_since(submission) { fail questions.revised_meanwhile() }
-    known = state.question_about(submission) else break
-    if not assessment.defers_to(known.mark) { break }
-    if known.needs_new_mark(exercise.revision) {
-      mark_again(submission, known)
-      continue
-    }
-
-    if known.stage.is_open { return :has_question(known) }
-    given = first_version.mark_to_send(state.questions, params.exercise, known, assessment)
-    return marked(given, exercise.revision)
-  }
-
-  if assessment.needs_tutor { return :needs_question(submission) }
-  marked(assessment.mark, exercise.revision)
-}
-
-fn marked(given: Mark, revision: Int) -> Progress {
-  :done(rpc.result(MarkResult.marked(SentMark(given, revision))))
-}
-
-fn mark_again(submission: Submission, known: Question) {
-  // What's saved for a rejected wording is the mark that was worked out for it.
-  claim before State.mark_again(_, saved, given) {
-    saved == submission and mark_since_revision returned given
-  }
-
-  Submission { exercise, revision, assessment, .. } = submission
-  if known.stage.is_open {
-    batch = [Frozen.of(assessment)]
-    database.change(rules.no_caller(), (saved, _) => saved.catch_up(exercise, revision, batch))
-  } else {
-    given = mark_since_revision(submission)
-    database.change(rules.no_caller(), (saved, _) => saved.mark_again(submission, given))
-  }
-}
-
-// Comparing every rejected wording with every accepted one could take a revision hours. So each
-// gets its new mark here, when it's next sent.
-fn mark_since_revision(submission: Submission) -> Mark {
-  // It's the pattern's mark, or a nearer one from the sentences accepted before this revision.
-  claim before Questions.accepted_sentences(_, name, limit) {
-    name == submission.exercise and limit == submission.revision
-  }
-
-  claim if succeeds {
-    last Questions.accepted_sentences returned sentences
-      and result == submission.assessment.mark.or_nearer(sentences)
-  }
-
-  accepted = database.state().questions.accepted_sentences(submission.exercise, submission.revision)
-  compute_nearer(submission.assessment.mark, accepted)
-}
-
-fn assess(pattern: Str, answer: Str) -> Assessment {
-  claim if succeeds { Assessment.of(pattern, answer) == result }
-  claim if Assessment.of(pattern, answer) is not none {
-    succeeds or fails Refusal { code: :try_later, .. }
-  }
-
-  compute(() => Assessment(pattern, answer))
-}
-
 data Attending is Json { unanswered: Int }
 
 fn attend(edit session: Session) -> Outcome {
@@ -330,15 +219,9 @@ fn rejection(tutor: Str, id: Str) -> Ruling {
       and result == :reject(found.1.mark.or_nearer(sentences), found.1.revision)
   }
 
-  ((exercise, _), question) = database.state().questions.for_tutor(tutor, id)
-  accepted = database.state().questions.accepted_sentences(exercise)
-  :reject(compute_nearer(question.mark, accepted), question.revision)
-}
-
-fn compute_nearer(by_pattern: Mark, accepted: [List<Text>]) -> Mark {
-  claim if succeeds { result == by_pattern.or_nearer(accepted) }
-
-  compute(() => by_pattern.or_nearer(accepted))
+  state = database.state()
+  ((exercise, _), question) = state.questions.for_tutor(tutor, id)
+  :reject(rejected_mark(state, exercise, question.mark, before_revision: none), question.revision)
 }
 
 data ReviewResult is Json { accept: Bool }

@@ -22,7 +22,7 @@ pub fn may_be_due(session: Session, saved: State) -> Bool {
 pub fn take_late_marks(edit session: Session) -> List<Text> {
   saved = database.state()
   session.awaited.take_closed(saved.questions).map(question => {
-    sent = methods.current_mark(saved, question)
+    sent = methods.late_mark(saved, question)
     rpc.notification_line("marked", LateMark { question: question.id, mark: sent })
   })
 }

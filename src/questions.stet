@@ -14,7 +14,7 @@ pub type Wording = (Text, Text)
 
 // A question is settled by a revision that doesn't need it. That's no ruling, so it may reopen.
 // A withdrawn one counts as rejected. It keeps its acceptance's mark, which is out of date, until
-// `mark_again` gives it a new one and makes it :rejected.
+// `replace_rejected_mark` gives it a new one and makes it :rejected.
 pub table Stage   | is_open: Bool | is_settled: Bool {
   unasked         | true          | false
   asked           | true          | false
@@ -534,7 +534,7 @@ pub fn Questions.catch_up(
 }
 
 // Saves a rejected wording's mark for the referral's revision, unless it has one already.
-pub fn Questions.mark_again(edit self, referral: Referral, given: Mark) {
+pub fn Questions.replace_rejected_mark(edit self, referral: Referral, given: Mark) {
   // Nothing else changes. The mark is the pattern's, or leads to an accepted sentence.
   claim every other: Wording {
     if (old self).row(other) is some(was)

@@ -155,7 +155,7 @@ test "a withdrawn wording counts as rejected, and nothing is corrected toward it
   own = referral("autó").mark
   expect not all.may_replace("car", own, own.or_nearer([["auto"]]))
 
-  all.mark_again(Referral { ..referral("auto"), revision: 2 }, referral("auto").mark)
+  all.replace_rejected_mark(Referral { ..referral("auto"), revision: 2 }, referral("auto").mark)
   expect all.with_id("auto")?.stage == :rejected and all.with_id("auto")?.mark.score == 0
 }
 

@@ -113,28 +113,3 @@ pub fn keep_finishing_revisions() {
     if tasks.sleep(retry_interval) is not :woke { return }
   }
 }
-
-// The late mark for a closed question, which a busy connection may only hear of after revisions.
-pub fn current_mark(state: State, question: Question) -> SentMark {
-  ((name, _), _) = state.questions.for_tutor(question.tutor, question.id)
-  Exercise { pattern, revision, .. } = state.exercise(name)
-  is_current = question.revision == revision
-  if question.stage is :accepted
-      or (is_current and not first_version.leads_astray(state.questions, name, question, pattern)) {
-    return SentMark(question.mark, revision)
-  }
-
-  assessed = compute(() => Assessment.of_words(pattern, question.mark.words))
-  if is_current {
-    return SentMark(first_version.mark_to_send(state.questions, name, question, assessed), revision)
-  }
-
-  if question.stage.counts_as_rejected() {
-    accepted = state.questions.accepted_sentences(name, revision)
-    return SentMark(compute_nearer(assessed.mark, accepted), revision)
-  }
-
-  // A settled wording that would go to the tutor again has no newer mark.
-  if assessed.needs_tutor { return SentMark(question.mark, question.revision) }
-  SentMark(assessed.mark, revision)
-}

@@ -159,12 +159,40 @@ spec fn State.has_pattern_of(self, submission: Submission) -> Bool {
     and @exercises.row(submission.exercise)?.revision == submission.revision
 }
 
-pub fn State.question_about(self, submission: Submission) -> Question? {
+fn State.question_about(self, submission: Submission) -> Question? {
   claim @has_pattern_of(submission)
   claim result == @questions.unsettled(submission.exercise, submission.assessment.mark.words)
 
   question = try @questions.about(@referral_for(submission).wording())
   if question.stage.is_settled { none } else { question }
+}
+
+// What an answer gets at its exercise's current revision, or what has to be done before it can.
+pub type Standing =
+  | marked(Mark)
+  | waiting(Question)
+  | needs_question
+  | behind            // Its open question has yet to be caught up with this revision.
+  | rejected_earlier  // It's rejected or withdrawn, and has yet to be marked for this revision.
+
+pub fn State.standing(self, submission: Submission) -> Standing {
+  Submission { exercise, revision, assessment, .. } = submission
+  if @question_about(submission) is some(known) and assessment.defers_to(known.mark) {
+    if known.is_behind(revision) { return :behind }
+    if known.stage.is_open { return :waiting(known) }
+    if known.needs_new_mark(revision) { return :rejected_earlier }
+    return :marked(first_version.mended(@questions, exercise, known, assessment) else known.mark)
+  }
+
+  if assessment.needs_tutor { :needs_question } else { :marked(assessment.mark) }
+}
+
+// Whether a closed question's mark is still right, so that its words needn't be assessed again.
+pub fn State.can_send_saved_mark(self, name: Str, question: Question) -> Bool fails Refusal {
+  Exercise { pattern, revision, .. } = @exercise(name)
+  question.stage is :accepted
+    or (question.revision == revision
+      and not first_version.may_need_mending(@questions, name, question, pattern))
 }
 
 // Returns none if the sender has too many questions open with the exercise's tutor.
@@ -181,11 +209,11 @@ pub fn State.refer(edit self, submission: Submission, new_id: Str) -> Question? 
   question
 }
 
-pub fn State.mark_again(edit self, submission: Submission, given: Mark) fails Refusal {
+pub fn State.save_rejected_mark(edit self, submission: Submission, given: Mark) fails Refusal {
   claim if (old self).is_valid() { @is_valid() }
 
   if @is_revised_since(submission) { fail questions.revised_meanwhile() }
-  @questions.mark_again(@referral_for(submission), given)
+  @questions.replace_rejected_mark(@referral_for(submission), given)
 }
 
 pub fn State.rule(edit self, tutor: Str, id: Str, ruling: Ruling) fails Refusal {
