@@ -1,4 +1,5 @@
 // What a pattern alone makes of an answer, before any ruling.
+import ./graph { Graph }
 import ./intake
 import ./marking { Mark, full_marks }
 import ./notation
@@ -39,18 +40,20 @@ pub fn Assessment.new(pattern: Str, answer: Str) -> Assessment fails Refusal {
     result.pattern == pattern and result.mark.words == words.split(answer)
   }
 
-  target = intake.read_pattern(pattern)
-  mark = marking.mark(target, intake.read_answer(answer, target.longest))
-  needs_tutor = mark.needs_tutor(target)
-  Assessment { pattern, mark, needs_tutor }
+  assess(pattern, target => intake.read_answer(answer, target.longest))
 }
 
 // This is for a question's words, which have been split already.
 pub fn Assessment.of_words(pattern: Str, sentence: [Text]) -> Assessment fails Refusal {
   claim if succeeds { result.pattern == pattern and result.mark.words == sentence }
 
+  assess(pattern, _ => sentence)
+}
+
+fn assess(pattern: Str, read_words: pure fn(Graph) -> List<Text> fails Refusal) -> Assessment
+    fails Refusal {
   target = intake.read_pattern(pattern)
-  mark = marking.mark(target, sentence)
+  mark = marking.mark(target, read_words(target))
   needs_tutor = mark.needs_tutor(target)
   Assessment { pattern, mark, needs_tutor }
 }

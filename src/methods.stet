@@ -10,7 +10,7 @@ import server/saved_state
 import ./assessment { Assessment }
 import ./intake
 import ./marking { Mark }
-import ./questions { Question, Questions, Ruling, Wording }
+import ./questions { Question, Questions, Ruling, Stage, Wording }
 import ./rpc { Call, Outcome, Refusal }
 import ./session { Role, Session }
 import ./state {
@@ -64,6 +64,8 @@ fn open_questions(take progress: List<Progress>) -> List<Progress> {
     if saved.is_revised_since(submission) { return :done(:error(questions.revised_meanwhile())) }
     match saved.refer(submission, tx.new_id()) {
       some(question) => Progress.has_question(question)
+
+      // The sender's quota is full, but the revision may yet settle enough to make room.
       none if saved.catching_up().has(submission.exercise) =>
         :done(:error(questions.revised_meanwhile()))
       none =>

@@ -44,13 +44,16 @@ fn revise(tutor: Str, params: ReviseParams) -> Outcome {
 }
 
 fn work_out_report(edit draft: Draft, state: State) -> Report {
+  assess_questions(edit draft, state, stage => stage.depends_on_pattern())
+  compute(() => state.report_on(draft))
+}
+
+fn assess_questions(edit draft: Draft, state: State, is_wanted: fn(Stage) -> Bool) {
   name = copy draft.exercise
   for row in state.questions.of_exercise(name) {
     question = row.value()
-    if question.stage.depends_on_pattern() { _ = assess_once(edit draft, question) }
+    if is_wanted(question.stage) { _ = assess_once(edit draft, question) }
   }
-
-  compute(() => state.report_on(draft))
 }
 
 fn assess_once(edit draft: Draft, question: Question) -> Frozen<Assessment> {

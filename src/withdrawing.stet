@@ -29,13 +29,10 @@ fn withdraw(tutor: Str, params: WithdrawParams) -> Outcome {
     sentence = assess(pattern, params.wording).mark.words.join(" ")
     if not state.questions.can_withdraw((exercise, sentence)) { return rpc.result(true) }
 
-    // As in `revise`, the slow work is done first, so questions aren't behind for long.
+    // As in `revise`, the slow work is done first, so questions aren't behind for long. There's no
+    // report, so the rejected wordings are left out.
     var draft = Draft { tutor, exercise, pattern, replaces: revision }
-    for row in state.questions.of_exercise(exercise) {
-      question = row.value()
-      if question.stage.is_open { _ = assess_once(edit draft, question) }
-    }
-
+    assess_questions(edit draft, state, stage => stage.is_open)
     if database.change(rules.no_caller(), (saved, _) => saved.withdraw(draft, sentence)) {
       finish_revision(edit draft)
       return rpc.result(true)
