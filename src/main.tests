@@ -184,7 +184,8 @@ test "an exercise is shown as it was written, and only to its own tutor" {
 
 // ## Marking
 
-fn with_car_exercise(scenario: fn()) {
+// This has every kind of bracket, which the other tests' exercise has no need of.
+fn with_every_bracket(scenario: fn()) {
   with_server(() => {
     expect send("marta", define("car", `{ayer} [yo] compré _ un (coche|carro) [rojo]`)) == done
     scenario()
@@ -202,7 +203,7 @@ fn scores(reply: Str) -> List<Int?> {
 }
 
 test "a mark lists its corrections, and the sentence that they give" {
-  with_car_exercise(() => {
+  with_every_bracket(() => {
     expect json.parse(send("ann", mark("Ayer compre un carro."))).at("result").json()
       == `{"status":"marked","score":95,"words":["ayer","compre","un","carro"],`
         + `"corrections":[{"labels":["missing_accent"],"remove":1,"insert":{"word":"compré","before":1}}],`
@@ -211,7 +212,7 @@ test "a mark lists its corrections, and the sentence that they give" {
 }
 
 test "a batch gets its marks in order, and a bad call doesn't spoil the rest" {
-  with_car_exercise(() => {
+  with_every_bracket(() => {
     reply = send("ann", homework([
       "Compré un coche ayer",
       "a ".repeat(65),
@@ -250,8 +251,6 @@ test "nothing is marked for a stranger" {
 
 // ## Questions
 
-const auto = "ayer compré un auto"
-
 fn score(reply: Str) -> Int? { json.parse(reply).at("result").at("score").as_int() }
 
 // Sends an answer that has to wait, and returns its question's id.
@@ -271,16 +270,15 @@ fn open_wordings(connection: Str, after: Str? = none) -> List<Text> {
 
 test "an unfamiliar wording waits, while the rest of its batch is marked" {
   with_car_exercise(() => {
-    reply =
-      send("ann", homework([auto, "ayer compré un coche", "¡Ayer compré un AUTO!", "no lo sé"]))
+    reply = send("ann", homework([red_auto, red_car, "¡Ayer compré un AUTO rojo!", "no lo sé"]))
     expect scores(reply) == [none, 100, none, 0]
-    expect reply.count(`{"status":"waiting","question":"` + refer("bob", auto)) == 2
-    expect open_wordings("marta") == [auto]
+    expect reply.count(`{"status":"waiting","question":"` + refer("bob", red_auto)) == 2
+    expect open_wordings("marta") == [red_auto]
   })
 }
 
 test "questions are listed 100 at a time, in the order that they were sent" {
-  with_narrow_exercise(() => {
+  with_car_exercise(() => {
     wordings = List.filled_by(101, at => "ayer compré un auto{at} rojo")
     waiting = json.parse(send("ann", json.raw_list(wordings.map(wording => mark(wording)))))
     ids = waiting.root().items().map(response => response.at("result").at("question").text())
@@ -292,8 +290,8 @@ test "questions are listed 100 at a time, in the order that they were sent" {
 
 test "a batch lists the question that it has just made" {
   with_car_exercise(() => {
-    reply = send("marta", json.raw_list([mark(auto), call("questions", json.object())]))
-    expect reply.contains("\"wording\":\"{auto}\"")
+    reply = send("marta", json.raw_list([mark(red_auto), call("questions", json.object())]))
+    expect reply.contains("\"wording\":\"{red_auto}\"")
   })
 }
 
@@ -302,14 +300,14 @@ test "a batch lists the question that it has just made" {
 fn responses_in_batches(seed: u64, batch_size: Size) -> List<Text> {
   var rng = random.new(seed), responses = List<Text>()
   with_car_exercise(() => {
-    earlier = refer("ann", auto)
+    earlier = refer("ann", red_auto)
     choices = [
-      mark(auto),
-      mark("ayer compre un auto"),
-      mark("ayer compré un coche"),
+      mark(red_auto),
+      mark("ayer compre un auto rojo"),
+      mark(red_car),
       define("bus", "un autobús"),
-      revise("ayer compré un (auto|coche)", 1),
-      revise("ayer compré un coche", 2),
+      revise("ayer compré un (auto|coche) rojo", 1),
+      revise(red_car, 2),
       call("mark", json.object().text("exercise", "bus").text("answer", "un camión")),
       call("questions", json.object()),
       rule(earlier, true),
@@ -341,31 +339,31 @@ test "calls get the same responses, however they're divided into batches" (seed:
 
 test "a ruling gives everyone the same mark, and is final" {
   with_car_exercise(() => {
-    (accept, expected) = each((true, 100), (false, 75))
-    question = refer("ann", auto)
+    (accept, expected) = each((true, 100), (false, 80))
+    question = refer("ann", red_auto)
     expect send("marta", rule(question, accept)) == done
     expect send("marta", rule(question, accept)) == done
     expect error_code(send("marta", rule(question, not accept))) == 409
     expect open_wordings("marta").is_empty()
-    first = send("bob", mark(auto))
+    first = send("bob", mark(red_auto))
     expect score(first) == expected
 
     power_loss()
     start([])
     connect("again", "ann")
-    expect send("again", mark("Ayer, compre\u{301} un auto.")) == first
+    expect send("again", mark("Ayer, compre\u{301} un auto rojo.")) == first
   })
 }
 
 test "a rejected wording is corrected toward an accepted one, and later rulings don't change it" {
   with_car_exercise(() => {
-    expect send("marta", rule(refer("ann", "ayer compré una auto"), false)) == done
-    expect send("marta", rule(refer("pierre", auto), true)) == done
-    expect send("marta", rule(refer("marta", "ayer compre un auto"), false)).starts_with(done)
+    expect send("marta", rule(refer("ann", "ayer compré una auto rojo"), false)) == done
+    expect send("marta", rule(refer("pierre", red_auto), true)) == done
+    expect send("marta", rule(refer("marta", "ayer compre un auto rojo"), false)).starts_with(done)
 
-    reply = send("bob", homework(["ayer compre un auto", "ayer compré una auto"]))
-    expect scores(reply) == [95, 65]
-    expect reply.contains(`"nearest":["ayer","compré","un","auto"]`)
+    reply = send("bob", homework(["ayer compre un auto rojo", "ayer compré una auto rojo"]))
+    expect scores(reply) == [96, 72]
+    expect reply.contains(`"nearest":["ayer","compré","un","auto","rojo"]`)
   })
 }
 
@@ -383,19 +381,19 @@ test "a rejected wording has only a wrong ending, if that's all it lacks of an a
 
 test "only the exercise's tutor sees a question or rules on it" {
   with_car_exercise(() => {
-    question = refer("ann", auto)
+    question = refer("ann", red_auto)
     expect error_code(send("ann", rule(question, true))) == 403
     expect error_code(send("ann", call("questions", json.object()))) == 403
     expect error_code(send("pierre", rule(question, true))) == 404
     expect open_wordings("pierre").is_empty()
-    expect open_wordings("marta") == [auto]
+    expect open_wordings("marta") == [red_auto]
   })
 }
 
 test "a full disk fails only the answers that need a new question" {
   with_car_exercise(() => {
     set_disk_fault(:full)
-    reply = send("ann", homework([auto, "ayer compré un coche"]))
+    reply = send("ann", homework([red_auto, red_car]))
     expect scores(reply) == [none, 100]
     expect reply.contains(`"code":503`)
     expect open_wordings("marta").is_empty()
@@ -411,8 +409,8 @@ fn receive(connection: Str) -> List<Text> {
 
 test "everyone who waits gets the mark once, however long the tutor takes" {
   with_car_exercise(() => {
-    question = refer("ann", auto)
-    _ = send("bob", homework([auto, auto, "ayer compré un automóvil"]))
+    question = refer("ann", red_auto)
+    _ = send("bob", homework([red_auto, red_auto, "ayer compré un automóvil rojo"]))
     expect receive("ann").is_empty()
 
     wait(20m, jumps: 5)
@@ -427,7 +425,7 @@ test "everyone who waits gets the mark once, however long the tutor takes" {
     )
 
     expect news[0].ends_with(`"revision":1}}}`)
-    expect send("later", rule(refer("bob", "ayer compré un automóvil"), false)) == done
+    expect send("later", rule(refer("bob", "ayer compré un automóvil rojo"), false)) == done
     expect receive("bob").size == 1 and receive("ann").is_empty()
   })
 }
@@ -452,10 +450,10 @@ test "a wrong word in a moved phrase has both labels, for the tutor and in the l
 
 test "an answer that arrives with the ruling gets its mark exactly once" {
   with_car_exercise(() => {
-    question = refer("ann", auto)
+    question = refer("ann", red_auto)
     (reply, _) = simulate(
       only: [],
-      () => tasks.all(() => send("bob", mark(auto)), () => send("marta", rule(question, true))),
+      () => tasks.all(() => send("bob", mark(red_auto)), () => send("marta", rule(question, true))),
     )
     expect (reply + receive("bob").join("")).count(`"score":100`) == 1
   })
@@ -478,13 +476,14 @@ test "a callback goes only to the exercise's tutor, with the wording and its nea
   with_car_exercise(() => {
     for tutor in ["marta", "pierre"] { expect send(tutor, attend).contains(`{"unanswered":0}`) }
     expect error_code(send("ann", attend)) == 403
-    question = refer("ann", auto)
+    question = refer("ann", red_auto)
 
     [line] = receive("marta") else panic("expected one callback")
     callback = json.parse(line)
     expect callback.at("id").text() == question and callback.at("method").text() == "review"
-    expect callback.at("params").at("wording").text() == auto
-    expect callback.at("params").at("mark").at("nearest").json() == `["ayer","compré","un","coche"]`
+    expect callback.at("params").at("wording").text() == red_auto
+    expect callback.at("params").at("mark").at("nearest").json()
+      == `["ayer","compré","un","coche","rojo"]`
     expect callback.at("params").at("mark").at("revision").int() == 1
     expect receive("pierre").is_empty() and receive("ann").is_empty()
   })
@@ -495,7 +494,7 @@ test "when several students send one wording at once, the tutor is asked once" {
     _ = send("marta", attend)
     ids = simulate(
       only: [],
-      () => tasks.map(["ann", "bob", "pierre"], sender => refer(sender, auto)),
+      () => tasks.map(["ann", "bob", "pierre"], sender => refer(sender, red_auto)),
     )
     expect Set.of(ids).size == 1
     expect receive("marta").size == 1
@@ -504,7 +503,7 @@ test "when several students send one wording at once, the tutor is asked once" {
 
 test "a question waits for its tutor, and isn't asked again after a restart" {
   with_car_exercise(() => {
-    _ = refer("ann", auto)
+    _ = refer("ann", red_auto)
     expect receive("marta").is_empty()
     expect callback_count(send("marta", attend)) == 1
 
@@ -512,8 +511,8 @@ test "a question waits for its tutor, and isn't asked again after a restart" {
     start([])
     connect("again", "marta")
     expect send("again", attend) == `{"jsonrpc":"2.0","id":1,"result":{"unanswered":1}}`
-    expect callback_count(send("again", mark(auto))) == 0
-    expect open_wordings("again") == [auto]
+    expect callback_count(send("again", mark(red_auto))) == 0
+    expect open_wordings("again") == [red_auto]
   })
 }
 
@@ -522,7 +521,7 @@ test "a tutor's newest connection takes over the callbacks" {
     _ = send("marta", attend)
     connect("phone", "marta")
     _ = send("phone", attend)
-    _ = refer("ann", auto)
+    _ = refer("ann", red_auto)
     expect receive("marta") == [`{"jsonrpc":"2.0","method":"replaced","params":{}}`]
     expect callback_count(receive("phone").join("")) == 1
   })
@@ -532,13 +531,13 @@ test "a tutor's newest connection takes over the callbacks" {
 test "whatever fails, a question is never lost, and never asked twice" {
   with_car_exercise(() => {
     _ = send("marta", attend)
-    (reply, early) = simulate(() => (send("ann", mark(auto)), receive("marta")))
+    (reply, early) = simulate(() => (send("ann", mark(red_auto)), receive("marta")))
     late = receive("marta")
     close("marta")
 
     connect("again", "marta")
-    if reply.contains(`"waiting"`) { expect open_wordings("again") == [auto] }
-    question = refer("again", auto)
+    if reply.contains(`"waiting"`) { expect open_wordings("again") == [red_auto] }
+    question = refer("again", red_auto)
     if reply.contains(`"waiting"`) { expect reply.contains(question) }
 
     resumed = send("again", attend)
@@ -553,9 +552,9 @@ fn respond(question: Str, member: Str, value: Str) -> Text {
 
 test "the response to a callback is the ruling" {
   with_car_exercise(() => {
-    (accept, expected) = each((true, 100), (false, 75))
+    (accept, expected) = each((true, 100), (false, 80))
     _ = send("marta", attend)
-    question = refer("ann", auto)
+    question = refer("ann", red_auto)
     expect receive("marta").size == 1
     expect send("marta", respond(question, "result", "\{\"accept\":{accept}}")) == ""
     expect receive("ann").map(line => json.parse(line).at("params").at("mark").at("score").int())
@@ -565,7 +564,7 @@ test "the response to a callback is the ruling" {
 
 test "an error, a malformed response or someone else's response leaves the question open" {
   with_car_exercise(() => {
-    question = refer("ann", auto)
+    question = refer("ann", red_auto)
     _ = send("marta", attend)
     expect send("marta", respond(question, "error", `{"code":1,"message":"not now"}`)) == ""
     for (user, result, code) in [
@@ -578,13 +577,13 @@ test "an error, a malformed response or someone else's response leaves the quest
       expect error_code(notice.at("params").json()) == code
     }
 
-    expect open_wordings("marta") == [auto]
+    expect open_wordings("marta") == [red_auto]
   })
 }
 
 test "when opposite rulings race, everyone gets the mark from the one that was confirmed" {
   with_car_exercise(() => {
-    question = refer("ann", auto)
+    question = refer("ann", red_auto)
     connect("phone", "marta")
     (accepted, rejected) = simulate(
       only: [],
@@ -594,16 +593,16 @@ test "when opposite rulings race, everyone gets the mark from the one that was c
       ),
     )
     expect (accepted == done) != (rejected == done)
-    expected = if accepted == done { 100 } else { 75 }
-    expect score(send("bob", mark(auto))) == expected
+    expected = if accepted == done { 100 } else { 80 }
+    expect score(send("bob", mark(red_auto))) == expected
     expect receive("ann").join("").count("\"score\":{expected},") == 1
   })
 }
 
 test "when a rejection races with a nearby acceptance, its mark is settled once" {
   with_car_exercise(() => {
-    misspelled = "ayer compre un auto"
-    (right, wrong) = (refer("bob", auto), refer("ann", misspelled))
+    misspelled = "ayer compre un auto rojo"
+    (right, wrong) = (refer("bob", red_auto), refer("ann", misspelled))
     connect("phone", "marta")
     replies = simulate(
       only: [],
@@ -615,7 +614,12 @@ test "when a rejection races with a nearby acceptance, its mark is settled once"
     expect replies == (done, done)
 
     first = send("pierre", mark(misspelled))
-    expected = if first.contains(`"nearest":["ayer","compré","un","auto"]`) { 95 } else { 70 }
+    expected = if first.contains(`"nearest":["ayer","compré","un","auto","rojo"]`) {
+      96
+    } else {
+      76
+    }
+
     expect score(first) == expected
     expect receive("ann").join("").count("\"score\":{expected},") == 1
     expect send("phone", rule(wrong, false)) == done
@@ -640,10 +644,8 @@ fn SlowClient.read_all(self) -> List<Text> {
 // that about 15 callbacks fill her connection. This passes on the questions' ids.
 fn with_backlog(count: Size, scenario: fn(SlowClient, [Text])) {
   with_server(() => {
-    params = json.object()
-      .text("exercise", "car")
-      .text("prompt", "a".repeat(4_000))
-      .text("pattern", narrow)
+    params =
+      json.object().text("exercise", "car").text("prompt", "a".repeat(4_000)).text("pattern", car)
     expect send("marta", call("define", params)) == done
     answers = List.filled_by(count, at => mark("ayer compré un auto{at} rojo"))
     waiting = json.parse(send("ann", json.raw_list(answers)))
@@ -739,15 +741,15 @@ test "a tutor who is behind gets their replies, even if their last line ends the
 
 // ## Revisions
 
-const narrow = `{ayer} compré un (coche|carro) rojo`
-const wide = `{ayer} compré un (coche|carro|auto) rojo`
+const car = `{ayer} compré un (coche|carro) rojo`
+const with_auto = `{ayer} compré un (coche|carro|auto) rojo`
 const red_auto = "ayer compré un auto rojo"
 const unaccented_auto = "compre un auto rojo ayer"
 const blue_auto = "ayer compré un auto azul"
 
-fn with_narrow_exercise(scenario: fn()) {
+fn with_car_exercise(scenario: fn()) {
   with_server(() => {
-    expect send("marta", define("car", narrow)) == done
+    expect send("marta", define("car", car)) == done
     scenario()
   })
 }
@@ -804,7 +806,7 @@ fn listed(connection: Str) -> List<(Text, Text)> {
 
 // Ann waits for three questions, which Marta has been asked. This passes on their ids.
 fn with_three_questions(scenario: fn(Text, Text, Text)) {
-  with_narrow_exercise(() => {
+  with_car_exercise(() => {
     _ = send("marta", attend)
     ids = (refer("ann", red_auto), refer("ann", unaccented_auto), refer("ann", blue_auto))
     expect callback_count(receive("marta").join("")) == 3
@@ -815,8 +817,8 @@ fn with_three_questions(scenario: fn(Text, Text, Text)) {
 test "a preview reports what a revision would do, and changes nothing" {
   with_three_questions((_, _, _) => {
     earlier = listed("marta")
-    expect result_of(send("marta", revise(wide, 1, preview: true))) == report(2, 2, 1)
-    expect_shown("marta", narrow, 1)
+    expect result_of(send("marta", revise(with_auto, 1, preview: true))) == report(2, 2, 1)
+    expect_shown("marta", car, 1)
     expect earlier.size == 3 and listed("marta") == earlier
     expect receive("ann").is_empty()
   })
@@ -825,7 +827,7 @@ test "a preview reports what a revision would do, and changes nothing" {
 test "a revision settles the questions that it doesn't need, and marks the others again" {
   with_three_questions((red, unaccented, blue) => {
     expect listed("marta").last() == (blue, "60 wrong_word wrong_word, revision 1")
-    reply = send("marta", revise(wide, 1))
+    reply = send("marta", revise(with_auto, 1))
     expect callback_count(reply) == 0 and result_of(reply) == report(2, 2, 1)
     expect late_marks("ann")
       == [(red, "100, revision 2"), (unaccented, "96 missing_accent, revision 2")]
@@ -836,7 +838,7 @@ test "a revision settles the questions that it doesn't need, and marks the other
     power_loss()
     start([])
     connect("again", "marta")
-    expect_shown("again", wide, 2)
+    expect_shown("again", with_auto, 2)
     expect marked("again", unaccented_auto) == "96 missing_accent, revision 2"
   })
 }
@@ -844,45 +846,45 @@ test "a revision settles the questions that it doesn't need, and marks the other
 test "a revision can be repeated, and is refused if it's stale, bad or someone else's" {
   with_three_questions((_, _, _) => {
     preview = each(false, true)
-    _ = send("marta", revise(wide, 1))
+    _ = send("marta", revise(with_auto, 1))
     expect late_marks("ann").size == 2
     for revision in [1, 2, 3, -1] {
-      expect result_of(send("marta", revise(wide, revision, preview))) == report(2, 0, 1)
+      expect result_of(send("marta", revise(with_auto, revision, preview))) == report(2, 0, 1)
     }
 
     for revision in [1, 3] {
-      expect error_code(send("marta", revise(narrow, revision, preview))) == 409
+      expect error_code(send("marta", revise(car, revision, preview))) == 409
     }
 
     for bad in ["gat(o|a)", "(l'|un) ami", "", "a ".repeat(65), "a|".repeat(4000) + "a"] {
       expect error_code(send("marta", revise(bad, 2, preview))) == -32602
     }
 
-    expect error_code(send("marta", revise(narrow, 2, preview, "bus"))) == 404
+    expect error_code(send("marta", revise(car, 2, preview, "bus"))) == 404
     for user in ["ann", "pierre"] {
-      for line in [revise(narrow, 2, preview), revise(wide, 2, preview), show("car")] {
+      for line in [revise(car, 2, preview), revise(with_auto, 2, preview), show("car")] {
         expect error_code(send(user, line)) == 403
       }
     }
 
-    expect error_code(send("marta", define("car", narrow))) == 409
-    expect send("marta", define("car", wide)) == done
-    expect_shown("marta", wide, 2)
+    expect error_code(send("marta", define("car", car))) == 409
+    expect send("marta", define("car", with_auto)) == done
+    expect_shown("marta", with_auto, 2)
   })
 }
 
 test "a revision that's both stale and bad is refused as stale" {
-  with_narrow_exercise(() => {
+  with_car_exercise(() => {
     expect error_code(send("marta", revise("un (coche", 7))) == 409
     expect error_code(send("marta", revise("un (coche", 1))) == -32602
-    expect_shown("marta", narrow, 1)
+    expect_shown("marta", car, 1)
   })
 }
 
 test "a settled wording that would wait again has the late mark that settled it" {
-  with_narrow_exercise(() => {
+  with_car_exercise(() => {
     red = refer("marta", red_auto)
-    [reply, late] = send("marta", json.raw_list([revise(wide, 1), revise(narrow, 2)])).lines()
+    [reply, late] = send("marta", json.raw_list([revise(with_auto, 1), revise(car, 2)])).lines()
       else panic("expected one late mark")
     expect json.parse(reply).root().items().map(response => response.at("result").json())
       == [report(2, 1, 0), report(3, 0, 0)]
@@ -894,9 +896,9 @@ test "a settled wording that would wait again has the late mark that settled it"
 
 test "a settled question reopens under its old id, with no second callback" {
   with_three_questions((red, _, blue) => {
-    _ = send("marta", revise(wide, 1))
+    _ = send("marta", revise(with_auto, 1))
     expect late_marks("ann").size == 2
-    expect result_of(send("marta", revise(narrow, 2))) == report(3, 0, 1)
+    expect result_of(send("marta", revise(car, 2))) == report(3, 0, 1)
     expect refer("ann", red_auto) == red
     expect receive("marta").is_empty() and receive("ann").is_empty()
     expect listed("marta")
@@ -907,11 +909,11 @@ test "a settled question reopens under its old id, with no second callback" {
 }
 
 test "a question that was settled before its callback gets one when it reopens" {
-  with_narrow_exercise(() => {
+  with_car_exercise(() => {
     red = refer("ann", red_auto)
-    _ = send("marta", revise(wide, 1))
+    _ = send("marta", revise(with_auto, 1))
     expect send("marta", attend) == `{"jsonrpc":"2.0","id":1,"result":{"unanswered":0}}`
-    expect callback_count(send("marta", revise(narrow, 2))) == 0
+    expect callback_count(send("marta", revise(car, 2))) == 0
     expect refer("bob", red_auto) == red
     expect receive("marta").map(line => json.parse(line).at("id").text()) == [red]
   })
@@ -978,12 +980,12 @@ test "a revision only settles a contraction's question once the pattern has it" 
 const red_vehicle = "ayer compré un vehículo rojo"
 
 test "rulings outlast revisions, and a rejected wording has full marks while it's allowed" {
-  with_narrow_exercise(() => {
+  with_car_exercise(() => {
     plural = "ayer compré un autos rojo"
     red = rule_on(red_auto, false)
     _ = rule_on(plural, false)
     _ = rule_on(red_vehicle, true)
-    expect result_of(send("marta", revise(wide, 1))) == report(2, 0, 0, [red_auto])
+    expect result_of(send("marta", revise(with_auto, 1))) == report(2, 0, 0, [red_auto])
     expect marked("bob", red_auto) == "100, revision 2"
     expect marked("bob", plural) == "92 wrong_ending, revision 2"
     expect marked("bob", red_vehicle) == "100, revision 2"
@@ -997,12 +999,12 @@ test "rulings outlast revisions, and a rejected wording has full marks while it'
 }
 
 test "a wording that's accepted after a revision only helps an earlier rejection at the next one" {
-  with_narrow_exercise(() => {
+  with_car_exercise(() => {
     _ = rule_on("ayer compre un auto rojo", false)
     _ = send("marta", revise("ayer compré un coche rojo", 1))
     _ = rule_on(red_auto, true)
     expect marked("bob", "ayer compre un auto rojo") == "76 missing_accent wrong_word, revision 2"
-    _ = send("marta", revise(narrow, 2))
+    _ = send("marta", revise(car, 2))
     expect marked("bob", "ayer compre un auto rojo") == "96 missing_accent, revision 3"
   })
 }
@@ -1031,8 +1033,8 @@ fn race(first: (Str, Str), second: (Str, Str)) -> (Text, Text) {
 }
 
 test "an answer that arrives during a revision is wholly before it or after it, or gets 503" {
-  with_narrow_exercise(() => {
-    (revised, reply) = race(("marta", revise(wide, 1)), ("ann", mark(red_auto)))
+  with_car_exercise(() => {
+    (revised, reply) = race(("marta", revise(with_auto, 1)), ("ann", mark(red_auto)))
     is_before = reply.contains(`"waiting"`)
     expect result_of(revised) == report(2, Int(is_before), 0)
     if error_code(reply.lines()[0]) != 503 {
@@ -1045,11 +1047,11 @@ test "an answer that arrives during a revision is wholly before it or after it, 
 }
 
 test "a ruling that arrives during a revision is wholly before it or after it, or gets 503" {
-  with_narrow_exercise(() => {
+  with_car_exercise(() => {
     accept = each(true, false)
     red = refer("ann", red_auto)
     connect("phone", "marta")
-    (revised, ruled) = race(("marta", revise(wide, 1)), ("phone", rule(red, accept)))
+    (revised, ruled) = race(("marta", revise(with_auto, 1)), ("phone", rule(red, accept)))
     if ruled == done {
       expect result_of(revised) == report(2, 0, 0, if accept { [] } else { [red_auto] })
 
@@ -1065,10 +1067,10 @@ test "a ruling that arrives during a revision is wholly before it or after it, o
 }
 
 test "a rejection that races with a revision never keeps the old pattern's mark" {
-  with_narrow_exercise(() => {
+  with_car_exercise(() => {
     blue = refer("ann", blue_auto)
     connect("phone", "marta")
-    (_, ruled) = race(("marta", revise(wide, 1)), ("phone", rule(blue, false)))
+    (_, ruled) = race(("marta", revise(with_auto, 1)), ("phone", rule(blue, false)))
     if error_code(ruled) == 503 { expect send("phone", rule(blue, false)) == done }
     expect marked("bob", blue_auto) == "80 wrong_word, revision 2"
     expect late_marks("ann").size == 1
@@ -1077,26 +1079,26 @@ test "a rejection that races with a revision never keeps the old pattern's mark"
 
 test "when two revisions race, only one is made" {
   with_three_questions((_, _, _) => {
-    other = each(wide, `{ayer} compré un auto (rojo|verde)`)
+    other = each(with_auto, `{ayer} compré un auto (rojo|verde)`)
     connect("phone", "marta")
-    (first, second) = race(("marta", revise(wide, 1)), ("phone", revise(other, 1)))
+    (first, second) = race(("marta", revise(with_auto, 1)), ("phone", revise(other, 1)))
     (made, late) = if first.contains(`"settled":2`) { (first, second) } else { (second, first) }
     expect result_of(made) == report(2, 2, 1)
-    if other == wide {
+    if other == with_auto {
       expect result_of(late) == report(2, 0, 1)
     } else {
       expect error_code(late) == 409
     }
 
-    expect_shown("marta", if made == first { wide } else { other }, 2)
+    expect_shown("marta", if made == first { with_auto } else { other }, 2)
     expect late_marks("ann").size == 2
   })
 }
 
 test "students who send a rejected wording at once after a revision get the same mark" {
-  with_narrow_exercise(() => {
+  with_car_exercise(() => {
     _ = rule_on(blue_auto, false)
-    _ = send("marta", revise(wide, 1))
+    _ = send("marta", revise(with_auto, 1))
     (first, second) = race(("ann", mark(blue_auto)), ("bob", mark(blue_auto)))
     expect first == second and score(first) == 80
   })
@@ -1106,7 +1108,7 @@ test "students who send a rejected wording at once after a revision get the same
 test "whatever fails, a revision is saved whole or not at all" {
   set_time_limit(120s)
   with_three_questions((red, _, blue) => {
-    reply = simulate(() => send("marta", revise(wide, 1)))
+    reply = simulate(() => send("marta", revise(with_auto, 1)))
     close("marta")
     connect("again", "marta")
     is_revised = send("again", show("car")).contains(`"revision":2`)
@@ -1121,7 +1123,8 @@ test "whatever fails, a revision is saved whole or not at all" {
       expect listed("again").map(found => found.1.ends_with("revision 1")) == [true, true, true]
     }
 
-    expect result_of(send("again", revise(wide, 1))) == report(2, if is_revised { 0 } else { 2 }, 1)
+    expect result_of(send("again", revise(with_auto, 1)))
+      == report(2, if is_revised { 0 } else { 2 }, 1)
     expect send("again", attend) == `{"jsonrpc":"2.0","id":1,"result":{"unanswered":1}}`
   })
 }
@@ -1129,10 +1132,10 @@ test "whatever fails, a revision is saved whole or not at all" {
 // The disk fills up just after the revision is made, so its questions are left behind.
 fn revise_until_disk_is_full() {
   set_disk_fault(:slow(2s))
-  expect write_bytes("marta", "{revise(wide, 1)}\n", 1s).bytes().is_empty()
+  expect write_bytes("marta", "{revise(with_auto, 1)}\n", 1s).bytes().is_empty()
   set_disk_fault(:full)
   expect error_code(write_bytes("marta", "", 3s).bytes().utf8_lossy()) == 503
-  expect_shown("marta", wide, 2)
+  expect_shown("marta", with_auto, 2)
 }
 
 test "a revision that was cut short finishes by itself, and nobody sees it half done" {
@@ -1143,7 +1146,7 @@ test "a revision that was cut short finishes by itself, and nobody sees it half 
       attend,
       rule(blue, true),
       mark(blue_auto),
-      revise(narrow, 2),
+      revise(car, 2),
     ] {
       expect error_code(send("marta", line)) == 503
     }
@@ -1165,7 +1168,7 @@ test "an answer, a list or a further revision catches up the questions that it n
     match each(0..3) {
       0 => expect listed("marta") == [(blue, "80 wrong_word, revision 2")]
       1 => expect result_of(send("marta", attend)) == `{"unanswered":1}`
-      else => expect result_of(send("marta", revise(narrow, 2))) == report(3, 0, 1)
+      else => expect result_of(send("marta", revise(car, 2))) == report(3, 0, 1)
     }
 
     expect late_marks("ann")
@@ -1174,7 +1177,7 @@ test "an answer, a list or a further revision catches up the questions that it n
 }
 
 test "a question that's behind isn't called back, if the revision will settle it" {
-  with_narrow_exercise(() => {
+  with_car_exercise(() => {
     blue = refer("ann", blue_auto)
     _ = refer("ann", red_auto)
     revise_until_disk_is_full()
@@ -1195,7 +1198,7 @@ fn withdraw(wording: Str, exercise: Str = "car") -> Text {
 }
 
 test "a withdrawn wording is marked at once as a rejected one, and stays rejected" {
-  with_narrow_exercise(() => {
+  with_car_exercise(() => {
     _ = send("marta", attend)
     question = refer("ann", red_cat)
     close("ann")
@@ -1218,7 +1221,7 @@ test "a withdrawn wording is marked at once as a rejected one, and stays rejecte
 }
 
 test "a withdrawn wording is corrected toward one that was accepted before, but not after" {
-  with_narrow_exercise(() => {
+  with_car_exercise(() => {
     plural = "ayer compré un vehículos rojo"
     for wording in [red_vehicle, plural] { _ = rule_on(wording, true) }
     expect send("marta", withdraw(plural)) == done
@@ -1229,7 +1232,7 @@ test "a withdrawn wording is corrected toward one that was accepted before, but 
 }
 
 test "a wording that was corrected toward a withdrawn one gets a new mark, in a new revision" {
-  with_narrow_exercise(() => {
+  with_car_exercise(() => {
     plural = "ayer compré un gatos rojo"
     _ = rule_on(red_cat, true)
     is_accepted = each(true, false)
@@ -1245,9 +1248,9 @@ test "a wording that was corrected toward a withdrawn one gets a new mark, in a 
 }
 
 test "a withdrawal leaves other exercises alone" {
-  with_narrow_exercise(() => {
+  with_car_exercise(() => {
     elsewhere = call("mark", json.object().text("exercise", "other").text("answer", red_cat))
-    expect send("marta", define("other", narrow)) == done
+    expect send("marta", define("other", car)) == done
     question = json.parse(send("pierre", elsewhere)).at("result").at("question").text()
     expect send("marta", rule(question, true)) == done
     _ = rule_on(red_cat, true)
@@ -1268,7 +1271,7 @@ test "a withdrawal leaves open questions open, with no second callback" {
 }
 
 test "a wording with no ruling can't be withdrawn, and withdrawing a rejected one does nothing" {
-  with_narrow_exercise(() => {
+  with_car_exercise(() => {
     question = refer("ann", red_cat)
     for wording in [red_cat, red_car, "ayer compré un perro rojo", ""] {
       expect error_code(send("marta", withdraw(wording))) == 409
@@ -1277,17 +1280,17 @@ test "a wording with no ruling can't be withdrawn, and withdrawing a rejected on
     expect open_wordings("marta") == [red_cat]
     expect send("marta", rule(question, false)) == done
     expect send("marta", withdraw(red_cat)) == done
-    expect_shown("marta", narrow, 1)
+    expect_shown("marta", car, 1)
 
     _ = refer("bob", red_auto)
-    _ = send("marta", revise(wide, 1))
+    _ = send("marta", revise(with_auto, 1))
     expect error_code(send("marta", withdraw(red_auto))) == 409
-    expect_shown("marta", wide, 2)
+    expect_shown("marta", with_auto, 2)
   })
 }
 
 test "a withdrawal is refused if it's someone else's, or over an answer's limits" {
-  with_narrow_exercise(() => {
+  with_car_exercise(() => {
     _ = rule_on(red_cat, true)
     for user in ["ann", "pierre"] {
       for wording in [red_cat, red_car] { expect error_code(send(user, withdraw(wording))) == 403 }
@@ -1305,37 +1308,37 @@ test "a withdrawal is refused if it's someone else's, or over an answer's limits
 const with_cat = `{ayer} compré un (coche|carro|gato) rojo`
 
 test "a withdrawn wording has full marks just while the pattern allows it" {
-  with_narrow_exercise(() => {
+  with_car_exercise(() => {
     _ = rule_on(red_cat, true)
     expect send("marta", withdraw(red_cat)) == done
-    expect_shown("marta", narrow, 2)
+    expect_shown("marta", car, 2)
     expect error_code(send("marta", revise(with_cat, 1))) == 409
     expect result_of(send("marta", revise(with_cat, 2))) == report(3, 0, 0, [red_cat])
     expect marked("bob", red_cat) == "100, revision 3"
-    expect result_of(send("marta", revise(narrow, 3))) == report(4, 0, 0)
+    expect result_of(send("marta", revise(car, 3))) == report(4, 0, 0)
     expect marked("bob", red_cat) == "80 wrong_word, revision 4"
   })
 }
 
 test "an acceptance can be withdrawn while the pattern allows its wording" {
-  with_narrow_exercise(() => {
+  with_car_exercise(() => {
     _ = rule_on(red_cat, true)
     _ = send("marta", revise(with_cat, 1))
     expect send("marta", withdraw(red_cat)) == done
     expect marked("bob", red_cat) == "100, revision 3"
     expect result_of(send("marta", revise(with_cat, 3))) == report(3, 0, 0, [red_cat])
-    _ = send("marta", revise(narrow, 3))
+    _ = send("marta", revise(car, 3))
     expect marked("bob", red_cat) == "80 wrong_word, revision 4"
   })
 }
 
 // A connection is only sent late marks between its lines, so here Marta waits for her own ruling.
 test "a late mark that's sent after a withdrawal is the wording's current one" {
-  with_narrow_exercise(() => {
+  with_car_exercise(() => {
     _ = rule_on(red_vehicle, true)
     plural = "ayer compré un vehículos rojo"
     question = refer("marta", plural)
-    (allow, undo) = (revise(plural, 1), revise(narrow, 3))
+    (allow, undo) = (revise(plural, 1), revise(car, 3))
     choices: List<(List<Text>, Text)> = [
       ([withdraw(plural)], "92 wrong_ending, revision 2"),
       ([withdraw(plural), mark(plural)], "92 wrong_ending, revision 2"),
@@ -1352,7 +1355,7 @@ test "a late mark that's sent after a withdrawal is the wording's current one" {
 }
 
 test "a late mark is current after a withdrawal, an answer and then a revision" {
-  with_narrow_exercise(() => {
+  with_car_exercise(() => {
     question = refer("marta", red_cat)
     calls = [
       rule(question, true),
@@ -1371,9 +1374,9 @@ test "whatever happens while a connection is busy, its late mark is what an answ
   seed: u64,
 ) {
   var rng = random.new(seed)
-  with_narrow_exercise(() => {
+  with_car_exercise(() => {
     (question, neighbor) = (refer("marta", red_cats), refer("ann", red_cat))
-    patterns: List<Text> = [narrow, wide, red_cats, "ayer compre un gatos rojo", with_cat]
+    patterns: List<Text> = [car, with_auto, red_cats, "ayer compre un gatos rojo", with_cat]
     var calls = List<Text>()
     for made in 0..1 + rng.below(7) {
       (id, wording) = if rng.below(3) == 0 { (neighbor, red_cat) } else { (question, red_cats) }
@@ -1408,7 +1411,7 @@ const red_cats = "ayer compré un gatos rojo"
 
 // Marta has accepted `red_cat`, and has a second connection. This passes on the question's id.
 fn with_cat_accepted(scenario: fn(Text)) {
-  with_narrow_exercise(() => {
+  with_car_exercise(() => {
     connect("phone", "marta")
     scenario(rule_on(red_cat, true))
   })
@@ -1475,13 +1478,13 @@ test "when withdrawals race, each wording is withdrawn once" {
 
 test "a withdrawal that races with a revision never puts the old pattern back" {
   with_cat_accepted(_ => {
-    (withdrawn, revised) = race(("marta", withdraw(red_cat)), ("phone", revise(wide, 1)))
+    (withdrawn, revised) = race(("marta", withdraw(red_cat)), ("phone", revise(with_auto, 1)))
     expect withdrawn == done
     if error_code(revised) == 409 {
-      expect_shown("marta", narrow, 2)
+      expect_shown("marta", car, 2)
     } else {
       expect result_of(revised) == report(2, 0, 0)
-      expect_shown("marta", wide, 3)
+      expect_shown("marta", with_auto, 3)
     }
 
     expect score(send("bob", mark(red_cat))) == 80
