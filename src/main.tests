@@ -147,10 +147,8 @@ test "an exercise survives a power failure, and can be repeated but not changed"
 
 test "when two tutors define one name at once, only one succeeds" {
   with_server(() => {
-    replies = simulate(
-      only: [],
-      () => tasks.map(["marta", "pierre"], tutor => send(tutor, define("car", tutor))),
-    )
+    (hers, his) = race(("marta", define("car", "marta")), ("pierre", define("car", "pierre")))
+    replies = [hers, his]
     expect replies.count(reply => reply == done) == 1
     expect replies.count(reply => error_code(reply) == 409) == 1
   })
@@ -198,10 +196,6 @@ fn mark(answer: Str) -> Text {
 
 fn homework(answers: [Str]) -> Text { json.raw_list(answers.map(answer => mark(answer))) }
 
-fn scores(reply: Str) -> List<Int?> {
-  json.parse(reply).root().items().map(response => response.at("result").at("score").as_int())
-}
-
 test "a mark lists its corrections, and the sentence that they give" {
   with_every_bracket(() => {
     expect json.parse(send("ann", mark("Ayer compre un carro."))).at("result").json()
@@ -219,7 +213,12 @@ test "a batch gets its marks in order, and a bad call doesn't spoil the rest" {
       "ayer compré un rojo coche",
       "",
     ]))
-    expect scores(reply) == [100, none, 92, 0]
+    expect outcomes(reply) == [
+      "100, revision 1",
+      "-32602",
+      "92 misplaced_word, revision 1",
+      "0 missing_word missing_word missing_word missing_word, revision 1",
+    ]
   })
 }
 
@@ -251,8 +250,6 @@ test "nothing is marked for a stranger" {
 
 // ## Questions
 
-fn score(reply: Str) -> Int? { json.parse(reply).at("result").at("score").as_int() }
-
 // Sends an answer that has to wait, and returns its question's id.
 fn refer(connection: Str, answer: Str) -> Text {
   json.parse(send(connection, mark(answer))).at("result").at("question").text()
@@ -271,7 +268,12 @@ fn open_wordings(connection: Str, after: Str? = none) -> List<Text> {
 test "an unfamiliar wording waits, while the rest of its batch is marked" {
   with_car_exercise(() => {
     reply = send("ann", homework([red_auto, red_car, "¡Ayer compré un AUTO rojo!", "no lo sé"]))
-    expect scores(reply) == [none, 100, none, 0]
+    expect outcomes(reply) == [
+      "waiting",
+      "100, revision 1",
+      "waiting",
+      "0 wrong_word wrong_word wrong_word missing_word missing_word, revision 1",
+    ]
     expect reply.count(`{"status":"waiting","question":"` + refer("bob", red_auto)) == 2
     expect open_wordings("marta") == [red_auto]
   })
@@ -339,14 +341,14 @@ test "calls get the same responses, however they're divided into batches" (seed:
 
 test "a ruling gives everyone the same mark, and is final" {
   with_car_exercise(() => {
-    (accept, expected) = each((true, 100), (false, 80))
+    (accept, expected) = each((true, "100"), (false, "80 wrong_word"))
     question = refer("ann", red_auto)
     expect send("marta", rule(question, accept)) == done
     expect send("marta", rule(question, accept)) == done
     expect error_code(send("marta", rule(question, not accept))) == 409
     expect open_wordings("marta").is_empty()
     first = send("bob", mark(red_auto))
-    expect score(first) == expected
+    expect outcomes(first) == ["{expected}, revision 1"]
 
     power_loss()
     start([])
@@ -362,7 +364,8 @@ test "a rejected wording is corrected toward an accepted one, and later rulings 
     expect send("marta", rule(refer("marta", "ayer compre un auto rojo"), false)).starts_with(done)
 
     reply = send("bob", homework(["ayer compre un auto rojo", "ayer compré una auto rojo"]))
-    expect scores(reply) == [96, 72]
+    expect outcomes(reply)
+      == ["96 missing_accent, revision 1", "72 wrong_ending wrong_word, revision 1"]
     expect reply.contains(`"nearest":["ayer","compré","un","auto","rojo"]`)
   })
 }
@@ -373,9 +376,8 @@ test "a rejected wording has only a wrong ending, if that's all it lacks of an a
     expect send("marta", rule(refer("ann", "la profesora llega hoy"), true)) == done
     expect send("marta", rule(refer("pierre", "la profesor llega hoy"), false)) == done
 
-    reply = send("bob", mark("la profesor llega hoy"))
-    expect score(reply) == 90 and reply.contains(`"labels":["wrong_ending"]`)
-    expect reply.contains(`"nearest":["la","profesora","llega","hoy"]`)
+    expect marked("bob", "la profesor llega hoy", with_nearest: true)
+      == "90 wrong_ending, revision 1: la profesora llega hoy"
   })
 }
 
@@ -394,8 +396,7 @@ test "a full disk fails only the answers that need a new question" {
   with_car_exercise(() => {
     set_disk_fault(:full)
     reply = send("ann", homework([red_auto, red_car]))
-    expect scores(reply) == [none, 100]
-    expect reply.contains(`"code":503`)
+    expect outcomes(reply) == ["503", "100, revision 1"]
     expect open_wordings("marta").is_empty()
   })
 }
@@ -451,10 +452,7 @@ test "a wrong word in a moved phrase has both labels, for the tutor and in the l
 test "an answer that arrives with the ruling gets its mark exactly once" {
   with_car_exercise(() => {
     question = refer("ann", red_auto)
-    (reply, _) = simulate(
-      only: [],
-      () => tasks.all(() => send("bob", mark(red_auto)), () => send("marta", rule(question, true))),
-    )
+    (reply, _) = race(("bob", mark(red_auto)), ("marta", rule(question, true)))
     expect (reply + receive("bob").join("")).count(`"score":100`) == 1
   })
 }
@@ -552,13 +550,12 @@ fn respond(question: Str, member: Str, value: Str) -> Text {
 
 test "the response to a callback is the ruling" {
   with_car_exercise(() => {
-    (accept, expected) = each((true, 100), (false, 80))
+    (accept, expected) = each((true, "100"), (false, "80 wrong_word"))
     _ = send("marta", attend)
     question = refer("ann", red_auto)
     expect receive("marta").size == 1
     expect send("marta", respond(question, "result", "\{\"accept\":{accept}}")) == ""
-    expect receive("ann").map(line => json.parse(line).at("params").at("mark").at("score").int())
-      == [expected]
+    expect late_marks("ann") == [(question, "{expected}, revision 1")]
   })
 }
 
@@ -585,17 +582,11 @@ test "when opposite rulings race, everyone gets the mark from the one that was c
   with_car_exercise(() => {
     question = refer("ann", red_auto)
     connect("phone", "marta")
-    (accepted, rejected) = simulate(
-      only: [],
-      () => tasks.all(
-        () => send("marta", rule(question, true)),
-        () => send("phone", rule(question, false)),
-      ),
-    )
+    (accepted, rejected) = race(("marta", rule(question, true)), ("phone", rule(question, false)))
     expect (accepted == done) != (rejected == done)
-    expected = if accepted == done { 100 } else { 80 }
-    expect score(send("bob", mark(red_auto))) == expected
-    expect receive("ann").join("").count("\"score\":{expected},") == 1
+    expected = if accepted == done { "100, revision 1" } else { "80 wrong_word, revision 1" }
+    expect marked("bob", red_auto) == expected
+    expect late_marks("ann") == [(question, expected)]
   })
 }
 
@@ -604,24 +595,17 @@ test "when a rejection races with a nearby acceptance, its mark is settled once"
     misspelled = "ayer compre un auto rojo"
     (right, wrong) = (refer("bob", red_auto), refer("ann", misspelled))
     connect("phone", "marta")
-    replies = simulate(
-      only: [],
-      () => tasks.all(
-        () => send("marta", rule(right, true)),
-        () => send("phone", rule(wrong, false)),
-      ),
-    )
-    expect replies == (done, done)
+    expect race(("marta", rule(right, true)), ("phone", rule(wrong, false))) == (done, done)
 
     first = send("pierre", mark(misspelled))
     expected = if first.contains(`"nearest":["ayer","compré","un","auto","rojo"]`) {
-      96
+      "96 missing_accent, revision 1"
     } else {
-      76
+      "76 missing_accent wrong_word, revision 1"
     }
 
-    expect score(first) == expected
-    expect receive("ann").join("").count("\"score\":{expected},") == 1
+    expect outcomes(first) == [expected]
+    expect late_marks("ann") == [(wrong, expected)]
     expect send("phone", rule(wrong, false)) == done
     expect send("ann", mark(misspelled)) == first
   })
@@ -774,17 +758,35 @@ fn expect_shown(connection: Str, pattern: Str, revision: Int) {
     == json.object().text("prompt", "").text("pattern", pattern).int("revision", revision).finish()
 }
 
-// A mark's score, labels and revision. A + joins the labels of one correction.
-fn summary(given: json.Node) -> Text {
-  labels = given.at("corrections").items().map(correction => {
-    " " + correction.at("labels").items().map(label => label.text()).join("+")
-  })
+// How the tests read a mark, as in "76 missing_accent wrong_word, revision 2". A + joins the labels
+// of one correction, and `with_nearest` adds a colon and the sentence that the corrections give.
+fn summary(given: json.Node, with_nearest: Bool = false) -> Text {
+  var text = "{given.at("score").int()}"
+  for correction in given.at("corrections").items() {
+    text += " " + correction.at("labels").items().map(label => label.text()).join("+")
+  }
 
-  "{given.at("score").int()}{labels.join("")}, revision {given.at("revision").int()}"
+  text += ", revision {given.at("revision").int()}"
+  if with_nearest {
+    text += ": " + given.at("nearest").items().map(word => word.text()).join(" ")
+  }
+
+  text
 }
 
-fn marked(connection: Str, answer: Str) -> Text {
-  summary(json.parse(send(connection, mark(answer))).at("result"))
+// What each `mark` call in a reply got: its mark's summary, "waiting" or its error's code.
+fn outcomes(reply: Str) -> List<Text> {
+  batch = json.parse(if reply.starts_with("[") { reply } else { "[{reply}]" })
+  batch.root().items().map(response => {
+    if response.at("error").at("code").as_int() is some(code) { return "{code}" }
+    result = response.at("result")
+    if result.at("status").text() == "waiting" { "waiting" } else { summary(result) }
+  })
+}
+
+// Sends an answer that doesn't wait, and returns its mark's summary.
+fn marked(connection: Str, answer: Str, with_nearest: Bool = false) -> Text {
+  summary(json.parse(send(connection, mark(answer))).at("result"), with_nearest)
 }
 
 fn question_and_mark(params: json.Node) -> (Text, Text) {
@@ -919,13 +921,6 @@ test "a question that was settled before its callback gets one when it reopens" 
   })
 }
 
-// A mark's summary, and the sentence that its corrections give.
-fn marked_toward(answer: Str) -> Text {
-  reply = json.parse(send("bob", mark(answer)))
-  nearest = reply.at("result").at("nearest").items().map(word => word.text())
-  "{summary(reply.at("result"))}: {nearest.join(" ")}"
-}
-
 // Returns the question's id.
 fn rule_on(answer: Str, accept: Bool) -> Text {
   question = refer("ann", answer)
@@ -939,12 +934,14 @@ test "a revision mends a typing slip, for rejected wordings too" {
     expect send("marta", define("car", "tengo un gatto")) == done
     expect marked("bob", "tengo un gato") == "86 wrong_ending, revision 1"
     _ = rule_on("tengo un tigre", false)
-    expect marked_toward("tengo un tigre") == "66 wrong_word, revision 1: tengo un gatto"
+    expect marked("bob", "tengo un tigre", with_nearest: true)
+      == "66 wrong_word, revision 1: tengo un gatto"
 
     expect result_of(send("marta", revise("tengo un gato", 1))) == report(2, 0, 0)
     expect marked("bob", "tengo un gato") == "100, revision 2"
     expect marked("bob", "tengo un gatto") == "86 wrong_ending, revision 2"
-    expect marked_toward("tengo un tigre") == "66 wrong_word, revision 2: tengo un gato"
+    expect marked("bob", "tengo un tigre", with_nearest: true)
+      == "66 wrong_word, revision 2: tengo un gato"
   })
 }
 
@@ -992,7 +989,7 @@ test "rulings outlast revisions, and a rejected wording has full marks while it'
 
     expect result_of(send("marta", revise(`{ayer} compré un coche azul`, 2))) == report(3, 0, 0)
     expect marked("bob", red_vehicle) == "100, revision 3"
-    expect marked_toward(red_auto) == "80 wrong_word, revision 3: {red_vehicle}"
+    expect marked("bob", red_auto, with_nearest: true) == "80 wrong_word, revision 3: {red_vehicle}"
     expect send("marta", rule(red, false)) == done
     expect error_code(send("marta", rule(red, true))) == 409
   })
@@ -1100,7 +1097,7 @@ test "students who send a rejected wording at once after a revision get the same
     _ = rule_on(blue_auto, false)
     _ = send("marta", revise(with_auto, 1))
     (first, second) = race(("ann", mark(blue_auto)), ("bob", mark(blue_auto)))
-    expect first == second and score(first) == 80
+    expect first == second and outcomes(first) == ["80 wrong_word, revision 2"]
   })
 }
 
@@ -1209,7 +1206,7 @@ test "a withdrawn wording is marked at once as a rejected one, and stays rejecte
     expect send("marta", withdraw(red_cat)) == done
     expect error_code(send("marta", rule(question, true))) == 409
     expect send("marta", rule(question, false)) == done
-    expect marked_toward(red_cat) == "80 wrong_word, revision 2: {red_car}"
+    expect marked("bob", red_cat, with_nearest: true) == "80 wrong_word, revision 2: {red_car}"
     expect receive("marta").is_empty() and listed("marta").is_empty()
 
     first = send("bob", mark(red_cat))
@@ -1226,7 +1223,7 @@ test "a withdrawn wording is corrected toward one that was accepted before, but 
     for wording in [red_vehicle, plural] { _ = rule_on(wording, true) }
     expect send("marta", withdraw(plural)) == done
     _ = rule_on("ayer compré un vehiculos rojo", true)
-    expect marked_toward(plural) == "92 wrong_ending, revision 2: {red_vehicle}"
+    expect marked("bob", plural, with_nearest: true) == "92 wrong_ending, revision 2: {red_vehicle}"
     expect marked("bob", red_vehicle) == "100, revision 2"
   })
 }
@@ -1239,10 +1236,12 @@ test "a wording that was corrected toward a withdrawn one gets a new mark, in a 
     _ = rule_on(plural, is_accepted)
     if is_accepted { expect send("marta", withdraw(plural)) == done }
     revision = 1 + Int(is_accepted)
-    expect marked_toward(plural) == "92 wrong_ending, revision {revision}: {red_cat}"
+    expect marked("bob", plural, with_nearest: true)
+      == "92 wrong_ending, revision {revision}: {red_cat}"
 
     expect send("marta", withdraw(red_cat)) == done
-    expect marked_toward(plural) == "80 wrong_word, revision {revision + 1}: {red_car}"
+    expect marked("bob", plural, with_nearest: true)
+      == "80 wrong_word, revision {revision + 1}: {red_car}"
     expect receive("ann").is_empty()
   })
 }
@@ -1256,7 +1255,7 @@ test "a withdrawal leaves other exercises alone" {
     _ = rule_on(red_cat, true)
     expect send("marta", withdraw(red_cat)) == done
     expect marked("bob", red_cat) == "80 wrong_word, revision 2"
-    expect summary(json.parse(send("bob", elsewhere)).at("result")) == "100, revision 1"
+    expect outcomes(send("bob", elsewhere)) == ["100, revision 1"]
   })
 }
 
@@ -1421,11 +1420,7 @@ test "an answer that arrives during a withdrawal is wholly before it or after it
   with_cat_accepted(_ => {
     (withdrawn, reply) = race(("marta", withdraw(red_cat)), ("bob", mark(red_cat)))
     expect withdrawn == done
-    if error_code(reply) != 503 {
-      expect summary(json.parse(reply).at("result")) is "100, revision 1"
-        | "80 wrong_word, revision 2"
-    }
-
+    expect outcomes(reply) is ["100, revision 1" | "80 wrong_word, revision 2" | "503"]
     expect marked("bob", red_cat) == "80 wrong_word, revision 2"
   })
 }
@@ -1437,7 +1432,7 @@ test "a rejection that races with a withdrawal is never left leading to the with
     expect withdrawn == done
     expect (if error_code(ruled) == 503 { send("phone", rule(question, false)) } else { ruled })
       == done
-    expect marked_toward(red_cats) == "80 wrong_word, revision 2: {red_car}"
+    expect marked("bob", red_cats, with_nearest: true) == "80 wrong_word, revision 2: {red_car}"
     [(_, late)] = late_marks("ann") else panic("expected one late mark")
     expect late is "92 wrong_ending, revision 1" | "80 wrong_word, revision 2"
   })
@@ -1452,7 +1447,8 @@ test "an acceptance that races with a withdrawal helps its wording just if it ca
       == done
     saved = stored_rows().first_where(row => row.key.contains(red_cats)) else panic("it's saved")
     came_first = json.parse(saved.value).at("revision").int() == 1
-    expect score(send("bob", mark(red_cat))) == if came_first { 92 } else { 80 }
+    expected = if came_first { "92 wrong_ending" } else { "80 wrong_word" }
+    expect marked("bob", red_cat) == "{expected}, revision 2"
 
     // Even if it came first, the withdrawal may come before Ann is told.
     late = late_marks("ann")
@@ -1487,7 +1483,8 @@ test "a withdrawal that races with a revision never puts the old pattern back" {
       expect_shown("marta", with_auto, 3)
     }
 
-    expect score(send("bob", mark(red_cat))) == 80
+    revision = if error_code(revised) == 409 { 2 } else { 3 }
+    expect marked("bob", red_cat) == "80 wrong_word, revision {revision}"
   })
 }
 
@@ -1502,8 +1499,12 @@ test "whatever fails, a withdrawal is saved whole or not at all, and is safe to 
     connect("again", "marta")
     is_withdrawn = send("again", show("car")).contains(`"revision":2`)
     if reply == done { expect is_withdrawn }
-    expect scores(send("again", homework([red_cat, red_cats])))
-      == if is_withdrawn { [80, 80] } else { [100, 92] }
+    expect outcomes(send("again", homework([red_cat, red_cats])))
+      == if is_withdrawn {
+        ["80 wrong_word, revision 2", "80 wrong_word, revision 2"]
+      } else {
+        ["100, revision 1", "92 wrong_ending, revision 1"]
+      }
 
     expect send("again", withdraw(red_cat)) == done
     expect marked("again", red_cat) == "80 wrong_word, revision 2"
