@@ -1,4 +1,5 @@
-// These tests run the real main on a simulated network, disk and clock.
+// Scenes run the real main on a simulated network, disk and clock. Those here are about starting,
+// stopping and connections. The rest are in scenes/, by subject, along with the helpers they share.
 import json
 import net
 import random
@@ -8,14 +9,22 @@ import server/scenarios {
   checkpoint, close, kill, power_loss, send_sigterm, set_disk_fault, start, stored_rows, wait,
   write_bytes,
 }
+import ./scenes/cars {
+  blue_auto, car, red_auto, red_car, red_cat, red_cats, red_vehicle, unaccented_auto, with_auto,
+  with_car_exercise, with_cat, with_three_questions,
+}
+import ./scenes/client {
+  attend, call, callback_count, connect, define, done, error_code, expect_shown, homework,
+  late_marks, listed, mark, marked, open_wordings, outcomes, question_and_mark, race, receive,
+  refer, report, respond, result_of, revise, rule, rule_on, send, show, sign_in, summary, token_of,
+  withdraw,
+}
 import ./histories { Action, Exercise, Seen, User, Wording }
 
 with scenarios
 
-fn token_of(user: Str) -> Text { "the-secret-token-of-{user}" }
-
 // Each user starts out signed in, on a connection that has their name.
-fn with_server(scenario: fn()) {
+pub fn with_server(scenario: fn()) {
   tutors = "TUTORS=marta:{token_of("marta")},pierre:{token_of("pierre")}"
   students = "STUDENTS=ann:{token_of("ann")},bob:{token_of("bob")}"
   scenarios.run(main, settings: ["--listen", "127.0.0.1:8090", tutors, students], () => {
@@ -23,39 +32,6 @@ fn with_server(scenario: fn()) {
     scenario()
   })
 }
-
-fn connect(connection: Str, user: Str) {
-  role = if user is "marta" | "pierre" { "tutor" } else { "student" }
-  expect send(connection, sign_in(role, token_of(user))) == done
-}
-
-// Sends a line on the named connection, which stays open, and returns what comes back.
-fn send(connection: Str, line: Str) -> Text {
-  write_bytes(connection, "{line}\n", 10s).bytes().utf8_lossy().trim_end()
-}
-
-fn call(method: Str, take params: json.Writer) -> Text {
-  json.object()
-    .text("jsonrpc", "2.0")
-    .int("id", 1)
-    .text("method", method)
-    .object("params", params)
-    .finish()
-}
-
-fn sign_in(role: Str, token: Str) -> Text {
-  call("sign_in", json.object().text("role", role).text("token", token))
-}
-
-fn define(exercise: Str, pattern: Str) -> Text {
-  call("define", json.object().text("exercise", exercise).text("pattern", pattern))
-}
-
-const done = `{"jsonrpc":"2.0","id":1,"result":true}`
-
-fn error_code(reply: Str) -> Int? { json.parse(reply).at("error").at("code").as_int() }
-
-// ## Connections
 
 test "a line that isn't JSON closes the connection, and later lines aren't run" {
   with_server(() => {
@@ -126,8 +102,6 @@ test "a connection can't change its user" {
   })
 }
 
-// ## Exercises
-
 test "a student can't define an exercise" {
   with_server(() => {
     expect error_code(send("ann", define("car", "un coche"))) == 403
@@ -164,10 +138,6 @@ test "a bad pattern is explained, and isn't saved" {
   })
 }
 
-fn show(exercise: Str) -> Text { call("show", json.object().text("exercise", exercise)) }
-
-fn result_of(reply: Str) -> Text { json.parse(reply).at("result").json() }
-
 test "an exercise is shown as it was written, and only to its own tutor" {
   with_server(() => {
     params =
@@ -180,8 +150,6 @@ test "an exercise is shown as it was written, and only to its own tutor" {
   })
 }
 
-// ## Marking
-
 // This has every kind of bracket, which the other tests' exercise has no need of.
 fn with_every_bracket(scenario: fn()) {
   with_server(() => {
@@ -189,12 +157,6 @@ fn with_every_bracket(scenario: fn()) {
     scenario()
   })
 }
-
-fn mark(answer: Str) -> Text {
-  call("mark", json.object().text("exercise", "car").text("answer", answer))
-}
-
-fn homework(answers: [Str]) -> Text { json.raw_list(answers.map(answer => mark(answer))) }
 
 test "a mark lists its corrections, and the sentence that they give" {
   with_every_bracket(() => {
@@ -246,23 +208,6 @@ test "a slash, an en dash, a vowel mark and a capital I count as README.md and N
 
 test "nothing is marked for a stranger" {
   with_car_exercise(() => { expect error_code(send("stranger", mark("un coche"))) == 401 })
-}
-
-// ## Questions
-
-// Sends an answer that has to wait, and returns its question's id.
-fn refer(connection: Str, answer: Str) -> Text {
-  json.parse(send(connection, mark(answer))).at("result").at("question").text()
-}
-
-fn rule(question: Str, accept: Bool) -> Text {
-  call("rule", json.object().text("question", question).bool("accept", accept))
-}
-
-fn open_wordings(connection: Str, after: Str? = none) -> List<Text> {
-  params = if after is some(id) { json.object().text("after", id) } else { json.object() }
-  reply = json.parse(send(connection, call("questions", params)))
-  reply.at("result").items().map(review => review.at("wording").text())
 }
 
 test "an unfamiliar wording waits, while the rest of its batch is marked" {
@@ -401,13 +346,6 @@ test "a full disk fails only the answers that need a new question" {
   })
 }
 
-// ## Late marks
-
-// Returns the messages that have arrived unasked.
-fn receive(connection: Str) -> List<Text> {
-  write_bytes(connection, "", 1s).bytes().utf8_lossy().lines().map(line => "{line}")
-}
-
 test "everyone who waits gets the mark once, however long the tutor takes" {
   with_car_exercise(() => {
     question = refer("ann", red_auto)
@@ -463,12 +401,6 @@ test "a client that waits for nothing is dropped after five silent minutes" {
     expect write_bytes("ann", "", 1s).is_closed()
   })
 }
-
-// ## Callbacks
-
-const attend = `{"jsonrpc":"2.0","id":1,"method":"attend"}`
-
-fn callback_count(lines: Str) -> Int { lines.count(`"method":"review"`) }
 
 test "a callback goes only to the exercise's tutor, with the wording and its nearest sentence" {
   with_car_exercise(() => {
@@ -544,10 +476,6 @@ test "whatever fails, a question is never lost, and never asked twice" {
   })
 }
 
-fn respond(question: Str, member: Str, value: Str) -> Text {
-  json.object().text("jsonrpc", "2.0").text("id", question).raw(member, value).finish()
-}
-
 test "the response to a callback is the ruling" {
   with_car_exercise(() => {
     (accept, expected) = each((true, "100"), (false, "80 wrong_word"))
@@ -610,8 +538,6 @@ test "when a rejection races with a nearby acceptance, its mark is settled once"
     expect send("ann", mark(misspelled)) == first
   })
 }
-
-// ## A tutor who is behind with their reading
 
 // Marta's client, which only reads when it's told to.
 type SlowClient { socket: net.Conn }
@@ -723,99 +649,6 @@ test "a tutor who is behind gets their replies, even if their last line ends the
   })
 }
 
-// ## Revisions
-
-const car = `{ayer} compré un (coche|carro) rojo`
-const with_auto = `{ayer} compré un (coche|carro|auto) rojo`
-const red_auto = "ayer compré un auto rojo"
-const unaccented_auto = "compre un auto rojo ayer"
-const blue_auto = "ayer compré un auto azul"
-
-fn with_car_exercise(scenario: fn()) {
-  with_server(() => {
-    expect send("marta", define("car", car)) == done
-    scenario()
-  })
-}
-
-fn revise(pattern: Str, revision: Int, preview: Bool = false, exercise: Str = "car") -> Text {
-  params =
-    json.object().text("exercise", exercise).text("pattern", pattern).int("revision", revision)
-  call("revise", if preview { params.bool("preview", true) } else { params })
-}
-
-fn report(revision: Int, settled: Int, open: Int, overruled: [Text] = []) -> Text {
-  json.object()
-    .int("revision", revision)
-    .int("settled", settled)
-    .int("open", open)
-    .raw("overruled", json.raw_list(overruled.map(wording => json.quote(wording))))
-    .finish()
-}
-
-fn expect_shown(connection: Str, pattern: Str, revision: Int) {
-  expect result_of(send(connection, show("car")))
-    == json.object().text("prompt", "").text("pattern", pattern).int("revision", revision).finish()
-}
-
-// How the tests read a mark, as in "76 missing_accent wrong_word, revision 2". A + joins the labels
-// of one correction, and `with_nearest` adds a colon and the sentence that the corrections give.
-fn summary(given: json.Node, with_nearest: Bool = false) -> Text {
-  var text = "{given.at("score").int()}"
-  for correction in given.at("corrections").items() {
-    text += " " + correction.at("labels").items().map(label => label.text()).join("+")
-  }
-
-  text += ", revision {given.at("revision").int()}"
-  if with_nearest {
-    text += ": " + given.at("nearest").items().map(word => word.text()).join(" ")
-  }
-
-  text
-}
-
-// What each `mark` call in a reply got: its mark's summary, "waiting" or its error's code.
-fn outcomes(reply: Str) -> List<Text> {
-  batch = json.parse(if reply.starts_with("[") { reply } else { "[{reply}]" })
-  batch.root().items().map(response => {
-    if response.at("error").at("code").as_int() is some(code) { return "{code}" }
-    result = response.at("result")
-    if result.at("status").text() == "waiting" { "waiting" } else { summary(result) }
-  })
-}
-
-// Sends an answer that doesn't wait, and returns its mark's summary.
-fn marked(connection: Str, answer: Str, with_nearest: Bool = false) -> Text {
-  summary(json.parse(send(connection, mark(answer))).at("result"), with_nearest)
-}
-
-fn question_and_mark(params: json.Node) -> (Text, Text) {
-  (params.at("question").text(), summary(params.at("mark")))
-}
-
-fn late_marks(connection: Str) -> List<(Text, Text)> {
-  receive(connection).map(line => {
-    message = json.parse(line)
-    expect message.at("method").text() == "marked"
-    question_and_mark(message.at("params"))
-  })
-}
-
-fn listed(connection: Str) -> List<(Text, Text)> {
-  reply = json.parse(send(connection, call("questions", json.object())))
-  reply.at("result").items().map(review => question_and_mark(review))
-}
-
-// Ann waits for three questions, which Marta has been asked. This passes on their ids.
-fn with_three_questions(scenario: fn(Text, Text, Text)) {
-  with_car_exercise(() => {
-    _ = send("marta", attend)
-    ids = (refer("ann", red_auto), refer("ann", unaccented_auto), refer("ann", blue_auto))
-    expect callback_count(receive("marta").join("")) == 3
-    scenario(ids.0, ids.1, ids.2)
-  })
-}
-
 test "a preview reports what a revision would do, and changes nothing" {
   with_three_questions((_, _, _) => {
     earlier = listed("marta")
@@ -921,14 +754,6 @@ test "a question that was settled before its callback gets one when it reopens" 
   })
 }
 
-// Returns the question's id.
-fn rule_on(answer: Str, accept: Bool) -> Text {
-  question = refer("ann", answer)
-  expect send("marta", rule(question, accept)) == done
-  expect late_marks("ann").size == 1
-  question
-}
-
 test "a revision mends a typing slip, for rejected wordings too" {
   with_server(() => {
     expect send("marta", define("car", "tengo un gatto")) == done
@@ -973,8 +798,6 @@ test "a revision only settles a contraction's question once the pattern has it" 
     expect late_marks("ann") == [(question, "100, revision 3")]
   })
 }
-
-const red_vehicle = "ayer compré un vehículo rojo"
 
 test "rulings outlast revisions, and a rejected wording has full marks while it's allowed" {
   with_car_exercise(() => {
@@ -1022,11 +845,6 @@ test "the first 100 overruled wordings are listed, oldest question first" {
         == report(2, 0, 0, wordings[1..101])
     }
   })
-}
-
-// Runs each user's line at once, in many orders.
-fn race(first: (Str, Str), second: (Str, Str)) -> (Text, Text) {
-  simulate(only: [], () => tasks.all(() => send(first.0, first.1), () => send(second.0, second.1)))
 }
 
 test "an answer that arrives during a revision is wholly before it or after it, or gets 503" {
@@ -1185,15 +1003,6 @@ test "a question that's behind isn't called back, if the revision will settle it
   })
 }
 
-// ## Withdrawals
-
-const red_cat = "ayer compré un gato rojo"
-const red_car = "ayer compré un coche rojo"
-
-fn withdraw(wording: Str, exercise: Str = "car") -> Text {
-  call("withdraw", json.object().text("exercise", exercise).text("wording", wording))
-}
-
 test "a withdrawn wording is marked at once as a rejected one, and stays rejected" {
   with_car_exercise(() => {
     _ = send("marta", attend)
@@ -1304,8 +1113,6 @@ test "a withdrawal is refused if it's someone else's, or over an answer's limits
   })
 }
 
-const with_cat = `{ayer} compré un (coche|carro|gato) rojo`
-
 test "a withdrawn wording has full marks just while the pattern allows it" {
   with_car_exercise(() => {
     _ = rule_on(red_cat, true)
@@ -1405,8 +1212,6 @@ test "whatever happens while a connection is busy, its late mark is what an answ
     }
   })
 }
-
-const red_cats = "ayer compré un gatos rojo"
 
 // Marta has accepted `red_cat`, and has a second connection. This passes on the question's id.
 fn with_cat_accepted(scenario: fn(Text)) {
@@ -1511,8 +1316,6 @@ test "whatever fails, a withdrawal is saved whole or not at all, and is safe to 
     expect listed("again") == [(blue, "60 wrong_word wrong_word, revision 2")]
   })
 }
-
-// ## Histories
 
 // Returns what was seen after each action, with an alias in place of each question's id.
 fn play(history: [Action]) -> List<Seen> {
