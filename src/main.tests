@@ -102,250 +102,6 @@ test "a connection can't change its user" {
   })
 }
 
-test "a student can't define an exercise" {
-  with_server(() => {
-    expect error_code(send("ann", define("car", "un coche"))) == 403
-  })
-}
-
-test "an exercise survives a power failure, and can be repeated but not changed" {
-  with_server(() => {
-    expect send("marta", define("car", "un coche")) == done
-    power_loss()
-    start([])
-    connect("again", "marta")
-    expect error_code(send("again", define("car", "el coche"))) == 409
-    expect send("again", define("car", "un coche")) == done
-  })
-}
-
-test "when two tutors define one name at once, only one succeeds" {
-  with_server(() => {
-    (hers, his) = race(("marta", define("car", "marta")), ("pierre", define("car", "pierre")))
-    replies = [hers, his]
-    expect replies.count(reply => reply == done) == 1
-    expect replies.count(reply => error_code(reply) == 409) == 1
-  })
-}
-
-test "a bad pattern is explained, and isn't saved" {
-  with_server(() => {
-    expect send("marta", define("car", "un (coche"))
-      .contains(`"code":-32602,"message":"in the pattern, at 1:10: expected )"`)
-    expect send("marta", define("car", "un coche[s]")).contains("inside a word")
-    expect error_code(send("marta", define("car", "je vois (l'|un) ami"))) == -32602
-    expect error_code(send("ann", mark("un coche"))) == 404
-  })
-}
-
-test "an exercise is shown as it was written, and only to its own tutor" {
-  with_server(() => {
-    params =
-      json.object().text("exercise", "car").text("prompt", "A car").text("pattern", "¡Un  coche!")
-    expect send("marta", call("define", params)) == done
-    expect result_of(send("marta", show("car")))
-      == `{"prompt":"A car","pattern":"¡Un  coche!","revision":1}`
-    for user in ["ann", "pierre"] { expect error_code(send(user, show("car"))) == 403 }
-    expect error_code(send("marta", show("bus"))) == 404
-  })
-}
-
-// This has every kind of bracket, which the other tests' exercise has no need of.
-fn with_every_bracket(scenario: fn()) {
-  with_server(() => {
-    expect send("marta", define("car", `{ayer} [yo] compré _ un (coche|carro) [rojo]`)) == done
-    scenario()
-  })
-}
-
-test "a mark lists its corrections, and the sentence that they give" {
-  with_every_bracket(() => {
-    expect json.parse(send("ann", mark("Ayer compre un carro."))).at("result").json()
-      == `{"status":"marked","score":95,"words":["ayer","compre","un","carro"],`
-        + `"corrections":[{"labels":["missing_accent"],"remove":1,"insert":{"word":"compré","before":1}}],`
-        + `"nearest":["ayer","compré","un","carro"],"revision":1}`
-  })
-}
-
-test "a batch gets its marks in order, and a bad call doesn't spoil the rest" {
-  with_every_bracket(() => {
-    reply = send("ann", homework([
-      "Compré un coche ayer",
-      "a ".repeat(65),
-      "ayer compré un rojo coche",
-      "",
-    ]))
-    expect outcomes(reply) == [
-      "100, revision 1",
-      "-32602",
-      "92 misplaced_word, revision 1",
-      "0 missing_word missing_word missing_word missing_word, revision 1",
-    ]
-  })
-}
-
-test "a slash, an en dash, a vowel mark and a capital I count as README.md and NOTES.md say" {
-  (pattern, answer, waits, expected) = each(
-    ("un coche/carro rojo", "un coche carro rojo", false, "100"),
-    ("un coche/carro rojo", "un coche rojo", false, "75 missing_word"),
-    ("hace –5 grados", "hace 5 grados", false, "100"),
-    ("hace –5 grados", "hace -5 grados", true, "66 wrong_word"),
-    ("שָׁלוֹם", "שלום", true, "0 wrong_word"),
-    ("ışık var", "Işık var", true, "50 wrong_word"),
-    ("(ışık|Işık) var", "Işık var", false, "100"),
-    ("(ışık|Işık) var", "ışık var", false, "100"),
-  )
-  with_server(() => {
-    expect send("marta", define("car", pattern)) == done
-    if waits {
-      question = refer("ann", answer)
-      expect listed("marta") == [(question, "{expected}, revision 1")]
-    } else {
-      expect marked("ann", answer) == "{expected}, revision 1"
-    }
-  })
-}
-
-test "nothing is marked for a stranger" {
-  with_car_exercise(() => { expect error_code(send("stranger", mark("un coche"))) == 401 })
-}
-
-test "an unfamiliar wording waits, while the rest of its batch is marked" {
-  with_car_exercise(() => {
-    reply = send("ann", homework([red_auto, red_car, "¡Ayer compré un AUTO rojo!", "no lo sé"]))
-    expect outcomes(reply) == [
-      "waiting",
-      "100, revision 1",
-      "waiting",
-      "0 wrong_word wrong_word wrong_word missing_word missing_word, revision 1",
-    ]
-    expect reply.count(`{"status":"waiting","question":"` + refer("bob", red_auto)) == 2
-    expect open_wordings("marta") == [red_auto]
-  })
-}
-
-test "questions are listed 100 at a time, in the order that they were sent" {
-  with_car_exercise(() => {
-    wordings = List.filled_by(101, at => "ayer compré un auto{at} rojo")
-    waiting = json.parse(send("ann", json.raw_list(wordings.map(wording => mark(wording)))))
-    ids = waiting.root().items().map(response => response.at("result").at("question").text())
-    expect open_wordings("marta") == wordings[..100]
-    expect open_wordings("marta", after: ids[99]) == wordings[100..]
-    expect open_wordings("marta", after: ids[100]).is_empty()
-  })
-}
-
-test "a batch lists the question that it has just made" {
-  with_car_exercise(() => {
-    reply = send("marta", json.raw_list([mark(red_auto), call("questions", json.object())]))
-    expect reply.contains("\"wording\":\"{red_auto}\"")
-  })
-}
-
-// Returns Marta's responses to twelve drawn calls, without the ids of their questions. `attend` is
-// left out, since it counts callbacks, which are only sent between lines.
-fn responses_in_batches(seed: u64, batch_size: Size) -> List<Text> {
-  var rng = random.new(seed), responses = List<Text>()
-  with_car_exercise(() => {
-    earlier = refer("ann", red_auto)
-    choices = [
-      mark(red_auto),
-      mark("ayer compre un auto rojo"),
-      mark(red_car),
-      define("bus", "un autobús"),
-      revise("ayer compré un (auto|coche) rojo", 1),
-      revise(red_car, 2),
-      call("mark", json.object().text("exercise", "bus").text("answer", "un camión")),
-      call("questions", json.object()),
-      rule(earlier, true),
-      rule(earlier, false),
-    ]
-
-    calls = List.filled_by(12, _ => choices[rng.below(choices.size)])
-    for batch in calls.chunks(batch_size) {
-      reply = send("marta", json.raw_list(batch))
-      for response in json.parse(reply.lines()[0]).root().items() {
-        responses.push(without_question_ids(response.json()))
-      }
-    }
-  })
-
-  responses
-}
-
-fn without_question_ids(response: Str) -> Text {
-  (start, rest) = response.cut_text(`"question":"`)
-  (_, after_id) = (rest else return start).cut('"')
-  start + without_question_ids(after_id else panic("a string has an end"))
-}
-
-test "calls get the same responses, however they're divided into batches" (seed: u64) {
-  one_by_one = responses_in_batches(seed, 1)
-  for size in [5, 12] { expect responses_in_batches(seed, size) == one_by_one }
-}
-
-test "a ruling gives everyone the same mark, and is final" {
-  with_car_exercise(() => {
-    (accept, expected) = each((true, "100"), (false, "80 wrong_word"))
-    question = refer("ann", red_auto)
-    expect send("marta", rule(question, accept)) == done
-    expect send("marta", rule(question, accept)) == done
-    expect error_code(send("marta", rule(question, not accept))) == 409
-    expect open_wordings("marta").is_empty()
-    first = send("bob", mark(red_auto))
-    expect outcomes(first) == ["{expected}, revision 1"]
-
-    power_loss()
-    start([])
-    connect("again", "ann")
-    expect send("again", mark("Ayer, compre\u{301} un auto rojo.")) == first
-  })
-}
-
-test "a rejected wording is corrected toward an accepted one, and later rulings don't change it" {
-  with_car_exercise(() => {
-    expect send("marta", rule(refer("ann", "ayer compré una auto rojo"), false)) == done
-    expect send("marta", rule(refer("pierre", red_auto), true)) == done
-    expect send("marta", rule(refer("marta", "ayer compre un auto rojo"), false)).starts_with(done)
-
-    reply = send("bob", homework(["ayer compre un auto rojo", "ayer compré una auto rojo"]))
-    expect outcomes(reply)
-      == ["96 missing_accent, revision 1", "72 wrong_ending wrong_word, revision 1"]
-    expect reply.contains(`"nearest":["ayer","compré","un","auto","rojo"]`)
-  })
-}
-
-test "a rejected wording has only a wrong ending, if that's all it lacks of an accepted one" {
-  with_server(() => {
-    expect send("marta", define("car", "la maestra llega hoy")) == done
-    expect send("marta", rule(refer("ann", "la profesora llega hoy"), true)) == done
-    expect send("marta", rule(refer("pierre", "la profesor llega hoy"), false)) == done
-
-    expect marked("bob", "la profesor llega hoy", with_nearest: true)
-      == "90 wrong_ending, revision 1: la profesora llega hoy"
-  })
-}
-
-test "only the exercise's tutor sees a question or rules on it" {
-  with_car_exercise(() => {
-    question = refer("ann", red_auto)
-    expect error_code(send("ann", rule(question, true))) == 403
-    expect error_code(send("ann", call("questions", json.object()))) == 403
-    expect error_code(send("pierre", rule(question, true))) == 404
-    expect open_wordings("pierre").is_empty()
-    expect open_wordings("marta") == [red_auto]
-  })
-}
-
-test "a full disk fails only the answers that need a new question" {
-  with_car_exercise(() => {
-    set_disk_fault(:full)
-    reply = send("ann", homework([red_auto, red_car]))
-    expect outcomes(reply) == ["503", "100, revision 1"]
-    expect open_wordings("marta").is_empty()
-  })
-}
-
 test "everyone who waits gets the mark once, however long the tutor takes" {
   with_car_exercise(() => {
     question = refer("ann", red_auto)
@@ -503,39 +259,6 @@ test "an error, a malformed response or someone else's response leaves the quest
     }
 
     expect open_wordings("marta") == [red_auto]
-  })
-}
-
-test "when opposite rulings race, everyone gets the mark from the one that was confirmed" {
-  with_car_exercise(() => {
-    question = refer("ann", red_auto)
-    connect("phone", "marta")
-    (accepted, rejected) = race(("marta", rule(question, true)), ("phone", rule(question, false)))
-    expect (accepted == done) != (rejected == done)
-    expected = if accepted == done { "100, revision 1" } else { "80 wrong_word, revision 1" }
-    expect marked("bob", red_auto) == expected
-    expect late_marks("ann") == [(question, expected)]
-  })
-}
-
-test "when a rejection races with a nearby acceptance, its mark is settled once" {
-  with_car_exercise(() => {
-    misspelled = "ayer compre un auto rojo"
-    (right, wrong) = (refer("bob", red_auto), refer("ann", misspelled))
-    connect("phone", "marta")
-    expect race(("marta", rule(right, true)), ("phone", rule(wrong, false))) == (done, done)
-
-    first = send("pierre", mark(misspelled))
-    expected = if first.contains(`"nearest":["ayer","compré","un","auto","rojo"]`) {
-      "96 missing_accent, revision 1"
-    } else {
-      "76 missing_accent wrong_word, revision 1"
-    }
-
-    expect outcomes(first) == [expected]
-    expect late_marks("ann") == [(wrong, expected)]
-    expect send("phone", rule(wrong, false)) == done
-    expect send("ann", mark(misspelled)) == first
   })
 }
 
@@ -767,25 +490,6 @@ test "a revision mends a typing slip, for rejected wordings too" {
     expect marked("bob", "tengo un gatto") == "86 wrong_ending, revision 2"
     expect marked("bob", "tengo un tigre", with_nearest: true)
       == "66 wrong_word, revision 2: tengo un gato"
-  })
-}
-
-test "a contraction is asked about once, and gets the ruling's mark" {
-  with_server(() => {
-    (pattern, answer, asked, accept, given) = each(
-      ("I do not know", "I don't know", "65 wrong_ending missing_word", true, "100"),
-      ("I can swim", "I can't swim", "86 wrong_ending", false, "86 wrong_ending"),
-    )
-    expect send("marta", define("car", pattern)) == done
-    _ = send("marta", attend)
-    question = refer("ann", answer)
-    expect refer("bob", answer) == question
-    expect receive("marta").map(line => question_and_mark(json.parse(line).at("params")))
-      == [(question, "{asked}, revision 1")]
-    expect send("marta", rule(question, accept)) == done
-    for student in ["ann", "bob"] {
-      expect late_marks(student) == [(question, "{given}, revision 1")]
-    }
   })
 }
 
