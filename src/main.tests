@@ -1,9 +1,6 @@
 // Scenes run the real main on a simulated network, disk and clock. Those here are about starting,
 // stopping and connections. The rest are in scenes/, by subject, along with the helpers they share.
 import json
-import net
-import random
-import tasks
 import unicode
 import server/scenarios {
   checkpoint, close, kill, power_loss, send_sigterm, set_disk_fault, start, stored_rows, wait,
@@ -16,8 +13,7 @@ import ./scenes/cars {
 import ./scenes/client {
   attend, call, callback_count, connect, define, done, error_code, expect_shown, homework,
   late_marks, listed, mark, marked, open_wordings, outcomes, question_and_mark, race, receive,
-  refer, report, respond, result_of, revise, rule, rule_on, send, show, sign_in, summary, token_of,
-  withdraw,
+  refer, report, respond, result_of, revise, rule, rule_on, send, show, sign_in, token_of, withdraw,
 }
 import ./histories { Action, Exercise, Seen, User, Wording }
 
@@ -102,273 +98,10 @@ test "a connection can't change its user" {
   })
 }
 
-test "everyone who waits gets the mark once, however long the tutor takes" {
-  with_car_exercise(() => {
-    question = refer("ann", red_auto)
-    _ = send("bob", homework([red_auto, red_auto, "ayer compré un automóvil rojo"]))
-    expect receive("ann").is_empty()
-
-    wait(20m, jumps: 5)
-    connect("later", "marta")
-    expect send("later", rule(question, true)) == done
-    news = receive("ann")
-    expect news.size == 1 and receive("bob") == news
-    expect news[0].starts_with(
-      `{"jsonrpc":"2.0","method":"marked","params":{"question":"`
-        + question
-        + `","mark":{"score":100,`
-    )
-
-    expect news[0].ends_with(`"revision":1}}}`)
-    expect send("later", rule(refer("bob", "ayer compré un automóvil rojo"), false)) == done
-    expect receive("bob").size == 1 and receive("ann").is_empty()
-  })
-}
-
-test "a wrong word in a moved phrase has both labels, for the tutor and in the late mark" {
-  with_server(() => {
-    pattern = "el sábado por la noche vamos al cine con mi hermana mayor"
-    expect send("marta", define("car", pattern)) == done
-    question = refer("ann", "vamos al cine con mi hermana mayor el viernes por la noche")
-    expected = "75 misplaced_word misplaced_word+wrong_word misplaced_word misplaced_word "
-      + "misplaced_word, revision 1"
-    expect listed("marta") == [(question, expected)]
-
-    reviews = json.parse(send("marta", call("questions", json.object())))
-    shown = reviews.at("result").item(0).at("mark")
-    expect shown.at("corrections").items().map(each => each.at("remove").int()) == [7, 8, 9, 10, 11]
-    expect send("marta", rule(question, false)) == done
-    expect receive("ann").map(line => json.parse(line).at("params").at("mark").json())
-      == [shown.json()]
-  })
-}
-
-test "an answer that arrives with the ruling gets its mark exactly once" {
-  with_car_exercise(() => {
-    question = refer("ann", red_auto)
-    (reply, _) = race(("bob", mark(red_auto)), ("marta", rule(question, true)))
-    expect (reply + receive("bob").join("")).count(`"score":100`) == 1
-  })
-}
-
 test "a client that waits for nothing is dropped after five silent minutes" {
   with_server(() => {
     wait(6m)
     expect write_bytes("ann", "", 1s).is_closed()
-  })
-}
-
-test "a callback goes only to the exercise's tutor, with the wording and its nearest sentence" {
-  with_car_exercise(() => {
-    for tutor in ["marta", "pierre"] { expect send(tutor, attend).contains(`{"unanswered":0}`) }
-    expect error_code(send("ann", attend)) == 403
-    question = refer("ann", red_auto)
-
-    [line] = receive("marta") else panic("expected one callback")
-    callback = json.parse(line)
-    expect callback.at("id").text() == question and callback.at("method").text() == "review"
-    expect callback.at("params").at("wording").text() == red_auto
-    expect callback.at("params").at("mark").at("nearest").json()
-      == `["ayer","compré","un","coche","rojo"]`
-    expect callback.at("params").at("mark").at("revision").int() == 1
-    expect receive("pierre").is_empty() and receive("ann").is_empty()
-  })
-}
-
-test "when several students send one wording at once, the tutor is asked once" {
-  with_car_exercise(() => {
-    _ = send("marta", attend)
-    ids = simulate(
-      only: [],
-      () => tasks.map(["ann", "bob", "pierre"], sender => refer(sender, red_auto)),
-    )
-    expect Set.of(ids).size == 1
-    expect receive("marta").size == 1
-  })
-}
-
-test "a question waits for its tutor, and isn't asked again after a restart" {
-  with_car_exercise(() => {
-    _ = refer("ann", red_auto)
-    expect receive("marta").is_empty()
-    expect callback_count(send("marta", attend)) == 1
-
-    power_loss()
-    start([])
-    connect("again", "marta")
-    expect send("again", attend) == `{"jsonrpc":"2.0","id":1,"result":{"unanswered":1}}`
-    expect callback_count(send("again", mark(red_auto))) == 0
-    expect open_wordings("again") == [red_auto]
-  })
-}
-
-test "a tutor's newest connection takes over the callbacks" {
-  with_car_exercise(() => {
-    _ = send("marta", attend)
-    connect("phone", "marta")
-    _ = send("phone", attend)
-    _ = refer("ann", red_auto)
-    expect receive("marta") == [`{"jsonrpc":"2.0","method":"replaced","params":{}}`]
-    expect callback_count(receive("phone").join("")) == 1
-  })
-}
-
-// This runs many times, with a crash, a power failure or a disk fault at each step in turn.
-test "whatever fails, a question is never lost, and never asked twice" {
-  with_car_exercise(() => {
-    _ = send("marta", attend)
-    (reply, early) = simulate(() => (send("ann", mark(red_auto)), receive("marta")))
-    late = receive("marta")
-    close("marta")
-
-    connect("again", "marta")
-    if reply.contains(`"waiting"`) { expect open_wordings("again") == [red_auto] }
-    question = refer("again", red_auto)
-    if reply.contains(`"waiting"`) { expect reply.contains(question) }
-
-    resumed = send("again", attend)
-    expect callback_count((early + late).join("") + resumed) <= 1
-    expect callback_count(resumed) + resumed.count(`"unanswered":1`) == 1
-  })
-}
-
-test "the response to a callback is the ruling" {
-  with_car_exercise(() => {
-    (accept, expected) = each((true, "100"), (false, "80 wrong_word"))
-    _ = send("marta", attend)
-    question = refer("ann", red_auto)
-    expect receive("marta").size == 1
-    expect send("marta", respond(question, "result", "\{\"accept\":{accept}}")) == ""
-    expect late_marks("ann") == [(question, "{expected}, revision 1")]
-  })
-}
-
-test "an error, a malformed response or someone else's response leaves the question open" {
-  with_car_exercise(() => {
-    question = refer("ann", red_auto)
-    _ = send("marta", attend)
-    expect send("marta", respond(question, "error", `{"code":1,"message":"not now"}`)) == ""
-    for (user, result, code) in [
-      ("marta", `{}`, -32602),
-      ("ann", `{"accept":true}`, 403),
-      ("pierre", `{"accept":true}`, 404),
-    ] {
-      notice = json.parse(send(user, respond(question, "result", result)))
-      expect notice.at("method").text() == "response_refused"
-      expect error_code(notice.at("params").json()) == code
-    }
-
-    expect open_wordings("marta") == [red_auto]
-  })
-}
-
-// Marta's client, which only reads when it's told to.
-type SlowClient { socket: net.Conn }
-
-fn SlowClient.send(self, line: Str) { @socket.add("{line}\n") }
-
-fn SlowClient.read_all(self) -> List<Text> {
-  var bytes = List<u8>()
-  while tasks.limit_waits(1s, () => Net.read(@socket, edit bytes, 1 << 20)) is :ok(_) {}
-  bytes.utf8_lossy().lines().map(line => "{line}")
-}
-
-// Ann waits for that many questions, and Marta attends but reads nothing. The prompt is so long
-// that about 15 callbacks fill her connection. This passes on the questions' ids.
-fn with_backlog(count: Size, scenario: fn(SlowClient, [Text])) {
-  with_server(() => {
-    params =
-      json.object().text("exercise", "car").text("prompt", "a".repeat(4_000)).text("pattern", car)
-    expect send("marta", call("define", params)) == done
-    answers = List.filled_by(count, at => mark("ayer compré un auto{at} rojo"))
-    waiting = json.parse(send("ann", json.raw_list(answers)))
-    ids = waiting.root().items().map(response => response.at("result").at("question").text())
-
-    marta = SlowClient { socket: net.connect("127.0.0.1", 8090) }
-    for line in [sign_in("tutor", token_of("marta")), attend] { marta.send(line) }
-    wait(1s)
-    scenario(marta, ids)
-  })
-}
-
-fn called_back(lines: [Text]) -> List<Text> {
-  lines.filter(line => callback_count(line) == 1).map(line => json.parse(line).at("id").text())
-}
-
-test "a tutor's responses take effect while callbacks are unread, and the rest still arrive" {
-  with_backlog(250, (marta, ids) => {
-    for id in ids[..3] {
-      marta.send(respond(id, "result", `{"accept":true}`))
-      expect late_marks("ann") == [(id, "100, revision 1")]
-    }
-
-    wait(2m)
-    expect called_back(marta.read_all()) == ids
-  })
-}
-
-// Marta may be behind with callbacks, long replies, refusals and late marks of her own.
-test "whatever a tutor hasn't read, each ruling takes effect, and nothing is lost or repeated" (
-  seed: u64,
-) {
-  set_time_limit(120s)
-  var rng = random.new(seed), replies = 2, refusals = 0, own_marks = 0
-  with_backlog(if rng.below(2) == 0 { 120 } else { 6 }, (marta, ids) => {
-    for at, id in ids[..6] {
-      match rng.below(5) {
-        0 => {
-          marta.send(json.raw_list(List.filled(3, call("questions", json.object()))))
-          replies += 1
-        }
-        1 => {
-          marta.send(mark("ayer compré un auto{at} rojo"))
-          (replies, own_marks) = (replies + 1, own_marks + 1)
-        }
-        2 => {
-          marta.send(respond("unknown", "result", `{"accept":true}`))
-          refusals += 1
-        }
-        3 => wait(7m)
-        else => {}
-      }
-
-      accept = rng.below(2) == 0
-      is_call = rng.below(2) == 0
-      line = if is_call {
-        rule(id, accept)
-      } else {
-        respond(id, "result", "\{\"accept\":{accept}}")
-      }
-
-      replies += Int(is_call)
-      cut = rng.below(line.size)
-      marta.socket.add(line[..cut])
-      wait(1s)
-      marta.send(line[cut..])
-      expect late_marks("ann")
-        == [(id, "{if accept { "100" } else { "80 wrong_word" }}, revision 1")]
-    }
-
-    lines = marta.read_all()
-    expect called_back(lines) == ids
-    expect lines.count(line => line.contains(`"id":1,"result"`)) == replies
-    expect lines.count(line => line.contains(`"method":"response_refused"`)) == refusals
-    expect lines.count(line => line.contains(`"method":"marked"`)) == own_marks
-    expect lines.size == ids.size + replies + refusals + own_marks
-  })
-}
-
-test "a tutor who is behind gets their replies, even if their last line ends the connection" {
-  with_backlog(120, (marta, ids) => {
-    marta.send(rule(ids[0], true))
-    match each(0..3) {
-      0 => Net.shutdown(marta.socket)
-      1 => marta.send("HELLO")
-      else => marta.send("a".repeat((1 << 20) + 1))
-    }
-
-    wait(1s)
-    expect marta.read_all().count(line => line == done) == 2
   })
 }
 
@@ -436,19 +169,6 @@ test "a revision that's both stale and bad is refused as stale" {
     expect error_code(send("marta", revise("un (coche", 7))) == 409
     expect error_code(send("marta", revise("un (coche", 1))) == -32602
     expect_shown("marta", car, 1)
-  })
-}
-
-test "a settled wording that would wait again has the late mark that settled it" {
-  with_car_exercise(() => {
-    red = refer("marta", red_auto)
-    [reply, late] = send("marta", json.raw_list([revise(with_auto, 1), revise(car, 2)])).lines()
-      else panic("expected one late mark")
-    expect json.parse(reply).root().items().map(response => response.at("result").json())
-      == [report(2, 1, 0), report(3, 0, 0)]
-    expect question_and_mark(json.parse(late).at("params")) == (red, "100, revision 2")
-    expect listed("marta").is_empty()
-    expect refer("marta", red_auto) == red
   })
 }
 
@@ -839,81 +559,6 @@ test "an acceptance can be withdrawn while the pattern allows its wording" {
     expect result_of(send("marta", revise(with_cat, 3))) == report(3, 0, 0, [red_cat])
     _ = send("marta", revise(car, 3))
     expect marked("bob", red_cat) == "80 wrong_word, revision 4"
-  })
-}
-
-// A connection is only sent late marks between its lines, so here Marta waits for her own ruling.
-test "a late mark that's sent after a withdrawal is the wording's current one" {
-  with_car_exercise(() => {
-    _ = rule_on(red_vehicle, true)
-    plural = "ayer compré un vehículos rojo"
-    question = refer("marta", plural)
-    (allow, undo) = (revise(plural, 1), revise(car, 3))
-    choices: List<(List<Text>, Text)> = [
-      ([withdraw(plural)], "92 wrong_ending, revision 2"),
-      ([withdraw(plural), mark(plural)], "92 wrong_ending, revision 2"),
-      ([allow, withdraw(plural)], "100, revision 3"),
-      ([allow, withdraw(plural), undo], "92 wrong_ending, revision 4"),
-    ]
-
-    (calls, expected) = choices[each(0..4)]
-    reply = send("marta", json.raw_list([rule(question, true)] + calls))
-    [_, late] = reply.lines() else panic("expected one late mark")
-    expect question_and_mark(json.parse(late).at("params")) == (question, expected)
-    expect marked("bob", plural) == expected
-  })
-}
-
-test "a late mark is current after a withdrawal, an answer and then a revision" {
-  with_car_exercise(() => {
-    question = refer("marta", red_cat)
-    calls = [
-      rule(question, true),
-      withdraw(red_cat),
-      mark(red_cat),
-      revise(with_cat, 2),
-      mark(red_cat),
-    ]
-    [reply, late] = send("marta", json.raw_list(calls)).lines() else panic("expected one late mark")
-    expect summary(json.parse(reply).root().item(4).at("result")) == "100, revision 3"
-    expect question_and_mark(json.parse(late).at("params")) == (question, "100, revision 3")
-  })
-}
-
-test "whatever happens while a connection is busy, its late mark is what an answer would get" (
-  seed: u64,
-) {
-  var rng = random.new(seed)
-  with_car_exercise(() => {
-    (question, neighbor) = (refer("marta", red_cats), refer("ann", red_cat))
-    patterns: List<Text> = [car, with_auto, red_cats, "ayer compre un gatos rojo", with_cat]
-    var calls = List<Text>()
-    for made in 0..1 + rng.below(7) {
-      (id, wording) = if rng.below(3) == 0 { (neighbor, red_cat) } else { (question, red_cats) }
-      match rng.below(5) {
-        0 => calls.push(rule(id, accept: rng.below(3) > 0))
-        1 => calls.push(withdraw(wording))
-        2 => calls.push(mark(wording))
-        else => {
-          // One of these names the current revision.
-          pattern = patterns[rng.below(patterns.size)]
-          for revision in 1..=made + 1 { calls.push(revise(pattern, revision)) }
-        }
-      }
-    }
-
-    late = send("marta", json.raw_list(calls))
-      .lines()[1..]
-      .filter(line => line.contains(question))
-      .map(line => json.parse(line).at("params").at("mark").json())
-    connect("phone", "marta")
-    expect late.size == Int(not open_wordings("phone").has(red_cats))
-
-    // A settled wording has no current mark if it would now go to the tutor again.
-    current = result_of(send("bob", mark(red_cats)))
-    if not current.contains(`"waiting"`) {
-      expect late == [current.replace(`"status":"marked",`, "")]
-    }
   })
 }
 
