@@ -7,7 +7,8 @@ import server/scenarios { wait }
 import /src/main { with_server }
 import ./cars { car }
 import ./client {
-  attend, call, callback_count, done, late_marks, mark, respond, rule, send, sign_in, token_of,
+  attend, call, callback_count, done, late_marks, mark, refer_all, respond, rule, send, sign_in,
+  token_of,
 }
 
 with scenarios
@@ -30,9 +31,7 @@ fn with_backlog(count: Size, scenario: fn(SlowClient, [Text])) {
     params =
       json.object().text("exercise", "car").text("prompt", "a".repeat(4_000)).text("pattern", car)
     expect send("marta", call("define", params)) == done
-    answers = List.filled_by(count, at => mark("ayer compré un auto{at} rojo"))
-    waiting = json.parse(send("ann", json.raw_list(answers)))
-    ids = waiting.root().items().map(response => response.at("result").at("question").text())
+    ids = refer_all("ann", List.filled_by(count, at => "ayer compré un auto{at} rojo"))
 
     marta = SlowClient { socket: net.connect("127.0.0.1", 8090) }
     for line in [sign_in("tutor", token_of("marta")), attend] { marta.send(line) }

@@ -133,6 +133,12 @@ pub fn refer(connection: Str, answer: Str) -> Text {
   json.parse(send(connection, mark(answer))).at("result").at("question").text()
 }
 
+// The same for a batch of answers.
+pub fn refer_all(connection: Str, answers: [Text]) -> List<Text> {
+  waiting = json.parse(send(connection, json.raw_list(answers.map(answer => mark(answer)))))
+  waiting.root().items().map(response => response.at("result").at("question").text())
+}
+
 pub fn late_marks(connection: Str) -> List<(Text, Text)> {
   receive(connection).map(line => {
     message = json.parse(line)
@@ -141,7 +147,7 @@ pub fn late_marks(connection: Str) -> List<(Text, Text)> {
   })
 }
 
-// Returns the question's id.
+// Ann sends the answer, Marta rules on it, and Ann gets her mark. Returns the question's id.
 pub fn rule_on(answer: Str, accept: Bool) -> Text {
   question = refer("ann", answer)
   expect send("marta", rule(question, accept)) == done
@@ -149,6 +155,7 @@ pub fn rule_on(answer: Str, accept: Bool) -> Text {
   question
 }
 
+// Each open question's id, and its mark's summary.
 pub fn listed(connection: Str) -> List<(Text, Text)> {
   reply = json.parse(send(connection, call("questions", json.object())))
   reply.at("result").items().map(review => question_and_mark(review))

@@ -8,8 +8,8 @@ import ./cars {
 }
 import ./client {
   attend, call, callback_count, connect, define, done, error_code, expect_shown, late_marks, listed,
-  mark, marked, outcomes, question_and_mark, race, receive, refer, report, result_of, revise, rule,
-  rule_on, send, show,
+  mark, marked, outcomes, question_and_mark, race, receive, refer, refer_all, report, result_of,
+  revise, rule, rule_on, send, show,
 }
 
 with scenarios
@@ -169,8 +169,7 @@ test "the first 100 overruled wordings are listed, oldest question first" {
     expect send("marta", define("car", "tengo un coche")) == done
     numbers = List.filled_by(102, at => "{200 - at}")
     wordings = numbers.map(number => "tengo un {number}")
-    waiting = json.parse(send("ann", json.raw_list(wordings.map(wording => mark(wording)))))
-    ids = waiting.root().items().map(response => response.at("result").at("question").text())
+    ids = refer_all("ann", wordings)
     rulings = ids.reversed().map(id => rule(id, accept: id == ids[0]))
     _ = send("marta", json.raw_list(rulings))
 

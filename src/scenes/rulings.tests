@@ -5,7 +5,7 @@ import /src/main { with_server }
 import ./cars { red_auto, with_car_exercise }
 import ./client {
   attend, call, connect, define, done, error_code, homework, late_marks, mark, marked,
-  open_wordings, outcomes, question_and_mark, race, receive, refer, rule, send,
+  open_wordings, outcomes, question_and_mark, race, receive, refer, refer_all, rule, send,
 }
 
 with scenarios
@@ -13,8 +13,7 @@ with scenarios
 test "questions are listed 100 at a time, in the order that they were sent" {
   with_car_exercise(() => {
     wordings = List.filled_by(101, at => "ayer compré un auto{at} rojo")
-    waiting = json.parse(send("ann", json.raw_list(wordings.map(wording => mark(wording)))))
-    ids = waiting.root().items().map(response => response.at("result").at("question").text())
+    ids = refer_all("ann", wordings)
     expect open_wordings("marta") == wordings[..100]
     expect open_wordings("marta", after: ids[99]) == wordings[100..]
     expect open_wordings("marta", after: ids[100]).is_empty()
