@@ -1,50 +1,21 @@
 // Finds the cheapest corrections that turn an answer into one of a graph's sentences.
 //
-// This is an A* search that walks the graph and the answer together. A misplaced word takes two
-// steps, in either order: it's lifted from the answer, and it's placed at a node. The search is
-// guided by a table of edit distances in which those two steps needn't pair up. If that isn't
-// guidance enough, prices.stet improves it.
-//
-// That search may give up, and never moves a wrong word. So phrases.stet then looks for something
-// cheaper that moves one phrase as a whole.
-part phrases, prices
+// There are two searches. The one in word_search.stet moves any words, one by one, but it may give
+// up, and never moves a wrong word. So the one in phrases.stet then looks for something cheaper
+// that moves one phrase as a whole. This file has what they share.
+part phrases, prices, word_search
 
 import ./corrections { Correction, Insertion }
 import ./graph { Graph }
 import ./labels { Label, Spelling }
 
-// With moves, the exact problem is NP-hard. After this many visits, `find` settles for fewer moves.
-const max_visits = 200_000
-const min_unpriced_visits = 1_000
-
-const half_move = Label.misplaced_word.penalty / 2
-
 pub fn find(target: Graph, answer: [Text], visit_limit: Int = max_visits) -> List<Correction> {
-  var search = Search(target, answer, may_move: every_word)
-  found = search.solve(visit_limit) else with_fewer_moves(target, answer, visit_limit)
-  search.move_one_phrase(to_beat: corrections.total_penalty(found)) else found
+  tables = Tables(target, answer)
+  found = move_words(tables, visit_limit)
+  move_one_phrase(tables, to_beat: corrections.total_penalty(found)) else found
 }
 
-fn with_fewer_moves(target: Graph, answer: [Text], visit_limit: Int) -> List<Correction> {
-  // With no moves, the table is exact and leads straight to the end. After that, it's usually quick
-  // to try moving just the words that were found to be wrong.
-  unmoved = Search(target, answer, may_move: 0).run(none) else panic("every graph has a sentence")
-  var suspects: WordSet = 0
-  for correction in unmoved {
-    if correction.remove is some(at) { suspects |= only(at) }
-  }
-
-  var search = Search(target, answer, may_move: suspects)
-  search.solve(visit_limit) else unmoved
-}
-
-// Most answers are solved in less time than it takes to set prices, which grows with the table.
-fn Search.solve(edit self, visit_limit: Int) -> List<Correction>? {
-  quick_limit = max(min_unpriced_visits, @estimates.size)
-  if @run(min(quick_limit, visit_limit)) is some(best) { return best }
-  @set_prices()
-  @run(visit_limit)
-}
+// ## Sets of words
 
 // A set of the answer's first 64 words, with a bit for each. Any after those are never moved.
 type WordSet = u64
@@ -69,224 +40,64 @@ fn each_in(set: WordSet, visit: fn(Size)) {
 
 // ## The tables
 
-// The mistake in writing each of the answer's words for one of the pattern's, and the words that
-// could be moved to stand for it.
-data Comparison { mistakes: List<Label?>, movable: WordSet }
+// The mistake in writing each of the answer's words for one of the pattern's, and those that are
+// better than a wrong word.
+data Comparison { mistakes: List<Label?>, related: WordSet }
 
-type Search {
+type Tables {
   target: read Graph,
   answer: [Text],
-  comparisons: List<Comparison> = [],  // for each different word in the graph
-  word_ids: List<Size> = [],           // for each node that has a word, its comparison
-  placeable: List<WordSet> = [],       // for each node, the words that could go there or further on
-  twins: List<WordSet> = [],           // for each word that's movable, all such copies of it
-  prices: List<Int> = [],              // for each word. See prices.stet.
-  estimates: List<Int> = [],           // the least that it can cost to finish, by node and word
+  comparisons: List<Comparison>,  // for each different word in the graph
+  word_ids: List<Size>,           // for each node that has a word, its comparison
 }
 
-fn Search.new(target: Graph, answer: [Text], may_move: WordSet) -> Search {
-  var search = Search { target, answer, prices: List.filled(answer.size, 0) }
-  search.compare_words(may_move)
-  search.find_placeable()
-  search.fill_estimates()
-  search
-}
-
-fn Search.compare_words(edit self, may_move: WordSet) {
-  written = @answer.map(word => Spelling(word))
-  var ids = Map<Text, Size>()
-  for node in @target.nodes {
+fn Tables.new(target: Graph, answer: [Text]) -> Tables {
+  written = answer.map(word => Spelling(word))
+  var comparisons = List<Comparison>(), word_ids = List<Size>(), ids = Map<Text, Size>()
+  for node in target.nodes {
     :word(word, _) = node else {
-      @word_ids.push(0)
+      word_ids.push(0)
       continue
     }
 
-    @word_ids.push(ids.get_or_insert_by(word, () => {
-      expected = Spelling(word)
-      mistakes = written.map(spelling => labels.compare(spelling, expected))
-      var related: WordSet = 0
-      for at, mistake in mistakes {
-        if mistake != :wrong_word { related |= only(at) }
-      }
-
-      @comparisons.push(Comparison { mistakes, movable: related & may_move })
-      @comparisons.size - 1
+    word_ids.push(ids.get_or_insert_by(word, () => {
+      comparisons.push(Comparison(written, Spelling(word)))
+      comparisons.size - 1
     }))
   }
+
+  Tables { target, answer, comparisons, word_ids }
 }
 
-fn Search.find_placeable(edit self) {
-  for index, node in @target.nodes {
-    @placeable.push(match node {
-      :end => 0
-      :word(_, next) => @placeable[next] | @movable_to(index)
-      :fork(first, second) => @placeable[first] | @placeable[second]
-    })
+fn Comparison.new(written: [Spelling], expected: Spelling) -> Comparison {
+  mistakes = written.map(spelling => labels.compare(spelling, expected))
+  var related: WordSet = 0
+  for at, mistake in mistakes {
+    if mistake != :wrong_word { related |= only(at) }
   }
 
-  @twins = List.filled_by(@answer.size, at => {
-    var found: WordSet = 0
-    if @is_movable(at) {
-      each_in(@placeable[@target.start], other => {
-        if @answer[other] == @answer[at] { found |= only(other) }
-      })
-    }
-
-    found
-  })
+  Comparison { mistakes, related }
 }
 
-fn Search.is_movable(self, at: Size) -> Bool { @placeable[@target.start] & only(at) != 0 }
+fn Tables.comparison(self, node: Size) -> read Comparison { @comparisons[@word_ids[node]] }
 
-fn Search.movable_to(self, node: Size) -> WordSet { @comparisons[@word_ids[node]].movable }
+fn Tables.mistake(self, node: Size, at: Size) -> Label? { @comparison(node).mistakes[at] }
 
-fn Search.mistake(self, node: Size, at: Size) -> Label? {
-  @comparisons[@word_ids[node]].mistakes[at]
-}
+fn Tables.spelling_cost(self, node: Size, at: Size) -> Int { @mistake(node, at)?.penalty else 0 }
 
-fn Search.spelling_cost(self, node: Size, at: Size) -> Int { @mistake(node, at)?.penalty else 0 }
+// ## Steps
 
-fn Search.cell(self, node: Size, at: Size) -> Size { node * (@answer.size + 1) + at }
+// A search walks the graph and the answer together.
+type Step =
+  | begin
+  | branch             // Takes one side of a fork.
+  | pair               // Matches the answer's next word with the node's.
+  | drop               // Leaves out the answer's next word.
+  | supply             // Adds the node's word.
+  | lift               // Passes the answer's next word, which is placed somewhere else.
+  | place(from: Size)  // Matches that word of the answer with the node's.
 
-fn Search.fill_estimates(edit self) {
-  size = @answer.size
-  to_skip = List.filled_by(size, at => @cost_to_skip(at))
-  var table = List.filled(@cell(@target.nodes.size, 0), 0)
-  for index, node in @target.nodes {
-    row = @cell(index, 0)
-    match node {
-      :end => for at in reverse 0..size { table[at] = to_skip[at] + table[at + 1] }
-      :fork(first, second) => {
-        (one, other) = (@cell(first, 0), @cell(second, 0))
-        for at in 0..=size { table[row + at] = min(table[one + at], table[other + at]) }
-      }
-      :word(_, next) => {
-        (after, to_fill) = (@cell(next, 0), @cheapest_filling(index).0)
-        mistakes = @comparisons[@word_ids[index]].mistakes
-        var least = to_fill + table[after + size]
-        table[row + size] = least
-        for at in reverse 0..size {
-          paired = price_scale * (mistakes[at]?.penalty else 0) + table[after + at + 1]
-          least = min(to_skip[at] + least, min(paired, to_fill + table[after + at]))
-          table[row + at] = least
-        }
-      }
-    }
-  }
-
-  @estimates = table
-}
-
-// ## The search
-
-// `at` is the answer's next word. A word is used once it's paired, dropped or placed, so one before
-// `at` that isn't has been lifted. Twins are used in order, whichever of them are really lifted, or
-// every choice among a sentence's "la"s would be a position of its own.
-data Position { node: Size, at: Size, used: WordSet }
-
-type Step = begin | branch | pair | drop | supply | lift | place(from: Size)
-data Visit { position: Position, cost: Int, step: Step, previous: Size }
-
-// Calls `take_step` with each step that's possible, where it leads and what it costs.
-fn Search.each_step(self, here: Position, take_step: fn(Step, Position, Int)) {
-  Position { node, at, used } = here
-  has_word = at < @answer.size
-  may_lift = has_word and @is_movable(at)
-  unused = if may_lift { @twins[at] & ~used } else { only(at) }
-  if may_lift and unused == 0 {
-    return take_step(:lift, Position { ..here, at: at + 1 }, half_move)
-  }
-
-  if @target.nodes[node] is :fork(first, second) {
-    take_step(:branch, Position { ..here, node: second }, 0)
-    return take_step(:branch, Position { ..here, node: first }, 0)
-  }
-
-  passed = Position { node, at: at + 1, used: used | first_of(unused) }
-  if has_word { take_step(:drop, passed, Label.extra_word.penalty) }
-  if may_lift { take_step(:lift, Position { ..here, at: at + 1 }, half_move) }
-
-  :word(_, next) = @target.nodes[node] else return
-  take_step(:supply, Position { ..here, node: next }, Label.missing_word.penalty)
-  each_in(@movable_to(node) & ~used, from => {
-    left = @twins[from] & ~used
-    if first_of(left) == only(from) and left != only(at) {
-      placed = Position { node: next, at, used: used | only(from) }
-      take_step(:place(from), placed, half_move + @spelling_cost(node, from))
-    }
-  })
-
-  if has_word {
-    take_step(:pair, Position { ..passed, node: next }, @spelling_cost(node, at))
-  }
-}
-
-// The least that it can cost to finish, or none if a lifted word has nowhere left to go.
-fn Search.estimate(self, position: Position) -> Int? {
-  Position { node, at, used } = position
-  (lifted, placed) = (all_before(at) & ~used, used & ~all_before(at))
-  if lifted & ~@placeable[node] != 0 { return none }
-
-  var least = @estimates[@cell(node, at)]
-  each_in(lifted, word => least += @prices[word])
-  each_in(placed, word => least -= @prices[word])
-
-  // Every cost is a whole number of half moves.
-  half_move * max(least.ceil_div(half_move * price_scale), (lifted | placed).count_ones())
-}
-
-fn Search.run(self, visit_limit: Int?) -> List<Correction>? {
-  start = Position { node: @target.start, at: 0, used: 0 }
-  goal = Position { node: 0, at: @answer.size, used: all_before(@answer.size) }
-  var visits: List<Visit> = [Visit { position: start, cost: 0, step: :begin, previous: 0 }]
-  var cheapest = Map.of_pairs([(start, 0)]), queue = Heap<Lead>()
-  queue.push(Lead { total: 0, visit: 0 }, is_better)
-
-  while queue.pop(is_better) is some(lead) {
-    visit = visits[lead.visit]
-    if visit.position == goal { return @corrections_up_to(visits, lead.visit) }
-    if visit_limit is some(limit) and visits.size > limit { return none }
-    if cheapest.get(visit.position) != visit.cost { continue }
-
-    @each_step(visit.position, (step, position, step_cost) => {
-      cost = visit.cost + step_cost
-      remaining = @estimate(position) else return
-      if cheapest.get(position) is some(known) and known <= cost { return }
-      cheapest[position] = cost
-      queue.push(Lead { total: cost + remaining, visit: visits.size }, is_better)
-      visits.push(Visit { position, cost, step, previous: lead.visit })
-    })
-  }
-
-  none
-}
-
-data Lead { total: Int, visit: Size }
-
-// A tie goes to the latest visit. So the search follows one of many equal paths to its end, and
-// prefers the steps that `each_step` gives last, such as the tutor's first alternative.
-fn is_better(a: Lead, b: Lead) -> Bool { (a.total, b.visit) < (b.total, a.visit) }
-
-// ## The result
-
-fn Search.corrections_up_to(self, visits: [Visit], last: Size) -> List<Correction> {
-  var path = List<(Position, Step)>(), lifted: WordSet = 0, visit = visits[last]
-  while visit.step is not :begin {
-    previous = visits[visit.previous]
-    if visit.step is :lift { lifted |= only(previous.position.at) }
-    path.push((previous.position, visit.step))
-    visit = previous
-  }
-
-  path.reversed().filter_map(((here, step)) => {
-    :place(twin) = step else return @correction_for(here.node, here.at, step)
-    from = (lifted & @twins[twin]).trailing_zeros()
-    lifted ^= only(from)
-    @correction_for(here.node, here.at, :place(from))
-  })
-}
-
-fn Search.correction_for(self, node: Size, at: Size, step: Step) -> Correction? {
+fn Tables.correction_for(self, node: Size, at: Size, step: Step) -> Correction? {
   if step is :drop { return Correction { labels: [:extra_word], remove: at } }
   :word(word, _) = @target.nodes[node] else return none
   insert = Insertion { word, before: at }

@@ -164,7 +164,8 @@ test "whatever the prices are, the search finds the cheapest corrections" (seed:
   sample = samples.any_pattern(edit rng, 5)
   answer = samples.any_answer(edit rng, sample)
   target = Graph(notation.parse(sample.text))
-  var search = Search(target, answer, may_move: every_word)
+  tables = Tables(target, answer)
+  var search = WordSearch(tables, may_move: every_word)
   drawn = answer.map(_ => rng.between(-max_price, max_price))
   search.prices = answer.map(word => drawn[answer.find(word) else panic("it's there")])
   search.fill_estimates()
@@ -183,7 +184,8 @@ test "with prices, a long answer with a moved phrase and many slips takes few vi
   target = Graph(notation.parse(sentence.join(" ")))
   for _ in 0..100 {
     (answer, _) = samples.with_phrase_moved(edit rng, sentence, 8)
-    var search = Search(target, answer, may_move: every_word)
+    tables = Tables(target, answer)
+    var search = WordSearch(tables, may_move: every_word)
     found = search.solve(max_visits / 20) else panic("it gave up on {answer}")
     expect corrections.check_fair(found, answer)
   }

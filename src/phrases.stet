@@ -26,7 +26,7 @@ data Swap { start: Size, middle: Size, end: Size, moves_first: Bool }
 data Turn { number: Int = 0, gap: Size = 0, unread: Int = 0, owed: Int = 0, allowance: Int = 0 }
 
 type PhraseSearch {
-  tables: read Search,
+  tables: read Tables,
   least_costs: List<Int>,     // for each of the answer's words, wherever it goes
   lengths: List<(Int, Int)>,  // for each node, the fewest and the most words that are left
   to_beat: Int,
@@ -38,9 +38,9 @@ type PhraseSearch {
 }
 
 // Returns none unless they cost less than `to_beat`.
-fn Search.move_one_phrase(self, to_beat: Int) -> List<Correction>? {
-  var least_costs = List.filled(@answer.size, Label.wrong_word.penalty)
-  for comparison in @comparisons {
+fn move_one_phrase(tables: Tables, to_beat: Int) -> List<Correction>? {
+  var least_costs = List.filled(tables.answer.size, Label.wrong_word.penalty)
+  for comparison in tables.comparisons {
     for at, mistake in comparison.mistakes {
       least_costs[at] = min(least_costs[at], mistake?.penalty else 0)
     }
@@ -50,7 +50,7 @@ fn Search.move_one_phrase(self, to_beat: Int) -> List<Correction>? {
   if least_costs.sum() + move_cost >= to_beat { return none }
 
   var lengths = List<(Int, Int)>()
-  for node in @target.nodes {
+  for node in tables.target.nodes {
     lengths.push(match node {
       :end => (0, 0)
       :word(_, next) => (lengths[next].0 + 1, lengths[next].1 + 1)
@@ -58,8 +58,8 @@ fn Search.move_one_phrase(self, to_beat: Int) -> List<Correction>? {
     })
   }
 
-  visited = List.filled(2 * @target.nodes.size, (0, 0))
-  var search = PhraseSearch { tables: self, least_costs, lengths, to_beat, visited }
+  visited = List.filled(2 * tables.target.nodes.size, (0, 0))
+  var search = PhraseSearch { tables, least_costs, lengths, to_beat, visited }
   search.try_swaps()
   search.best
 }

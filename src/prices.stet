@@ -1,4 +1,4 @@
-// Makes the search's estimates nearly exact.
+// Makes the word search's estimates nearly exact.
 //
 // The table may lift a word that it never places, or place one that it never lifts, so it counts an
 // extra or missing "la" as half a move. Here each word gets a price, which is paid for lifting it
@@ -14,7 +14,7 @@ const max_price = price_scale * (Label.extra_word.penalty - half_move)
 
 const price_rounds = 40
 
-fn Search.cost_to_skip(self, at: Size) -> Int {
+fn WordSearch.cost_to_skip(self, at: Size) -> Int {
   if @is_movable(at) {
     price_scale * half_move + @prices[at]
   } else {
@@ -23,22 +23,22 @@ fn Search.cost_to_skip(self, at: Size) -> Int {
 }
 
 // What it costs to give a node its word without pairing it, and any word that's placed there.
-fn Search.cheapest_filling(self, node: Size) -> (Int, Size?) {
+fn WordSearch.cheapest_filling(self, node: Size) -> (Int, Size?) {
   var best: (Int, Size?) = (price_scale * Label.missing_word.penalty, none)
   each_in(@movable_to(node), from => {
-    cost = price_scale * (half_move + @spelling_cost(node, from)) - @prices[from]
+    cost = price_scale * (half_move + @tables.spelling_cost(node, from)) - @prices[from]
     if cost <= best.0 { best = (cost, from) }
   })
 
   best
 }
 
-fn Search.set_prices(edit self) {
-  start = @cell(@target.start, 0)
+fn WordSearch.set_prices(edit self) {
+  start = @cell(@tables.target.start, 0)
   var best = (@estimates[start], copy @prices), change = max_price / 2
   for _ in 0..price_rounds {
     surplus = @surplus_lifts()
-    prices = List.filled_by(@answer.size, at => {
+    prices = List.filled_by(@tables.answer.size, at => {
       var count = 0
       each_in(@twins[at], twin => count += surplus[twin])
       (@prices[at] + change * count).clamp(-max_price, max_price)
@@ -56,19 +56,20 @@ fn Search.set_prices(edit self) {
 }
 
 // For each word, how many more times the table's cheapest path lifts it than places it.
-fn Search.surplus_lifts(self) -> List<Int> {
-  size = @answer.size
-  var surplus = List.filled(size, 0), node = @target.start, at = 0
+fn WordSearch.surplus_lifts(self) -> List<Int> {
+  size = @tables.answer.size
+  var surplus = List.filled(size, 0), node = @tables.target.start, at = 0
   while node != 0 or at < size {
     least = @estimates[@cell(node, at)]
-    if @target.nodes[node] is :fork(first, second) {
+    if @tables.target.nodes[node] is :fork(first, second) {
       node = if least == @estimates[@cell(first, at)] { first } else { second }
       continue
     }
 
-    if @target.nodes[node] is :word(_, next) {
+    if @tables.target.nodes[node] is :word(_, next) {
       (after, (to_fill, placed)) = (@cell(next, at), @cheapest_filling(node))
-      if at < size and least == price_scale * @spelling_cost(node, at) + @estimates[after + 1] {
+      if at < size
+          and least == price_scale * @tables.spelling_cost(node, at) + @estimates[after + 1] {
         (node, at) = (next, at + 1)
         continue
       }
