@@ -8,6 +8,7 @@ pub const max_nodes = 20_000
 
 // A node only leads to earlier ones, so the end comes first.
 pub type Node = end | word(word: Text, next: Size) | fork(first: Size, second: Size)
+pub const end_node = 0
 
 pub type Graph {
   pub readonly nodes: List<Node>,
@@ -41,7 +42,7 @@ pub fn Graph.new(source: Pattern, limit: Int = max_nodes) -> Graph fails TooLarg
   }
 
   var nodes: List<Node> = [:end]
-  start = add_pattern(edit nodes, source, 0, limit)
+  start = add_pattern(edit nodes, source, end_node, limit)
   Graph { nodes, start, longest: source.longest() }
 }
 

@@ -6,7 +6,7 @@
 part phrases, prices, word_search
 
 import ./corrections { Correction, Insertion }
-import ./graph { Graph }
+import ./graph { Graph, end_node }
 import ./labels { Label, Spelling }
 
 pub fn find(target: Graph, answer: [Text], visit_limit: Int = max_visits) -> List<Correction> {
@@ -17,16 +17,21 @@ pub fn find(target: Graph, answer: [Text], visit_limit: Int = max_visits) -> Lis
 
 // ## Sets of words
 
-// A set of the answer's first 64 words, with a bit for each. Any after those are never moved.
+// A set of the answer's words, with a bit for each. Only a saved pattern can allow an answer more
+// words than that. Those after the 64th are in no set, and are never moved.
 type WordSet = u64
 
 const every_word: WordSet = u64.max_value()
 
+fn fits_in_set(at: Size) -> Bool { at < 64 }
+
 fn only(at: Size) -> WordSet {
-  if at < 64 { u64(1) << at } else { 0 }
+  if fits_in_set(at) { u64(1) << at } else { 0 }
 }
 
-fn all_before(at: Size) -> WordSet { only(at) -% 1 }
+fn all_before(at: Size) -> WordSet {
+  if fits_in_set(at) { only(at) - 1 } else { every_word }
+}
 
 fn first_of(set: WordSet) -> WordSet { set & (~set +% 1) }
 
@@ -48,15 +53,15 @@ type Tables {
   target: read Graph,
   answer: [Text],
   comparisons: List<Comparison>,  // for each different word in the graph
-  word_ids: List<Size>,           // for each node that has a word, its comparison
+  word_ids: List<Size?>,  // for each node, its word's comparison. A fork or the end has none.
 }
 
 fn Tables.new(target: Graph, answer: [Text]) -> Tables {
   written = answer.map(word => Spelling(word))
-  var comparisons = List<Comparison>(), word_ids = List<Size>(), ids = Map<Text, Size>()
+  var comparisons = List<Comparison>(), word_ids = List<Size?>(), ids = Map<Text, Size>()
   for node in target.nodes {
     :word(word, _) = node else {
-      word_ids.push(0)
+      word_ids.push(none)
       continue
     }
 
@@ -79,11 +84,15 @@ fn Comparison.new(written: [Spelling], expected: Spelling) -> Comparison {
   Comparison { mistakes, related }
 }
 
-fn Tables.comparison(self, node: Size) -> read Comparison { @comparisons[@word_ids[node]] }
+fn Comparison.cost(self, at: Size) -> Int { @mistakes[at]?.penalty else 0 }
+
+fn Tables.comparison(self, node: Size) -> read Comparison {
+  @comparisons[@word_ids[node] else panic("the node has a word")]
+}
 
 fn Tables.mistake(self, node: Size, at: Size) -> Label? { @comparison(node).mistakes[at] }
 
-fn Tables.spelling_cost(self, node: Size, at: Size) -> Int { @mistake(node, at)?.penalty else 0 }
+fn Tables.spelling_cost(self, node: Size, at: Size) -> Int { @comparison(node).cost(at) }
 
 // ## Steps
 

@@ -22,18 +22,26 @@ data Front { start: Size, end: Size, moved_count: Int, unread: Int, owed: Int }
 // The stretches `start..middle` and `middle..end` change places, because one of them is moved.
 data Swap { start: Size, middle: Size, end: Size, moves_first: Bool }
 
-// Reading one word is a turn. Its missing words would go before `gap`.
-data Turn { number: Int = 0, gap: Size = 0, unread: Int = 0, owed: Int = 0, allowance: Int = 0 }
+// Reading one word is a turn, which builds `front`. Its missing words would go before `gap`, and
+// `allowance` is what its moves and slips may cost together.
+data Turn { number: Int, front: Front, gap: Size, allowance: Int }
+
+// The last turn in which a node was reached, and the least that it cost then. Turns count from 1,
+// so nothing has to be cleared between them.
+data Arrival { turn: Int = 0, cost: Int = 0 }
+
+// How many words there are on the paths from a node to the end.
+data WordsLeft { fewest: Int, most: Int }
 
 type PhraseSearch {
   tables: read Tables,
-  least_costs: List<Int>,     // for each of the answer's words, wherever it goes
-  lengths: List<(Int, Int)>,  // for each node, the fewest and the most words that are left
+  least_costs: List<Int>,       // for each of the answer's words, wherever it goes
+  words_left: List<WordsLeft>,  // for each node
   to_beat: Int,
   best: List<Correction>? = none,
-  reached: List<Reach> = [],  // by the current reading
-  visited: List<(Int, Int)>,  // for each node, loose or not: its latest turn, and its cost then
-  turn: Turn = Turn {},
+  reached: List<Reach> = [],     // by the current reading
+  arrivals: List<[Arrival; 2]>,  // for each node, when it's not loose and when it is
+  turn: Turn,
   steps: Int = 0,
 }
 
@@ -49,29 +57,50 @@ fn move_one_phrase(tables: Tables, to_beat: Int) -> List<Correction>? {
   // Most answers stop here.
   if least_costs.sum() + move_cost >= to_beat { return none }
 
-  var lengths = List<(Int, Int)>()
-  for node in tables.target.nodes {
-    lengths.push(match node {
-      :end => (0, 0)
-      :word(_, next) => (lengths[next].0 + 1, lengths[next].1 + 1)
-      :fork(a, b) => (min(lengths[a].0, lengths[b].0), max(lengths[a].1, lengths[b].1))
-    })
+  first = Front {
+    start: 0,
+    end: 0,
+    moved_count: 0,
+    unread: tables.answer.size,
+    owed: least_costs.sum(),
   }
 
-  visited = List.filled(2 * tables.target.nodes.size, (0, 0))
-  var search = PhraseSearch { tables, least_costs, lengths, to_beat, visited }
+  var search = PhraseSearch {
+    tables,
+    least_costs,
+    words_left: count_words_left(tables.target),
+    to_beat,
+    arrivals: List.filled(tables.target.nodes.size, [Arrival {}; 2]),
+    turn: Turn { number: 1, front: first, gap: 0, allowance: max_slip_cost },
+  }
+
   search.try_swaps()
   search.best
 }
 
+fn count_words_left(target: Graph) -> List<WordsLeft> {
+  var left = List<WordsLeft>()
+  for node in target.nodes {
+    left.push(match node {
+      :end => WordsLeft { fewest: 0, most: 0 }
+      :word(_, next) => WordsLeft { fewest: left[next].fewest + 1, most: left[next].most + 1 }
+      :fork(first, second) => WordsLeft {
+        fewest: min(left[first].fewest, left[second].fewest),
+        most: max(left[first].most, left[second].most),
+      }
+    })
+  }
+
+  left
+}
+
 fn PhraseSearch.try_swaps(edit self) {
-  size = @tables.answer.size
-  var before = Front { start: 0, end: 0, moved_count: 0, unread: size, owed: @least_costs.sum() }
-  @begin_turn(before, gap: 0)
+  // The first turn reads no word, and just arrives at the graph's start.
   node = @tables.target.start
   @arrive(Reach { node, cost: 0, is_loose: false, step: :begin, at: 0, previous: 0 })
-  before.end = @reached.size
+  var before = Front { ..@turn.front, end: @reached.size }
 
+  size = @tables.answer.size
   for start in 0..size {
     for middle in start + 1..size {
       for moves_first in [false, true] { @try_ends(before, start, middle, moves_first) }
@@ -110,7 +139,7 @@ fn PhraseSearch.try_swap(edit self, second: Front, swap: Swap) {
 
   for index in front.start..front.end {
     Reach { node, cost, is_loose, .. } = @reached[index]
-    if node == 0 and not is_loose and cost < @to_beat {
+    if node == end_node and not is_loose and cost < @to_beat {
       @to_beat = cost
       @best = @corrections_up_to(index)
     }
@@ -120,7 +149,7 @@ fn PhraseSearch.try_swap(edit self, second: Front, swap: Swap) {
 // Reads one more word, and forgets whatever was read after `front`. Returns none at a dead end.
 fn PhraseSearch.read(edit self, front: Front, at: Size, moved_to: Size? = none) -> Front? {
   is_moved = moved_to is not none
-  if is_moved and only(at) == 0 { return none }
+  if is_moved and not fits_in_set(at) { return none }
   var next = Front {
     start: front.end,
     end: front.end,
@@ -157,17 +186,18 @@ fn PhraseSearch.read(edit self, front: Front, at: Size, moved_to: Size? = none) 
 fn PhraseSearch.begin_turn(edit self, front: Front, gap: Size) {
   @reached.truncate(front.start)
   allowance = max_slip_cost + front.moved_count * move_cost
-  @turn = Turn { number: @turn.number + 1, gap, unread: front.unread, owed: front.owed, allowance }
+  @turn = Turn { number: @turn.number + 1, front, gap, allowance }
 }
 
 // Whether it can still beat the best so far, without too many slips.
 fn PhraseSearch.is_promising(self, reach: Reach) -> Bool {
-  (fewest, most) = @lengths[reach.node]
-  missing = max(fewest - @turn.unread, 0) * Label.missing_word.penalty
-  extra = max(@turn.unread - most, 0)
+  Front { unread, owed, .. } = @turn.front
+  WordsLeft { fewest, most } = @words_left[reach.node]
+  missing = max(fewest - unread, 0) * Label.missing_word.penalty
+  extra = max(unread - most, 0)
 
   // An extra word in the phrase has a move's allowance.
-  reach.cost + missing + max(@turn.owed, extra * Label.extra_word.penalty) < @to_beat
+  reach.cost + missing + max(owed, extra * Label.extra_word.penalty) < @to_beat
     and reach.cost + missing + extra * (Label.extra_word.penalty - move_cost) <= @turn.allowance
 }
 
@@ -175,9 +205,9 @@ fn PhraseSearch.is_promising(self, reach: Reach) -> Bool {
 fn PhraseSearch.arrive(edit self, reach: Reach) {
   @steps += 1
   if not @is_promising(reach) { return }
-  edit latest = @visited[2 * reach.node + Int(reach.is_loose)]
-  if latest.0 == @turn.number and latest.1 <= reach.cost { return }
-  latest = (@turn.number, reach.cost)
+  edit latest = @arrivals[reach.node][Int(reach.is_loose)]
+  if latest.turn == @turn.number and latest.cost <= reach.cost { return }
+  latest = Arrival { turn: @turn.number, cost: reach.cost }
 
   match @tables.target.nodes[reach.node] {
     :end => @reached.push(reach)

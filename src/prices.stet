@@ -12,8 +12,6 @@ const price_scale = 16
 // Beyond this, the table would just call the word extra or missing.
 const max_price = price_scale * (Label.extra_word.penalty - half_move)
 
-const price_rounds = 40
-
 fn WordSearch.cost_to_skip(self, at: Size) -> Int {
   if @is_movable(at) {
     price_scale * half_move + @prices[at]
@@ -23,20 +21,26 @@ fn WordSearch.cost_to_skip(self, at: Size) -> Int {
 }
 
 // What it costs to give a node its word without pairing it, and any word that's placed there.
-fn WordSearch.cheapest_filling(self, node: Size) -> (Int, Size?) {
-  var best: (Int, Size?) = (price_scale * Label.missing_word.penalty, none)
+data Filling { cost: Int, placed: Size? = none }
+
+fn WordSearch.cheapest_filling(self, node: Size) -> Filling {
+  var best = Filling { cost: price_scale * Label.missing_word.penalty }
+  comparison = @tables.comparison(node)
   each_in(@movable_to(node), from => {
-    cost = price_scale * (half_move + @tables.spelling_cost(node, from)) - @prices[from]
-    if cost <= best.0 { best = (cost, from) }
+    cost = price_scale * (half_move + comparison.cost(from)) - @prices[from]
+    if cost <= best.cost { best = Filling { cost, placed: from } }
   })
 
   best
 }
 
+// Each round raises the prices of the words that are lifted too often, and lowers those of the ones
+// that are placed too often. A round may overshoot, so this keeps the prices that gave the highest
+// estimate.
 fn WordSearch.set_prices(edit self) {
   start = @cell(@tables.target.start, 0)
-  var best = (@estimates[start], copy @prices), change = max_price / 2
-  for _ in 0..price_rounds {
+  var best_estimate = @estimates[start], best_prices = copy @prices, change = max_price / 2
+  while change > 0 {
     surplus = @surplus_lifts()
     prices = List.filled_by(@tables.answer.size, at => {
       var count = 0
@@ -47,19 +51,28 @@ fn WordSearch.set_prices(edit self) {
     if prices == @prices { break }
     @prices = prices
     @fill_estimates()
-    if @estimates[start] > best.0 { best = (@estimates[start], prices) }
-    change = change * 15 / 16
+    if @estimates[start] > best_estimate {
+      (best_estimate, best_prices) = (@estimates[start], prices)
+    }
+
+    change = next_change(change)
   }
 
-  @prices = best.1
+  @prices = best_prices
   @fill_estimates()
 }
+
+// With a fixed change, prices would swing around the best ones for ever. This one shrinks slowly
+// enough for a price to cross its whole range several times, and reaches 0 after 33 rounds, each of
+// which refills the table. Another rate would be as correct, but could change which of several
+// equal corrections is found.
+fn next_change(change: Int) -> Int { change * 15 / 16 }
 
 // For each word, how many more times the table's cheapest path lifts it than places it.
 fn WordSearch.surplus_lifts(self) -> List<Int> {
   size = @tables.answer.size
   var surplus = List.filled(size, 0), node = @tables.target.start, at = 0
-  while node != 0 or at < size {
+  while node != end_node or at < size {
     least = @estimates[@cell(node, at)]
     if @tables.target.nodes[node] is :fork(first, second) {
       node = if least == @estimates[@cell(first, at)] { first } else { second }
@@ -67,15 +80,15 @@ fn WordSearch.surplus_lifts(self) -> List<Int> {
     }
 
     if @tables.target.nodes[node] is :word(_, next) {
-      (after, (to_fill, placed)) = (@cell(next, at), @cheapest_filling(node))
+      (after, filling) = (@cell(next, at), @cheapest_filling(node))
       if at < size
           and least == price_scale * @tables.spelling_cost(node, at) + @estimates[after + 1] {
         (node, at) = (next, at + 1)
         continue
       }
 
-      if least == to_fill + @estimates[after] {
-        if placed is some(from) { surplus[from] -= 1 }
+      if least == filling.cost + @estimates[after] {
+        if filling.placed is some(from) { surplus[from] -= 1 }
         node = next
         continue
       }

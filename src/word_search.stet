@@ -93,13 +93,13 @@ fn WordSearch.fill_estimates(edit self) {
   for index, node in @tables.target.nodes {
     row = @cell(index, 0)
     match node {
-      :end => for at in reverse 0..size { table[at] = to_skip[at] + table[at + 1] }
+      :end => for at in reverse 0..size { table[row + at] = to_skip[at] + table[row + at + 1] }
       :fork(first, second) => {
         (one, other) = (@cell(first, 0), @cell(second, 0))
         for at in 0..=size { table[row + at] = min(table[one + at], table[other + at]) }
       }
       :word(_, next) => {
-        (after, to_fill) = (@cell(next, 0), @cheapest_filling(index).0)
+        (after, to_fill) = (@cell(next, 0), @cheapest_filling(index).cost)
         mistakes = @tables.comparison(index).mistakes
         var least = to_fill + table[after + size]
         table[row + size] = least
@@ -174,7 +174,7 @@ fn WordSearch.estimate(self, position: Position) -> Int? {
 
 fn WordSearch.run(self, visit_limit: Int?) -> List<Correction>? {
   start = Position { node: @tables.target.start, at: 0, used: 0 }
-  goal = Position { node: 0, at: @tables.answer.size, used: all_before(@tables.answer.size) }
+  goal = Position { node: end_node, at: @tables.answer.size, used: all_before(@tables.answer.size) }
   var visits: List<Visit> = [Visit { position: start, cost: 0, step: :begin, previous: 0 }]
   var cheapest = Map.of_pairs([(start, 0)]), queue = Heap<Lead>()
   queue.push(Lead { total: 0, visit: 0 }, is_better)
