@@ -37,7 +37,7 @@ fn converse(edit connection: listener.Connection, edit outbox: Outbox, accounts:
   var session = Session(connection.socket, accounts)
   loop {
     // News stays in the saved state until the client has room for it.
-    if outbox.is_clear() {
+    if outbox.status() is :all_sent {
       callbacks = news.take_callbacks(edit session) catch failure {
         Log.line("can't save that a tutor was asked: {failure}")
         return outbox.add(rpc.error_line(Refusal(:try_later, "callbacks have stopped")))
@@ -62,7 +62,7 @@ fn converse(edit connection: listener.Connection, edit outbox: Outbox, accounts:
   }
 }
 
-// Returns once the outbox is clear, or a tutor's next line can be read without waiting.
+// Returns once everything is sent, the client has gone, or a tutor's next line can be read at once.
 fn send(edit connection: listener.Connection, edit outbox: Outbox, session: Session) {
   if not session.has_tutor() { return outbox.send_all(edit connection) }
   outbox.send_until_line(edit connection, max_line_size, patience(session))
@@ -75,8 +75,19 @@ fn patience(session: Session) -> Duration {
 
 // Returns none if there may be something to send first.
 fn next_line(edit connection: listener.Connection, outbox: Outbox, session: Session) -> List<u8>? {
-  if not outbox.is_clear() { return connection.read_line(max_line_size) }
+  match outbox.status() {
+    :all_sent => wait_for_line_or_news(edit connection, session)
 
+    // `send` only stops early once a line has arrived.
+    :backed_up => connection.read_line(max_line_size)
+
+    // The lines that the tutor left are still run. This mustn't stop for news, which can't be sent
+    // and so would stay due for ever.
+    :broken => connection.read_line(max_line_size)
+  }
+}
+
+fn wait_for_line_or_news(edit connection: listener.Connection, session: Session) -> List<u8>? {
   connection.mark_idle()
   if not session.is_signed_in() { return connection.read_line(max_first_line_size) }
 
