@@ -7,7 +7,8 @@ import sys
 from pathlib import Path
 
 sys.path.append(str(Path(__file__).resolve().parent.parent / "test"))
-from largest import largest_revision, running_server
+from client import running_server
+from largest import largest_revision
 
 with running_server():
     largest_revision(" ".join(f"{n:x<100}" for n in range(63)))

@@ -7,7 +7,8 @@ import sys
 from pathlib import Path
 
 sys.path.append(str(Path(__file__).resolve().parent.parent / "test"))
-from largest import rulings_behind_callbacks, running_server
+from client import running_server
+from largest import rulings_behind_callbacks
 
 with running_server():
     rulings_behind_callbacks(pause=120)

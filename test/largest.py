@@ -3,60 +3,12 @@
 
 The test runner starts this in an empty folder, with PROGRAM and PORT set.
 """
-import json
-import os
 import random
-import socket
-import subprocess
 import time
 from concurrent.futures import ThreadPoolExecutor
 from contextlib import contextmanager
 
-PORT = int(os.environ["PORT"])
-
-
-def token(role):
-    return f"the-test-token-of-a-{role}"
-
-
-def request(method, **params):
-    return {"jsonrpc": "2.0", "id": 1, "method": method, "params": params}
-
-
-class Client:
-    def __init__(self, role):
-        self.stream = socket.create_connection(("127.0.0.1", PORT), timeout=120).makefile("rwb")
-        assert self.call("sign_in", role=role, token=token(role))
-
-    def send(self, message):
-        self.stream.write(json.dumps(message, ensure_ascii=False).encode() + b"\n")
-        self.stream.flush()
-
-    def receive(self):
-        return json.loads(self.stream.readline())
-
-    def call(self, method, **params):
-        self.send(request(method, **params))
-        response = self.receive()
-        assert "result" in response, response
-        return response["result"]
-
-    def mark(self, exercise, answers):
-        self.send([request("mark", exercise=exercise, answer=answer) for answer in answers])
-        return [response["result"] for response in self.receive()]
-
-
-def apply_corrections(mark):
-    """Follows README.md, as a client would."""
-    removed = {each.get("remove") for each in mark["corrections"]}
-    inserts = [each["insert"] for each in mark["corrections"] if "insert" in each]
-    words = []
-    for at in range(len(mark["words"]) + 1):
-        words += [insert["word"] for insert in inserts if insert["before"] == at]
-        if at not in removed:
-            words += mark["words"][at : at + 1]
-    assert words == mark["nearest"]
-    return " ".join(words)
+from client import Client, apply_corrections, request, running_server
 
 
 def check_corrections(name, pattern, answers):
@@ -418,20 +370,6 @@ def longest_line():
     student = Client("student")
     student.send("x" * (1 << 20))
     assert student.receive()["error"]["message"] == "the line is too long"
-
-
-@contextmanager
-def running_server():
-    accounts = {"TUTORS": "marta:" + token("tutor"), "STUDENTS": "class:" + token("student")}
-    command = [os.environ["PROGRAM"], "--listen", f"127.0.0.1:{PORT}"]
-    server = subprocess.Popen(command, env=os.environ | accounts, stdout=subprocess.PIPE)
-    try:
-        assert server.stdout.readline().startswith(b"listening")
-        yield
-        server.terminate()
-        assert server.wait(20) == 0
-    finally:
-        server.kill()
 
 
 def main():

@@ -39,7 +39,7 @@ import shutil
 import tarfile
 from pathlib import Path
 
-from largest import Client, apply_corrections, request, running_server
+from client import Client, apply_corrections, request, running_server
 
 
 def scores(exercise, *answers):
