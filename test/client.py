@@ -37,9 +37,20 @@ class Client:
         assert "result" in response, response
         return response["result"]
 
-    def mark(self, exercise, answers):
-        self.send([request("mark", exercise=exercise, answer=answer) for answer in answers])
+    def batch(self, requests):
+        self.send(requests)
         return [response["result"] for response in self.receive()]
+
+    def mark(self, exercise, answers):
+        return self.batch([request("mark", exercise=exercise, answer=answer) for answer in answers])
+
+    def refer(self, exercise, wordings):
+        """Sends answers that have to wait, and returns their questions' ids."""
+        return [mark["question"] for mark in self.mark(exercise, wordings)]
+
+    def rule(self, questions, accept):
+        rulings = [request("rule", question=question, accept=accept) for question in questions]
+        assert self.batch(rulings) == [True] * len(questions)
 
 
 def apply_corrections(mark):

@@ -11,6 +11,17 @@ from contextlib import contextmanager
 from client import Client, apply_corrections, request, running_server
 
 
+@contextmanager
+def within_five_seconds():
+    began = time.monotonic()
+    yield
+    assert time.monotonic() - began < 5, time.monotonic() - began
+
+
+def rule_on(exercise, wordings, accept):
+    Client("tutor").rule(Client("student").refer(exercise, wordings), accept)
+
+
 def check_corrections(name, pattern, answers):
     """Marks the answers, rejecting any that wait, and checks that each is right once corrected."""
     tutor, student = Client("tutor"), Client("student")
@@ -21,29 +32,27 @@ def check_corrections(name, pattern, answers):
         assert tutor.call("mark", exercise=name, answer=sentence)["score"] == 100
 
 
-def largest_graph():
-    rng = random.Random(1)
-    words = [f"{n}palabra" for n in range(64)]
+WORDS = [f"{n}palabra" for n in range(64)]
+
+
+def largest_pattern(words):
+    """Ten movable phrases share their places, which makes nearly the most nodes that are allowed."""
     movable = " ".join("{%s}" % " ".join(words[at : at + 3]) for at in range(0, 30, 3))
-    pattern = f"({movable}) {' '.join(words[30:])}"
-    answers = [" ".join(rng.sample(words, 64)) for _ in range(5)]
-    check_corrections("graph", pattern, answers)
+    return f"({movable}) {' '.join(words[30:])}"
 
-    # Here every word is a wrong ending of every other, so any of them could be moved anywhere.
-    def alike(text):
-        for n in reversed(range(64)):
-            text = text.replace(f"{n}palabra", f"palabra{n}")
-        return text
 
-    check_corrections("alike", alike(pattern), [alike(answer) for answer in answers])
+def largest_graph():
+    # In the second, every word is a wrong ending of every other, so any could be moved anywhere.
+    for name, words in [("graph", WORDS), ("alike", [f"palabra{n}" for n in range(64)])]:
+        rng = random.Random(1)
+        answers = [" ".join(rng.sample(words, 64)) for _ in range(5)]
+        check_corrections(name, largest_pattern(words), answers)
 
 
 def largest_phrases():
     """Twenty words are moved, with three slips, in the largest graph and the longest forks."""
-    words = [f"{n}palabra" for n in range(64)]
-    movable = " ".join("{%s}" % " ".join(words[at : at + 3]) for at in range(0, 30, 3))
-    patterns = [f"({movable}) {' '.join(words[30:])}", f"({'a|' * 3600}{words[0]}) {' '.join(words[1:])}"]
-    answer = words[44:50] + ["otro"] + words[51:] + words[:5] + words[6:40] + words[:1] + words[40:44]
+    patterns = [largest_pattern(WORDS), f"({'a|' * 3600}{WORDS[0]}) {' '.join(WORDS[1:])}"]
+    answer = WORDS[44:50] + ["otro"] + WORDS[51:] + WORDS[:5] + WORDS[6:40] + WORDS[:1] + WORDS[40:44]
     tutor = Client("tutor")
     for n, pattern in enumerate(patterns):
         check_corrections(f"phrases {n}", pattern, [" ".join(answer)])
@@ -94,15 +103,13 @@ def rejections_among_many_accepted():
             text = text.replace(synonyms.split()[0], rng.choice(synonyms.split()))
         return text.replace("periódico", rng.choice(["diario", "semanario"]))
 
-    def rule_on(wordings, accept):
-        marks = Client("student").mark("garden", wordings)
-        for mark, wording in zip(marks, wordings):
-            began = time.monotonic()
-            tutor.call("rule", question=mark["question"], accept=accept)
-            assert time.monotonic() - began < 5, (time.monotonic() - began, wording)
+    def expect_quick_rulings(wordings, accept):
+        for question in Client("student").refer("garden", wordings):
+            with within_five_seconds():
+                tutor.rule([question], accept)
 
     accepted = sorted({any_wording() for _ in range(700)})[:500]
-    rule_on(accepted, True)
+    expect_quick_rulings(accepted, True)
     muddled = (
         "mientras padre mi leía diario en salón el todos los chicos la familia de jugaban en "
         "patio con perro el de vecinos domingo por tarde la cuando a la casa llegamos de mi abuela"
@@ -115,25 +122,11 @@ def rejections_among_many_accepted():
             words.insert(rng.randrange(len(words)), rng.choice([word, word + "s", ""]))
         return " ".join(words + ["pues"])
 
-    rule_on([with_slips(count) for count in range(12)] + [muddled], False)
+    expect_quick_rulings([with_slips(count) for count in range(12)] + [muddled], False)
 
 
 FIRST = "cuando llegamos a la casa de la abuela el domingo por la tarde"
 SECOND = "la hija de la vecina jugaba en el jardín con el perro de la familia"
-
-
-@contextmanager
-def within_five_seconds():
-    began = time.monotonic()
-    yield
-    assert time.monotonic() - began < 5, time.monotonic() - began
-
-
-def rule_on_all(exercise, wordings, accept):
-    marks = Client("student").mark(exercise, wordings)
-    tutor = Client("tutor")
-    tutor.send([request("rule", question=mark["question"], accept=accept) for mark in marks])
-    assert [response["result"] for response in tutor.receive()] == [True] * len(wordings)
 
 
 SYNONYMS = dict(
@@ -146,7 +139,7 @@ def accept_255_wordings(exercise, sentence):
     wordings = [sentence]
     for word, synonym in SYNONYMS.items():
         wordings += [wording.replace(word, synonym) for wording in wordings]
-    rule_on_all(exercise, wordings[1:], True)
+    rule_on(exercise, wordings[1:], True)
     return wordings[1:]
 
 
@@ -161,7 +154,7 @@ def batch_after_a_revision():
         "cuando vinimos a casa de la abuela el domingo por la tarde"
         for place in ["parque", "huerto", "campo", "prado", "césped"]
     ]
-    rule_on_all("swapped", rejected, False)
+    rule_on("swapped", rejected, False)
     tutor.call("revise", exercise="swapped", pattern=right, revision=1)
     with within_five_seconds():
         marks = student.mark("swapped", [right] + rejected)
@@ -182,7 +175,7 @@ def drawn_rejections():
         accepted = accept_255_wordings(name, right)
         all_in_one = " ".join(f"({word}|{SYNONYMS.get(word, word)})" for word in right.split())
         tutor.call("define", exercise=f"{name} in one", pattern=all_in_one)
-        rule_on_all(name, [f"{right} y tal y tal y tal y tal"], True)
+        rule_on(name, [f"{right} y tal y tal y tal y tal"], True)
 
         def any_wording(slip_count):
             words = rng.choice(accepted[:8]).split()
@@ -197,11 +190,11 @@ def drawn_rejections():
         wordings = [any_wording(slip_count) for slip_count in range(8)]
         for wording in wordings:
             with within_five_seconds():
-                rule_on_all(name, [wording], False)
+                rule_on(name, [wording], False)
         tutor.call("withdraw", exercise=name, wording=f"{right} y tal y tal y tal y tal")
         with within_five_seconds():
             marks = tutor.mark(name, wordings)
-        rule_on_all(f"{name} in one", wordings, False)
+        rule_on(f"{name} in one", wordings, False)
         best = tutor.mark(f"{name} in one", wordings)
         assert [mark["score"] for mark in marks] == [mark["score"] for mark in best]
 
@@ -239,7 +232,7 @@ def largest_revision(start="ayer por la tarde yo compré con mi padre un", count
     wordings = [f"{start} {noun}" for n in range(count // 2) for noun in [f"auto{n}", f"taxi{n}"]]
     ids = []
     for at in range(0, count, 100):
-        ids += [mark["question"] for mark in student.mark("revised", wordings[at : at + 100])]
+        ids += student.refer("revised", wordings[at : at + 100])
 
     def revise(pattern, revision):
         return tutor.call("revise", exercise="revised", pattern=pattern, revision=revision)
@@ -276,9 +269,7 @@ def largest_withdrawal(start="ayer por la tarde yo compré con mi padre un", acc
     tutor.call("define", exercise="withdrawn", pattern=f"{start} coche")
     tutor.call("define", exercise="untouched", pattern="yo compré un coche")
     wordings = [f"{start} gato{n}" for n in range(accepted)]
-    marks = Client("student").mark("withdrawn", wordings)
-    tutor.send([request("rule", question=mark["question"], accept=True) for mark in marks])
-    tutor.receive()
+    rule_on("withdrawn", wordings, True)
     for at in range(0, 10_000, 100):
         student.mark("withdrawn", [f"{start} auto{at + n}" for n in range(100)])
 
@@ -298,8 +289,8 @@ def largest_withdrawal(start="ayer por la tarde yo compré con mi padre un", acc
     # Each withdrawal marks the open questions again, so those are settled first.
     assert tutor.call("revise", exercise="withdrawn", pattern="no", revision=2)["settled"] == 10_000
     tutor.call("revise", exercise="untouched", pattern="no lo sé", revision=1)
-    tutor.send([request("withdraw", exercise="withdrawn", wording=each) for each in wordings])
-    assert [response["result"] for response in tutor.receive()] == [True] * accepted
+    withdrawals = [request("withdraw", exercise="withdrawn", wording=each) for each in wordings]
+    assert tutor.batch(withdrawals) == [True] * accepted
     assert {mark["score"] for mark in tutor.mark("withdrawn", wordings)} == {0}
 
 
@@ -332,7 +323,7 @@ def rulings_behind_callbacks(pause=0):
     ids = []
     for start in range(0, 5000, 1000):
         wordings = [f"ayer compré un auto{start + n} rojo" for n in range(1000)]
-        ids += [mark["question"] for mark in student.mark("unread", wordings)]
+        ids += student.refer("unread", wordings)
 
     tutor.call("attend")
     time.sleep(1)  # The connection fills up.
@@ -356,7 +347,7 @@ def rulings_behind_replies():
     for pages, leaves in [(1, True), (50, False), (100, True)]:
         tutor, student = Client("tutor"), Client("student")
         wordings = [" ".join(words[:63] + [f"auto{pages}x{n}"]) for n in range(20)]
-        ids = [mark["question"] for mark in student.mark("replies", wordings)]
+        ids = student.refer("replies", wordings)
         tutor.send([request("questions")] * pages)
         for question in ids:
             tutor.send(request("rule", question=question, accept=True))
