@@ -6,7 +6,10 @@ import json
 import os
 import socket
 import subprocess
+import tarfile
+import tempfile
 from contextlib import contextmanager
+from pathlib import Path
 
 PORT = int(os.environ["PORT"])
 
@@ -67,14 +70,20 @@ def apply_corrections(mark):
 
 
 @contextmanager
-def running_server():
+def running_server(fixture=None):
+    """Each server has its own data folder, which is empty or else comes from test/fixtures."""
     accounts = {"TUTORS": "marta:" + token("tutor"), "STUDENTS": "class:" + token("student")}
-    command = [os.environ["PROGRAM"], "--listen", f"127.0.0.1:{PORT}"]
-    server = subprocess.Popen(command, env=os.environ | accounts, stdout=subprocess.PIPE)
-    try:
-        assert server.stdout.readline().startswith(b"listening")
-        yield
-        server.terminate()
-        assert server.wait(20) == 0
-    finally:
-        server.kill()
+    command = [os.path.abspath(os.environ["PROGRAM"]), "--listen", f"127.0.0.1:{PORT}"]
+    with tempfile.TemporaryDirectory(dir=".") as folder:
+        if fixture:
+            with tarfile.open(Path(__file__).parent / "fixtures" / f"{fixture}.tar.xz") as archive:
+                archive.extractall(folder)
+        server = subprocess.Popen(command, cwd=folder, env=os.environ | accounts, stdout=subprocess.PIPE)
+        try:
+            assert server.stdout.readline().startswith(b"listening")
+            yield
+            server.terminate()
+            assert server.wait(20) == 0
+        finally:
+            server.kill()
+            server.wait()

@@ -1,7 +1,8 @@
 #!/usr/bin/env python3
 """Runs the largest patterns, answers and batches through the built server, and then a whole class.
 
-The test runner starts this in an empty folder, with PROGRAM and PORT set.
+Each check has a new server. The test runner starts this in an empty folder, with PROGRAM and PORT
+set.
 """
 import random
 import time
@@ -20,6 +21,13 @@ def within_five_seconds():
 
 def rule_on(exercise, wordings, accept):
     Client("tutor").rule(Client("student").refer(exercise, wordings), accept)
+
+
+def settle_all(tutor, exercise, revision):
+    """Revises to a pattern that no wording is near, which settles them all. Returns how many."""
+    report = tutor.call("revise", exercise=exercise, pattern="no lo sé", revision=revision)
+    assert report["open"] == 0, report
+    return report["settled"]
 
 
 def check_corrections(name, pattern, answers):
@@ -234,12 +242,10 @@ def largest_revision(start="ayer por la tarde yo compré con mi padre un", count
     for at in range(0, count, 100):
         ids += student.refer("revised", wordings[at : at + 100])
 
-    def revise(pattern, revision):
-        return tutor.call("revise", exercise="revised", pattern=pattern, revision=revision)
-
     sender, sent, slowest = Client("tutor"), 0, 0
     with ThreadPoolExecutor() as pool:
-        revising = pool.submit(revise, f"{start} (coche|auto1s|taxi1s)", 1)
+        pattern = f"{start} (coche|auto1s|taxi1s)"
+        revising = pool.submit(tutor.call, "revise", exercise="revised", pattern=pattern, revision=1)
         while not revising.done():
             sent += 1
             began = time.monotonic()
@@ -254,12 +260,13 @@ def largest_revision(start="ayer por la tarde yo compré con mi padre un", count
     report = revising.result()
     assert report["settled"] == 2 and count - 2 <= report["open"] <= count - 2 + sent, report
 
-    revise("no lo sé", 2)
+    # Once the rest are settled too, everyone has had a mark, and no question is left.
+    settle_all(tutor, "revised", revision=2)
     late = [student.receive()["params"] for _ in ids]
     assert sorted(each["question"] for each in late) == sorted(ids)
     assert {each["question"] for each in late if each["mark"]["revision"] == 2} == set(ids[2:4])
-    assert revise("no lo sé", 3)["open"] == 0
-    tutor.call("revise", exercise="beside", pattern="no lo sé", revision=1)
+    assert settle_all(tutor, "revised", revision=3) == 0
+    assert settle_all(tutor, "beside", revision=1) == sent
     assert tutor.call("questions") == []
 
 
@@ -288,7 +295,6 @@ def largest_withdrawal(start="ayer por la tarde yo compré con mi padre un", acc
 
     # Each withdrawal marks the open questions again, so those are settled first.
     assert tutor.call("revise", exercise="withdrawn", pattern="no", revision=2)["settled"] == 10_000
-    tutor.call("revise", exercise="untouched", pattern="no lo sé", revision=1)
     withdrawals = [request("withdraw", exercise="withdrawn", wording=each) for each in wordings]
     assert tutor.batch(withdrawals) == [True] * accepted
     assert {mark["score"] for mark in tutor.mark("withdrawn", wordings)} == {0}
@@ -337,7 +343,7 @@ def rulings_behind_callbacks(pause=0):
 
     time.sleep(pause)
     assert [tutor.receive()["id"] for _ in ids[20:]] == ids[20:]
-    assert tutor.call("revise", exercise="unread", pattern="no lo sé", revision=1)["settled"] == 4980
+    assert settle_all(tutor, "unread", revision=1) == 4980  # The others were all still open.
 
 
 def rulings_behind_replies():
@@ -364,12 +370,12 @@ def longest_line():
 
 
 def main():
-    with running_server():
-        sizes = [largest_graph, largest_phrases, most_alternatives, largest_reply, largest_wording]
-        loads = [rejections_among_many_accepted, whole_class, largest_revision, largest_withdrawal]
-        searches = [batch_after_a_revision, drawn_rejections]
-        backlogs = [rulings_behind_callbacks, rulings_behind_replies, rulings_beside_a_backlog]
-        for check in sizes + loads + searches + backlogs + [longest_line]:
+    sizes = [largest_graph, largest_phrases, most_alternatives, largest_reply, largest_wording]
+    loads = [rejections_among_many_accepted, whole_class, largest_revision, largest_withdrawal]
+    searches = [batch_after_a_revision, drawn_rejections]
+    backlogs = [rulings_behind_callbacks, rulings_behind_replies, rulings_beside_a_backlog]
+    for check in sizes + loads + searches + backlogs + [longest_line]:
+        with running_server():
             began = time.monotonic()
             check()
             print(f"{check.__name__}: {time.monotonic() - began:.2f} s")

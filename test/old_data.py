@@ -35,10 +35,6 @@ The last version without withdrawals saved this:
               ayer compré un gatos rojo   rejected   92
               ayer compré un auto rojo    open       80
 """
-import shutil
-import tarfile
-from pathlib import Path
-
 from client import Client, apply_corrections, request, running_server
 
 
@@ -149,34 +145,23 @@ def first_versions_acceptances_are_withdrawn():
     assert scores("tight", "cuesta 5€ al año") == [None]
 
 
-def restore(name):
-    shutil.rmtree("data", ignore_errors=True)
-    with tarfile.open(Path(__file__).parent / "fixtures" / f"{name}.tar.xz") as archive:
-        archive.extractall()
-
-
 def main():
-    restore("first_version")
-    with running_server():
+    with running_server("first_version"):
         patterns_still_mark()
         questions_still_decide()
         wordings_that_split_differently()
         corrections_have_their_minus()
 
-    restore("first_version")
-    with running_server():
+    with running_server("first_version"):
         first_versions_marks_give_way_to_a_revision()
 
-    restore("before_revisions")
-    with running_server():
+    with running_server("before_revisions"):
         saved_exercise_is_at_revision_1()
 
-    restore("before_withdrawals")
-    with running_server():
+    with running_server("before_withdrawals"):
         saved_acceptance_is_withdrawn()
 
-    restore("first_version")
-    with running_server():
+    with running_server("first_version"):
         first_versions_acceptances_are_withdrawn()
 
 
