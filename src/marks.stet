@@ -176,5 +176,17 @@ pub proof fn identical_answers_get_identical_marks(
       and later.unrevised(earlier, name) is some(exercise)
       and Assessment.of(exercise.pattern, second) returns _ {
     later.mark_for(name, second) == given
+  } by {
+    // Both answers are assessed alike, and any saved mark is mended alike in both states.
+    prove if later.unrevised(earlier, name) is some(same) {
+      identical(Assessment.of(same.pattern, first), Assessment.of(same.pattern, second))
+    }
+
+    prove every question: Question {
+      every assessed: Assessment {
+        first_version.mended(later.questions, name, question, assessed)
+          == first_version.mended(earlier.questions, name, question, assessed)
+      }
+    }
   }
 }
