@@ -1,15 +1,23 @@
 # Translation Exercise Marker
 
-A server that marks students' sentences against a tutor's pattern of acceptable answers. It finds the nearest acceptable sentence without listing them all, and labels each mistake. A near miss with an unfamiliar word or contraction goes to the tutor by callback, while the rest of its batch is marked at once.
+This server marks students' translations for a language tutor. The tutor writes each exercise's acceptable answers as one short pattern, which may allow thousands of sentences. The server finds the acceptable sentence that's nearest to a student's answer, gives the answer a score, and labels each mistake.
+
+A pattern can't foresee every good translation. So a near miss with an unfamiliar word or contraction becomes a *question* for the tutor, while the rest of the homework is marked at once. The tutor accepts or rejects that *wording*, and everyone who sent it then gets a *late mark*. A wording is a whole sentence in one exercise, so two sentences that use the same new word are two questions.
 
 ## Running it
+
+Build the server and start it:
 
     stet build
     TUTORS=marta:change-this-tutor-token STUDENTS=class:change-this-class-token tmp/main --listen 127.0.0.1:7000
 
-`TUTORS` and `STUDENTS` are lists of `name:token`, with commas between them. Use random tokens of at least 16 bytes. There's no TLS, so put a tunnel in front of it on a network that you don't trust. Exercises, questions and rulings are saved in the folder `DATA`, which is `data` by default.
+`TUTORS` and `STUDENTS` are lists of `name:token`, with commas between them. Use random tokens of at least 16 bytes. If the two lists share a token, the server says so and exits with 2. There's no TLS, so put a tunnel in front of it on a network that you don't trust. Exercises, questions and rulings are saved in the folder `DATA`, which is `data` by default.
 
-It speaks JSON-RPC 2.0 over TCP, with one message or batch on each line. To try it, in bash:
+## Marking some homework
+
+The server speaks JSON-RPC 2.0 over TCP, with one message or batch on each line. Run these four steps in bash, in a second terminal. A ruling is saved for good, so to run them again, restart the server with an empty `DATA` folder.
+
+**1. The tutor signs in, defines an exercise and asks for callbacks.**
 
 ```bash
 exec 3<>/dev/tcp/127.0.0.1/7000
@@ -17,12 +25,52 @@ cat >&3 <<'END'
 {"jsonrpc":"2.0","id":1,"method":"sign_in","params":{"role":"tutor","token":"change-this-tutor-token"}}
 {"jsonrpc":"2.0","id":2,"method":"define","params":{"exercise":"car","prompt":"I bought a car yesterday.","pattern":"{ayer} [yo] compré _ un (coche|carro)"}}
 {"jsonrpc":"2.0","id":3,"method":"attend"}
-[{"jsonrpc":"2.0","id":4,"method":"mark","params":{"exercise":"car","answer":"Compre una coche ayer."}},{"jsonrpc":"2.0","id":5,"method":"mark","params":{"exercise":"car","answer":"Ayer compré un auto."}}]
 END
-head -n 5 <&3
+head -n 3 <&3
+```
+```json
+{"jsonrpc":"2.0","id":1,"result":true}
+{"jsonrpc":"2.0","id":2,"result":true}
+{"jsonrpc":"2.0","id":3,"result":{"unanswered":0}}
 ```
 
-The first answer scores 85, for a missing accent and a wrong ending. The second is `waiting`, and the last line is the callback about it.
+**2. A student sends two answers in one batch.** The first scores 85, for a missing accent and a wrong ending. The second has to wait, since the pattern doesn't have "auto". Its question's id will be different on your server.
+
+```bash
+exec 4<>/dev/tcp/127.0.0.1/7000
+cat >&4 <<'END'
+{"jsonrpc":"2.0","id":1,"method":"sign_in","params":{"role":"student","token":"change-this-class-token"}}
+[{"jsonrpc":"2.0","id":2,"method":"mark","params":{"exercise":"car","answer":"Compre una coche ayer."}},{"jsonrpc":"2.0","id":3,"method":"mark","params":{"exercise":"car","answer":"Ayer compré un auto."}}]
+END
+head -n 2 <&4
+```
+```json
+{"jsonrpc":"2.0","id":1,"result":true}
+[{"jsonrpc":"2.0","id":2,"result":{"status":"marked","score":85,"words":["compre","una","coche","ayer"],"corrections":[{"labels":["missing_accent"],"remove":0,"insert":{"word":"compré","before":0}},{"labels":["wrong_ending"],"remove":1,"insert":{"word":"un","before":1}}],"nearest":["compré","un","coche","ayer"],"revision":1}},{"jsonrpc":"2.0","id":3,"result":{"status":"waiting","question":"0664944ed05f00a680b21ce08e9404da"}}]
+```
+
+**3. The tutor is called back about that wording,** and sees the mark that the pattern alone would give it.
+
+```bash
+read -r callback <&3
+echo "$callback"
+```
+```json
+{"jsonrpc":"2.0","id":"0664944ed05f00a680b21ce08e9404da","method":"review","params":{"question":"0664944ed05f00a680b21ce08e9404da","exercise":"car","prompt":"I bought a car yesterday.","wording":"ayer compré un auto","mark":{"score":75,"words":["ayer","compré","un","auto"],"corrections":[{"labels":["wrong_word"],"remove":3,"insert":{"word":"coche","before":3}}],"nearest":["ayer","compré","un","coche"],"revision":1}}}
+```
+
+**4. The tutor accepts it by responding to the callback's id, and the student gets the late mark.**
+
+```bash
+id=$(echo "$callback" | cut -d '"' -f 8)
+echo '{"jsonrpc":"2.0","id":"'$id'","result":{"accept":true}}' >&3
+head -n 1 <&4
+```
+```json
+{"jsonrpc":"2.0","method":"marked","params":{"question":"0664944ed05f00a680b21ce08e9404da","mark":{"score":100,"words":["ayer","compré","un","auto"],"corrections":[],"nearest":["ayer","compré","un","auto"],"revision":1}}}
+```
+
+From now on, that wording gets 100 at once. If the tutor had responded with `"accept":false`, it would get 75.
 
 ## Patterns
 

@@ -18,6 +18,9 @@ def token(role):
     return f"the-test-token-of-a-{role}"
 
 
+ACCOUNTS = {"TUTORS": "marta:" + token("tutor"), "STUDENTS": "class:" + token("student")}
+
+
 def request(method, **params):
     return {"jsonrpc": "2.0", "id": 1, "method": method, "params": params}
 
@@ -70,9 +73,8 @@ def apply_corrections(mark):
 
 
 @contextmanager
-def running_server(fixture=None):
+def running_server(fixture=None, accounts=ACCOUNTS):
     """Each server has its own data folder, which is empty or else comes from test/fixtures."""
-    accounts = {"TUTORS": "marta:" + token("tutor"), "STUDENTS": "class:" + token("student")}
     command = [os.path.abspath(os.environ["PROGRAM"]), "--listen", f"127.0.0.1:{PORT}"]
     with tempfile.TemporaryDirectory(dir=".") as folder:
         if fixture:
