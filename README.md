@@ -165,53 +165,58 @@ A withdrawal changes marks, so **it raises the exercise's `revision` by one**, a
 
 ## What's proved
 
-These limits apply to all of the proofs:
+Here's how each of SPEC.md's promises is kept.
+
+- **Any sentence that the pattern allows gets full marks.** This is proved, once the pattern has been parsed and the answer split into words. Parsing and splitting are only tested.
+- **Applying the corrections gives an allowed sentence.** This is checked on every call, by a check that's proved to be right.
+- **Identical answers get identical marks.** This is proved within one revision of an exercise and one version of the marker.
+- **The tutor is asked once about a wording.** It's proved that a wording has at most one question, which is handed out for a callback at most once. Delivering it is only tested.
+- **The rest is only tested:** that the sentence found is the nearest, which label a mistake gets, which near misses go to the tutor, and that the other marks return at once.
+
+### The limits of the proofs
+
 - They suppose that the data began empty and was only changed by this version, except where they say otherwise. So on an upgraded server's data, the rest is only tested.
 - They're about calls that return, so they don't rule out a panic, or a 503 during a revision or a disk fault. They take the library's store on trust.
 - They stop short of the connection. Signing in, reading a call, taking a response to a callback as the tutor's ruling, and sending replies, callbacks and late marks to the right client are only tested.
 
-**Marks** (src/marks.stet, and `mark` in src/methods.stet). These are about what one `mark` call returns, once the pattern has been parsed and the answer split into words:
-- A sentence that the pattern allows gets full marks and no corrections, and never waits. That it fits within an answer's limits is only tested.
+### What else is proved
+
+**The mark that a `mark` call returns** (src/marks.stet and src/answering.stet):
+- A sentence that the pattern allows has no corrections, and never waits. That it fits within an answer's limits is only tested.
 - No other sentence gets full marks, unless the tutor accepted it for that exercise and hasn't withdrawn it.
 - A mark is about the student's own sentence, and has the current `revision`.
-- Applying its corrections gives a sentence of the pattern, or one that's still accepted for that exercise. This is checked on every call, as described below. **That the corrections are the cheapest isn't proved.**
-- Answers with the same words get the same mark, whoever sends them and whatever is saved meanwhile, within one revision and one version of the marker.
-- A wording with no ruling is treated as it would be in a new exercise with the current pattern: it waits, or gets that pattern's mark.
-- A wording with a ruling never waits. An accepted one gets full marks. A rejected or withdrawn one gets them only while the pattern allows it, whatever is saved later.
-- A rejected wording gets the best of its marks against the pattern and against each wording that was accepted when the rejection began. After a revision or a withdrawal, rejected and withdrawn wordings get the best against the current pattern and each wording that was accepted before then and hasn't been withdrawn.
+- A wording with no ruling is treated as it would be in a new exercise with the current pattern.
+- A wording with a ruling never waits. An accepted one gets full marks. A rejected or withdrawn one gets them only while the pattern allows it.
+- A rejected or withdrawn wording gets the best of its marks against the current pattern and the accepted wordings. Those are the ones that were accepted before its rejection or the latest revision, whichever came later, and haven't been withdrawn.
 - Two words whose digits differ are compared as a `wrong_word` (src/labels.stet).
 - Even in an earlier version's data, an answer with the same words as an open question waits, and one with the same words as a ruled question gets its saved score. The exceptions are a sentence that the pattern allows, and a question whose mark a revision has put out of date.
 
 **Saved data** (src/state.stet, src/questions.stet and src/revisions.stet):
 - An exercise's tutor and prompt never change, and its pattern only changes with a new revision.
 - `revise` only changes the tutor's own exercise, from the revision that they named, to a pattern that passed `define`'s check. A preview never does.
-- A ruling never changes, except that an acceptance may be withdrawn, together with a new revision. A rejected or withdrawn wording's saved mark is replaced at most once in each revision.
-- `withdraw` only withdraws the wording that was sent, and only for the exercise's own tutor. Every pattern and every other ruling stays as it was, though other rejected wordings' marks may change, as after any revision.
-- `withdraw` only returns `true` once the wording is saved as withdrawn or rejected. That it succeeds for an accepted one is only tested.
-- A wording has at most one question, which keeps its id, belongs to its exercise's tutor and is never removed. It's handed out for a callback at most once, even if it's settled and reopened.
+- A ruling never changes, except that an acceptance may be withdrawn, together with a new revision. A rejected wording's saved mark is replaced at most once in each revision.
+- `withdraw` only withdraws the wording that was sent, and only for the exercise's own tutor. It changes no pattern and no other ruling, and only returns `true` once the wording is saved as withdrawn or rejected. That it succeeds for an accepted one is only tested.
+- A question keeps its id, belongs to its exercise's tutor and is never removed.
 
 **Other tutors' questions** (src/privacy.stet, and `dispatch` in src/methods.stet):
 - Questions are only listed, counted or ruled on in the name of the connection's tutor, and one tutor's ruling can't change another's question.
-- `questions` lists only that tutor's open questions, in the order of their ids, and leaves none out unless the page is full. `attend` counts just their open questions that have been handed out for a callback.
-- Other tutors' questions make no difference to that count, to which questions are on a page that isn't full, to whether there's room for a new question, to whether a callback is due, or to how the id in a ruling is found or refused.
+- `questions` lists only that tutor's open questions, in the order of their ids, and leaves none out unless the page is full. `attend` counts just those that have been handed out for a callback.
+- Other tutors' questions make no difference to that count, to a page that isn't full, to the room for a new question, to whether a callback is due, or to how the id in a ruling is found or refused.
 
-That says nothing of timing, or of how ids are made. Where a full page ends, and that whole replies don't depend on others' questions, are only tested. `mark` is left out, since everyone who answers an exercise shares its questions (see NOTES.md).
+That says nothing of timing, or of how ids are made. Where a full page ends, and that whole replies don't depend on others' questions, are only tested. `mark` is left out, since everyone who answers an exercise shares its questions.
 
-**Checked on every call.** The checks are proved to be right. If one failed, the connection would end, and that mark would be neither sent nor saved.
+### What's checked on every call
+
+If one of these proved checks failed, the connection would end, and that mark would be neither sent nor saved.
 - The corrections that the search proposes give an allowed sentence, and each has the labels for what it does, as the two words compare. The search itself is only tested.
-- As a rejected wording's mark is saved, it's the one that the question had or the new pattern gives, or leads from the same words to an accepted sentence.
+- As a rejected wording's mark is saved, it's the pattern's mark, or leads from the same words to an accepted sentence.
 - As a question is saved or looked up, its exercise has the revision and pattern that the answer was marked against.
 
-**Only tested:** everything else. That includes:
-- parsing patterns, and that no sentence is nearer to a short answer, both against a slow model that lists every sentence. The drawn patterns have every kind of bracket, bare `|`, any placing of `_`, capitals, punctuation and apostrophes
-- that one moved phrase and up to three slips never cost more than undoing them, in drawn sentences of up to 61 words
-- which patterns `define` refuses, splitting words (with their signs and minuses), which other label two words get, the scores, and which near misses go to the tutor
-- a revision's report, that it reaches every open question, even after a crash or a disk fault, and that none is listed or called back with an earlier revision's mark
-- that a late mark is what a new answer would get, whatever rulings, withdrawals and revisions came while its connection was busy
-- that earlier versions' data still opens, marks answers, can be revised and can have its acceptances withdrawn, and that the first version's corrections are sent with their minus (test/old_data.py)
-- the replies, callbacks and late marks in drawn histories of answers, rulings, withdrawals, revisions and restarts, against a plain model (src/histories.tests)
-- that a tutor is sent the same lines in such a history, apart from ids, with and without another tutor's questions
-- that calls get the same responses however they're divided into batches
-- sign-in, the protocol, revisions, withdrawals and the delivery of callbacks and late marks, with simulated races, crashes and disk faults
-- that a tutor's rulings take effect behind unread callbacks, replies and late marks, even if the tutor then leaves (src/main.tests, test/largest.py, and slow/thinking_tutor.py for a pause of two minutes)
-- the largest inputs, 30 clients who each send 1,000 answers at once, that rulings and rejected wordings' marks stay quick as questions and accepted wordings pile up, and that other exercises' marks do too while one with 10,000 questions is revised or has a wording withdrawn (test/largest.py, and slow/longest_revision.py for revising the longest wordings)
+### What's only tested
+
+Everything else is only tested.
+- The tests in src/ compare parsing, and the search for the nearest sentence to a short answer, with a slow model that lists every sentence. They try one moved phrase and three slips in sentences of up to 61 words. They also cover which patterns are refused, splitting words, labels, scores and near misses.
+- The scenes in src/main.tests and src/scenes/ run the whole server, with simulated races, crashes and disk faults. They cover the protocol, callbacks, a revision's report and that it reaches every open question, that a late mark is current, and that rulings take effect while a tutor is behind with their reading. They also compare drawn histories with a plain model.
+- The scripts in test/ run the built server on the largest inputs and a whole class at once (largest.py), on earlier versions' data (old_data.py), and on the example above (readme.py). Those in slow/ take minutes, and are run by hand.
+
+To run the proofs and the tests, use `stet prove --thorough` and then `stet test --thorough --scripts`.
