@@ -148,7 +148,7 @@ The nearest sentence is the one whose corrections cost least. The score is the p
 ```
 
 - `settled` counts the open questions that the new pattern wouldn't have raised. Whoever is waiting on one gets `marked`. Settling isn't accepting, so a later revision may lead to the question being reopened.
-- `open` counts the exercise's other open questions, which now have the new pattern's marks.
+- `open` counts the exercise's other open questions, which keep their ids and now have the new pattern's marks.
 - `overruled` has the first 100 rejected wordings that the new pattern allows, oldest question first. They get full marks for as long as it does. Accepted wordings do whatever the pattern is.
 
 Sending the current pattern, letter for letter, changes nothing and reports the current revision. Otherwise a `revision` that isn't current gets 409. With `"preview":true`, the result or error is the same, but nothing changes. An answer or a ruling that arrives during a revision may get 503.
