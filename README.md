@@ -168,7 +168,7 @@ A withdrawal changes marks, so **it raises the exercise's `revision` by one**, a
 Here's how each of SPEC.md's promises is kept.
 
 - **Any sentence that the pattern allows gets full marks.** This is proved, once the pattern has been parsed and the answer split into words. Parsing and splitting are only tested.
-- **Applying the corrections gives an allowed sentence.** This is checked on every call, by a check that's proved to be right.
+- **Applying the corrections gives an allowed sentence,** which is one of the pattern's, or one that's still accepted for that exercise. This is checked on every call, by a check that's proved to be right.
 - **Identical answers get identical marks.** This is proved within one revision of an exercise and one version of the marker.
 - **The tutor is asked once about a wording.** It's proved that a wording has at most one question, which is handed out for a callback at most once. Delivering it is only tested.
 - **The rest is only tested:** that the sentence found is the nearest, which label a mistake gets, which near misses go to the tutor, and that the other marks return at once.
@@ -209,13 +209,13 @@ That says nothing of timing, or of how ids are made. Where a full page ends, and
 
 If one of these proved checks failed, the connection would end, and that mark would be neither sent nor saved.
 - The corrections that the search proposes give an allowed sentence, and each has the labels for what it does, as the two words compare. The search itself is only tested.
-- As a rejected wording's mark is saved, it's the pattern's mark, or leads from the same words to an accepted sentence.
+- As a rejected wording's mark is saved, it's the one that the question had or the new pattern gives, or leads from the same words to an accepted sentence.
 - As a question is saved or looked up, its exercise has the revision and pattern that the answer was marked against.
 
 ### What's only tested
 
 Everything else is only tested.
-- The tests in src/ compare parsing, and the search for the nearest sentence to a short answer, with a slow model that lists every sentence. They try one moved phrase and three slips in sentences of up to 61 words. They also cover which patterns are refused, splitting words, labels, scores and near misses.
+- The tests in src/ compare parsing, and the search for the nearest sentence to a short answer, with a slow model that lists every sentence. They try one moved phrase and up to three slips in sentences of up to 61 words. They also cover which patterns are refused, splitting words, labels, scores and near misses.
 - The scenes in src/main.tests and src/scenes/ run the whole server, with simulated races, crashes and disk faults. They cover the protocol, callbacks, a revision's report and that it reaches every open question, that a late mark is current, and that rulings take effect while a tutor is behind with their reading. They also compare drawn histories with a plain model.
 - The scripts in test/ run the built server on the largest inputs and a whole class at once (largest.py), on earlier versions' data (old_data.py), and on the example above (readme.py). Those in slow/ take minutes, and are run by hand.
 

@@ -17,8 +17,8 @@ pub fn find(target: Graph, answer: [Text], visit_limit: Int = max_visits) -> Lis
 
 // ## Sets of words
 
-// A set of the answer's words, with a bit for each. Only a saved pattern can allow an answer more
-// words than that. Those after the 64th are in no set, and are never moved.
+// A set of the answer's first 64 words, with a bit for each. An answer only has more if its pattern
+// was saved by an earlier version. The rest are in no set, and are never moved.
 type WordSet = u64
 
 const every_word: WordSet = u64.max_value()
